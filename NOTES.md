@@ -1,0 +1,34 @@
+# Notes
+
+## Open questions
+The brief leaves these open. Each has the answer that the app gives today.
+
+- **Is the current week one of the "remaining weeks"?** Yes, until its Sunday ends in France.
+- **What counts as a change to a crop's supply, which stops a signing?** Anything that could alter the manager's choice: an offer that's added, changed, removed, refused or reopened, an agreement that's signed or ended, and the need itself. It counts whoever made it, even the manager in another tab, and even if it has since been changed back. A note, a move between open stages and a change to another crop don't count.
+- **Can an agreement be undone?** The manager can end one, as after a frost. The weeks that are over stay as they were, and the offer goes back to being negotiated.
+- **How far away is "local"?** The app records each grower's distance, and sets no limit.
+- **Is there just one manager?** A manager can make others, as for holiday cover.
+
+## Rules that must always hold
+Who may do what:
+- Only people whom a manager has invited can see or change anything. They all see the whole book.
+- A **buyer** records growers, their offers and each approach, up to a refusal or "ready to sign".
+- A **manager** can do all of that too, and is the only one who sees or changes the team's accounts.
+- Only a manager sets the crates wanted of a crop.
+- Only a manager signs an agreement, or ends one.
+
+Shortage and ranking:
+- A week's shortage is the crates wanted less the crates signed, and never below zero. A surplus in one week doesn't make up for another, and a week that's over has no shortage.
+- Only signed agreements count as supply.
+- A grower gets credit in each week only up to that week's remaining shortage.
+- A grower's credit is exactly the shortage that signing them would remove.
+- Unsigned growers are ranked by that credit, highest first. One who has refused isn't ranked.
+
+Signing:
+- A signing is stopped if that crop's supply has changed since the screen was opened.
+- What's signed is what was offered, from the current week on. Nobody can change it while it's signed.
+- Signed supply in a week that's over never changes.
+
+The record:
+- Every offer is from a grower in the book, for a crop in the book.
+- Nobody can rewrite a crop's history, or write in it under someone else's name.
