@@ -1,0 +1,60 @@
+// A number of crates for each week. A crop's need is one of these, and so are an offer and an
+// agreement.
+import ./weeks { Week }
+
+pub type Crates = Int where 0 <= it <= 99_999, "Enter a whole number of crates, up to 99,999."
+
+// A week that has no crates is left out, so that two with the same crates are equal.
+pub data Weekly { crates: Map<Week, Crates> = Map() }
+
+// `crates` has the first week's, then the next's, and so on.
+pub fn Weekly.starting(first: Week, crates: [Crates]) -> Weekly {
+  var weekly = Weekly {}
+  for i, count in crates { weekly.set(first + i, count) }
+  weekly
+}
+
+pub fn Weekly.at(self, week: Week) -> Crates { @crates.get(week) else 0 }
+
+pub fn Weekly.set(edit self, week: Week, count: Crates) {
+  if count == 0 { _ = @crates.swap_remove(week) } else { @crates[week] = count }
+}
+
+pub fn Weekly.is_empty(self) -> Bool { @crates.size == 0 }
+pub fn Weekly.total(self) -> Int { @crates.values().sum(count => Int(count)) }
+
+// The weeks that have any crates, in order.
+pub fn Weekly.weeks(self) -> List<Week> { @crates.keys().sorted() }
+
+// Keeps the weeks before `start`, and takes the rest from `later`. Every change to a need, an offer
+// or an agreement goes through this, so none of them rewrites the past.
+pub fn Weekly.replaced_from(self, start: Week, later: Weekly) -> Weekly {
+  claim every week: Week {
+    result.at(week) == if week < start { @at(week) } else { later.at(week) }
+  }
+
+  var crates = copy @crates
+  crates.retain((week, _) => week < start)
+  for week, count in later.crates {
+    if week >= start { crates[week] = count }
+  }
+
+  Weekly { crates }
+}
+
+// Leaves out the weeks before `start`.
+pub fn Weekly.since(self, start: Week) -> Weekly { Weekly {}.replaced_from(start, self) }
+
+// Whether the two have the same crates in every week that passes `is_compared`.
+pub fn Weekly.matches(self, other: Weekly, is_compared: fn(Week) -> Bool) -> Bool {
+  @crates.all((week, _) => not is_compared(week) or @at(week) == other.at(week))
+    and other.crates.all((week, _) => not is_compared(week) or @at(week) == other.at(week))
+}
+
+// Every week from the first that any of these has crates in, to the last.
+pub fn span(all: [Weekly]) -> List<Week> {
+  used = all.flat_map(weekly => weekly.crates.keys())
+  first = used.min() else return []
+  last = used.max() else return []
+  List.filled_by(last - first + 1, i => Week(first + i))
+}
