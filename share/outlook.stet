@@ -1,0 +1,83 @@
+// A crop's signed supply against its need, and what signing another grower would do to that.
+import ./weekly { Crates, Weekly }
+import ./weeks { Week }
+
+pub data Balance { key week: Week, need: Crates, signed: Size, is_over: Bool }
+
+// The crates that are still to be found for this week.
+pub fn Balance.shortage(self) -> Size {
+  claim result == if @is_over { 0 } else { max(0, @need - @signed) }
+
+  if @is_over or @signed >= @need { 0 } else { @need - @signed }
+}
+
+// The signed crates that are wanted. The rest are surplus.
+pub fn Balance.covered(self) -> Size { min(@signed, @need) }
+
+// How many of the offered crates count in this week.
+pub fn Balance.credit(self, offered: Weekly) -> Size {
+  claim result <= @shortage() and result <= offered.at(@week)
+  claim result == @shortage() or result == offered.at(@week)
+
+  min(offered.at(@week), @shortage())
+}
+
+// What would still be short if the offered crates were signed too.
+spec fn Balance.shortage_with(self, offered: Weekly) -> Int {
+  if @is_over { 0 } else { max(0, @need - (@signed + offered.at(@week))) }
+}
+
+// An agreement can't supply a week that's over.
+pub fn Balance.after_signing(self, offered: Weekly) -> Balance {
+  claim result.shortage() == @shortage_with(offered)
+
+  if @is_over { self } else { Balance { ..self, signed: @signed + offered.at(@week) } }
+}
+
+pub data Outlook { balances: List<Balance> }
+
+// Has a balance for each week that's `shown`.
+pub fn Outlook.of(shown: [Week], need: Weekly, agreements: [Weekly], this_week: Week) -> Outlook {
+  Outlook {
+    balances: shown.map(week => Balance {
+      week,
+      need: need.at(week),
+      signed: agreements.sum(agreed => Int(agreed.at(week))),
+      is_over: week < this_week,
+    }),
+  }
+}
+
+pub fn Outlook.remaining(self) -> List<Balance> { @balances.filter(balance => not balance.is_over) }
+
+// The crates that are wanted in the remaining weeks.
+pub fn Outlook.need(self) -> Int { @remaining().sum(balance => Int(balance.need)) }
+
+pub fn Outlook.shortage(self) -> Int { @balances.sum(balance => Int(balance.shortage())) }
+
+pub fn Outlook.short_weeks(self) -> List<Week> {
+  @balances.filter(balance => balance.shortage() > 0).map(balance => balance.week)
+}
+
+// This rounds down, so that it's only 100 when nothing is short.
+pub fn percent_covered(need: Int, shortage: Int) -> Int {
+  if need == 0 { 100 } else { (need - shortage) * 100 / need }
+}
+
+pub fn Outlook.after_signing(self, offered: Weekly) -> Outlook {
+  Outlook { balances: @balances.map(balance => balance.after_signing(offered)) }
+}
+
+// The crates of shortage that an offer would remove.
+pub fn Outlook.credit(self, offered: Weekly) -> Int {
+  // The manager is never promised more, or less, than signing turns out to give.
+  claim result == @shortage() - @balances.sum(balance => balance.shortage_with(offered))
+  claim 0 <= result <= @shortage()
+
+  @balances.sum(balance => Int(balance.credit(offered)))
+}
+
+// The weeks in which an offer would remove any shortage.
+pub fn Outlook.weeks_helped(self, offered: Weekly) -> List<Week> {
+  @balances.filter(balance => balance.credit(offered) > 0).map(balance => balance.week)
+}
