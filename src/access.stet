@@ -1,8 +1,10 @@
 // Who may see and do what. Queries and mutations get their rows from these functions, and don't
 // test the user themselves. Each takes a User, so nothing in the book reaches a visitor.
+import calls
 import server/backend { User }
 import server/private_rows { Private }
-import ./book { Grower }
+import ./book { Crop, Grower }
+import ./roles
 import ./state { department, State }
 
 // Everyone with an account works for the department, and may read its private rows.
@@ -15,4 +17,19 @@ pub fn growers(db: State, user: User) -> Map<Text, Grower> {
   var found = Map<Text, Grower>()
   for row in db.growers.all() { found[row.key()] = open(user, row.value()) }
   found
+}
+
+pub fn crop(db: State, _user: User, id: Str) -> Crop {
+  db.crops.get(id) else fail calls.not_found("That crop is no longer in the book.")
+}
+
+pub fn check_may_plan(user: User) {
+  if not roles.is_manager(user.role) {
+    fail calls.forbidden("Only a manager can set the crates wanted.")
+  }
+}
+
+pub fn crop_to_plan(db: State, user: User, id: Str) -> Crop {
+  check_may_plan(user)
+  crop(db, user, id)
 }

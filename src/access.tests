@@ -2,6 +2,7 @@ import server/access_test { Customer }
 import server/scenarios { anonymous }
 import server/two_worlds
 import ./account { joined, signed_in }
+import ./helpers { add_crop }
 import ./main { play }
 import ./people { invited }
 
@@ -24,6 +25,8 @@ test "only a manager can tell what a buyer's email address is" with scenarios {
       () => admin.post_call(Server.people.invite("Ann", "ann@example.com", :buyer)),
       () => admin.post_call(Server.people.invite("Ann", "amy@example.com", :buyer)),
     )
+
+    expect add_crop(bo, "Leeks", 10, [5]) fails e and e.kind is :forbidden
   })
 }
 

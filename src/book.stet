@@ -1,4 +1,5 @@
 // The rows of the department's book. A form shows the message that follows each `where`.
+import ../share/weekly { Weekly }
 
 pub type Name = Text
   where not it.is_blank() and it.char_count() <= 100, "Enter a name of up to 100 characters."
@@ -19,3 +20,17 @@ pub data Profile {
 }
 
 pub data Grower { profile: Profile, added_by: Text }
+
+// What the manager wants of a crop in one season, which runs from the first week that needs crates
+// to the last. `crate` says what one crate holds.
+pub data Plan { name: Name, crate: Line, need: Weekly }
+
+// `revision` goes up with each change to the crop's supply or its plan. That's how a signing can
+// tell that its screen is out of date.
+pub data Crop { plan: Plan, revision: Int = 0 }
+
+// Something that happened to a crop. Its numbers are the crates in the weeks that then remained.
+pub type Event = planned(crates: Int) | replanned(was: Int, now: Int)
+
+// `revision` is the one that the event gave the crop, or none if it left the supply alone.
+pub data Entry { event: Event, at: Moment, author_id: Text, grower_id: Text?, revision: Int? }

@@ -4,20 +4,26 @@ import server/members
 import server/private_rows { Private }
 import server/saved_state
 import server/store
-import ./book { Grower }
+import ./book { Crop, Entry, Grower }
 import ./roles
 import ./roles { Role }
+import ./rules as book_rules
 
 pub type UserName = book.Name
 
 // The owner of every private row.
 pub const department = "department"
 
-// Growers' phone numbers and addresses would hurt most to leak, so those rows are private.
+// Growers' contact details and what they've said would hurt most to leak, so those rows are
+// private.
 pub type State {
   // By user id. Show these to others, and not email addresses.
   pub names: store.Table<Text, UserName> = store.Table(),
   pub growers: store.Table<Text, Private<Grower>> = store.Table(),  // by id
+  pub crops: store.Table<Text, Crop> = store.Table(),               // by id
+
+  // By the crop's id and then the entry's own, so each crop's are in the order that they were made.
+  pub history: store.Table<(Text, Text), Private<Entry>> = store.Table(),
 }
 
 pub State is store.Tables
@@ -41,12 +47,26 @@ pub State is saved_state.Stored {
   // This runs after every change, whichever mutation made it. If a rule is broken, nothing is
   // saved.
   fn rules(before: State, after: State, edit tx: saved_state.Tx) {
-    State { names, growers: _ } = after
+    State { names, growers: _, crops: _, history } = after
+    is_manager = roles.is_manager(tx.role)
 
     only_own_name = names.all_changes(before.names, (member_id, _, _) => member_id == tx.user_id)
+    tx.guard_rule("only a manager can set someone else's name", only_own_name or is_manager)
+
     tx.guard_rule(
-      "only a manager can set someone else's name",
-      only_own_name or roles.is_manager(tx.role),
+      "only a manager sets the crates wanted",
+      is_manager or book_rules.plans_are_untouched(before, after),
     )
+
+    tx.guard_rule("a new plan is a new revision", book_rules.new_plans_are_counted(before, after))
+    tx.guard_rule("the history is never rewritten", book_rules.history_is_kept(before, after))
+
+    reader = private_rows.read_as(department)
+    in_own_name = history.all_new_values(
+      before.history,
+      row => row.read(reader)?.author_id,
+      author_id => author_id == tx.user_id,
+    )
+    tx.guard_rule("nobody writes in the history under another's name", in_own_name)
   }
 }

@@ -1,0 +1,22 @@
+// Weekly crates as a form has them, with a field for each week.
+import ./weekly { Crates, Weekly }
+import ./weeks { Week }
+
+// Nothing can be planned for more than two years after the current week.
+pub const weeks_ahead = 104
+
+// A blank field means no crates.
+pub data Cell { key week: Week, crates: Crates? = none }
+
+pub fn of(crates: Weekly, shown: [Week]) -> List<Cell> {
+  shown.map(week => Cell { week, crates: if crates.at(week) > 0 { crates.at(week) } else { none } })
+}
+
+// Has a cell for each week from the first that has crates to the last.
+pub fn spanning(crates: Weekly) -> List<Cell> { of(crates, weekly.span([crates])) }
+
+pub fn to_weekly(typed: [Cell]) -> Weekly {
+  var crates = Weekly {}
+  for cell in typed { crates.set(cell.week, cell.crates else 0) }
+  crates
+}

@@ -1,0 +1,14 @@
+// Each crop's history, which says who did what.
+import server/backend { Tx }
+import server/private_rows { Private }
+import ./book { Entry, Event }
+import ./state { department, State }
+
+// Records a change to a crop's supply or its plan, which stops any signing that hasn't seen it.
+pub fn record_change(edit db: State, edit tx: Tx, crop_id: Str, grower_id: Text?, event: Event) {
+  var crop = db.crops.get(crop_id) else panic("the caller has just found this crop")
+  crop.revision += 1
+  db.crops.put(crop_id, crop)
+  entry = Entry { event, at: tx.now, author_id: tx.user_id, grower_id, revision: crop.revision }
+  db.history.insert((crop_id, tx.new_id()), Private(department, entry))
+}

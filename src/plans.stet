@@ -1,0 +1,86 @@
+// The manager's plan for each crop: the crates that are wanted in each week of its season.
+import calls { Edit, Seen }
+import unicode
+import server/backend { Now, Tx, User }
+import ../share/cells
+import ../share/cells { Cell }
+import ../share/weekly { Weekly }
+import ./access
+import ./book { Crop, Line, Name, Plan }
+import ./calendar
+import ./history
+import ./state { State }
+
+const longest_season = 53
+
+// `need` has only the remaining weeks.
+pub data PlanForm { name: Name, crate: Line = "", need: List<Cell> = [] }
+
+fn PlanForm.of(plan: Plan, now: Moment) -> PlanForm {
+  remaining = plan.need.since(calendar.this_week(now))
+  PlanForm { name: plan.name, crate: plan.crate, need: cells.spanning(remaining) }
+}
+
+export query form(user: User, db: State, now: Now, id: Text) -> PlanForm {
+  PlanForm.of(access.crop_to_plan(db, user, id).plan, now)
+}
+
+// Returns the new crop's id.
+export mutation add(user: User, edit db: State, edit tx: Tx, typed: PlanForm) -> Text {
+  access.check_may_plan(user)
+  id = tx.new_id()
+  need = calendar.retyped(Weekly {}, typed.need, tx.now)
+  plan = Plan { name: typed.name, crate: typed.crate, need }
+  check_plan(db, id, plan)
+  db.crops.insert(id, Crop { plan })
+  history.record_change(edit db, edit tx, id, none, :planned(need.total()))
+  id
+}
+
+export mutation update(
+  user: User,
+  edit db: State,
+  edit tx: Tx,
+  id: Text,
+  change: Edit<PlanForm>,
+) -> PlanForm {
+  crop = access.crop_to_plan(db, user, id)
+  typed = change.over(PlanForm.of(crop.plan, tx.now))
+  need = calendar.retyped(crop.plan.need, typed.need, tx.now)
+  plan = Plan { name: typed.name, crate: typed.crate, need }
+  if plan != crop.plan {
+    check_plan(db, id, plan)
+    db.crops.put(id, Crop { ..crop, plan })
+    this_week = calendar.this_week(tx.now)
+    (was, now) = (crop.plan.need.since(this_week).total(), need.since(this_week).total())
+    history.record_change(edit db, edit tx, id, none, :replanned(was, now))
+  }
+
+  PlanForm.of(plan, tx.now)
+}
+
+// For a crop that was added by mistake.
+export mutation remove(user: User, edit db: State, id: Text, revision: Seen<Int>) {
+  revision.check_unchanged(access.crop_to_plan(db, user, id).revision)
+  db.crops.remove(id)
+  for key in db.history.all().under(id).keys() { db.history.remove(key) }
+}
+
+fn check_plan(db: State, id: Str, plan: Plan) {
+  season = weekly.span([plan.need])
+  if season.is_empty() {
+    fail calls.invalid("Enter the crates wanted in at least one coming week.")
+  }
+
+  if season.size > longest_season {
+    fail calls.invalid("A season can last a year at most. Add the next one as a crop of its own.")
+  }
+
+  for row in db.crops.all() {
+    other = row.value().plan
+    if row.key() == id or unicode.name_key(other.name) != unicode.name_key(plan.name) { continue }
+    if weekly.span([other.need]).any(week => season.has(week)) {
+      fail calls.invalid("{other.name} already has a season in those weeks.", field: "name")
+    }
+  }
+}
