@@ -3,7 +3,7 @@
 import calls
 import server/backend { User }
 import server/private_rows { Private }
-import ./book { Crop, Grower }
+import ./book { Crop, Grower, Offer }
 import ./roles
 import ./state { department, State }
 
@@ -17,6 +17,15 @@ pub fn growers(db: State, user: User) -> Map<Text, Grower> {
   var found = Map<Text, Grower>()
   for row in db.growers.all() { found[row.key()] = open(user, row.value()) }
   found
+}
+
+pub fn grower(db: State, user: User, id: Str) -> Grower {
+  open(user, db.growers.get(id) else fail calls.not_found("That grower is no longer in the book."))
+}
+
+pub fn offer(db: State, _user: User, crop_id: Str, grower_id: Str) -> Offer {
+  db.offers.get((crop_id, grower_id))
+    else fail calls.not_found("That offer is no longer in the book.")
 }
 
 pub fn crop(db: State, _user: User, id: Str) -> Crop {

@@ -1,4 +1,5 @@
 // The rows of the department's book. A form shows the message that follows each `where`.
+import ../share/stages { Stage }
 import ../share/weekly { Weekly }
 
 pub type Name = Text
@@ -7,6 +8,8 @@ pub type Name = Text
 pub type Line = Text where it.char_count() <= 100, "Keep this to 100 characters."
 pub type Remarks = Text where it.char_count() <= 2_000, "Keep this to 2,000 characters."
 pub type Kilometers = Int where 0 <= it <= 2_000, "Enter a distance from 0 to 2,000 km."
+pub type Euros = Decimal(2)
+pub type Price = Euros where 0 <= it <= 10_000, "Enter a price from €0 to €10,000."
 
 // Who a grower is, and how to reach them.
 pub data Profile {
@@ -29,8 +32,28 @@ pub data Plan { name: Name, crate: Line, need: Weekly }
 // tell that its screen is out of date.
 pub data Crop { plan: Plan, revision: Int = 0 }
 
+// What a grower could supply, and the price of a crate.
+pub data Terms { crates: Weekly, price: Price? = none }
+
+// One grower's offer of one crop, and how far the approach has got.
+pub data Offer {
+  terms: Terms,
+  buyer_id: Text,
+  stage: Stage = :to_approach,
+
+  // This is new after each change to the terms or the stage, even one that undoes another.
+  version: Text = "",
+}
+
+pub fn Offer.is_removable(self) -> Bool { @stage is :to_approach }
+
 // Something that happened to a crop. Its numbers are the crates in the weeks that then remained.
-pub type Event = planned(crates: Int) | replanned(was: Int, now: Int)
+pub type Event =
+  | planned(crates: Int)
+  | replanned(was: Int, now: Int)
+  | offered(crates: Int)
+  | offer_changed(was: Int, now: Int)
+  | removed
 
 // `revision` is the one that the event gave the crop, or none if it left the supply alone.
 pub data Entry { event: Event, at: Moment, author_id: Text, grower_id: Text?, revision: Int? }

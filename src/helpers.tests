@@ -1,11 +1,14 @@
 // What the scenes share. Each begins on Monday, March 1, 2027, which is in week 9.
-import calls { CallError }
+import calls { Edit }
 import server/scenarios { TestClient }
 import ../share/cells
 import ../share/cells { Cell }
 import ../share/weekly { Crates, Weekly }
 import ../share/weeks { Week }
+import ./book { Profile }
+import ./offers { TermsForm }
 import ./plans { PlanForm }
+import ./growers
 
 // The week of 2027 that has this number.
 pub fn week(number: Int) -> Week { 2_974 + number }
@@ -19,4 +22,17 @@ pub fn typed(first: Int, crates: [Crates]) -> List<Cell> {
 
 pub fn add_crop(manager: TestClient, name: Str, first: Int, need: [Crates]) -> Text {
   manager.send(Server.plans.add(PlanForm { name, need: typed(first, need) }))
+}
+
+// Adds a grower along with their offer, and returns the grower's id.
+pub fn add_offer(buyer: TestClient, crop: Str, name: Str, first: Int, crates: [Crates]) -> Text {
+  grower = buyer.send(Server.growers.add(Profile { name }))
+  buyer.send(Server.offers.add(crop, grower, TermsForm { crates: typed(first, crates) }))
+  grower
+}
+
+pub fn change_offer(buyer: TestClient, crop: Str, grower: Str, first: Int, crates: [Crates]) {
+  saved = buyer.send(Server.offers.form(crop, grower))
+  change = Edit.of(saved, TermsForm { ..saved, crates: typed(first, crates) })
+  _ = buyer.send(Server.offers.update(crop, grower, change))
 }

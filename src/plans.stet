@@ -62,6 +62,10 @@ export mutation update(
 // For a crop that was added by mistake.
 export mutation remove(user: User, edit db: State, id: Text, revision: Seen<Int>) {
   revision.check_unchanged(access.crop_to_plan(db, user, id).revision)
+  if db.offers.count_under(id) > 0 {
+    fail calls.invalid("Growers have made offers for this crop, so it stays in the book.")
+  }
+
   db.crops.remove(id)
   for key in db.history.all().under(id).keys() { db.history.remove(key) }
 }

@@ -4,7 +4,7 @@ import server/members
 import server/private_rows { Private }
 import server/saved_state
 import server/store
-import ./book { Crop, Entry, Grower }
+import ./book { Crop, Entry, Grower, Offer }
 import ./roles
 import ./roles { Role }
 import ./rules as book_rules
@@ -22,11 +22,20 @@ pub type State {
   pub growers: store.Table<Text, Private<Grower>> = store.Table(),  // by id
   pub crops: store.Table<Text, Crop> = store.Table(),               // by id
 
+  // By the crop's id and then the grower's.
+  pub offers: store.Table<(Text, Text), Offer, store.InMemory, OfferIndexes> = store.Table(),
+
   // By the crop's id and then the entry's own, so each crop's are in the order that they were made.
   pub history: store.Table<(Text, Text), Private<Entry>> = store.Table(),
 }
 
 pub State is store.Tables
+
+pub data OfferIndexes { grower: store.Index<Text> }
+
+pub OfferIndexes is store.Indexes<(Text, Text), Offer> {
+  fn add_keys(edit self, key: (Text, Text), _offer: Offer) { @grower.add(key.1) }
+}
 
 pub const database = saved_state.Database<State>.new()
 
@@ -47,7 +56,7 @@ pub State is saved_state.Stored {
   // This runs after every change, whichever mutation made it. If a rule is broken, nothing is
   // saved.
   fn rules(before: State, after: State, edit tx: saved_state.Tx) {
-    State { names, growers: _, crops: _, history } = after
+    State { names, growers: _, crops: _, offers: _, history } = after
     is_manager = roles.is_manager(tx.role)
 
     only_own_name = names.all_changes(before.names, (member_id, _, _) => member_id == tx.user_id)
@@ -59,6 +68,11 @@ pub State is saved_state.Stored {
     )
 
     tx.guard_rule("a new plan is a new revision", book_rules.new_plans_are_counted(before, after))
+    tx.guard_rule(
+      "a change to a crop's supply is a new revision",
+      book_rules.supply_changes_are_counted(before, after),
+    )
+
     tx.guard_rule("the history is never rewritten", book_rules.history_is_kept(before, after))
 
     reader = private_rows.read_as(department)
@@ -68,5 +82,26 @@ pub State is saved_state.Stored {
       author_id => author_id == tx.user_id,
     )
     tx.guard_rule("nobody writes in the history under another's name", in_own_name)
+  }
+
+  // A release also tests these on the rows that it starts with.
+  fn invariants(before: State, after: State, edit checks: saved_state.Checks) {
+    State { growers, crops, offers, .. } = after
+
+    has_both = offers.all_changes(before.offers, (key, _, offer) => {
+      offer is none or (crops.has(key.0) and growers.has(key.1))
+    })
+
+    checks.guard_rule("an offer's crop and grower are in the book", has_both)
+
+    keeps_crops = crops.all_changes(before.crops, (id, _, crop) => {
+      crop is not none or offers.count_under(id) == 0
+    })
+
+    keeps_growers = growers.all_changes(before.growers, (id, _, grower) => {
+      grower is not none or offers.count_by(it => it.grower, id) == 0
+    })
+
+    checks.guard_rule("a crop or a grower that has offers stays", keeps_crops and keeps_growers)
   }
 }

@@ -2,7 +2,7 @@
 // would notice if a rule were weakened or removed. The same works for a rule that you add.
 
 import ../share/weekly { Weekly }
-import ./book { Plan }
+import ./book { Plan, Profile, Terms }
 
 // The tests are set in week 10, and the leeks are wanted from week 9.
 const now = Moment.from_ms(68 * 86_400_000)
@@ -16,9 +16,27 @@ fn entry_by(author_id: Str) -> Private<Entry> {
   Private(department, entry)
 }
 
+fn offer_of(crates: [weekly.Crates]) -> Offer {
+  Offer { terms: Terms { crates: Weekly.starting(9, crates) }, buyer_id: "bo" }
+}
+
+// Saves a grower's offer of leeks, and counts that as a change to their supply.
+fn put_counted(edit db: State, grower_id: Str, offer: Offer) {
+  db.offers.put(("leeks", grower_id), offer)
+  _ = db.crops.update("leeks", crop => { crop.revision += 1 })
+}
+
 fn sample_state() -> State {
   var sample = State {}
   sample.crops.insert("leeks", leeks([50, 50, 50], 7))
+  for id in ["open", "new"] {
+    sample.growers.insert(id, Private(department, Grower {
+      profile: Profile { name: "A" },
+      added_by: "bo",
+    }))
+  }
+
+  sample.offers.insert(("leeks", "open"), offer_of([5, 6, 7]))
   sample.history.insert(("leeks", "1"), entry_by("bo"))
   sample
 }
@@ -59,4 +77,27 @@ test "the history is never rewritten, or written under another's name" {
   expect broken_by(:manager, db => db.history.remove(("leeks", "1"))) == rule
   expect broken_by(:manager, db => db.history.put(("leeks", "2"), entry_by("bo")))
     == "nobody writes in the history under another's name"
+}
+
+test "a change to a crop's supply is a new revision" {
+  rule = "a change to a crop's supply is a new revision"
+  key: (Text, Text) = ("leeks", "open")
+  same = offer_of([5, 6, 7])
+  expect broken_by(:buyer, db => put_counted(edit db, "open", offer_of([5, 6, 8]))) is none
+  expect broken_by(:buyer, db => db.offers.put(key, Offer { ..same, stage: :ready })) is none
+  expect broken_by(:buyer, db => db.offers.put(key, Offer { ..same, stage: :refused })) == rule
+  expect broken_by(:buyer, db => db.offers.put(key, offer_of([5, 6, 8]))) == rule
+  expect broken_by(:buyer, db => db.offers.put(("leeks", "new"), same)) == rule
+  expect broken_by(:buyer, db => db.offers.remove(key)) == rule
+}
+
+test "an offer's crop and grower are in the book" {
+  rule = "an offer's crop and grower are in the book"
+  expect broken_by(:buyer, db => put_counted(edit db, "nobody", offer_of([1]))) == rule
+  expect broken_by(:buyer, db => db.offers.put(("kale", "new"), offer_of([1]))) == rule
+
+  stays = "a crop or a grower that has offers stays"
+  expect broken_by(:buyer, db => db.growers.remove("new")) is none
+  expect broken_by(:buyer, db => db.growers.remove("open")) == stays
+  expect broken_by(:manager, db => db.crops.remove("leeks")) == stays
 }

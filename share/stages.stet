@@ -1,0 +1,9 @@
+// How far an approach to a grower has got. Buyers move it among the open stages.
+pub table Stage | label: Str      | is_open: Bool {
+  to_approach   | "To approach"   | true
+  contacted     | "Contacted"     | true
+  negotiating   | "Negotiating"   | true
+  ready         | "Ready to sign" | true
+  signed        | "Signed"        | false
+  refused       | "Refused"       | false
+}

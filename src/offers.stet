@@ -1,0 +1,98 @@
+// What each grower could supply of a crop.
+import calls { Edit, Seen }
+import server/backend { Now, Tx, User }
+import ../share/cells
+import ../share/cells { Cell }
+import ../share/weekly { Weekly }
+import ./access
+import ./book { Crop, Offer, Price, Terms }
+import ./calendar
+import ./history
+import ./state { State }
+
+// `crates` has a cell for each remaining week of the season, and any others that are offered.
+pub data TermsForm { crates: List<Cell> = [], price: Price? = none }
+
+// An offer as someone saw it when they made a decision about it.
+pub data OfferSeen { crop_id: Text, grower_id: Text, version: Text }
+
+fn TermsForm.of(terms: Terms, crop: Crop, now: Moment) -> TermsForm {
+  this_week = calendar.this_week(now)
+  shown = weekly.span([terms.crates.since(this_week), crop.plan.need.since(this_week)])
+  TermsForm { crates: cells.of(terms.crates, shown), price: terms.price }
+}
+
+export query form(user: User, db: State, now: Now, crop_id: Text, grower_id: Text) -> TermsForm {
+  offer = access.offer(db, user, crop_id, grower_id)
+  TermsForm.of(offer.terms, access.crop(db, user, crop_id), now)
+}
+
+// The crates may all be blank, for a grower who hasn't been asked yet.
+export mutation add(
+  user: User,
+  edit db: State,
+  edit tx: Tx,
+  crop_id: Text,
+  grower_id: Text,
+  typed: TermsForm,
+) {
+  (crop, grower) = (access.crop(db, user, crop_id), access.grower(db, user, grower_id))
+  if db.offers.has((crop_id, grower_id)) {
+    message = "{grower.profile.name} already has an offer for {crop.plan.name}."
+    fail calls.invalid(message, field: "grower_id")
+  }
+
+  crates = calendar.retyped(Weekly {}, typed.crates, tx.now)
+  offer = Offer { terms: Terms { crates, price: typed.price }, buyer_id: user.id }
+  history.save(edit db, edit tx, crop_id, grower_id, offer, :offered(crates.total()))
+}
+
+export mutation update(
+  user: User,
+  edit db: State,
+  edit tx: Tx,
+  crop_id: Text,
+  grower_id: Text,
+  change: Edit<TermsForm>,
+) -> TermsForm {
+  (crop, offer) = (access.crop(db, user, crop_id), access.offer(db, user, crop_id, grower_id))
+  check_is_open(offer)
+  typed = change.over(TermsForm.of(offer.terms, crop, tx.now))
+  crates = calendar.retyped(offer.terms.crates, typed.crates, tx.now)
+  terms = Terms { crates, price: typed.price }
+  if terms != offer.terms {
+    this_week = calendar.this_week(tx.now)
+    (was, now) = (offer.terms.crates.since(this_week).total(), crates.since(this_week).total())
+    changed = Offer { ..offer, terms }
+    history.save(edit db, edit tx, crop_id, grower_id, changed, :offer_changed(was, now))
+  }
+
+  TermsForm.of(terms, crop, tx.now)
+}
+
+// For an offer that was entered by mistake. What was said about it stays in the history.
+export mutation remove(user: User, edit db: State, edit tx: Tx, seen: Seen<OfferSeen>) {
+  OfferSeen { crop_id, grower_id, .. } = seen.value
+  if not as_seen(db, user, seen).is_removable() {
+    fail calls.invalid("This offer has been taken up, so it stays in the book.")
+  }
+
+  db.offers.remove((crop_id, grower_id))
+  history.record_change(edit db, edit tx, crop_id, grower_id, :removed)
+}
+
+// Returns the offer, unless its terms or its stage have changed since it was seen.
+pub fn as_seen(db: State, user: User, seen: Seen<OfferSeen>) -> Offer {
+  OfferSeen { crop_id, grower_id, .. } = seen.value
+  offer = access.offer(db, user, crop_id, grower_id)
+  seen.check_unchanged(OfferSeen { crop_id, grower_id, version: offer.version })
+  offer
+}
+
+pub fn check_is_open(offer: Offer) {
+  match offer.stage {
+    :signed => fail calls.invalid("This offer is signed. A manager has to end the agreement first.")
+    :refused => fail calls.invalid("This grower has refused. Reopen the approach first.")
+    else => {}
+  }
+}
