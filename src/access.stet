@@ -23,6 +23,12 @@ pub fn grower(db: State, user: User, id: Str) -> Grower {
   open(user, db.growers.get(id) else fail calls.not_found("That grower is no longer in the book."))
 }
 
+// The history can name a grower who has since been removed.
+pub fn grower_name(db: State, user: User, id: Str) -> Text {
+  stored = db.growers.get(id) else return "a grower who is no longer in the book"
+  open(user, stored).profile.name
+}
+
 pub fn offer(db: State, _user: User, crop_id: Str, grower_id: Str) -> Offer {
   db.offers.get((crop_id, grower_id))
     else fail calls.not_found("That offer is no longer in the book.")

@@ -1,4 +1,5 @@
 // The rows of the department's book. A form shows the message that follows each `where`.
+import time
 import ../share/stages { Stage }
 import ../share/weekly { Weekly }
 
@@ -7,6 +8,10 @@ pub type Name = Text
 
 pub type Line = Text where it.char_count() <= 100, "Keep this to 100 characters."
 pub type Remarks = Text where it.char_count() <= 2_000, "Keep this to 2,000 characters."
+
+pub type Note = Text
+  where not it.is_blank() and it.char_count() <= 2_000, "Write a few words, up to 2,000 characters."
+
 pub type Kilometers = Int where 0 <= it <= 2_000, "Enter a distance from 0 to 2,000 km."
 pub type Euros = Decimal(2)
 pub type Price = Euros where 0 <= it <= 10_000, "Enter a price from €0 to €10,000."
@@ -40,12 +45,17 @@ pub data Offer {
   terms: Terms,
   buyer_id: Text,
   stage: Stage = :to_approach,
+  follow_up: time.Date? = none,
 
   // This is new after each change to the terms or the stage, even one that undoes another.
   version: Text = "",
 }
 
 pub fn Offer.is_removable(self) -> Bool { @stage is :to_approach }
+
+pub type Channel = call | visit | email
+
+pub data Talk { channel: Channel, day: time.Date, note: Note }
 
 // Something that happened to a crop. Its numbers are the crates in the weeks that then remained.
 pub type Event =
@@ -54,6 +64,11 @@ pub type Event =
   | offered(crates: Int)
   | offer_changed(was: Int, now: Int)
   | removed
+  | talked(Talk)
+  | moved(Stage)
+  | taken_over
+  | refused(reason: Text)
+  | reopened
 
 // `revision` is the one that the event gave the crop, or none if it left the supply alone.
 pub data Entry { event: Event, at: Moment, author_id: Text, grower_id: Text?, revision: Int? }

@@ -1,19 +1,23 @@
 // What the scenes share. Each begins on Monday, March 1, 2027, which is in week 9.
-import calls { Edit }
+import calls { Edit, Seen }
+import time
 import server/scenarios { TestClient }
 import ../share/cells
 import ../share/cells { Cell }
 import ../share/weekly { Crates, Weekly }
 import ../share/weeks { Week }
 import ./book { Profile }
-import ./offers { TermsForm }
+import ./offers { OfferSeen, TermsForm }
 import ./plans { PlanForm }
 import ./growers
+import ./dossiers
 
 // The week of 2027 that has this number.
 pub fn week(number: Int) -> Week { 2_974 + number }
 
 expect weeks.dated_label(week(9)) == "W9, 1 Mar"
+
+pub fn march(day: Int) -> time.Date { time.Date.of(2027, 3, day) else panic("that's a date") }
 
 // A form's cells, from the week that has the number `first`.
 pub fn typed(first: Int, crates: [Crates]) -> List<Cell> {
@@ -35,4 +39,8 @@ pub fn change_offer(buyer: TestClient, crop: Str, grower: Str, first: Int, crate
   saved = buyer.send(Server.offers.form(crop, grower))
   change = Edit.of(saved, TermsForm { ..saved, crates: typed(first, crates) })
   _ = buyer.send(Server.offers.update(crop, grower, change))
+}
+
+pub fn seen_offer(buyer: TestClient, crop: Str, grower: Str) -> Seen<OfferSeen> {
+  Seen.of(buyer.send(Server.dossiers.get(crop, grower)).seen)
 }

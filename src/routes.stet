@@ -3,6 +3,8 @@ import server/backend
 import server/http
 import ./account
 import ./account_mail
+import ./approaches
+import ./dossiers
 import ./growers
 import ./offers
 import ./people
@@ -20,6 +22,8 @@ pub fn config() -> http.Config {
 // A file's add_routes serves its queries and mutations.
 pub fn add(edit router: backend.Router) {
   account.add_routes(edit router)
+  approaches.add_routes(edit router)
+  dossiers.add_routes(edit router)
   growers.add_routes(edit router)
   offers.add_routes(edit router)
   people.add_routes(edit router)
