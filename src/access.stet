@@ -34,6 +34,13 @@ pub fn offer(db: State, _user: User, crop_id: Str, grower_id: Str) -> Offer {
     else fail calls.not_found("That offer is no longer in the book.")
 }
 
+// A crop's offers, by the grower's id.
+pub fn offers_for_crop(db: State, _user: User, crop_id: Str) -> Map<Text, Offer> {
+  var found = Map<Text, Offer>()
+  for row in db.offers.all().under(crop_id) { found[row.key().1] = row.value() }
+  found
+}
+
 pub fn crop(db: State, _user: User, id: Str) -> Crop {
   db.crops.get(id) else fail calls.not_found("That crop is no longer in the book.")
 }
@@ -47,4 +54,10 @@ pub fn check_may_plan(user: User) {
 pub fn crop_to_plan(db: State, user: User, id: Str) -> Crop {
   check_may_plan(user)
   crop(db, user, id)
+}
+
+pub fn check_may_sign(user: User) {
+  if not roles.is_manager(user.role) {
+    fail calls.forbidden("Only a manager can sign an agreement or end one.")
+  }
 }

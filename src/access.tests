@@ -33,7 +33,7 @@ test "only a manager can tell what a buyer's email address is" with scenarios {
 // These list what may be used after `except`, so that a route that's added later is refused too.
 const closed_to_buyers = """
   /_calls/* except /_calls/session /_calls/sign_out /_calls/account/* /_calls/reset/*
-  /_calls/growers/* /_calls/offers/* /_calls/approaches/* /_calls/dossiers/*
+  /_calls/growers/* /_calls/offers/* /_calls/approaches/* /_calls/dossiers/* /_calls/crops/*
   """
 
 const closed_to_outsiders = """

@@ -1,5 +1,6 @@
 // The rows of the department's book. A form shows the message that follows each `where`.
 import time
+import ../share/prices { Price }
 import ../share/stages { Stage }
 import ../share/weekly { Weekly }
 
@@ -13,8 +14,6 @@ pub type Note = Text
   where not it.is_blank() and it.char_count() <= 2_000, "Write a few words, up to 2,000 characters."
 
 pub type Kilometers = Int where 0 <= it <= 2_000, "Enter a distance from 0 to 2,000 km."
-pub type Euros = Decimal(2)
-pub type Price = Euros where 0 <= it <= 10_000, "Enter a price from €0 to €10,000."
 
 // Who a grower is, and how to reach them.
 pub data Profile {
@@ -47,11 +46,17 @@ pub data Offer {
   stage: Stage = :to_approach,
   follow_up: time.Date? = none,
 
+  // The crates that count as supply. Signing copies the remaining weeks here from the terms.
+  agreed: Weekly = Weekly {},
+
+  // While it's signed, this is the crop's revision that the manager was looking at.
+  signed_on_revision: Int? = none,
+
   // This is new after each change to the terms or the stage, even one that undoes another.
   version: Text = "",
-}
+} where (stage == :signed) == (signed_on_revision is not none)
 
-pub fn Offer.is_removable(self) -> Bool { @stage is :to_approach }
+pub fn Offer.is_removable(self) -> Bool { @stage is :to_approach and @agreed.is_empty() }
 
 pub type Channel = call | visit | email
 
@@ -69,6 +74,8 @@ pub type Event =
   | taken_over
   | refused(reason: Text)
   | reopened
+  | signed(crates: Int, filled: Int)
+  | ended(crates: Int, reason: Text)
 
 // `revision` is the one that the event gave the crop, or none if it left the supply alone.
 pub data Entry { event: Event, at: Moment, author_id: Text, grower_id: Text?, revision: Int? }

@@ -1,11 +1,12 @@
 // All that's known about one offer, for its screen.
 import time
 import server/backend { Now, User }
+import ../share/prices { Price }
 import ../share/stages { Stage }
 import ../share/weekly { Weekly }
 import ./access
 import ./account
-import ./book { Price, Profile }
+import ./book { Profile }
 import ./calendar
 import ./history
 import ./history { Happening }

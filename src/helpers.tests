@@ -11,6 +11,8 @@ import ./offers { OfferSeen, TermsForm }
 import ./plans { PlanForm }
 import ./growers
 import ./dossiers
+import ./crops
+import ./agreements
 
 // The week of 2027 that has this number.
 pub fn week(number: Int) -> Week { 2_974 + number }
@@ -43,4 +45,10 @@ pub fn change_offer(buyer: TestClient, crop: Str, grower: Str, first: Int, crate
 
 pub fn seen_offer(buyer: TestClient, crop: Str, grower: Str) -> Seen<OfferSeen> {
   Seen.of(buyer.send(Server.dossiers.get(crop, grower)).seen)
+}
+
+// Signs from a screen that has only just been opened.
+pub fn sign_now(manager: TestClient, crop: Str, grower: Str) {
+  revision = manager.send(Server.crops.get(crop)).revision
+  manager.send(Server.agreements.sign(crop, grower, Seen.of(revision)))
 }

@@ -3,9 +3,10 @@ import calls { Edit, Seen }
 import server/backend { Now, Tx, User }
 import ../share/cells
 import ../share/cells { Cell }
+import ../share/prices { Price }
 import ../share/weekly { Weekly }
 import ./access
-import ./book { Crop, Offer, Price, Terms }
+import ./book { Crop, Offer, Terms }
 import ./calendar
 import ./history
 import ./state { State }

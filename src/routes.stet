@@ -3,7 +3,9 @@ import server/backend
 import server/http
 import ./account
 import ./account_mail
+import ./agreements
 import ./approaches
+import ./crops
 import ./dossiers
 import ./growers
 import ./offers
@@ -22,7 +24,9 @@ pub fn config() -> http.Config {
 // A file's add_routes serves its queries and mutations.
 pub fn add(edit router: backend.Router) {
   account.add_routes(edit router)
+  agreements.add_routes(edit router)
   approaches.add_routes(edit router)
+  crops.add_routes(edit router)
   dossiers.add_routes(edit router)
   growers.add_routes(edit router)
   offers.add_routes(edit router)

@@ -25,7 +25,9 @@ pub fn supply_changes_are_counted(before: State, after: State) -> Bool {
 
 fn is_same_supply(old_offer: Offer?, new_offer: Offer?) -> Bool {
   (some(was), some(now)) = (old_offer, new_offer) else return false
-  was.terms == now.terms and (was.stage == now.stage or (was.stage.is_open and now.stage.is_open))
+  was.terms == now.terms
+    and was.agreed == now.agreed
+    and (was.stage == now.stage or (was.stage.is_open and now.stage.is_open))
 }
 
 // An entry only goes when its whole crop does.

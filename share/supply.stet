@@ -1,0 +1,51 @@
+// A crop with all of its offers. The server reads it in one go, so `revision` stands for exactly
+// these figures.
+import time
+import ./outlook { Outlook }
+import ./prices { Price }
+import ./ranking { Prospect }
+import ./stages { Stage }
+import ./weekly { Weekly }
+import ./weeks { Week }
+
+pub data Source {
+  key grower_id: Text,
+  grower: Text,
+  town: Text,
+  stage: Stage,
+  buyer: Text,
+  is_mine: Bool,
+  follow_up: time.Date?,
+  price: Price?,
+  offered: Weekly,  // This has only the remaining weeks.
+  agreed: Weekly,   // This has the past weeks of an agreement that has ended too.
+}
+
+pub data Supply {
+  key crop_id: Text,
+  name: Text,
+  crate: Text,
+  revision: Int,
+  this_week: Week,
+  need: Weekly,
+  sources: List<Source>,  // by the grower's name
+}
+
+// Covers the season, and any week outside it that has crates signed, or in `also_shown`.
+pub fn Supply.outlook(self, also_shown: Weekly = Weekly {}) -> Outlook {
+  agreements = @sources.map(source => source.agreed)
+  shown = weekly.span(agreements + [@need, also_shown])
+  Outlook.of(shown, @need, agreements, @this_week)
+}
+
+pub fn Supply.prospects(self) -> List<Prospect> {
+  @sources
+    .filter(source => source.stage.is_open)
+    .map(source => Prospect { id: source.grower_id, offered: source.offered })
+}
+
+pub fn Supply.source(self, grower_id: Str) -> Source? {
+  @sources.first_where(source => source.grower_id == grower_id)
+}
+
+pub fn Supply.is_over(self) -> Bool { @need.since(@this_week).is_empty() }

@@ -1,0 +1,68 @@
+// Signing an agreement, and ending one. Only a manager does either.
+import calls { Seen }
+import server/backend { Tx, User }
+import ../share/weekly { Weekly }
+import ./access
+import ./book { Note, Offer }
+import ./calendar
+import ./crops
+import ./history
+import ./offers
+import ./offers { OfferSeen }
+import ./state { State }
+
+// `revision` is the crop's, as it was when the manager opened the screen or last looked again.
+export mutation sign(
+  user: User,
+  edit db: State,
+  edit tx: Tx,
+  crop_id: Text,
+  grower_id: Text,
+  revision: Seen<Int>,
+) {
+  access.check_may_sign(user)
+  (crop, offer) = (access.crop(db, user, crop_id), access.offer(db, user, crop_id, grower_id))
+  revision.check_unchanged(
+    crop.revision,
+    message: "This crop's supply has changed since you opened this screen. Nothing was signed, so have another look.",
+  )
+  offers.check_is_open(offer)
+
+  this_week = calendar.this_week(tx.now)
+  offered = offer.terms.crates.since(this_week)
+  if offered.is_empty() {
+    fail calls.invalid(
+      "This offer has no crates in the remaining weeks, so there's nothing to sign."
+    )
+  }
+
+  filled = crops.supply_of(db, user, tx.now, crop_id).outlook().credit(offered)
+  signed = Offer {
+    ..offer,
+    stage: :signed,
+    agreed: offer.agreed.replaced_from(this_week, offer.terms.crates),
+    signed_on_revision: revision.value,
+    follow_up: none,
+  }
+
+  history.save(edit db, edit tx, crop_id, grower_id, signed, :signed(offered.total(), filled))
+}
+
+// The remaining weeks stop counting as supply, and the offer can be changed and signed again.
+export mutation end(user: User, edit db: State, edit tx: Tx, seen: Seen<OfferSeen>, reason: Note) {
+  access.check_may_sign(user)
+  OfferSeen { crop_id, grower_id, .. } = seen.value
+  offer = offers.as_seen(db, user, seen)
+  if offer.stage is not :signed { fail calls.invalid("There's no agreement to end.") }
+
+  this_week = calendar.this_week(tx.now)
+  ended = Offer {
+    ..offer,
+    stage: :negotiating,
+    agreed: offer.agreed.replaced_from(this_week, Weekly {}),
+    signed_on_revision: none,
+  }
+
+  lost = offer.agreed.since(this_week).total()
+  history.save(edit db, edit tx, crop_id, grower_id, ended, :ended(lost, reason))
+}

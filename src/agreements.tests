@@ -1,0 +1,149 @@
+import calls { Edit }
+import tasks
+import server/scenarios { TestClient, kill, start, wait }
+import ./account { joined, signed_in }
+import ./book { Talk }
+import ./helpers { add_crop, add_offer, change_offer, march, seen_offer, sign_now, typed }
+import ./main { play }
+import ./people { invited }
+import ./plans { PlanForm }
+import ./approaches
+import ./dossiers
+
+fn signed_crates(client: TestClient, crop: Str) -> List<Int> {
+  client.send(Server.crops.get(crop)).outlook().balances.map(balance => Int(balance.signed))
+}
+
+fn revision_of(client: TestClient, crop: Str) -> Seen<Int> {
+  Seen.of(client.send(Server.crops.get(crop)).revision)
+}
+
+test "only a manager signs or ends an agreement, and nobody changes a signed offer" with scenarios {
+  play(() => {
+    (manager, ann) = (signed_in("admin"), joined("ann"))
+    crop = add_crop(manager, "Leeks", 10, [50, 50])
+    grower = add_offer(ann, crop, "Bel Air", 10, [7, 8])
+    expect sign_now(ann, crop, grower) fails e
+      and e.message == "Only a manager can sign an agreement or end one."
+    expect signed_crates(ann, crop) == [0, 0]
+
+    sign_now(manager, crop, grower)
+    seen = seen_offer(ann, crop, grower)
+    expect ann.send(Server.agreements.end(seen, "Frost.")) fails e and e.kind is :forbidden
+    expect ann.send(Server.approaches.move(seen, :contacted)) fails e and e.kind is :invalid
+    expect ann.send(Server.approaches.refuse(seen, "No.")) fails e and e.kind is :invalid
+    expect ann.send(Server.approaches.reopen(seen)) fails e and e.kind is :invalid
+    expect ann.send(Server.offers.remove(seen)) fails e and e.kind is :invalid
+    expect change_offer(manager, crop, grower, 10, [9]) fails e and e.message.contains("is signed")
+    expect sign_now(manager, crop, grower) fails e and e.message.contains("is signed")
+    expect signed_crates(ann, crop) == [7, 8]
+  })
+}
+
+type Meanwhile = own_offer | undone | new_offer | removal | refusal | signing | ending | need
+
+test "a signing is stopped by any change to that crop's supply" with scenarios {
+  play(() => {
+    (manager, ann) = (signed_in("admin"), joined("ann"))
+    crop = add_crop(manager, "Leeks", 10, [50, 50])
+    grower = add_offer(ann, crop, "Bel Air", 10, [7, 8])
+    (rival, supplier) =
+      (add_offer(ann, crop, "Rival", 10, [1]), add_offer(ann, crop, "Old", 10, [2]))
+    sign_now(manager, crop, supplier)
+    opened = revision_of(manager, crop)
+
+    match each(Meanwhile.all) {
+      :own_offer => change_offer(ann, crop, grower, 10, [700, 8])
+      :undone => for first in [700, 7] { change_offer(ann, crop, grower, 10, [first, 8]) }
+      :new_offer => _ = add_offer(ann, crop, "New", 11, [50])
+      :removal => ann.send(Server.offers.remove(seen_offer(ann, crop, rival)))
+      :refusal => ann.send(Server.approaches.refuse(seen_offer(ann, crop, rival), "No."))
+      :signing => sign_now(manager, crop, rival)
+      :ending => manager.send(Server.agreements.end(seen_offer(ann, crop, supplier), "Frost."))
+      :need => {
+        plan = manager.send(Server.plans.form(crop))
+        less = Edit.of(plan, PlanForm { ..plan, need: typed(10, [1, 1]) })
+        _ = manager.send(Server.plans.update(crop, less))
+      }
+    }
+
+    expect manager.send(Server.agreements.sign(crop, grower, opened)) fails e
+      and e.message.contains("have another look")
+    expect ann.send(Server.dossiers.get(crop, grower)).stage is :to_approach
+    sign_now(manager, crop, grower)
+  })
+}
+
+test "a note, a new stage and another crop's supply don't stop a signing" with scenarios {
+  play(() => {
+    (manager, ann) = (signed_in("admin"), joined("ann"))
+    (crop, kale) = (add_crop(manager, "Leeks", 10, [50]), add_crop(manager, "Kale", 10, [5]))
+    grower = add_offer(ann, crop, "Bel Air", 10, [7])
+    opened = revision_of(manager, crop)
+    talk = Talk { channel: :visit, day: march(1), note: "Fine leeks." }
+    ann.send(Server.approaches.record_talk(crop, grower, talk, none))
+    ann.send(Server.approaches.move(seen_offer(ann, crop, grower), :ready))
+    sign_now(manager, kale, add_offer(ann, kale, "Val Fleuri", 10, [5]))
+    manager.send(Server.agreements.sign(crop, grower, opened))
+    expect signed_crates(ann, crop) == [7]
+  })
+}
+
+test "of three managers who fill the same gap at once, exactly one signs" with scenarios {
+  play(() => {
+    simulate(only: [], () => {
+      managers = [signed_in("admin"), invited("bo", :manager).0, invited("cy", :manager).0]
+      crop = add_crop(managers[0], "Leeks", 10, [50])
+      rivals = ["A", "B", "C"].map(name => add_offer(managers[0], crop, name, 10, [50]))
+      opened = revision_of(managers[0], crop)
+      replies = tasks.map_index(3, i => {
+        managers[i].post_call(Server.agreements.sign(crop, rivals[i], opened))
+      })
+
+      expect replies.count(reply => reply.status() == 200) == 1
+      expect signed_crates(managers[0], crop) == [50]
+    })
+  })
+}
+
+test "a signing is saved once, through a crash, a failing disk or a restart" with scenarios {
+  play(() => {
+    manager = signed_in("admin")
+    crop = add_crop(manager, "Leeks", 10, [50])
+    grower = add_offer(manager, crop, "Bel Air", 10, [7])
+    signing = Server.agreements.sign(crop, grower, revision_of(manager, crop))
+    same_call = manager.with_header("idempotency-key", "signing")
+    _ = simulate(() => same_call.post_call(signing))
+    same_call.send(signing)
+    kill()
+    start([])
+    same_call.send(signing)
+    expect signed_crates(manager, crop) == [7]
+    expect manager.send(Server.dossiers.get(crop, grower)).history.size == 2
+  })
+}
+
+test "signing and ending only touch the remaining weeks" with scenarios {
+  play(() => {
+    crop = add_crop(signed_in("admin"), "Leeks", 9, [50, 50, 50, 50])
+    grower = add_offer(signed_in("admin"), crop, "Bel Air", 9, [1, 2, 3, 4])
+    early = add_offer(signed_in("admin"), crop, "Early", 9, [40])
+    wait(168h)
+    expect sign_now(signed_in("admin"), crop, early) fails e
+      and e.message.contains("nothing to sign")
+    sign_now(signed_in("admin"), crop, grower)
+    expect signed_crates(signed_in("admin"), crop) == [0, 2, 3, 4]
+
+    wait(168h)
+    manager = signed_in("admin")
+    manager.send(Server.agreements.end(seen_offer(manager, crop, grower), "Hail."))
+    expect signed_crates(manager, crop) == [0, 2, 0, 0]
+    manager.send(Server.approaches.move(seen_offer(manager, crop, grower), :to_approach))
+    expect manager.send(Server.offers.remove(seen_offer(manager, crop, grower))) fails e
+      and e.message.contains("stays in the book")
+
+    change_offer(manager, crop, grower, 12, [9])
+    sign_now(manager, crop, grower)
+    expect signed_crates(manager, crop) == [0, 2, 0, 9]
+  })
+}

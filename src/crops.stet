@@ -1,0 +1,49 @@
+// Each crop's need and supply, for everyone to read.
+import unicode
+import server/backend { Now, User }
+import ../share/supply { Source, Supply }
+import ./access
+import ./account
+import ./calendar
+import ./history
+import ./history { Happening }
+import ./state { State }
+
+export query get(user: User, db: State, now: Now, id: Text) -> Supply {
+  supply_of(db, user, now, id)
+}
+
+// What has changed the crop's supply since it had this revision.
+export query changes_since(user: User, db: State, id: Text, revision: Int) -> List<Happening> {
+  history.newest_first(db, user, id, entry => entry.revision is some(made) and made > revision)
+}
+
+pub fn supply_of(db: State, user: User, now: Moment, id: Str) -> Supply {
+  (crop, this_week) = (access.crop(db, user, id), calendar.this_week(now))
+  var sources = access.offers_for_crop(db, user, id).map((grower_id, offer) => {
+    grower = access.grower(db, user, grower_id).profile
+    Source {
+      grower_id,
+      grower: grower.name,
+      town: grower.town,
+      stage: offer.stage,
+      buyer: account.name_of(db, offer.buyer_id),
+      is_mine: offer.buyer_id == user.id,
+      follow_up: offer.follow_up,
+      price: offer.terms.price,
+      offered: offer.terms.crates.since(this_week),
+      agreed: offer.agreed,
+    }
+  })
+
+  sources.sort_by(source => unicode.name_key(source.grower))
+  Supply {
+    crop_id: id,
+    name: crop.plan.name,
+    crate: crop.plan.crate,
+    revision: crop.revision,
+    this_week,
+    need: crop.plan.need,
+    sources,
+  }
+}
