@@ -1,5 +1,7 @@
 // The rules that State.rules holds every change to. Each compares the book before a change with the
 // book after it.
+import ../share/weekly { Weekly }
+import ../share/weeks { Week }
 import ./book { Offer }
 import ./state { State }
 
@@ -28,6 +30,56 @@ fn is_same_supply(old_offer: Offer?, new_offer: Offer?) -> Bool {
   was.terms == now.terms
     and was.agreed == now.agreed
     and (was.stage == now.stage or (was.stage.is_open and now.stage.is_open))
+}
+
+// Whether nothing has been signed, ended or changed in an agreement.
+pub fn agreements_are_untouched(before: State, after: State) -> Bool {
+  after.offers.all_changes(before.offers, (_, old_offer, new_offer) => {
+    old_offer?.signed_on_revision == new_offer?.signed_on_revision
+      and agreed(old_offer) == agreed(new_offer)
+  })
+}
+
+// A crop that's new in this change, as the sample's are, had no screen to be out of date.
+pub fn signings_saw_the_latest(before: State, after: State) -> Bool {
+  after.offers.all_changes(before.offers, (key, old_offer, new_offer) => {
+    seen = new_offer?.signed_on_revision else return true
+    crop = before.crops.get(key.0) else return true
+    seen == crop.revision or old_offer?.signed_on_revision == seen
+  })
+}
+
+// In the remaining weeks, a signed offer supplies just what it offered, and any other supplies
+// nothing.
+pub fn supply_is_what_was_signed(before: State, after: State, this_week: Week) -> Bool {
+  after.offers.all_changes(before.offers, (_, old_offer, new_offer) => {
+    offer = new_offer else return true
+    if old_offer is some(was) and promised(was) == promised(offer) and was.agreed == offer.agreed {
+      return true
+    }
+
+    offer.agreed.matches(promised(offer), week => week >= this_week)
+  })
+}
+
+pub fn signed_terms_are_fixed(before: State, after: State) -> Bool {
+  after.offers.all_changes(before.offers, (_, old_offer, new_offer) => {
+    old_offer?.stage != :signed or old_offer?.terms == new_offer?.terms
+  })
+}
+
+// A crop that's new in this change may come with a past, as the sample's do.
+pub fn past_supply_is_fixed(before: State, after: State, this_week: Week) -> Bool {
+  after.offers.all_changes(before.offers, (key, old_offer, new_offer) => {
+    not before.crops.has(key.0)
+      or agreed(old_offer).matches(agreed(new_offer), week => week < this_week)
+  })
+}
+
+fn agreed(offer: Offer?) -> Weekly { offer?.agreed else Weekly {} }
+
+fn promised(offer: Offer) -> Weekly {
+  if offer.stage is :signed { offer.terms.crates } else { Weekly {} }
 }
 
 // An entry only goes when its whole crop does.

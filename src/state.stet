@@ -5,6 +5,7 @@ import server/private_rows { Private }
 import server/saved_state
 import server/store
 import ./book { Crop, Entry, Grower, Offer }
+import ./calendar
 import ./roles
 import ./roles { Role }
 import ./rules as book_rules
@@ -53,27 +54,51 @@ pub State is saved_state.Stored {
   keeps_jobs = true
   staff_role = Role.manager.rank()  // The lowest rank for an export that takes `Staff`.
 
-  // This runs after every change, whichever mutation made it. If a rule is broken, nothing is
-  // saved.
+  // These run after every change, whichever mutation made it. If one is broken, nothing is saved.
   fn rules(before: State, after: State, edit tx: saved_state.Tx) {
     State { names, growers: _, crops: _, offers: _, history } = after
-    is_manager = roles.is_manager(tx.role)
+    (is_manager, this_week) = (roles.is_manager(tx.role), calendar.this_week(tx.now))
 
     only_own_name = names.all_changes(before.names, (member_id, _, _) => member_id == tx.user_id)
     tx.guard_rule("only a manager can set someone else's name", only_own_name or is_manager)
 
-    tx.guard_rule(
-      "only a manager sets the crates wanted",
-      is_manager or book_rules.plans_are_untouched(before, after),
-    )
+    may_plan = is_manager or book_rules.plans_are_untouched(before, after)
+    kept_may_plan = tx.keeps_rule("only a manager sets the crates wanted", may_plan)
+    proved require kept_may_plan
 
-    tx.guard_rule("a new plan is a new revision", book_rules.new_plans_are_counted(before, after))
-    tx.guard_rule(
-      "a change to a crop's supply is a new revision",
-      book_rules.supply_changes_are_counted(before, after),
-    )
+    may_sign = is_manager or book_rules.agreements_are_untouched(before, after)
+    kept_may_sign = tx.keeps_rule("only a manager signs an agreement or ends one", may_sign)
+    proved require kept_may_sign
 
-    tx.guard_rule("the history is never rewritten", book_rules.history_is_kept(before, after))
+    // The next three together stop a signing from a screen that's out of date.
+    plans_counted = book_rules.new_plans_are_counted(before, after)
+    kept_plans_counted = tx.keeps_rule("a new plan is a new revision", plans_counted)
+    proved require kept_plans_counted
+
+    supply_counted = book_rules.supply_changes_are_counted(before, after)
+    kept_supply_counted =
+      tx.keeps_rule("a change to a crop's supply is a new revision", supply_counted)
+    proved require kept_supply_counted
+
+    saw_latest = book_rules.signings_saw_the_latest(before, after)
+    kept_saw_latest = tx.keeps_rule("a signing has seen the latest revision", saw_latest)
+    proved require kept_saw_latest
+
+    as_offered = book_rules.supply_is_what_was_signed(before, after, this_week)
+    kept_as_offered = tx.keeps_rule("the supply is what was offered and signed", as_offered)
+    proved require kept_as_offered
+
+    terms_fixed = book_rules.signed_terms_are_fixed(before, after)
+    kept_terms_fixed = tx.keeps_rule("a signed offer doesn't change", terms_fixed)
+    proved require kept_terms_fixed
+
+    past_fixed = book_rules.past_supply_is_fixed(before, after, this_week)
+    kept_past_fixed = tx.keeps_rule("the supply in a past week doesn't change", past_fixed)
+    proved require kept_past_fixed
+
+    history_kept = book_rules.history_is_kept(before, after)
+    kept_history_kept = tx.keeps_rule("the history is never rewritten", history_kept)
+    proved require kept_history_kept
 
     reader = private_rows.read_as(department)
     in_own_name = history.all_new_values(
@@ -81,7 +106,9 @@ pub State is saved_state.Stored {
       row => row.read(reader)?.author_id,
       author_id => author_id == tx.user_id,
     )
-    tx.guard_rule("nobody writes in the history under another's name", in_own_name)
+    kept_in_own_name =
+      tx.keeps_rule("nobody writes in the history under another's name", in_own_name)
+    proved require kept_in_own_name
   }
 
   // A release also tests these on the rows that it starts with.

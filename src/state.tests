@@ -20,6 +20,19 @@ fn offer_of(crates: [weekly.Crates]) -> Offer {
   Offer { terms: Terms { crates: Weekly.starting(9, crates) }, buyer_id: "bo" }
 }
 
+fn signed(offered: [weekly.Crates], agreed: [weekly.Crates] = [], seen: Int = 7) -> Offer {
+  Offer {
+    ..offer_of(offered),
+    stage: :signed,
+    agreed: Weekly.starting(9, agreed),
+    signed_on_revision: seen,
+  }
+}
+
+fn ended(agreed: [weekly.Crates]) -> Offer {
+  Offer { ..offer_of([5, 6, 7]), agreed: Weekly.starting(9, agreed) }
+}
+
 // Saves a grower's offer of leeks, and counts that as a change to their supply.
 fn put_counted(edit db: State, grower_id: Str, offer: Offer) {
   db.offers.put(("leeks", grower_id), offer)
@@ -29,7 +42,7 @@ fn put_counted(edit db: State, grower_id: Str, offer: Offer) {
 fn sample_state() -> State {
   var sample = State {}
   sample.crops.insert("leeks", leeks([50, 50, 50], 7))
-  for id in ["open", "new"] {
+  for id in ["open", "new", "signed"] {
     sample.growers.insert(id, Private(department, Grower {
       profile: Profile { name: "A" },
       added_by: "bo",
@@ -37,6 +50,7 @@ fn sample_state() -> State {
   }
 
   sample.offers.insert(("leeks", "open"), offer_of([5, 6, 7]))
+  sample.offers.insert(("leeks", "signed"), signed([5, 6, 7], agreed: [5, 6, 7], seen: 3))
   sample.history.insert(("leeks", "1"), entry_by("bo"))
   sample
 }
@@ -100,4 +114,39 @@ test "an offer's crop and grower are in the book" {
   expect broken_by(:buyer, db => db.growers.remove("new")) is none
   expect broken_by(:buyer, db => db.growers.remove("open")) == stays
   expect broken_by(:manager, db => db.crops.remove("leeks")) == stays
+}
+
+fn broken_by_saving(role: Role, grower_id: Str, offer: Offer) -> Text? {
+  broken_by(role, db => put_counted(edit db, grower_id, offer))
+}
+
+test "only a manager signs an agreement or ends one" {
+  rule = "only a manager signs an agreement or ends one"
+  signing = signed([5, 6, 7], agreed: [0, 6, 7])
+  expect broken_by_saving(:manager, each("open", "new"), signing) is none
+  expect broken_by_saving(:buyer, each("open", "new"), signing) == rule
+  expect broken_by_saving(:manager, "signed", ended([5])) is none
+  expect broken_by_saving(:buyer, "signed", ended([5])) == rule
+  expect broken_by(:buyer, db => db.offers.remove(("leeks", "signed"))) == rule
+}
+
+test "a signing has seen the latest revision" {
+  expect broken_by_saving(:manager, "open", signed([5, 6, 7], agreed: [0, 6, 7], seen: each(6, 8)))
+    == "a signing has seen the latest revision"
+}
+
+test "the supply is what was offered and signed, and stays so" {
+  rule = "the supply is what was offered and signed"
+  expect broken_by_saving(:manager, "open", signed([5, 6, 7], agreed: [0, 9, 7])) == rule
+  expect broken_by_saving(:manager, "open", signed([5, 6, 7], agreed: [0, 6])) == rule
+  expect broken_by_saving(:manager, "open", ended([0, 6, 7])) == rule
+  expect broken_by_saving(:manager, "signed", ended([5, 6])) == rule
+  expect broken_by_saving(:manager, "signed", signed([5, 6, 9], agreed: [5, 6, 9], seen: 3))
+    == "a signed offer doesn't change"
+}
+
+test "the supply in a past week doesn't change" {
+  rule = "the supply in a past week doesn't change"
+  expect broken_by_saving(:manager, "open", signed([5, 6, 7], agreed: [5, 6, 7])) == rule
+  expect broken_by_saving(:manager, "signed", ended([])) == rule
 }
