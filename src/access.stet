@@ -5,11 +5,11 @@ import server/backend { User }
 import server/private_rows { Private }
 import ./book { Crop, Grower, Offer }
 import ./roles
-import ./state { department, State }
+import ./state { State }
 
 // Everyone with an account works for the department, and may read its private rows.
 pub fn open<T: Copy + Owned>(_user: User, stored: Private<T>) -> T {
-  stored.read(private_rows.read_as(department)) else panic("the department owns every row")
+  stored.read(private_rows.read_as(stored.owner)) else panic("its owner can read it")
 }
 
 // Every grower, by id.

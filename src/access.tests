@@ -5,6 +5,7 @@ import ./account { joined, signed_in }
 import ./helpers { add_crop }
 import ./main { play }
 import ./people { invited }
+import ./sample
 
 // The team shares the whole book. So this fails if a buyer can use what's only for managers, or if
 // someone who is signed out or has left can use anything. It finds each export by itself.
@@ -27,6 +28,7 @@ test "only a manager can tell what a buyer's email address is" with scenarios {
     )
 
     expect add_crop(bo, "Leeks", 10, [5]) fails e and e.kind is :forbidden
+    expect bo.send(Server.sample.load()) fails e and e.kind is :forbidden
   })
 }
 

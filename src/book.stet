@@ -26,7 +26,7 @@ pub data Profile {
   remarks: Remarks = "",
 }
 
-pub data Grower { profile: Profile, added_by: Text }
+pub data Grower { profile: Profile, is_sample: Bool = false }
 
 // What the manager wants of a crop in one season, which runs from the first week that needs crates
 // to the last. `crate` says what one crate holds.
@@ -34,7 +34,7 @@ pub data Plan { name: Name, crate: Line, need: Weekly }
 
 // `revision` goes up with each change to the crop's supply or its plan. That's how a signing can
 // tell that its screen is out of date.
-pub data Crop { plan: Plan, revision: Int = 0 }
+pub data Crop { plan: Plan, revision: Int = 0, is_sample: Bool = false }
 
 // What a grower could supply, and the price of a crate.
 pub data Terms { crates: Weekly, price: Price? = none }
@@ -78,4 +78,4 @@ pub type Event =
   | ended(crates: Int, reason: Text)
 
 // `revision` is the one that the event gave the crop, or none if it left the supply alone.
-pub data Entry { event: Event, at: Moment, author_id: Text, grower_id: Text?, revision: Int? }
+pub data Entry { event: Event, at: Moment, grower_id: Text?, revision: Int? }

@@ -6,7 +6,7 @@ import server/backend { Tx, User }
 import server/private_rows { Private }
 import ./access
 import ./book { Grower, Profile }
-import ./state { department, State }
+import ./state { State }
 
 pub data ListedGrower {
   key id: Text,
@@ -34,7 +34,7 @@ export query list(user: User, db: State) -> List<ListedGrower> {
 export mutation add(user: User, edit db: State, edit tx: Tx, profile: Profile) -> Text {
   id = tx.new_id()
   check_is_not_listed(db, user, id, profile)
-  db.growers.insert(id, Private(department, Grower { profile, added_by: user.id }))
+  db.growers.insert(id, Private(user.id, Grower { profile }))
   id
 }
 

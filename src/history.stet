@@ -4,7 +4,7 @@ import server/private_rows { Private }
 import ./access
 import ./account
 import ./book { Entry, Event, Offer }
-import ./state { department, State }
+import ./state { State }
 
 // An entry as the page shows it. `grower` is blank if it's about the crop as a whole.
 pub data Happening {
@@ -30,7 +30,7 @@ pub fn newest_first(
       id: row.key().1,
       event: entry.event,
       at: entry.at,
-      author: account.name_of(db, entry.author_id),
+      author: account.name_of(db, row.value().owner),
       grower: if entry.grower_id is some(id) { access.grower_name(db, user, id) } else { "" },
       revision: entry.revision,
     })
@@ -50,12 +50,12 @@ pub fn record_change(edit db: State, edit tx: Tx, crop_id: Str, grower_id: Text?
   var crop = db.crops.get(crop_id) else panic("the caller has just found this crop")
   crop.revision += 1
   db.crops.put(crop_id, crop)
-  entry = Entry { event, at: tx.now, author_id: tx.user_id, grower_id, revision: crop.revision }
-  db.history.insert((crop_id, tx.new_id()), Private(department, entry))
+  entry = Entry { event, at: tx.now, grower_id, revision: crop.revision }
+  db.history.insert((crop_id, tx.new_id()), Private(tx.user_id, entry))
 }
 
 // Records something that leaves the crop's supply alone.
 pub fn record(edit db: State, edit tx: Tx, crop_id: Str, grower_id: Text, event: Event) {
-  entry = Entry { event, at: tx.now, author_id: tx.user_id, grower_id, revision: none }
-  db.history.insert((crop_id, tx.new_id()), Private(department, entry))
+  entry = Entry { event, at: tx.now, grower_id, revision: none }
+  db.history.insert((crop_id, tx.new_id()), Private(tx.user_id, entry))
 }

@@ -17,9 +17,8 @@ import ./people
 import ./routes
 import ./state { database }
 
-// Apart from the rules, only access.open can look inside a private row, and it takes a signed-in
-// user.
-claim never uses private_rows.read_as except [access.open, state.State.rules]
+// Only access.open, which takes a signed-in user, can look inside a private row.
+claim never uses private_rows.read_as except [access.open]
 
 fn main() {
   system.private_file_modes()  // so that this machine's other users can't read what it saves

@@ -40,12 +40,12 @@ pub fn agreements_are_untouched(before: State, after: State) -> Bool {
   })
 }
 
-// A crop that's new in this change, as the sample's are, had no screen to be out of date.
 pub fn signings_saw_the_latest(before: State, after: State) -> Bool {
   after.offers.all_changes(before.offers, (key, old_offer, new_offer) => {
     seen = new_offer?.signed_on_revision else return true
-    crop = before.crops.get(key.0) else return true
-    seen == crop.revision or old_offer?.signed_on_revision == seen
+    before.crops.get(key.0)?.revision == seen
+      or old_offer?.signed_on_revision == seen
+      or is_sample_coming_or_going(before, after, key.0)
   })
 }
 
@@ -58,21 +58,34 @@ pub fn supply_is_what_was_signed(before: State, after: State, this_week: Week) -
       return true
     }
 
-    offer.agreed.matches(promised(offer), week => week >= this_week)
+    offer.agreed == promised(offer)
+      or offer.agreed.matches(promised(offer), week => week >= this_week)
   })
 }
 
 pub fn signed_terms_are_fixed(before: State, after: State) -> Bool {
   after.offers.all_changes(before.offers, (_, old_offer, new_offer) => {
-    old_offer?.stage != :signed or old_offer?.terms == new_offer?.terms
+    (some(was), some(now)) = (old_offer, new_offer) else return true
+    was.stage is not :signed or was.terms == now.terms
   })
 }
 
-// A crop that's new in this change may come with a past, as the sample's do.
 pub fn past_supply_is_fixed(before: State, after: State, this_week: Week) -> Bool {
   after.offers.all_changes(before.offers, (key, old_offer, new_offer) => {
-    not before.crops.has(key.0)
+    is_sample_coming_or_going(before, after, key.0)
       or agreed(old_offer).matches(agreed(new_offer), week => week < this_week)
+  })
+}
+
+// The sample's crops come with a past, and take it away with them.
+fn is_sample_coming_or_going(before: State, after: State, crop_id: Str) -> Bool {
+  (not before.crops.has(crop_id) and after.crops.get(crop_id)?.is_sample == true)
+    or (not after.crops.has(crop_id) and before.crops.get(crop_id)?.is_sample == true)
+}
+
+pub fn real_crops_stay_real(before: State, after: State) -> Bool {
+  after.crops.all_changes(before.crops, (_, old_crop, new_crop) => {
+    old_crop?.is_sample != false or new_crop?.is_sample != true
   })
 }
 

@@ -12,11 +12,9 @@ import ./rules as book_rules
 
 pub type UserName = book.Name
 
-// The owner of every private row.
-pub const department = "department"
-
 // Growers' contact details and what they've said would hurt most to leak, so those rows are
-// private.
+// private. Each
+// one's owner is the person who added it.
 pub type State {
   // By user id. Show these to others, and not email addresses.
   pub names: store.Table<Text, UserName> = store.Table(),
@@ -31,6 +29,11 @@ pub type State {
 }
 
 pub State is store.Tables
+
+// Whether the book has nothing in it yet.
+pub fn State.is_blank(self) -> Bool {
+  @growers.size() == 0 and @crops.size() == 0 and @offers.size() == 0 and @history.size() == 0
+}
 
 pub data OfferIndexes { grower: store.Index<Text> }
 
@@ -96,16 +99,15 @@ pub State is saved_state.Stored {
     kept_past_fixed = tx.keeps_rule("the supply in a past week doesn't change", past_fixed)
     proved require kept_past_fixed
 
+    stays_real = book_rules.real_crops_stay_real(before, after)
+    kept_stays_real = tx.keeps_rule("a real crop never becomes a sample", stays_real)
+    proved require kept_stays_real
+
     history_kept = book_rules.history_is_kept(before, after)
     kept_history_kept = tx.keeps_rule("the history is never rewritten", history_kept)
     proved require kept_history_kept
 
-    reader = private_rows.read_as(department)
-    in_own_name = history.all_new_values(
-      before.history,
-      row => row.read(reader)?.author_id,
-      author_id => author_id == tx.user_id,
-    )
+    in_own_name = history.all_new_values(before.history, row => row.owner, id => id == tx.user_id)
     kept_in_own_name =
       tx.keeps_rule("nobody writes in the history under another's name", in_own_name)
     proved require kept_in_own_name

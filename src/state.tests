@@ -12,8 +12,8 @@ fn leeks(need: [weekly.Crates], revision: Int) -> Crop {
 }
 
 fn entry_by(author_id: Str) -> Private<Entry> {
-  entry = Entry { event: :planned(150), at: now, author_id, grower_id: none, revision: none }
-  Private(department, entry)
+  entry = Entry { event: :planned(150), at: now, grower_id: none, revision: none }
+  Private(author_id, entry)
 }
 
 fn offer_of(crates: [weekly.Crates]) -> Offer {
@@ -43,10 +43,7 @@ fn sample_state() -> State {
   var sample = State {}
   sample.crops.insert("leeks", leeks([50, 50, 50], 7))
   for id in ["open", "new", "signed"] {
-    sample.growers.insert(id, Private(department, Grower {
-      profile: Profile { name: "A" },
-      added_by: "bo",
-    }))
+    sample.growers.insert(id, Private("bo", Grower { profile: Profile { name: "A" } }))
   }
 
   sample.offers.insert(("leeks", "open"), offer_of([5, 6, 7]))
@@ -149,4 +146,10 @@ test "the supply in a past week doesn't change" {
   rule = "the supply in a past week doesn't change"
   expect broken_by_saving(:manager, "open", signed([5, 6, 7], agreed: [5, 6, 7])) == rule
   expect broken_by_saving(:manager, "signed", ended([])) == rule
+}
+
+test "a real crop never becomes a sample" {
+  disguised = Crop { ..leeks([50, 50, 50], 8), is_sample: true }
+  expect broken_by(:manager, db => db.crops.put("leeks", disguised))
+    == "a real crop never becomes a sample"
 }

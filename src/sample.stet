@@ -1,0 +1,75 @@
+// A sample book, which a manager can load to try the app, and clear away afterward.
+import calls
+import server/backend { Tx, User }
+import server/private_rows { Private }
+import ../share/weekly { Weekly }
+import ./access
+import ./book { Crop, Entry, Grower, Offer }
+import ./calendar
+import ./sample_book { crops_on, grower_id, profile_of, SampleCrop, talks_of }
+import ./sample_data { Farm }
+import ./state { State }
+
+export mutation load(user: User, edit db: State, edit tx: Tx) {
+  access.check_may_plan(user)
+  if not db.is_blank() {
+    fail calls.invalid("The sample can only be loaded into an empty book.")
+  }
+
+  for farm in Farm.all {
+    grower = Grower { profile: profile_of(farm), is_sample: true }
+    db.growers.put(grower_id(farm), Private(user.id, grower))
+  }
+
+  (crops, stamp) = (crops_on(calendar.today(tx.now)), tx.new_id())
+  for crop in crops { add_crop(edit db, crop, user.id) }
+  for said in talks_of(crops) {
+    entry = Entry {
+      event: :talked(said.talk),
+      at: tx.now,
+      grower_id: said.grower_id,
+      revision: none,
+    }
+
+    db.history.insert((said.crop_id, "{stamp}-{said.grower_id}"), Private(tx.user_id, entry))
+  }
+}
+
+// This takes whatever has been added to the sample's crops too. One of its growers stays if they
+// have an offer for a real crop.
+export mutation clear(user: User, edit db: State) {
+  access.check_may_plan(user)
+  original = copy db.crops
+  for id in db.crops.all().keys() {
+    if original.get(id)?.is_sample == true { db.crops.remove(id) }
+  }
+
+  for key in db.offers.all().keys() {
+    if original.get(key.0)?.is_sample == true and not db.crops.has(key.0) { db.offers.remove(key) }
+  }
+
+  for key in db.history.all().keys() {
+    if not db.crops.has(key.0) { db.history.remove(key) }
+  }
+
+  for id, grower in access.growers(db, user) {
+    if grower.is_sample and db.offers.count_by(it => it.grower, id) == 0 { db.growers.remove(id) }
+  }
+}
+
+fn add_crop(edit db: State, crop: SampleCrop, buyer_id: Str) {
+  db.crops.insert(crop.id, Crop { plan: crop.plan, is_sample: true })
+  for sample in crop.offers {
+    is_signed = sample.stage is :signed
+    offer = Offer {
+      terms: sample.terms,
+      buyer_id,
+      stage: sample.stage,
+      follow_up: sample.follow_up,
+      agreed: if is_signed { sample.terms.crates } else { Weekly {} },
+      signed_on_revision: if is_signed { 0 } else { none },
+    }
+
+    db.offers.insert((crop.id, sample.grower_id), offer)
+  }
+}
