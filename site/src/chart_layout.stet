@@ -1,0 +1,57 @@
+// Works out what a supply chart draws.
+import ../../share/outlook { Balance, Outlook }
+import ../../share/weeks
+import ../../share/weeks { Week }
+
+// A column's parts, from the bottom up. The first four add up to the week's need.
+pub type Part = signed | filled | short | missed | surplus | extra
+
+pub data Segment { key part: Part, crates: Int }
+
+pub data Column { key week: Week, now: Balance, trial: Balance, month: Text? }
+
+// `trial` is the same outlook with some more growers signed.
+pub fn columns(now: Outlook, trial: Outlook) -> List<Column> {
+  List.filled_by(now.balances.size, i => {
+    week = now.balances[i].week
+    Column { week, now: now.balances[i], trial: trial.balances[i], month: month_begun(week) }
+  })
+}
+
+// A week belongs to the month that its Thursday is in, as it does to the year.
+pub fn month_begun(week: Week) -> Text? {
+  thursday = try weeks.monday(week).plus_days(3)
+  if thursday.day <= 7 { weeks.month_label(thursday) } else { none }
+}
+
+pub fn Column.segments(self) -> List<Segment> {
+  (surplus, trial_surplus) = (@now.signed - @now.covered(), @trial.signed - @trial.covered())
+  parts = [
+    Segment { part: :signed, crates: @now.covered() },
+    Segment { part: :filled, crates: @trial.covered() - @now.covered() },
+    Segment {
+      part: if @now.is_over { :missed } else { :short },
+      crates: @now.need - @trial.covered(),
+    },
+    Segment { part: :surplus, crates: surplus },
+    Segment { part: :extra, crates: trial_surplus - surplus },
+  ]
+
+  parts.filter(segment => segment.crates > 0)
+}
+
+pub fn Column.description(self) -> Text {
+  var text = "{weeks.dated_label(@week)}: {@now.need} wanted, {@now.signed} signed"
+  if @now.is_over { return "{text}, over" }
+  if @trial.signed > @now.signed { text += ", {@trial.signed - @now.signed} more if signed" }
+  if @trial.shortage() > 0 { "{text}, {@trial.shortage()} short" } else { text }
+}
+
+// Returns round numbers from 0 up. The last is the top of the chart.
+pub fn ticks(shown: [Column]) -> List<Int> {
+  tallest = shown.map(column => max(Int(column.now.need), Int(column.trial.signed))).max() else 0
+  var power = 1
+  while power * 25 < tallest { power *= 10 }
+  step = [power, power * 2, power * 5].first_where(it => it * 5 >= tallest) else power * 5
+  List.filled_by(max(1, tallest.ceil_div(step)) + 1, i => i * step)
+}

@@ -1,0 +1,58 @@
+// One crop's season, and who could fill the rest of it.
+import ../../share/outlook { Outlook, percent_covered }
+import ../../share/weeks
+import ../../src/crops
+import ./layout { Shell }
+import ./supply_chart { SupplyChart }
+import ./words
+
+view CropScreen(id: Text) at "/crops/{id}" in Shell {
+  live supply = await Server.crops.get(id)
+  live now = @supply.outlook()
+
+  <title>{@supply.name}</title>
+  <header>
+    <hgroup>
+      <h1>{@supply.name}</h1>
+      <p>
+        {words.season(@supply.need)}
+        if not @supply.crate.is_blank() { " · a crate holds {@supply.crate}" }
+      </p>
+    </hgroup>
+  </header>
+  if @supply.is_over() {
+    <p class="alert">"This season is over."</p>
+  } else {
+    <Figures now={@now}/>
+  }
+  <SupplyChart now={@now} trial={@now} this_week={@supply.this_week}/>
+}
+
+view Figures(now: Outlook) {
+  live short_weeks = now.short_weeks()
+  live wanted_weeks = now.remaining().count(balance => balance.need > 0)
+
+  <dl class="stats">
+    <div>
+      <dt>"Crates short"</dt>
+      <dd class.shortage={now.shortage() > 0}>{now.shortage().with_commas()}</dd>
+      <dd>"of {now.need().with_commas()} still wanted"</dd>
+    </div>
+    <div>
+      <dt>"Weeks short"</dt>
+      <dd>"{@short_weeks.size} of {@wanted_weeks}"</dd>
+      <dd>
+        if @short_weeks.is_empty() {
+          "Every week is covered"
+        } else {
+          {weeks.runs_label(@short_weeks)}
+        }
+      </dd>
+    </div>
+    <div>
+      <dt>"Signed"</dt>
+      <dd>"{percent_covered(now.need(), now.shortage())}%"</dd>
+      <dd>"of the remaining need"</dd>
+    </div>
+  </dl>
+}

@@ -1,0 +1,44 @@
+.chart { margin: 0; --labels: 2.6rem }
+
+.plot {
+  position: relative;
+  display: flex;
+  height: 15rem;
+  margin: 1.5rem 0 var(--labels) 2.5rem;
+}
+
+.tick { position: absolute; inset-inline: 0; border-top: 1px solid var(--border) }
+.tick span { position: absolute; right: calc(100% + .5rem); translate: 0 -55% }
+.tick span, .week-number, .month { font-size: .75rem; color: var(--muted-foreground) }
+
+.week { position: relative; flex: 1; min-width: 0; max-width: 6rem }
+.week:hover { background: color-mix(in srgb, var(--foreground) 5%, transparent) }
+.bar { display: flex; flex-direction: column-reverse; height: 100%; padding-inline: 9% }
+.part { flex: none; transition: height .2s }
+.over .bar { opacity: .4 }
+
+.need-line { position: absolute; inset-inline: 0; border-top: 2px solid var(--foreground) }
+.need-line b {
+  position: absolute;
+  inset: auto 0 .25rem;
+  font-size: .75rem;
+  text-align: center;
+  color: var(--short-text);
+}
+
+.week-number { position: absolute; inset: calc(100% + .25rem) 0 auto; text-align: center }
+.month { position: absolute; top: calc(100% + 1.4rem); left: 15%; font-weight: 600 }
+.current .week-number { border-radius: 1rem; background: var(--foreground); color: var(--background) }
+
+figcaption { display: flex; flex-wrap: wrap; gap: .25rem 1.25rem; padding-top: .5rem }
+figcaption span { display: flex; align-items: center; gap: .4rem; font-size: .8125rem }
+
+/* Narrow columns have no room for their numbers. The months and the tooltips remain. */
+.crowded .need-line b { font-size: .625rem }
+@media (width < 52rem) {
+  .plot { height: 11rem }
+  .need-line b, .week-number { display: none }
+  .current .week-number { display: block; height: .3rem; font-size: 0 }
+  .month { top: calc(100% + .7rem) }
+  .plot { margin-bottom: 1.9rem }
+}

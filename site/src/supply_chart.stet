@@ -1,0 +1,66 @@
+// Charts signed supply against need, with a column for each week.
+import ../../share/outlook { Outlook }
+import ../../share/weeks
+import ../../share/weeks { Week }
+import ./chart_layout
+import ./chart_layout { Column }
+
+// What `trial` has signed beyond `now` is drawn in gold.
+pub view SupplyChart(now: Outlook, trial: Outlook, this_week: Week) {
+  live columns = chart_layout.columns(now, trial)
+  live ticks = chart_layout.ticks(@columns)
+  live top = @ticks.last() else 1
+
+  <figure class="chart" class.crowded={@columns.size > 36}>
+    <div class="plot">
+      for tick in @ticks {
+        <div class="tick" aria-hidden="true" style.bottom="{percent(tick, @top)}%">
+          <span>{tick.with_commas()}</span>
+        </div>
+      }
+      for column in @columns {
+        <WeekColumn column={column} top={@top} is_current={column.week == this_week}/>
+      }
+    </div>
+    <figcaption>
+      <span><i class="swatch need"></i>"Crates wanted"</span>
+      <span><i class="swatch signed"></i>"Signed"</span>
+      if trial != now { <span><i class="swatch filled"></i>"Filled if signed"</span> }
+      <span><i class="swatch short"></i>"Short"</span>
+      if @columns.any(column => column.trial.signed > column.now.need) {
+        <span><i class="swatch surplus"></i>"Surplus"</span>
+      }
+      if @columns.any(column => column.now.is_over) {
+        <span><i class="swatch missed"></i>"Past weeks"</span>
+      }
+    </figcaption>
+  </figure>
+}
+
+view WeekColumn(column: Column, top: Int, is_current: Bool) {
+  live description = column.description()
+
+  <div
+    class="week"
+    class.over={column.now.is_over}
+    class.current={is_current}
+    role="img"
+    aria-label={@description}
+    data-tip={@description}
+  >
+    <div class="bar">
+      for segment in column.segments() {
+        <div class="part {segment.part.name}" style.height="{percent(segment.crates, top)}%"></div>
+      }
+      if column.now.need > 0 {
+        <div class="need-line" style.bottom="{percent(column.now.need, top)}%">
+          if column.trial.shortage() > 0 { <b>"{column.trial.shortage()}"</b> }
+        </div>
+      }
+    </div>
+    <span class="week-number">"{weeks.number(column.week)}"</span>
+    <span class="month">{column.month else ""}</span>
+  </div>
+}
+
+fn percent(crates: Int, top: Int) -> F64 { F64(crates * 1_000 / top) / 10.0 }

@@ -1,0 +1,32 @@
+// How figures and dates are written.
+import time
+import ../../share/prices { Price }
+import ../../share/weekly { Weekly }
+import ../../share/weeks
+
+// As in "1,200 crates".
+pub fn crates(count: Int) -> Text {
+  if count == 1 { "1 crate" } else { "{count.with_commas()} crates" }
+}
+
+pub fn price(amount: Price?) -> Text {
+  if amount is some(euros) { "€{euros} a crate" } else { "No price yet" }
+}
+
+// As in "5 Apr 2027".
+pub fn date(day: time.Date) -> Text { "{weeks.day_label(day)} {day.year}" }
+
+// As in "5 Apr to 19 Sep 2027".
+pub fn season(need: Weekly) -> Text {
+  wanted = need.weeks()
+  (some(first), some(last)) = (wanted.first(), wanted.last()) else return ""
+  (start, end) =
+    (weeks.monday(first), time.Date.from_day_number(weeks.monday(last).day_number() + 6))
+  "{if start.year == end.year { weeks.day_label(start) } else { date(start) }} to {date(end)}"
+}
+
+// As in "120 crates in W14–W16".
+pub fn delivery(offered: Weekly) -> Text {
+  if offered.is_empty() { return "No crates in the remaining weeks" }
+  "{crates(offered.total())} in {weeks.runs_label(offered.weeks())}"
+}
