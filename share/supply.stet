@@ -44,6 +44,16 @@ pub fn Supply.prospects(self) -> List<Prospect> {
     .map(source => Prospect { id: source.grower_id, offered: source.offered })
 }
 
+// The outlook if these growers signed too. One who has since signed or refused makes no difference.
+pub fn Supply.outlook_with(self, grower_ids: [Text]) -> Outlook {
+  var trial = @outlook()
+  for prospect in @prospects() {
+    if grower_ids.has(prospect.id) { trial = trial.after_signing(prospect.offered) }
+  }
+
+  trial
+}
+
 pub fn Supply.source(self, grower_id: Str) -> Source? {
   @sources.first_where(source => source.grower_id == grower_id)
 }

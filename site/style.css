@@ -13,6 +13,13 @@
   --short-tint: light-dark(#fde6e9, #43222a);
 }
 
+.columns { column-gap: 3rem }
+.columns > .stack { align-content: start }
+.trial { min-height: 2rem }
+@media (width < 48rem) {
+  .stats { grid-template-columns: repeat(auto-fit, minmax(6rem, 1fr)); column-gap: 1rem }
+}
+
 .shortage { color: var(--short-text) }
 
 /* The parts of a chart, and their swatches in its legend. */
@@ -37,3 +44,22 @@
 .sign-in-again > .row { order: -1 }
 .sign-in-again::backdrop { background: var(--background) }
 fieldset[name=code] { display: contents }
+
+/* A list of growers with their credit. */
+.ranking > li { flex-wrap: nowrap; align-items: center }
+.ranking input { align-self: center; margin: 0 }
+.ranking .place { width: 1rem; color: var(--muted-foreground); font-variant-numeric: tabular-nums }
+.ranking .summary { flex: 1; min-width: 0 }
+.list a { color: inherit; font-weight: 550; text-decoration: none }
+.list a:hover { text-decoration: underline }
+.credit { flex: none; width: 6.5rem; text-align: end }
+.credit b { display: block; font-size: 1.25rem; line-height: 1.2; font-variant-numeric: tabular-nums }
+.credit small { white-space: nowrap }
+
+.ranking .strip { flex: none; gap: 1px; width: 14rem; height: 2.5rem; border-bottom: 1px solid var(--border) }
+@media (width >= 48rem) { .strip { display: flex } }
+.strip > div { display: flex; flex: 1; flex-direction: column-reverse }
+
+.shortlist ol { margin: 0; padding-inline-start: 1.25rem }
+.shortlist li b { float: inline-end; font-variant-numeric: tabular-nums }
+.shortlist li + li { margin-top: .35rem }

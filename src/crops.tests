@@ -1,8 +1,9 @@
 import test_tabs { BrowserTab, css }
-import server/scenarios { TestClient, wait }
+import server/scenarios { TestClient, becomes_true, wait }
 import ./account { joined, signed_in }
-import ./helpers { add_crop, add_offer, sign_now }
+import ./helpers { add_crop, add_offer, seen_offer, sign_now }
 import ./main { play }
+import ./approaches
 
 // Weeks 9 to 12 each need 100 crates, and the signed supply is 20, 130, 70 and 0.
 pub fn add_strawberries(manager: TestClient) -> Text {
@@ -49,5 +50,57 @@ test "a week stops being short when it ends, even on an open screen" with scenar
     tab.close()
     wait(504h)
     expect signed_in("admin").open_tab("/crops/{crop}").is_visible("This season is over.")
+  })
+}
+
+test "growers are ranked by the shortage that they'd remove" with scenarios, test_tabs {
+  play(() => {
+    (manager, ann) = (signed_in("admin"), joined("ann"))
+    crop = add_strawberries(manager)
+    _ = add_offer(ann, crop, "Peak", 10, [900, 900])
+    late = add_offer(ann, crop, "Late", 12, [45, 5])
+    _ = add_offer(ann, crop, "Idle", 10, [10])
+    _ = add_offer(ann, crop, "Twin", 12, [40])
+    refuser = add_offer(ann, crop, "Refuser", 9, [100, 100, 100, 100])
+    ann.send(Server.approaches.refuse(seen_offer(ann, crop, refuser), "No."))
+
+    tab = ann.open_tab("/crops/{crop}")
+    expect tab.texts(css(".ranking a")) == ["Late", "Twin", "Peak", "Idle"]
+    expect tab.texts(css(".credit b")) == ["45", "40", "30", "0"]
+    expect tab.texts(css(".credit small"))[..2] == ["of 50 offered", "of 40 offered"]
+    expect tab.texts(css(".summary small"))[2..]
+      == ["Helps in W11", "Only offers weeks that aren't short"]
+    expect tab.attribute(css(".ranking li:nth-child(3) .strip > :nth-child(3) .filled"), "style")
+      == "height: 3%;"
+    expect tab.texts(css("[aria-label=Signed] small"))
+      == ["150 crates in W9–W11", "70 crates in W10–W11"]
+    expect tab.texts(css("[aria-label=Refused] a")) == ["Refuser"]
+
+    // That leaves 55 short in week 12. A bigger offer from Twin only gets credit for those.
+    sign_now(manager, crop, late)
+    _ = add_offer(ann, crop, "Huge", 12, [500])
+    expect becomes_true(5s, () => tab.texts(css(".credit b")) == ["55", "40", "30", "0"])
+  })
+}
+
+test "the shortlist can be tried on the chart, and says what it leaves" with scenarios, test_tabs {
+  play(() => {
+    manager = signed_in("admin")
+    crop = add_strawberries(manager)
+    _ = add_offer(manager, crop, "Late", 12, [90])
+    _ = add_offer(manager, crop, "Twin", 12, [80])
+    _ = add_offer(manager, crop, "Peak", 10, [10, 50])
+    tab = manager.open_tab("/crops/{crop}")
+    expect tab.texts(css(".shortlist li")) == ["Late +90", "Peak +30", "Twin +10"]
+    expect tab.is_visible("The open offers leave 80 crates short. Look for new growers for W9.")
+
+    tab.click("Try Twin on the chart")
+    expect tab.has_text(css(".trial"), "With 1 more grower: 80 crates filled, 130 still short.")
+    expect charted(tab, "W12", "filled") == "height: 53.3%;"
+    tab.click("Try these on the chart")
+    expect tab.has_text(css(".trial"), "With 3 more growers: 130 crates filled, 80 still short.")
+    expect tab.texts(css(".need-line b")) == ["80"] and tab.is_checked("Try Peak on the chart")
+    tab.click("Clear")
+    expect tab.texts(css(".need-line b")) == ["80", "30", "100"]
   })
 }

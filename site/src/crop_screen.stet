@@ -2,13 +2,18 @@
 import ../../share/outlook { Outlook, percent_covered }
 import ../../share/weeks
 import ../../src/crops
+import ./crop_panels { SettledPanel, ShortlistPanel }
 import ./layout { Shell }
+import ./ranking_list { RankingList }
 import ./supply_chart { SupplyChart }
 import ./words
 
 view CropScreen(id: Text) at "/crops/{id}" in Shell {
   live supply = await Server.crops.get(id)
+  var tried: List<Text> = []
   live now = @supply.outlook()
+  live trial = @supply.outlook_with(@tried)
+  live tried_count = @supply.prospects().count(prospect => @tried.has(prospect.id))
 
   <title>{@supply.name}</title>
   <header>
@@ -25,7 +30,25 @@ view CropScreen(id: Text) at "/crops/{id}" in Shell {
   } else {
     <Figures now={@now}/>
   }
-  <SupplyChart now={@now} trial={@now} this_week={@supply.this_week}/>
+  <SupplyChart now={@now} trial={@trial} this_week={@supply.this_week}/>
+  <p class="trial row" role="status">
+    if @tried_count > 0 {
+      "With {@tried_count.with_noun("more grower", "more growers")}: {words.crates(@now.shortage() - @trial.shortage())} filled, {@trial.shortage().with_commas()} still short."
+      <button class="small" on.click={@tried = []}>"Clear"</button>
+    } else if not @supply.prospects().is_empty() {
+      <span class="muted">"Tick any of the growers below to try them on the chart."</span>
+    }
+  </p>
+  <div class="columns">
+    <div class="wide stack"><RankingList supply={@supply} tried={edit @tried}/></div>
+    <div class="stack">
+      if not @supply.is_over() {
+        <ShortlistPanel supply={@supply} on.show={@tried = value}/>
+      }
+      <SettledPanel supply={@supply} stage={:signed}/>
+      <SettledPanel supply={@supply} stage={:refused}/>
+    </div>
+  </div>
 }
 
 view Figures(now: Outlook) {

@@ -1,4 +1,4 @@
-.chart { margin: 0; --labels: 2.6rem }
+.chart { margin-inline: 0; --labels: 2.6rem }
 
 .plot {
   position: relative;

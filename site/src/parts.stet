@@ -1,0 +1,29 @@
+// Small pieces that several screens draw.
+import ../../share/outlook { Outlook }
+import ../../share/stages { Stage }
+import ../../share/weekly { Weekly }
+
+pub view StageBadge(stage: Stage) { <span class="badge {tone(stage)}">{stage.label}</span> }
+
+table tone(stage: Stage) -> Literal {
+  :to_approach => ""
+  :contacted   => "hue-1"
+  :negotiating => "hue-2"
+  :ready       => "warning"
+  :signed      => "success"
+  :refused     => "danger"
+}
+
+// A thumbnail of an offer over the remaining weeks. Gold crates fill a shortage, and pale ones
+// don't. `top` is the number of crates that's as tall as the thumbnail.
+pub view OfferStrip(now: Outlook, offered: Weekly, top: Int) {
+  <div class="strip wide-only" aria-hidden="true">
+    for balance in now.remaining() {
+      (count, credit) = (offered.at(balance.week), balance.credit(offered))
+      <div>
+        <div class="part filled" style.height="{credit * 100 / max(top, 1)}%"></div>
+        <div class="part extra" style.height="{(count - credit) * 100 / max(top, 1)}%"></div>
+      </div>
+    }
+  </div>
+}
