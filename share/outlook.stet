@@ -55,6 +55,10 @@ pub fn Outlook.need(self) -> Int { @remaining().sum(balance => Int(balance.need)
 
 pub fn Outlook.shortage(self) -> Int { @balances.sum(balance => Int(balance.shortage())) }
 
+pub fn Outlook.shortage_in(self, week: Week) -> Int {
+  @balances.first_where(balance => balance.week == week)?.shortage() else 0
+}
+
 pub fn Outlook.short_weeks(self) -> List<Week> {
   @balances.filter(balance => balance.shortage() > 0).map(balance => balance.week)
 }

@@ -63,3 +63,25 @@ fieldset[name=code] { display: contents }
 .shortlist ol { margin: 0; padding-inline-start: 1.25rem }
 .shortlist li b { float: inline-end; font-variant-numeric: tabular-nums }
 .shortlist li + li { margin-top: .35rem }
+
+/* Forms. */
+form.roomy { max-width: none }
+form.roomy h2 { margin-top: 1rem }
+.fields { display: grid; grid-template-columns: repeat(auto-fill, minmax(min(15rem, 100%), 1fr)); gap: 1rem }
+
+.run-filler {
+  display: flex;
+  flex-wrap: wrap;
+  align-items: start;
+  gap: .75rem;
+  padding: 1rem;
+  border-radius: var(--radius);
+  background: var(--muted);
+}
+.run-filler > div { width: 9rem }
+.run-filler > button { margin-top: 1.6rem }
+
+.week-fields { display: grid; grid-template-columns: repeat(auto-fill, minmax(6rem, 1fr)); gap: 1rem .75rem }
+.week-fields span { font-size: .8125rem; font-weight: 400; white-space: nowrap }
+.week-fields input { text-align: end }
+.week-fields small { text-align: end }

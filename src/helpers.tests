@@ -1,6 +1,7 @@
 // What the scenes share. Each begins on Monday, March 1, 2027, which is in week 9.
 import calls { Edit, Seen }
 import time
+import test_tabs { BrowserTab }
 import server/scenarios { TestClient }
 import ../share/cells
 import ../share/cells { Cell }
@@ -51,4 +52,11 @@ pub fn seen_offer(buyer: TestClient, crop: Str, grower: Str) -> Seen<OfferSeen> 
 pub fn sign_now(manager: TestClient, crop: Str, grower: Str) {
   revision = manager.send(Server.crops.get(crop)).revision
   manager.send(Server.agreements.sign(crop, grower, Seen.of(revision)))
+}
+
+pub fn fill_run(tab: BrowserTab, first: Str, last: Str, crates: Int) {
+  tab.type("From", first)
+  tab.type("To", last)
+  tab.type("Crates a week", "{crates}")
+  tab.click("Fill")
 }

@@ -5,6 +5,7 @@ import server/backend { Now, Tx, User }
 import ../share/cells
 import ../share/cells { Cell }
 import ../share/weekly { Weekly }
+import ../share/weeks { Week }
 import ./access
 import ./book { Crop, Line, Name, Plan }
 import ./calendar
@@ -23,6 +24,12 @@ fn PlanForm.of(plan: Plan, now: Moment) -> PlanForm {
 
 export query form(user: User, db: State, now: Now, id: Text) -> PlanForm {
   PlanForm.of(access.crop_to_plan(db, user, id).plan, now)
+}
+
+// The earliest week that a new crop's season can start in.
+export query first_open_week(user: User, now: Now) -> Week {
+  access.check_may_plan(user)
+  calendar.this_week(now)
 }
 
 // Returns the new crop's id.

@@ -1,7 +1,9 @@
+import test_tabs { css }
 import server/scenarios { wait }
 import ./account { joined, signed_in }
-import ./helpers { add_crop, typed }
+import ./helpers { add_crop, fill_run, typed }
 import ./main { play }
+import ./people { invited }
 
 test "only a manager adds, changes or removes a crop" with scenarios {
   play(() => {
@@ -45,5 +47,59 @@ test "a week that's over drops out of the form, and can't be changed" with scena
     rewritten = Edit.of(saved, PlanForm { ..saved, need: typed(9, [99, 20, 30]) })
     expect manager.send(Server.plans.update(id, rewritten)) == saved
     manager.send(Server.plans.remove(id, Seen.of(1)))  // Nothing changed, so nor did the revision.
+  })
+}
+
+// ## Through the page
+
+test "a manager fills runs of weeks, adjusts one, and adds the crop" with scenarios, test_tabs {
+  play(() => {
+    tab = signed_in("admin").open_tab("/new-crop")
+    tab.type("Crop", "Melons")
+    fill_run(tab, "W11, 15 Mar 2027", "W12, 22 Mar 2027", 40)
+    fill_run(tab, "W9, 1 Mar 2027", "W9, 1 Mar 2027", 10)
+    fill_run(tab, "W14, 5 Apr 2027", "W12, 22 Mar 2027", 25)
+    tab.type("Crates in W13, 29 Mar", "")
+    expect tab.is_visible("100 crates in all")
+
+    tab.type("Crates a week", "7")
+    expect tab.is_disabled("Add the crop") and tab.is_visible("Press Fill to use 7, or clear it.")
+    tab.type("Crates a week", "")
+    tab.type("Crates in W10, 8 Mar", "-3")
+    tab.click("Add the crop")
+    expect tab.is_visible("Enter a whole number of crates, up to 99,999.")
+    tab.type("Crates in W10, 8 Mar", "0")
+    tab.click("Add the crop")
+    expect tab.texts(css(".need-line b")) == ["10", "40", "25", "25"]
+    expect tab.is_visible("W9, W11–W12, W14")
+  })
+}
+
+test "two managers' changes to different weeks are both kept" with scenarios, test_tabs {
+  play(() => {
+    manager = signed_in("admin")
+    id = add_crop(manager, "Leeks", 9, [10, 20])
+    (mine, theirs) =
+      (manager.open_tab("/crops/{id}"), invited("bo", :manager).0.open_tab("/crops/{id}"))
+    mine.click("Change the need")
+    theirs.click("Change the need")
+    mine.type("Crates in W9, 1 Mar", "11")
+    theirs.type("Crates in W10, 8 Mar", "22")
+    theirs.click("Save")
+    wait(3s)
+    mine.click("Save")
+    expect mine.address() == "/crops/{id}/need"  // The first press shows what has changed.
+    mine.click("Save")
+    expect mine.texts(css(".need-line b")) == ["11", "22"]
+  })
+}
+
+test "a buyer isn't offered the need, and is told why at its address" with scenarios, test_tabs {
+  play(() => {
+    id = add_crop(signed_in("admin"), "Leeks", 9, [10, 20])
+    tab = joined("ann").open_tab("/crops/{id}")
+    expect not tab.is_visible("Change the need")
+    tab.visit(each("/new-crop", "/crops/{id}/need"))
+    expect tab.is_visible("Only a manager can set the crates wanted.")
   })
 }

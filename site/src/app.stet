@@ -7,6 +7,7 @@ import ./account_screen
 import ./crop_screen
 import ./growers_screen
 import ./people_screen
+import ./plan_screens
 import ./reset_screens
 import ./sign_in { SignInForm }
 

@@ -1,6 +1,7 @@
 // One crop's season, and who could fill the rest of it.
 import ../../share/outlook { Outlook, percent_covered }
 import ../../share/weeks
+import ../../src/account
 import ../../src/crops
 import ./crop_panels { SettledPanel, ShortlistPanel }
 import ./layout { Shell }
@@ -10,6 +11,7 @@ import ./words
 
 view CropScreen(id: Text) at "/crops/{id}" in Shell {
   live supply = await Server.crops.get(id)
+  live is_manager = await Server.account.is_manager()
   var tried: List<Text> = []
   live now = @supply.outlook()
   live trial = @supply.outlook_with(@tried)
@@ -24,6 +26,7 @@ view CropScreen(id: Text) at "/crops/{id}" in Shell {
         if not @supply.crate.is_blank() { " · a crate holds {@supply.crate}" }
       </p>
     </hgroup>
+    if @is_manager { <a class="button" href="/crops/{id}/need">"Change the need"</a> }
   </header>
   if @supply.is_over() {
     <p class="alert">"This season is over."</p>

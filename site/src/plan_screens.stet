@@ -1,0 +1,79 @@
+// Where a manager adds a crop, and sets the crates wanted in each week.
+import calls
+import editing { Draft }
+import router
+import widgets/dialog
+import ../../share/supply { Supply }
+import ../../src/crops
+import ../../src/plans { PlanForm }
+import ./layout { Field, Shell }
+import ./weeks_editor { WeeksEditor }
+
+view NewCropScreen() at "/new-crop" in Shell {
+  live this_week = await Server.plans.first_open_week()
+  var draft = Draft<PlanForm>.blank()
+
+  <title>"Add a crop"</title>
+  <h1>"Add a crop"</h1>
+  <form
+    class="roomy"
+    edits={edit @draft}
+    key={1}
+    on.submit={
+      id = await Server.plans.add(form)
+      form.reset()
+      router.push("/crops/{id}")
+    }
+  >
+    <PlanFields plan={edit @draft}/>
+    <WeeksEditor rows={edit @draft.need} this_week={@this_week} save_label="Add the crop" on.cancel={router.push("/")}/>
+  </form>
+}
+
+view PlanScreen(id: Text) at "/crops/{id}/need" in Shell {
+  live saved = await Server.plans.form(id)
+  live supply = await Server.crops.get(id)
+  var draft = Draft.of(@saved)
+
+  <title>"{@supply.name}: crates wanted"</title>
+  <header>
+    <h1>"{@supply.name}: crates wanted"</h1>
+    if @supply.sources.is_empty() { <RemoveButton supply={@supply}/> }
+  </header>
+  <form
+    class="roomy"
+    edits={edit @draft}
+    key={id}
+    on.submit={
+      await Server.plans.update(id, form)
+      router.push("/crops/{id}")
+    }
+  >
+    <PlanFields plan={edit @draft}/>
+    <WeeksEditor rows={edit @draft.need} this_week={@supply.this_week} save_label="Save" on.cancel={router.push("/crops/{id}")}/>
+  </form>
+}
+
+view PlanFields(edit plan: Draft<PlanForm>) {
+  <div class="fields">
+    <Field label="Crop" value={edit @plan.name} required placeholder="Strawberries"/>
+    <Field label="A crate holds" value={edit @plan.crate} placeholder="8 punnets of 250 g"/>
+  </div>
+  <h2>"Crates wanted in each week"</h2>
+}
+
+view RemoveButton(supply: Supply) {
+  live decision = calls.deciding_on(supply.revision)
+
+  <button
+    class="ghost"
+    on.click={
+      if await dialog.confirm("Remove {supply.name}?", accept: "Remove", is_destructive: true) {
+        await Server.plans.remove(supply.crop_id, @decision.seen)
+        router.push("/")
+      }
+    }
+  >
+    "Remove this crop"
+  </button>
+}
