@@ -85,3 +85,9 @@ form.roomy h2 { margin-top: 1rem }
 .week-fields span { font-size: .8125rem; font-weight: 400; white-space: nowrap }
 .week-fields input { text-align: end }
 .week-fields small { text-align: end }
+
+.contact p { display: flex; align-items: center; gap: .5rem; overflow-wrap: anywhere }
+.contact svg { flex: none; color: var(--muted-foreground) }
+
+/* What someone has typed, with its line breaks. */
+.written { white-space: pre-line; overflow-wrap: anywhere }

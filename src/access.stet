@@ -23,6 +23,14 @@ pub fn grower(db: State, user: User, id: Str) -> Grower {
   open(user, db.growers.get(id) else fail calls.not_found("That grower is no longer in the book."))
 }
 
+// The id of the person who added a grower.
+pub fn adder_of(db: State, _user: User, id: Str) -> Text { db.growers.get(id)?.owner else "" }
+
+// The ids of the crops that a grower has made an offer for.
+pub fn crops_offered_by(db: State, _user: User, id: Str) -> List<Text> {
+  db.offers.all_with_key(it => it.grower, id).keys().map(key => key.0)
+}
+
 // The history can name a grower who has since been removed.
 pub fn grower_name(db: State, user: User, id: Str) -> Text {
   stored = db.growers.get(id) else return "a grower who is no longer in the book"

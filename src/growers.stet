@@ -1,11 +1,16 @@
 // The list of growers.
-import calls
+import calls { Edit, Seen }
 import fields
 import unicode
-import server/backend { Tx, User }
+import server/backend { Now, Tx, User }
 import server/private_rows { Private }
+import ../share/stages { Stage }
+import ../share/supply { Source }
+import ../share/weekly { Weekly }
 import ./access
+import ./account
 import ./book { Grower, Profile }
+import ./crops
 import ./state { State }
 
 pub data ListedGrower {
@@ -15,6 +20,7 @@ pub data ListedGrower {
   distance: Int?,
   contact: Text,
   phone: Text,
+  crops: Text,
 }
 
 pub ListedGrower is fields.Fields
@@ -27,7 +33,33 @@ export query list(user: User, db: State) -> List<ListedGrower> {
     distance: grower.profile.distance,
     contact: grower.profile.contact,
     phone: grower.profile.phone,
+    crops: crop_names(db, user, id),
   })
+}
+
+fn crop_names(db: State, user: User, id: Str) -> Text {
+  names = access.crops_offered_by(db, user, id)
+    .map(crop_id => Text(access.crop(db, user, crop_id).plan.name))
+  Set.of(names.sorted()).keys().join(", ")
+}
+
+// `offered` has only the remaining weeks, and `credit` is the shortage that they would remove.
+pub data GrowerOffer { key crop_id: Text, crop: Text, stage: Stage, offered: Weekly, credit: Int }
+
+pub data GrowerPage { id: Text, profile: Profile, added_by: Text, offers: List<GrowerOffer> }
+
+export query get(user: User, db: State, now: Now, id: Text) -> GrowerPage {
+  profile = access.grower(db, user, id).profile
+  var offers = List<GrowerOffer>()
+  for crop_id in access.crops_offered_by(db, user, id) {
+    supply = crops.supply_of(db, user, now, crop_id)
+    Source { stage, offered, .. } = supply.source(id) else panic("the index lists this offer")
+    credit = supply.outlook().credit(offered)
+    offers.push(GrowerOffer { crop_id, crop: supply.name, stage, offered, credit })
+  }
+
+  offers.sort_by(offer => (offer.offered.is_empty(), unicode.name_key(offer.crop)))
+  GrowerPage { id, profile, added_by: account.name_of(db, access.adder_of(db, user, id)), offers }
 }
 
 // Returns the new grower's id.
@@ -36,6 +68,23 @@ export mutation add(user: User, edit db: State, edit tx: Tx, profile: Profile) -
   check_is_not_listed(db, user, id, profile)
   db.growers.insert(id, Private(user.id, Grower { profile }))
   id
+}
+
+export mutation update(user: User, edit db: State, id: Text, change: Edit<Profile>) -> Profile {
+  grower = access.grower(db, user, id)
+  profile = change.over(grower.profile)
+  check_is_not_listed(db, user, id, profile)
+  db.growers.put(id, Private(access.adder_of(db, user, id), Grower { ..grower, profile }))
+  profile
+}
+
+export mutation remove(user: User, edit db: State, id: Text, seen: Seen<Profile>) {
+  seen.check_unchanged(access.grower(db, user, id).profile)
+  if db.offers.count_by(it => it.grower, id) > 0 {
+    fail calls.invalid("This grower has made offers, so stays in the book.")
+  }
+
+  db.growers.remove(id)
 }
 
 // A grower who was listed twice would be counted twice, and approached by two buyers.

@@ -1,7 +1,9 @@
 import test_tabs { css }
 import server/scenarios { anonymous }
-import ./account { joined }
+import ./account { joined, signed_in }
+import ./helpers { add_crop, add_offer, sign_now, typed }
 import ./main { play }
+import ./offers { TermsForm }
 
 test "a grower isn't listed twice in one town, however it's spelled" with scenarios {
   play(() => {
@@ -24,5 +26,46 @@ test "the growers are listed by name, and can be searched" with scenarios, test_
     expect tab.texts(css("tbody .row-link")) == ["Bel Air", "Val Fleuri"]
     tab.type(css("input[type=search]"), "vertou")
     expect tab.texts(css("tbody .row-link")) == ["Val Fleuri"] and tab.is_visible("8 km")
+  })
+}
+
+test "a buyer adds a grower, corrects them, and removes them" with scenarios, test_tabs {
+  play(() => {
+    tab = joined("ann").open_tab("/growers")
+    tab.click("Add a grower")
+    tab.type("Farm", "Bel Air")
+    tab.type("Town", "Vertou")
+    tab.type("Distance in km", "9000")
+    tab.click("Add the grower")
+    expect tab.is_visible("Enter a distance from 0 to 2,000 km.")
+    tab.type("Distance in km", "9")
+    tab.click("Add the grower")
+    expect tab.is_visible("Vertou, 9 km away") and tab.is_visible("Added by ann")
+
+    tab.click("Edit")
+    tab.type("Phone", "06 39 98 00 01")
+    tab.click("Save")
+    expect tab.attribute("06 39 98 00 01", "href") == "tel:0639980001"
+    tab.click("Remove this grower")
+    tab.click("Remove")
+    expect tab.address() == "/growers" and tab.is_visible("There are no growers in the book yet.")
+  })
+}
+
+test "a grower's screen has their offers, which keep them in the book" with scenarios, test_tabs {
+  play(() => {
+    (manager, ann) = (signed_in("admin"), joined("ann"))
+    (leeks, kale) = (add_crop(manager, "Leeks", 10, [50, 50]), add_crop(manager, "Kale", 10, [5]))
+    id = add_offer(ann, leeks, "Bel Air", 10, [70, 8])
+    ann.send(Server.offers.add(kale, id, TermsForm { crates: typed(10, [4]) }))
+    sign_now(manager, kale, id)
+
+    tab = ann.open_tab("/growers")
+    expect tab.is_visible("Kale, Leeks")
+    tab.click("Bel Air")
+    expect tab.texts(css(".summary small")) == ["4 crates in W10", "78 crates in W10–W11"]
+    expect tab.texts(css(".credit b")) == ["58"] and not tab.is_visible("Remove this grower")
+    expect ann.send(Server.growers.remove(id, Seen.of(Profile { name: "Bel Air" }))) fails e
+      and e.message.contains("stays in the book")
   })
 }

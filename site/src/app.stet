@@ -5,6 +5,8 @@ import site
 import ./layout { Porch }
 import ./account_screen
 import ./crop_screen
+import ./grower_forms
+import ./grower_screen
 import ./growers_screen
 import ./people_screen
 import ./plan_screens

@@ -30,3 +30,9 @@ pub fn delivery(offered: Weekly) -> Text {
   if offered.is_empty() { return "No crates in the remaining weeks" }
   "{crates(offered.total())} in {weeks.runs_label(offered.weeks())}"
 }
+
+// As in "Vertou, 9 km away".
+pub fn place(town: Str, distance: Int?) -> Text {
+  parts: List<Text> = [town.trim(), distance.map(km => "{km} km away") else ""]
+  parts.filter(part => not part.is_empty()).join(", ")
+}

@@ -1,0 +1,62 @@
+// Adding a grower, and changing their details.
+import editing { Draft }
+import router
+import ../../src/book { Profile }
+import ../../src/growers
+import ./layout { Field, Shell }
+
+view NewGrowerScreen() at "/new-grower" in Shell {
+  var draft = Draft<Profile>.blank()
+
+  <title>"Add a grower"</title>
+  <h1>"Add a grower"</h1>
+  <form
+    edits={edit @draft}
+    key={1}
+    on.submit={
+      id = await Server.growers.add(form)
+      form.reset()
+      router.push("/growers/{id}")
+    }
+  >
+    <ProfileFields profile={edit @draft}/>
+    <footer>
+      <button class="primary">"Add the grower"</button>
+      <button type="button" on.click={router.return_to("/growers")}>"Cancel"</button>
+    </footer>
+  </form>
+}
+
+view EditGrowerScreen(id: Text) at "/growers/{id}/edit" in Shell {
+  live grower = await Server.growers.get(id)
+  var draft = Draft.of(@grower.profile)
+
+  <title>"Edit {@grower.profile.name}"</title>
+  <h1>"Edit {@grower.profile.name}"</h1>
+  <form
+    edits={edit @draft}
+    key={id}
+    on.submit={
+      await Server.growers.update(id, form)
+      router.push("/growers/{id}")
+    }
+  >
+    <ProfileFields profile={edit @draft}/>
+    <footer>
+      <button class="primary">"Save"</button>
+      <button type="button" on.click={router.push("/growers/{id}")}>"Cancel"</button>
+    </footer>
+  </form>
+}
+
+view ProfileFields(edit profile: Draft<Profile>) {
+  <div class="fields">
+    <Field label="Farm" value={edit @profile.name} required/>
+    <Field label="Contact" value={edit @profile.contact} autocomplete="off"/>
+    <Field label="Town" value={edit @profile.town}/>
+    <Field label="Distance in km" inputmode="numeric" value={edit @profile.distance}/>
+    <Field label="Phone" type="tel" value={edit @profile.phone} autocomplete="off"/>
+    <Field label="Email" type="email" value={edit @profile.email} autocomplete="off"/>
+  </div>
+  <label>"Remarks" <textarea value={edit @profile.remarks}></textarea></label>
+}

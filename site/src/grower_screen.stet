@@ -1,0 +1,83 @@
+// One grower, with what they've offered of each crop.
+import calls
+import icons { Icon }
+import router
+import widgets/dialog
+import ../../src/book { Profile }
+import ../../src/growers { GrowerOffer, GrowerPage }
+import ./layout { Shell }
+import ./parts { StageBadge }
+import ./words
+
+view GrowerScreen(id: Text) at "/growers/{id}" in Shell {
+  live grower = await Server.growers.get(id)
+
+  <title>{@grower.profile.name}</title>
+  <header>
+    <hgroup><h1>{@grower.profile.name}</h1><p>"Added by {@grower.added_by}"</p></hgroup>
+    if @grower.offers.is_empty() { <RemoveButton grower={@grower}/> }
+    <a class="button" href="/growers/{id}/edit">"Edit"</a>
+  </header>
+  <div class="columns">
+    <div class="wide stack">
+      <h2>"Offers"</h2>
+      if @grower.offers.is_empty() {
+        <p class="empty">"Nothing has been recorded about what they could supply."</p>
+      }
+      <ul class="list ranking">
+        for offer in @grower.offers { <OfferRow grower_id={id} offer={offer}/> }
+      </ul>
+    </div>
+    <div class="stack"><ContactCard profile={@grower.profile}/></div>
+  </div>
+}
+
+view OfferRow(grower_id: Text, offer: GrowerOffer) {
+  <li>
+    <div class="summary">
+      <a href="/crops/{offer.crop_id}/offers/{grower_id}">{offer.crop}</a>
+      " "
+      <StageBadge stage={offer.stage}/>
+      <small>{words.delivery(offer.offered)}</small>
+    </div>
+    if offer.stage.is_open {
+      <p class="credit"><b>{offer.credit.with_commas()}</b><small>"would fill"</small></p>
+    }
+  </li>
+}
+
+pub view ContactCard(profile: Profile) {
+  live place = words.place(profile.town, profile.distance)
+
+  <div class="card stack contact">
+    <h2>if profile.contact.is_blank() { "Contact" } else { {profile.contact} }</h2>
+    if not @place.is_empty() { <p><Icon name={icons.map_pin}/>{@place}</p> }
+    if not profile.phone.is_blank() {
+      <p><Icon name={icons.phone}/><a href="tel:{profile.phone.replace(" ", "")}">{profile.phone}</a></p>
+    }
+    if not profile.email.is_blank() {
+      <p><Icon name={icons.mail}/><a href="mailto:{profile.email}">{profile.email}</a></p>
+    }
+    if profile.phone.is_blank() and profile.email.is_blank() {
+      <p class="muted">"No phone or email yet."</p>
+    }
+    if not profile.remarks.is_blank() { <p class="written">{profile.remarks}</p> }
+  </div>
+}
+
+view RemoveButton(grower: GrowerPage) {
+  live decision = calls.deciding_on(grower.profile)
+
+  <button
+    class="ghost"
+    on.click={
+      question = "Remove {grower.profile.name}?"
+      if await dialog.confirm(question, accept: "Remove", is_destructive: true) {
+        await Server.growers.remove(grower.id, @decision.seen)
+        router.push("/growers")
+      }
+    }
+  >
+    "Remove this grower"
+  </button>
+}
