@@ -91,3 +91,7 @@ form.roomy h2 { margin-top: 1rem }
 
 /* What someone has typed, with its line breaks. */
 .written { white-space: pre-line; overflow-wrap: anywhere }
+
+.talk-fields { display: grid; grid-template-columns: repeat(auto-fit, minmax(9rem, 1fr)); gap: 1rem }
+.linked a { color: inherit; text-decoration-color: var(--border) }
+.linked a:hover { text-decoration-color: currentColor }

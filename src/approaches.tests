@@ -1,5 +1,7 @@
-import server/scenarios
+import test_tabs { css }
+import server/scenarios { wait }
 import ./account { joined, signed_in }
+import ./crops { add_strawberries, charted }
 import ./helpers { add_crop, add_offer, change_offer, march, seen_offer }
 import ./main { play }
 import ./dossiers
@@ -67,5 +69,70 @@ test "a late decision doesn't undo newer ones, even if they cancel out" with sce
 
     ann.send(Server.offers.remove(seen_offer(ann, crop, grower)))
     expect bo.send(Server.dossiers.get(crop, grower)) fails e and e.kind is :not_found
+  })
+}
+
+// ## Through the page
+
+test "a buyer records a visit, and then a refusal, which another reopens"
+    with scenarios, test_tabs {
+  play(() => {
+    (ann, crop) = (joined("ann"), add_strawberries(signed_in("admin")))
+    address = "/crops/{crop}/offers/{add_offer(ann, crop, "Late", 11, [50, 45, 5])}"
+    tab = ann.open_tab(address)
+    expect tab.texts(css(".stats dd"))
+      == ["75", "in W11–W12", "25", "of 100 offered", "135", "from 210 now"]
+    expect charted(tab, "W11", "filled") == "height: 20%;"
+    expect charted(tab, "W13", "extra") == "height: 3.3%;"
+
+    tab.type("What was said", "Fine fruit.")
+    tab.type("How", "Visit")
+    tab.type("Follow up on", "2027-02-20")
+    tab.click("Add the note")
+    expect tab.is_visible("That day has already passed.")
+    tab.type("Follow up on", "2027-03-05")
+    tab.click("Add the note")
+    expect tab.is_visible("Follow up: 5 Mar") and tab.value("Follow up on") == "2027-03-05"
+    expect tab.texts(css("[aria-pressed=true]")) == ["Contacted"]
+
+    tab.click("Negotiating")
+    tab.click("They refused")
+    tab.type("Why", "Sold out.")
+    tab.click("Record the refusal")
+    theirs = joined("bo").open_tab(address)
+    theirs.click("Take it over")
+    theirs.click("Reopen the approach")
+    expect theirs.is_visible("Looked after by bo")
+    expect theirs.texts(css("blockquote")) == ["Sold out.", "Fine fruit."]
+    expect theirs.texts(css(".what")) == [
+      "bo reopened the approach to Late.",
+      "bo took over the approach to Late.",
+      "ann recorded a refusal from Late.",
+      "ann moved Late to “Negotiating”.",
+      "ann visited Late on 1 Mar 2027.",
+      "ann recorded an offer of 100 crates from Late.",
+    ]
+  })
+}
+
+test "a note is saved once, whatever the network does" with scenarios, test_tabs {
+  play(() => {
+    (ann, crop) = (joined("ann"), add_crop(signed_in("admin"), "Leeks", 10, [50]))
+    tab = ann.open_tab("/crops/{crop}/offers/{add_offer(ann, crop, "Bel Air", 10, [7])}")
+    tab.type("What was said", "Keen.")
+    tab.set_network(each(:lost_request(1), :lost_reply(1), :repeat(5s)))
+    tab.click("Add the note")
+    wait(45s)
+    expect tab.texts(css("blockquote")) == ["Keen."] and tab.value("What was said") == ""
+  })
+}
+
+test "an offer that was entered by mistake is removed" with scenarios, test_tabs {
+  play(() => {
+    (ann, crop) = (joined("ann"), add_crop(signed_in("admin"), "Leeks", 10, [50]))
+    tab = ann.open_tab("/crops/{crop}/offers/{add_offer(ann, crop, "Bel Air", 10, [7])}")
+    tab.click("Remove this offer")
+    tab.click("Remove")
+    expect tab.is_visible("There are no open offers for this crop.")
   })
 }

@@ -1,7 +1,7 @@
 // What the scenes share. Each begins on Monday, March 1, 2027, which is in week 9.
 import calls { Edit, Seen }
-import time
 import test_tabs { BrowserTab }
+import time
 import server/scenarios { TestClient }
 import ../share/cells
 import ../share/cells { Cell }

@@ -55,7 +55,14 @@ pub fn Produce.harvests(self) -> List<Harvest> {
       harvest(:bel_air, (0, 12), 75, 17.50, :signed, "Gariguette, picked the same morning."),
       harvest(:goulaine, (4, 12), 60, 16.00, :signed, "Delivers on Tuesdays and Fridays."),
       harvest(:loire, (4, 9), 200, 13.50, :negotiating, "Plenty in May, and keen to sell it all."),
-      harvest(:coteaux, (13, 11), 85, 19.00, :ready, "Mara des Bois until September. Price agreed."),
+      harvest(
+        :coteaux,
+        (13, 11),
+        85,
+        19.00,
+        :ready,
+        "Mara des Bois until September. Price agreed.",
+      ),
       harvest(:moulin, (11, 9), 60, 18.00, :contacted, "Wants to see our delivery hours first."),
       harvest(:sables, (0, 6), 50, 21.00, :to_approach, ""),
       harvest(:chenes, (15, 9), 60, 18.50, :refused, "Sells everything at the Ancenis market."),

@@ -26,7 +26,9 @@ view CropScreen(id: Text) at "/crops/{id}" in Shell {
         if not @supply.crate.is_blank() { " · a crate holds {@supply.crate}" }
       </p>
     </hgroup>
-    if @is_manager { <a class="button" href="/crops/{id}/need">"Change the need"</a> }
+    if @is_manager {
+      <a class="button" href="/crops/{id}/need">"Change the need"</a>
+    }
   </header>
   if @supply.is_over() {
     <p class="alert">"This season is over."</p>

@@ -50,10 +50,14 @@ pub view ContactCard(profile: Profile) {
   live place = words.place(profile.town, profile.distance)
 
   <div class="card stack contact">
-    <h2>if profile.contact.is_blank() { "Contact" } else { {profile.contact} }</h2>
+    <h2>
+      if profile.contact.is_blank() { "Contact" } else { {profile.contact} }
+    </h2>
     if not @place.is_empty() { <p><Icon name={icons.map_pin}/>{@place}</p> }
     if not profile.phone.is_blank() {
-      <p><Icon name={icons.phone}/><a href="tel:{profile.phone.replace(" ", "")}">{profile.phone}</a></p>
+      <p>
+        <Icon name={icons.phone}/><a href="tel:{profile.phone.replace(" ", "")}">{profile.phone}</a>
+      </p>
     }
     if not profile.email.is_blank() {
       <p><Icon name={icons.mail}/><a href="mailto:{profile.email}">{profile.email}</a></p>

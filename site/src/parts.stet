@@ -1,7 +1,9 @@
 // Small pieces that several screens draw.
+import time
 import ../../share/outlook { Outlook }
 import ../../share/stages { Stage }
 import ../../share/weekly { Weekly }
+import ../../share/weeks
 
 pub view StageBadge(stage: Stage) { <span class="badge {tone(stage)}">{stage.label}</span> }
 
@@ -26,4 +28,14 @@ pub view OfferStrip(now: Outlook, offered: Weekly, top: Int) {
       </div>
     }
   </div>
+}
+
+pub view FollowUp(day: time.Date, today: time.Date) {
+  if day < today {
+    <span class="danger">"{weeks.day_label(day)}, overdue"</span>
+  } else if day == today {
+    <span class="warning">"Today"</span>
+  } else {
+    <span>{weeks.day_label(day)}</span>
+  }
 }

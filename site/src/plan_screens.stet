@@ -26,7 +26,12 @@ view NewCropScreen() at "/new-crop" in Shell {
     }
   >
     <PlanFields plan={edit @draft}/>
-    <WeeksEditor rows={edit @draft.need} this_week={@this_week} save_label="Add the crop" on.cancel={router.push("/")}/>
+    <WeeksEditor
+      rows={edit @draft.need}
+      this_week={@this_week}
+      save_label="Add the crop"
+      on.cancel={router.push("/")}
+    />
   </form>
 }
 
@@ -50,7 +55,12 @@ view PlanScreen(id: Text) at "/crops/{id}/need" in Shell {
     }
   >
     <PlanFields plan={edit @draft}/>
-    <WeeksEditor rows={edit @draft.need} this_week={@supply.this_week} save_label="Save" on.cancel={router.push("/crops/{id}")}/>
+    <WeeksEditor
+      rows={edit @draft.need}
+      this_week={@supply.this_week}
+      save_label="Save"
+      on.cancel={router.push("/crops/{id}")}
+    />
   </form>
 }
 

@@ -20,9 +20,7 @@ pub view RankingList(supply: Supply, edit tried: List<Text>) {
 
   <hgroup>
     <h2>"Who would remove the most shortage"</h2>
-    <p>
-      "A grower gets credit in each week only up to that week's shortage."
-    </p>
+    <p>"A grower gets credit in each week only up to that week's shortage."</p>
   </hgroup>
   if @ranked.is_empty() {
     <p class="empty">"There are no open offers for this crop."</p>

@@ -10,7 +10,13 @@ import ./layout { Field }
 import ./words
 
 // This ends a form, and has its buttons. If `now` is given, each week that's short says so.
-pub view WeeksEditor(edit rows: Draft<List<Cell>>, this_week: Week, save_label: Str, now: Outlook? = none, on.cancel) {
+pub view WeeksEditor(
+  edit rows: Draft<List<Cell>>,
+  this_week: Week,
+  save_label: Str,
+  now: Outlook? = none,
+  on.cancel,
+) {
   var run_crates: Crates? = none
   live shown = @rows.filter_map(row => row.week.value())
   live total = @rows.sum(row => Int(row.crates.value() else 0))
@@ -69,7 +75,13 @@ pub view WeeksEditor(edit rows: Draft<List<Cell>>, this_week: Week, save_label: 
 }
 
 // `first` and `last` are the run that it starts with.
-view RunFiller(edit count: Crates?, this_week: Week, first: Week, last: Week, on.fill: (Week, Week, Crates)) {
+view RunFiller(
+  edit count: Crates?,
+  this_week: Week,
+  first: Week,
+  last: Week,
+  on.fill: (Week, Week, Crates),
+) {
   var from_week = first
   var to_week = last
 
@@ -82,7 +94,12 @@ view RunFiller(edit count: Crates?, this_week: Week, first: Week, last: Week, on
   <div class="run-filler">
     <WeekSelect label="From" week={edit @from_week} this_week={this_week}/>
     <WeekSelect label="To" week={edit @to_week} this_week={this_week}/>
-    <Field label="Crates a week" inputmode="numeric" value={edit @count} on.keydown.enter.prevent={fill()}/>
+    <Field
+      label="Crates a week"
+      inputmode="numeric"
+      value={edit @count}
+      on.keydown.enter.prevent={fill()}
+    />
     <button type="button" disabled={@count is none} on.click={fill()}>"Fill"</button>
   </div>
 }

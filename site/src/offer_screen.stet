@@ -1,0 +1,65 @@
+// One grower's offer of one crop, and the story of the approach to them.
+import ../../src/approaches
+import ../../src/crops
+import ../../src/dossiers { Dossier }
+import ./grower_screen { ContactCard }
+import ./layout { Shell }
+import ./offer_impact { OfferImpact }
+import ./parts { FollowUp, StageBadge }
+import ./stage_controls { StageControls }
+import ./talk_form { TalkForm }
+import ./timeline { Timeline }
+import ./words
+
+view OfferScreen(crop_id: Text, grower_id: Text) at "/crops/{crop_id}/offers/{grower_id}" in Shell {
+  live dossier = await Server.dossiers.get(crop_id, grower_id)
+  live supply = await Server.crops.get(crop_id)
+
+  <title>"{@supply.name} from {@dossier.grower.name}"</title>
+  <header>
+    <hgroup>
+      <h1 class="linked">
+        <a href="/crops/{crop_id}">{@supply.name}</a>
+        " from "
+        <a href="/growers/{grower_id}">{@dossier.grower.name}</a>
+      </h1>
+      <p>
+        <StageBadge stage={@dossier.stage}/>
+        " {words.delivery(@dossier.offered)} · {words.price(@dossier.price)}"
+      </p>
+    </hgroup>
+  </header>
+  <StageControls dossier={@dossier}/>
+  if @supply.source(grower_id) is some(source) and source.stage.is_open {
+    <OfferImpact supply={@supply} source={source}/>
+  }
+  <div class="columns">
+    <div class="wide stack">
+      <h2>"The approach so far"</h2>
+      <TalkForm dossier={@dossier}/>
+      <Timeline happenings={@dossier.history}/>
+    </div>
+    <div class="stack">
+      <ContactCard profile={@dossier.grower}/>
+      <BuyerCard dossier={@dossier}/>
+    </div>
+  </div>
+}
+
+view BuyerCard(dossier: Dossier) {
+  <div class="card stack">
+    <h2>"Looked after by {dossier.buyer}"</h2>
+    if dossier.follow_up is some(day) {
+      <p>"Follow up: " <FollowUp day={day} today={dossier.today}/></p>
+    } else {
+      <p class="muted">"No follow-up is planned."</p>
+    }
+    if not dossier.is_mine {
+      <button
+        on.click={await Server.approaches.take_over(dossier.seen.crop_id, dossier.seen.grower_id)}
+      >
+        "Take it over"
+      </button>
+    }
+  </div>
+}

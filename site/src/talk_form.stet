@@ -1,0 +1,36 @@
+// Records a call, a visit or an email, and when to follow it up.
+import ../../src/approaches
+import ../../src/dossiers { Dossier }
+import ./layout { Field }
+
+pub view TalkForm(dossier: Dossier) {
+  // A follow-up that isn't due yet is kept, unless the person changes it.
+  live planned = if dossier.follow_up is some(day) and day > dossier.today {
+    some(day)
+  } else {
+    none
+  }
+
+  <form
+    class="card roomy"
+    on.submit={
+      await Server.approaches.record_talk(dossier.seen.crop_id, dossier.seen.grower_id, form)
+      form.reset()
+    }
+  >
+    <div><label>"What was said" <textarea name="note" required></textarea></label></div>
+    <div class="talk-fields">
+      <label>
+        "How"
+        <select name="channel" value="call">
+          <option value="call">"Call"</option>
+          <option value="visit">"Visit"</option>
+          <option value="email">"Email"</option>
+        </select>
+      </label>
+      <Field label="When" name="day" type="date" value={dossier.today} required/>
+      <Field label="Follow up on" name="follow_up" type="date" value={@planned}/>
+    </div>
+    <footer><button>"Add the note"</button></footer>
+  </form>
+}
