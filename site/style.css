@@ -66,7 +66,8 @@ fieldset[name=code] { display: contents }
 
 /* Forms. */
 form.roomy { max-width: none }
-form.roomy h2 { margin-top: 1rem }
+form.roomy > :is(h2, hgroup) { margin-top: 1rem }
+.tight { --gap: .35rem }
 .fields { display: grid; grid-template-columns: repeat(auto-fill, minmax(min(15rem, 100%), 1fr)); gap: 1rem }
 
 .run-filler {

@@ -49,6 +49,9 @@ pub fn offers_for_crop(db: State, _user: User, crop_id: Str) -> Map<Text, Offer>
   found
 }
 
+// Every crop, by id.
+pub fn crops(db: State, _user: User) -> Map<Text, Crop> { db.crops.all().to_map() }
+
 pub fn crop(db: State, _user: User, id: Str) -> Crop {
   db.crops.get(id) else fail calls.not_found("That crop is no longer in the book.")
 }

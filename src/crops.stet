@@ -2,12 +2,25 @@
 import unicode
 import server/backend { Now, User }
 import ../share/supply { Source, Supply }
+import ../share/weekly { Weekly }
 import ./access
 import ./account
 import ./calendar
 import ./history
 import ./history { Happening }
 import ./state { State }
+
+pub data CropName { key id: Text, name: Text, need: Weekly }
+
+pub fn CropName.is_over(self, now: Moment) -> Bool {
+  @need.since(calendar.this_week(now)).is_empty()
+}
+
+pub fn by_name(db: State, user: User) -> List<CropName> {
+  access.crops(db, user)
+    .map((id, crop) => CropName { id, name: crop.plan.name, need: crop.plan.need })
+    .sorted_by(crop => (unicode.name_key(crop.name), crop.need.weeks()))
+}
 
 export query get(user: User, db: State, now: Now, id: Text) -> Supply {
   supply_of(db, user, now, id)

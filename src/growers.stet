@@ -11,6 +11,7 @@ import ./access
 import ./account
 import ./book { Grower, Profile }
 import ./crops
+import ./crops { CropName }
 import ./state { State }
 
 pub data ListedGrower {
@@ -46,7 +47,14 @@ fn crop_names(db: State, user: User, id: Str) -> Text {
 // `offered` has only the remaining weeks, and `credit` is the shortage that they would remove.
 pub data GrowerOffer { key crop_id: Text, crop: Text, stage: Stage, offered: Weekly, credit: Int }
 
-pub data GrowerPage { id: Text, profile: Profile, added_by: Text, offers: List<GrowerOffer> }
+// `other_crops` are those that they could still make an offer for.
+pub data GrowerPage {
+  id: Text,
+  profile: Profile,
+  added_by: Text,
+  offers: List<GrowerOffer>,
+  other_crops: List<CropName>,
+}
 
 export query get(user: User, db: State, now: Now, id: Text) -> GrowerPage {
   profile = access.grower(db, user, id).profile
@@ -59,7 +67,12 @@ export query get(user: User, db: State, now: Now, id: Text) -> GrowerPage {
   }
 
   offers.sort_by(offer => (offer.offered.is_empty(), unicode.name_key(offer.crop)))
-  GrowerPage { id, profile, added_by: account.name_of(db, access.adder_of(db, user, id)), offers }
+  other_crops = crops.by_name(db, user).filter(crop => {
+    not crop.is_over(now) and not offers.any(offer => offer.crop_id == crop.id)
+  })
+
+  added_by = account.name_of(db, access.adder_of(db, user, id))
+  GrowerPage { id, profile, added_by, offers, other_crops }
 }
 
 // Returns the new grower's id.

@@ -1,6 +1,8 @@
+import test_tabs { css }
 import server/scenarios
 import ./account { joined, signed_in }
-import ./helpers { add_crop, add_offer, change_offer, typed }
+import ./crops { add_strawberries }
+import ./helpers { add_crop, add_offer, change_offer, fill_run, typed }
 import ./main { play }
 import ./plans
 
@@ -39,5 +41,57 @@ test "one buyer's change to an offer doesn't overwrite another's" with scenarios
     expect ann.send(Server.offers.update(crop, grower, late)) fails e
       and e.code == "changed_elsewhere"
     expect ann.send(Server.offers.form(crop, grower)).crates == typed(10, [8])
+  })
+}
+
+// ## Through the page
+
+test "a buyer adds a new grower's offer from the crop, and changes it" with scenarios, test_tabs {
+  play(() => {
+    tab = joined("ann").open_tab("/crops/{add_strawberries(signed_in("admin"))}")
+    tab.click("Add an offer")
+    expect tab.texts(css(".week-fields small")) == ["80 short", "30 short", "100 short"]
+    tab.click("They aren't in the book yet")
+    tab.type("Farm", "Late")
+    tab.click("Add the grower")
+
+    tab.type("Price of a crate in €", "17.5")
+    fill_run(tab, "W11, 15 Mar 2027", "W13, 29 Mar 2027", 40)
+    tab.click("Add the offer")
+    expect tab.has_text(css("hgroup"), "120 crates in W11–W13 · €17.50 a crate")
+    expect tab.texts(css(".stats dd"))[0] == "70"
+
+    tab.click("Change the offer")
+    tab.type("Crates in W9, 1 Mar", "5")
+    tab.click("Save")
+    expect tab.texts(css(".stats dd"))[0] == "75"
+    expect tab.is_visible("ann changed the offer from Late to 125 crates (it was 120).")
+  })
+}
+
+test "an offer needs a grower, who can be found by typing" with scenarios, test_tabs {
+  play(() => {
+    (manager, ann) = (signed_in("admin"), joined("ann"))
+    (leeks, kale) = (add_crop(manager, "Leeks", 10, [50]), add_crop(manager, "Kale", 10, [5]))
+    _ = add_offer(ann, kale, "Étang Bleu", 10, [1])
+    tab = ann.open_tab("/crops/{leeks}/new-offer")
+    tab.click("Add the offer")
+    expect tab.count(css(".field-error")) == 1
+    tab.type("Grower", "etang")
+    tab.press("enter")
+    tab.click("Add the offer")
+    expect tab.is_visible("Leeks from Étang Bleu")
+  })
+}
+
+test "a grower's screen offers the crops that they haven't yet" with scenarios, test_tabs {
+  play(() => {
+    manager = signed_in("admin")
+    (_, kale) = (add_crop(manager, "Leeks", 10, [50]), add_crop(manager, "Kale", 10, [5]))
+    tab = manager.open_tab("/growers/{add_offer(manager, kale, "Bel Air", 10, [1])}")
+    tab.click("Add an offer")
+    expect tab.texts(css("[role=menuitem]")) == ["Leeks, 8 Mar to 14 Mar 2027"]
+    tab.click("Leeks, 8 Mar to 14 Mar 2027")
+    expect tab.value("Grower") == "Bel Air"
   })
 }

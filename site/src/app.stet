@@ -9,6 +9,7 @@ import ./grower_forms
 import ./grower_screen
 import ./growers_screen
 import ./people_screen
+import ./offer_forms
 import ./offer_screen
 import ./plan_screens
 import ./reset_screens

@@ -29,6 +29,9 @@ view CropScreen(id: Text) at "/crops/{id}" in Shell {
     if @is_manager {
       <a class="button" href="/crops/{id}/need">"Change the need"</a>
     }
+    if not @supply.is_over() {
+      <a class="button primary" href="/crops/{id}/new-offer">"Add an offer"</a>
+    }
   </header>
   if @supply.is_over() {
     <p class="alert">"This season is over."</p>

@@ -5,7 +5,8 @@ import ../../src/book { Profile }
 import ../../src/growers
 import ./layout { Field, Shell }
 
-view NewGrowerScreen() at "/new-grower" in Shell {
+// `crop` is the id of one that the buyer was adding an offer of.
+view NewGrowerScreen(crop: Text? = none) at "/new-grower" in Shell {
   var draft = Draft<Profile>.blank()
 
   <title>"Add a grower"</title>
@@ -16,7 +17,11 @@ view NewGrowerScreen() at "/new-grower" in Shell {
     on.submit={
       id = await Server.growers.add(form)
       form.reset()
-      router.push("/growers/{id}")
+      if crop is some(crop_id) {
+        router.push("/crops/{crop_id}/new-offer?grower={id}")
+      } else {
+        router.push("/growers/{id}")
+      }
     }
   >
     <ProfileFields profile={edit @draft}/>

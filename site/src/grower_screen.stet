@@ -3,6 +3,7 @@ import calls
 import icons { Icon }
 import router
 import widgets/dialog
+import widgets/menus
 import ../../src/book { Profile }
 import ../../src/growers { GrowerOffer, GrowerPage }
 import ./layout { Shell }
@@ -17,6 +18,16 @@ view GrowerScreen(id: Text) at "/growers/{id}" in Shell {
     <hgroup><h1>{@grower.profile.name}</h1><p>"Added by {@grower.added_by}"</p></hgroup>
     if @grower.offers.is_empty() { <RemoveButton grower={@grower}/> }
     <a class="button" href="/growers/{id}/edit">"Edit"</a>
+    if not @grower.other_crops.is_empty() {
+      <menus.Menu class="primary">
+        view label() { "Add an offer" }
+        for crop in @grower.other_crops {
+          <menus.MenuLink href="/crops/{crop.id}/new-offer?grower={id}">
+            "{crop.name}, {words.season(crop.need)}"
+          </menus.MenuLink>
+        }
+      </menus.Menu>
+    }
   </header>
   <div class="columns">
     <div class="wide stack">

@@ -28,6 +28,9 @@ view OfferScreen(crop_id: Text, grower_id: Text) at "/crops/{crop_id}/offers/{gr
         " {words.delivery(@dossier.offered)} · {words.price(@dossier.price)}"
       </p>
     </hgroup>
+    if @dossier.stage.is_open {
+      <a class="button" href="/crops/{crop_id}/offers/{grower_id}/edit">"Change the offer"</a>
+    }
   </header>
   <StageControls dossier={@dossier}/>
   if @supply.source(grower_id) is some(source) and source.stage.is_open {

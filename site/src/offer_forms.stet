@@ -1,0 +1,126 @@
+// Recording what a grower could supply, and changing it.
+import editing { Draft }
+import router
+import text_search
+import widgets/combobox
+import ../../share/cells
+import ../../share/supply { Supply }
+import ../../src/crops
+import ../../src/growers { ListedGrower }
+import ../../src/offers { TermsForm }
+import ./layout { Field, Shell }
+import ./weeks_editor { WeeksEditor }
+
+// `grower` is the id of one who has already been chosen.
+view NewOfferScreen(crop_id: Text, grower: Text = "") at "/crops/{crop_id}/new-offer" in Shell {
+  live supply = await Server.crops.get(crop_id)
+  live everyone = await Server.growers.list()
+  live season = cells.spanning(@supply.need.since(@supply.this_week))
+  var draft = Draft.of(TermsForm { crates: @season.map(cell => cells.Cell { week: cell.week }) })
+
+  // Returns the grower's id.
+  fn add(typed: TermsForm, grower_id: Text) -> Text {
+    await Server.offers.add(crop_id, grower_id, typed)
+    grower_id
+  }
+
+  <title>"Add an offer of {@supply.name}"</title>
+  <h1>"Add an offer of {@supply.name}"</h1>
+  <form
+    class="roomy"
+    edits={edit @draft}
+    key={crop_id}
+    on.submit={
+      grower_id = await add(form)
+      form.reset()
+      router.push("/crops/{crop_id}/offers/{grower_id}")
+    }
+  >
+    <div class="fields">
+      <div class="stack tight">
+        <GrowerPicker
+          choices={@everyone.filter(it => @supply.source(it.id) is none)}
+          chosen={grower}
+        />
+        <a href="/new-grower?crop={crop_id}">"They aren't in the book yet"</a>
+      </div>
+      <PriceField terms={edit @draft}/>
+    </div>
+    <CratesFields
+      terms={edit @draft}
+      supply={@supply}
+      save_label="Add the offer"
+      back="/crops/{crop_id}"
+    />
+  </form>
+}
+
+view GrowerPicker(choices: List<ListedGrower>, chosen: Text) {
+  var typed = ""
+  live options = choices.map(grower => combobox.Option {
+    value: grower.id,
+    label: if grower.town.is_blank() { grower.name } else { "{grower.name}, {grower.town}" },
+  })
+
+  <label>
+    "Grower"
+    <combobox.SearchableSelect
+      name="grower_id"
+      required
+      mode={:auto_highlight}
+      options={@options
+        .filter(it => text_search.contains(it.label, @typed))
+        .sorted_by(it => it.label)}
+      initial={@options.first_where(it => it.value == chosen)}
+      on.search={@typed = value}
+    />
+  </label>
+}
+
+view EditOfferScreen(
+  crop_id: Text,
+  grower_id: Text,
+) at "/crops/{crop_id}/offers/{grower_id}/edit" in Shell {
+  live saved = await Server.offers.form(crop_id, grower_id)
+  live supply = await Server.crops.get(crop_id)
+  live heading = "{@supply.name} from {@supply.source(grower_id)?.grower else ""}"
+  var draft = Draft.of(@saved)
+
+  <title>{@heading}</title>
+  <h1>{@heading}</h1>
+  <form
+    class="roomy"
+    edits={edit @draft}
+    key={grower_id}
+    on.submit={
+      await Server.offers.update(crop_id, grower_id, form)
+      router.push("/crops/{crop_id}/offers/{grower_id}")
+    }
+  >
+    <div class="fields"><PriceField terms={edit @draft}/></div>
+    <CratesFields
+      terms={edit @draft}
+      supply={@supply}
+      save_label="Save"
+      back="/crops/{crop_id}/offers/{grower_id}"
+    />
+  </form>
+}
+
+view PriceField(edit terms: Draft<TermsForm>) {
+  <Field label="Price of a crate in €" inputmode="decimal" value={edit @terms.price}/>
+}
+
+view CratesFields(edit terms: Draft<TermsForm>, supply: Supply, save_label: Str, back: Href) {
+  <hgroup>
+    <h2>"Crates they could supply in each week"</h2>
+    if not supply.crate.is_blank() { <p>"A crate holds {supply.crate}."</p> }
+  </hgroup>
+  <WeeksEditor
+    rows={edit @terms.crates}
+    this_week={supply.this_week}
+    now={supply.outlook()}
+    save_label={save_label}
+    on.cancel={router.push(back)}
+  />
+}
