@@ -96,3 +96,15 @@ form.roomy > :is(h2, hgroup) { margin-top: 1rem }
 .talk-fields { display: grid; grid-template-columns: repeat(auto-fit, minmax(9rem, 1fr)); gap: 1rem }
 .linked a { color: inherit; text-decoration-color: var(--border) }
 .linked a:hover { text-decoration-color: currentColor }
+
+.week-list { display: grid; grid-template-columns: repeat(auto-fill, minmax(6rem, 1fr)); gap: .5rem; margin-block: 0 }
+.week-list > div { display: block; padding: .4rem .6rem; border-radius: var(--radius); background: var(--muted) }
+.week-list dt { font-size: .75rem; font-weight: 400; white-space: nowrap; color: var(--muted-foreground) }
+.week-list dd { margin: 0; font-weight: 600 }
+
+.second-look {
+  padding: 1.25rem;
+  border: 1px solid var(--filled);
+  border-radius: var(--radius);
+  background: color-mix(in srgb, var(--filled) 14%, var(--background));
+}

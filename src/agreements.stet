@@ -1,6 +1,7 @@
 // Signing an agreement, and ending one. Only a manager does either.
 import calls { Seen }
-import server/backend { Tx, User }
+import server/backend { Now, Tx, User }
+import ../share/supply { Supply }
 import ../share/weekly { Weekly }
 import ./access
 import ./book { Note, Offer }
@@ -10,6 +11,13 @@ import ./history
 import ./offers
 import ./offers { OfferSeen }
 import ./state { State }
+
+// What a manager looks at before they sign.
+export query review(user: User, db: State, now: Now, crop_id: Text, grower_id: Text) -> Supply {
+  access.check_may_sign(user)
+  _ = access.offer(db, user, crop_id, grower_id)
+  crops.supply_of(db, user, now, crop_id)
+}
 
 // `revision` is the crop's, as it was when the manager opened the screen or last looked again.
 export mutation sign(

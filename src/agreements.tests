@@ -1,8 +1,10 @@
 import calls { Edit }
 import tasks
-import server/scenarios { TestClient, kill, start, wait }
+import test_tabs { BrowserTab, css }
+import server/scenarios { TestClient, becomes_true, kill, start, wait }
 import ./account { joined, signed_in }
 import ./book { Talk }
+import ./crops { add_strawberries }
 import ./helpers { add_crop, add_offer, change_offer, march, seen_offer, sign_now, typed }
 import ./main { play }
 import ./people { invited }
@@ -145,5 +147,88 @@ test "signing and ending only touch the remaining weeks" with scenarios {
     change_offer(manager, crop, grower, 12, [9])
     sign_now(manager, crop, grower)
     expect signed_crates(manager, crop) == [0, 2, 0, 9]
+  })
+}
+
+// ## Through the page
+
+// Opens the signing screen for "Late", who offers 50 and 45 crates in weeks 11 and 12.
+fn open_signing(manager: TestClient, crop: Str) -> (BrowserTab, Text) {
+  late = add_offer(manager, crop, "Late", 11, [50, 45])
+  tab = manager.open_tab("/crops/{crop}/offers/{late}")
+  tab.click("Review and sign")
+  (tab, late)
+}
+
+test "a manager reviews an offer, signs it, and later ends it" with scenarios, test_tabs {
+  play(() => {
+    manager = signed_in("admin")
+    (tab, _) = open_signing(manager, add_strawberries(manager))
+    expect tab.texts(css(".week-list dt")) == ["W11, 15 Mar", "W12, 22 Mar"]
+    expect tab.texts(css(".week-list dd")) == ["50", "45"]
+    tab.set_network(each(:ok, :lost_reply(1)))
+    tab.click("Sign the agreement")
+    expect becomes_true(40s, () => tab.is_visible("Late is signed for Strawberries."))
+    expect tab.texts(css(".need-line b")) == ["80", "55"]
+
+    tab.click("Late")
+    expect tab.is_visible("Manager signed Late for 95 crates, which cut the shortage by 75.")
+    tab.click("End the agreement")
+    tab.type("Why", "Frost.")
+    tab.click("End it")
+    expect tab.is_visible("Manager ended the agreement with Late, with 95 crates to go.")
+    expect tab.texts(css(".stats dd"))[5] == "from 210 now"
+  })
+}
+
+test "an open screen shows each change, and waits for another look" with scenarios, test_tabs {
+  play(() => {
+    (manager, ann) = (signed_in("admin"), joined("ann"))
+    crop = add_strawberries(manager)
+    (tab, late) = open_signing(manager, crop)
+    change_offer(ann, crop, late, 11, [50, 5])
+    wait(3s)
+    expect tab.is_disabled("Sign the agreement") and tab.texts(css(".stats dd"))[0] == "35"
+    expect tab.texts(css(".what")) == ["ann changed the offer from Late to 55 crates (it was 95)."]
+    tab.click("I've had another look")
+
+    _ = add_offer(ann, crop, "Rival", 12, [100])
+    wait(3s)
+    expect tab.is_disabled("Sign the agreement")
+    expect tab.texts(css(".what")) == ["ann recorded an offer of 100 crates from Rival."]
+    tab.click("I've had another look")
+    wait(1s)
+    tab.click("Sign the agreement")
+    expect signed_crates(ann, crop) == [20, 130, 120, 5]
+  })
+}
+
+test "a change that overtakes the press on Sign stops it" with scenarios, test_tabs {
+  play(() => {
+    (manager, ann) = (signed_in("admin"), joined("ann"))
+    crop = add_strawberries(manager)
+    (tab, late) = open_signing(manager, crop)
+    tab.set_network(:late_request(2s))
+    tab.click("Sign the agreement")
+    change_offer(ann, crop, late, 11, [5_000])
+    wait(10s)
+    expect tab.has_text(css("main"), "Nothing was signed, so have another look.")
+    expect tab.is_visible("I've had another look") and tab.is_disabled("Sign the agreement")
+    expect signed_crates(ann, crop) == [20, 130, 70, 0]
+  })
+}
+
+test "a buyer isn't offered a signing or an ending" with scenarios, test_tabs {
+  play(() => {
+    (manager, ann) = (signed_in("admin"), joined("ann"))
+    crop = add_crop(manager, "Leeks", 10, [50])
+    grower = add_offer(ann, crop, "Bel Air", 10, [7])
+    tab = ann.open_tab("/crops/{crop}/offers/{grower}")
+    expect tab.is_visible("Change the offer") and not tab.is_visible("Review and sign")
+    sign_now(manager, crop, grower)
+    expect becomes_true(5s, () => not tab.is_visible("Change the offer"))
+    expect tab.texts(css(".week-list dd")) == ["7"] and not tab.is_visible("End the agreement")
+    tab.visit("/crops/{crop}/offers/{grower}/sign")
+    expect tab.is_visible("Only a manager can sign an agreement or end one.")
   })
 }

@@ -13,6 +13,7 @@ import ./offer_forms
 import ./offer_screen
 import ./plan_screens
 import ./reset_screens
+import ./signing_screen
 import ./sign_in { SignInForm }
 
 // The page's settings.

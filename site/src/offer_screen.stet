@@ -1,11 +1,12 @@
 // One grower's offer of one crop, and the story of the approach to them.
+import ../../src/account
 import ../../src/approaches
 import ../../src/crops
 import ../../src/dossiers { Dossier }
 import ./grower_screen { ContactCard }
 import ./layout { Shell }
 import ./offer_impact { OfferImpact }
-import ./parts { FollowUp, StageBadge }
+import ./parts { FollowUp, StageBadge, WeekList }
 import ./stage_controls { StageControls }
 import ./talk_form { TalkForm }
 import ./timeline { Timeline }
@@ -14,6 +15,7 @@ import ./words
 view OfferScreen(crop_id: Text, grower_id: Text) at "/crops/{crop_id}/offers/{grower_id}" in Shell {
   live dossier = await Server.dossiers.get(crop_id, grower_id)
   live supply = await Server.crops.get(crop_id)
+  live is_manager = await Server.account.is_manager()
 
   <title>"{@supply.name} from {@dossier.grower.name}"</title>
   <header>
@@ -30,11 +32,18 @@ view OfferScreen(crop_id: Text, grower_id: Text) at "/crops/{crop_id}/offers/{gr
     </hgroup>
     if @dossier.stage.is_open {
       <a class="button" href="/crops/{crop_id}/offers/{grower_id}/edit">"Change the offer"</a>
+      if @is_manager {
+        <a class="button primary" href="/crops/{crop_id}/offers/{grower_id}/sign">
+          "Review and sign"
+        </a>
+      }
     }
   </header>
-  <StageControls dossier={@dossier}/>
+  <StageControls dossier={@dossier} is_manager={@is_manager}/>
   if @supply.source(grower_id) is some(source) and source.stage.is_open {
     <OfferImpact supply={@supply} source={source}/>
+  } else if not @dossier.offered.is_empty() {
+    <WeekList crates={@dossier.offered}/>
   }
   <div class="columns">
     <div class="wide stack">

@@ -39,3 +39,12 @@ pub view FollowUp(day: time.Date, today: time.Date) {
     <span>{weeks.day_label(day)}</span>
   }
 }
+
+// The crates in each week that has any.
+pub view WeekList(crates: Weekly) {
+  <dl class="week-list">
+    for week in crates.weeks() {
+      <div><dt>{weeks.dated_label(week)}</dt><dd>"{crates.at(week)}"</dd></div>
+    }
+  </dl>
+}

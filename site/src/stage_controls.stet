@@ -3,14 +3,16 @@ import calls
 import router
 import widgets/dialog
 import ../../share/stages { Stage }
+import ../../src/agreements
 import ../../src/approaches
 import ../../src/book { Note }
 import ../../src/dossiers { Dossier }
 import ../../src/offers
 
-pub view StageControls(dossier: Dossier) {
+pub view StageControls(dossier: Dossier, is_manager: Bool) {
   live decision = calls.deciding_on(dossier.seen)
   var is_refusing = false
+  var is_ending = false
 
   <div class="row">
     if dossier.stage.is_open {
@@ -29,6 +31,8 @@ pub view StageControls(dossier: Dossier) {
       <button on.click={await Server.approaches.reopen(@decision.seen)}>
         "Reopen the approach"
       </button>
+    } else if is_manager {
+      <button on.click={@is_ending = true}>"End the agreement"</button>
     }
     if dossier.is_removable {
       <button
@@ -53,6 +57,18 @@ pub view StageControls(dossier: Dossier) {
       on.accept={
         await Server.approaches.refuse(@decision.seen, value)
         @is_refusing = false
+      }
+    />
+  }
+  if @is_ending {
+    <ReasonDialog
+      title="End the agreement with {dossier.grower.name}?"
+      detail="Their crates stop counting from this week on. The offer can then be changed and signed again."
+      accept="End it"
+      on.close={@is_ending = false}
+      on.accept={
+        await Server.agreements.end(@decision.seen, value)
+        @is_ending = false
       }
     />
   }
