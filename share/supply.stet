@@ -14,7 +14,6 @@ pub data Source {
   town: Text,
   stage: Stage,
   buyer: Text,
-  is_mine: Bool,
   follow_up: time.Date?,
   price: Price?,
   offered: Weekly,  // This has only the remaining weeks.

@@ -36,6 +36,7 @@ test "only a manager can tell what a buyer's email address is" with scenarios {
 const closed_to_buyers = """
   /_calls/* except /_calls/session /_calls/sign_out /_calls/account/* /_calls/reset/*
   /_calls/growers/* /_calls/offers/* /_calls/approaches/* /_calls/dossiers/* /_calls/crops/*
+  /_calls/overview/*
   """
 
 const closed_to_outsiders = """

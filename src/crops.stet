@@ -41,7 +41,6 @@ pub fn supply_of(db: State, user: User, now: Moment, id: Str) -> Supply {
       town: grower.town,
       stage: offer.stage,
       buyer: account.name_of(db, offer.buyer_id),
-      is_mine: offer.buyer_id == user.id,
       follow_up: offer.follow_up,
       price: offer.terms.price,
       offered: offer.terms.crates.since(this_week),

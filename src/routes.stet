@@ -9,6 +9,7 @@ import ./crops
 import ./dossiers
 import ./growers
 import ./offers
+import ./overview
 import ./people
 import ./plans
 import ./reset
@@ -31,6 +32,7 @@ pub fn add(edit router: backend.Router) {
   dossiers.add_routes(edit router)
   growers.add_routes(edit router)
   offers.add_routes(edit router)
+  overview.add_routes(edit router)
   people.add_routes(edit router)
   plans.add_routes(edit router)
   reset.add_routes(edit router)

@@ -34,7 +34,11 @@ pub view Shell(children: view()) in Layout {
     <header>
       <a class="brand" href="/"><Icon name={icons.sprout}/>"Local Strawberries"</a>
       <nav>
-        <a href="/growers" aria-current={current_if_in(["growers"])}>
+        <a href="/" aria-current={current_if_in(["", "crops", "new-crop"])}>
+          <Icon name={icons.calendar_range}/>
+          "Crops"
+        </a>
+        <a href="/growers" aria-current={current_if_in(["growers", "new-grower"])}>
           <Icon name={icons.tractor}/>
           "Growers"
         </a>

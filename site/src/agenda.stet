@@ -1,0 +1,61 @@
+// The approaches to growers, across all crops.
+import fields
+import time
+import ../../share/ranking
+import ../../share/stages { Stage }
+import ../../share/supply { Source, Supply }
+
+// `credit` is none for a grower who has signed or refused.
+pub data Approach {
+  key id: Text,
+  crop_id: Text,
+  grower_id: Text,
+  crop: Text,
+  grower: Text,
+  stage: Stage,
+  buyer: Text,
+  follow_up: time.Date?,
+  credit: Int?,
+}
+
+pub Approach is fields.Fields
+
+pub fn Approach.address(self) -> Href { "/crops/{@crop_id}/offers/{@grower_id}" }
+
+// Puts the most credit first. Those of one crop keep the order that they have in its ranking.
+pub fn approaches(supplies: [Supply]) -> List<Approach> {
+  var all = List<Approach>()
+  for supply in supplies {
+    for ranked in ranking.rank(supply.outlook(), supply.prospects()) {
+      source = supply.source(ranked.prospect.id) else panic("each prospect is a source")
+      all.push(approach(supply, source, ranked.credit))
+    }
+
+    for source in supply.sources {
+      if not source.stage.is_open { all.push(approach(supply, source, none)) }
+    }
+  }
+
+  all.sorted_by(it => -(it.credit else -1))
+}
+
+fn approach(supply: Supply, source: Source, credit: Int?) -> Approach {
+  Approach {
+    id: "{supply.crop_id} {source.grower_id}",
+    crop_id: supply.crop_id,
+    grower_id: source.grower_id,
+    crop: supply.name,
+    grower: source.grower,
+    stage: source.stage,
+    buyer: source.buyer,
+    follow_up: source.follow_up,
+    credit,
+  }
+}
+
+// Puts the most overdue first.
+pub fn follow_ups_due(all: [Approach], today: time.Date) -> List<Approach> {
+  all
+    .filter(it => it.follow_up is some(day) and day <= today)
+    .sorted_by(it => it.follow_up else today)
+}

@@ -1,0 +1,29 @@
+.line {
+  position: relative;
+  display: grid;
+  grid-template: "name cells total" / 9.5rem minmax(0, 1fr) 5rem;
+  align-items: center;
+  gap: .25rem 1rem;
+  padding-block: .45rem;
+  border-bottom: 1px solid var(--border);
+}
+.line:not(.heading):hover { background: color-mix(in srgb, var(--foreground) 4%, transparent) }
+
+.name { grid-area: name; font-weight: 600; color: inherit; text-decoration: none; overflow-wrap: anywhere }
+.total { grid-area: total; text-align: end; font-variant-numeric: tabular-nums }
+
+/* The name's link covers the whole line, under the cells that have tooltips. */
+a.name::after { content: ""; position: absolute; inset: 0 }
+
+.cells { grid-area: cells; display: flex; gap: 2px; height: 1.9rem }
+.cells > div { display: flex; flex: 1; flex-direction: column-reverse; min-width: 0; max-width: 3rem }
+.cells > .part { position: relative; overflow: hidden; border-radius: 2px }
+
+.heading { font-size: .75rem; color: var(--muted-foreground); white-space: nowrap }
+.heading .cells { height: auto }
+
+@media (width < 48rem) {
+  .line { grid-template: "name total" "cells cells" / minmax(0, 1fr) auto }
+  .cells { gap: 1px; height: 1.4rem }
+  .heading { font-size: .625rem }
+}

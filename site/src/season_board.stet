@@ -1,0 +1,64 @@
+// Every crop's remaining weeks on one calendar.
+import ../../share/outlook { Balance, percent_covered }
+import ../../share/supply { Supply }
+import ../../share/weekly { Weekly }
+import ../../share/weeks
+import ../../share/weeks { Week }
+import ./chart_layout
+
+pub view SeasonBoard(supplies: List<Supply>, this_week: Week) {
+  live needs = supplies.map(supply => supply.need.since(this_week))
+  live shown = weekly.span(@needs + [Weekly.starting(this_week, [1])])
+
+  // The crop that runs short soonest is first.
+  live rows = supplies.sorted_by(it => Int(it.outlook().short_weeks().first() else Int.max_value()))
+
+  <div class="board" role="list" aria-label="Crops">
+    <div class="line heading" aria-hidden="true">
+      <span class="name"></span>
+      <div class="cells">
+        for week in @shown {
+          <div><span class="month">{chart_layout.month_begun(week) else ""}</span></div>
+        }
+      </div>
+      <span class="total">"Crates short"</span>
+    </div>
+    for supply in @rows { <CropLine supply={supply} shown={@shown}/> }
+  </div>
+}
+
+view CropLine(supply: Supply, shown: List<Week>) {
+  live now = supply.outlook()
+
+  <div class="line" role="listitem">
+    <a class="name" href="/crops/{supply.crop_id}">{supply.name}</a>
+    <div class="cells" aria-hidden="true">
+      for week in shown {
+        if @now.balances.first_where(it => it.week == week and it.need > 0) is some(balance) {
+          <WeekCell balance={balance}/>
+        } else {
+          <div></div>
+        }
+      }
+    </div>
+    <span class="total">
+      if @now.shortage() == 0 {
+        <b class="success">"Covered"</b>
+      } else {
+        <b class="shortage">{@now.shortage().with_commas()}</b>
+      }
+    </span>
+  </div>
+}
+
+view WeekCell(balance: Balance) {
+  <div
+    class="part short"
+    data-tip="{weeks.dated_label(balance.week)}: {balance.signed} signed of {balance.need}"
+  >
+    <div
+      class="part signed"
+      style.height="{percent_covered(balance.need, balance.shortage())}%"
+    ></div>
+  </div>
+}

@@ -1,0 +1,29 @@
+// Every crop at once, for the first screen and the list of approaches.
+import time
+import server/backend { Now, User }
+import ../share/supply { Supply }
+import ./access
+import ./calendar
+import ./crops
+import ./crops { CropName }
+import ./state { State }
+
+// `current` has the crops whose seasons aren't over, and `past` has the rest. Both go by name.
+pub data Overview {
+  today: time.Date,
+  current: List<Supply>,
+  past: List<CropName>,
+  is_blank: Bool,
+  has_sample: Bool,
+}
+
+export query get(user: User, db: State, now: Now) -> Overview {
+  all = crops.by_name(db, user)
+  Overview {
+    today: calendar.today(now),
+    current: all.filter(it => not it.is_over(now)).map(it => crops.supply_of(db, user, now, it.id)),
+    past: all.filter(it => it.is_over(now)),
+    is_blank: db.is_blank(),
+    has_sample: access.crops(db, user).any((_, crop) => crop.is_sample),
+  }
+}

@@ -1,0 +1,71 @@
+import test_tabs { css }
+import server/scenarios { TestClient, wait }
+import ./account { joined, signed_in }
+import ./approaches
+import ./book { Talk }
+import ./crops { add_strawberries }
+import ./helpers { add_crop, add_offer, march, seen_offer, sign_now }
+import ./main { play }
+
+fn follow_up_on(day: Int, buyer: TestClient, crop: Str, grower: Str) {
+  talk = Talk { channel: :call, day: march(1), note: "Keen." }
+  buyer.send(Server.approaches.record_talk(crop, grower, talk, march(day)))
+}
+
+// Ann has two strawberry growers to follow up, and Bo has a leek grower who is ready to sign.
+fn fill_book() {
+  (manager, ann, bo) = (signed_in("admin"), joined("ann"), joined("bo"))
+  (berries, leeks) = (add_strawberries(manager), add_crop(manager, "Leeks", 11, [60, 60, 60]))
+  kale = add_crop(manager, "Kale", 9, [5])
+  sign_now(manager, kale, add_offer(bo, kale, "Green", 9, [5]))
+  follow_up_on(3, ann, berries, add_offer(ann, berries, "Late", 12, [45]))
+  follow_up_on(2, ann, berries, add_offer(ann, berries, "Peak", 10, [900, 900]))
+  follow_up_on(4, ann, berries, add_offer(ann, berries, "Idle", 10, [9]))
+  ready = add_offer(bo, leeks, "Retz", 13, [40, 500])
+  bo.send(Server.approaches.move(seen_offer(bo, leeks, ready), :ready))
+}
+
+test "the overview has each crop's shortage, and whom to talk to" with scenarios, test_tabs {
+  play(() => {
+    fill_book()
+    wait(48h)
+    tab = signed_in("ann").open_tab("/")
+    expect tab.is_visible("Week 9 · 3 Mar 2027") and not tab.is_visible("Add a crop")
+    expect tab.texts(css("a.name")) == ["Strawberries", "Leeks", "Kale"]
+    expect tab.texts(css(".total b")) == ["210", "180", "Covered"]
+    third_week = ".line:nth-child(2) .cells > :nth-child(3)"
+    expect tab.attribute(css(third_week), "data-tip") == "W11, 15 Mar: 70 signed of 100"
+    expect tab.attribute(css("{third_week} .signed"), "style") == "height: 70%;"
+    expect tab.count(css(".line:nth-child(3) .cells > :nth-child(-n+2).part")) == 0
+
+    expect tab.texts(css(".ranking a")) == ["Late", "Retz", "Peak"]
+    expect tab.texts(css(".credit")) == ["45", "40", "30"]
+    expect tab.texts(css("[aria-label='Ready to sign'] a")) == ["Retz"]
+    expect tab.texts(css("[aria-label='Follow-ups due'] small"))
+      == ["Strawberries · 2 Mar, overdue", "Strawberries · Today"]
+  })
+}
+
+test "a season that has ended moves to the past" with scenarios, test_tabs {
+  play(() => {
+    fill_book()
+    wait(168h)
+    tab = signed_in("ann").open_tab("/")
+    expect tab.texts(css(".total b")) == ["180", "130"]
+    tab.click("Past seasons")
+    expect tab.texts(css("details a")) == ["Kale"]
+  })
+}
+
+test "a manager tries the sample, and clears it" with scenarios, test_tabs {
+  play(() => {
+    (buyers, tab) = (joined("ann").open_tab("/"), signed_in("admin").open_tab("/"))
+    expect buyers.is_visible("No crop has a season ahead")
+    expect not buyers.is_visible("Try it with a sample book")
+    tab.click("Try it with a sample book")
+    expect tab.count(css("a.name")) == 6
+    tab.click("Clear the sample")
+    tab.click("Clear it")
+    expect tab.is_visible("Try it with a sample book")
+  })
+}
