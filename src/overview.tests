@@ -69,3 +69,17 @@ test "a manager tries the sample, and clears it" with scenarios, test_tabs {
     expect tab.is_visible("Try it with a sample book")
   })
 }
+
+test "the approaches are listed by credit, and can be narrowed" with scenarios, test_tabs {
+  play(() => {
+    fill_book()
+    tab = signed_in("bo").open_tab("/approaches")
+    expect tab.texts(css(".row-link"))
+      == ["Late", "Retz", "Peak", "Idle", "Green", "Bel Air", "Goulaine"]
+    expect tab.texts(css("tbody tr:first-child td"))
+      == ["Late", "Strawberries", "Contacted", "ann", "3 Mar", "45"]
+    tab.type(css("input[type=search]"), "leeks")
+    tab.reload()
+    expect tab.texts(css(".row-link")) == ["Retz"]
+  })
+}

@@ -4,6 +4,7 @@ import calls { CallError }
 import site
 import ./layout { Porch }
 import ./account_screen
+import ./approaches_screen
 import ./crop_screen
 import ./grower_forms
 import ./grower_screen

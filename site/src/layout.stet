@@ -38,6 +38,10 @@ pub view Shell(children: view()) in Layout {
           <Icon name={icons.calendar_range}/>
           "Crops"
         </a>
+        <a href="/approaches" aria-current={current_if_in(["approaches"])}>
+          <Icon name={icons.messages_square}/>
+          "Approaches"
+        </a>
         <a href="/growers" aria-current={current_if_in(["growers", "new-grower"])}>
           <Icon name={icons.tractor}/>
           "Growers"
