@@ -38,7 +38,7 @@ The record:
 - A season lasts 53 weeks at most, nothing is planned more than two years ahead, and two seasons of a crop with the same name can't overlap.
 - Of growers with equal credit, the one with less surplus ranks first, and then they go by name.
 - An offer may have no crates yet. A manager can sign from any open stage, if there are crates in a remaining week.
-- A talk can't be dated in the future, nor a follow-up in the past. The first talk marks the grower as contacted, and each talk sets the next follow-up. A signing or a refusal clears it.
+- A talk can't be dated in the future, nor a follow-up in the past. The first talk marks the grower as contacted, and each talk settles a follow-up that's due. One that's still to come stays until another replaces it, or the offer is signed or refused.
 - Two growers in one town can't have the same name.
 - An offer can only be removed while it's "To approach" and has never supplied a week. A crop or a grower can only be removed if it has no offers.
 - The sample can only be loaded into an empty book. It comes with past weeks already signed, and clearing it removes its crops with everything on them, which are the only exceptions to the rules above.

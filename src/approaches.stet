@@ -11,7 +11,8 @@ import ./offers
 import ./offers { OfferSeen }
 import ./state { State }
 
-// `follow_up` takes the place of any earlier one. The first talk shows that they've been contacted.
+// A talk settles a follow-up that's due. One that's still to come stays, unless `follow_up` takes
+// its place. The first talk shows that the grower has been contacted.
 export mutation record_talk(
   user: User,
   edit db: State,
@@ -31,7 +32,8 @@ export mutation record_talk(
     fail calls.invalid("That day has already passed.", field: "follow_up")
   }
 
-  offer.follow_up = follow_up
+  is_still_to_come = offer.follow_up is some(day) and day > today
+  if follow_up is not none or not is_still_to_come { offer.follow_up = follow_up }
   if offer.stage is :to_approach {
     offer = Offer { ..offer, stage: :contacted, version: tx.new_id() }
   }

@@ -44,6 +44,19 @@ test "a talk can't be in the future, nor a follow-up in the past" with scenarios
   })
 }
 
+test "a talk settles a follow-up that's due, but not a colleague's later one" with scenarios {
+  play(() => {
+    (ann, crop) = (joined("ann"), add_crop(signed_in("admin"), "Leeks", 10, [50]))
+    grower = add_offer(ann, crop, "Bel Air", 10, [7])
+    for planned in [march(2), march(1)] {
+      ann.send(Server.approaches.record_talk(crop, grower, call_on(1), planned))
+      signed_in("admin").send(Server.approaches.record_talk(crop, grower, call_on(1), none))
+      expect ann.send(Server.dossiers.get(crop, grower)).follow_up
+        == if planned == march(2) { some(planned) } else { none }
+    }
+  })
+}
+
 test "nobody signs or refuses by moving the stage" with scenarios {
   play(() => {
     (ann, crop) = (joined("ann"), add_crop(signed_in("admin"), "Leeks", 10, [50]))
@@ -92,7 +105,7 @@ test "a buyer records a visit, and then a refusal, which another reopens"
     expect tab.is_visible("That day has already passed.")
     tab.type("Follow up on", "2027-03-05")
     tab.click("Add the note")
-    expect tab.is_visible("Follow up: 5 Mar") and tab.value("Follow up on") == "2027-03-05"
+    expect tab.is_visible("Follow up: 5 Mar")
     expect tab.texts(css("[aria-pressed=true]")) == ["Contacted"]
 
     tab.click("Negotiating")

@@ -5,6 +5,7 @@ import text_search
 import widgets/combobox
 import ../../share/cells
 import ../../share/supply { Supply }
+import ../../share/weekly { Weekly }
 import ../../src/crops
 import ../../src/growers { ListedGrower }
 import ../../src/offers { TermsForm }
@@ -15,8 +16,8 @@ import ./weeks_editor { WeeksEditor }
 view NewOfferScreen(crop_id: Text, grower: Text = "") at "/crops/{crop_id}/new-offer" in Shell {
   live supply = await Server.crops.get(crop_id)
   live everyone = await Server.growers.list()
-  live season = cells.spanning(@supply.need.since(@supply.this_week))
-  var draft = Draft.of(TermsForm { crates: @season.map(cell => cells.Cell { week: cell.week }) })
+  live season = cells.of(Weekly {}, weekly.span([@supply.need.since(@supply.this_week)]))
+  var draft = Draft<TermsForm>.blank().preset((edit terms) => terms.crates.set(@season))
 
   // Returns the grower's id.
   fn add(typed: TermsForm, grower_id: Text) -> Text {

@@ -65,6 +65,7 @@ view Agreement(supply: Supply, source: Source, reviewed: Int) {
   <form
     class="card roomy"
     on.submit={
+      // allow(unchecked-edit): A refresh never changes `reviewed`. Only another look does.
       await Server.agreements.sign(supply.crop_id, source.grower_id, Seen.of(reviewed))
       toasts.show("{source.grower} is signed for {supply.name}.", kind: :success)
       router.push("/crops/{supply.crop_id}")

@@ -4,13 +4,7 @@ import ../../src/dossiers { Dossier }
 import ./layout { Field }
 
 pub view TalkForm(dossier: Dossier) {
-  // A follow-up that isn't due yet is kept, unless the person changes it.
-  live planned = if dossier.follow_up is some(day) and day > dossier.today {
-    some(day)
-  } else {
-    none
-  }
-
+  // allow(unchecked-edit): The form only adds a note, and suggests today as its date.
   <form
     class="card roomy"
     on.submit={
@@ -29,7 +23,7 @@ pub view TalkForm(dossier: Dossier) {
         </select>
       </label>
       <Field label="When" name="day" type="date" value={dossier.today} required/>
-      <Field label="Follow up on" name="follow_up" type="date" value={@planned}/>
+      <Field label="Follow up on" name="follow_up" type="date"/>
     </div>
     <footer><button>"Add the note"</button></footer>
   </form>
