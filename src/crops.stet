@@ -26,6 +26,10 @@ export query get(user: User, db: State, now: Now, id: Text) -> Supply {
   supply_of(db, user, now, id)
 }
 
+export query story(user: User, db: State, id: Text) -> List<Happening> {
+  history.newest_first(db, user, id, _ => true)
+}
+
 // What has changed the crop's supply since it had this revision.
 export query changes_since(user: User, db: State, id: Text, revision: Int) -> List<Happening> {
   history.newest_first(db, user, id, entry => entry.revision is some(made) and made > revision)

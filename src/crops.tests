@@ -104,3 +104,33 @@ test "the shortlist can be tried on the chart, and says what it leaves" with sce
     expect tab.texts(css(".need-line b")) == ["80", "30", "100"]
   })
 }
+
+test "a crop's weeks are in a table, a spreadsheet and a history" with scenarios, test_tabs {
+  play(() => {
+    crop = add_strawberries(signed_in("admin"))
+    wait(168h)
+    tab = signed_in("admin").open_tab("/crops/{crop}")
+    tab.click("Week by week")
+    expect tab.texts(css("tbody td")).chunks(6).map(row => row.join("|")) == [
+      "W9|1 Mar 2027|100|20|Over|Bel Air (20)",
+      "W10|8 Mar 2027|100|130|0|Bel Air (100), Goulaine (30)",
+      "W11|15 Mar 2027|100|70|30|Bel Air (30), Goulaine (40)",
+      "W12|22 Mar 2027|100|0|100|",
+    ]
+
+    tab.click("Download as a spreadsheet")
+    sheet = copy tab.downloads()[0]
+    expect sheet.name == "Strawberries.csv"
+    expect sheet.body.utf8_lossy().replace("\"", "").lines()[3]
+      == "W11;2027-03-15;100;70;30;Bel Air (30), Goulaine (40)"
+
+    tab.click("History")
+    expect tab.texts(css(".what")) == [
+      "Manager signed Goulaine for 70 crates, which cut the shortage by 40.",
+      "Manager recorded an offer of 70 crates from Goulaine.",
+      "Manager signed Bel Air for 150 crates, which cut the shortage by 150.",
+      "Manager recorded an offer of 150 crates from Bel Air.",
+      "Manager planned the season, with 400 crates wanted.",
+    ]
+  })
+}

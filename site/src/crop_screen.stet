@@ -1,5 +1,7 @@
 // One crop's season, and who could fill the rest of it.
+import widgets/tabs
 import ../../share/outlook { Outlook, percent_covered }
+import ../../share/supply { Supply }
 import ../../share/weeks
 import ../../src/account
 import ../../src/crops
@@ -7,9 +9,17 @@ import ./crop_panels { SettledPanel, ShortlistPanel }
 import ./layout { Shell }
 import ./ranking_list { RankingList }
 import ./supply_chart { SupplyChart }
+import ./timeline { Timeline }
+import ./week_table { WeekTable }
 import ./words
 
-view CropScreen(id: Text) at "/crops/{id}" in Shell {
+table Part | label: Str {
+  growers  | "Who could help"
+  weeks    | "Week by week"
+  history  | "History"
+}
+
+view CropScreen(id: Text, edit part: Part = :growers) at "/crops/{id}" in Shell {
   live supply = await Server.crops.get(id)
   live is_manager = await Server.account.is_manager()
   var tried: List<Text> = []
@@ -43,20 +53,45 @@ view CropScreen(id: Text) at "/crops/{id}" in Shell {
     if @tried_count > 0 {
       "With {@tried_count.with_noun("more grower", "more growers")}: {words.crates(@now.shortage() - @trial.shortage())} filled, {@trial.shortage().with_commas()} still short."
       <button class="small" on.click={@tried = []}>"Clear"</button>
-    } else if not @supply.prospects().is_empty() {
+    } else if @part is :growers and not @supply.prospects().is_empty() {
       <span class="muted">"Tick any of the growers below to try them on the chart."</span>
     }
   </p>
+  <tabs.Tabs
+    id="crop"
+    aria-label="Details"
+    items={Part.all}
+    selected={@part}
+    on.select={@part = value}
+  >
+    view label(choice) { {choice.label} }
+  </tabs.Tabs>
+  <tabs.Panel id="crop">
+    match @part {
+      :growers => <Growers supply={@supply} tried={edit @tried}/>
+      :weeks => <WeekTable supply={@supply}/>
+      :history => <History id={id}/>
+    }
+  </tabs.Panel>
+}
+
+view Growers(supply: Supply, edit tried: List<Text>) {
   <div class="columns">
-    <div class="wide stack"><RankingList supply={@supply} tried={edit @tried}/></div>
+    <div class="wide stack"><RankingList supply={supply} tried={edit @tried}/></div>
     <div class="stack">
-      if not @supply.is_over() {
-        <ShortlistPanel supply={@supply} on.show={@tried = value}/>
+      if not supply.is_over() {
+        <ShortlistPanel supply={supply} on.show={@tried = value}/>
       }
-      <SettledPanel supply={@supply} stage={:signed}/>
-      <SettledPanel supply={@supply} stage={:refused}/>
+      <SettledPanel supply={supply} stage={:signed}/>
+      <SettledPanel supply={supply} stage={:refused}/>
     </div>
   </div>
+}
+
+view History(id: Text) {
+  live story = Server.crops.story(id)
+
+  <Timeline happenings={@story else []}/>
 }
 
 view Figures(now: Outlook) {
