@@ -45,6 +45,13 @@ pub fn Weekly.replaced_from(self, start: Week, later: Weekly) -> Weekly {
 // Leaves out the weeks before `start`.
 pub fn Weekly.since(self, start: Week) -> Weekly { Weekly {}.replaced_from(start, self) }
 
+// The same crates at the same time of the next year.
+pub fn Weekly.a_year_later(self) -> Weekly {
+  var later = Weekly {}
+  for week, count in @crates { later.set(week + 52, count) }
+  later
+}
+
 // Whether the two have the same crates in every week that passes `is_compared`.
 pub fn Weekly.matches(self, other: Weekly, is_compared: fn(Week) -> Bool) -> Bool {
   @crates.all((week, _) => not is_compared(week) or @at(week) == other.at(week))

@@ -7,7 +7,7 @@ import ../share/cells { Cell }
 import ../share/weekly { Weekly }
 import ../share/weeks { Week }
 import ./access
-import ./book { Crop, Line, Name, Plan }
+import ./book { Crop, Line, Name, Offer, Plan, Terms }
 import ./calendar
 import ./history
 import ./state { State }
@@ -64,6 +64,29 @@ export mutation update(
   }
 
   PlanForm.of(plan, tx.now)
+}
+
+// Copies a crop to the next year, and returns the copy's id. Every grower has to be approached
+// again, so their offers come along with no stage, price or agreement.
+export mutation repeat(user: User, edit db: State, edit tx: Tx, id: Text) -> Text {
+  crop = access.crop_to_plan(db, user, id)
+  next_id = tx.new_id()
+  plan = Plan { ..crop.plan, need: next_year(crop.plan.need, tx.now) }
+  check_plan(db, next_id, plan)
+  db.crops.insert(next_id, Crop { plan, is_sample: crop.is_sample })
+  original = copy db.offers
+  for grower_id, offer in access.offers_for_crop(db, user, id) {
+    if original.has((next_id, grower_id)) { panic("a new crop has no offers") }
+    terms = Terms { crates: next_year(offer.terms.crates, tx.now) }
+    db.offers.insert((next_id, grower_id), Offer { terms, buyer_id: offer.buyer_id })
+  }
+
+  history.record_change(edit db, edit tx, next_id, none, :planned(plan.need.total()))
+  next_id
+}
+
+fn next_year(crates: Weekly, now: Moment) -> Weekly {
+  calendar.retyped(Weekly {}, cells.spanning(crates.a_year_later()), now)
 }
 
 // For a crop that was added by mistake.

@@ -1,6 +1,7 @@
 import test_tabs { css }
 import server/scenarios { wait }
 import ./account { joined, signed_in }
+import ./crops { add_strawberries }
 import ./helpers { add_crop, fill_run, typed }
 import ./main { play }
 import ./people { invited }
@@ -13,6 +14,7 @@ test "only a manager adds, changes or removes a crop" with scenarios {
     more = Edit.of(saved, PlanForm { ..saved, need: typed(10, [70]) })
     expect add_crop(ann, "Leeks", 10, [5]) fails e and e.message.contains("Only a manager")
     expect ann.send(Server.plans.update(id, more)) fails e and e.kind is :forbidden
+    expect ann.send(Server.plans.repeat(id)) fails e and e.kind is :forbidden
     expect ann.send(Server.plans.remove(id, Seen.of(1))) fails e and e.kind is :forbidden
 
     expect manager.send(Server.plans.update(id, more)).need == typed(10, [70])
@@ -98,8 +100,26 @@ test "a buyer isn't offered the need, and is told why at its address" with scena
   play(() => {
     id = add_crop(signed_in("admin"), "Leeks", 9, [10, 20])
     tab = joined("ann").open_tab("/crops/{id}")
-    expect not tab.is_visible("Change the need")
+    expect not tab.is_visible("Change the need") and not tab.is_visible("Plan next year")
     tab.visit(each("/new-crop", "/crops/{id}/need"))
     expect tab.is_visible("Only a manager can set the crates wanted.")
+  })
+}
+
+test "next year starts with the same need and offers, and nothing signed"
+    with scenarios, test_tabs {
+  play(() => {
+    manager = signed_in("admin")
+    id = add_strawberries(manager)
+    tab = manager.open_tab("/crops/{id}")
+    tab.click("Plan next year")
+    tab.click("Copy the season")
+    expect tab.is_visible("28 Feb to 26 Mar 2028")
+    expect tab.texts(css(".need-line b")) == ["100", "100", "100", "100"]
+    expect tab.texts(css(".credit b")) == ["150", "70"]
+    expect tab.texts(css(".ranking .badge")) == ["To approach", "To approach"]
+    expect manager.send(Server.crops.get(id)).outlook().shortage() == 210
+    expect manager.send(Server.plans.repeat(id)) fails e
+      and e.message.contains("already has a season")
   })
 }

@@ -7,6 +7,7 @@ import ../../src/account
 import ../../src/crops
 import ./crop_panels { SettledPanel, ShortlistPanel }
 import ./layout { Shell }
+import ./plan_screens { RepeatButton }
 import ./ranking_list { RankingList }
 import ./supply_chart { SupplyChart }
 import ./timeline { Timeline }
@@ -37,6 +38,7 @@ view CropScreen(id: Text, edit part: Part = :growers) at "/crops/{id}" in Shell 
       </p>
     </hgroup>
     if @is_manager {
+      <RepeatButton supply={@supply}/>
       <a class="button" href="/crops/{id}/need">"Change the need"</a>
     }
     if not @supply.is_over() {

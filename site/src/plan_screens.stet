@@ -87,3 +87,22 @@ view RemoveButton(supply: Supply) {
     "Remove this crop"
   </button>
 }
+
+pub view RepeatButton(supply: Supply) {
+  <button
+    class="ghost"
+    on.click={
+      detail = "This copies the need and the offers to the same weeks a year later. Every grower starts again at “To approach”."
+      if await dialog.confirm(
+        "Plan next year's {supply.name}?",
+        detail: detail,
+        accept: "Copy the season",
+      ) {
+        id = await Server.plans.repeat(supply.crop_id)
+        router.push("/crops/{id}")
+      }
+    }
+  >
+    "Plan next year"
+  </button>
+}
