@@ -36,7 +36,7 @@
 .swatch.need { height: 2px; background: var(--foreground) }
 
 .account { flex-wrap: nowrap; color: inherit; text-decoration: none }
-.porch { padding-top: 10vh }
+.porch { padding-top: 6vh }
 .sign-in { width: 100%; max-width: 24rem; margin-inline: auto }
 .signed-out { visibility: hidden }
 .sign-in-again { width: 26rem; border: 0; background: none; box-shadow: none }
@@ -108,3 +108,7 @@ form.roomy > :is(h2, hgroup) { margin-top: 1rem }
   border-radius: var(--radius);
   background: color-mix(in srgb, var(--filled) 14%, var(--background));
 }
+
+.cover { max-width: 24rem; margin-inline: auto; text-align: center }
+.cover .season { display: flex; align-items: end; gap: 4px; height: 4.5rem; margin-bottom: 1.25rem }
+.cover .season > div { display: flex; flex: 1; flex-direction: column-reverse; overflow: hidden; border-radius: 3px }

@@ -5,6 +5,7 @@ import site
 import ./layout { Porch }
 import ./account_screen
 import ./approaches_screen
+import ./cover { Cover }
 import ./crop_screen
 import ./grower_forms
 import ./grower_screen
@@ -26,6 +27,7 @@ const config = site.Config {}
 view ErrorPage(error: CallError) at else in Porch {
   // If a session has just ended, the layout is already offering a sign-in.
   if error.kind is :signed_out and not Server.session_ended {
+    <Cover/>
     <SignInForm/>
   } else {
     <h1>{error.message}</h1>
