@@ -13,7 +13,8 @@
   --short-tint: light-dark(#fde6e9, #43222a);
 }
 
-.columns { column-gap: 3rem }
+main > :is(.columns, .chart, .stats), .chart + form { margin-top: 2rem }
+.columns { gap: 2rem 3rem }
 .columns > .stack { align-content: start }
 .trial { min-height: 2rem }
 @media (width < 48rem) {
@@ -33,6 +34,8 @@
 }
 .part, .swatch { print-color-adjust: exact }
 .swatch { width: .8rem; height: .8rem; border-radius: 2px }
+.legend { display: flex; flex-wrap: wrap; gap: .25rem 1.25rem; padding-top: .5rem; font-size: .8125rem }
+.legend span { display: flex; align-items: center; gap: .4rem }
 .swatch.need { height: 2px; background: var(--foreground) }
 
 .account { flex-wrap: nowrap; color: inherit; text-decoration: none }
@@ -66,7 +69,8 @@ fieldset[name=code] { display: contents }
 
 /* Forms. */
 form.roomy { max-width: none }
-form.roomy > :is(h2, hgroup) { margin-top: 1rem }
+form.roomy > :is(h2, hgroup):not(:first-child) { margin-top: 1rem }
+form > footer { align-items: center }
 .tight { --gap: .35rem }
 .fields { display: grid; grid-template-columns: repeat(auto-fill, minmax(min(15rem, 100%), 1fr)); gap: 1rem }
 
@@ -81,12 +85,14 @@ form.roomy > :is(h2, hgroup) { margin-top: 1rem }
 }
 .run-filler > div { width: 9rem }
 .run-filler > button { margin-top: 1.6rem }
+:is(.run-filler, .second-look) button { border: 1px solid var(--input); background: var(--card) }
 
 .week-fields { display: grid; grid-template-columns: repeat(auto-fill, minmax(6rem, 1fr)); gap: 1rem .75rem }
 .week-fields span { font-size: .8125rem; font-weight: 400; white-space: nowrap }
 .week-fields input { text-align: end }
 .week-fields small { text-align: end }
 
+.contact { gap: .6rem }
 .contact p { display: flex; align-items: center; gap: .5rem; overflow-wrap: anywhere }
 .contact svg { flex: none; color: var(--muted-foreground) }
 
@@ -94,6 +100,7 @@ form.roomy > :is(h2, hgroup) { margin-top: 1rem }
 .written { white-space: pre-line; overflow-wrap: anywhere }
 
 .talk-fields { display: grid; grid-template-columns: repeat(auto-fit, minmax(9rem, 1fr)); gap: 1rem }
+.talk-fields > button { align-self: start; margin-top: 1.6rem }
 .linked a { color: inherit; text-decoration-color: var(--border) }
 .linked a:hover { text-decoration-color: currentColor }
 

@@ -40,7 +40,7 @@ test "a buyer adds a grower, corrects them, and removes them" with scenarios, te
     expect tab.is_visible("Enter a distance from 0 to 2,000 km.")
     tab.type("Distance in km", "9")
     tab.click("Add the grower")
-    expect tab.is_visible("Vertou, 9 km away") and tab.is_visible("Added by ann")
+    expect tab.is_visible("Vertou, 9\u{a0}km away") and tab.is_visible("Added by ann")
 
     tab.click("Edit")
     tab.type("Phone", "06 39 98 00 01")

@@ -31,7 +31,7 @@ test "the overview has each crop's shortage, and whom to talk to" with scenarios
     wait(48h)
     tab = signed_in("ann").open_tab("/")
     expect tab.is_visible("Week 9 · 3 Mar 2027") and not tab.is_visible("Add a crop")
-    expect tab.texts(css("a.name")) == ["Strawberries", "Leeks", "Kale"]
+    expect tab.texts(css("a .name")) == ["Strawberries", "Leeks", "Kale"]
     expect tab.texts(css(".total b")) == ["210", "180", "Covered"]
     third_week = ".line:nth-child(2) .cells > :nth-child(3)"
     expect tab.attribute(css(third_week), "data-tip") == "W11, 15 Mar: 70 signed of 100"
@@ -40,6 +40,8 @@ test "the overview has each crop's shortage, and whom to talk to" with scenarios
 
     expect tab.texts(css(".ranking a")) == ["Late", "Retz", "Peak"]
     expect tab.texts(css(".credit")) == ["45", "40", "30"]
+    expect tab.texts(css(".ranking small"))[..2]
+      == ["Strawberries in W12 · ann", "Leeks in W13 · bo"]
     expect tab.texts(css("[aria-label='Ready to sign'] a")) == ["Retz"]
     expect tab.texts(css("[aria-label='Follow-ups due'] small"))
       == ["Strawberries · 2 Mar, overdue", "Strawberries · Today"]
@@ -63,7 +65,7 @@ test "a manager tries the sample, and clears it" with scenarios, test_tabs {
     expect buyers.is_visible("No crop has a season ahead")
     expect not buyers.is_visible("Try it with a sample book")
     tab.click("Try it with a sample book")
-    expect tab.count(css("a.name")) == 6
+    expect tab.count(css("a .name")) == 6
     tab.click("Clear the sample")
     tab.click("Clear it")
     expect tab.is_visible("Try it with a sample book")

@@ -26,7 +26,7 @@ export mutation load(user: User, edit db: State, edit tx: Tx) {
   for said in talks_of(crops) {
     entry = Entry {
       event: :talked(said.talk),
-      at: tx.now,
+      at: said.talk.day.start_of_day() + 9h,
       grower_id: said.grower_id,
       revision: none,
     }

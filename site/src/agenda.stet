@@ -1,9 +1,11 @@
 // The approaches to growers, across all crops.
 import fields
 import time
+import ../../share/outlook { Outlook }
 import ../../share/ranking
 import ../../share/stages { Stage }
 import ../../share/supply { Source, Supply }
+import ../../share/weeks
 
 // `credit` is none for a grower who has signed or refused.
 pub data Approach {
@@ -16,6 +18,7 @@ pub data Approach {
   buyer: Text,
   follow_up: time.Date?,
   credit: Int?,
+  weeks_helped: Text,
 }
 
 pub Approach is fields.Fields
@@ -26,20 +29,21 @@ pub fn Approach.address(self) -> Href { "/crops/{@crop_id}/offers/{@grower_id}" 
 pub fn approaches(supplies: [Supply]) -> List<Approach> {
   var all = List<Approach>()
   for supply in supplies {
-    for ranked in ranking.rank(supply.outlook(), supply.prospects()) {
+    now = supply.outlook()
+    for ranked in ranking.rank(now, supply.prospects()) {
       source = supply.source(ranked.prospect.id) else panic("each prospect is a source")
-      all.push(approach(supply, source, ranked.credit))
+      all.push(approach(supply, now, source, ranked.credit))
     }
 
     for source in supply.sources {
-      if not source.stage.is_open { all.push(approach(supply, source, none)) }
+      if not source.stage.is_open { all.push(approach(supply, now, source, none)) }
     }
   }
 
   all.sorted_by(it => -(it.credit else -1))
 }
 
-fn approach(supply: Supply, source: Source, credit: Int?) -> Approach {
+fn approach(supply: Supply, now: Outlook, source: Source, credit: Int?) -> Approach {
   Approach {
     id: "{supply.crop_id} {source.grower_id}",
     crop_id: supply.crop_id,
@@ -50,6 +54,7 @@ fn approach(supply: Supply, source: Source, credit: Int?) -> Approach {
     buyer: source.buyer,
     follow_up: source.follow_up,
     credit,
+    weeks_helped: weeks.runs_label(now.weeks_helped(source.offered)),
   }
 }
 

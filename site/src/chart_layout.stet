@@ -4,7 +4,14 @@ import ../../share/weeks
 import ../../share/weeks { Week }
 
 // A column's parts, from the bottom up. The first four add up to the week's need.
-pub type Part = signed | filled | short | missed | surplus | extra
+pub table Part | label: Str {
+  signed       | "Signed"
+  filled       | "Filled if signed"
+  short        | "Short"
+  missed       | "Missed"
+  surplus      | "Surplus"
+  extra        | "Surplus if signed"
+}
 
 pub data Segment { key part: Part, crates: Int }
 

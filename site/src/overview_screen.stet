@@ -58,7 +58,7 @@ view Agenda(book: Overview) {
               <a href={approach.address()}>{approach.grower}</a>
               " "
               <StageBadge stage={approach.stage}/>
-              <small>"{approach.crop} · {approach.buyer}"</small>
+              <small>"{approach.crop} in {approach.weeks_helped} · {approach.buyer}"</small>
             </div>
             <p class="credit"><b>{(approach.credit else 0).with_commas()}</b></p>
           </li>

@@ -1,5 +1,4 @@
 .line {
-  position: relative;
   display: grid;
   grid-template: "name cells total" / 9.5rem minmax(0, 1fr) 5rem;
   align-items: center;
@@ -7,17 +6,15 @@
   padding-block: .45rem;
   border-bottom: 1px solid var(--border);
 }
-.line:not(.heading):hover { background: color-mix(in srgb, var(--foreground) 4%, transparent) }
+a.line { color: inherit; text-decoration: none }
+a.line:hover { background: color-mix(in srgb, var(--foreground) 4%, transparent) }
 
-.name { grid-area: name; font-weight: 600; color: inherit; text-decoration: none; overflow-wrap: anywhere }
+.name { grid-area: name; font-weight: 600; overflow-wrap: anywhere }
 .total { grid-area: total; text-align: end; font-variant-numeric: tabular-nums }
-
-/* The name's link covers the whole line, under the cells that have tooltips. */
-a.name::after { content: ""; position: absolute; inset: 0 }
 
 .cells { grid-area: cells; display: flex; gap: 2px; height: 1.9rem }
 .cells > div { display: flex; flex: 1; flex-direction: column-reverse; min-width: 0; max-width: 3rem }
-.cells > .part { position: relative; overflow: hidden; border-radius: 2px }
+.cells > .part { overflow: hidden; border-radius: 2px }
 
 .heading { font-size: .75rem; color: var(--muted-foreground); white-space: nowrap }
 .heading .cells { height: auto }

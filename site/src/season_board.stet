@@ -13,9 +13,8 @@ pub view SeasonBoard(supplies: List<Supply>, this_week: Week) {
   // The crop that runs short soonest is first.
   live rows = supplies.sorted_by(it => Int(it.outlook().short_weeks().first() else Int.max_value()))
 
-  <div class="board" role="list" aria-label="Crops">
+  <nav class="board" aria-label="Crops">
     <div class="line heading" aria-hidden="true">
-      <span class="name"></span>
       <div class="cells">
         for week in @shown {
           <div><span class="month">{chart_layout.month_begun(week) else ""}</span></div>
@@ -24,14 +23,18 @@ pub view SeasonBoard(supplies: List<Supply>, this_week: Week) {
       <span class="total">"Crates short"</span>
     </div>
     for supply in @rows { <CropLine supply={supply} shown={@shown}/> }
-  </div>
+    <div class="legend" aria-hidden="true">
+      <span><i class="swatch signed"></i>"Share of a week's need that's signed"</span>
+      <span><i class="swatch short"></i>"Short"</span>
+    </div>
+  </nav>
 }
 
 view CropLine(supply: Supply, shown: List<Week>) {
   live now = supply.outlook()
 
-  <div class="line" role="listitem">
-    <a class="name" href="/crops/{supply.crop_id}">{supply.name}</a>
+  <a class="line" href="/crops/{supply.crop_id}">
+    <span class="name">{supply.name}</span>
     <div class="cells" aria-hidden="true">
       for week in shown {
         if @now.balances.first_where(it => it.week == week and it.need > 0) is some(balance) {
@@ -46,9 +49,10 @@ view CropLine(supply: Supply, shown: List<Week>) {
         <b class="success">"Covered"</b>
       } else {
         <b class="shortage">{@now.shortage().with_commas()}</b>
+        <span class="sr-only">" crates short"</span>
       }
     </span>
-  </div>
+  </a>
 }
 
 view WeekCell(balance: Balance) {

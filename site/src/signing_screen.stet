@@ -75,6 +75,9 @@ view Agreement(supply: Supply, source: Source, reviewed: Int) {
     <p>"{words.delivery(source.offered)} · {words.price(source.price)}"</p>
     <WeekList crates={source.offered}/>
     <footer>
+      if @is_stale {
+        <span class="warning">"First have another look at what has changed, above."</span>
+      }
       <button class="primary" disabled={@is_stale or source.offered.is_empty()}>
         "Sign the agreement"
       </button>
@@ -84,9 +87,6 @@ view Agreement(supply: Supply, source: Source, reviewed: Int) {
       >
         "Not now"
       </button>
-      if @is_stale {
-        <span class="warning">"First have another look at what has changed, above."</span>
-      }
     </footer>
   </form>
 }

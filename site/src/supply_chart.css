@@ -30,9 +30,6 @@
 .month { position: absolute; top: calc(100% + 1.4rem); left: 15%; font-weight: 600 }
 .current .week-number { border-radius: 1rem; background: var(--foreground); color: var(--background) }
 
-figcaption { display: flex; flex-wrap: wrap; gap: .25rem 1.25rem; padding-top: .5rem }
-figcaption span { display: flex; align-items: center; gap: .4rem; font-size: .8125rem }
-
 /* Narrow columns have no room for their numbers. The months and the tooltips remain. */
 .crowded .need-line b { font-size: .625rem }
 @media (width < 52rem) {

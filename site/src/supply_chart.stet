@@ -3,12 +3,13 @@ import ../../share/outlook { Outlook }
 import ../../share/weeks
 import ../../share/weeks { Week }
 import ./chart_layout
-import ./chart_layout { Column }
+import ./chart_layout { Column, Part }
 
 // What `trial` has signed beyond `now` is drawn in gold.
 pub view SupplyChart(now: Outlook, trial: Outlook, this_week: Week) {
   live columns = chart_layout.columns(now, trial)
   live ticks = chart_layout.ticks(@columns)
+  live drawn = @columns.flat_map(column => column.segments().map(segment => segment.part))
   live top = @ticks.last() else 1
 
   <figure class="chart" class.crowded={@columns.size > 36}>
@@ -22,16 +23,10 @@ pub view SupplyChart(now: Outlook, trial: Outlook, this_week: Week) {
         <WeekColumn column={column} top={@top} is_current={column.week == this_week}/>
       }
     </div>
-    <figcaption>
+    <figcaption class="legend">
       <span><i class="swatch need"></i>"Crates wanted"</span>
-      <span><i class="swatch signed"></i>"Signed"</span>
-      if trial != now { <span><i class="swatch filled"></i>"Filled if signed"</span> }
-      <span><i class="swatch short"></i>"Short"</span>
-      if @columns.any(column => column.trial.signed > column.now.need) {
-        <span><i class="swatch surplus"></i>"Surplus"</span>
-      }
-      if @columns.any(column => column.now.is_over) {
-        <span><i class="swatch missed"></i>"Past weeks"</span>
+      for part in Part.all if @drawn.has(part) {
+        <span><i class="swatch {part.name}"></i>{part.label}</span>
       }
     </figcaption>
   </figure>

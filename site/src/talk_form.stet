@@ -24,7 +24,7 @@ pub view TalkForm(dossier: Dossier) {
       </label>
       <Field label="When" name="day" type="date" value={dossier.today} required/>
       <Field label="Follow up on" name="follow_up" type="date"/>
+      <button>"Add the note"</button>
     </div>
-    <footer><button>"Add the note"</button></footer>
   </form>
 }

@@ -24,7 +24,7 @@ pub view Timeline(happenings: List<Happening>) {
 fn deed(event: Event, grower: Str) -> Text {
   match event {
     :planned(crates) => "planned the season, with {words.crates(crates)} wanted"
-    :replanned(was, now) => "changed the need{difference(was, now)}"
+    :replanned(was, now) => "changed the plan{difference(was, now)}"
     :offered(crates) => "recorded an offer of {words.crates(crates)} from {grower}"
     :offer_changed(was, now) => "changed the offer from {grower}{difference(was, now)}"
     :removed => "removed the offer from {grower}"

@@ -52,7 +52,6 @@ pub view WeeksEditor(
           <input
             aria-label="Crates in {weeks.dated_label(week)}"
             inputmode="numeric"
-            placeholder="0"
             value={edit @rows[i].crates}
           />
           if now is some(outlook) and outlook.shortage_in(week) > 0 {
@@ -66,11 +65,11 @@ pub view WeeksEditor(
 
   // A number that was left beside Fill would look as if it had been saved.
   <footer>
+    if @run_crates is some(count) {
+      <span class="warning">"Press Fill to use {count}, or clear it."</span>
+    }
     <button class="primary" disabled={@run_crates is not none}>{save_label}</button>
     <button type="button" on.click={on.cancel()}>"Cancel"</button>
-    if @run_crates is some(count) {
-      <span class="muted">"Press Fill to use {count}, or clear it."</span>
-    }
   </footer>
 }
 

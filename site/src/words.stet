@@ -33,6 +33,6 @@ pub fn delivery(offered: Weekly) -> Text {
 
 // As in "Vertou, 9 km away".
 pub fn place(town: Str, distance: Int?) -> Text {
-  parts: List<Text> = [town.trim(), distance.map(km => "{km} km away") else ""]
+  parts: List<Text> = [town.trim(), distance.map(km => "{km}\u{a0}km away") else ""]
   parts.filter(part => not part.is_empty()).join(", ")
 }
