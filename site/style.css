@@ -55,6 +55,7 @@ fieldset[name=code] { display: contents }
 .ranking .summary { flex: 1; min-width: 0 }
 .list a { color: inherit; font-weight: 550; text-decoration: none }
 .list a:hover { text-decoration: underline }
+.ranking .summary small { white-space: normal }
 .credit { flex: none; width: 6.5rem; text-align: end }
 .credit b { display: block; font-size: 1.25rem; line-height: 1.2; font-variant-numeric: tabular-nums }
 .credit small { white-space: nowrap }
@@ -63,6 +64,7 @@ fieldset[name=code] { display: contents }
 @media (width >= 48rem) { .strip { display: flex } }
 .strip > div { display: flex; flex: 1; flex-direction: column-reverse }
 
+.shortlist { gap: .75rem }
 .shortlist ol { margin: 0; padding-inline-start: 1.25rem }
 .shortlist li b { float: inline-end; font-variant-numeric: tabular-nums }
 .shortlist li + li { margin-top: .35rem }
@@ -71,6 +73,7 @@ fieldset[name=code] { display: contents }
 form.roomy { max-width: none }
 form.roomy > :is(h2, hgroup):not(:first-child) { margin-top: 1rem }
 form > footer { align-items: center }
+.fields input { width: 100% }
 .tight { --gap: .35rem }
 .fields { display: grid; grid-template-columns: repeat(auto-fill, minmax(min(15rem, 100%), 1fr)); gap: 1rem }
 
@@ -86,6 +89,12 @@ form > footer { align-items: center }
 .run-filler > div { width: 9rem }
 .run-filler > button { margin-top: 1.6rem }
 :is(.run-filler, .second-look) button { border: 1px solid var(--input); background: var(--card) }
+
+@media (width < 30rem) {
+  .run-filler { display: grid; grid-template-columns: repeat(2, minmax(0, 1fr)); padding: .75rem }
+  .run-filler > div, .run-filler select { width: 100%; min-width: 0 }
+  .segmented { display: grid; grid-template-columns: 1fr 1fr; width: 100% }
+}
 
 .week-fields { display: grid; grid-template-columns: repeat(auto-fill, minmax(6rem, 1fr)); gap: 1rem .75rem }
 .week-fields span { font-size: .8125rem; font-weight: 400; white-space: nowrap }
@@ -116,6 +125,6 @@ form > footer { align-items: center }
   background: color-mix(in srgb, var(--filled) 14%, var(--background));
 }
 
-.cover { max-width: 24rem; margin-inline: auto; text-align: center }
+.cover { max-width: 24rem; margin: 0 auto 1.5rem; text-align: center }
 .cover .season { display: flex; align-items: end; gap: 4px; height: 4.5rem; margin-bottom: 1.25rem }
 .cover .season > div { display: flex; flex: 1; flex-direction: column-reverse; overflow: hidden; border-radius: 3px }

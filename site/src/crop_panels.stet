@@ -12,6 +12,7 @@ pub view ShortlistPanel(supply: Supply, on.show: List<Text>) {
   <div class="card stack shortlist">
     <h2>"To fill the season"</h2>
     if not @chosen.picks.is_empty() {
+      <small class="muted">"Each counts only what those above would leave short."</small>
       <ol>
         for pick in @chosen.picks key pick.prospect.id {
           <li>

@@ -4,6 +4,7 @@ import ../../share/outlook { Outlook }
 import ../../share/stages { Stage }
 import ../../share/weekly { Weekly }
 import ../../share/weeks
+import ./words
 
 pub view StageBadge(stage: Stage) { <span class="badge {tone(stage)}">{stage.label}</span> }
 
@@ -31,12 +32,14 @@ pub view OfferStrip(now: Outlook, offered: Weekly, top: Int) {
 }
 
 pub view FollowUp(day: time.Date, today: time.Date) {
+  live label = if day.year == today.year { weeks.day_label(day) } else { words.date(day) }
+
   if day < today {
-    <span class="danger">"{weeks.day_label(day)}, overdue"</span>
+    <span class="danger">"{@label}, overdue"</span>
   } else if day == today {
     <span class="warning">"Today"</span>
   } else {
-    <span>{weeks.day_label(day)}</span>
+    <span>{@label}</span>
   }
 }
 
