@@ -3,8 +3,10 @@ import unicode
 import server/backend { Now, User }
 import ../share/supply { Source, Supply }
 import ../share/weekly { Weekly }
+import ../share/weeks
 import ./access
 import ./account
+import ./book { Plan }
 import ./calendar
 import ./history
 import ./history { Happening }
@@ -55,11 +57,19 @@ pub fn supply_of(db: State, user: User, now: Moment, id: Str) -> Supply {
   sources.sort_by(source => unicode.name_key(source.grower))
   Supply {
     crop_id: id,
-    name: crop.plan.name,
+    name: title_of(db, crop.plan),
     crate: crop.plan.crate,
     revision: crop.revision,
     this_week,
     need: crop.plan.need,
     sources,
   }
+}
+
+// If the book has several seasons of a crop, each goes by its first month, so that nobody signs for
+// the wrong one.
+fn title_of(db: State, plan: Plan) -> Text {
+  if db.crops.count_by(it => it.name, unicode.name_key(plan.name)) <= 1 { return plan.name }
+  start = weeks.monday(plan.need.weeks().first() else return plan.name)
+  "{plan.name} ({weeks.month_label(start)} {start.year})"
 }

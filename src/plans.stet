@@ -110,9 +110,9 @@ fn check_plan(db: State, id: Str, plan: Plan) {
     fail calls.invalid("A season can last a year at most. Add the next one as a crop of its own.")
   }
 
-  for row in db.crops.all() {
+  for row in db.crops.all_with_key(it => it.name, unicode.name_key(plan.name)) {
     other = row.value().plan
-    if row.key() == id or unicode.name_key(other.name) != unicode.name_key(plan.name) { continue }
+    if row.key() == id { continue }
     if weekly.span([other.need]).any(week => season.has(week)) {
       fail calls.invalid("{other.name} already has a season in those weeks.", field: "name")
     }

@@ -1,5 +1,6 @@
 // What the server saves, and the rules that it follows. Rows are held in memory, and each change is
 // synced to a log on disk before the reply is sent.
+import unicode
 import server/members
 import server/private_rows { Private }
 import server/saved_state
@@ -18,8 +19,8 @@ pub type UserName = book.Name
 pub type State {
   // By user id. Show these to others, and not email addresses.
   pub names: store.Table<Text, UserName> = store.Table(),
-  pub growers: store.Table<Text, Private<Grower>> = store.Table(),  // by id
-  pub crops: store.Table<Text, Crop> = store.Table(),               // by id
+  pub growers: store.Table<Text, Private<Grower>> = store.Table(),                  // by id
+  pub crops: store.Table<Text, Crop, store.InMemory, CropIndexes> = store.Table(),  // by id
 
   // By the crop's id and then the grower's.
   pub offers: store.Table<(Text, Text), Offer, store.InMemory, OfferIndexes> = store.Table(),
@@ -33,6 +34,13 @@ pub State is store.Tables
 // Whether the book has nothing in it yet.
 pub fn State.is_blank(self) -> Bool {
   @growers.size() == 0 and @crops.size() == 0 and @offers.size() == 0 and @history.size() == 0
+}
+
+// The seasons of one crop share a name, however it's spelled.
+pub data CropIndexes { name: store.Index<Text> }
+
+pub CropIndexes is store.Indexes<Text, Crop> {
+  fn add_keys(edit self, _id: Text, crop: Crop) { @name.add(unicode.name_key(crop.plan.name)) }
 }
 
 pub data OfferIndexes { grower: store.Index<Text> }

@@ -94,7 +94,7 @@ pub view RepeatButton(supply: Supply) {
     on.click={
       detail = "This copies the need and the offers to the same weeks a year later. Every grower starts again at “To approach”."
       if await dialog.confirm(
-        "Plan next year's {supply.name}?",
+        "Copy {supply.name} to next year?",
         detail: detail,
         accept: "Copy the season",
       ) {
