@@ -38,6 +38,16 @@ pub data Outlook { balances: List<Balance> }
 
 // Has a balance for each week that's `shown`.
 pub fn Outlook.of(shown: [Week], need: Weekly, agreements: [Weekly], this_week: Week) -> Outlook {
+  claim result.balances.map(balance => balance.week) == shown
+  claim every balance in result.balances {
+    balance.shortage()
+      == if balance.week < this_week {
+        0
+      } else {
+        max(0, need.at(balance.week) - agreements.sum(agreed => Int(agreed.at(balance.week))))
+      }
+  }
+
   Outlook {
     balances: shown.map(week => Balance {
       week,

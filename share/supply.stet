@@ -38,6 +38,11 @@ pub fn Supply.outlook(self, also_shown: Weekly = Weekly {}) -> Outlook {
 }
 
 pub fn Supply.prospects(self) -> List<Prospect> {
+  claim result.map(prospect => prospect.id)
+    == @sources
+      .filter(source => source.stage is not (:signed | :refused))
+      .map(source => source.grower_id)
+
   @sources
     .filter(source => source.stage.is_open)
     .map(source => Prospect { id: source.grower_id, offered: source.offered })
