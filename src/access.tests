@@ -1,8 +1,11 @@
 import server/access_test { Customer }
-import server/scenarios { anonymous }
+import server/scenarios { TestClient, anonymous }
 import server/two_worlds
 import ./account { joined, signed_in }
-import ./helpers { add_crop }
+import ./approaches
+import ./book { Profile }
+import ./growers
+import ./helpers { add_crop, add_offer, seen_offer, sign_now }
 import ./main { play }
 import ./people { invited }
 import ./sample
@@ -32,6 +35,19 @@ test "only a manager can tell what a buyer's email address is" with scenarios {
   })
 }
 
+test "a visitor can't tell which growers are in the book" with scenarios {
+  set_time_limit(5m)
+  two_worlds.run(play, worlds => {
+    (manager, _) = invited("bo", :manager)
+    grower = Profile { name: "Bel Air", phone: "06 39 98 00 01" }
+    _ = worlds.secretly(
+      owner: manager,
+      outsiders: [anonymous()],
+      () => manager.post_call(Server.growers.add(grower)),
+    )
+  })
+}
+
 // These list what may be used after `except`, so that a route that's added later is refused too.
 const closed_to_buyers = """
   /_calls/* except /_calls/session /_calls/sign_out /_calls/account/* /_calls/reset/*
@@ -51,6 +67,7 @@ fn set_up_users(name: Str) -> Customer {
   expect signed_out.post("/_calls/sign_out", "").status() == 204
   (leaver, leaver_id) = invited("left-{name}", :manager)
   manager.send(Server.people.set_disabled(leaver_id, true))
+  add_offers(manager, buyer, name)
   Customer {
     people: [copy buyer],
     staff: [manager],
@@ -61,4 +78,13 @@ fn set_up_users(name: Str) -> Customer {
       (leaver, closed_to_outsiders),
     ],
   }
+}
+
+// Leaves one offer open, one signed and one refused.
+fn add_offers(manager: TestClient, buyer: TestClient, name: Str) {
+  crop = add_crop(manager, "Leeks for {name}", 9, [5, 5])
+  _ = add_offer(buyer, crop, "Open {name}", 9, [2, 3])
+  sign_now(manager, crop, add_offer(buyer, crop, "Signed {name}", 9, [4]))
+  refuser = add_offer(buyer, crop, "Refused {name}", 10, [1])
+  buyer.send(Server.approaches.refuse(seen_offer(buyer, crop, refuser), "No, says {name}."))
 }
