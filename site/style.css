@@ -39,7 +39,7 @@ main > :is(.columns, .chart, .stats), .chart + form { margin-top: 2rem }
 .swatch.need { height: 2px; background: var(--foreground) }
 
 .account { flex-wrap: nowrap; color: inherit; text-decoration: none }
-.porch { padding-top: 6vh }
+.porch { padding: 8vh 1rem 2rem }
 .sign-in { width: 100%; max-width: 24rem; margin-inline: auto }
 .signed-out { visibility: hidden }
 .sign-in-again { width: 26rem; border: 0; background: none; box-shadow: none }

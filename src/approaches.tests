@@ -109,7 +109,7 @@ test "a buyer records a visit, and then a refusal, which another reopens"
     expect tab.texts(css("[aria-pressed=true]")) == ["Contacted"]
 
     tab.click("Negotiating")
-    tab.click("They refused")
+    tab.click("Record a refusal")
     tab.type("Why", "Sold out.")
     tab.click("Record the refusal")
     theirs = joined("bo").open_tab(address)

@@ -2,7 +2,7 @@
 // import that file here.
 import calls { CallError }
 import site
-import ./layout { Porch }
+import ./layout { Layout }
 import ./account_screen
 import ./approaches_screen
 import ./cover { Cover }
@@ -24,13 +24,14 @@ const config = site.Config {}
 
 // This takes a screen's place if there's no such address, or if a query that the screen awaits is
 // refused.
-view ErrorPage(error: CallError) at else in Porch {
+view ErrorPage(error: CallError) at else in Layout {
   // If a session has just ended, the layout is already offering a sign-in.
   if error.kind is :signed_out and not Server.session_ended {
-    <Cover/>
-    <SignInForm/>
+    <main class="porch"><Cover/><SignInForm/></main>
   } else {
-    <h1>{error.message}</h1>
-    <a href="/">"Go to the overview"</a>
+    <div class="empty">
+      <h1>{error.message}</h1>
+      <a href="/">"Go to the crops"</a>
+    </div>
   }
 }

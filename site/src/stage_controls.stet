@@ -26,7 +26,7 @@ pub view StageControls(dossier: Dossier, is_manager: Bool) {
           </button>
         }
       </div>
-      <button class="ghost" on.click={@is_refusing = true}>"They refused"</button>
+      <button on.click={@is_refusing = true}>"Record a refusal"</button>
     } else if dossier.stage is :refused {
       <button on.click={await Server.approaches.reopen(@decision.seen)}>
         "Reopen the approach"

@@ -30,12 +30,14 @@
 .month { position: absolute; top: calc(100% + 1.4rem); left: 15%; font-weight: 600 }
 .current .week-number { border-radius: 1rem; background: var(--foreground); color: var(--background) }
 
-/* Narrow columns have no room for their numbers. The months and the tooltips remain. */
-.crowded .need-line b { font-size: .625rem }
+/* Numbers that would run into each other are turned on their side. */
+.crowded .plot { margin-top: 2.75rem }
+.crowded .need-line b { inset: auto auto .25rem 50%; translate: -50%; writing-mode: vertical-rl; rotate: 180deg }
+
+/* A phone has no room for them at all. The months and the tooltips remain. */
 @media (width < 52rem) {
-  .plot { height: 11rem }
   .need-line b, .week-number { display: none }
   .current .week-number { display: block; height: .3rem; font-size: 0 }
   .month { top: calc(100% + .7rem) }
-  .plot { margin-bottom: 1.9rem }
+  .plot { height: 11rem; margin-bottom: 1.9rem }
 }

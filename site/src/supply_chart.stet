@@ -12,7 +12,7 @@ pub view SupplyChart(now: Outlook, trial: Outlook, this_week: Week) {
   live drawn = @columns.flat_map(column => column.segments().map(segment => segment.part))
   live top = @ticks.last() else 1
 
-  <figure class="chart" class.crowded={@columns.size > 36}>
+  <figure class="chart" class.crowded={@columns.size * "{@top}".size > 105}>
     <div class="plot">
       for tick in @ticks {
         <div class="tick" aria-hidden="true" style.bottom="{percent(tick, @top)}%">
