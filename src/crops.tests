@@ -29,6 +29,7 @@ test "a crop's screen charts signed supply against need" with scenarios, test_ta
       == ["210", "of 400 still wanted", "3 of 4", "W9, W11–W12", "47%", "of the remaining need"]
     expect tab.texts(css(".need-line b")) == ["80", "30", "100"]
     expect tab.texts(css(".tick")) == ["0", "50", "100", "150"]
+    expect tab.attribute(css(".week[aria-label^='W9,'] .need-line"), "style") == "bottom: 66.6%;"
     expect charted(tab, "W9", "signed") == "height: 13.3%;"
     expect charted(tab, "W9", "short") == "height: 53.3%;"
     expect charted(tab, "W10", "surplus") == "height: 20%;" and charted(tab, "W10", "short") is none
@@ -46,6 +47,7 @@ test "a week stops being short when it ends, even on an open screen" with scenar
     expect tab.texts(css(".stats dd"))[..4] == ["130", "of 300 still wanted", "2 of 3", "W11–W12"]
     expect charted(tab, "W9", "missed") == "height: 53.3%;" and charted(tab, "W9", "short") is none
     expect tab.texts(css(".current .week-number")) == ["10"]
+    expect tab.texts(css("[aria-label=Signed] small"))[0] == "130 crates in W10–W11"
 
     tab.close()
     wait(504h)
@@ -72,6 +74,8 @@ test "growers are ranked by the shortage that they'd remove" with scenarios, tes
       == ["Helps in W11", "Only offers weeks that aren't short"]
     expect tab.attribute(css(".ranking li:nth-child(3) .strip > :nth-child(3) .filled"), "style")
       == "height: 3%;"
+    expect tab.attribute(css(".ranking li:nth-child(3) .strip > :nth-child(3) .extra"), "style")
+      == "height: 96%;"
     expect tab.texts(css("[aria-label=Signed] small"))
       == ["150 crates in W9–W11", "70 crates in W10–W11"]
     expect tab.texts(css("[aria-label=Refused] a")) == ["Refuser"]

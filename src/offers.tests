@@ -1,5 +1,5 @@
 import test_tabs { css }
-import server/scenarios
+import server/scenarios { wait }
 import ./account { joined, signed_in }
 import ./crops { add_strawberries }
 import ./helpers { add_crop, add_offer, change_offer, fill_run, typed }
@@ -93,5 +93,20 @@ test "a grower's screen offers the crops that they haven't yet" with scenarios, 
     expect tab.texts(css("[role=menuitem]")) == ["Leeks, 8 Mar to 14 Mar 2027"]
     tab.click("Leeks, 8 Mar to 14 Mar 2027")
     expect tab.value("Grower") == "Bel Air"
+  })
+}
+
+test "a form that's open as a week ends still saves the later weeks" with scenarios, test_tabs {
+  play(() => {
+    crop = add_crop(signed_in("admin"), "Leeks", 9, [50, 50])
+    grower = add_offer(joined("ann"), crop, "Bel Air", 9, [1, 2])
+    wait(157h + 58m)  // It's now 23:58 on Sunday in France.
+    tab = signed_in("ann").open_tab("/crops/{crop}/offers/{grower}/edit")
+    tab.type("Crates in W10, 8 Mar", "30")
+    wait(3m)
+    expect tab.count(css(".week-fields input")) == 1
+    tab.click("Save")  // The first press points out that the form has changed.
+    tab.click("Save")
+    expect tab.has_text(css("hgroup"), "30 crates in W10")
   })
 }
