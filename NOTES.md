@@ -7,6 +7,7 @@ The brief leaves these open. Each has the answer that the app gives today.
 - **What counts as a change to a crop's supply, which stops a signing?** Anything that could alter the manager's choice: an offer that's added, changed, removed, refused or reopened, an agreement that's signed or ended, and the need itself. It counts whoever made it, even the manager in another tab, and even if it has since been changed back. A note, a move between open stages and a change to another crop don't count.
 - **Can an agreement be undone?** The manager can end one, as after a frost. The weeks that are over stay as they were, and the offer goes back to being negotiated.
 - **How far away is "local"?** The app records each grower's distance, and sets no limit.
+- **Should the screens be in French?** They're in English, like the brief, with French weeks, kilometers and euros.
 - **Is there just one manager?** A manager can make others, as for holiday cover.
 
 ## Rules that must always hold
@@ -39,6 +40,7 @@ The record:
 - Of growers with equal credit, the one with less surplus ranks first, and then they go by name.
 - An offer may have no crates yet. A manager can sign from any open stage, if there are crates in a remaining week.
 - A talk can't be dated in the future, nor a follow-up in the past. The first talk marks the grower as contacted, and each talk settles a follow-up that's due. One that's still to come stays until another replaces it, or the offer is signed or refused.
+- Copying a season to next year moves it on by 52 weeks. Its offers come along as "To approach", with no price, even those that were signed or refused.
 - Two growers in one town can't have the same name.
 - An offer can only be removed while it's "To approach" and has never supplied a week. A crop or a grower can only be removed if it has no offers.
-- The sample can only be loaded into an empty book. It comes with past weeks already signed, and clearing it removes its crops with everything on them, which are the only exceptions to the rules above.
+- The sample can only be loaded into an empty book. It comes with past weeks already signed, and clearing it removes its crops with everything on them, which are the only exceptions to the rules above. A copy of a sample crop is a sample too.
