@@ -53,7 +53,7 @@ export mutation sign(
     follow_up: none,
   }
 
-  history.save(edit db, edit tx, crop_id, grower_id, signed, :signed(offered.total(), filled))
+  history.save(user, edit db, edit tx, crop_id, grower_id, signed, :signed(offered.total(), filled))
 }
 
 // The remaining weeks stop counting as supply, and the offer can be changed and signed again.
@@ -72,5 +72,5 @@ export mutation end(user: User, edit db: State, edit tx: Tx, seen: Seen<OfferSee
   }
 
   lost = offer.agreed.since(this_week).total()
-  history.save(edit db, edit tx, crop_id, grower_id, ended, :ended(lost, reason))
+  history.save(user, edit db, edit tx, crop_id, grower_id, ended, :ended(lost, reason))
 }

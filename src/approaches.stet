@@ -39,7 +39,7 @@ export mutation record_talk(
   }
 
   db.offers.put((crop_id, grower_id), offer)
-  history.record(edit db, edit tx, crop_id, grower_id, :talked(talk))
+  history.record(user, edit db, edit tx, crop_id, grower_id, :talked(talk))
 }
 
 export mutation move(user: User, edit db: State, edit tx: Tx, seen: Seen<OfferSeen>, stage: Stage) {
@@ -52,7 +52,7 @@ export mutation move(user: User, edit db: State, edit tx: Tx, seen: Seen<OfferSe
 
   if stage == offer.stage { return }
   db.offers.put((crop_id, grower_id), Offer { ..offer, stage, version: tx.new_id() })
-  history.record(edit db, edit tx, crop_id, grower_id, :moved(stage))
+  history.record(user, edit db, edit tx, crop_id, grower_id, :moved(stage))
 }
 
 export mutation refuse(
@@ -66,7 +66,7 @@ export mutation refuse(
   offer = offers.as_seen(db, user, seen)
   offers.check_is_open(offer)
   refused = Offer { ..offer, stage: :refused, follow_up: none }
-  history.save(edit db, edit tx, crop_id, grower_id, refused, :refused(reason))
+  history.save(user, edit db, edit tx, crop_id, grower_id, refused, :refused(reason))
 }
 
 // For a grower who has changed their mind.
@@ -75,6 +75,7 @@ export mutation reopen(user: User, edit db: State, edit tx: Tx, seen: Seen<Offer
   offer = offers.as_seen(db, user, seen)
   if offer.stage is not :refused { fail calls.invalid("This grower hasn't refused.") }
   history.save(
+    user,
     edit db,
     edit tx,
     crop_id,
@@ -89,5 +90,5 @@ export mutation take_over(user: User, edit db: State, edit tx: Tx, crop_id: Text
   offer = access.offer(db, user, crop_id, grower_id)
   if offer.buyer_id == user.id { return }
   db.offers.put((crop_id, grower_id), Offer { ..offer, buyer_id: user.id })
-  history.record(edit db, edit tx, crop_id, grower_id, :taken_over)
+  history.record(user, edit db, edit tx, crop_id, grower_id, :taken_over)
 }

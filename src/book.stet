@@ -77,5 +77,18 @@ pub type Event =
   | signed(crates: Int, filled: Int)
   | ended(crates: Int, reason: Text)
 
-// `revision` is the one that the event gave the crop, or none if it left the supply alone.
-pub data Entry { event: Event, at: Moment, grower_id: Text?, revision: Int? }
+// Who wrote an entry and whom it's about, as they were at the time. `grower` is blank if it's about
+// the crop as a whole.
+pub data Byline { author: Text, is_manager: Bool, grower: Text }
+
+pub data Entry {
+  event: Event,
+  at: Moment,
+  grower_id: Text?,
+
+  // The one that the event gave the crop, or none if it left the supply alone.
+  revision: Int?,
+
+  // The first release saved its entries without one.
+  byline: Byline? = none,
+}

@@ -7,6 +7,7 @@ import ../share/cells
 import ../share/cells { Cell }
 import ../share/weekly { Crates, Weekly }
 import ../share/weeks { Week }
+import ./account
 import ./book { Profile }
 import ./offers { OfferSeen, TermsForm }
 import ./plans { PlanForm }
@@ -59,4 +60,13 @@ pub fn fill_run(tab: BrowserTab, first: Str, last: Str, crates: Int) {
   tab.type("To", last)
   tab.type("Crates a week", "{crates}")
   tab.click("Fill")
+}
+
+pub fn rename(person: TestClient, name: Str) {
+  _ = person.send(Server.account.rename(Edit.of(person.send(Server.account.my_name()), name)))
+}
+
+pub fn rename_grower(buyer: TestClient, grower: Str, name: Str) {
+  saved = buyer.send(Server.growers.get(grower)).profile
+  _ = buyer.send(Server.growers.update(grower, Edit.of(saved, Profile { ..saved, name })))
 }

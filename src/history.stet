@@ -3,15 +3,19 @@ import server/backend { Tx, User }
 import server/private_rows { Private }
 import ./access
 import ./account
-import ./book { Entry, Event, Offer }
+import ./book { Byline, Entry, Event, Offer }
+import ./roles
+import ./rules
 import ./state { State }
 
-// An entry as the page shows it. `grower` is blank if it's about the crop as a whole.
+// An entry as the page shows it. `grower` is blank if it's about the crop as a whole, and
+// `is_by_manager` is none if the author's role wasn't saved.
 pub data Happening {
   key id: Text,
   event: Event,
   at: Moment,
   author: Text,
+  is_by_manager: Bool?,
   grower: Text,
   revision: Int?,
 }
@@ -25,37 +29,104 @@ pub fn newest_first(
   var found = List<Happening>()
   for row in db.history.all().under(crop_id).reversed() {
     entry = access.open(user, row.value())
-    if not is_wanted(entry) { continue }
-    found.push(Happening {
-      id: row.key().1,
-      event: entry.event,
-      at: entry.at,
-      author: account.name_of(db, row.value().owner),
-      grower: if entry.grower_id is some(id) { access.grower_name(db, user, id) } else { "" },
-      revision: entry.revision,
-    })
+    if is_wanted(entry) {
+      found.push(happening(db, user, row.key().1, row.value().owner, entry))
+    }
   }
 
   found
 }
 
+fn happening(db: State, user: User, id: Str, author_id: Str, entry: Entry) -> Happening {
+  // Whatever anyone is called now, an entry is shown as it was written.
+  claim result.event == entry.event and result.at == entry.at
+  claim if entry.byline is some(byline) {
+    result.author == byline.author
+      and result.is_by_manager == byline.is_manager
+      and result.grower == byline.grower
+  }
+
+  Happening {
+    id,
+    event: entry.event,
+    at: entry.at,
+    author: entry.byline?.author else account.name_of(db, author_id),
+    is_by_manager: entry.byline?.is_manager,
+    grower: entry.byline?.grower else grower_name(db, user, entry.grower_id),
+    revision: entry.revision,
+  }
+}
+
+fn grower_name(db: State, user: User, grower_id: Text?) -> Text {
+  if grower_id is some(id) { access.grower_name(db, user, id) } else { "" }
+}
+
 // Saves an offer whose supply has changed, and records what happened to it.
-pub fn save(edit db: State, edit tx: Tx, crop_id: Str, grower_id: Str, offer: Offer, event: Event) {
+pub fn save(
+  user: User,
+  edit db: State,
+  edit tx: Tx,
+  crop_id: Str,
+  grower_id: Str,
+  offer: Offer,
+  event: Event,
+) {
   db.offers.put((crop_id, grower_id), Offer { ..offer, version: tx.new_id() })
-  record_change(edit db, edit tx, crop_id, Text(grower_id), event)
+  record_change(user, edit db, edit tx, crop_id, Text(grower_id), event)
 }
 
 // Records a change to a crop's supply or its plan, which stops any signing that hasn't seen it.
-pub fn record_change(edit db: State, edit tx: Tx, crop_id: Str, grower_id: Text?, event: Event) {
+pub fn record_change(
+  user: User,
+  edit db: State,
+  edit tx: Tx,
+  crop_id: Str,
+  grower_id: Text?,
+  event: Event,
+) {
   var crop = db.crops.get(crop_id) else panic("the caller has just found this crop")
   crop.revision += 1
   db.crops.put(crop_id, crop)
   entry = Entry { event, at: tx.now, grower_id, revision: crop.revision }
-  db.history.insert((crop_id, tx.new_id()), Private(tx.user_id, entry))
+  add(user, edit db, edit tx, crop_id, entry)
 }
 
 // Records something that leaves the crop's supply alone.
-pub fn record(edit db: State, edit tx: Tx, crop_id: Str, grower_id: Text, event: Event) {
-  entry = Entry { event, at: tx.now, grower_id, revision: none }
-  db.history.insert((crop_id, tx.new_id()), Private(tx.user_id, entry))
+pub fn record(
+  user: User,
+  edit db: State,
+  edit tx: Tx,
+  crop_id: Str,
+  grower_id: Text?,
+  event: Event,
+) {
+  add(user, edit db, edit tx, crop_id, Entry { event, at: tx.now, grower_id, revision: none })
+}
+
+// Saves an entry along with today's names, so that a new name can't change what it says.
+pub fn add(user: User, edit db: State, edit tx: Tx, crop_id: Str, entry: Entry) {
+  // The earlier entries stay as they were, and the new one has the right names.
+  claim every key: (Text, Text) {
+    if db.history.row(key) is some(stored) {
+      if (old db).history.row(key) is some(earlier) {
+        identical(earlier, stored)
+      } else {
+        rules.has_true_names(
+          stored,
+          db.names.row(tx.user_id),
+          roles.is_manager(tx.role),
+          db.growers,
+        )
+      }
+    }
+  }
+
+  byline = Byline {
+    author: db.names.get(tx.user_id) else panic("every account is added with a name"),
+    is_manager: roles.is_manager(tx.role),
+    grower: if entry.grower_id is some(id) { access.grower(db, user, id).profile.name } else { "" },
+  }
+
+  stored = Private(tx.user_id, Entry { ..entry, byline })
+  db.history.insert((crop_id, tx.new_id()), stored)
 }

@@ -17,8 +17,9 @@ import ./people
 import ./routes
 import ./state { database }
 
-// Only access.open, which takes a signed-in user, can look inside a private row.
-claim never uses private_rows.read_as except [access.open]
+// Only access.open, which takes a signed-in user, can look inside a private row. So can the rules,
+// which send nothing to anyone.
+claim never uses private_rows.read_as except [access.open, state.State.rules]
 
 fn main() {
   system.private_file_modes()  // so that this machine's other users can't read what it saves

@@ -45,7 +45,7 @@ export mutation add(
 
   crates = calendar.retyped(Weekly {}, typed.crates, tx.now)
   offer = Offer { terms: Terms { crates, price: typed.price }, buyer_id: user.id }
-  history.save(edit db, edit tx, crop_id, grower_id, offer, :offered(crates.total()))
+  history.save(user, edit db, edit tx, crop_id, grower_id, offer, :offered(crates.total()))
 }
 
 export mutation update(
@@ -65,7 +65,7 @@ export mutation update(
     this_week = calendar.this_week(tx.now)
     (was, now) = (offer.terms.crates.since(this_week).total(), crates.since(this_week).total())
     changed = Offer { ..offer, terms }
-    history.save(edit db, edit tx, crop_id, grower_id, changed, :offer_changed(was, now))
+    history.save(user, edit db, edit tx, crop_id, grower_id, changed, :offer_changed(was, now))
   }
 
   TermsForm.of(terms, crop, tx.now)
@@ -79,7 +79,7 @@ export mutation remove(user: User, edit db: State, edit tx: Tx, seen: Seen<Offer
   }
 
   db.offers.remove((crop_id, grower_id))
-  history.record_change(edit db, edit tx, crop_id, grower_id, :removed)
+  history.record_change(user, edit db, edit tx, crop_id, grower_id, :removed)
 }
 
 // Returns the offer, unless its terms or its stage have changed since it was seen.

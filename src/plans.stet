@@ -40,7 +40,7 @@ export mutation add(user: User, edit db: State, edit tx: Tx, typed: PlanForm) ->
   plan = Plan { name: typed.name, crate: typed.crate, need }
   check_plan(db, id, plan)
   db.crops.insert(id, Crop { plan })
-  history.record_change(edit db, edit tx, id, none, :planned(need.total()))
+  history.record_change(user, edit db, edit tx, id, none, :planned(need.total()))
   id
 }
 
@@ -60,7 +60,7 @@ export mutation update(
     db.crops.put(id, Crop { ..crop, plan })
     this_week = calendar.this_week(tx.now)
     (was, now) = (crop.plan.need.since(this_week).total(), need.since(this_week).total())
-    history.record_change(edit db, edit tx, id, none, :replanned(was, now))
+    history.record_change(user, edit db, edit tx, id, none, :replanned(was, now))
   }
 
   PlanForm.of(plan, tx.now)
@@ -81,7 +81,7 @@ export mutation repeat(user: User, edit db: State, edit tx: Tx, id: Text) -> Tex
     db.offers.insert((next_id, grower_id), Offer { terms, buyer_id: offer.buyer_id })
   }
 
-  history.record_change(edit db, edit tx, next_id, none, :planned(plan.need.total()))
+  history.record_change(user, edit db, edit tx, next_id, none, :planned(plan.need.total()))
   next_id
 }
 
@@ -97,7 +97,7 @@ export mutation remove(user: User, edit db: State, id: Text, revision: Seen<Int>
   }
 
   db.crops.remove(id)
-  for key in db.history.all().under(id).keys() { db.history.remove(key) }
+  _ = db.history.remove_range(:under(id))
 }
 
 fn check_plan(db: State, id: Str, plan: Plan) {

@@ -1,9 +1,11 @@
 // The rules that State.rules holds every change to. Each compares the book before a change with the
 // book after it.
+import server/private_rows { Private }
+import server/store
 import ../share/weekly { Weekly }
 import ../share/weeks { Week }
-import ./book { Offer }
-import ./state { State }
+import ./book { Entry, Grower, Offer }
+import ./state { State, UserName }
 
 // Whether no crop has been added, removed or given another plan.
 pub fn plans_are_untouched(before: State, after: State) -> Bool {
@@ -100,4 +102,41 @@ pub fn history_is_kept(before: State, after: State) -> Bool {
   after.history.all_changes(before.history, (key, old_entry, new_entry) => {
     old_entry is none or (new_entry is none and not after.crops.has(key.0))
   })
+}
+
+// A new entry is saved with its author's name and role, and with its grower's name.
+pub fn entries_have_true_names(
+  before: State,
+  after: State,
+  author_id: Str,
+  is_manager: Bool,
+) -> Bool {
+  after.history.all_changes(before.history, (_, old_entry, new_entry) => {
+    (none, some(stored)) = (old_entry, new_entry) else return true
+    has_true_names(stored, after.names.get(author_id), is_manager, after.growers)
+  })
+}
+
+pub fn has_true_names(
+  stored: Private<Entry>,
+  author: UserName?,
+  is_manager: Bool,
+  growers: store.Table<Text, Private<Grower>>,
+) -> Bool {
+  entry = inside(stored) else return false
+  (some(byline), some(name)) = (entry.byline, author) else return false
+  byline.author == name
+    and byline.is_manager == is_manager
+    and is_name_of(growers, entry.grower_id, byline.grower)
+}
+
+fn is_name_of(growers: store.Table<Text, Private<Grower>>, grower_id: Text?, name: Str) -> Bool {
+  id = grower_id else return name.is_empty()
+  growers.get(id) is some(stored) and inside(stored) is some(grower) and grower.profile.name == name
+}
+
+fn inside<T>(stored: Private<T>) -> read T? {
+  from stored
+
+  stored.read(private_rows.read_as(stored.owner))
 }

@@ -6,6 +6,9 @@ import ../share/weekly { Weekly }
 import ./access
 import ./book { Crop, Entry, Grower, Offer }
 import ./calendar
+import ./history
+import ./roles
+import ./rules
 import ./sample_book { crops_on, grower_id, profile_of, SampleCrop, talks_of }
 import ./sample_data { Farm }
 import ./state { State }
@@ -21,9 +24,20 @@ export mutation load(user: User, edit db: State, edit tx: Tx) {
     db.growers.put(grower_id(farm), Private(user.id, grower))
   }
 
-  (crops, stamp) = (crops_on(calendar.today(tx.now)), tx.new_id())
+  crops = crops_on(calendar.today(tx.now))
   for crop in crops { add_crop(edit db, crop, user.id) }
   for said in talks_of(crops) {
+    invariant every key: (Text, Text) {
+      if db.history.row(key) is some(stored) {
+        rules.has_true_names(
+          stored,
+          db.names.row(tx.user_id),
+          roles.is_manager(tx.role),
+          db.growers,
+        )
+      }
+    }
+
     entry = Entry {
       event: :talked(said.talk),
       at: said.talk.day.start_of_day() + 9h,
@@ -31,7 +45,7 @@ export mutation load(user: User, edit db: State, edit tx: Tx) {
       revision: none,
     }
 
-    db.history.insert((said.crop_id, "{stamp}-{said.grower_id}"), Private(tx.user_id, entry))
+    history.add(user, edit db, edit tx, said.crop_id, entry)
   }
 }
 
@@ -48,7 +62,12 @@ export mutation clear(user: User, edit db: State) {
     if original.get(key.0)?.is_sample == true and not db.crops.has(key.0) { db.offers.remove(key) }
   }
 
+  spec written = db.history
   for key in db.history.all().keys() {
+    invariant every other: (Text, Text) {
+      db.history.row(other) is none or written.row(other) is not none
+    }
+
     if not db.crops.has(key.0) { db.history.remove(key) }
   }
 

@@ -14,8 +14,7 @@ import ./rules as book_rules
 pub type UserName = book.Name
 
 // Growers' contact details and what they've said would hurt most to leak, so those rows are
-// private. Each
-// one's owner is the person who added it.
+// private. Each one's owner is the person who added it.
 pub type State {
   // By user id. Show these to others, and not email addresses.
   pub names: store.Table<Text, UserName> = store.Table(),
@@ -119,6 +118,10 @@ pub State is saved_state.Stored {
     kept_in_own_name =
       tx.keeps_rule("nobody writes in the history under another's name", in_own_name)
     proved require kept_in_own_name
+
+    true_names = book_rules.entries_have_true_names(before, after, tx.user_id, is_manager)
+    kept_true_names = tx.keeps_rule("an entry has the names and the role of its day", true_names)
+    proved require kept_true_names
   }
 
   // A release also tests these on the rows that it starts with.

@@ -2,7 +2,7 @@
 // would notice if a rule were weakened or removed. The same works for a rule that you add.
 
 import ../share/weekly { Weekly }
-import ./book { Plan, Profile, Terms }
+import ./book { Byline, Plan, Profile, Terms }
 
 // The tests are set in week 10, and the leeks are wanted from week 9.
 const now = Moment.from_ms(68 * 86_400_000)
@@ -11,8 +11,10 @@ fn leeks(need: [weekly.Crates], revision: Int) -> Crop {
   Crop { plan: Plan { name: "Leeks", crate: "", need: Weekly.starting(9, need) }, revision }
 }
 
-fn entry_by(author_id: Str) -> Private<Entry> {
-  entry = Entry { event: :planned(150), at: now, grower_id: none, revision: none }
+const ann_as_buyer = Byline { author: "Ann", is_manager: false, grower: "A" }
+
+fn entry_by(author_id: Str, byline: Byline? = ann_as_buyer) -> Private<Entry> {
+  entry = Entry { event: :taken_over, at: now, grower_id: "open", revision: none, byline }
   Private(author_id, entry)
 }
 
@@ -41,6 +43,7 @@ fn put_counted(edit db: State, grower_id: Str, offer: Offer) {
 
 fn sample_state() -> State {
   var sample = State {}
+  sample.names.insert("ann", "Ann")
   sample.crops.insert("leeks", leeks([50, 50, 50], 7))
   for id in ["open", "new", "signed"] {
     sample.growers.insert(id, Private("bo", Grower { profile: Profile { name: "A" } }))
@@ -88,6 +91,17 @@ test "the history is never rewritten, or written under another's name" {
   expect broken_by(:manager, db => db.history.remove(("leeks", "1"))) == rule
   expect broken_by(:manager, db => db.history.put(("leeks", "2"), entry_by("bo")))
     == "nobody writes in the history under another's name"
+}
+
+test "an entry has the names and the role of its day" {
+  forged = each(
+    none,
+    some(Byline { ..ann_as_buyer, author: "Bo" }),
+    some(Byline { ..ann_as_buyer, is_manager: true }),
+    some(Byline { ..ann_as_buyer, grower: "B" }),
+  )
+  expect broken_by(:buyer, db => db.history.put(("leeks", "2"), entry_by("ann", byline: forged)))
+    == "an entry has the names and the role of its day"
 }
 
 test "a change to a crop's supply is a new revision" {

@@ -15,7 +15,7 @@ li::before {
 li.change::before { background: var(--signed) }
 
 p { margin: 0; max-width: none }
-p :global(time) { font-size: .8125rem; white-space: nowrap; color: var(--muted-foreground) }
+.role, p :global(time) { font-size: .8125rem; white-space: nowrap; color: var(--muted-foreground) }
 
 blockquote {
   margin: .4rem 0 0;

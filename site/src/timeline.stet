@@ -11,6 +11,11 @@ pub view Timeline(happenings: List<Happening>) {
         <p>
           <span class="what">"{happening.author} {deed(happening.event, happening.grower)}."</span>
           " "
+          if happening.is_by_manager is some(is_manager) {
+            <span class="role">
+              if is_manager { "as a manager, " } else { "as a buyer, " }
+            </span>
+          }
           <RelativeTime at={happening.at} is_past={true}/>
         </p>
         if quote(happening.event) is some(text) {

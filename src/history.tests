@@ -1,0 +1,50 @@
+import calls { Seen }
+import test_tabs { css }
+import server/scenarios { TestClient }
+import ./account { joined, signed_in }
+import ./book { Profile }
+import ./crops
+import ./growers
+import ./helpers { add_crop, add_offer, rename, rename_grower, seen_offer, sign_now }
+import ./main { play }
+import ./offers
+import ./people { invited }
+
+fn story(reader: TestClient, crop: Str) -> List<Text> {
+  reader.send(Server.crops.story(crop)).map(it => "{it.author} {it.event.name} {it.grower}".trim())
+}
+
+test "new names don't change what the history already says" with scenarios {
+  play(() => {
+    (manager, bea) = (signed_in("admin"), joined("bea"))
+    crop = add_crop(manager, "Leeks", 10, [50])
+    grower = add_offer(bea, crop, "Bel Air", 10, [7])
+    sign_now(manager, crop, grower)
+    rename(bea, "Béatrice")
+    rename_grower(bea, grower, "Other farm")
+    expect story(manager, crop)
+      == ["Manager signed Bel Air", "bea offered Bel Air", "Manager planned"]
+  })
+}
+
+test "the history still names a grower who has been removed" with scenarios {
+  play(() => {
+    (bea, crop) = (joined("bea"), add_crop(signed_in("admin"), "Leeks", 10, [50]))
+    grower = add_offer(bea, crop, "Bel Air", 10, [7])
+    bea.send(Server.offers.remove(seen_offer(bea, crop, grower)))
+    bea.send(Server.growers.remove(grower, Seen.of(Profile { name: "Bel Air" })))
+    expect story(bea, crop) == ["bea removed Bel Air", "bea offered Bel Air", "Manager planned"]
+  })
+}
+
+test "each entry shows the role that its author had then" with scenarios, test_tabs {
+  play(() => {
+    (manager, (bea, bea_id)) = (signed_in("admin"), invited("bea"))
+    crop = add_crop(manager, "Leeks", 10, [50])
+    grower = add_offer(bea, crop, "Bel Air", 10, [7])
+    manager.send(Server.people.set_role(bea_id, :manager))
+    sign_now(signed_in("bea"), crop, grower)
+    tab = manager.open_tab("/crops/{crop}/offers/{grower}")
+    expect tab.texts(css(".timeline .role")) == ["as a manager,", "as a buyer,"]
+  })
+}
