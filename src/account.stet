@@ -1,8 +1,10 @@
 // Joining, signing in, and a user's own account.
 import calls { Edit }
-import server/backend { Password, Session, User }
+import error
+import server/backend { Password, Session, Tx, User }
 import ../share/joining { anyone_may_join }
 import ./account_mail
+import ./names
 import ./roles
 import ./state { database, State }
 
@@ -15,9 +17,17 @@ export query my_name(user: User, db: State) -> UserName {
 }
 
 // The history goes by name, and the first manager starts without one.
-export mutation rename(user: User, edit db: State, change: Edit<UserName>) -> UserName {
-  name = change.over(my_name(user, db))
-  db.names.put(user.id, name)
+export mutation rename(
+  user: User,
+  edit db: State,
+  edit tx: Tx,
+  change: Edit<UserName>,
+) -> UserName {
+  was = my_name(user, db)
+  name = change.over(was)
+  if name == was { return name }
+  names.set(edit db, tx.user_id, name)
+  _ = names.hold(edit db, tx.user_id, was)
   name
 }
 
@@ -39,7 +49,7 @@ export mutation join(
   if not anyone_may_join { fail calls.forbidden("You need an invitation to join.") }
   account_mail.check_can_send()
   backend.sign_up_with_code(edit session, email, password, code, database, (draft, user) => {
-    draft.state.names.insert(user.id, name)
+    names.set(edit draft.state, user.id, name) catch _ { fail error.conflict(code: "name_taken") }
   })
 }
 

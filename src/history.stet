@@ -1,9 +1,11 @@
 // Each crop's history, which says who did what.
+import calls
 import server/backend { Tx, User }
 import server/private_rows { Private }
 import ./access
 import ./account
 import ./book { Byline, Entry, Event, Offer }
+import ./names
 import ./roles
 import ./rules
 import ./state { State }
@@ -121,8 +123,15 @@ pub fn add(user: User, edit db: State, edit tx: Tx, crop_id: Str, entry: Entry) 
     }
   }
 
+  author = db.names.get(tx.user_id) else panic("every account is added with a name")
+
+  // The first release let two people have one name.
+  if not names.hold(edit db, tx.user_id, author) {
+    fail calls.invalid("Someone else has your name too. First change yours, under your account.")
+  }
+
   byline = Byline {
-    author: db.names.get(tx.user_id) else panic("every account is added with a name"),
+    author,
     is_manager: roles.is_manager(tx.role),
     grower: if entry.grower_id is some(id) { access.grower(db, user, id).profile.name } else { "" },
   }

@@ -5,6 +5,7 @@ import server/store
 import ../share/weekly { Weekly }
 import ../share/weeks { Week }
 import ./book { Entry, Grower, Offer }
+import ./names
 import ./state { State, UserName }
 
 // Whether no crop has been added, removed or given another plan.
@@ -128,6 +129,19 @@ pub fn has_true_names(
   byline.author == name
     and byline.is_manager == is_manager
     and is_name_of(growers, entry.grower_id, byline.grower)
+}
+
+// A name never passes to someone else, so this stops two people from ever writing under one.
+pub fn authors_hold_their_names(before: State, after: State, author_id: Str) -> Bool {
+  after.history.all_new_values(
+    before.history,
+    row => row.owner,
+    _ => {
+      after.names.get(author_id) is some(name)
+        and after.name_holders.get(names.key_of(name)) is some(holder)
+        and holder == author_id
+    },
+  )
 }
 
 fn is_name_of(growers: store.Table<Text, Private<Grower>>, grower_id: Text?, name: Str) -> Bool {

@@ -18,6 +18,9 @@ pub type UserName = book.Name
 pub type State {
   // By user id. Show these to others, and not email addresses.
   pub names: store.Table<Text, UserName> = store.Table(),
+
+  // Whose each name is for good, once they've written under it or given it up. By `names.key_of`.
+  pub name_holders: store.Table<Text, Text> = store.Table(),
   pub growers: store.Table<Text, Private<Grower>> = store.Table(),                  // by id
   pub crops: store.Table<Text, Crop, store.InMemory, CropIndexes> = store.Table(),  // by id
 
@@ -66,11 +69,17 @@ pub State is saved_state.Stored {
 
   // These run after every change, whichever mutation made it. If one is broken, nothing is saved.
   fn rules(before: State, after: State, edit tx: saved_state.Tx) {
-    State { names, growers: _, crops: _, offers: _, history } = after
+    State { names, name_holders, growers: _, crops: _, offers: _, history } = after
     (is_manager, this_week) = (roles.is_manager(tx.role), calendar.this_week(tx.now))
 
     only_own_name = names.all_changes(before.names, (member_id, _, _) => member_id == tx.user_id)
-    tx.guard_rule("only a manager can set someone else's name", only_own_name or is_manager)
+    kept_only_own_name =
+      tx.keeps_rule("only a manager can set someone else's name", only_own_name or is_manager)
+    proved require kept_only_own_name
+
+    stays_held = name_holders.all_old_rows(before.name_holders, _ => false)
+    kept_stays_held = tx.keeps_rule("a name never passes to someone else", stays_held)
+    proved require kept_stays_held
 
     may_plan = is_manager or book_rules.plans_are_untouched(before, after)
     kept_may_plan = tx.keeps_rule("only a manager sets the crates wanted", may_plan)
@@ -122,6 +131,10 @@ pub State is saved_state.Stored {
     true_names = book_rules.entries_have_true_names(before, after, tx.user_id, is_manager)
     kept_true_names = tx.keeps_rule("an entry has the names and the role of its day", true_names)
     proved require kept_true_names
+
+    holds_name = book_rules.authors_hold_their_names(before, after, tx.user_id)
+    kept_holds_name = tx.keeps_rule("an author's name is theirs alone", holds_name)
+    proved require kept_holds_name
   }
 
   // A release also tests these on the rows that it starts with.

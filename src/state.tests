@@ -44,6 +44,8 @@ fn put_counted(edit db: State, grower_id: Str, offer: Offer) {
 fn sample_state() -> State {
   var sample = State {}
   sample.names.insert("ann", "Ann")
+  sample.name_holders.insert("ann", "ann")
+  sample.name_holders.insert("bo", "bo")
   sample.crops.insert("leeks", leeks([50, 50, 50], 7))
   for id in ["open", "new", "signed"] {
     sample.growers.insert(id, Private("bo", Grower { profile: Profile { name: "A" } }))
@@ -102,6 +104,19 @@ test "an entry has the names and the role of its day" {
   )
   expect broken_by(:buyer, db => db.history.put(("leeks", "2"), entry_by("ann", byline: forged)))
     == "an entry has the names and the role of its day"
+}
+
+test "two people never write under one name" {
+  rule = "a name never passes to someone else"
+  expect broken_by(:buyer, db => db.name_holders.put("annie", "ann")) is none
+  expect broken_by(:manager, db => db.name_holders.put("bo", "ann")) == rule
+  expect broken_by(:manager, db => db.name_holders.remove("bo")) == rule
+
+  name: UserName = each("Bo", "Not held")
+  expect broken_by(:buyer, db => {
+    db.names.put("ann", name)
+    db.history.put(("leeks", "2"), entry_by("ann", byline: Byline { ..ann_as_buyer, author: name }))
+  }) == "an author's name is theirs alone"
 }
 
 test "a change to a crop's supply is a new revision" {

@@ -1,0 +1,49 @@
+// People's names. The history goes by name, so one that someone has, or has had, is theirs alone.
+import calls
+import unicode
+import ./state { State, UserName }
+
+// Two names are the same if they differ only in case, in spacing, in the form of their letters or
+// in characters that can't be seen.
+pub fn key_of(name: Str) -> Text {
+  var visible = ""
+  for letter in unicode.nfkc(name).chars {
+    if not unicode.is_default_ignorable(letter) { visible.push_char(letter) }
+  }
+
+  unicode.name_key(unicode.words(visible).join(" "))
+}
+
+fn is_free(db: State, user_id: Str, name: Str) -> Bool {
+  key = key_of(name)
+  if db.name_holders.get(key) is some(holder) { return holder == user_id }
+  db.names.all().to_list().all(((id, other)) => id == user_id or key_of(other) != key)
+}
+
+// Gives someone a name, unless it's another person's.
+pub fn set(edit db: State, user_id: Str, name: UserName, field: Str? = none) {
+  if not is_free(db, user_id, name) {
+    fail calls.invalid("Someone else has that name, or once had it. Add to it.", field: field)
+  }
+
+  db.names.put(user_id, name)
+}
+
+// Keeps a name for this person for good. Returns false if it's already kept for another.
+pub fn hold(edit db: State, user_id: Str, name: Str) -> Bool {
+  key = key_of(name)
+  if db.name_holders.get(key) is some(holder) { return holder == user_id }
+  db.name_holders.insert(key, user_id)
+  true
+}
+
+// For a manager whom the server's settings add.
+pub fn for_new_manager(db: State, user_id: Str) -> UserName {
+  var name: Text = "Manager", number = 1
+  while not is_free(db, user_id, name) {
+    number += 1
+    name = "Manager {number}"
+  }
+
+  UserName(name)
+}

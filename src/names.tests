@@ -1,0 +1,72 @@
+import calls { Edit }
+import tasks
+import test_tabs { css }
+import server/scenarios { kill, start }
+import ./account { joined, signed_in }
+import ./helpers { add_crop, add_offer, rename }
+import ./main { play }
+import ./people { invited }
+
+test "names that look the same have one key" {
+  for name in ["CAMILLE ROUX", " Camille \u{a0} Roux", "Cam\u{200b}ille Roux", "Ｃamille Roux"] {
+    expect key_of(name) == key_of("Camille Roux")
+  }
+
+  expect key_of("Be\u{301}a") == key_of("Béa") and key_of("Béa") != key_of("Bea")
+  expect key_of("Camille R") != key_of("Camille Roux")
+}
+
+test "a buyer can't take the manager's name, even once it's been given up" with scenarios {
+  play(() => {
+    (manager, bea) = (signed_in("admin"), joined("bea"))
+    crop = add_crop(manager, "Leeks", 10, [50])
+    expect rename(bea, "Manager") fails e and e.message.contains("Someone else has that name")
+    rename(manager, "Camille")
+    for name in ["Manager", "camille ", "Mana\u{200b}ger"] {
+      expect rename(bea, name) fails e and e.message.contains("Someone else has that name")
+    }
+
+    rename(manager, "Manager")  // It's still the manager's to go back to.
+    for name in ["Bea", "ﷺ".repeat(100)] {
+      rename(bea, name)
+      _ = add_offer(bea, crop, "Farm {name.size}", 10, [7])
+    }
+  })
+}
+
+test "an invitation needs a name of its own, which withdrawing it frees" with scenarios, test_tabs {
+  play(() => {
+    manager = signed_in("admin")
+    for _ in 0..2 {
+      manager.send(Server.people.invite("Ann", "typo@example.com", :buyer))
+    }
+
+    tab = manager.open_tab("/people")
+    tab.type("Their name", "ann")
+    tab.type("Their email", "ann@example.com")
+    tab.click("Invite")
+    expect tab.has_text(css(".field-error"), "Someone else has that name")
+    tab.click("Delete typo@example.com")
+    tab.click("Invite")
+    expect manager.send(Server.people.list()).map(it => it.name).sorted() == ["Manager", "ann"]
+  })
+}
+
+test "of two people who ask for one name at once, exactly one gets it" with scenarios {
+  play(() => {
+    people = [("Manager", signed_in("admin")), ("bo", joined("bo"))]
+    replies = simulate(only: [], () => tasks.map_index(2, i => {
+      people[i].1.post_call(Server.account.rename(Edit.of(UserName(people[i].0), "Camille")))
+    }))
+
+    expect replies.count(reply => reply.status() == 200) == 1
+  })
+}
+
+test "a manager whom the settings add gets a name that's free" {
+  var db = State {}
+  expect for_new_manager(db, "new") == "Manager"
+  db.names.insert("second", "Manager 2")
+  expect hold(edit db, "first", "Manager") and not hold(edit db, "second", "manager")
+  expect for_new_manager(db, "new") == "Manager 3"
+}
