@@ -4,6 +4,7 @@ import error
 import server/backend { Password, Session, Tx, User }
 import ../share/joining { anyone_may_join }
 import ./account_mail
+import ./history
 import ./names
 import ./roles
 import ./state { database, State }
@@ -28,6 +29,7 @@ export mutation rename(
   if name == was { return name }
   names.set(edit db, tx.user_id, name)
   _ = names.hold(edit db, tx.user_id, was)
+  history.record_author_renamed(user, edit db, edit tx, was)
   name
 }
 

@@ -5,7 +5,9 @@ import server/scenarios { TestClient, becomes_true, kill, start, wait }
 import ./account { joined, signed_in }
 import ./book { Talk }
 import ./crops { add_strawberries }
-import ./helpers { add_crop, add_offer, change_offer, march, seen_offer, sign_now, typed }
+import ./helpers {
+  add_crop, add_offer, change_offer, march, rename, rename_grower, seen_offer, sign_now, typed,
+}
 import ./main { play }
 import ./people { invited }
 import ./plans { PlanForm }
@@ -42,7 +44,7 @@ test "only a manager signs or ends an agreement, and nobody changes a signed off
   })
 }
 
-type Meanwhile = own_offer | undone | new_offer | removal | refusal | signing | ending | need
+type Meanwhile = own_offer | undone | new_offer | removal | refusal | signing | ending | need | name
 
 test "a signing is stopped by any change to that crop's supply" with scenarios {
   play(() => {
@@ -62,6 +64,7 @@ test "a signing is stopped by any change to that crop's supply" with scenarios {
       :refusal => ann.send(Server.approaches.refuse(seen_offer(ann, crop, rival), "No."))
       :signing => sign_now(manager, crop, rival)
       :ending => manager.send(Server.agreements.end(seen_offer(ann, crop, supplier), "Frost."))
+      :name => rename_grower(ann, grower, "Other farm")
       :need => {
         plan = manager.send(Server.plans.form(crop))
         less = Edit.of(plan, PlanForm { ..plan, need: typed(10, [1, 1]) })
@@ -76,7 +79,7 @@ test "a signing is stopped by any change to that crop's supply" with scenarios {
   })
 }
 
-test "a note, a new stage and another crop's supply don't stop a signing" with scenarios {
+test "a note, a stage, a buyer's name and another crop don't stop a signing" with scenarios {
   play(() => {
     (manager, ann) = (signed_in("admin"), joined("ann"))
     (crop, kale) = (add_crop(manager, "Leeks", 10, [50]), add_crop(manager, "Kale", 10, [5]))
@@ -85,6 +88,7 @@ test "a note, a new stage and another crop's supply don't stop a signing" with s
     talk = Talk { channel: :visit, day: march(1), note: "Fine leeks." }
     ann.send(Server.approaches.record_talk(crop, grower, talk, none))
     ann.send(Server.approaches.move(seen_offer(ann, crop, grower), :ready))
+    rename(ann, "Anne")
     sign_now(manager, kale, add_offer(ann, kale, "Val Fleuri", 10, [5]))
     manager.send(Server.agreements.sign(crop, grower, opened))
     expect signed_crates(ann, crop) == [7]

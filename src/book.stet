@@ -76,6 +76,8 @@ pub type Event =
   | reopened
   | signed(crates: Int, filled: Int)
   | ended(crates: Int, reason: Text)
+  | grower_renamed(was: Text)
+  | author_renamed(was: Text)
 
 // Who wrote an entry and whom it's about, as they were at the time. `grower` is blank if it's about
 // the crop as a whole.

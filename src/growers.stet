@@ -12,6 +12,7 @@ import ./account
 import ./book { Grower, Profile }
 import ./crops
 import ./crops { CropName }
+import ./history
 import ./state { State }
 
 pub data ListedGrower {
@@ -83,11 +84,23 @@ export mutation add(user: User, edit db: State, edit tx: Tx, profile: Profile) -
   id
 }
 
-export mutation update(user: User, edit db: State, id: Text, change: Edit<Profile>) -> Profile {
+// A new name is a change to the supply of each crop that they've offered, so that a manager never
+// signs with a grower under a name that they haven't seen.
+export mutation update(
+  user: User,
+  edit db: State,
+  edit tx: Tx,
+  id: Text,
+  change: Edit<Profile>,
+) -> Profile {
   grower = access.grower(db, user, id)
   profile = change.over(grower.profile)
   check_is_not_listed(db, user, id, profile)
   db.growers.put(id, Private(access.adder_of(db, user, id), Grower { ..grower, profile }))
+  if profile.name != grower.profile.name {
+    history.record_grower_renamed(user, edit db, edit tx, id, grower.profile.name)
+  }
+
   profile
 }
 

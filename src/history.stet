@@ -105,23 +105,32 @@ pub fn record(
   add(user, edit db, edit tx, crop_id, Entry { event, at: tx.now, grower_id, revision: none })
 }
 
+// Records a grower's new name on each crop that they've offered.
+pub fn record_grower_renamed(user: User, edit db: State, edit tx: Tx, grower_id: Text, was: Str) {
+  for crop_id in access.crops_offered_by(db, user, grower_id) {
+    invariant has_only_true_additions(old db, db, tx)
+
+    record_change(user, edit db, edit tx, crop_id, grower_id, :grower_renamed(was))
+  }
+}
+
+// Records the caller's new name on each crop whose history they've written in.
+pub fn record_author_renamed(user: User, edit db: State, edit tx: Tx, was: Str) {
+  var crop_ids = Set<Text>()
+  for row in db.history.all() {
+    if row.value().owner == user.id { _ = crop_ids.add(row.key().0) }
+  }
+
+  for crop_id in crop_ids {
+    invariant has_only_true_additions(old db, db, tx)
+
+    record(user, edit db, edit tx, crop_id, none, :author_renamed(was))
+  }
+}
+
 // Saves an entry along with today's names, so that a new name can't change what it says.
 pub fn add(user: User, edit db: State, edit tx: Tx, crop_id: Str, entry: Entry) {
-  // The earlier entries stay as they were, and the new one has the right names.
-  claim every key: (Text, Text) {
-    if db.history.row(key) is some(stored) {
-      if (old db).history.row(key) is some(earlier) {
-        identical(earlier, stored)
-      } else {
-        rules.has_true_names(
-          stored,
-          db.names.row(tx.user_id),
-          roles.is_manager(tx.role),
-          db.growers,
-        )
-      }
-    }
-  }
+  claim has_only_true_additions(old db, db, tx)
 
   author = db.names.get(tx.user_id) else panic("every account is added with a name")
 
@@ -138,4 +147,15 @@ pub fn add(user: User, edit db: State, edit tx: Tx, crop_id: Str, entry: Entry) 
 
   stored = Private(tx.user_id, Entry { ..entry, byline })
   db.history.insert((crop_id, tx.new_id()), stored)
+}
+
+// Whether the earlier entries are as they were, and any new one has the right names.
+pub spec fn has_only_true_additions(before: State, after: State, tx: Tx) -> Bool {
+  (author, is_manager) = (after.names.row(tx.user_id), roles.is_manager(tx.role))
+  every key: (Text, Text) {
+    match (before.history.row(key), after.history.row(key)) {
+      (none, some(added)) => rules.has_true_names(added, author, is_manager, after.growers)
+      (earlier, later) => identical(earlier, later)
+    }
+  }
 }

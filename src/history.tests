@@ -7,7 +7,7 @@ import ./crops
 import ./growers
 import ./helpers { add_crop, add_offer, rename, rename_grower, seen_offer, sign_now }
 import ./main { play }
-import ./offers
+import ./offers { TermsForm }
 import ./people { invited }
 
 fn story(reader: TestClient, crop: Str) -> List<Text> {
@@ -22,8 +22,13 @@ test "new names don't change what the history already says" with scenarios {
     sign_now(manager, crop, grower)
     rename(bea, "Béatrice")
     rename_grower(bea, grower, "Other farm")
-    expect story(manager, crop)
-      == ["Manager signed Bel Air", "bea offered Bel Air", "Manager planned"]
+    expect story(manager, crop) == [
+      "Béatrice grower_renamed Other farm",
+      "Béatrice author_renamed",
+      "Manager signed Bel Air",
+      "bea offered Bel Air",
+      "Manager planned",
+    ]
   })
 }
 
@@ -46,5 +51,22 @@ test "each entry shows the role that its author had then" with scenarios, test_t
     sign_now(signed_in("bea"), crop, grower)
     tab = manager.open_tab("/crops/{crop}/offers/{grower}")
     expect tab.texts(css(".timeline .role")) == ["as a manager,", "as a buyer,"]
+  })
+}
+
+test "a new name is recorded on just the crops that it touches" with scenarios, test_tabs {
+  play(() => {
+    (manager, bea) = (signed_in("admin"), joined("bea"))
+    ids = ["Leeks", "Kale", "Chard"].map(name => add_crop(manager, name, 10, [50]))
+    grower = add_offer(bea, ids[0], "Bel Air", 10, [7])
+    manager.send(Server.offers.add(ids[1], grower, TermsForm {}))
+    for _ in 0..2 {  // The second time changes nothing.
+      rename(bea, "Béatrice")
+      rename_grower(manager, grower, "Other farm")
+    }
+
+    expect ids.map(id => story(bea, id).size) == [4, 3, 1]
+    expect bea.open_tab("/crops/{ids[0]}?part=history").texts(css(".what"))[..2]
+      == ["Manager renamed Bel Air to Other farm.", "Béatrice changed their name from bea."]
   })
 }

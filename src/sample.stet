@@ -7,8 +7,6 @@ import ./access
 import ./book { Crop, Entry, Grower, Offer }
 import ./calendar
 import ./history
-import ./roles
-import ./rules
 import ./sample_book { crops_on, grower_id, profile_of, SampleCrop, talks_of }
 import ./sample_data { Farm }
 import ./state { State }
@@ -27,16 +25,7 @@ export mutation load(user: User, edit db: State, edit tx: Tx) {
   crops = crops_on(calendar.today(tx.now))
   for crop in crops { add_crop(edit db, crop, user.id) }
   for said in talks_of(crops) {
-    invariant every key: (Text, Text) {
-      if db.history.row(key) is some(stored) {
-        rules.has_true_names(
-          stored,
-          db.names.row(tx.user_id),
-          roles.is_manager(tx.role),
-          db.growers,
-        )
-      }
-    }
+    invariant history.has_only_true_additions(old db, db, tx)
 
     entry = Entry {
       event: :talked(said.talk),

@@ -41,6 +41,8 @@ fn deed(event: Event, grower: Str) -> Text {
     :signed(crates, filled) =>
       "signed {grower} for {words.crates(crates)}, which cut the shortage by {filled.with_commas()}"
     :ended(crates, _) => "ended the agreement with {grower}, with {words.crates(crates)} to go"
+    :grower_renamed(was) => "renamed {was} to {grower}"
+    :author_renamed(was) => "changed their name from {was}"
   }
 }
 
