@@ -110,6 +110,7 @@ export mutation remove(user: User, edit db: State, id: Text, seen: Seen<Profile>
     fail calls.invalid("This grower has made offers, so stays in the book.")
   }
 
+  history.keep_lost_name(user, edit db, id, seen.value.name)
   db.growers.remove(id)
 }
 

@@ -52,15 +52,34 @@ fn happening(db: State, user: User, id: Str, author_id: Str, entry: Entry) -> Ha
     id,
     event: entry.event,
     at: entry.at,
-    author: entry.byline?.author else account.name_of(db, author_id),
+    author: entry.byline?.author else older_author(db, user, author_id),
     is_by_manager: entry.byline?.is_manager,
-    grower: entry.byline?.grower else grower_name(db, user, entry.grower_id),
+    grower: entry.byline?.grower else older_grower(db, user, entry.grower_id),
     revision: entry.revision,
   }
 }
 
-fn grower_name(db: State, user: User, grower_id: Text?) -> Text {
-  if grower_id is some(id) { access.grower_name(db, user, id) } else { "" }
+fn older_author(db: State, user: User, id: Str) -> Text {
+  access.open(user, db.lost_names.get(id) else return account.name_of(db, id))
+}
+
+fn older_grower(db: State, user: User, grower_id: Text?) -> Text {
+  id = grower_id else return ""
+  access.open(user, db.lost_names.get(id) else return access.grower_name(db, user, id))
+}
+
+// Call this when a person or a grower loses their name, since entries that have no byline show it.
+pub fn keep_lost_name(user: User, edit db: State, id: Str, name: Str) {
+  if db.lost_names.has(id) { return }
+  var is_shown = false
+  for row in db.history.all() {
+    entry = access.open(user, row.value())
+    if entry.byline is none and (row.value().owner == id or entry.grower_id == id) {
+      is_shown = true
+    }
+  }
+
+  if is_shown { db.lost_names.insert(id, Private(user.id, Text(name))) }
 }
 
 // Saves an offer whose supply has changed, and records what happened to it.
@@ -107,6 +126,7 @@ pub fn record(
 
 // Records a grower's new name on each crop that they've offered.
 pub fn record_grower_renamed(user: User, edit db: State, edit tx: Tx, grower_id: Text, was: Str) {
+  keep_lost_name(user, edit db, grower_id, was)
   for crop_id in access.crops_offered_by(db, user, grower_id) {
     invariant has_only_true_additions(old db, db, tx)
 
@@ -116,6 +136,7 @@ pub fn record_grower_renamed(user: User, edit db: State, edit tx: Tx, grower_id:
 
 // Records the caller's new name on each crop whose history they've written in.
 pub fn record_author_renamed(user: User, edit db: State, edit tx: Tx, was: Str) {
+  keep_lost_name(user, edit db, user.id, was)
   var crop_ids = Set<Text>()
   for row in db.history.all() {
     if row.value().owner == user.id { _ = crop_ids.add(row.key().0) }

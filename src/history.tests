@@ -1,8 +1,11 @@
-import calls { Seen }
+import calls { Edit, Seen }
 import test_tabs { css }
+import server/backend
+import server/saved_state
 import server/scenarios { TestClient }
+import ../share/weekly { Weekly }
 import ./account { joined, signed_in }
-import ./book { Profile }
+import ./book { Crop, Grower, Plan, Profile }
 import ./crops
 import ./growers
 import ./helpers { add_crop, add_offer, rename, rename_grower, seen_offer, sign_now }
@@ -69,4 +72,48 @@ test "a new name is recorded on just the crops that it touches" with scenarios, 
     expect bea.open_tab("/crops/{ids[0]}?part=history").texts(css(".what"))[..2]
       == ["Manager renamed Bel Air to Other farm.", "Béatrice changed their name from bea."]
   })
+}
+
+// ## What the first release saved
+
+// Bea has written about a grower, with no byline, and Bo has her name too.
+fn older_book() -> State {
+  var db = State {}
+  for id in ["bea", "bo"] { db.names.insert(id, "Bea") }
+  db.growers.insert("farm", Private("bea", Grower { profile: Profile { name: "Bel Air" } }))
+  db.crops.insert("leeks", Crop { plan: Plan { name: "Leeks", crate: "", need: Weekly {} } })
+  entry = Entry { event: :removed, at: Moment.epoch(), grower_id: "farm", revision: 1 }
+  db.history.insert(("leeks", ""), Private("bea", entry))
+  db
+}
+
+test "an entry that has no byline keeps its names too" {
+  var db = older_book(), tx = saved_state.fake_tx("bea", Moment.epoch())
+  (bea, renamings) = (backend.fake_user("bea"), each(0..3))
+  var profile = Profile { name: "Bel Air" }
+  for i in 0..renamings {
+    _ = account.rename(bea, edit db, edit tx, Edit.of(account.my_name(bea, db), "Bea {i}"))
+    change = Edit.of(profile, Profile { name: "Farm {i}" })
+    profile = growers.update(bea, edit db, edit tx, "farm", change)
+  }
+
+  if each(false, true) { growers.remove(bea, edit db, "farm", Seen.of(profile)) }
+  expect newest_first(db, bea, "leeks", _ => true).last() is some(oldest)
+    and oldest.author == "Bea"
+    and oldest.grower == "Bel Air"
+    and oldest.is_by_manager is none
+}
+
+test "of two people who had one name, the second to write has to change it" {
+  var db = older_book()
+  var hers = saved_state.fake_tx("bea", Moment.epoch())
+  var his = saved_state.fake_tx("bo", Moment.epoch() + 1s)  // Fakes made at one time share ids.
+  (bea, bo) = (backend.fake_user("bea"), backend.fake_user("bo"))
+  record(bea, edit db, edit hers, "leeks", "farm", :taken_over)
+  expect record(bo, edit db, edit his, "leeks", "farm", :taken_over) fails e
+    and e.message.contains("First change yours")
+  _ = account.rename(bo, edit db, edit his, Edit.of("Bea", "Bo"))
+  record(bo, edit db, edit his, "leeks", "farm", :taken_over)
+  expect newest_first(db, bo, "leeks", _ => true).map(it => it.author).sorted()
+    == ["Bea", "Bea", "Bo"]
 }

@@ -29,6 +29,9 @@ pub type State {
 
   // By the crop's id and then the entry's own, so each crop's are in the order that they were made.
   pub history: store.Table<(Text, Text), Private<Entry>> = store.Table(),
+
+  // For entries that have no byline, the name that a person or a grower has since lost. By id.
+  pub lost_names: store.Table<Text, Private<Text>> = store.Table(),
 }
 
 pub State is store.Tables
@@ -69,7 +72,7 @@ pub State is saved_state.Stored {
 
   // These run after every change, whichever mutation made it. If one is broken, nothing is saved.
   fn rules(before: State, after: State, edit tx: saved_state.Tx) {
-    State { names, name_holders, growers: _, crops: _, offers: _, history } = after
+    State { names, name_holders, growers: _, crops: _, offers: _, history, lost_names } = after
     (is_manager, this_week) = (roles.is_manager(tx.role), calendar.this_week(tx.now))
 
     only_own_name = names.all_changes(before.names, (member_id, _, _) => member_id == tx.user_id)
@@ -120,6 +123,7 @@ pub State is saved_state.Stored {
     proved require kept_stays_real
 
     history_kept = book_rules.history_is_kept(before, after)
+      and lost_names.all_old_rows(before.lost_names, _ => false)
     kept_history_kept = tx.keeps_rule("the history is never rewritten", history_kept)
     proved require kept_history_kept
 

@@ -54,6 +54,7 @@ fn sample_state() -> State {
   sample.offers.insert(("leeks", "open"), offer_of([5, 6, 7]))
   sample.offers.insert(("leeks", "signed"), signed([5, 6, 7], agreed: [5, 6, 7], seen: 3))
   sample.history.insert(("leeks", "1"), entry_by("bo"))
+  sample.lost_names.insert("bo", Private("bo", "Bo"))
   sample
 }
 
@@ -90,6 +91,7 @@ test "the history is never rewritten, or written under another's name" {
   rule = "the history is never rewritten"
   expect broken_by(:buyer, db => db.history.put(("leeks", "2"), entry_by("ann"))) is none
   expect broken_by(:manager, db => db.history.put(("leeks", "1"), entry_by("ann"))) == rule
+  expect broken_by(:manager, db => db.lost_names.put("bo", Private("bo", "Ann"))) == rule
   expect broken_by(:manager, db => db.history.remove(("leeks", "1"))) == rule
   expect broken_by(:manager, db => db.history.put(("leeks", "2"), entry_by("bo")))
     == "nobody writes in the history under another's name"
