@@ -16,6 +16,11 @@ pub fn of(crates: Weekly, shown: [Week]) -> List<Cell> {
 pub fn spanning(crates: Weekly) -> List<Cell> { of(crates, weekly.span([crates])) }
 
 pub fn to_weekly(typed: [Cell]) -> Weekly {
+  // If a week comes twice, the later cell counts.
+  claim every week: Week {
+    result.at(week) == (typed.last_where(cell => cell.week == week)?.crates else 0)
+  }
+
   var crates = Weekly {}
   for cell in typed { crates.set(cell.week, cell.crates else 0) }
   crates

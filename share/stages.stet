@@ -7,3 +7,5 @@ pub table Stage | label: Str      | is_open: Bool {
   signed        | "Signed"        | false
   refused       | "Refused"       | false
 }
+
+claim every stage: Stage { stage.is_open == (stage is not (:signed | :refused)) }

@@ -14,14 +14,28 @@ pub fn Weekly.starting(first: Week, crates: [Crates]) -> Weekly {
   weekly
 }
 
-pub fn Weekly.at(self, week: Week) -> Crates { @crates.get(week) else 0 }
+pub fn Weekly.at(self, week: Week) -> Crates {
+  claim if @crates.has(week) { result == @crates[week] } else { result == 0 }
+
+  @crates.get(week) else 0
+}
 
 pub fn Weekly.set(edit self, week: Week, count: Crates) {
+  claim @at(week) == count and @crates.has(week) == (count > 0)
+  claim every other: Week {
+    other == week or @crates.get(other) == (old @crates).get(other)
+  }
+
   if count == 0 { _ = @crates.swap_remove(week) } else { @crates[week] = count }
 }
 
 pub fn Weekly.is_empty(self) -> Bool { @crates.size == 0 }
-pub fn Weekly.total(self) -> Int { @crates.values().sum(count => Int(count)) }
+
+pub fn Weekly.total(self) -> Int {
+  claim result == @crates.keys().sum(week => Int(@at(week)))
+
+  @crates.values().sum(count => Int(count))
+}
 
 // The weeks that have any crates, in order.
 pub fn Weekly.weeks(self) -> List<Week> { @crates.keys().sorted() }
@@ -43,7 +57,13 @@ pub fn Weekly.replaced_from(self, start: Week, later: Weekly) -> Weekly {
 }
 
 // Leaves out the weeks before `start`.
-pub fn Weekly.since(self, start: Week) -> Weekly { Weekly {}.replaced_from(start, self) }
+pub fn Weekly.since(self, start: Week) -> Weekly {
+  claim every week: Week {
+    result.at(week) == if week < start { 0 } else { @at(week) }
+  }
+
+  Weekly {}.replaced_from(start, self)
+}
 
 // The same crates at the same time of the next year.
 pub fn Weekly.a_year_later(self) -> Weekly {
@@ -54,14 +74,30 @@ pub fn Weekly.a_year_later(self) -> Weekly {
 
 // Whether the two have the same crates in every week that passes `is_compared`.
 pub fn Weekly.matches(self, other: Weekly, is_compared: fn(Week) -> Bool) -> Bool {
+  // The rules on signed supply and on past weeks rest on this.
+  claim result == every week: Week { not is_compared(week) or @at(week) == other.at(week) }
+
   @crates.all((week, _) => not is_compared(week) or @at(week) == other.at(week))
     and other.crates.all((week, _) => not is_compared(week) or @at(week) == other.at(week))
 }
 
 // Every week from the first that any of these has crates in, to the last.
 pub fn span(all: [Weekly]) -> List<Week> {
+  // No week is missed, and none is counted twice.
+  claim every weekly in all {
+    every week: Week { weekly.at(week) == 0 or result.has(week) }
+  }
+
+  claim every i in 0..result.size { result[i] == result[0] + i }
+
   used = all.flat_map(weekly => weekly.crates.keys())
   first = used.min() else return []
   last = used.max() else return []
-  List.filled_by(last - first + 1, i => Week(first + i))
+  spanned = List.filled_by(last - first + 1, i => Week(first + i))
+  prove every weekly in all {
+    every week: Week { weekly.at(week) == 0 or used.has(week) }
+  }
+
+  prove every week in used { first <= week <= last and spanned[week - first] == week }
+  spanned
 }

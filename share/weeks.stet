@@ -5,7 +5,12 @@ import time
 // keeps going up through a winter crop's season.
 pub type Week = Int where 0 <= it <= 400_000
 
-pub fn containing(day: time.Date) -> Week { (day.day_number() + 3).floor_div(7) }
+pub fn containing(day: time.Date) -> Week {
+  // Day 0, January 1, 1970, was a Thursday.
+  claim result * 7 - 3 <= day.day_number() <= result * 7 + 3
+
+  (day.day_number() + 3).floor_div(7)
+}
 
 pub fn monday(week: Week) -> time.Date { time.Date.from_day_number(week * 7 - 3) }
 

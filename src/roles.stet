@@ -9,7 +9,14 @@ pub table Role.rank(self) -> Int {
   :manager => 5
 }
 
-pub fn is_manager(rank: Int) -> Bool { rank >= Role.manager.rank() }
+pub fn is_manager(rank: Int) -> Bool {
+  // The rules and the exports both call this, so only this claim would notice a mistake in it.
+  claim every role: Role {
+    if rank == role.rank() { result == (role is :manager) }
+  }
+
+  rank >= Role.manager.rank()
+}
 
 pub fn with_rank(rank: Int) -> Role {
   if is_manager(rank) { :manager } else { :buyer }
