@@ -16,6 +16,9 @@ pub fn rank(outlook: Outlook, prospects: [Prospect]) -> List<Ranked> {
   claim is_permutation(result.map(ranked => ranked.prospect), prospects)
   claim every ranked in result { ranked.credit == outlook.credit(ranked.prospect.offered) }
   claim every i in 1..result.size { result[i - 1].credit >= result[i].credit }
+  claim every i in 1..result.size {
+    result[i - 1].credit > result[i].credit or result[i - 1].surplus() <= result[i].surplus()
+  }
 
   var ranking =
     prospects.map(prospect => Ranked { prospect, credit: outlook.credit(prospect.offered) })

@@ -32,6 +32,26 @@ pub data Supply {
 
 // Covers the season, and any week outside it that has crates signed, or in `also_shown`.
 pub fn Supply.outlook(self, also_shown: Weekly = Weekly {}) -> Outlook {
+  // Each week has the crop's need and its agreements' crates. What's only offered doesn't count.
+  claim every balance in result.balances {
+    balance.need == @need.at(balance.week)
+      and balance.signed == @sources.sum(source => Int(source.agreed.at(balance.week)))
+      and balance.is_over == (balance.week < @this_week)
+  }
+
+  // No shortage goes unseen, and none is counted twice.
+  claim every week: Week {
+    if @need.at(week) > 0
+        or also_shown.at(week) > 0
+        or @sources.any(source => source.agreed.at(week) > 0) {
+      result.balances.any(balance => balance.week == week)
+    }
+  }
+
+  claim every i in 0..result.balances.size {
+    result.balances[i].week == result.balances[0].week + i
+  }
+
   agreements = @sources.map(source => source.agreed)
   shown = weekly.span(agreements + [@need, also_shown])
   Outlook.of(shown, @need, agreements, @this_week)
@@ -42,6 +62,10 @@ pub fn Supply.prospects(self) -> List<Prospect> {
     == @sources
       .filter(source => source.stage is not (:signed | :refused))
       .map(source => source.grower_id)
+  claim result.map(prospect => prospect.offered)
+    == @sources
+      .filter(source => source.stage is not (:signed | :refused))
+      .map(source => source.offered)
 
   @sources
     .filter(source => source.stage.is_open)

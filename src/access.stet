@@ -44,8 +44,20 @@ pub fn offer(db: State, _user: User, crop_id: Str, grower_id: Str) -> Offer {
 
 // A crop's offers, by the grower's id.
 pub fn offers_for_crop(db: State, _user: User, crop_id: Str) -> Map<Text, Offer> {
+  claim every grower_id: Text {
+    identical(result.get(grower_id), db.offers.row((crop_id, grower_id)))
+  }
+
   var found = Map<Text, Offer>()
-  for row in db.offers.all().under(crop_id) { found[row.key().1] = row.value() }
+  for row in db.offers.all().under(crop_id) {
+    invariant every id, offer in found { identical(db.offers.row((crop_id, id)), some(offer)) }
+    invariant every id: Text {
+      db.offers.row((crop_id, id)) is none or found.has(id) or _rest.rows_left().has((crop_id, id))
+    }
+
+    found[row.key().1] = row.value()
+  }
+
   found
 }
 

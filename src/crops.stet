@@ -4,9 +4,10 @@ import server/backend { Now, User }
 import ../share/supply { Source, Supply }
 import ../share/weekly { Weekly }
 import ../share/weeks
+import ../share/weeks { Week }
 import ./access
 import ./account
-import ./book { Plan }
+import ./book { Offer, Plan }
 import ./calendar
 import ./history
 import ./history { Happening }
@@ -38,6 +39,29 @@ export query changes_since(user: User, db: State, id: Text, revision: Int) -> Li
 }
 
 pub fn supply_of(db: State, user: User, now: Moment, id: Str) -> Supply {
+  // The figures and the revision are the saved crop's.
+  claim if succeeds {
+    db.crops.row(id) is some(crop)
+      and identical(result.need, crop.plan.need)
+      and result.revision == crop.revision
+      and result.this_week == calendar.this_week(now)
+  }
+
+  // Each of its offers is a source, and nothing else is.
+  claim if succeeds {
+    every source in result.sources {
+      db.offers.row((id, source.grower_id)) is some(offer)
+        and is_source_of(source, offer, result.this_week)
+    }
+  }
+
+  claim if succeeds {
+    every grower_id: Text {
+      result.sources.count(source => source.grower_id == grower_id)
+        == if db.offers.row((id, grower_id)) is none { 0 } else { 1 }
+    }
+  }
+
   (crop, this_week) = (access.crop(db, user, id), calendar.this_week(now))
   var sources = access.offers_for_crop(db, user, id).map((grower_id, offer) => {
     grower = access.grower(db, user, grower_id).profile
@@ -64,6 +88,15 @@ pub fn supply_of(db: State, user: User, now: Moment, id: Str) -> Supply {
     need: crop.plan.need,
     sources,
   }
+}
+
+spec fn is_source_of(source: Source, offer: Offer, this_week: Week) -> Bool {
+  source.stage == offer.stage
+    and source.price == offer.terms.price
+    and identical(source.agreed, offer.agreed)
+    and every week: Week {
+      source.offered.at(week) == if week < this_week { 0 } else { offer.terms.crates.at(week) }
+    }
 }
 
 // If the book has several seasons of a crop, each goes by its first month, so that nobody signs for

@@ -19,6 +19,13 @@ pub data Column { key week: Week, now: Balance, trial: Balance, month: Text? }
 
 // `trial` is the same outlook with some more growers signed.
 pub fn columns(now: Outlook, trial: Outlook) -> List<Column> {
+  claim result.size == now.balances.size
+  claim every i, column in result {
+    column.week == now.balances[i].week
+      and column.now == now.balances[i]
+      and column.trial == trial.balances[i]
+  }
+
   List.filled_by(now.balances.size, i => {
     week = now.balances[i].week
     Column { week, now: now.balances[i], trial: trial.balances[i], month: month_begun(week) }
@@ -32,6 +39,24 @@ pub fn month_begun(week: Week) -> Text? {
 }
 
 pub fn Column.segments(self) -> List<Segment> {
+  // If the trial only adds to what's signed, each part that's drawn has the crates that it stands
+  // for.
+  claim if @trial.need == @now.need and @trial.signed >= @now.signed {
+    every segment in result {
+      segment.crates == match segment.part {
+        :signed => min(@now.signed, @now.need)
+        :filled => min(@trial.signed - @now.signed, @now.need - @now.signed)
+        :short | :missed => @now.need - @trial.signed
+        :surplus => @now.signed - @now.need
+        :extra => @trial.signed - max(@now.signed, @now.need)
+      }
+    }
+  }
+
+  claim if @trial.need == @now.need and @trial.signed >= @now.signed {
+    result.sum(segment => segment.crates) == max(@now.need, @trial.signed)
+  }
+
   (surplus, trial_surplus) = (@now.signed - @now.covered(), @trial.signed - @trial.covered())
   parts = [
     Segment { part: :signed, crates: @now.covered() },
