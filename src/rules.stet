@@ -67,9 +67,20 @@ pub fn supply_is_what_was_signed(before: State, after: State, this_week: Week) -
 }
 
 pub fn signed_terms_are_fixed(before: State, after: State) -> Bool {
-  after.offers.all_changes(before.offers, (_, old_offer, new_offer) => {
-    (some(was), some(now)) = (old_offer, new_offer) else return true
-    was.stage is not :signed or was.terms == now.terms
+  after.offers.all_changes(before.offers, (key, old_offer, new_offer) => {
+    old_offer?.stage != :signed
+      or old_offer?.terms == new_offer?.terms
+      or is_sample_coming_or_going(before, after, key.0)
+  })
+}
+
+// What gets signed was already in the book, as an open offer with the same crates and price.
+pub fn signings_are_of_open_offers(before: State, after: State) -> Bool {
+  after.offers.all_changes(before.offers, (key, old_offer, new_offer) => {
+    offer = new_offer else return true
+    offer.stage is not :signed
+      or (old_offer is some(was) and was.stage is not :refused and was.terms == offer.terms)
+      or is_sample_coming_or_going(before, after, key.0)
   })
 }
 
@@ -80,9 +91,18 @@ pub fn past_supply_is_fixed(before: State, after: State, this_week: Week) -> Boo
   })
 }
 
-// The sample's crops come with a past, and take it away with them.
+// A new crop has no past. One that's removed takes its past with it.
+pub fn past_need_is_fixed(before: State, after: State, this_week: Week) -> Bool {
+  after.crops.all_changes(before.crops, (id, old_crop, new_crop) => {
+    crop = new_crop else return true
+    is_sample_coming_or_going(before, after, id)
+      or crop.plan.need.matches(old_crop?.plan.need else Weekly {}, week => week < this_week)
+  })
+}
+
+// The sample's crops come with a past, into a book that has no crops, and take it away with them.
 fn is_sample_coming_or_going(before: State, after: State, crop_id: Str) -> Bool {
-  (not before.crops.has(crop_id) and after.crops.get(crop_id)?.is_sample == true)
+  (before.crops.size() == 0 and after.crops.get(crop_id)?.is_sample == true)
     or (not after.crops.has(crop_id) and before.crops.get(crop_id)?.is_sample == true)
 }
 

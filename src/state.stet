@@ -114,9 +114,17 @@ pub State is saved_state.Stored {
     kept_terms_fixed = tx.keeps_rule("a signed offer doesn't change", terms_fixed)
     proved require kept_terms_fixed
 
+    was_open = book_rules.signings_are_of_open_offers(before, after)
+    kept_was_open = tx.keeps_rule("only an open offer is signed, on its own terms", was_open)
+    proved require kept_was_open
+
     past_fixed = book_rules.past_supply_is_fixed(before, after, this_week)
     kept_past_fixed = tx.keeps_rule("the supply in a past week doesn't change", past_fixed)
     proved require kept_past_fixed
+
+    need_fixed = book_rules.past_need_is_fixed(before, after, this_week)
+    kept_need_fixed = tx.keeps_rule("the need in a past week doesn't change", need_fixed)
+    proved require kept_need_fixed
 
     stays_real = book_rules.real_crops_stay_real(before, after)
     kept_stays_real = tx.keeps_rule("a real crop never becomes a sample", stays_real)

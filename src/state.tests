@@ -47,12 +47,14 @@ fn sample_state() -> State {
   sample.name_holders.insert("ann", "ann")
   sample.name_holders.insert("bo", "bo")
   sample.crops.insert("leeks", leeks([50, 50, 50], 7))
-  for id in ["open", "new", "signed"] {
+  for id in ["open", "new", "signed", "later", "refused"] {
     sample.growers.insert(id, Private("bo", Grower { profile: Profile { name: "A" } }))
   }
 
   sample.offers.insert(("leeks", "open"), offer_of([5, 6, 7]))
   sample.offers.insert(("leeks", "signed"), signed([5, 6, 7], agreed: [5, 6, 7], seen: 3))
+  sample.offers.insert(("leeks", "later"), signed([0, 0, 7], agreed: [0, 0, 7], seen: 4))
+  sample.offers.insert(("leeks", "refused"), Offer { ..offer_of([5, 6, 7]), stage: :refused })
   sample.history.insert(("leeks", "1"), entry_by("bo"))
   sample.lost_names.insert("bo", Private("bo", "Bo"))
   sample
@@ -151,7 +153,7 @@ fn broken_by_saving(role: Role, grower_id: Str, offer: Offer) -> Text? {
 test "only a manager signs an agreement or ends one" {
   rule = "only a manager signs an agreement or ends one"
   signing = signed([5, 6, 7], agreed: [0, 6, 7])
-  expect broken_by_saving(:manager, each("open", "new"), signing) is none
+  expect broken_by_saving(:manager, "open", signing) is none
   expect broken_by_saving(:buyer, each("open", "new"), signing) == rule
   expect broken_by_saving(:manager, "signed", ended([5])) is none
   expect broken_by_saving(:buyer, "signed", ended([5])) == rule
@@ -171,6 +173,33 @@ test "the supply is what was offered and signed, and stays so" {
   expect broken_by_saving(:manager, "signed", ended([5, 6])) == rule
   expect broken_by_saving(:manager, "signed", signed([5, 6, 9], agreed: [5, 6, 9], seen: 3))
     == "a signed offer doesn't change"
+}
+
+test "only an open offer is signed, on its own terms" {
+  rule = "only an open offer is signed, on its own terms"
+  signing = signed([5, 6, 7], agreed: [0, 6, 7])
+  expect broken_by_saving(:manager, each("new", "refused"), signing) == rule
+  expect broken_by_saving(:manager, "open", signed([5, 6, 9], agreed: [0, 6, 9])) == rule
+  dearer = Offer { ..signing, terms: Terms { ..signing.terms, price: 20 } }
+  expect broken_by_saving(:manager, "open", dearer) == rule
+}
+
+test "a signed offer isn't removed, even before its first week" {
+  expect broken_by(:manager, db => {
+    db.offers.remove(("leeks", "later"))
+    db.crops.put("leeks", leeks([50, 50, 50], 8))
+  }) == "a signed offer doesn't change"
+}
+
+test "the need in a past week doesn't change" {
+  rule = "the need in a past week doesn't change"
+  expect broken_by(:manager, db => db.crops.put("leeks", leeks([50, 9], 8))) is none
+  expect broken_by(:manager, db => db.crops.put("leeks", leeks([each(0, 51), 50, 50], 8))) == rule
+  expect broken_by(:manager, db => db.crops.put("kale", leeks([0, 50], 1))) is none
+
+  // A sample is only let off if the book has no crops.
+  backdated = Crop { ..leeks([50, 50], 1), is_sample: each(false, true) }
+  expect broken_by(:manager, db => db.crops.put("kale", backdated)) == rule
 }
 
 test "the supply in a past week doesn't change" {
