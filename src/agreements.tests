@@ -151,6 +151,13 @@ test "signing and ending only touch the remaining weeks" with scenarios {
     change_offer(manager, crop, grower, 12, [9])
     sign_now(manager, crop, grower)
     expect signed_crates(manager, crop) == [0, 2, 0, 9]
+
+    // The history doesn't count a week that was already over.
+    expect manager.send(Server.dossiers.get(crop, grower)).history.map(it => it.event).reversed()
+      == [
+        :offered(10), :signed(9, 9), :ended(7, "Hail."), :moved(:to_approach), :offer_changed(7, 9),
+        :signed(9, 9),
+      ]
   })
 }
 

@@ -130,6 +130,12 @@ pub fn record_grower_renamed(user: User, edit db: State, edit tx: Tx, grower_id:
   for crop_id in access.crops_offered_by(db, user, grower_id) {
     invariant has_only_true_additions(old db, db, tx)
 
+    invariant every id: Text {
+      db.history.count_in(:under(id))
+        >= (old db).history.count_in(:under(id))
+          + if identical(db.crops.row(id), (old db).crops.row(id)) { 0 } else { 1 }
+    }
+
     record_change(user, edit db, edit tx, crop_id, grower_id, :grower_renamed(was))
   }
 }
@@ -151,7 +157,15 @@ pub fn record_author_renamed(user: User, edit db: State, edit tx: Tx, was: Str) 
 
 // Saves an entry along with today's names, so that a new name can't change what it says.
 pub fn add(user: User, edit db: State, edit tx: Tx, crop_id: Str, entry: Entry) {
-  claim has_only_true_additions(old db, db, tx)
+  claim if succeeds {
+    every id: Text {
+      db.history.count_in(:under(id))
+        == (old db).history.count_in(:under(id)) + if id == crop_id { 1 } else { 0 }
+    }
+  }
+
+  // This is for the loops that call it.
+  claim if entry.event is not (:signed(..) | :ended(..)) { has_only_true_additions(old db, db, tx) }
 
   author = db.names.get(tx.user_id) else panic("every account is added with a name")
 
@@ -170,12 +184,14 @@ pub fn add(user: User, edit db: State, edit tx: Tx, crop_id: Str, entry: Entry) 
   db.history.insert((crop_id, tx.new_id()), stored)
 }
 
-// Whether the earlier entries are as they were, and any new one has the right names.
+// Whether the earlier entries are as they were, and any new one has the right names and tells of no
+// signing or ending.
 pub spec fn has_only_true_additions(before: State, after: State, tx: Tx) -> Bool {
   (author, is_manager) = (after.names.row(tx.user_id), roles.is_manager(tx.role))
   every key: (Text, Text) {
     match (before.history.row(key), after.history.row(key)) {
       (none, some(added)) => rules.has_true_names(added, author, is_manager, after.growers)
+        and rules.leaves_agreements_out(added)
       (earlier, later) => identical(earlier, later)
     }
   }

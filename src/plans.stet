@@ -76,6 +76,10 @@ export mutation repeat(user: User, edit db: State, edit tx: Tx, id: Text) -> Tex
   db.crops.insert(next_id, Crop { plan, is_sample: crop.is_sample })
   original = copy db.offers
   for grower_id, offer in access.offers_for_crop(db, user, id) {
+    invariant every key: (Text, Text) {
+      key.0 == next_id or identical(db.offers.row(key), original.row(key))
+    }
+
     if original.has((next_id, grower_id)) { panic("a new crop has no offers") }
     terms = Terms { crates: next_year(offer.terms.crates, tx.now) }
     db.offers.insert((next_id, grower_id), Offer { terms, buyer_id: offer.buyer_id })

@@ -164,6 +164,58 @@ pub fn authors_hold_their_names(before: State, after: State, author_id: Str) -> 
   )
 }
 
+// An entry only tells of a signing or an ending if there was one, and counts just its remaining
+// weeks.
+pub fn agreements_are_reported_truly(before: State, after: State, this_week: Week) -> Bool {
+  after.history.all_changes(before.history, (key, old_entry, new_entry) => {
+    (none, some(stored)) = (old_entry, new_entry) else return true
+    entry = inside(stored) else return false
+    (:signed(crates, _) | :ended(crates, _)) = entry.event else return true
+    offer_key = (key.0, entry.grower_id else return false)
+    (some(was), some(now)) =
+      (before.offers.get(offer_key), after.offers.get(offer_key)) else return false
+    if entry.event is :signed(..) {
+      was.stage is not :signed
+        and now.stage is :signed
+        and crates == now.terms.crates.since(this_week).total()
+    } else {
+      was.stage is :signed
+        and now.stage is not :signed
+        and crates == was.agreed.since(this_week).total()
+    }
+  })
+}
+
+// Whatever happens to a crop or to one of its offers adds to its history.
+pub fn changes_are_recorded(before: State, after: State) -> Bool {
+  is_just_the_sample(before, after)
+    or (after.offers.all_changes(before.offers, (key, _, _) => has_grown(before, after, key.0))
+      and after.crops.all_changes(
+        before.crops,
+        (id, _, crop) => crop is none or has_grown(before, after, id),
+      ))
+}
+
+fn has_grown(before: State, after: State, crop_id: Text) -> Bool {
+  after.history.count_under(crop_id) > before.history.count_under(crop_id)
+}
+
+fn is_just_the_sample(before: State, after: State) -> Bool {
+  after.offers.all_changes(
+    before.offers,
+    (key, _, _) => is_sample_coming_or_going(before, after, key.0),
+  )
+    and after.crops.all_changes(
+      before.crops,
+      (id, _, _) => is_sample_coming_or_going(before, after, id),
+    )
+}
+
+// Whether an entry is about something other than a signing or an ending.
+pub spec fn leaves_agreements_out(stored: Private<Entry>) -> Bool {
+  inside(stored) is some(entry) and entry.event is not (:signed(..) | :ended(..))
+}
+
 fn is_name_of(growers: store.Table<Text, Private<Grower>>, grower_id: Text?, name: Str) -> Bool {
   id = grower_id else return name.is_empty()
   growers.get(id) is some(stored) and inside(stored) is some(grower) and grower.profile.name == name

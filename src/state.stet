@@ -147,6 +147,15 @@ pub State is saved_state.Stored {
     holds_name = book_rules.authors_hold_their_names(before, after, tx.user_id)
     kept_holds_name = tx.keeps_rule("an author's name is theirs alone", holds_name)
     proved require kept_holds_name
+
+    true_reports = book_rules.agreements_are_reported_truly(before, after, this_week)
+    kept_true_reports =
+      tx.keeps_rule("an entry has the crates that were signed or lost", true_reports)
+    proved require kept_true_reports
+
+    recorded = book_rules.changes_are_recorded(before, after)
+    kept_recorded = tx.keeps_rule("every change is in its crop's history", recorded)
+    proved require kept_recorded
   }
 
   // A release also tests these on the rows that it starts with.

@@ -2,7 +2,7 @@
 // would notice if a rule were weakened or removed. The same works for a rule that you add.
 
 import ../share/weekly { Weekly }
-import ./book { Byline, Plan, Profile, Terms }
+import ./book { Byline, Event, Plan, Profile, Terms }
 
 // The tests are set in week 10, and the leeks are wanted from week 9.
 const now = Moment.from_ms(68 * 86_400_000)
@@ -60,11 +60,22 @@ fn sample_state() -> State {
   sample
 }
 
-// Returns the first rule that's broken if Ann, in this role, makes this edit.
-fn broken_by(role: Role, make_edit: fn(edit State)) -> Text? {
+// Returns the first rule that's broken if Ann, in this role, makes this edit, and writes `event` in
+// the history of each crop that's `recorded_on`.
+fn broken_by(
+  role: Role,
+  recorded_on: [Str] = ["leeks", "kale"],
+  event: Event = :taken_over,
+  about: Str = "open",
+  make_edit: fn(edit State),
+) -> Text? {
   before = sample_state()
   var after = copy before, tx = saved_state.fake_tx("ann", now, role.rank())
   make_edit(edit after)
+  author = after.names.get("ann") else ""
+  byline = Byline { author, is_manager: role is :manager, grower: "A" }
+  entry = Entry { event, at: now, grower_id: Text(about), revision: none, byline }
+  for crop_id in recorded_on { after.history.insert((crop_id, "9"), Private("ann", entry)) }
   saved_state.run_rules(before, after, edit tx)
   tx.broken_rule.map(error => "{error.text()}")
 }
@@ -142,7 +153,7 @@ test "an offer's crop and grower are in the book" {
 
   stays = "a crop or a grower that has offers stays"
   expect broken_by(:buyer, db => db.growers.remove("new")) is none
-  expect broken_by(:buyer, db => db.growers.remove("open")) == stays
+  expect broken_by(:buyer, recorded_on: [], db => db.growers.remove("open")) == stays
   expect broken_by(:manager, db => db.crops.remove("leeks")) == stays
 }
 
@@ -212,4 +223,35 @@ test "a real crop never becomes a sample" {
   disguised = Crop { ..leeks([50, 50, 50], 8), is_sample: true }
   expect broken_by(:manager, db => db.crops.put("leeks", disguised))
     == "a real crop never becomes a sample"
+}
+
+test "an entry has the crates that were signed or lost" {
+  rule = "an entry has the crates that were signed or lost"
+  signing = signed([5, 6, 7], agreed: [0, 6, 7])
+  crates = each(13, 18, 7)  // Of the 5, 6 and 7, the first are in a week that's over.
+  expected: Text? = if crates == 13 { none } else { rule }
+  expect broken_by(:manager, recorded_on: ["leeks"], event: :signed(crates, 0), db => {
+    put_counted(edit db, "open", signing)
+  }) == expected
+
+  expect broken_by(
+    :manager,
+    recorded_on: ["leeks"],
+    event: :ended(crates, ""),
+    about: "signed",
+    db => { put_counted(edit db, "signed", ended([5])) },
+  ) == expected
+
+  // Nothing was signed or ended here.
+  invented = each(Event.signed(13, 0), :ended(13, ""))
+  about = each("open", "signed", "new")
+  expect broken_by(:manager, recorded_on: ["leeks"], event: invented, about: about, _ => {}) == rule
+}
+
+test "every change is in its crop's history" {
+  rule = "every change is in its crop's history"
+  ready = Offer { ..offer_of([5, 6, 7]), stage: :ready }
+  expect broken_by(:buyer, recorded_on: ["kale"], db => db.offers.put(("leeks", "open"), ready))
+    == rule
+  expect broken_by(:manager, recorded_on: [], db => db.crops.put("leeks", leeks([50], 8))) == rule
 }
