@@ -81,6 +81,7 @@ export mutation repeat(user: User, edit db: State, edit tx: Tx, id: Text) -> Tex
     }
 
     if original.has((next_id, grower_id)) { panic("a new crop has no offers") }
+    if not db.growers.has(grower_id) { panic("an offer's grower is in the book") }
     terms = Terms { crates: next_year(offer.terms.crates, tx.now) }
     db.offers.insert((next_id, grower_id), Offer { terms, buyer_id: offer.buyer_id })
   }

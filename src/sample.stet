@@ -44,20 +44,20 @@ export mutation clear(user: User, edit db: State) {
   access.check_may_plan(user)
   original = copy db.crops
   for id in db.crops.all().keys() {
-    if original.get(id)?.is_sample == true { db.crops.remove(id) }
-  }
-
-  for key in db.offers.all().keys() {
-    if original.get(key.0)?.is_sample == true and not db.crops.has(key.0) { db.offers.remove(key) }
-  }
-
-  spec written = db.history
-  for key in db.history.all().keys() {
-    invariant every other: (Text, Text) {
-      db.history.row(other) is none or written.row(other) is not none
+    invariant every key: (Text, Text) {
+      db.history.row(key) is none or (old db).history.row(key) is not none
     }
 
-    if not db.crops.has(key.0) { db.history.remove(key) }
+    invariant every crop_id: Text {
+      db.crops.row(crop_id) is not none
+        or original.row(crop_id) is none
+        or db.offers.count_in(:under(crop_id)) == 0
+    }
+
+    if original.get(id)?.is_sample != true { continue }
+    db.crops.remove(id)
+    _ = db.offers.remove_range(:under(id))
+    _ = db.history.remove_range(:under(id))
   }
 
   for id, grower in access.growers(db, user) {
@@ -68,6 +68,7 @@ export mutation clear(user: User, edit db: State) {
 fn add_crop(edit db: State, crop: SampleCrop, buyer_id: Str) {
   db.crops.insert(crop.id, Crop { plan: crop.plan, is_sample: true })
   for sample in crop.offers {
+    if not db.growers.has(sample.grower_id) { panic("the sample's growers are added first") }
     is_signed = sample.stage is :signed
     offer = Offer {
       terms: sample.terms,

@@ -162,11 +162,13 @@ pub State is saved_state.Stored {
   fn invariants(before: State, after: State, edit checks: saved_state.Checks) {
     State { growers, crops, offers, .. } = after
 
-    has_both = offers.all_changes(before.offers, (key, _, offer) => {
-      offer is none or (crops.has(key.0) and growers.has(key.1))
+    // An offer's key never changes, so this only has to test the new ones.
+    has_both = offers.all_changes(before.offers, (key, old_offer, offer) => {
+      old_offer is not none or offer is none or (crops.has(key.0) and growers.has(key.1))
     })
 
-    checks.guard_rule("an offer's crop and grower are in the book", has_both)
+    kept_has_both = checks.keeps_rule("an offer's crop and grower are in the book", has_both)
+    proved require kept_has_both
 
     keeps_crops = crops.all_changes(before.crops, (id, _, crop) => {
       crop is not none or offers.count_under(id) == 0
@@ -176,6 +178,9 @@ pub State is saved_state.Stored {
       grower is not none or offers.count_by(it => it.grower, id) == 0
     })
 
-    checks.guard_rule("a crop or a grower that has offers stays", keeps_crops and keeps_growers)
+    kept_crops = checks.keeps_rule("a crop or a grower that has offers stays", keeps_crops)
+    proved require kept_crops
+    kept_growers = checks.keeps_rule("a crop or a grower that has offers stays", keeps_growers)
+    proved require kept_growers
   }
 }
