@@ -22,7 +22,7 @@ export mutation load(user: User, edit db: State, edit tx: Tx) {
     db.growers.put(grower_id(farm), Private(user.id, grower))
   }
 
-  crops = crops_on(calendar.today(tx.now))
+  crops = crops_on(calendar.today(tx.now), tx.new_id())
   for crop in crops { add_crop(edit db, crop, user.id) }
   for said in talks_of(crops) {
     invariant history.has_only_true_additions(old db, db, tx)

@@ -38,12 +38,13 @@ pub fn talks_of(crops: [SampleCrop]) -> List<SampleTalk> {
   }))
 }
 
-pub fn crops_on(today: time.Date) -> List<SampleCrop> {
+// Each load has its own `stamp` in its ids, so that a crop's revision is never used twice.
+pub fn crops_on(today: time.Date, stamp: Str) -> List<SampleCrop> {
   Produce.all.map(produce => {
     start = season_start(produce, today)
     need = ramped(start, produce.weeks, produce.peak)
     SampleCrop {
-      id: "sample-{produce.name}",
+      id: "sample-{produce.name}-{stamp}",
       plan: Plan { name: produce.title, crate: produce.crate, need },
       offers: produce.harvests().map(harvest => offer_of(harvest, start, today)),
     }
