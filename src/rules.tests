@@ -1,135 +1,202 @@
-// Compares the server with a plain model of one crop's season, which shares none of its code.
-import calls { Seen }
-import server/scenarios { TestClient, wait }
+// Compares the server with the plain model in model.tests, as two managers and a buyer use it.
+import calls { Edit, Seen }
+import server/scenarios { TestClient, move_clock }
 import ../share/ranking
 import ../share/weekly { Crates }
-import ./account { signed_in }
+import ./account { joined, signed_in }
 import ./agreements
 import ./approaches
+import ./book { Profile }
 import ./crops
-import ./helpers { add_crop, add_offer, change_offer, seen_offer }
+import ./growers
+import ./helpers { add_crop, change_offer, rename, rename_grower, seen_offer, typed, week }
 import ./main { play }
+import ./model { Act, Few, Model, ModelCrop, ModelEntry, Outcome, Step, Which, Who }
+import ./offers { OfferSeen, TermsForm }
+import ./people { invited }
+import ./plans { PlanForm }
 
-type Few = Int where 0 <= it <= 6
-type Which = Int where 0 <= it <= 1
+// The real server beside its model. `screens` has the revision that each person last saw of each
+// crop.
+data Trial {
+  model: Model,
+  people: List<TestClient>,
+  crops: List<Text>,
+  growers: List<Text>,
+  screens: [[Int; 2]; 3] = [[0; 2]; 3],
+}
 
-type Step =
-  | open_screen
-  | next_week
-  | offer(Which, [Few; 4])
-  | sign(Which)
-  | look_and_sign(Which)
-  | end(Which)
-  | refuse(Which)
-  | reopen(Which)
-
-type Standing = open | signed | refused
-
-data ModelOffer { offered: [Int; 4], agreed: [Int; 4] = [0; 4], standing: Standing = :open }
-
-// `week` counts from week 9, and `is_stale` says that the supply has changed under the screen.
-data Model { offers: [ModelOffer; 2], week: Int = 0, is_stale: Bool = false }
-
-const model_need = 5
-
-// Returns whether the server should accept the step.
-fn Model.apply(edit self, step: Step) -> Bool {
-  if step is :open_screen | :look_and_sign(_) { @is_stale = false }
-  before = copy @offers
-  match step {
-    :open_screen => {}
-    :next_week => @week = min(4, @week + 1)
-    :offer(i, crates) => {
-      if @offers[i].standing is not :open { return false }
-      for week in @week..4 { @offers[i].offered[week] = crates[week] }
-    }
-    :sign(i) | :look_and_sign(i) => {
-      is_empty = @offers[i].offered[@week..].sum() == 0
-      if @is_stale or is_empty or @offers[i].standing is not :open { return false }
-      for week in @week..4 { @offers[i].agreed[week] = @offers[i].offered[week] }
-      @offers[i].standing = :signed
-    }
-    :end(i) => {
-      if @offers[i].standing is not :signed { return false }
-      for week in @week..4 { @offers[i].agreed[week] = 0 }
-      @offers[i].standing = :open
-    }
-    :refuse(i) => {
-      if @offers[i].standing is not :open { return false }
-      @offers[i].standing = :refused
-    }
-    :reopen(i) => {
-      if @offers[i].standing is not :refused { return false }
-      @offers[i].standing = :open
-    }
+// Three of the four possible offers have been made, and everyone has both crops' screens open.
+fn Trial.start() -> Trial {
+  people: List<TestClient> = [signed_in("admin"), invited("bo", :manager).0, joined("ann")]
+  var trial = Trial {
+    model: Model { crops: [ModelCrop { need: [5; 4] }, ModelCrop { need: [5; 4] }] },
+    crops: ["Leeks", "Kale"].map(name => add_crop(people[0], name, 9, [5; 4])),
+    growers: ["A0", "A1"].map(name => people[2].send(Server.growers.add(Profile { name }))),
+    people,
   }
 
-  if @offers != before { @is_stale = true }
-  true
-}
-
-fn Model.signed(self) -> List<Int> {
-  List.filled_by(4, week => @offers.sum(offer => offer.agreed[week]))
-}
-
-// Counts the crates one at a time, highest first.
-fn Model.credits(self) -> List<Int> {
-  var credits = List<Int>()
-  for offer in @offers {
-    if offer.standing is not :open { continue }
-    var credit = 0
-    for week in @week..4 {
-      for crate in 1..=offer.offered[week] {
-        if @signed()[week] + crate <= model_need { credit += 1 }
-      }
-    }
-
-    credits.push(credit)
+  for crop in 0..2 { trial.model.record(0, crop, "", :planned(20)) }
+  for (crop, grower) in [(0, 0), (0, 1), (1, 0)] {
+    trial.make(Step { who: 2, crop, grower, act: :add([3; 4]) })
   }
 
-  credits.sorted().reversed()
+  for who in 0..3 {
+    for crop in 0..2 { trial.make(Step { who, crop, grower: 0, act: :open_screen }) }
+  }
+
+  trial
 }
 
-fn send_step(manager: TestClient, crop: Str, ids: [Text], revision: Int, step: Step) {
-  match step {
+// Takes the step on both sides, and expects the same answer.
+fn Trial.make(edit self, step: Step) {
+  if step.act is :open_screen | :look_and_sign {
+    @screens[step.who][step.crop] =
+      @people[step.who].send(Server.crops.get(@crops[step.crop])).revision
+  }
+
+  if step.act is :next_week and @model.week < 4 {
+    move_clock(168h)
+    @people = ["admin", "bo", "ann"].map(name => signed_in(name))
+  }
+
+  expected = @model.apply(step)
+  @send(step) catch e {
+    expect e.kind.name == expected.name
+    return
+  }
+
+  expect expected is :accepted
+}
+
+fn Trial.send(self, step: Step) {
+  (person, crop, grower) = (@people[step.who], @crops[step.crop], @growers[step.grower])
+  match step.act {
     :open_screen | :next_week => {}
-    :offer(i, crates) => change_offer(manager, crop, ids[i], 9, crates.map(count => Crates(count)))
-    :sign(i) | :look_and_sign(i) =>
-      manager.send(Server.agreements.sign(crop, ids[i], Seen.of(revision)))
-    :end(i) => manager.send(Server.agreements.end(seen_offer(manager, crop, ids[i]), "Frost."))
-    :refuse(i) => manager.send(Server.approaches.refuse(seen_offer(manager, crop, ids[i]), "No."))
-    :reopen(i) => manager.send(Server.approaches.reopen(seen_offer(manager, crop, ids[i])))
+    :set_need(crates) => {
+      saved = @people[0].send(Server.plans.form(crop))
+      change = Edit.of(saved, PlanForm { ..saved, need: typed(9, as_crates(crates)) })
+      _ = person.send(Server.plans.update(crop, change))
+    }
+    :add(crates) => person.send(Server.offers.add(crop, grower, TermsForm {
+      crates: typed(9, as_crates(crates)),
+    }))
+    :change(crates) => change_offer(person, crop, grower, 9, as_crates(crates))
+    :remove => person.send(Server.offers.remove(@seen(step)))
+    :move(stage) => person.send(Server.approaches.move(@seen(step), stage))
+    :talk => person.send(Server.approaches.record_talk(crop, grower, model.a_call(), none))
+    :take_over => person.send(Server.approaches.take_over(crop, grower))
+    :refuse => person.send(Server.approaches.refuse(@seen(step), "No."))
+    :reopen => person.send(Server.approaches.reopen(@seen(step)))
+    :sign | :look_and_sign =>
+      person.send(Server.agreements.sign(crop, grower, Seen.of(@screens[step.who][step.crop])))
+    :end => person.send(Server.agreements.end(@seen(step), "Frost."))
+    :rename_grower(choice) => rename_grower(person, grower, model.grower_name(step.grower, choice))
+    :rename_self(choice) => rename(person, model.person_name(choice))
   }
 }
 
-test "the server agrees with the model after any steps" (steps: [Step; 12]) with scenarios {
+fn as_crates(crates: [Few]) -> List<Crates> { crates.map(count => Crates(count)) }
+
+// If there's no such offer, the step is sent all the same.
+fn Trial.seen(self, step: Step) -> Seen<OfferSeen> {
+  (crop_id, grower_id) = (@crops[step.crop], @growers[step.grower])
+  seen_offer(@people[step.who], crop_id, grower_id) catch _ {
+    Seen.of(OfferSeen { crop_id, grower_id, version: "" })
+  }
+}
+
+// Expects what the buyer is shown of a crop's supply to be what the model has.
+fn Trial.compare_supply(self, crop: Which) {
+  (supply, expected) = (@people[2].send(Server.crops.get(@crops[crop])), @model.crops[crop])
+  outlook = supply.outlook()
+  for i in 0..4 {
+    balance = outlook.balances.first_where(it => it.week == week(9 + i))
+    (need, signed) = (expected.need[i], @model.signed(crop, i))
+    expect (balance?.need else 0) == need and (balance?.signed else 0) == signed
+    expect outlook.shortage_in(week(9 + i))
+      == if i < @model.week { 0 } else { max(0, need - signed) }
+  }
+
+  for i, id in @growers {
+    expect supply.source(id).map(it => (it.stage, it.buyer, it.offered.total()))
+      == expected.offers[i].map(it => (it.stage, @model.people[it.buyer], @model.left(it.offered)))
+  }
+
+  ranked = ranking.rank(outlook, supply.prospects())
+  expect ranked.map(it => (supply.source(it.prospect.id)?.grower else "", it.credit))
+    == @model.ranking(crop)
+  for who in 0..3 {
+    expect (@screens[who][crop] != supply.revision) == expected.is_stale[who]
+  }
+}
+
+// Takes the steps, and compares both crops after each. An entry that was ever wrong still is at the
+// end.
+fn Trial.run(edit self, steps: [Step]) {
+  for step in steps {
+    @make(step)
+    for crop in 0..2 { @compare_supply(crop) }
+  }
+
+  for crop in 0..2 {
+    story = @people[2].send(Server.crops.story(@crops[crop])).reversed().map(it => ModelEntry {
+      author: it.author,
+      is_manager: it.is_by_manager else panic("a new entry has a byline"),
+      grower: it.grower,
+      event: it.event,
+    })
+
+    expect story == @model.crops[crop].history
+  }
+}
+
+test "the server agrees with the model after any steps" (steps: [Step; 30]) with scenarios {
   set_time_limit(5m)
   play(() => {
-    var manager = signed_in("admin")
-    crop = add_crop(manager, "Leeks", 9, [model_need; 4])
-    ids = ["A", "B"].map(name => add_offer(manager, crop, name, 9, [3, 3, 3, 3]))
-    var model = Model { offers: [ModelOffer { offered: [3; 4] }, ModelOffer { offered: [3; 4] }] }
-    var revision = manager.send(Server.crops.get(crop)).revision
-    for step in steps {
-      if step is :open_screen | :look_and_sign(_) {
-        revision = manager.send(Server.crops.get(crop)).revision
-      }
+    var trial = Trial.start()
+    trial.run(steps)
+  })
+}
 
-      if step is :next_week and model.week < 4 {
-        wait(168h)
-        manager = signed_in("admin")
-      }
+// With one crop and fewer kinds of step, an offer is often signed, ended and signed again.
+test "the server agrees with the model through a season of signings" (
+  choices: [(Which, Which, u8, [Few; 4]); 30],
+) with scenarios {
+  set_time_limit(5m)
+  steps = choices.map(((who, grower, choice, crates)) => {
+    acts: List<Act> = [
+      :look_and_sign, :end, :next_week, :sign, :open_screen, :change(crates), :move(:to_approach),
+      :remove, :add(crates), :refuse, :reopen, :look_and_sign, :end,
+    ]
 
-      if model.apply(step) {
-        send_step(manager, crop, ids, revision, step)
-      } else {
-        expect send_step(manager, crop, ids, revision, step) fails e and e.kind is :invalid
-      }
+    Step { who, crop: 0, grower, act: acts[Int(choice) % acts.size] }
+  })
 
-      supply = manager.send(Server.crops.get(crop))
-      expect supply.outlook().balances.map(balance => Int(balance.signed)) == model.signed()
-      expect ranking.rank(supply.outlook(), supply.prospects()).map(it => it.credit)
-        == model.credits()
-    }
+  play(() => {
+    var trial = Trial.start()
+    trial.run(steps)
+  })
+}
+
+// Random steps seldom line up like this. Each signing is ended, to make way for the next.
+test "the server agrees with the model, whatever comes between a look and a signing"
+    with scenarios {
+  set_time_limit(5m)
+  acts: List<Act> = [
+    :change([1, 2, 0, 6]), :change([3; 4]), :set_need([6, 0, 2, 4]), :move(:ready), :take_over,
+    :move(:to_approach), :remove, :add([0, 4, 4, 0]), :talk, :refuse, :reopen, :rename_grower(1),
+    :rename_self(0), :look_and_sign, :next_week, :end,
+  ]
+  (who, crop, grower) = (Who(each(1, 2)), Which(each(0, 1)), Which(each(0, 1)))
+  play(() => {
+    var trial = Trial.start()
+    by_manager = Step { who: 0, crop: 0, grower: 0, act: :open_screen }
+    trial.run(acts.flat_map(act => [
+      by_manager,
+      Step { who, crop, grower, act },
+      Step { ..by_manager, act: :sign },
+      Step { ..by_manager, act: :end },
+    ]))
   })
 }

@@ -1,0 +1,218 @@
+// A plain model of two crops' seasons, written from NOTES.md. It shares only types with the server.
+// rules.tests compares the two.
+import ../share/stages { Stage }
+import ./book { Event, Talk }
+import ./helpers { march }
+
+pub type Few = Int where 0 <= it <= 6
+pub type Which = Int where 0 <= it <= 1
+
+// The first two people are managers, and the third is a buyer.
+pub type Who = Int where 0 <= it <= 2
+
+// A list of crates has one number for each of weeks 9 to 12.
+pub type Act =
+  | open_screen
+  | next_week
+  | set_need([Few; 4])
+  | add([Few; 4])
+  | change([Few; 4])
+  | remove
+  | move(Stage)
+  | talk
+  | take_over
+  | refuse
+  | reopen
+  | sign
+  | look_and_sign
+  | end
+  | rename_grower(Which)
+  | rename_self(Which)
+
+pub data Step { who: Who, crop: Which, grower: Which, act: Act }
+
+pub type Outcome = accepted | forbidden | not_found | invalid
+
+pub data ModelOffer {
+  offered: [Int; 4],
+  buyer: Who,
+  agreed: [Int; 4] = [0; 4],
+  stage: Stage = :to_approach,
+}
+
+pub data ModelEntry { author: Text, is_manager: Bool, grower: Text, event: Event }
+
+// `is_stale` says whether the supply has changed under each person's screen.
+pub data ModelCrop {
+  need: [Int; 4],
+  offers: [ModelOffer?; 2] = [none, none],
+  is_stale: [Bool; 3] = [false; 3],
+  history: List<ModelEntry> = [],
+}
+
+// `week` counts from week 9, and `names_had` has every name that each person has ever had.
+pub data Model {
+  crops: List<ModelCrop>,
+  week: Int = 0,
+  growers: List<Text> = ["A0", "A1"],
+  people: List<Text> = ["Manager", "bo", "ann"],
+  names_had: List<(Who, Text)> = [],
+}
+
+pub fn grower_name(grower: Which, choice: Which) -> Text { "{["A", "B"][choice]}{grower}" }
+pub fn person_name(choice: Which) -> Text { Text(["Kim", "Lou"][choice]) }
+pub fn a_call() -> Talk { Talk { channel: :call, day: march(1), note: "Keen." } }
+
+pub fn Model.apply(edit self, step: Step) -> Outcome {
+  Step { who, crop, grower, act } = step
+  if act is :open_screen | :look_and_sign { @crops[crop].is_stale[who] = false }
+  if who == 2 and act is :set_need(_) | :sign | :look_and_sign | :end { return :forbidden }
+  match act {
+    :open_screen => {}
+    :next_week => @week = min(4, @week + 1)
+    :set_need(crates) => {
+      (was, need) = (copy @crops[crop].need, @retyped(@crops[crop].need, crates))
+      if need.sum() == 0 { return :invalid }
+      @crops[crop].need = need
+      if need != was {
+        @record_change(who, crop, "", :replanned(@left(was), @left(need)))
+      }
+    }
+    :add(crates) => {
+      if @crops[crop].offers[grower] is not none { return :invalid }
+      offered = @retyped([0; 4], crates)
+      @crops[crop].offers[grower] = ModelOffer { offered, buyer: who }
+      @record_change(who, crop, copy @growers[grower], :offered(offered.sum()))
+    }
+    :rename_grower(choice) => {
+      (was, name) = (copy @growers[grower], grower_name(grower, choice))
+      @growers[grower] = name
+      for i in 0..2 {
+        if name != was and @crops[i].offers[grower] is not none {
+          @record_change(who, i, name, :grower_renamed(was))
+        }
+      }
+    }
+    :rename_self(choice) => return @rename(who, person_name(choice))
+    else => return @apply_to_offer(step, copy (@crops[crop].offers[grower] else return :not_found))
+  }
+
+  :accepted
+}
+
+fn Model.apply_to_offer(edit self, step: Step, was: ModelOffer) -> Outcome {
+  Step { who, crop, grower, act } = step
+  is_open = was.stage is not (:signed | :refused)
+  var offer = copy was
+  event: Event = match act {
+    :change(crates) if is_open => {
+      offer.offered = @retyped(was.offered, crates)
+      :offer_changed(@left(was.offered), @left(offer.offered))
+    }
+    :remove if was.stage is :to_approach and was.agreed.sum() == 0 => :removed
+    :move(stage) if is_open and stage is not (:signed | :refused) => {
+      offer.stage = stage
+      :moved(stage)
+    }
+    :talk => {
+      if was.stage is :to_approach { offer.stage = :contacted }
+      :talked(a_call())
+    }
+    :take_over => {
+      offer.buyer = who
+      :taken_over
+    }
+    :refuse if is_open => {
+      offer.stage = :refused
+      :refused("No.")
+    }
+    :reopen if was.stage is :refused => {
+      offer.stage = :contacted
+      :reopened
+    }
+    :sign | :look_and_sign
+        if is_open and not @crops[crop].is_stale[who] and @left(was.offered) > 0 => {
+      offer.stage = :signed
+      for week in @week..4 { offer.agreed[week] = was.offered[week] }
+      :signed(@left(was.offered), @credit(crop, was))
+    }
+    :end if was.stage is :signed => {
+      offer.stage = :negotiating
+      for week in @week..4 { offer.agreed[week] = 0 }
+      :ended(@left(was.agreed), "Frost.")
+    }
+    else => return :invalid
+  }
+
+  if offer == was and act is not (:remove | :talk) { return :accepted }
+  @crops[crop].offers[grower] = if act is :remove { none } else { offer }
+  if act is :move(_) | :talk | :take_over {
+    @record(who, crop, copy @growers[grower], event)
+  } else {
+    @record_change(who, crop, copy @growers[grower], event)
+  }
+
+  :accepted
+}
+
+fn Model.rename(edit self, who: Who, name: Text) -> Outcome {
+  if @names_had.any(((other, had)) => other != who and had == name) { return :invalid }
+  was = copy @people[who]
+  if name == was { return :accepted }
+  @people[who] = name
+  @names_had.extend([(who, was), (who, name)])
+  for crop in 0..2 {
+    if @crops[crop].history.any(entry => @names_had.has((who, entry.author))) {
+      @record(who, crop, "", :author_renamed(was))
+    }
+  }
+
+  :accepted
+}
+
+pub fn Model.record(edit self, who: Who, crop: Which, grower: Text, event: Event) {
+  entry = ModelEntry { author: @people[who], is_manager: who < 2, grower, event }
+  @crops[crop].history.push(entry)
+}
+
+fn Model.record_change(edit self, who: Who, crop: Which, grower: Text, event: Event) {
+  @crops[crop].is_stale = [true; 3]
+  @record(who, crop, grower, event)
+}
+
+fn Model.retyped(self, saved: [Int; 4], typed: [Few; 4]) -> [Int; 4] {
+  var crates = copy saved
+  for week in @week..4 { crates[week] = typed[week] }
+  crates
+}
+
+// The crates in the remaining weeks.
+pub fn Model.left(self, crates: [Int; 4]) -> Int { crates[@week..].sum() }
+
+pub fn Model.signed(self, crop: Which, week: Int) -> Int {
+  @crops[crop].offers.sum(offer => if offer is some(made) { made.agreed[week] } else { 0 })
+}
+
+// Counts the crates one at a time.
+fn Model.credit(self, crop: Which, offer: ModelOffer) -> Int {
+  var credit = 0
+  for week in @week..4 {
+    for crate in 1..=offer.offered[week] {
+      if @signed(crop, week) + crate <= @crops[crop].need[week] { credit += 1 }
+    }
+  }
+
+  credit
+}
+
+// Each unsigned grower's name and credit, best first.
+pub fn Model.ranking(self, crop: Which) -> List<(Text, Int)> {
+  var rows = List<(Int, Int, Text)>()
+  for grower in 0..2 {
+    offer = @crops[crop].offers[grower] else continue
+    if offer.stage is :signed | :refused { continue }
+    rows.push((-@credit(crop, offer), @left(offer.offered), @growers[grower]))
+  }
+
+  rows.sorted().map(row => (row.2, -row.0))
+}
