@@ -9,6 +9,7 @@ import ./helpers {
   add_crop, add_offer, change_offer, march, rename, rename_grower, seen_offer, sign_now, typed,
 }
 import ./main { play }
+import ./offers { TermsForm }
 import ./people { invited }
 import ./plans { PlanForm }
 import ./approaches
@@ -95,20 +96,60 @@ test "a note, a stage, a buyer's name and another crop don't stop a signing" wit
   })
 }
 
+// A simulation of a whole server tries only about ten orders. So this has one for each way that the
+// three can set off, and test/races.py races them on the real one.
 test "of three managers who fill the same gap at once, exactly one signs" with scenarios {
+  set_time_limit(5m)
+  delays = [each(0ms, 1ms, 2ms), each(0ms, 1ms, 2ms), each(0ms, 1ms, 2ms)]
   play(() => {
-    simulate(only: [], () => {
-      managers = [signed_in("admin"), invited("bo", :manager).0, invited("cy", :manager).0]
-      crop = add_crop(managers[0], "Leeks", 10, [50])
-      rivals = ["A", "B", "C"].map(name => add_offer(managers[0], crop, name, 10, [50]))
-      opened = revision_of(managers[0], crop)
-      replies = tasks.map_index(3, i => {
-        managers[i].post_call(Server.agreements.sign(crop, rivals[i], opened))
-      })
+    managers = [signed_in("admin"), invited("bo", :manager).0, invited("cy", :manager).0]
+    crop = add_crop(managers[0], "Leeks", 10, [50])
+    rivals = ["A", "B", "C"].map(name => add_offer(managers[0], crop, name, 10, [50]))
+    opened = revision_of(managers[0], crop)
+    replies = simulate(only: [], () => tasks.map_index(3, i => {
+      wait(delays[i])
+      managers[i].post_call(Server.agreements.sign(crop, rivals[i], opened))
+    }))
 
-      expect replies.count(reply => reply.status() == 200) == 1
-      expect signed_crates(managers[0], crop) == [50]
-    })
+    // The one who was told yes is the one who signed, and the others are told why not.
+    expect replies.count(reply => reply.status() == 200) == 1
+    expect replies.count(reply => reply.contains("have another look")) == 2
+    expect managers[0].send(Server.crops.get(crop)).sources.map(it => it.stage is :signed)
+      == replies.map(reply => reply.status() == 200)
+    expect signed_crates(managers[0], crop) == [50]
+  })
+}
+
+test "of a signing and a buyer's change to that offer, exactly one is saved" with scenarios {
+  set_time_limit(5m)
+  play(() => {
+    (manager, ann) = (signed_in("admin"), joined("ann"))
+    crop = add_crop(manager, "Leeks", 10, [50])
+    grower = add_offer(ann, crop, "Bel Air", 10, [7])
+    (opened, saved) = (revision_of(manager, crop), ann.send(Server.offers.form(crop, grower)))
+    more = Edit.of(saved, TermsForm { crates: typed(10, [700]) })
+    lead = each(-1ms, 0ms, 1ms)
+    (signing, change) = simulate(
+      only: [],
+      () => tasks.all(
+        () => {
+          wait(1ms - lead)
+          manager.post_call(Server.agreements.sign(crop, grower, opened))
+        },
+        () => {
+          wait(1ms + lead)
+          ann.post_call(Server.offers.update(crop, grower, more))
+        },
+      ),
+    )
+
+    offered = ann.send(Server.dossiers.get(crop, grower)).offered.total()
+    if signing.status() == 200 {
+      expect change.contains("is signed") and offered == 7 and signed_crates(ann, crop) == [7]
+    } else {
+      expect signing.contains("have another look") and change.status() == 200
+      expect offered == 700 and signed_crates(ann, crop) == [0]
+    }
   })
 }
 
