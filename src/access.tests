@@ -1,5 +1,5 @@
 import server/access_test { Customer }
-import server/scenarios { TestClient, anonymous }
+import server/scenarios { TestClient, anonymous, checkpoint, consistently }
 import server/two_worlds
 import ./account { joined, signed_in }
 import ./approaches
@@ -8,6 +8,7 @@ import ./growers
 import ./helpers { add_crop, add_offer, seen_offer, sign_now }
 import ./main { play }
 import ./people { invited }
+import ./reset
 import ./sample
 
 // The team shares the whole book. So this fails if a buyer can use what's only for managers, or if
@@ -45,6 +46,20 @@ test "a visitor can't tell which growers are in the book" with scenarios {
       outsiders: [anonymous()],
       () => manager.post_call(Server.growers.add(grower)),
     )
+  })
+}
+
+// The other tests of joining follow `anyone_may_join`, so they'd pass if it were turned on.
+test "nobody gets an account without an invitation" with scenarios {
+  play(() => {
+    since = checkpoint()
+    joining = Server.account.join("Eve", "eve@example.com", "a-password", none)
+    expect anonymous().send(joining) fails e and e.message == "You need an invitation to join."
+    anonymous().send(Server.reset.send_link("eve@example.com"))
+    _ = joined("ann")
+    expect consistently(20s, () => since.outgoing_calls("MAIL eve@example.com").is_empty())
+    expect signed_in("admin").send(Server.people.list()).map(it => it.name).sorted()
+      == ["Manager", "ann"]
   })
 }
 

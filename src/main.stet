@@ -10,6 +10,7 @@ import server/compression
 import server/config
 import server/earlier_pages
 import server/http
+import server/members
 import server/private_rows
 import server/saved_state
 import ./access
@@ -20,6 +21,9 @@ import ./state { database }
 // Only access.open, which takes a signed-in user, can look inside a private row. So can the rules,
 // which send nothing to anyone.
 claim never uses private_rows.read_as except [access.open, state.State.rules]
+
+// Only the People screen, which is a manager's, can list the accounts and their addresses.
+claim never uses members.Members.list except [people.list]
 
 fn main() {
   system.private_file_modes()  // so that this machine's other users can't read what it saves
