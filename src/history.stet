@@ -191,6 +191,7 @@ pub spec fn has_only_true_additions(before: State, after: State, tx: Tx) -> Bool
   every key: (Text, Text) {
     match (before.history.row(key), after.history.row(key)) {
       (none, some(added)) => rules.has_true_names(added, author, is_manager, after.growers)
+        and rules.holds_name(after.name_holders, tx.user_id, author)
         and rules.leaves_agreements_out(added)
       (earlier, later) => identical(earlier, later)
     }

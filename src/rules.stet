@@ -153,15 +153,14 @@ pub fn has_true_names(
 
 // A name never passes to someone else, so this stops two people from ever writing under one.
 pub fn authors_hold_their_names(before: State, after: State, author_id: Str) -> Bool {
-  after.history.all_new_values(
-    before.history,
-    row => row.owner,
-    _ => {
-      after.names.get(author_id) is some(name)
-        and after.name_holders.get(names.key_of(name)) is some(holder)
-        and holder == author_id
-    },
-  )
+  after.history.all_changes(before.history, (_, old_entry, new_entry) => {
+    (none, some(_)) = (old_entry, new_entry) else return true
+    holds_name(after.name_holders, author_id, after.names.get(author_id))
+  })
+}
+
+pub fn holds_name(holders: store.Table<Text, Text>, user_id: Str, name: UserName?) -> Bool {
+  holders.get(names.key_of(name else return false)) is some(holder) and holder == user_id
 }
 
 // An entry only tells of a signing or an ending if there was one, and counts just its remaining
