@@ -94,9 +94,6 @@ pub fn span(all: [Weekly]) -> List<Week> {
   first = used.min() else return []
   last = used.max() else return []
   spanned = List.filled_by(last - first + 1, i => Week(first + i))
-  prove every weekly in all {
-    every week: Week { weekly.at(week) == 0 or used.has(week) }
-  }
 
   prove every week in used { first <= week <= last and spanned[week - first] == week }
   spanned

@@ -63,7 +63,8 @@ pub fn supply_of(db: State, user: User, now: Moment, id: Str) -> Supply {
   }
 
   (crop, this_week) = (access.crop(db, user, id), calendar.this_week(now))
-  var sources = access.offers_for_crop(db, user, id).map((grower_id, offer) => {
+  offers = access.offers_for_crop(db, user, id)
+  var sources = offers.map((grower_id, offer) => {
     grower = access.grower(db, user, grower_id).profile
     Source {
       grower_id,
@@ -77,6 +78,12 @@ pub fn supply_of(db: State, user: User, now: Moment, id: Str) -> Supply {
       agreed: offer.agreed,
     }
   })
+
+  // This keeps the proof that no offer is counted twice quick.
+  prove every grower_id: Text {
+    sources.count(source => source.grower_id == grower_id)
+      == if offers.has(grower_id) { 1 } else { 0 }
+  }
 
   sources.sort_by(source => unicode.name_key(source.grower))
   Supply {
