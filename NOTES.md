@@ -4,8 +4,10 @@
 The brief leaves these open. Each has the answer that the app gives today.
 
 - **Is the current week one of the "remaining weeks"?** Yes, until its Sunday ends in France.
-- **What counts as a change to a crop's supply, which stops a signing?** Anything that could alter the manager's choice: an offer that's added, changed, removed, refused or reopened, an agreement that's signed or ended, and the need itself. It counts whoever made it, even the manager in another tab, and even if it has since been changed back. A note, a move between open stages and a change to another crop don't count.
+- **What counts as a change to a crop's supply, which stops a signing?** Anything that could alter the manager's choice: an offer that's added, changed, removed, refused or reopened, an agreement that's signed or ended, a new name for a grower who has an offer, and the need itself. It counts whoever made it, even the manager in another tab, and even if it has since been changed back. A note, a move between open stages and a change to another crop don't count.
 - **Can an agreement be undone?** The manager can end one, as after a frost. The weeks that are over stay as they were, and the offer goes back to being negotiated.
+- **Can two people have the same name?** No, since the history goes by name. A name that someone has, or has had, is refused to everyone else, even after they've left. So a buyer can find out that a name is in use. A lookalike in another alphabet isn't caught, but each entry also shows its author's role.
+- **Should removing a crop remove its history?** It does, along with its past need. Only a manager can, and only if it has no offers.
 - **How far away is "local"?** The app records each grower's distance, and sets no limit.
 - **Should the screens be in French?** They're in English, like the brief, with French weeks, kilometers and euros.
 - **Is there just one manager?** A manager can make others, as for holiday cover.
@@ -28,11 +30,12 @@ Shortage and ranking:
 Signing:
 - A signing is stopped if that crop's supply has changed since the screen was opened.
 - What's signed is what was offered, from the current week on. Nobody can change it while it's signed.
-- Signed supply in a week that's over never changes.
+- Signed supply in a week that's over never changes, and nor does that week's need.
 
 The record:
 - Every offer is from a grower in the book, for a crop in the book.
-- Nobody can rewrite a crop's history, or write in it under someone else's name.
+- Every change to a crop or to one of its offers is in its history.
+- Nobody can rewrite a crop's history, or write in it under someone else's name. An entry keeps the names and the role of its day.
 
 ## Other rules
 - A week runs from Monday to Sunday in France. Forms only change the remaining weeks, so one that ends while a form is open stays as it was.
@@ -41,6 +44,9 @@ The record:
 - An offer may have no crates yet. A manager can sign from any open stage, if there are crates in a remaining week.
 - A talk can't be dated in the future, nor a follow-up in the past. The first talk marks the grower as contacted, and each talk settles a follow-up that's due. One that's still to come stays until another replaces it, or the offer is signed or refused.
 - Copying a season to next year moves it on by 52 weeks. Its offers come along as "To approach", with no price, even those that were signed or refused.
+- A grower's new name is recorded on each crop that they've offered, and a person's on each crop whose history they've written in.
+- People's names are compared without regard to case, spacing or invisible characters. Withdrawing an invitation frees its name. If "Manager" is taken, one whom the settings add is "Manager 2".
+- Entries from the first release show the names as they were at the upgrade, and no role. If two people had one name then, the first to write keeps it, and the other is asked to change theirs.
 - Two growers in one town can't have the same name.
 - An offer can only be removed while it's "To approach" and has never supplied a week. A crop or a grower can only be removed if it has no offers.
 - The sample can only be loaded into an empty book. It comes with past weeks already signed, and clearing it removes its crops with everything on them, which are the only exceptions to the rules above. A copy of a sample crop is a sample too.
