@@ -16,8 +16,11 @@ pub fn rank(outlook: Outlook, prospects: [Prospect]) -> List<Ranked> {
   claim is_permutation(result.map(ranked => ranked.prospect), prospects)
   claim every ranked in result { ranked.credit == outlook.credit(ranked.prospect.offered) }
   claim every i in 1..result.size { result[i - 1].credit >= result[i].credit }
+
+  // With equal credit, the smaller offer has less surplus.
   claim every i in 1..result.size {
-    result[i - 1].credit > result[i].credit or result[i - 1].surplus() <= result[i].surplus()
+    result[i - 1].credit > result[i].credit
+      or result[i - 1].prospect.offered.total() <= result[i].prospect.offered.total()
   }
 
   var ranking =

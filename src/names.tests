@@ -1,7 +1,7 @@
 import calls { Edit }
 import tasks
 import test_tabs { css }
-import server/scenarios { kill, start }
+import server/scenarios { wait }
 import ./account { joined, signed_in }
 import ./helpers { add_crop, add_offer, rename }
 import ./main { play }
@@ -55,7 +55,9 @@ test "an invitation needs a name of its own, which withdrawing it frees" with sc
 test "of two people who ask for one name at once, exactly one gets it" with scenarios {
   play(() => {
     people = [("Manager", signed_in("admin")), ("bo", joined("bo"))]
+    delays = [each(0ms, 1ms, 2ms), each(0ms, 1ms, 2ms)]
     replies = simulate(only: [], () => tasks.map_index(2, i => {
+      wait(delays[i])
       people[i].1.post_call(Server.account.rename(Edit.of(UserName(people[i].0), "Camille")))
     }))
 
