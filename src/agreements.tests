@@ -255,6 +255,22 @@ test "an open screen shows each change, and waits for another look" with scenari
   })
 }
 
+test "an offer that's removed and entered again needs another look" with scenarios, test_tabs {
+  play(() => {
+    (manager, ann) = (signed_in("admin"), joined("ann"))
+    crop = add_strawberries(manager)
+    (tab, late) = open_signing(manager, crop)
+    ann.send(Server.offers.remove(seen_offer(ann, crop, late)))
+    wait(3s)
+    expect tab.is_visible("That offer is no longer in the book.")
+    ann.send(Server.offers.add(crop, late, TermsForm { crates: typed(11, [700]), price: 99 }))
+    wait(3s)
+    expect tab.is_disabled("Sign the agreement")
+    expect tab.texts(css(".what"))
+      == ["ann recorded an offer of 700 crates from Late.", "ann removed the offer from Late."]
+  })
+}
+
 test "a change that overtakes the press on Sign stops it" with scenarios, test_tabs {
   play(() => {
     (manager, ann) = (signed_in("admin"), joined("ann"))
