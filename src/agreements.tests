@@ -12,6 +12,7 @@ import ./main { play }
 import ./offers { TermsForm }
 import ./people { invited }
 import ./plans { PlanForm }
+import ./roles { Role }
 import ./approaches
 import ./dossiers
 
@@ -268,6 +269,59 @@ test "an offer that's removed and entered again needs another look" with scenari
     expect tab.is_disabled("Sign the agreement")
     expect tab.texts(css(".what"))
       == ["ann recorded an offer of 700 crates from Late.", "ann removed the offer from Late."]
+  })
+}
+
+type Interruption = outage | restart | reload | going_back | demotion | session_ended
+
+test "whatever interrupts a signing screen, it asks for another look just if the supply changed"
+    with scenarios, test_tabs {
+  (interruption, is_changed) = (each(Interruption.all), each(false, true))
+  play(() => {
+    (admin, (bo, bo_id)) = (signed_in("admin"), invited("bo", :manager))
+    crop = add_strawberries(admin)
+    (tab, late) = open_signing(bo, crop)
+    if interruption is :outage { tab.set_network(:offline) }
+    if is_changed { change_offer(admin, crop, late, 11, [700]) }
+    match interruption {
+      :outage => {
+        wait(5m)
+        tab.set_network(:ok)
+      }
+      :restart => {
+        kill()
+        start([])
+      }
+      :reload => tab.reload()  // A phone does this by itself to a tab that it has put away.
+      :going_back => {
+        tab.click("Growers")
+        tab.back()
+      }
+      :demotion => for role in Role.all {
+        admin.send(Server.people.set_role(bo_id, role))
+        wait(5s)
+      }
+      :session_ended => {
+        for is_disabled in [true, false] {
+          admin.send(Server.people.set_disabled(bo_id, is_disabled))
+          wait(1m)
+        }
+
+        tab.type("Email", "bo@example.com")
+        tab.type("Password", "a-password")
+        tab.click("Sign in")
+      }
+    }
+
+    wait(2m)
+    expect tab.is_disabled("Sign the agreement") == is_changed
+    if is_changed {
+      tab.click("I've had another look")
+      tab.reload()
+    }
+
+    tab.click("Sign the agreement")
+    expect admin.send(Server.dossiers.get(crop, late)).stage is :signed
   })
 }
 
