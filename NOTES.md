@@ -41,6 +41,7 @@ The record:
 - A week runs from Monday to Sunday in France. Forms only change the remaining weeks, so one that ends while a form is open stays as it was.
 - A season lasts 53 weeks at most, nothing is planned more than two years ahead, and two seasons of a crop with the same name can't overlap. Each is then shown with its first month.
 - Of growers with equal credit, the one with less surplus ranks first, and then they go by name.
+- A signing screen counts as opened when a link leads to it. A reload, Back or an error in between doesn't count as another look.
 - An offer may have no crates yet. A manager can sign from any open stage, if there are crates in a remaining week.
 - A talk can't be dated in the future, nor a follow-up in the past. The first talk marks the grower as contacted, and each talk settles a follow-up that's due. One that's still to come stays until another replaces it, or the offer is signed or refused.
 - Copying a season to next year moves it on by 52 weeks. Its offers come along as "To approach", with no price, even those that were signed or refused.

@@ -325,6 +325,19 @@ test "whatever interrupts a signing screen, it asks for another look just if the
   })
 }
 
+test "a link can't vouch for a change that's still to come" with scenarios, test_tabs {
+  play(() => {
+    manager = signed_in("admin")
+    crop = add_crop(manager, "Leeks", 10, [50])
+    grower = add_offer(manager, crop, "Bel Air", 10, [7])
+    next = revision_of(manager, crop).value + 1
+    tab = manager.open_tab("/crops/{crop}/offers/{grower}/sign?seen={next}")
+    change_offer(manager, crop, grower, 10, [700])
+    wait(3s)
+    expect tab.is_disabled("Sign the agreement")
+  })
+}
+
 test "a change that overtakes the press on Sign stops it" with scenarios, test_tabs {
   play(() => {
     (manager, ann) = (signed_in("admin"), joined("ann"))

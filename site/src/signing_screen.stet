@@ -11,15 +11,25 @@ import ./parts { WeekList }
 import ./timeline { Timeline }
 import ./words
 
+// A screen loses its vars at a reload, or if its query is refused for a while. So `seen` keeps the
+// reviewed revision in the address.
 view SigningScreen(
   crop_id: Text,
   grower_id: Text,
+  edit seen: Int? = none,
 ) at "/crops/{crop_id}/offers/{grower_id}/sign" in Shell {
   live supply = await Server.agreements.review(crop_id, grower_id)
 
   // The figures follow other people's changes, but this doesn't, since the manager may have made up
-  // their mind on the old ones. It only moves on when they say that they've looked again.
-  var reviewed = @supply.revision
+  // their mind on the old ones. It only moves on when they say that they've looked again. A link
+  // can't vouch for a revision that's still to come.
+  var reviewed = min(@seen else @supply.revision, @supply.revision)
+
+  task keep_in_address {
+    restart on @reviewed
+
+    @seen = @reviewed
+  }
 
   source = @supply.source(grower_id) else return
 
