@@ -1,5 +1,5 @@
 import test_tabs { css }
-import server/scenarios { wait }
+import server/scenarios { TestClient, wait }
 import ./account { joined, signed_in }
 import ./crops { add_strawberries }
 import ./helpers { add_crop, fill_run, typed }
@@ -93,6 +93,26 @@ test "two managers' changes to different weeks are both kept" with scenarios, te
     expect mine.address() == "/crops/{id}/need"  // The first press shows what has changed.
     mine.click("Save")
     expect mine.texts(css(".need-line b")) == ["11", "22"]
+  })
+}
+
+fn set_need(manager: TestClient, id: Str, need: List<Cell>) {
+  saved = manager.send(Server.plans.form(id))
+  _ = manager.send(Server.plans.update(id, Edit.of(saved, PlanForm { ..saved, need })))
+}
+
+test "Fill reaches weeks that another manager has just taken out" with scenarios, test_tabs {
+  play(() => {
+    manager = signed_in("admin")
+    id = add_crop(manager, "Leeks", 9, [10, 20, 30, 40])
+    tab = manager.open_tab("/crops/{id}/need")
+    fill_run(tab, "W13, 29 Mar 2027", "W13, 29 Mar 2027", 7)
+    set_need(invited("bo", :manager).0, id, typed(9, [10, 20]))
+    wait(3s)
+    fill_run(tab, "W9, 1 Mar 2027", "W13, 29 Mar 2027", 9)
+    tab.click("Save")  // The first press shows what has changed.
+    tab.click("Save")
+    expect manager.send(Server.plans.form(id)).need == typed(9, [9; 5])
   })
 }
 
