@@ -1,8 +1,8 @@
-import test_tabs { css }
+import test_tabs { BrowserTab, css }
 import server/scenarios { TestClient, wait }
 import ./account { joined, signed_in }
 import ./crops { add_strawberries }
-import ./helpers { add_crop, fill_run, typed }
+import ./helpers { add_crop, fill_run, typed, week }
 import ./main { play }
 import ./people { invited }
 
@@ -113,6 +113,38 @@ test "Fill reaches weeks that another manager has just taken out" with scenarios
     tab.click("Save")  // The first press shows what has changed.
     tab.click("Save")
     expect manager.send(Server.plans.form(id)).need == typed(9, [9; 5])
+  })
+}
+
+type Number = Int where 9 <= it <= 20
+
+fn week_option(number: Int) -> Text { "{weeks.dated_label(week(number))} 2027" }
+
+test "whatever a form has been merged with, Fill sets its run and no other week" (
+  lengthened: Number,
+  theirs: Number,
+  run: (Number, Number),
+) with scenarios, test_tabs {
+  play(() => {
+    manager = signed_in("admin")
+    id = add_crop(manager, "Leeks", 13, [10, 20, 30, 40])
+    tab = manager.open_tab("/crops/{id}/need")
+    fill_run(tab, week_option(lengthened), week_option(lengthened), 7)
+    set_need(manager, id, typed(theirs, [5]))
+    wait(3s)
+
+    var expected = typed_in(tab)
+    for number in min(run.0, run.1)..=max(run.0, run.1) { expected[number - 9] = "9" }
+    fill_run(tab, week_option(run.0), week_option(run.1), 9)
+    expect typed_in(tab) == expected
+  })
+}
+
+// What a form has for each of weeks 9 to 20.
+fn typed_in(tab: BrowserTab) -> List<Text> {
+  List.filled_by(12, i => {
+    field = css("input[aria-label^='Crates in W{9 + i},']")
+    if tab.count(field) == 0 { "" } else { tab.value(field) }
   })
 }
 
