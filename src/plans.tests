@@ -110,7 +110,8 @@ test "Fill reaches weeks that another manager has just taken out" with scenarios
     set_need(invited("bo", :manager).0, id, typed(9, [10, 20]))
     wait(3s)
     fill_run(tab, "W9, 1 Mar 2027", "W13, 29 Mar 2027", 9)
-    tab.click("Save")  // The first press shows what has changed.
+    tab.click("Save")  // The first press asks about the two weeks that both have changed.
+    for _ in 0..2 { tab.click(css(":last-child > button", text: "Keep mine")) }
     tab.click("Save")
     expect manager.send(Server.plans.form(id)).need == typed(9, [9; 5])
   })

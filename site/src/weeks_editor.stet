@@ -21,11 +21,15 @@ pub view WeeksEditor(
   live shown = @rows.filter_map(row => row.week.value())
   live total = @rows.sum(row => Int(row.crates.value() else 0))
 
-  // Adds whatever rows it takes to reach these weeks with no gaps.
+  // Adds whatever rows it takes to reach these weeks with no gaps. Someone else's edit may have
+  // left the rows with gaps, or out of order.
   fn fill(first: Week, last: Week, count: Crates) {
-    (start, end) = (@shown.first() else first, @shown.last() else first - 1)
-    for week in reverse first..start { @rows.insert(0, Draft.of(Cell { week })) }
-    for week in end + 1..=last { @rows.push(Draft.of(Cell { week })) }
+    had = copy @shown
+    for week in min(first, had.min() else first)..=max(last, had.max() else last) {
+      if not had.has(week) { @rows.push(Draft.of(Cell { week })) }
+    }
+
+    @rows.sort_by(row => row.week.value() else panic("no field edits a row's week"))
     for i in 0..@rows.size {
       if @rows[i].week.value() is some(week) and first <= week <= last {
         @rows[i].crates.set(if count == 0 { none } else { count })
