@@ -110,3 +110,17 @@ test "a form that's open as a week ends still saves the later weeks" with scenar
     expect tab.has_text(css("hgroup"), "30 crates in W10")
   })
 }
+
+test "an offer's weeks are still there once its grower has been added" with scenarios, test_tabs {
+  play(() => {
+    crop = add_crop(signed_in("admin"), "Leeks", 9, [50, 50])
+    tab = joined("ann").open_tab("/crops/{crop}/new-offer")
+    tab.type("Price of a crate in €", "17.5")
+    fill_run(tab, "W10, 8 Mar 2027", "W12, 22 Mar 2027", 40)
+    tab.click("They aren't in the book yet")
+    tab.type("Farm", "Late")
+    tab.click("Add the grower")
+    tab.click("Add the offer")
+    expect tab.has_text(css("hgroup"), "120 crates in W10–W12 · €17.50 a crate")
+  })
+}
