@@ -124,3 +124,43 @@ test "an offer's weeks are still there once its grower has been added" with scen
     expect tab.has_text(css("hgroup"), "120 crates in W10–W12 · €17.50 a crate")
   })
 }
+
+test "every form of weeks keeps what's typed until it's saved or canceled"
+    with scenarios, test_tabs {
+  (which, is_reloaded, is_saved) = (each(0..4), each(false, true), each(false, true))
+  play(() => {
+    manager = signed_in("admin")
+    (leeks, kale) = (add_crop(manager, "Leeks", 9, [50]), add_crop(manager, "Kale", 9, [50]))
+    grower = add_offer(manager, leeks, "Bel Air", 9, [1])
+    forms: List<(Text, Text)> = [
+      ("/new-crop", "Add the crop"),
+      ("/crops/{leeks}/need", "Save"),
+      ("/crops/{kale}/new-offer?grower={grower}", "Add the offer"),
+      ("/crops/{leeks}/offers/{grower}/edit", "Save"),
+    ]
+
+    (address, save) = forms[which]
+    tab = manager.open_tab(address)
+    untouched = tab.texts(css("output"))
+    if which == 0 { tab.type("Crop", "Melons") }
+    fill_run(tab, "W9, 1 Mar 2027", "W11, 15 Mar 2027", 40)
+    tab.type("Crates in W11, 15 Mar", "5")
+    wait(3s)
+    if is_reloaded {
+      tab.reload()
+    } else {
+      tab.click("Growers")
+      tab.back()
+    }
+
+    expect tab.texts(css("output")) == ["85 crates in all"]
+    tab.click(if is_saved { save } else { "Cancel" })
+    expect tab.address() != address
+    tab.visit(address)
+    if is_saved and save == "Save" {
+      expect tab.texts(css("output")) == ["85 crates in all"]
+    } else {
+      expect tab.texts(css("output")) == untouched
+    }
+  })
+}
