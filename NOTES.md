@@ -39,6 +39,7 @@ The record:
 
 ## Other rules
 - A week runs from Monday to Sunday in France. Forms only change the remaining weeks, so one that ends while a form is open stays as it was.
+- What's typed for a crop's need or an offer stays on that device, for that account, until it's saved or canceled.
 - A season lasts 53 weeks at most, nothing is planned more than two years ahead, and two seasons of a crop with the same name can't overlap. Each is then shown with its first month.
 - Of growers with equal credit, the one with less surplus ranks first, and then they go by name.
 - A signing screen counts as opened when a link leads to it. A reload, Back or an error in between doesn't count as another look.

@@ -1,4 +1,5 @@
 // Recording what a grower could supply, and changing it.
+import drafts
 import editing { Draft }
 import router
 import text_search
@@ -37,6 +38,7 @@ view NewOfferScreen(crop_id: Text, grower: Text = "") at "/crops/{crop_id}/new-o
       router.push("/crops/{crop_id}/offers/{grower_id}")
     }
   >
+    <drafts.Autosave name="new offer"/>
     <div class="fields">
       <div class="stack tight">
         <GrowerPicker
@@ -98,6 +100,7 @@ view EditOfferScreen(
       router.push("/crops/{crop_id}/offers/{grower_id}")
     }
   >
+    <drafts.Autosave name="offer"/>
     <div class="fields"><PriceField terms={edit @draft}/></div>
     <CratesFields
       terms={edit @draft}

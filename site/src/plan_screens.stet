@@ -1,5 +1,6 @@
 // Where a manager adds a crop, and sets the crates wanted in each week.
 import calls
+import drafts
 import editing { Draft }
 import router
 import widgets/dialog
@@ -25,6 +26,7 @@ view NewCropScreen() at "/new-crop" in Shell {
       router.push("/crops/{id}")
     }
   >
+    <drafts.Autosave name="new crop"/>
     <PlanFields plan={edit @draft}/>
     <WeeksEditor
       rows={edit @draft.need}
@@ -54,6 +56,7 @@ view PlanScreen(id: Text) at "/crops/{id}/need" in Shell {
       router.push("/crops/{id}")
     }
   >
+    <drafts.Autosave name="need"/>
     <PlanFields plan={edit @draft}/>
     <WeeksEditor
       rows={edit @draft.need}
