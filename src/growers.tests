@@ -17,6 +17,15 @@ test "a grower isn't listed twice in one town, however it's spelled" with scenar
   })
 }
 
+test "a phone's apostrophe or a second space doesn't make a new grower" with scenarios {
+  play(() => {
+    ann = joined("ann")
+    _ = ann.send(Server.growers.add(Profile { name: "Vergers de l'Erdre" }))
+    again = Profile { name: each("Vergers de l’Erdre", "Vergers  de l'Erdre") }
+    expect ann.send(Server.growers.add(again)) fails e and e.message.contains("already in the book")
+  })
+}
+
 test "the growers are listed by name, and can be searched" with scenarios, test_tabs {
   play(() => {
     ann = joined("ann")
