@@ -3,6 +3,9 @@ import tasks
 import test_tabs { css }
 import server/scenarios { wait }
 import ./account { joined, signed_in }
+import ./book { Name, Profile }
+import ./crops
+import ./growers
 import ./helpers { add_crop, add_offer, rename }
 import ./main { play }
 import ./people { invited }
@@ -14,6 +17,40 @@ test "names that look the same have one key" {
 
   expect key_of("Be\u{301}a") == key_of("Béa") and key_of("Béa") != key_of("Bea")
   expect key_of("Camille R") != key_of("Camille Roux")
+}
+
+test "whatever a name is for, a spelling that looks the same is that name" with scenarios {
+  (name, lookalike): (Name, Name) = (
+    "Clos d'Été-Nord",
+    each(
+      "CLOS D'ÉTÉ-NORD ",
+      "Clos  d'Été-Nord",
+      "Clos\u{a0}d'Été-Nord",
+      "Clos\u{2800}d'Été-Nord",
+      "Clos\td'Été-Nord",
+      "Clos d’Été-Nord",
+      "Clos d'Été\u{2011}Nord",
+      "Clos d'E\u{301}té-Nord",
+      "Clos d'É\u{ad}té-Nord",
+      "Clos d'Été-Nord\u{1}",
+    ),
+  )
+
+  play(() => {
+    (manager, bea) = (signed_in("admin"), joined("bea"))
+    _ = bea.send(Server.growers.add(Profile { name, town: name }))
+    for again in [Profile { name: lookalike, town: name }, Profile { name, town: lookalike }] {
+      expect bea.send(Server.growers.add(again)) fails e and e.message.contains("already in")
+    }
+
+    first = add_crop(manager, name, 10, [5])
+    expect add_crop(manager, lookalike, 10, [5]) fails e and e.message.contains("has a season")
+    _ = add_crop(manager, lookalike, 20, [5])
+    expect manager.send(Server.crops.get(first)).name.ends_with("Mar 2027)")
+
+    rename(manager, name)
+    expect rename(bea, lookalike) fails e and e.message.contains("Someone else has that name")
+  })
 }
 
 test "a buyer can't take the manager's name, even once it's been given up" with scenarios {
