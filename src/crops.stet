@@ -11,6 +11,7 @@ import ./book { Offer, Plan }
 import ./calendar
 import ./history
 import ./history { Happening }
+import ./names
 import ./state { State }
 
 pub data CropName { key id: Text, name: Text, need: Weekly }
@@ -109,7 +110,7 @@ spec fn is_source_of(source: Source, offer: Offer, this_week: Week) -> Bool {
 // If the book has several seasons of a crop, each goes by its first month, so that nobody signs for
 // the wrong one.
 fn title_of(db: State, plan: Plan) -> Text {
-  if db.crops.count_by(it => it.name, unicode.name_key(plan.name)) <= 1 { return plan.name }
+  if db.crops.count_by(it => it.name, names.key_of(plan.name)) <= 1 { return plan.name }
   start = weeks.monday(plan.need.weeks().first() else return plan.name)
   "{plan.name} ({weeks.month_label(start)} {start.year})"
 }

@@ -13,6 +13,7 @@ import ./book { Grower, Profile }
 import ./crops
 import ./crops { CropName }
 import ./history
+import ./names { key_of }
 import ./state { State }
 
 pub data ListedGrower {
@@ -79,7 +80,7 @@ export query get(user: User, db: State, now: Now, id: Text) -> GrowerPage {
 // Returns the new grower's id.
 export mutation add(user: User, edit db: State, edit tx: Tx, profile: Profile) -> Text {
   id = tx.new_id()
-  check_is_not_listed(db, user, id, profile)
+  check_is_not_listed(db, user, profile)
   db.growers.insert(id, Private(user.id, Grower { profile }))
   id
 }
@@ -95,7 +96,7 @@ export mutation update(
 ) -> Profile {
   grower = access.grower(db, user, id)
   profile = change.over(grower.profile)
-  check_is_not_listed(db, user, id, profile)
+  if identity_of(profile) != identity_of(grower.profile) { check_is_not_listed(db, user, profile) }
   db.growers.put(id, Private(access.adder_of(db, user, id), Grower { ..grower, profile }))
   if profile.name != grower.profile.name {
     history.record_grower_renamed(user, edit db, edit tx, id, grower.profile.name)
@@ -115,13 +116,13 @@ export mutation remove(user: User, edit db: State, id: Text, seen: Seen<Profile>
 }
 
 // A grower who was listed twice would be counted twice, and approached by two buyers.
-fn check_is_not_listed(db: State, user: User, id: Str, profile: Profile) {
-  (name, town) = (unicode.name_key(profile.name), unicode.name_key(profile.town))
-  for other_id, grower in access.growers(db, user) {
-    other = grower.profile
-    is_same = unicode.name_key(other.name) == name and unicode.name_key(other.town) == town
-    if is_same and other_id != id {
-      fail calls.invalid("{other.name} is already in the book.", field: "name")
+fn check_is_not_listed(db: State, user: User, profile: Profile) {
+  identity = identity_of(profile)
+  for _, other in access.growers(db, user) {
+    if identity_of(other.profile) == identity {
+      fail calls.invalid("{other.profile.name} is already in the book.", field: "name")
     }
   }
 }
+
+fn identity_of(profile: Profile) -> (Text, Text) { (key_of(profile.name), key_of(profile.town)) }

@@ -1,23 +1,36 @@
-// People's names. The history goes by name, so one that someone has, or has had, is theirs alone.
+// When two names are the same, and whose a person's name is. The history goes by name, so one that
+// someone has, or has had, is theirs alone.
 import calls
 import unicode
 import ./state { State, UserName }
 
-// Two names are the same if they differ only in case, in spacing, in the form of their letters or
-// in characters that can't be seen.
+// Two names are the same if they differ only in case, in spacing, in the form of their letters,
+// apostrophes or hyphens, or in characters that can't be seen.
 pub fn key_of(name: Str) -> Text {
   var visible = ""
   for letter in unicode.nfkc(name).chars {
-    if not unicode.is_default_ignorable(letter) { visible.push_char(letter) }
+    match letter {
+      '’' | '‘' | 'ʼ' => visible.add("'")
+      '\u{2010}'..='\u{2013}' => visible.add("-")
+      '\t'..='\r' | '\u{2800}' => visible.add(" ")  // The last is a braille cell with no dots.
+      else => if not is_hidden(letter) { visible.push_char(letter) }
+    }
   }
 
   unicode.name_key(unicode.words(visible).join(" "))
 }
 
+fn is_hidden(letter: Char) -> Bool {
+  unicode.is_default_ignorable(letter) or unicode.category(letter) is :control
+}
+
 fn is_free(db: State, user_id: Str, name: Str) -> Bool {
   key = key_of(name)
   if db.name_holders.get(key) is some(holder) { return holder == user_id }
-  db.names.all().to_list().all(((id, other)) => id == user_id or key_of(other) != key)
+
+  // An earlier release's keys told more spellings apart.
+  db.name_holders.all().to_list().all(((held, id)) => id == user_id or key_of(held) != key)
+    and db.names.all().to_list().all(((id, other)) => id == user_id or key_of(other) != key)
 }
 
 // Gives someone a name, unless it's another person's.

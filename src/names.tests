@@ -109,3 +109,10 @@ test "a manager whom the settings add gets a name that's free" {
   expect hold(edit db, "first", "Manager") and not hold(edit db, "second", "manager")
   expect for_new_manager(db, "new") == "Manager 3"
 }
+
+test "a name that an earlier release held under another key is still held" {
+  var db = State {}
+  db.name_holders.insert("jeanne d’arc", "jeanne")
+  name = each("Jeanne d’Arc", "Jeanne d'Arc")
+  expect is_free(db, "jeanne", name) and not is_free(db, "bo", name)
+}

@@ -1,6 +1,5 @@
 // The manager's plan for each crop: the crates that are wanted in each week of its season.
 import calls { Edit, Seen }
-import unicode
 import server/backend { Now, Tx, User }
 import ../share/cells
 import ../share/cells { Cell }
@@ -10,6 +9,7 @@ import ./access
 import ./book { Crop, Line, Name, Offer, Plan, Terms }
 import ./calendar
 import ./history
+import ./names
 import ./state { State }
 
 const longest_season = 53
@@ -115,7 +115,7 @@ fn check_plan(db: State, id: Str, plan: Plan) {
     fail calls.invalid("A season can last a year at most. Add the next one as a crop of its own.")
   }
 
-  for row in db.crops.all_with_key(it => it.name, unicode.name_key(plan.name)) {
+  for row in db.crops.all_with_key(it => it.name, names.key_of(plan.name)) {
     other = row.value().plan
     if row.key() == id { continue }
     if weekly.span([other.need]).any(week => season.has(week)) {

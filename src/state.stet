@@ -1,12 +1,12 @@
 // What the server saves, and the rules that it follows. Rows are held in memory, and each change is
 // synced to a log on disk before the reply is sent.
-import unicode
 import server/members
 import server/private_rows { Private }
 import server/saved_state
 import server/store
 import ./book { Crop, Entry, Grower, Offer }
 import ./calendar
+import ./names as book_names
 import ./roles
 import ./roles { Role }
 import ./rules as book_rules
@@ -45,7 +45,7 @@ pub fn State.is_blank(self) -> Bool {
 pub data CropIndexes { name: store.Index<Text> }
 
 pub CropIndexes is store.Indexes<Text, Crop> {
-  fn add_keys(edit self, _id: Text, crop: Crop) { @name.add(unicode.name_key(crop.plan.name)) }
+  fn add_keys(edit self, _id: Text, crop: Crop) { @name.add(book_names.key_of(crop.plan.name)) }
 }
 
 pub data OfferIndexes { grower: store.Index<Text> }
