@@ -71,6 +71,12 @@ test "a buyer can't take the manager's name, even once it's been given up" with 
   })
 }
 
+test "a buyer can't pass for the manager by writing the name backward" with scenarios {
+  play(() => {
+    expect rename(joined("bea"), "\u{202e}reganaM\u{202c}") fails e and e.kind is :invalid
+  })
+}
+
 test "an invitation needs a name of its own, which withdrawing it frees" with scenarios, test_tabs {
   play(() => {
     manager = signed_in("admin")
