@@ -77,6 +77,22 @@ test "a buyer can't pass for the manager by writing the name backward" with scen
   })
 }
 
+test "nobody is given a name that can't be seen, or that a hidden mark reorders" with scenarios {
+  play(() => {
+    (manager, bea) = (signed_in("admin"), joined("bea"))
+    marks = ["\u{61c}", "\u{200f}", "\u{202b}", "\u{202e}", "\u{2067}"]
+    var unreadable: List<Text> = ["\u{ad}", "\u{3164}", "\u{2800}", "\u{1}"]
+    for mark in marks { unreadable.push("{mark}Roux {mark}Camille") }
+    for name in unreadable {
+      expect rename(bea, name) fails e and e.message.contains("hidden characters")
+      expect manager.send(Server.people.invite(name, "cy@example.com", :buyer)) fails e
+        and e.message.contains("hidden characters")
+    }
+
+    for name in ["سميرة", "李 Li", "Maëlle N’Diaye", "\u{202a}Pasted\u{202c}"] { rename(bea, name) }
+  })
+}
+
 test "an invitation needs a name of its own, which withdrawing it frees" with scenarios, test_tabs {
   play(() => {
     manager = signed_in("admin")
