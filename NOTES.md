@@ -48,7 +48,7 @@ The record:
 - Copying a season to next year moves it on by 52 weeks. Its offers come along as "To approach", with no price, even those that were signed or refused.
 - A grower's new name is recorded on each crop that they've offered, and a person's on each crop whose history they've written in.
 - The names of people, growers, towns and crops are compared without regard to case, spacing, the shape of an apostrophe or a hyphen, or invisible characters.
-- Withdrawing an invitation frees its name. If "Manager" is taken, one whom the settings add is "Manager 2".
+- A person's name can't be invisible, or have a right-to-left mark. Withdrawing an invitation frees its name. If "Manager" is taken, one whom the settings add is "Manager 2".
 - Entries from the first release show the names as they were at the upgrade, and no role. If two people had one name then, the first to write keeps it, and the other is asked to change theirs.
 - Two growers in one town can't have the same name.
 - An offer can only be removed while it's "To approach" and has never supplied a week. A crop or a grower can only be removed if it has no offers.

@@ -24,6 +24,12 @@ fn is_hidden(letter: Char) -> Bool {
   unicode.is_default_ignorable(letter) or unicode.category(letter) is :control
 }
 
+// A right-to-left mark can have one name drawn as another.
+fn is_readable(name: Str) -> Bool {
+  marks = ["\u{61c}", "\u{200f}", "\u{202b}", "\u{202e}", "\u{2067}"]
+  not key_of(name).is_empty() and not marks.any(mark => name.contains(mark))
+}
+
 fn is_free(db: State, user_id: Str, name: Str) -> Bool {
   key = key_of(name)
   if db.name_holders.get(key) is some(holder) { return holder == user_id }
@@ -35,6 +41,10 @@ fn is_free(db: State, user_id: Str, name: Str) -> Bool {
 
 // Gives someone a name, unless it's another person's.
 pub fn set(edit db: State, user_id: Str, name: UserName, field: Str? = none) {
+  if not is_readable(name) {
+    fail calls.invalid("That name has hidden characters. Type it afresh.", field: field)
+  }
+
   if not is_free(db, user_id, name) {
     fail calls.invalid("Someone else has that name, or once had it. Add to it.", field: field)
   }
