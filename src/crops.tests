@@ -1,7 +1,10 @@
 import test_tabs { BrowserTab, css }
 import server/scenarios { TestClient, becomes_true, wait }
 import ./account { joined, signed_in }
-import ./helpers { add_crop, add_offer, seen_offer, sign_now }
+import ./helpers { add_crop, add_offer, seen_offer, sign_now, typed }
+import ./book { Profile }
+import ./growers
+import ./offers { TermsForm }
 import ./main { play }
 import ./approaches
 
@@ -137,4 +140,21 @@ test "a crop's weeks are in a table, a spreadsheet and a history" with scenarios
       "Manager planned the season, with 400 crates wanted.",
     ]
   })
+}
+
+test "the signing screen says which of two growers with one name it's for"
+    with scenarios, test_tabs {
+  play(() => {
+    manager = signed_in("admin")
+    crop = add_crop(manager, "Leeks", 10, [50])
+    ids = ["Vertou", "Clisson"].map(town => add_offer_from(manager, crop, "Bel Air", town))
+    tab = manager.open_tab("/crops/{crop}/offers/{ids[1]}/sign")
+    expect tab.texts(css("h1")) == ["Sign Bel Air (Clisson) for Leeks?"]
+  })
+}
+
+fn add_offer_from(buyer: TestClient, crop: Str, name: Str, town: Str) -> Text {
+  grower = buyer.send(Server.growers.add(Profile { name, town }))
+  buyer.send(Server.offers.add(crop, grower, TermsForm { crates: typed(10, [7]) }))
+  grower
 }
