@@ -4,6 +4,7 @@ import ./account { joined, signed_in }
 import ./helpers { add_crop, add_offer, seen_offer, sign_now, typed }
 import ./book { Profile }
 import ./growers
+import ./overview
 import ./offers { TermsForm }
 import ./main { play }
 import ./approaches
@@ -157,4 +158,21 @@ fn add_offer_from(buyer: TestClient, crop: Str, name: Str, town: Str) -> Text {
   grower = buyer.send(Server.growers.add(Profile { name, town }))
   buyer.send(Server.offers.add(crop, grower, TermsForm { crates: typed(10, [7]) }))
   grower
+}
+
+test "no two seasons, and no two of a crop's growers, are shown under one name" with scenarios {
+  play(() => {
+    manager = signed_in("admin")
+    crop = add_crop(manager, "Leeks", 10, [50])
+    for name in ["Radis", "Bel Air"] {
+      for town in ["", "Vertou", "Clisson"] { _ = add_offer_from(manager, crop, name, town) }
+
+      // These share a month, a year, or a month in different years.
+      for first in [10, 11, 20, 62] { _ = add_crop(manager, name, first, [5]) }
+    }
+
+    seasons = manager.send(Server.overview.get()).current.map(supply => supply.name)
+    farms = manager.send(Server.crops.get(crop)).sources.map(source => source.grower)
+    expect Set.of(seasons).size == 9 and Set.of(farms).size == 6
+  })
 }
