@@ -40,7 +40,7 @@ The record:
 ## Other rules
 - A week runs from Monday to Sunday in France. Forms only change the remaining weeks, so one that ends while a form is open stays as it was.
 - What's typed for a crop's need or an offer stays on that device, for that account, until it's saved or canceled.
-- A season lasts 53 weeks at most, nothing is planned more than two years ahead, and two seasons of a crop with the same name can't overlap. Each is then shown with its first month.
+- A season lasts 53 weeks at most, nothing is planned more than two years ahead, and two seasons of a crop with the same name can't overlap. Each is then shown with its first day.
 - Of growers with equal credit, the one with less surplus ranks first, and then they go by name.
 - A signing screen counts as opened when a link leads to it. A reload, Back or an error in between doesn't count as another look.
 - An offer may have no crates yet. A manager can sign from any open stage, if there are crates in a remaining week.
@@ -50,6 +50,6 @@ The record:
 - The names of people, growers, towns and crops are compared without regard to case, spacing, the shape of an apostrophe or a hyphen, or invisible characters.
 - A person's name can't be invisible, or have a right-to-left mark. Withdrawing an invitation frees its name. If "Manager" is taken, one whom the settings add is "Manager 2".
 - Entries from the first release show the names as they were at the upgrade, and no role. If two people had one name then, the first to write keeps it, and the other is asked to change theirs.
-- Two growers in one town can't have the same name.
+- Two growers in one town can't have the same name. If namesakes offer one crop, its ranking and its signing screen show their towns.
 - An offer can only be removed while it's "To approach" and has never supplied a week. A crop or a grower can only be removed if it has no offers.
 - The sample can only be loaded into an empty book. It comes with past weeks already signed, and clearing it removes its crops with everything on them, which are the only exceptions to the rules above. A copy of a sample crop is a sample too.

@@ -10,8 +10,7 @@ import ./weeks { Week }
 
 pub data Source {
   key grower_id: Text,
-  grower: Text,
-  town: Text,
+  grower: Text,  // This has their town too, if another source has their name.
   stage: Stage,
   buyer: Text,
   follow_up: time.Date?,

@@ -7,7 +7,7 @@ import ../share/weeks
 import ../share/weeks { Week }
 import ./access
 import ./account
-import ./book { Offer, Plan }
+import ./book { Offer, Plan, Profile }
 import ./calendar
 import ./history
 import ./history { Happening }
@@ -65,12 +65,12 @@ pub fn supply_of(db: State, user: User, now: Moment, id: Str) -> Supply {
 
   (crop, this_week) = (access.crop(db, user, id), calendar.this_week(now))
   offers = access.offers_for_crop(db, user, id)
+  namesakes = count_names(db, user, offers.keys())
   var sources = offers.map((grower_id, offer) => {
     grower = access.grower(db, user, grower_id).profile
     Source {
       grower_id,
-      grower: grower.name,
-      town: grower.town,
+      grower: grower_title(grower, namesakes),
       stage: offer.stage,
       buyer: account.name_of(db, offer.buyer_id),
       follow_up: offer.follow_up,
@@ -107,10 +107,26 @@ spec fn is_source_of(source: Source, offer: Offer, this_week: Week) -> Bool {
     }
 }
 
-// If the book has several seasons of a crop, each goes by its first month, so that nobody signs for
+// How many of these growers have each name, by its key.
+fn count_names(db: State, user: User, grower_ids: [Text]) -> Map<Text, Int> {
+  var counts = Map<Text, Int>()
+  for id in grower_ids {
+    counts.get_or_insert(names.key_of(access.grower(db, user, id).profile.name), 0) += 1
+  }
+
+  counts
+}
+
+// Growers who share a name go by their towns too, so that nobody signs the wrong one.
+fn grower_title(grower: Profile, namesakes: Map<Text, Int>) -> Text {
+  if namesakes.get(names.key_of(grower.name)) == 1 or grower.town.is_blank() { return grower.name }
+  "{grower.name} ({grower.town})"
+}
+
+// If the book has several seasons of a crop, each goes by its first day, so that nobody signs for
 // the wrong one.
 fn title_of(db: State, plan: Plan) -> Text {
   if db.crops.count_by(it => it.name, names.key_of(plan.name)) <= 1 { return plan.name }
   start = weeks.monday(plan.need.weeks().first() else return plan.name)
-  "{plan.name} ({weeks.month_label(start)} {start.year})"
+  "{plan.name} ({weeks.day_label(start)} {start.year})"
 }

@@ -167,8 +167,8 @@ test "next year starts with the same need and offers, and nothing signed"
     tab = manager.open_tab("/crops/{id}")
     tab.click("Plan next year")
     tab.click("Copy the season")
-    expect tab.is_visible("Strawberries (Feb 2028)") and tab.is_visible("28 Feb to 26 Mar 2028")
-    expect manager.send(Server.crops.get(id)).name == "Strawberries (Mar 2027)"
+    expect tab.is_visible("Strawberries (28 Feb 2028)") and tab.is_visible("28 Feb to 26 Mar 2028")
+    expect manager.send(Server.crops.get(id)).name == "Strawberries (1 Mar 2027)"
     expect tab.texts(css(".need-line b")) == ["100", "100", "100", "100"]
     expect tab.texts(css(".credit b")) == ["150", "70"]
     expect tab.texts(css(".ranking .badge")) == ["To approach", "To approach"]
