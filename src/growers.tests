@@ -61,6 +61,15 @@ test "a buyer adds a grower, corrects them, and removes them" with scenarios, te
   })
 }
 
+test "a phone number with a country code can be dialed" with scenarios, test_tabs {
+  play(() => {
+    ann = joined("ann")
+    id = ann.send(Server.growers.add(Profile { name: "Bel Air", phone: "+33 6 39 98 00 01" }))
+    tab = ann.open_tab("/growers/{id}")
+    expect tab.attribute("+33 6 39 98 00 01", "href") == "tel:+33639980001"
+  })
+}
+
 test "a grower's screen has their offers, which keep them in the book" with scenarios, test_tabs {
   play(() => {
     (manager, ann) = (signed_in("admin"), joined("ann"))
