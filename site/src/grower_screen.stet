@@ -67,7 +67,7 @@ pub view ContactCard(profile: Profile) {
     if not @place.is_empty() { <p><Icon name={icons.map_pin}/>{@place}</p> }
     if not profile.phone.is_blank() {
       <p>
-        <Icon name={icons.phone}/><a href="tel:{profile.phone.replace(" ", "")}">{profile.phone}</a>
+        <Icon name={icons.phone}/><a href={phone_link(profile.phone)}>{profile.phone}</a>
       </p>
     }
     if not profile.email.is_blank() {
@@ -78,6 +78,12 @@ pub view ContactCard(profile: Profile) {
     }
     if not profile.remarks.is_blank() { <p class="written">{profile.remarks}</p> }
   </div>
+}
+
+// A plus sign in a hole would be escaped.
+fn phone_link(phone: Str) -> Href {
+  number = phone.replace(" ", "")
+  if number.strip_prefix("+") is some(rest) { "tel:+{rest}" } else { "tel:{number}" }
 }
 
 view RemoveButton(grower: GrowerPage) {
