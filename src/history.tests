@@ -117,3 +117,11 @@ test "of two people who had one name, the second to write has to change it" {
   expect newest_first(db, bo, "leeks", _ => true).map(it => it.author).sorted()
     == ["Bea", "Bea", "Bo"]
 }
+
+test "of two people who had one name, the one who gives it up leaves it to the other" {
+  var db = older_book()
+  var hers = saved_state.fake_tx("bea", Moment.epoch())
+  var his = saved_state.fake_tx("bo", Moment.epoch() + 1s)
+  _ = account.rename(backend.fake_user("bo"), edit db, edit his, Edit.of("Bea", "Bo"))
+  expect record(backend.fake_user("bea"), edit db, edit hers, "leeks", "farm", :taken_over) succeeds
+}
