@@ -125,3 +125,23 @@ test "of two people who had one name, the one who gives it up leaves it to the o
   _ = account.rename(backend.fake_user("bo"), edit db, edit his, Edit.of("Bea", "Bo"))
   expect record(backend.fake_user("bea"), edit db, edit hers, "leeks", "farm", :taken_over) succeeds
 }
+
+test "in any order, a shared name goes to the first who writes under it" (
+  steps: [(Bool, Bool); 5],
+) {
+  var db = older_book(), first_writer: Text? = none
+  for i, (is_bo, is_renaming) in steps {
+    id: Text = if is_bo { "bo" } else { "bea" }
+    user = backend.fake_user(id)
+    var tx = saved_state.fake_tx(id, Moment.epoch() + 1s * i)
+    name = account.my_name(user, db)
+    if is_renaming {
+      _ = account.rename(user, edit db, edit tx, Edit.of(name, "Only {id}"))
+    } else if name == "Bea" and first_writer is some(writer) and writer != id {
+      expect record(user, edit db, edit tx, "leeks", "farm", :taken_over) fails _
+    } else {
+      expect record(user, edit db, edit tx, "leeks", "farm", :taken_over) succeeds
+      if name == "Bea" { first_writer = id }
+    }
+  }
+}
