@@ -28,7 +28,7 @@ export mutation rename(
   name = change.over(was)
   if name == was { return name }
   names.set(edit db, tx.user_id, name)
-  _ = names.hold(edit db, tx.user_id, was)
+  if names.is_free(db, tx.user_id, was) { _ = names.hold(edit db, tx.user_id, was) }
   history.record_author_renamed(user, edit db, edit tx, was)
   name
 }

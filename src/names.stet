@@ -30,7 +30,8 @@ fn is_readable(name: Str) -> Bool {
   not key_of(name).is_empty() and not marks.any(mark => name.contains(mark))
 }
 
-fn is_free(db: State, user_id: Str, name: Str) -> Bool {
+// Whether a name is kept for this person, or else nobody but they have or had it.
+pub fn is_free(db: State, user_id: Str, name: Str) -> Bool {
   key = key_of(name)
   if db.name_holders.get(key) is some(holder) { return holder == user_id }
 
