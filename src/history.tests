@@ -12,6 +12,7 @@ import ./helpers { add_crop, add_offer, rename, rename_grower, seen_offer, sign_
 import ./main { play }
 import ./offers { TermsForm }
 import ./people { invited }
+import ./sample
 
 fn story(reader: TestClient, crop: Str) -> List<Text> {
   reader.send(Server.crops.story(crop)).map(it => "{it.author} {it.event.name} {it.grower}".trim())
@@ -144,4 +145,13 @@ test "in any order, a shared name goes to the first who writes under it" (
       if name == "Bea" { first_writer = id }
     }
   }
+}
+
+test "an entry that has no byline keeps a sample grower's name once the sample is cleared" {
+  var db = older_book()
+  grower = Grower { profile: Profile { name: "Bel Air" }, is_sample: true }
+  db.growers.put("farm", Private("bea", grower))
+  bea = backend.fake_user("bea")
+  sample.remove_unused_growers(bea, edit db)
+  expect newest_first(db, bea, "leeks", _ => true).map(it => it.grower) == ["Bel Air"]
 }

@@ -60,6 +60,10 @@ export mutation clear(user: User, edit db: State) {
     _ = db.history.remove_range(:under(id))
   }
 
+  remove_unused_growers(user, edit db)
+}
+
+pub fn remove_unused_growers(user: User, edit db: State) {
   for id, grower in access.growers(db, user) {
     if grower.is_sample and db.offers.count_by(it => it.grower, id) == 0 { db.growers.remove(id) }
   }
