@@ -152,6 +152,8 @@ test "an entry that has no byline keeps a sample grower's name once the sample i
   grower = Grower { profile: Profile { name: "Bel Air" }, is_sample: true }
   db.growers.put("farm", Private("bea", grower))
   bea = backend.fake_user("bea")
+  before = copy db
   sample.remove_unused_growers(bea, edit db)
+  expect rules.lost_names_are_kept(before, db)
   expect newest_first(db, bea, "leeks", _ => true).map(it => it.grower) == ["Bel Air"]
 }

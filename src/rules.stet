@@ -125,6 +125,32 @@ pub fn history_is_kept(before: State, after: State) -> Bool {
   })
 }
 
+// An entry that has no byline shows today's names, so one that it shows can't just be dropped.
+pub fn lost_names_are_kept(before: State, after: State) -> Bool {
+  after.names.all_changes(before.names, (id, was, now) => {
+    was is none or was == now or may_lose_name(after, id)
+  })
+    and after.growers.all_changes(before.growers, (id, was, now) => {
+      was is none or name_in(was) == name_in(now) or may_lose_name(after, id)
+    })
+}
+
+fn name_in(stored: Private<Grower>?) -> Text? {
+  row = try stored
+  Text((try inside(row)).profile.name)
+}
+
+fn may_lose_name(db: State, id: Str) -> Bool {
+  if db.lost_names.has(id) { return true }
+  for row in db.history.all() {
+    stored = row.value()
+    entry = inside(stored) else return false
+    if entry.byline is none and (stored.owner == id or entry.grower_id == id) { return false }
+  }
+
+  true
+}
+
 // A new entry is saved with its author's name and role, and with its grower's name.
 pub fn entries_have_true_names(
   before: State,

@@ -156,6 +156,8 @@ pub State is saved_state.Stored {
     recorded = book_rules.changes_are_recorded(before, after)
     kept_recorded = tx.keeps_rule("every change is in its crop's history", recorded)
     proved require kept_recorded
+
+    tx.guard_rule("an older entry keeps its names", book_rules.lost_names_are_kept(before, after))
   }
 
   // A release also tests these on the rows that it starts with.

@@ -255,3 +255,24 @@ test "every change is in its crop's history" {
     == rule
   expect broken_by(:manager, recorded_on: [], db => db.crops.put("leeks", leeks([50], 8))) == rule
 }
+
+test "an older entry keeps its names" {
+  var before = sample_state()
+  entry = Entry { event: :removed, at: now, grower_id: "new", revision: 1 }
+  before.history.insert(("leeks", "0"), Private("ann", entry))
+  var after = copy before, tx = saved_state.fake_tx("ann", now)
+  (change, is_kept) = (each(0..3), each(false, true))
+  match change {
+    0 => after.names.put("ann", "Anne")
+    1 => after.growers.put("new", Private("bo", Grower { profile: Profile { name: "B" } }))
+    else => after.growers.remove("new")
+  }
+
+  if is_kept {
+    after.lost_names.insert(if change == 0 { "ann" } else { "new" }, Private("ann", "A"))
+  }
+
+  saved_state.run_rules(before, after, edit tx)
+  expected: Text? = if is_kept { none } else { "an older entry keeps its names" }
+  expect tx.broken_rule.map(error => "{error.text()}") == expected
+}
