@@ -65,7 +65,10 @@ export mutation clear(user: User, edit db: State) {
 
 pub fn remove_unused_growers(user: User, edit db: State) {
   for id, grower in access.growers(db, user) {
-    if grower.is_sample and db.offers.count_by(it => it.grower, id) == 0 { db.growers.remove(id) }
+    if grower.is_sample and db.offers.count_by(it => it.grower, id) == 0 {
+      history.keep_lost_name(user, edit db, id, grower.profile.name)
+      db.growers.remove(id)
+    }
   }
 }
 
