@@ -52,4 +52,4 @@ The record:
 - Entries from the first release show the names as they were at the upgrade, and no role. If two people had one name then, the first to write keeps it, and the other is asked to change theirs.
 - Two growers in one town can't have the same name. If namesakes offer one crop, its ranking and its signing screen show their towns.
 - An offer can only be removed while it's "To approach" and has never supplied a week. A crop or a grower can only be removed if it has no offers.
-- The sample can only be loaded into an empty book. It comes with past weeks already signed, and clearing it removes its crops with everything on them, which are the only exceptions to the rules above. A copy of a sample crop is a sample too.
+- The sample can only be loaded into an empty book. It comes with past weeks already signed, and clearing it removes its crops with everything on them, which are the only exceptions to the rules above. Its growers go too, even if they've been edited, unless they have an offer for a real crop. A copy of a sample crop is a sample too.

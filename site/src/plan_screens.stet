@@ -81,7 +81,8 @@ view RemoveButton(supply: Supply) {
   <button
     class="ghost"
     on.click={
-      if await dialog.confirm("Remove {supply.name}?", accept: "Remove", is_destructive: true) {
+      detail = "Its history goes too, with every note in it."
+      if await dialog.confirm("Remove {supply.name}?", detail: detail, accept: "Remove", is_destructive: true) {
         await Server.plans.remove(supply.crop_id, @decision.seen)
         router.push("/")
       }

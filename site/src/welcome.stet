@@ -29,7 +29,7 @@ pub view SampleNotice(is_manager: Bool) {
       <button
         class="small"
         on.click={
-          detail = "Its crops go, with every offer, agreement and note on them, even those that you've added."
+          detail = "Its crops go, with every offer, agreement and note on them, even those that you've added. So do its growers, even any that you've edited, unless they have an offer for one of your own crops."
           if await dialog.confirm(
             "Clear the sample?",
             detail: detail,
