@@ -67,17 +67,8 @@ pub fn supply_of(db: State, user: User, now: Moment, id: Str) -> Supply {
   offers = access.offers_for_crop(db, user, id)
   namesakes = count_names(db, user, offers.keys())
   var sources = offers.map((grower_id, offer) => {
-    grower = access.grower(db, user, grower_id).profile
-    Source {
-      grower_id,
-      grower: grower_title(grower, namesakes),
-      stage: offer.stage,
-      buyer: account.name_of(db, offer.buyer_id),
-      follow_up: offer.follow_up,
-      price: offer.terms.price,
-      offered: offer.terms.crates.since(this_week),
-      agreed: offer.agreed,
-    }
+    title = grower_title(access.grower(db, user, grower_id).profile, namesakes)
+    source_of(offer, this_week, grower_id, title, account.name_of(db, offer.buyer_id))
   })
 
   // This keeps the proof that no offer is counted twice quick.
@@ -95,6 +86,21 @@ pub fn supply_of(db: State, user: User, now: Moment, id: Str) -> Supply {
     this_week,
     need: crop.plan.need,
     sources,
+  }
+}
+
+fn source_of(offer: Offer, this_week: Week, grower_id: Str, grower: Str, buyer: Str) -> Source {
+  claim result.grower_id == grower_id and is_source_of(result, offer, this_week)
+
+  Source {
+    grower_id,
+    grower,
+    stage: offer.stage,
+    buyer,
+    follow_up: offer.follow_up,
+    price: offer.terms.price,
+    offered: offer.terms.crates.since(this_week),
+    agreed: offer.agreed,
   }
 }
 

@@ -82,7 +82,12 @@ view RemoveButton(supply: Supply) {
     class="ghost"
     on.click={
       detail = "Its history goes too, with every note in it."
-      if await dialog.confirm("Remove {supply.name}?", detail: detail, accept: "Remove", is_destructive: true) {
+      if await dialog.confirm(
+        "Remove {supply.name}?",
+        detail: detail,
+        accept: "Remove",
+        is_destructive: true,
+      ) {
         await Server.plans.remove(supply.crop_id, @decision.seen)
         router.push("/")
       }

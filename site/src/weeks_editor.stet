@@ -73,7 +73,15 @@ pub view WeeksEditor(
       <span class="warning">"Press Fill to use {count}, or clear it."</span>
     }
     <button class="primary" disabled={@run_crates is not none}>{save_label}</button>
-    <button type="button" on.click={form.reset(); on.cancel()}>"Cancel"</button>
+    <button
+      type="button"
+      on.click={
+        form.reset()
+        on.cancel()
+      }
+    >
+      "Cancel"
+    </button>
   </footer>
 }
 
