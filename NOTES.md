@@ -3,13 +3,18 @@
 ## Open questions
 The brief leaves these open. Each has the answer that the app gives today.
 
+- **Should the sample be cleared once it holds real work?** It is, after a warning. That deletes a real grower's signed agreement for a sample crop, and a sample grower who has been edited into a real one. It's easily done, since the sample's Strawberries stand in the way of a real season, and only the first screen says that there's a sample. Clearing could be refused instead. Please settle this before anyone loads the sample into the real book.
+- **Should a week's ending stop a signing?** It doesn't, since nobody has changed anything. A screen that's left open over Sunday night drops that week from its figures, and then signs the rest.
+- **Should the history keep prices?** It doesn't. A new price stops a signing, but is only listed as "changed the offer". Once an agreement is ended and its offer is changed, the price that was signed is gone.
+- **Can a grower make two offers for one season?** No. To rank a signed grower's extra harvest, the manager has to end their agreement first.
+- **What if a season doesn't fit next year?** Copying it is refused, and nothing is trimmed. That happens if it has 53 weeks, or if any offer's copy, even a refused one's, would run more than two years ahead.
 - **Is the current week one of the "remaining weeks"?** Yes, until its Sunday ends in France.
-- **What counts as a change to a crop's supply, which stops a signing?** Anything that could alter the manager's choice: an offer that's added, changed, removed, refused or reopened, an agreement that's signed or ended, a new name for a grower who has an offer, and the need itself. It counts whoever made it, even the manager in another tab, and even if it has since been changed back. A note, a move between open stages and a change to another crop don't count.
+- **What counts as a change to a crop's supply, which stops a signing?** Anything that could alter the manager's choice: an offer that's added, changed, removed, refused or reopened, an agreement that's signed or ended, a new name for a grower who has an offer, and the need itself. It counts whoever made it, even the manager in another tab, and even if it has since been changed back. A note, a move between open stages, a grower's new town or contact details and a change to another crop don't count.
 - **Can an agreement be undone?** The manager can end one, as after a frost. The weeks that are over stay as they were, and the offer goes back to being negotiated.
-- **Can two people have the same name?** No, since the history goes by name. A name that someone has, or has had, is refused to everyone else, even after they've left. So a buyer can find out that a name is in use. A lookalike in another alphabet isn't caught, but each entry also shows its author's role.
-- **Should removing a crop remove its history?** It does, along with its past need. Only a manager can, and only if it has no offers.
+- **Can two people have the same name?** No, since the history goes by name. A name that someone has, or has had, is refused to everyone else, even after they've left. So a buyer can find out that a name is in use. A lookalike in another alphabet isn't caught, so a buyer can be "Manager" with a Cyrillic a, but each entry also shows its author's role. Names could be limited to the Latin alphabet, or be set only by a manager.
+- **Should removing a crop remove its history?** It does, along with its past need. Only a manager can, and only if it has no offers. But the notes and refusals of offers that were removed earlier go with it. A crop that has ever had an offer could be kept instead.
 - **How far away is "local"?** The app records each grower's distance, and sets no limit.
-- **Should the screens be in French?** They're in English, like the brief, with French weeks, kilometers and euros.
+- **Should the screens be in French?** They're in English, like the brief, with French weeks, kilometers and euros. Numbers are read the English way too, so a price of 17,50 is refused, and 1,250 is €1,250.
 - **Is there just one manager?** A manager can make others, as for holiday cover.
 
 ## Rules that must always hold
