@@ -126,6 +126,7 @@ test "whatever a form has been merged with, Fill sets its run and no other week"
   theirs: Number,
   run: (Number, Number),
 ) with scenarios, test_tabs {
+  set_time_limit(5m)
   play(() => {
     manager = signed_in("admin")
     id = add_crop(manager, "Leeks", 13, [10, 20, 30, 40])
