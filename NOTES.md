@@ -4,18 +4,8 @@
 The brief leaves these open. Each has the answer that the app gives today.
 
 - **Should the sample be cleared once it holds real work?** It is, after a warning. That deletes a real grower's signed agreement for a sample crop, and a sample grower who has been edited into a real one. It's easily done, since the sample's Strawberries stand in the way of a real season, and only the first screen says that there's a sample. Clearing could be refused instead. Please settle this before anyone loads the sample into the real book.
-- **Should a week's ending stop a signing?** It doesn't, since nobody has changed anything. A screen that's left open over Sunday night drops that week from its figures, and then signs the rest.
 - **Should the history keep prices?** It doesn't. A new price stops a signing, but is only listed as "changed the offer". Once an agreement is ended and its offer is changed, the price that was signed is gone.
-- **Can a grower make two offers for one season?** No. To rank a signed grower's extra harvest, the manager has to end their agreement first.
-- **What if a season doesn't fit next year?** Copying it is refused, and nothing is trimmed. That happens if it has 53 weeks, or if any offer's copy, even a refused one's, would run more than two years ahead.
-- **Is the current week one of the "remaining weeks"?** Yes, until its Sunday ends in France.
-- **What counts as a change to a crop's supply, which stops a signing?** Anything that could alter the manager's choice: an offer that's added, changed, removed, refused or reopened, an agreement that's signed or ended, a new name for a grower who has an offer, and the need itself. It counts whoever made it, even the manager in another tab, and even if it has since been changed back. A note, a move between open stages, a grower's new town or contact details and a change to another crop don't count.
-- **Can an agreement be undone?** The manager can end one, as after a frost. The weeks that are over stay as they were, and the offer goes back to being negotiated.
-- **Can two people have the same name?** No, since the history goes by name. A name that someone has, or has had, is refused to everyone else, even after they've left. So a buyer can find out that a name is in use. A lookalike in another alphabet isn't caught, so a buyer can be "Manager" with a Cyrillic a, but each entry also shows its author's role. Names could be limited to the Latin alphabet, or be set only by a manager.
-- **Should removing a crop remove its history?** It does, along with its past need. Only a manager can, and only if it has no offers. But the notes and refusals of offers that were removed earlier go with it. A crop that has ever had an offer could be kept instead.
-- **How far away is "local"?** The app records each grower's distance, and sets no limit.
-- **Should the screens be in French?** They're in English, like the brief, with French weeks, kilometers and euros. Numbers are read the English way too, so a price of 17,50 is refused, and 1,250 is €1,250.
-- **Is there just one manager?** A manager can make others, as for holiday cover.
+- **Should a price be read the French way?** It isn't, so 17,50 is refused, and 1,250 is €1,250.
 
 ## Rules that must always hold
 Who may do what:
@@ -43,18 +33,28 @@ The record:
 - Nobody can rewrite a crop's history, or write in it under someone else's name. An entry keeps the names and the role of its day.
 
 ## Other rules
-- A week runs from Monday to Sunday in France. Forms only change the remaining weeks, so one that ends while a form is open stays as it was.
+- A week runs from Monday to Sunday in France, and is one of the "remaining weeks" until that Sunday ends. Forms only change the remaining weeks, so one that ends while a form is open stays as it was.
 - What's typed for a crop's need or an offer stays on that device, for that account, until it's saved or canceled.
 - A season lasts 53 weeks at most, nothing is planned more than two years ahead, and two seasons of a crop with the same name can't overlap. Each is then shown with its first day.
 - Of growers with equal credit, the one with less surplus ranks first, and then they go by name.
+- A signing is stopped by anything that could alter the manager's choice: an offer that's added, changed, removed, refused or reopened, an agreement that's signed or ended, a new name for a grower who has an offer, and a change to the need. It counts whoever made it, even the manager in another tab, and even if it has since been changed back. A note, a move between open stages, a grower's new town or contact details and a change to another crop don't count.
+- A week's ending doesn't stop a signing. A screen that's left open over Sunday night drops that week from its figures, and then signs the rest.
 - A signing screen counts as opened when a link leads to it. A reload, Back or an error in between doesn't count as another look.
+- A manager can end an agreement, as after a frost. The weeks that are over stay as they were, and the offer goes back to being negotiated.
+- A grower has one offer for each season of a crop. To rank a signed grower's extra harvest, the manager ends their agreement first.
 - An offer may have no crates yet. A manager can sign from any open stage, if there are crates in a remaining week.
 - A talk can't be dated in the future, nor a follow-up in the past. The first talk marks the grower as contacted, and each talk settles a follow-up that's due. One that's still to come stays until another replaces it, or the offer is signed or refused.
 - Copying a season to next year moves it on by 52 weeks. Its offers come along as "To approach", with no price, even those that were signed or refused.
+- A season can't be copied if it has 53 weeks, or if any offer's copy, even a refused one's, would run more than two years ahead. Nothing is trimmed.
 - A grower's new name is recorded on each crop that they've offered, and a person's on each crop whose history they've written in.
 - The names of people, growers, towns and crops are compared without regard to case, spacing, the shape of an apostrophe or a hyphen, or invisible characters.
+- A name that someone has, or has had, is refused to everyone else, even after they've left. So a buyer can find out that a name is in use.
 - A person's name can't be invisible, or have a right-to-left mark. Withdrawing an invitation frees its name. If "Manager" is taken, one whom the settings add is "Manager 2".
 - Entries from the first release show the names as they were at the upgrade, and no role. If two people had one name then, the first to write keeps it, and the other is asked to change theirs.
 - Two growers in one town can't have the same name. If namesakes offer one crop, its ranking and its signing screen show their towns.
 - An offer can only be removed while it's "To approach" and has never supplied a week. A crop or a grower can only be removed if it has no offers.
+- Only a manager removes a crop. It takes its past need and its history with it, including the notes on offers that were removed earlier.
+- Each grower's distance is recorded, and no limit says how far away is "local".
+- The screens are in English, with French weeks, kilometers and euros.
+- A manager can make other managers, as for holiday cover.
 - The sample can only be loaded into an empty book. It comes with past weeks already signed, and clearing it removes its crops with everything on them, which are the only exceptions to the rules above. Its growers go too, even if they've been edited, unless they have an offer for a real crop. A copy of a sample crop is a sample too.
