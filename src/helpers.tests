@@ -2,12 +2,12 @@
 import calls { Edit, Seen }
 import test_tabs { BrowserTab }
 import time
-import server/scenarios { TestClient }
+import server/scenarios { TestClient, anonymous, checkpoint }
 import ../share/cells
 import ../share/cells { Cell }
 import ../share/weekly { Crates, Weekly }
 import ../share/weeks { Week }
-import ./account
+import ./account { mailed_code }
 import ./book { Profile }
 import ./offers { OfferSeen, TermsForm }
 import ./plans { PlanForm }
@@ -15,6 +15,9 @@ import ./growers
 import ./dossiers
 import ./crops
 import ./agreements
+import ./main { play_on }
+import ./overview
+import ./reset
 
 // The week of 2027 that has this number.
 pub fn week(number: Int) -> Week { 2_974 + number }
@@ -22,6 +25,33 @@ pub fn week(number: Int) -> Week { 2_974 + number }
 expect weeks.dated_label(week(9)) == "W9, 1 Mar"
 
 pub fn march(day: Int) -> time.Date { time.Date.of(2027, 3, day) else panic("that's a date") }
+
+const mixed_start: [u8] = embed "../test/mixed_book/state.0"
+const mixed_log: [u8] = embed "../test/mixed_book/state.1"
+const mixed_end: [u8] = embed "../test/mixed_book/state.end"
+
+// Runs a scene on the book that test/mixed_book/README.md describes.
+pub fn play_mixed_book(scene: fn()) {
+  files: [(Str, [u8])] =
+    [("data/state.0", mixed_start), ("data/state.1", mixed_log), ("data/state.end", mixed_end)]
+  play_on(files, () => {
+    // A scene can't check a password that the built server saved.
+    since = checkpoint()
+    anonymous().send(Server.reset.send_link("admin@example.com"))
+    anonymous().send(Server.reset.set_password(mailed_code("admin", since), "a-password"))
+    scene()
+  })
+}
+
+pub fn crop_named(reader: TestClient, name: Str) -> Text {
+  current = reader.send(Server.overview.get()).current
+  copy (current.first_where(it => it.name == name) else panic("not listed")).crop_id
+}
+
+pub fn grower_named(reader: TestClient, name: Str) -> Text {
+  everyone = reader.send(Server.growers.list())
+  copy (everyone.first_where(it => it.name == name) else panic("not listed")).id
+}
 
 // A form's cells, from the week that has the number `first`.
 pub fn typed(first: Int, crates: [Crates]) -> List<Cell> {
@@ -53,6 +83,10 @@ pub fn seen_offer(buyer: TestClient, crop: Str, grower: Str) -> Seen<OfferSeen> 
 pub fn sign_now(manager: TestClient, crop: Str, grower: Str) {
   revision = manager.send(Server.crops.get(crop)).revision
   manager.send(Server.agreements.sign(crop, grower, Seen.of(revision)))
+}
+
+pub fn end_now(manager: TestClient, crop: Str, grower: Str) {
+  manager.send(Server.agreements.end(seen_offer(manager, crop, grower), "Frost."))
 }
 
 pub fn fill_run(tab: BrowserTab, first: Str, last: Str, crates: Int) {

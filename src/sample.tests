@@ -1,10 +1,11 @@
-import calls { Seen }
-import server/scenarios
+import calls { Edit, Seen }
+import server/scenarios { TestClient }
 import ./account { joined, signed_in }
 import ./agreements
 import ./book { Profile }
+import ./crops
 import ./growers
-import ./helpers
+import ./helpers { crop_named, end_now, grower_named, play_mixed_book, rename_grower }
 import ./main { play }
 import ./offers { TermsForm }
 import ./overview
@@ -55,5 +56,75 @@ test "clearing the sample takes a copy of one of its crops too" with scenarios {
     _ = manager.send(Server.plans.repeat(manager.send(Server.overview.get()).current[0].crop_id))
     manager.send(Server.sample.clear())
     expect manager.send(Server.overview.get()).is_blank
+  })
+}
+
+// ## Keeping real work apart
+
+// Loads the sample, and adds Kale and Ferme Martin. Returns the ids of the sample's Strawberries
+// and of those two.
+fn load_beside_real_work(manager: TestClient) -> (Text, Text, Text) {
+  manager.send(Server.sample.load())
+  martin = manager.send(Server.growers.add(Profile { name: "Ferme Martin" }))
+  (crop_named(manager, "Strawberries"), helpers.add_crop(manager, "Kale", 10, [50]), martin)
+}
+
+fn grower_names(reader: TestClient) -> List<Text> {
+  reader.send(Server.growers.list()).map(it => it.name).sorted()
+}
+
+test "an offer can't join the sample to real work" with scenarios {
+  play(() => {
+    manager = signed_in("admin")
+    (berries, kale, martin) = load_beside_real_work(manager)
+    stories = [berries, kale].map(id => manager.send(Server.crops.story(id)))
+    expect manager.send(Server.offers.add(berries, martin, TermsForm {})) fails e
+      and e.message == "Strawberries is a sample crop, so it only takes offers from sample growers."
+    expect manager.send(Server.offers.add(kale, grower_id(:moulin), TermsForm {})) fails e
+      and e.message == "Jardins du Moulin is a sample grower, so can only offer sample crops."
+    expect [berries, kale].map(id => manager.send(Server.crops.story(id))) == stories
+
+    next_year = manager.send(Server.plans.repeat(berries))
+    expect manager.send(Server.offers.add(next_year, martin, TermsForm {})) fails e
+      and e.message.contains("is a sample crop")
+    manager.send(Server.offers.add(next_year, grower_id(:lac), TermsForm {}))
+    manager.send(Server.offers.add(kale, martin, TermsForm {}))
+  })
+}
+
+test "a sample grower's details can't be edited" with scenarios {
+  play(() => {
+    (manager, saved) = (signed_in("admin"), profile_of(:moulin))
+    manager.send(Server.sample.load())
+    edited = each(Profile { ..saved, name: "Ferme Dubois" }, Profile { ..saved, phone: "01" })
+    expect manager.send(Server.growers.update(grower_id(:moulin), Edit.of(saved, edited))) fails e
+      and e.message.contains("sample grower")
+    expect manager.send(Server.growers.get(grower_id(:moulin))).profile == saved
+  })
+}
+
+// ## A book that already mixes the two
+
+test "a mixed book isn't cleared until its real agreements are ended" with scenarios {
+  play_mixed_book(() => {
+    manager = signed_in("admin")
+    opened = manager.send(Server.overview.get())
+    expect opened.current.sum(it => it.sources.size) == 23  // The sample came with 21.
+    expect manager.send(Server.sample.clear()) fails e
+      and e.message.contains("Primeurs de Grand-Lieu for Lamb's lettuce")
+      and e.message.contains("Ferme Martin for Strawberries")
+    expect manager.send(Server.overview.get()) == opened
+
+    end_now(manager, crop_named(manager, "Strawberries"), grower_named(manager, "Ferme Martin"))
+    expect manager.send(Server.sample.clear()) fails e and not e.message.contains("Ferme Martin")
+    end_now(manager, crop_named(manager, "Lamb's lettuce"), grower_id(:lac))
+    manager.send(Server.sample.clear())
+
+    expect grower_names(manager) == ["Ferme Dubois", "Ferme Martin", "Primeurs de Grand-Lieu"]
+    expect manager.send(Server.overview.get()).current
+      == opened.current.filter(it => it.name == "Kale")
+    for name in grower_names(manager) {
+      rename_grower(manager, grower_named(manager, name), "{name} et fils")
+    }
   })
 }

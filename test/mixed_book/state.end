@@ -1,0 +1,2 @@
+
+1773135137 22689 15 2 5643
