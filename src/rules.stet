@@ -112,6 +112,38 @@ pub fn real_crops_stay_real(before: State, after: State) -> Bool {
   })
 }
 
+// An earlier release may have saved such an offer, so this only tests the new ones.
+pub fn new_offers_keep_the_sample_apart(before: State, after: State) -> Bool {
+  after.offers.all_changes(before.offers, (key, old_offer, new_offer) => {
+    (none, some(_)) = (old_offer, new_offer) else return true
+    (after.crops.get(key.0)?.is_sample == true) == is_sample(after.growers.get(key.1))
+  })
+}
+
+// So nothing that someone has typed about a grower can go with the sample.
+pub fn sample_growers_stay_made_up(before: State, after: State) -> Bool {
+  after.growers.all_changes(before.growers, (_, old_row, new_row) => {
+    (some(was), some(now)) = (grower_in(old_row), grower_in(new_row)) else return true
+    if was.is_sample { now.profile == was.profile } else { not now.is_sample }
+  })
+}
+
+// The rules above let a sample crop take its agreements with it. This leaves it only its own.
+pub fn real_agreements_stay(before: State, after: State) -> Bool {
+  after.offers.all_changes(before.offers, (key, old_offer, new_offer) => {
+    old_offer?.stage != :signed
+      or new_offer is not none
+      or is_sample(before.growers.get(key.1))
+  })
+}
+
+pub fn is_sample(stored: Private<Grower>?) -> Bool { grower_in(stored)?.is_sample == true }
+
+fn grower_in(stored: Private<Grower>?) -> Grower? {
+  row = try stored
+  copy try inside(row)
+}
+
 fn agreed(offer: Offer?) -> Weekly { offer?.agreed else Weekly {} }
 
 fn promised(offer: Offer) -> Weekly {
@@ -131,13 +163,8 @@ pub fn lost_names_are_kept(before: State, after: State) -> Bool {
     was is none or was == now or may_lose_name(after, id)
   })
     and after.growers.all_changes(before.growers, (id, was, now) => {
-      was is none or name_in(was) == name_in(now) or may_lose_name(after, id)
+      was is none or grower_in(was)?.profile.name == grower_in(now)?.profile.name or may_lose_name(after, id)
     })
-}
-
-fn name_in(stored: Private<Grower>?) -> Text? {
-  row = try stored
-  Text((try inside(row)).profile.name)
 }
 
 fn may_lose_name(db: State, id: Str) -> Bool {

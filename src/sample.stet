@@ -7,6 +7,7 @@ import ./access
 import ./book { Crop, Entry, Grower, Offer }
 import ./calendar
 import ./history
+import ./rules
 import ./sample_book { crops_on, grower_id, profile_of, SampleCrop, talks_of }
 import ./sample_data { Farm }
 import ./state { State }
@@ -41,6 +42,19 @@ export mutation load(user: User, edit db: State, edit tx: Tx) {
 // This takes whatever has been added to the sample's crops too. One of its growers stays if they
 // have an offer for a real crop.
 export mutation clear(user: User, edit db: State) {
+  // Each real grower is left as they were, and so is each real crop, with its offers and history.
+  claim every id: Text {
+    rules.is_sample((old db).growers.row(id))
+      or identical(db.growers.row(id), (old db).growers.row(id))
+  }
+
+  claim every key: (Text, Text) {
+    (old db).crops.row(key.0)?.is_sample == true
+      or (identical(db.crops.row(key.0), (old db).crops.row(key.0))
+        and identical(db.offers.row(key), (old db).offers.row(key))
+        and identical(db.history.row(key), (old db).history.row(key)))
+  }
+
   access.check_may_plan(user)
   original = copy db.crops
   for id in db.crops.all().keys() {

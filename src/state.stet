@@ -130,6 +130,18 @@ pub State is saved_state.Stored {
     kept_stays_real = tx.keeps_rule("a real crop never becomes a sample", stays_real)
     proved require kept_stays_real
 
+    apart = book_rules.new_offers_keep_the_sample_apart(before, after)
+    kept_apart = tx.keeps_rule("no new offer joins the sample to real work", apart)
+    proved require kept_apart
+
+    made_up = book_rules.sample_growers_stay_made_up(before, after)
+    kept_made_up = tx.keeps_rule("a sample grower never has real details", made_up)
+    proved require kept_made_up
+
+    still_signed = book_rules.real_agreements_stay(before, after)
+    kept_still_signed = tx.keeps_rule("a real grower's agreement isn't removed", still_signed)
+    proved require kept_still_signed
+
     history_kept = book_rules.history_is_kept(before, after)
       and lost_names.all_old_rows(before.lost_names, _ => false)
     kept_history_kept = tx.keeps_rule("the history is never rewritten", history_kept)

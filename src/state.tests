@@ -225,6 +225,67 @@ test "a real crop never becomes a sample" {
     == "a real crop never becomes a sample"
 }
 
+// Returns the first rule that a manager's edit breaks, if the leeks and the grower `id` began as
+// part of the sample or not.
+fn broken_beside_sample(
+  is_sample_crop: Bool,
+  id: Str,
+  is_sample_grower: Bool,
+  make_edit: fn(edit State),
+) -> Text? {
+  var before = sample_state(), tx = saved_state.fake_tx("ann", now, Role.manager.rank())
+  before.crops.put("leeks", Crop { ..leeks([50, 50, 50], 7), is_sample: is_sample_crop })
+  before.growers.put(id, grower_row("A", is_sample_grower))
+  var after = copy before
+  make_edit(edit after)
+  saved_state.run_rules(before, after, edit tx)
+  tx.broken_rule.map(error => "{error.text()}")
+}
+
+fn grower_row(name: book.Name, is_sample: Bool) -> Private<Grower> {
+  Private("bo", Grower { profile: Profile { name }, is_sample })
+}
+
+test "no new offer joins the sample to real work" {
+  (is_sample_crop, is_sample_grower, id) =
+    (each(false, true), each(false, true), each("new", "open"))
+  is_refused = id == "new" and is_sample_crop != is_sample_grower
+  expected: Text? = if is_refused { "no new offer joins the sample to real work" } else { none }
+  expect broken_beside_sample(is_sample_crop, id, is_sample_grower, db => {
+    put_counted(edit db, id, offer_of([1]))
+    db.history.put(("leeks", "2"), entry_by("ann", byline: Byline {
+      ..ann_as_buyer,
+      is_manager: true,
+    }))
+  }) == expected
+}
+
+test "a sample grower never has real details" {
+  rule = "a sample grower never has real details"
+  renamed = grower_row("B", each(false, true))
+  expect broken_beside_sample(true, "new", true, db => db.growers.put("new", renamed)) == rule
+  expect broken_beside_sample(
+    true,
+    "new",
+    false,
+    db => db.growers.put("new", grower_row("A", true)),
+  ) == rule
+  expect broken_beside_sample(
+    true,
+    "new",
+    true,
+    db => db.growers.put("new", grower_row("A", false)),
+  ) is none
+}
+
+test "a real grower's agreement doesn't go with a sample crop" {
+  // "later" is a real grower, and hasn't supplied a week yet.
+  expect broken_beside_sample(true, "signed", true, db => {
+    db.crops.remove("leeks")
+    _ = db.offers.remove_range(:under("leeks"))
+  }) == "a real grower's agreement isn't removed"
+}
+
 test "an entry has the crates that were signed or lost" {
   rule = "an entry has the crates that were signed or lost"
   signing = signed([5, 6, 7], agreed: [0, 6, 7])
