@@ -3,7 +3,6 @@
 ## Open questions
 The brief leaves these open. Each has the answer that the app gives today.
 
-- **Should the sample be cleared once it holds real work?** It is, after a warning. That deletes a real grower's signed agreement for a sample crop, and a sample grower who has been edited into a real one. It's easily done, since the sample's Strawberries stand in the way of a real season, and only the first screen says that there's a sample. Clearing could be refused instead. Please settle this before anyone loads the sample into the real book.
 - **Should the history keep prices?** It doesn't. A new price stops a signing, but is only listed as "changed the offer". Once an agreement is ended and its offer is changed, the price that was signed is gone.
 - **Should a price be read the French way?** It isn't, so 17,50 is refused, and 1,250 is €1,250.
 
@@ -32,6 +31,10 @@ The record:
 - Every change to a crop or to one of its offers is in its history.
 - Nobody can rewrite a crop's history, or write in it under someone else's name. An entry keeps the names and the role of its day.
 
+The sample:
+- Clearing the sample never removes a real crop, a real grower, or an agreement that's in force with a real grower.
+- No new offer joins a sample crop to a real grower, or a real crop to a sample grower.
+
 ## Other rules
 - A week runs from Monday to Sunday in France, and is one of the "remaining weeks" until that Sunday ends. Forms only change the remaining weeks, so one that ends while a form is open stays as it was.
 - What's typed for a crop's need or an offer stays on that device, for that account, until it's saved or canceled.
@@ -57,4 +60,8 @@ The record:
 - Each grower's distance is recorded, and no limit says how far away is "local".
 - The screens are in English, with French weeks, kilometers and euros.
 - A manager can make other managers, as for holiday cover.
-- The sample can only be loaded into an empty book. It comes with past weeks already signed, and clearing it removes its crops with everything on them, which are the only exceptions to the rules above. Its growers go too, even if they've been edited, unless they have an offer for a real crop. A copy of a sample crop is a sample too.
+- The sample can only be loaded into an empty book. It comes with past weeks already signed, and clearing it removes its crops with everything on them, which are the only exceptions to the rules on signing and the record. Its growers go too. A copy of a sample crop is a sample too.
+- A sample grower's details can't be edited. Talks, offers, needs and signings can be tried within the sample.
+- A book from an earlier release may mix the sample with real work. It keeps all its offers, which can still be changed and signed, but a copy of a season leaves out those that join the two.
+- In such a book, a sample grower becomes real for good if any of their details differs from the sample's, or if they offer a real crop.
+- Clearing is refused while a real grower is signed for a sample crop, even one whose season is over, and the refusal names each such grower and crop. Their other offers of sample crops go with those crops, after a warning.

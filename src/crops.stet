@@ -131,7 +131,7 @@ fn grower_title(grower: Profile, namesakes: Map<Text, Int>) -> Text {
 
 // If the book has several seasons of a crop, each goes by its first day, so that nobody signs for
 // the wrong one.
-fn title_of(db: State, plan: Plan) -> Text {
+pub fn title_of(db: State, plan: Plan) -> Text {
   if db.crops.count_by(it => it.name, names.key_of(plan.name)) <= 1 { return plan.name }
   start = weeks.monday(plan.need.weeks().first() else return plan.name)
   "{plan.name} ({weeks.day_label(start)} {start.year})"

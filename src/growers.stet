@@ -95,6 +95,10 @@ export mutation update(
   change: Edit<Profile>,
 ) -> Profile {
   grower = access.grower(db, user, id)
+  if grower.is_sample {
+    fail calls.invalid("A sample grower's details can't be edited. Add a real grower instead.")
+  }
+
   profile = change.over(grower.profile)
   if identity_of(profile) != identity_of(grower.profile) { check_is_not_listed(db, user, profile) }
   db.growers.put(id, Private(access.adder_of(db, user, id), Grower { ..grower, profile }))

@@ -32,8 +32,11 @@ const mixed_end: [u8] = embed "../test/mixed_book/state.end"
 
 // Runs a scene on the book that test/mixed_book/README.md describes.
 pub fn play_mixed_book(scene: fn()) {
-  files: [(Str, [u8])] =
-    [("data/state.0", mixed_start), ("data/state.1", mixed_log), ("data/state.end", mixed_end)]
+  files: [(Str, [u8])] = [
+    ("data/state.0", mixed_start),
+    ("data/state.1", mixed_log),
+    ("data/state.end", mixed_end),
+  ]
   play_on(files, () => {
     // A scene can't check a password that the built server saved.
     since = checkpoint()

@@ -12,15 +12,21 @@ import server/earlier_pages
 import server/http
 import server/members
 import server/private_rows
+import server/rules
 import server/saved_state
 import ./access
 import ./people
 import ./routes
+import ./sample
 import ./state { database }
 
-// Only access.open, which takes a signed-in user, can look inside a private row. So can the rules,
-// which send nothing to anyone.
-claim never uses private_rows.read_as except [access.open, state.State.rules]
+// Only access.open, which takes a signed-in user, can look inside a private row. So can the rules
+// and a start's look at the sample's growers, which send nothing to anyone.
+claim never uses private_rows.read_as except [
+  access.open,
+  state.State.rules,
+  sample.make_used_growers_real,
+]
 
 // Only the People screen, which is a manager's, can list the accounts and their addresses.
 claim never uses members.Members.list except [people.list]
@@ -35,6 +41,7 @@ fn main() {
     // After a deploy, a returning visitor then downloads only what has changed in the scripts.
     earlier_pages.remember(edit page, database.upload_folder().path)
     people.add_first_manager()
+    database.change(rules.no_caller(), (db, _) => sample.make_used_growers_real(edit db))
 
     // Up to four cores serve requests. They share what's provided above, and each has its own
     // copy of anything that's created inside this call (stet doc SERVICE.cores).

@@ -38,6 +38,16 @@ export mutation add(
   typed: TermsForm,
 ) {
   (crop, grower) = (access.crop(db, user, crop_id), access.grower(db, user, grower_id))
+  if crop.is_sample != grower.is_sample {
+    message = if crop.is_sample {
+      "{crop.plan.name} is a sample crop, so it only takes offers from sample growers."
+    } else {
+      "{grower.profile.name} is a sample grower, so can only offer sample crops."
+    }
+
+    fail calls.invalid(message, field: "grower_id")
+  }
+
   if db.offers.has((crop_id, grower_id)) {
     message = "{grower.profile.name} already has an offer for {crop.plan.name}."
     fail calls.invalid(message, field: "grower_id")

@@ -67,7 +67,8 @@ export mutation update(
 }
 
 // Copies a crop to the next year, and returns the copy's id. Every grower has to be approached
-// again, so their offers come along with no stage, price or agreement.
+// again, so their offers come along with no stage, price or agreement. In an older book, a sample
+// crop may have offers from real growers, which are left out.
 export mutation repeat(user: User, edit db: State, edit tx: Tx, id: Text) -> Text {
   crop = access.crop_to_plan(db, user, id)
   next_id = tx.new_id()
@@ -81,7 +82,7 @@ export mutation repeat(user: User, edit db: State, edit tx: Tx, id: Text) -> Tex
     }
 
     if original.has((next_id, grower_id)) { panic("a new crop has no offers") }
-    if not db.growers.has(grower_id) { panic("an offer's grower is in the book") }
+    if access.grower(db, user, grower_id).is_sample != crop.is_sample { continue }
     terms = Terms { crates: next_year(offer.terms.crates, tx.now) }
     db.offers.insert((next_id, grower_id), Offer { terms, buyer_id: offer.buyer_id })
   }

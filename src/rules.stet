@@ -131,9 +131,7 @@ pub fn sample_growers_stay_made_up(before: State, after: State) -> Bool {
 // The rules above let a sample crop take its agreements with it. This leaves it only its own.
 pub fn real_agreements_stay(before: State, after: State) -> Bool {
   after.offers.all_changes(before.offers, (key, old_offer, new_offer) => {
-    old_offer?.stage != :signed
-      or new_offer is not none
-      or is_sample(before.growers.get(key.1))
+    old_offer?.stage != :signed or new_offer is not none or is_sample(before.growers.get(key.1))
   })
 }
 
@@ -163,7 +161,9 @@ pub fn lost_names_are_kept(before: State, after: State) -> Bool {
     was is none or was == now or may_lose_name(after, id)
   })
     and after.growers.all_changes(before.growers, (id, was, now) => {
-      was is none or grower_in(was)?.profile.name == grower_in(now)?.profile.name or may_lose_name(after, id)
+      was is none
+        or grower_in(was)?.profile.name == grower_in(now)?.profile.name
+        or may_lose_name(after, id)
     })
 }
 

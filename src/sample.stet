@@ -6,6 +6,7 @@ import ../share/weekly { Weekly }
 import ./access
 import ./book { Crop, Entry, Grower, Offer }
 import ./calendar
+import ./crops
 import ./history
 import ./rules
 import ./sample_book { crops_on, grower_id, profile_of, SampleCrop, talks_of }
@@ -23,9 +24,9 @@ export mutation load(user: User, edit db: State, edit tx: Tx) {
     db.growers.put(grower_id(farm), Private(user.id, grower))
   }
 
-  crops = crops_on(calendar.today(tx.now), tx.new_id())
-  for crop in crops { add_crop(edit db, crop, user.id) }
-  for said in talks_of(crops) {
+  seasons = crops_on(calendar.today(tx.now), tx.new_id())
+  for crop in seasons { add_crop(edit db, crop, user) }
+  for said in talks_of(seasons) {
     invariant history.has_only_true_additions(old db, db, tx)
 
     entry = Entry {
@@ -39,8 +40,7 @@ export mutation load(user: User, edit db: State, edit tx: Tx) {
   }
 }
 
-// This takes whatever has been added to the sample's crops too. One of its growers stays if they
-// have an offer for a real crop.
+// This takes whatever has been added to the sample's crops too.
 export mutation clear(user: User, edit db: State) {
   // Each real grower is left as they were, and so is each real crop, with its offers and history.
   claim every id: Text {
@@ -56,6 +56,7 @@ export mutation clear(user: User, edit db: State) {
   }
 
   access.check_may_plan(user)
+  check_no_real_agreements(db, user)
   original = copy db.crops
   for id in db.crops.all().keys() {
     invariant every key: (Text, Text) {
@@ -77,6 +78,24 @@ export mutation clear(user: User, edit db: State) {
   remove_unused_growers(user, edit db)
 }
 
+// Only a book from an earlier release can have a real grower's offer of a sample crop.
+fn check_no_real_agreements(db: State, user: User) {
+  var agreements = List<Text>()
+  for (crop_id, grower_id) in db.offers.all().keys() {
+    if access.offer(db, user, crop_id, grower_id).stage is not :signed { continue }
+    (crop, grower) = (access.crop(db, user, crop_id), access.grower(db, user, grower_id))
+    if crop.is_sample and not grower.is_sample {
+      agreements.push("{grower.profile.name} for {crops.title_of(db, crop.plan)}")
+    }
+  }
+
+  if not agreements.is_empty() {
+    fail calls.invalid(
+      "Real growers are signed for sample crops: {agreements.join("; ")}. End those agreements first."
+    )
+  }
+}
+
 pub fn remove_unused_growers(user: User, edit db: State) {
   for id, grower in access.growers(db, user) {
     if grower.is_sample and db.offers.count_by(it => it.grower, id) == 0 {
@@ -86,14 +105,31 @@ pub fn remove_unused_growers(user: User, edit db: State) {
   }
 }
 
-fn add_crop(edit db: State, crop: SampleCrop, buyer_id: Str) {
+// Earlier releases let a sample grower be edited, or offer a real crop. This runs at each start,
+// and makes such a grower real for good.
+pub fn make_used_growers_real(edit db: State) {
+  for farm in Farm.all {
+    id = grower_id(farm)
+    stored = db.growers.get(id) else continue
+    grower = stored.read(private_rows.read_as(stored.owner)) else panic("its owner can read it")
+    offered = db.offers.all_with_key(it => it.grower, id).keys()
+    is_used = grower.profile != profile_of(farm)
+      or offered.any(key => db.crops.get(key.0)?.is_sample == false)
+    if grower.is_sample and is_used {
+      db.growers.put(id, Private(stored.owner, Grower { ..grower, is_sample: false }))
+    }
+  }
+}
+
+fn add_crop(edit db: State, crop: SampleCrop, user: User) {
   db.crops.insert(crop.id, Crop { plan: crop.plan, is_sample: true })
   for sample in crop.offers {
-    if not db.growers.has(sample.grower_id) { panic("the sample's growers are added first") }
+    grower = access.grower(db, user, sample.grower_id)
+    if not grower.is_sample { panic("the book had no growers of its own") }
     is_signed = sample.stage is :signed
     offer = Offer {
       terms: sample.terms,
-      buyer_id,
+      buyer_id: user.id,
       stage: sample.stage,
       follow_up: sample.follow_up,
       agreed: if is_signed { sample.terms.crates } else { Weekly {} },

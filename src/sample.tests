@@ -1,9 +1,9 @@
 import calls { Edit, Seen }
-import server/scenarios { TestClient }
+import tasks
+import server/scenarios { TestClient, kill, start, wait }
 import ./account { joined, signed_in }
 import ./agreements
 import ./book { Profile }
-import ./crops
 import ./growers
 import ./helpers { crop_named, end_now, grower_named, play_mixed_book, rename_grower }
 import ./main { play }
@@ -22,17 +22,16 @@ test "only a manager loads the sample, and only into an empty book" with scenari
   })
 }
 
-test "clearing the sample keeps real crops, and the growers who offer them" with scenarios {
+test "clearing the sample keeps real crops, and real growers" with scenarios {
   play(() => {
     manager = signed_in("admin")
     manager.send(Server.sample.load())
     kale = helpers.add_crop(manager, "Kale", 10, [5])
-    manager.send(Server.offers.add(kale, grower_id(:moulin), TermsForm {}))
+    offering = helpers.add_offer(manager, kale, "Offering", 10, [])
     _ = manager.send(Server.growers.add(Profile { name: "Real" }))
     manager.send(Server.sample.clear())
-    expect manager.send(Server.growers.list()).map(it => it.name).sorted()
-      == ["Jardins du Moulin", "Real"]
-    expect manager.send(Server.offers.form(kale, grower_id(:moulin))).crates.size == 1
+    expect manager.send(Server.growers.list()).map(it => it.name).sorted() == ["Offering", "Real"]
+    expect manager.send(Server.offers.form(kale, offering)).crates.size == 1
   })
 }
 
@@ -126,5 +125,76 @@ test "a mixed book isn't cleared until its real agreements are ended" with scena
     for name in grower_names(manager) {
       rename_grower(manager, grower_named(manager, name), "{name} et fils")
     }
+  })
+}
+
+test "a sample grower who offered a real crop stays real once that offer has gone" with scenarios {
+  play_mixed_book(() => {
+    (manager, lac) = (signed_in("admin"), grower_id(:lac))
+    manager.send(
+      Server.offers.remove(helpers.seen_offer(manager, crop_named(manager, "Kale"), lac))
+    )
+    kill()
+    start([])
+    expect manager.send(Server.sample.clear()) fails e and e.message.contains("Primeurs")
+  })
+}
+
+test "any edit has made a sample grower real, and the others stay in the sample" {
+  (saved, user) = (profile_of(:moulin), backend.fake_user("ann"))
+  edited = each(
+    Profile { ..saved, name: "jardins du moulin" },
+    Profile { ..saved, town: "Vertou" },
+    Profile { ..saved, distance: none },
+    Profile { ..saved, contact: "" },
+    Profile { ..saved, phone: "01" },
+    Profile { ..saved, email: "" },
+    Profile { ..saved, remarks: "Organic." },
+  )
+
+  var db = State {}
+  for farm in Farm.all {
+    profile = if farm is :moulin { copy edited } else { profile_of(farm) }
+    db.growers.insert(grower_id(farm), Private("bo", Grower { profile, is_sample: true }))
+  }
+
+  make_used_growers_real(edit db)
+  expect Farm.all.filter(it => not access.grower(db, user, grower_id(it)).is_sample) == [:moulin]
+  expect access.adder_of(db, user, grower_id(:moulin)) == "bo"
+}
+
+test "a copy of a sample season leaves out real growers' offers" with scenarios {
+  play_mixed_book(() => {
+    manager = signed_in("admin")
+    (berries, kale) = (crop_named(manager, "Strawberries"), crop_named(manager, "Kale"))
+    copies = [berries, kale].map(id => manager.send(Server.plans.repeat(id)))
+    expect copies.map(id => manager.send(Server.crops.get(id)).sources.map(it => it.grower)) == [
+      [
+        "Clos des Trois Chênes", "Ferme de Bel-Air", "GAEC des Sables", "Les Coteaux Rouges",
+        "Potager de Goulaine", "Serres de la Loire",
+      ],
+      ["Primeurs de Grand-Lieu"],
+    ]
+  })
+}
+
+test "of a clearing and a real grower's signing for a sample crop, just one is saved"
+    with scenarios {
+  set_time_limit(5m)
+  lead = each(-1ms, 0ms, 1ms)
+  play_mixed_book(() => {
+    manager = signed_in("admin")
+    (berries, martin) = (crop_named(manager, "Strawberries"), grower_named(manager, "Ferme Martin"))
+    end_now(manager, berries, martin)
+    end_now(manager, crop_named(manager, "Lamb's lettuce"), grower_id(:lac))
+    opened = Seen.of(manager.send(Server.crops.get(berries)).revision)
+    calls_sent = [Server.agreements.sign(berries, martin, opened), Server.sample.clear()]
+    are_saved = simulate(only: [], () => tasks.map_index(2, i => {
+      wait(if i == 0 { 1ms + lead } else { 1ms })
+      manager.post_call(calls_sent[i]).status() == 200
+    }))
+
+    expect are_saved[0] != are_saved[1]
+    expect manager.send(Server.overview.get()).has_sample == are_saved[0]
   })
 }

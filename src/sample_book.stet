@@ -21,6 +21,8 @@ pub data SampleTalk { crop_id: Text, grower_id: Text, talk: Talk }
 
 pub fn grower_id(farm: Farm) -> Text { "sample-{farm.name}" }
 
+// A saved sample grower whose details differ from these is taken to have been edited, and to be
+// real.
 pub fn profile_of(farm: Farm) -> Profile {
   Profile {
     name: farm.title,

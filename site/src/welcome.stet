@@ -29,7 +29,7 @@ pub view SampleNotice(is_manager: Bool) {
       <button
         class="small"
         on.click={
-          detail = "Its crops go, with every offer, agreement and note on them, even those that you've added. So do its growers, even any that you've edited, unless they have an offer for one of your own crops."
+          detail = "Its crops go, with every offer, agreement and note on them, even those that you've added, and any copies for later years. So do its growers. Your own crops and growers stay, but any offer that your growers have for a sample crop goes with it."
           if await dialog.confirm(
             "Clear the sample?",
             detail: detail,
