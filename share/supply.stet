@@ -11,6 +11,7 @@ import ./weeks { Week }
 pub data Source {
   key grower_id: Text,
   grower: Text,  // This has their town too, if another source has their name.
+  is_sample: Bool,  // This is about the grower, who may be real though the crop isn't.
   stage: Stage,
   buyer: Text,
   follow_up: time.Date?,
@@ -23,6 +24,7 @@ pub data Supply {
   key crop_id: Text,
   name: Text,
   crate: Text,
+  is_sample: Bool,
   revision: Int,
   this_week: Week,
   need: Weekly,

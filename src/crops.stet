@@ -14,7 +14,7 @@ import ./history { Happening }
 import ./names
 import ./state { State }
 
-pub data CropName { key id: Text, name: Text, need: Weekly }
+pub data CropName { key id: Text, name: Text, need: Weekly, is_sample: Bool }
 
 pub fn CropName.is_over(self, now: Moment) -> Bool {
   @need.since(calendar.this_week(now)).is_empty()
@@ -22,7 +22,7 @@ pub fn CropName.is_over(self, now: Moment) -> Bool {
 
 pub fn by_name(db: State, user: User) -> List<CropName> {
   access.crops(db, user)
-    .map((id, crop) => CropName { id, name: crop.plan.name, need: crop.plan.need })
+    .map((id, crop) => CropName { id, name: crop.plan.name, need: crop.plan.need, is_sample: crop.is_sample })
     .sorted_by(crop => (unicode.name_key(crop.name), crop.need.weeks()))
 }
 
@@ -67,8 +67,9 @@ pub fn supply_of(db: State, user: User, now: Moment, id: Str) -> Supply {
   offers = access.offers_for_crop(db, user, id)
   namesakes = count_names(db, user, offers.keys())
   var sources = offers.map((grower_id, offer) => {
-    title = grower_title(access.grower(db, user, grower_id).profile, namesakes)
-    source_of(offer, this_week, grower_id, title, account.name_of(db, offer.buyer_id))
+    grower = access.grower(db, user, grower_id)
+    title = grower_title(grower.profile, namesakes)
+    source_of(offer, this_week, grower_id, title, grower.is_sample, account.name_of(db, offer.buyer_id))
   })
 
   // This keeps the proof that no offer is counted twice quick.
@@ -82,6 +83,7 @@ pub fn supply_of(db: State, user: User, now: Moment, id: Str) -> Supply {
     crop_id: id,
     name: title_of(db, crop.plan),
     crate: crop.plan.crate,
+    is_sample: crop.is_sample,
     revision: crop.revision,
     this_week,
     need: crop.plan.need,
@@ -89,12 +91,13 @@ pub fn supply_of(db: State, user: User, now: Moment, id: Str) -> Supply {
   }
 }
 
-fn source_of(offer: Offer, this_week: Week, grower_id: Str, grower: Str, buyer: Str) -> Source {
+fn source_of(offer: Offer, this_week: Week, grower_id: Str, grower: Str, is_sample: Bool, buyer: Str) -> Source {
   claim result.grower_id == grower_id and is_source_of(result, offer, this_week)
 
   Source {
     grower_id,
     grower,
+    is_sample,
     stage: offer.stage,
     buyer,
     follow_up: offer.follow_up,

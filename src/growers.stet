@@ -24,6 +24,7 @@ pub data ListedGrower {
   contact: Text,
   phone: Text,
   crops: Text,
+  is_sample: Bool,
 }
 
 pub ListedGrower is fields.Fields
@@ -37,6 +38,7 @@ export query list(user: User, db: State) -> List<ListedGrower> {
     contact: grower.profile.contact,
     phone: grower.profile.phone,
     crops: crop_names(db, user, id),
+    is_sample: grower.is_sample,
   })
 }
 
@@ -53,13 +55,14 @@ pub data GrowerOffer { key crop_id: Text, crop: Text, stage: Stage, offered: Wee
 pub data GrowerPage {
   id: Text,
   profile: Profile,
+  is_sample: Bool,
   added_by: Text,
   offers: List<GrowerOffer>,
   other_crops: List<CropName>,
 }
 
 export query get(user: User, db: State, now: Now, id: Text) -> GrowerPage {
-  profile = access.grower(db, user, id).profile
+  Grower { profile, is_sample } = access.grower(db, user, id)
   var offers = List<GrowerOffer>()
   for crop_id in access.crops_offered_by(db, user, id) {
     supply = crops.supply_of(db, user, now, crop_id)
@@ -70,11 +73,11 @@ export query get(user: User, db: State, now: Now, id: Text) -> GrowerPage {
 
   offers.sort_by(offer => (offer.offered.is_empty(), unicode.name_key(offer.crop)))
   other_crops = crops.by_name(db, user).filter(crop => {
-    not crop.is_over(now) and not offers.any(offer => offer.crop_id == crop.id)
+    crop.is_sample == is_sample and not crop.is_over(now) and not offers.any(offer => offer.crop_id == crop.id)
   })
 
   added_by = account.name_of(db, access.adder_of(db, user, id))
-  GrowerPage { id, profile, added_by, offers, other_crops }
+  GrowerPage { id, profile, is_sample, added_by, offers, other_crops }
 }
 
 // Returns the new grower's id.

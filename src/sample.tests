@@ -1,5 +1,6 @@
 import calls { Edit, Seen }
 import tasks
+import test_tabs { css }
 import server/scenarios { TestClient, kill, start, wait }
 import ./account { joined, signed_in }
 import ./agreements
@@ -99,6 +100,32 @@ test "a sample grower's details can't be edited" with scenarios {
     expect manager.send(Server.growers.update(grower_id(:moulin), Edit.of(saved, edited))) fails e
       and e.message.contains("sample grower")
     expect manager.send(Server.growers.get(grower_id(:moulin))).profile == saved
+  })
+}
+
+test "the forms for an offer only list what fits" with scenarios, test_tabs {
+  play(() => {
+    manager = signed_in("admin")
+    (berries, kale, martin) = load_beside_real_work(manager)
+    tab = manager.open_tab("/crops/{berries}/new-offer")
+    tab.click("Grower")
+    expect tab.texts(css("[role=option]")) == [
+      "Maraîchers du Pays de Retz, Machecoul",
+      "Primeurs de Grand-Lieu, Saint-Philbert",
+      "Vergers de l'Erdre, Nort-sur-Erdre",
+    ]
+    expect not tab.is_visible("They aren't in the book yet")
+    tab.visit("/crops/{kale}/new-offer")
+    tab.click("Grower")
+    expect tab.texts(css("[role=option]")) == ["Ferme Martin"]
+
+    tab.visit("/growers/{martin}")
+    tab.click("Add an offer")
+    expect tab.texts(css("[role=menuitem]")) == ["Kale, 8 Mar to 14 Mar 2027"]
+    tab.visit("/growers/{grower_id(:moulin)}")
+    expect not tab.is_visible("Edit")
+    tab.click("Add an offer")
+    expect tab.count(css("[role=menuitem]")) == 4 and not tab.screen().contains("Kale")
   })
 }
 

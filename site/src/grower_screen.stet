@@ -17,7 +17,7 @@ view GrowerScreen(id: Text) at "/growers/{id}" in Shell {
   <header>
     <hgroup><h1>{@grower.profile.name}</h1><p>"Added by {@grower.added_by}"</p></hgroup>
     if @grower.offers.is_empty() { <RemoveButton grower={@grower}/> }
-    <a class="button" href="/growers/{id}/edit">"Edit"</a>
+    if not @grower.is_sample { <a class="button" href="/growers/{id}/edit">"Edit"</a> }
     if not @grower.other_crops.is_empty() {
       <menus.Menu class="primary">
         view label() { "Add an offer" }

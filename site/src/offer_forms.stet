@@ -42,10 +42,14 @@ view NewOfferScreen(crop_id: Text, grower: Text = "") at "/crops/{crop_id}/new-o
     <div class="fields">
       <div class="stack tight">
         <GrowerPicker
-          choices={@everyone.filter(it => @supply.source(it.id) is none)}
+          choices={@everyone.filter(it => it.is_sample == @supply.is_sample and @supply.source(it.id) is none)}
           chosen={grower}
         />
-        <a href="/new-grower?crop={crop_id}">"They aren't in the book yet"</a>
+        if @supply.is_sample {
+          <small class="muted">"A sample crop only takes offers from sample growers."</small>
+        } else {
+          <a href="/new-grower?crop={crop_id}">"They aren't in the book yet"</a>
+        }
       </div>
       <PriceField terms={edit @draft}/>
     </div>

@@ -101,7 +101,8 @@ pub view RepeatButton(supply: Supply) {
   <button
     class="ghost"
     on.click={
-      detail = "This copies the need and the offers to the same weeks a year later. Every grower starts again at “To approach”."
+      offers: Str = if supply.is_sample { "sample growers' offers" } else { "offers" }
+      detail = "This copies the need and the {offers} to the same weeks a year later. Every grower starts again at “To approach”."
       if await dialog.confirm(
         "Copy {supply.name} to next year?",
         detail: detail,
