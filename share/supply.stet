@@ -10,7 +10,7 @@ import ./weeks { Week }
 
 pub data Source {
   key grower_id: Text,
-  grower: Text,  // This has their town too, if another source has their name.
+  grower: Text,     // This has their town too, if another source has their name.
   is_sample: Bool,  // This is about the grower, who may be real though the crop isn't.
   stage: Stage,
   buyer: Text,

@@ -22,6 +22,8 @@ main > :is(.columns, .chart, .stats), .chart + form { margin-top: 2rem }
 }
 
 .shortage { color: var(--short-text) }
+.badge.sample { padding-block: 0; border: 1px dashed; background: none; color: var(--muted-foreground) }
+h1 .badge { font-family: var(--font-sans); letter-spacing: normal; vertical-align: middle }
 
 /* The parts of a chart, and their swatches in its legend. */
 :is(.part, .swatch).signed { background: var(--signed) }

@@ -22,7 +22,12 @@ pub fn CropName.is_over(self, now: Moment) -> Bool {
 
 pub fn by_name(db: State, user: User) -> List<CropName> {
   access.crops(db, user)
-    .map((id, crop) => CropName { id, name: crop.plan.name, need: crop.plan.need, is_sample: crop.is_sample })
+    .map((id, crop) => CropName {
+      id,
+      name: crop.plan.name,
+      need: crop.plan.need,
+      is_sample: crop.is_sample,
+    })
     .sorted_by(crop => (unicode.name_key(crop.name), crop.need.weeks()))
 }
 
@@ -69,7 +74,14 @@ pub fn supply_of(db: State, user: User, now: Moment, id: Str) -> Supply {
   var sources = offers.map((grower_id, offer) => {
     grower = access.grower(db, user, grower_id)
     title = grower_title(grower.profile, namesakes)
-    source_of(offer, this_week, grower_id, title, grower.is_sample, account.name_of(db, offer.buyer_id))
+    source_of(
+      offer,
+      this_week,
+      grower_id,
+      title,
+      grower.is_sample,
+      account.name_of(db, offer.buyer_id),
+    )
   })
 
   // This keeps the proof that no offer is counted twice quick.
@@ -91,7 +103,14 @@ pub fn supply_of(db: State, user: User, now: Moment, id: Str) -> Supply {
   }
 }
 
-fn source_of(offer: Offer, this_week: Week, grower_id: Str, grower: Str, is_sample: Bool, buyer: Str) -> Source {
+fn source_of(
+  offer: Offer,
+  this_week: Week,
+  grower_id: Str,
+  grower: Str,
+  is_sample: Bool,
+  buyer: Str,
+) -> Source {
   claim result.grower_id == grower_id and is_source_of(result, offer, this_week)
 
   Source {

@@ -37,19 +37,34 @@ export query list(user: User, db: State) -> List<ListedGrower> {
     distance: grower.profile.distance,
     contact: grower.profile.contact,
     phone: grower.profile.phone,
-    crops: crop_names(db, user, id),
+    crops: crop_names(db, user, id, grower.is_sample),
     is_sample: grower.is_sample,
   })
 }
 
-fn crop_names(db: State, user: User, id: Str) -> Text {
-  names = access.crops_offered_by(db, user, id)
-    .map(crop_id => Text(access.crop(db, user, crop_id).plan.name))
+// A sample grower's whole row is marked, so this only marks a real grower's sample crops.
+fn crop_names(db: State, user: User, id: Str, is_sample: Bool) -> Text {
+  names = access.crops_offered_by(db, user, id).map(crop_id => {
+    crop = access.crop(db, user, crop_id)
+    if crop.is_sample and not is_sample {
+      "{crop.plan.name} (Sample)"
+    } else {
+      Text(crop.plan.name)
+    }
+  })
+
   Set.of(names.sorted()).keys().join(", ")
 }
 
 // `offered` has only the remaining weeks, and `credit` is the shortage that they would remove.
-pub data GrowerOffer { key crop_id: Text, crop: Text, stage: Stage, offered: Weekly, credit: Int }
+pub data GrowerOffer {
+  key crop_id: Text,
+  crop: Text,
+  is_sample: Bool,
+  stage: Stage,
+  offered: Weekly,
+  credit: Int,
+}
 
 // `other_crops` are those that they could still make an offer for.
 pub data GrowerPage {
@@ -68,12 +83,21 @@ export query get(user: User, db: State, now: Now, id: Text) -> GrowerPage {
     supply = crops.supply_of(db, user, now, crop_id)
     Source { stage, offered, .. } = supply.source(id) else panic("the index lists this offer")
     credit = supply.outlook().credit(offered)
-    offers.push(GrowerOffer { crop_id, crop: supply.name, stage, offered, credit })
+    offers.push(GrowerOffer {
+      crop_id,
+      crop: supply.name,
+      is_sample: supply.is_sample,
+      stage,
+      offered,
+      credit,
+    })
   }
 
   offers.sort_by(offer => (offer.offered.is_empty(), unicode.name_key(offer.crop)))
   other_crops = crops.by_name(db, user).filter(crop => {
-    crop.is_sample == is_sample and not crop.is_over(now) and not offers.any(offer => offer.crop_id == crop.id)
+    crop.is_sample == is_sample
+      and not crop.is_over(now)
+      and not offers.any(offer => offer.crop_id == crop.id)
   })
 
   added_by = account.name_of(db, access.adder_of(db, user, id))

@@ -24,6 +24,7 @@ export query get(user: User, db: State, now: Now) -> Overview {
     current: all.filter(it => not it.is_over(now)).map(it => crops.supply_of(db, user, now, it.id)),
     past: all.filter(it => it.is_over(now)),
     is_blank: db.is_blank(),
-    has_sample: access.crops(db, user).any((_, crop) => crop.is_sample),
+    has_sample: access.crops(db, user).any((_, crop) => crop.is_sample)
+      or access.growers(db, user).any((_, grower) => grower.is_sample),
   }
 }

@@ -1,13 +1,15 @@
 import calls { Edit, Seen }
 import tasks
-import test_tabs { css }
-import server/scenarios { TestClient, kill, start, wait }
+import test_tabs { BrowserTab, css }
+import server/scenarios { TestClient, kill, move_clock, start, wait }
 import ./account { joined, signed_in }
 import ./agreements
+import ./approaches
 import ./book { Profile }
 import ./growers
 import ./helpers { crop_named, end_now, grower_named, play_mixed_book, rename_grower }
 import ./main { play }
+import ./model
 import ./offers { TermsForm }
 import ./overview
 import ./plans
@@ -110,9 +112,9 @@ test "the forms for an offer only list what fits" with scenarios, test_tabs {
     tab = manager.open_tab("/crops/{berries}/new-offer")
     tab.click("Grower")
     expect tab.texts(css("[role=option]")) == [
-      "Maraîchers du Pays de Retz, Machecoul",
-      "Primeurs de Grand-Lieu, Saint-Philbert",
-      "Vergers de l'Erdre, Nort-sur-Erdre",
+      "Maraîchers du Pays de Retz, Machecoul (Sample)",
+      "Primeurs de Grand-Lieu, Saint-Philbert (Sample)",
+      "Vergers de l'Erdre, Nort-sur-Erdre (Sample)",
     ]
     expect not tab.is_visible("They aren't in the book yet")
     tab.visit("/crops/{kale}/new-offer")
@@ -126,6 +128,69 @@ test "the forms for an offer only list what fits" with scenarios, test_tabs {
     expect not tab.is_visible("Edit")
     tab.click("Add an offer")
     expect tab.count(css("[role=menuitem]")) == 4 and not tab.screen().contains("Kale")
+  })
+}
+
+// Every screen that's about an offer, its crop or its grower.
+fn screens_of(crop: Str, grower: Str) -> List<Text> {
+  ["", "/need", "/new-offer"].map(it => "/crops/{crop}{it}")
+    + ["", "/edit", "/sign"].map(it => "/crops/{crop}/offers/{grower}{it}")
+    + ["", "/edit"].map(it => "/growers/{grower}{it}")
+}
+
+// Whether each of the rows that name someone or something is marked. There has to be one.
+fn marks_beside(name: Str, tab: BrowserTab, rows: Str) -> List<Bool> {
+  named = tab.texts(css(rows)).filter(row => row.contains(name))
+  Set.of(named.map(row => row.contains("Sample"))).keys()
+}
+
+test "the sample is marked in lists and on its screens, and nothing else is"
+    with scenarios, test_tabs {
+  play(() => {
+    manager = signed_in("admin")
+    (berries, kale, martin) = load_beside_real_work(manager)
+    manager.send(Server.offers.add(kale, martin, TermsForm { crates: helpers.typed(10, [40]) }))
+    manager.send(Server.approaches.move(helpers.seen_offer(manager, kale, martin), :ready))
+    tab = manager.open_tab("/")
+    expect marks_beside("Strawberries", tab, ".board a") == [true]
+    expect marks_beside("Kale", tab, ".board a") == [false]
+    for (address, rows) in [("/", ".list li"), ("/approaches", "tr"), ("/growers", "tr")] {
+      tab.visit(address)
+      expect marks_beside("Les Coteaux Rouges", tab, rows) == [true]
+      expect marks_beside("Ferme Martin", tab, rows) == [false]
+    }
+
+    tab.visit("/crops/{berries}")
+    expect marks_beside("", tab, ".list li, .shortlist li") == [true]
+    for address in screens_of(berries, grower_id(:moulin)) {
+      tab.visit(address)
+      expect tab.has_text(css("h1"), "Sample")
+    }
+
+    for address in screens_of(kale, martin) {
+      tab.visit(address)
+      expect not tab.screen().contains("Sample")
+    }
+
+    move_clock(24h * 400)
+    later = signed_in("admin").open_tab("/")
+    later.click("Past seasons")
+    expect marks_beside("Strawberries", later, "details li") == [true]
+    expect marks_beside("Kale", later, "details li") == [false]
+  })
+}
+
+test "a call and a signing can be tried within the sample" with scenarios, test_tabs {
+  play(() => {
+    (manager, ann, moulin) = (signed_in("admin"), joined("ann"), grower_id(:moulin))
+    (berries, _, _) = load_beside_real_work(manager)
+    ann.send(Server.approaches.record_talk(berries, moulin, model.a_call(), none))
+    tab = manager.open_tab("/crops/{berries}/offers/{moulin}")
+    expect tab.is_visible("ann called Jardins du Moulin on 1 Mar 2027.")
+    tab.click("Review and sign")
+    expect tab.texts(css("h1")) == ["Sign Jardins du Moulin Sample for Strawberries? Sample"]
+    tab.click("Sign the agreement")
+    expect ann.send(Server.crops.get(berries)).source(moulin)?.stage == :signed
   })
 }
 
@@ -153,6 +218,36 @@ test "a mixed book isn't cleared until its real agreements are ended" with scena
       rename_grower(manager, grower_named(manager, name), "{name} et fils")
     }
   })
+}
+
+test "a mixed book marks only what's still the sample's, and says why it isn't cleared"
+    with scenarios, test_tabs {
+  play_mixed_book(() => {
+    manager = signed_in("admin")
+    tab = manager.open_tab("/growers")
+    expect tab.texts(css("td:first-child")).filter(name => not name.contains("Sample"))
+      == ["Ferme Dubois", "Ferme Martin", "Primeurs de Grand-Lieu"]
+    expect tab.is_visible("Kale, Lamb's lettuce (Sample), Leeks (Sample), Tomatoes (Sample)")
+    tab.click("Ferme Martin")
+    tab.click("Strawberries")
+    expect tab.texts(css("h1")) == ["Strawberries Sample from Ferme Martin"]
+
+    tab.visit("/")
+    tab.click("Clear the sample")
+    expect tab.has_text(css("dialog"), "any offer that your growers have for a sample crop goes")
+    tab.click("Clear it")
+    expect tab.screen()
+      .contains("Primeurs de Grand-Lieu for Lamb's lettuce; Ferme Martin for Strawberries.")
+  })
+}
+
+test "a sample grower who has outlasted the sample's crops can still be cleared" {
+  var db = State {}
+  db.growers.insert(
+    grower_id(:lac),
+    Private("bo", Grower { profile: profile_of(:lac), is_sample: true }),
+  )
+  expect overview.get(backend.fake_user("bo"), db, Moment.epoch()).has_sample
 }
 
 test "a sample grower who offered a real crop stays real once that offer has gone" with scenarios {

@@ -6,6 +6,7 @@ import ../../share/ranking
 import ../../share/stages { Stage }
 import ../../share/supply { Source, Supply }
 import ../../share/weeks
+import ./words
 
 // `credit` is none for a grower who has signed or refused.
 pub data Approach {
@@ -14,6 +15,8 @@ pub data Approach {
   grower_id: Text,
   crop: Text,
   grower: Text,
+  is_sample_crop: Bool,
+  is_sample_grower: Bool,
   stage: Stage,
   buyer: Text,
   follow_up: time.Date?,
@@ -24,6 +27,8 @@ pub data Approach {
 pub Approach is fields.Fields
 
 pub fn Approach.address(self) -> Href { "/crops/{@crop_id}/offers/{@grower_id}" }
+
+pub fn Approach.marked_crop(self) -> Text { words.marked(@crop, @is_sample_crop) }
 
 // Puts the most credit first. Those of one crop keep the order that they have in its ranking.
 pub fn approaches(supplies: [Supply]) -> List<Approach> {
@@ -50,6 +55,8 @@ fn approach(supply: Supply, now: Outlook, source: Source, credit: Int?) -> Appro
     grower_id: source.grower_id,
     crop: supply.name,
     grower: source.grower,
+    is_sample_crop: supply.is_sample,
+    is_sample_grower: source.is_sample,
     stage: source.stage,
     buyer: source.buyer,
     follow_up: source.follow_up,

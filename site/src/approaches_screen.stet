@@ -4,7 +4,7 @@ import ../../share/stages { Stage }
 import ../../src/overview
 import ./agenda
 import ./layout { Shell }
-import ./parts { FollowUp, StageBadge }
+import ./parts { FollowUp, SampleMark, StageBadge }
 
 view ApproachesScreen(
   edit search: Text = "",
@@ -45,7 +45,11 @@ view ApproachesScreen(
   <DataTable table={@table} label="Approaches" empty="There are no offers for the seasons ahead.">
     view cell(approach, field) {
       match field {
-        "grower" => <a class="row-link" href={approach.address()}>{approach.grower}</a>
+        "grower" => {
+          <a class="row-link" href={approach.address()}>{approach.grower}</a>
+          <SampleMark is_sample={approach.is_sample_grower}/>
+        }
+        "crop" => "{approach.marked_crop()}"
         "stage" => <StageBadge stage={approach.stage}/>
         "follow_up" => if approach.follow_up is some(day) {
           <FollowUp day={day} today={@book.today}/>

@@ -3,6 +3,7 @@ import ../../share/ranking
 import ../../share/stages { Stage }
 import ../../share/supply { Supply }
 import ../../share/weeks
+import ./parts { SampleMark }
 import ./words
 
 pub view ShortlistPanel(supply: Supply, on.show: List<Text>) {
@@ -16,7 +17,10 @@ pub view ShortlistPanel(supply: Supply, on.show: List<Text>) {
       <ol>
         for pick in @chosen.picks key pick.prospect.id {
           <li>
-            {supply.source(pick.prospect.id)?.grower else ""}
+            if supply.source(pick.prospect.id) is some(source) {
+              {source.grower}
+              <SampleMark is_sample={source.is_sample}/>
+            }
             <b>" +{pick.credit.with_commas()}"</b>
           </li>
         }
@@ -53,6 +57,7 @@ pub view SettledPanel(supply: Supply, stage: Stage) {
           <li>
             <div>
               <a href="/crops/{supply.crop_id}/offers/{source.grower_id}">{source.grower}</a>
+              <SampleMark is_sample={source.is_sample}/>
               <small>{words.delivery(source.offered)}</small>
             </div>
           </li>

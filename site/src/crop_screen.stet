@@ -7,6 +7,7 @@ import ../../src/account
 import ../../src/crops
 import ./crop_panels { SettledPanel, ShortlistPanel }
 import ./layout { Shell }
+import ./parts { SampleMark }
 import ./plan_screens { RepeatButton }
 import ./ranking_list { RankingList }
 import ./supply_chart { SupplyChart }
@@ -31,7 +32,7 @@ view CropScreen(id: Text, edit part: Part = :growers) at "/crops/{id}" in Shell 
   <title>{@supply.name}</title>
   <header>
     <hgroup>
-      <h1>{@supply.name}</h1>
+      <h1>{@supply.name}<SampleMark is_sample={@supply.is_sample}/></h1>
       <p>
         {words.season(@supply.need)}
         if not @supply.crate.is_blank() { " · a crate holds {@supply.crate}" }

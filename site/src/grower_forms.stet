@@ -4,6 +4,7 @@ import router
 import ../../src/book { Profile }
 import ../../src/growers
 import ./layout { Field, Shell }
+import ./parts { SampleMark }
 
 // `crop` is the id of one that the buyer was adding an offer of.
 view NewGrowerScreen(crop: Text? = none) at "/new-grower" in Shell {
@@ -37,7 +38,7 @@ view EditGrowerScreen(id: Text) at "/growers/{id}/edit" in Shell {
   var draft = Draft.of(@grower.profile)
 
   <title>"Edit {@grower.profile.name}"</title>
-  <h1>"Edit {@grower.profile.name}"</h1>
+  <h1>"Edit {@grower.profile.name}"<SampleMark is_sample={@grower.is_sample}/></h1>
   <form
     edits={edit @draft}
     key={id}

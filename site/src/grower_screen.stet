@@ -7,7 +7,7 @@ import widgets/menus
 import ../../src/book { Profile }
 import ../../src/growers { GrowerOffer, GrowerPage }
 import ./layout { Shell }
-import ./parts { StageBadge }
+import ./parts { SampleMark, StageBadge }
 import ./words
 
 view GrowerScreen(id: Text) at "/growers/{id}" in Shell {
@@ -15,7 +15,10 @@ view GrowerScreen(id: Text) at "/growers/{id}" in Shell {
 
   <title>{@grower.profile.name}</title>
   <header>
-    <hgroup><h1>{@grower.profile.name}</h1><p>"Added by {@grower.added_by}"</p></hgroup>
+    <hgroup>
+      <h1>{@grower.profile.name}<SampleMark is_sample={@grower.is_sample}/></h1>
+      <p>"Added by {@grower.added_by}"</p>
+    </hgroup>
     if @grower.offers.is_empty() { <RemoveButton grower={@grower}/> }
     if not @grower.is_sample { <a class="button" href="/growers/{id}/edit">"Edit"</a> }
     if not @grower.other_crops.is_empty() {
@@ -23,7 +26,7 @@ view GrowerScreen(id: Text) at "/growers/{id}" in Shell {
         view label() { "Add an offer" }
         for crop in @grower.other_crops {
           <menus.MenuLink href="/crops/{crop.id}/new-offer?grower={id}">
-            "{crop.name}, {words.season(crop.need)}"
+            "{words.marked(crop.name, crop.is_sample)}, {words.season(crop.need)}"
           </menus.MenuLink>
         }
       </menus.Menu>
@@ -47,6 +50,7 @@ view OfferRow(grower_id: Text, offer: GrowerOffer) {
   <li>
     <div class="summary">
       <a href="/crops/{offer.crop_id}/offers/{grower_id}">{offer.crop}</a>
+      <SampleMark is_sample={offer.is_sample}/>
       " "
       <StageBadge stage={offer.stage}/>
       <small>{words.delivery(offer.offered)}</small>

@@ -2,6 +2,7 @@
 import extra/data_table { DataTable }
 import ../../src/growers
 import ./layout { Shell }
+import ./parts { SampleMark }
 
 view GrowersScreen() at "/growers" in Shell {
   live everyone = await Server.growers.list()
@@ -20,7 +21,10 @@ view GrowersScreen() at "/growers" in Shell {
   <DataTable table={@table} label="Growers" empty="There are no growers in the book yet.">
     view cell(grower, field) {
       match field {
-        "name" => <a class="row-link" href="/growers/{grower.id}">{grower.name}</a>
+        "name" => {
+          <a class="row-link" href="/growers/{grower.id}">{grower.name}</a>
+          <SampleMark is_sample={grower.is_sample}/>
+        }
         "distance" => if grower.distance is some(distance) { "{distance} km" }
         else => "{@table.cell_text(grower, field)}"
       }

@@ -11,7 +11,9 @@ import ../../src/crops
 import ../../src/growers { ListedGrower }
 import ../../src/offers { TermsForm }
 import ./layout { Field, Shell }
+import ./parts { SampleMark }
 import ./weeks_editor { WeeksEditor }
+import ./words
 
 // `grower` is the id of one who has already been chosen.
 view NewOfferScreen(crop_id: Text, grower: Text = "") at "/crops/{crop_id}/new-offer" in Shell {
@@ -27,7 +29,7 @@ view NewOfferScreen(crop_id: Text, grower: Text = "") at "/crops/{crop_id}/new-o
   }
 
   <title>"Add an offer of {@supply.name}"</title>
-  <h1>"Add an offer of {@supply.name}"</h1>
+  <h1>"Add an offer of {@supply.name}"<SampleMark is_sample={@supply.is_sample}/></h1>
   <form
     class="roomy"
     edits={edit @draft}
@@ -42,7 +44,9 @@ view NewOfferScreen(crop_id: Text, grower: Text = "") at "/crops/{crop_id}/new-o
     <div class="fields">
       <div class="stack tight">
         <GrowerPicker
-          choices={@everyone.filter(it => it.is_sample == @supply.is_sample and @supply.source(it.id) is none)}
+          choices={@everyone.filter(
+            it => it.is_sample == @supply.is_sample and @supply.source(it.id) is none
+          )}
           chosen={grower}
         />
         if @supply.is_sample {
@@ -66,7 +70,10 @@ view GrowerPicker(choices: List<ListedGrower>, chosen: Text) {
   var typed = ""
   live options = choices.map(grower => combobox.Option {
     value: grower.id,
-    label: if grower.town.is_blank() { grower.name } else { "{grower.name}, {grower.town}" },
+    label: words.marked(
+      if grower.town.is_blank() { grower.name } else { "{grower.name}, {grower.town}" },
+      grower.is_sample,
+    ),
   })
 
   <label>
@@ -90,11 +97,11 @@ view EditOfferScreen(
 ) at "/crops/{crop_id}/offers/{grower_id}/edit" in Shell {
   live saved = await Server.offers.form(crop_id, grower_id)
   live supply = await Server.crops.get(crop_id)
-  live heading = "{@supply.name} from {@supply.source(grower_id)?.grower else ""}"
+  live grower = @supply.source(grower_id)?.grower else ""
   var draft = Draft.of(@saved)
 
-  <title>{@heading}</title>
-  <h1>{@heading}</h1>
+  <title>"{@supply.name} from {@grower}"</title>
+  <h1>{@supply.name}<SampleMark is_sample={@supply.is_sample}/>" from {@grower}"</h1>
   <form
     class="roomy"
     edits={edit @draft}

@@ -6,7 +6,7 @@ import ../../src/dossiers { Dossier }
 import ./grower_screen { ContactCard }
 import ./layout { Shell }
 import ./offer_impact { OfferImpact }
-import ./parts { FollowUp, StageBadge, WeekList }
+import ./parts { FollowUp, SampleMark, StageBadge, WeekList }
 import ./stage_controls { StageControls }
 import ./talk_form { TalkForm }
 import ./timeline { Timeline }
@@ -22,8 +22,10 @@ view OfferScreen(crop_id: Text, grower_id: Text) at "/crops/{crop_id}/offers/{gr
     <hgroup>
       <h1 class="linked">
         <a href="/crops/{crop_id}">{@supply.name}</a>
+        <SampleMark is_sample={@supply.is_sample}/>
         " from "
         <a href="/growers/{grower_id}">{@dossier.grower.name}</a>
+        <SampleMark is_sample={@supply.source(grower_id)?.is_sample == true}/>
       </h1>
       <p>
         <StageBadge stage={@dossier.stage}/>

@@ -7,7 +7,7 @@ import ../../src/overview { Overview }
 import ./agenda
 import ./agenda { Approach }
 import ./layout { Shell }
-import ./parts { FollowUp, StageBadge }
+import ./parts { FollowUp, SampleMark, StageBadge }
 import ./season_board { SeasonBoard }
 import ./welcome { NoCrops, SampleNotice }
 import ./words
@@ -56,9 +56,12 @@ view Agenda(book: Overview) {
             <span class="place">"{i + 1}"</span>
             <div class="summary">
               <a href={approach.address()}>{approach.grower}</a>
+              <SampleMark is_sample={approach.is_sample_grower}/>
               " "
               <StageBadge stage={approach.stage}/>
-              <small>"{approach.crop} in {approach.weeks_helped} · {approach.buyer}"</small>
+              <small>
+                "{approach.marked_crop()} in {approach.weeks_helped} · {approach.buyer}"
+              </small>
             </div>
             <p class="credit"><b>{(approach.credit else 0).with_commas()}</b></p>
           </li>
@@ -89,8 +92,9 @@ view Queue(title: Str, approaches: List<Approach>, today: time.Date) {
         <li>
           <div>
             <a href={approach.address()}>{approach.grower}</a>
+            <SampleMark is_sample={approach.is_sample_grower}/>
             <small>
-              "{approach.crop} · "
+              "{approach.marked_crop()} · "
               if approach.follow_up is some(day) {
                 <FollowUp day={day} today={today}/>
               } else {
@@ -111,7 +115,9 @@ view PastSeasons(past: List<CropName>) {
       for crop in past {
         <li>
           <div>
-            <a href="/crops/{crop.id}">{crop.name}</a><small>{words.season(crop.need)}</small>
+            <a href="/crops/{crop.id}">{crop.name}</a>
+            <SampleMark is_sample={crop.is_sample}/>
+            <small>{words.season(crop.need)}</small>
           </div>
         </li>
       }

@@ -8,6 +8,11 @@ import ./words
 
 pub view StageBadge(stage: Stage) { <span class="badge {tone(stage)}">{stage.label}</span> }
 
+// Goes after the name of a crop or a grower. Where only text fits, use `words.marked`.
+pub view SampleMark(is_sample: Bool) {
+  if is_sample { " " <span class="badge sample">"Sample"</span> }
+}
+
 table tone(stage: Stage) -> Literal {
   :to_approach => ""
   :contacted   => "hue-1"

@@ -8,6 +8,7 @@ import ../../share/supply { Supply }
 import ../../src/crops
 import ../../src/plans { PlanForm }
 import ./layout { Field, Shell }
+import ./parts { SampleMark }
 import ./weeks_editor { WeeksEditor }
 
 view NewCropScreen() at "/new-crop" in Shell {
@@ -44,7 +45,7 @@ view PlanScreen(id: Text) at "/crops/{id}/need" in Shell {
 
   <title>"{@supply.name}: crates wanted"</title>
   <header>
-    <h1>"{@supply.name}: crates wanted"</h1>
+    <h1>"{@supply.name}: crates wanted"<SampleMark is_sample={@supply.is_sample}/></h1>
     if @supply.sources.is_empty() { <RemoveButton supply={@supply}/> }
   </header>
   <form

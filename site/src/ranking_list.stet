@@ -4,7 +4,7 @@ import ../../share/ranking
 import ../../share/ranking { Ranked }
 import ../../share/supply { Source, Supply }
 import ../../share/weeks
-import ./parts { OfferStrip, StageBadge }
+import ./parts { OfferStrip, SampleMark, StageBadge }
 import ./words
 
 // `tried` has the ids of the growers who are on the chart as if they had signed.
@@ -49,6 +49,7 @@ view Summary(crop_id: Text, source: Source, now: Outlook) {
 
   <div class="summary">
     <a href="/crops/{crop_id}/offers/{source.grower_id}">{source.grower}</a>
+    <SampleMark is_sample={source.is_sample}/>
     " "
     <StageBadge stage={source.stage}/>
     <small>

@@ -5,6 +5,7 @@ import ../../share/weekly { Weekly }
 import ../../share/weeks
 import ../../share/weeks { Week }
 import ./chart_layout
+import ./parts { SampleMark }
 
 pub view SeasonBoard(supplies: List<Supply>, this_week: Week) {
   live needs = supplies.map(supply => supply.need.since(this_week))
@@ -34,7 +35,7 @@ view CropLine(supply: Supply, shown: List<Week>) {
   live now = supply.outlook()
 
   <a class="line" href="/crops/{supply.crop_id}">
-    <span class="name">{supply.name}</span>
+    <span class="name">{supply.name}<SampleMark is_sample={supply.is_sample}/></span>
     <div class="cells" aria-hidden="true">
       for week in shown {
         if @now.balances.first_where(it => it.week == week and it.need > 0) is some(balance) {

@@ -7,7 +7,7 @@ import ../../src/agreements
 import ../../src/crops
 import ./layout { Shell }
 import ./offer_impact { OfferImpact }
-import ./parts { WeekList }
+import ./parts { SampleMark, WeekList }
 import ./timeline { Timeline }
 import ./words
 
@@ -35,7 +35,12 @@ view SigningScreen(
 
   <title>"Sign {source.grower}"</title>
   <hgroup>
-    <h1>"Sign {source.grower} for {@supply.name}?"</h1>
+    <h1>
+      "Sign {source.grower}"
+      <SampleMark is_sample={source.is_sample}/>
+      " for {@supply.name}?"
+      <SampleMark is_sample={@supply.is_sample}/>
+    </h1>
     <p>"{source.stage.label} · looked after by {source.buyer}"</p>
   </hgroup>
   if not source.stage.is_open {

@@ -13,6 +13,11 @@ pub fn price(amount: Price?) -> Text {
   if amount is some(euros) { "€{euros} a crate" } else { "No price yet" }
 }
 
+// The name of a crop or a grower, as in "Leeks (Sample)".
+pub fn marked(name: Str, is_sample: Bool) -> Text {
+  if is_sample { "{name} (Sample)" } else { name }
+}
+
 // As in "5 Apr 2027".
 pub fn date(day: time.Date) -> Text { "{weeks.day_label(day)} {day.year}" }
 
