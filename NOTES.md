@@ -63,6 +63,7 @@ The sample:
 - The sample can only be loaded into an empty book. It comes with past weeks already signed, and clearing it removes its crops with everything on them, which are the only exceptions to the rules on signing and the record. Its growers go too. A copy of a sample crop is a sample too.
 - Sample crops and growers are marked "Sample" in lists and on their own screens, and the forms for an offer only list those that fit.
 - A sample grower's details can't be edited. Talks, offers, needs and signings can be tried within the sample.
+- If a sample season stands in the way of a real one, the refusal says to clear the sample first.
 - A book from an earlier release may mix the sample with real work. It keeps all its offers, which can still be changed and signed, but a copy of a season leaves out those that join the two.
 - In such a book, a sample grower becomes real for good if any of their details differs from the sample's, or if they offer a real crop.
 - Clearing is refused while a real grower is signed for a sample crop, even one whose season is over, and the refusal names each such grower and crop. Their other offers of sample crops go with those crops, after a warning.

@@ -38,7 +38,7 @@ export mutation add(user: User, edit db: State, edit tx: Tx, typed: PlanForm) ->
   id = tx.new_id()
   need = calendar.retyped(Weekly {}, typed.need, tx.now)
   plan = Plan { name: typed.name, crate: typed.crate, need }
-  check_plan(db, id, plan)
+  check_plan(db, id, plan, is_sample: false)
   db.crops.insert(id, Crop { plan })
   history.record_change(user, edit db, edit tx, id, none, :planned(need.total()))
   id
@@ -56,7 +56,7 @@ export mutation update(
   need = calendar.retyped(crop.plan.need, typed.need, tx.now)
   plan = Plan { name: typed.name, crate: typed.crate, need }
   if plan != crop.plan {
-    check_plan(db, id, plan)
+    check_plan(db, id, plan, is_sample: crop.is_sample)
     db.crops.put(id, Crop { ..crop, plan })
     this_week = calendar.this_week(tx.now)
     (was, now) = (crop.plan.need.since(this_week).total(), need.since(this_week).total())
@@ -73,7 +73,7 @@ export mutation repeat(user: User, edit db: State, edit tx: Tx, id: Text) -> Tex
   crop = access.crop_to_plan(db, user, id)
   next_id = tx.new_id()
   plan = Plan { ..crop.plan, need: next_year(crop.plan.need, tx.now) }
-  check_plan(db, next_id, plan)
+  check_plan(db, next_id, plan, is_sample: crop.is_sample)
   db.crops.insert(next_id, Crop { plan, is_sample: crop.is_sample })
   original = copy db.offers
   for grower_id, offer in access.offers_for_crop(db, user, id) {
@@ -106,7 +106,7 @@ export mutation remove(user: User, edit db: State, id: Text, revision: Seen<Int>
   _ = db.history.remove_range(:under(id))
 }
 
-fn check_plan(db: State, id: Str, plan: Plan) {
+fn check_plan(db: State, id: Str, plan: Plan, is_sample: Bool) {
   season = weekly.span([plan.need])
   if season.is_empty() {
     fail calls.invalid("Enter the crates wanted in at least one coming week.")
@@ -116,11 +116,20 @@ fn check_plan(db: State, id: Str, plan: Plan) {
     fail calls.invalid("A season can last a year at most. Add the next one as a crop of its own.")
   }
 
+  var in_the_way = List<Crop>()
   for row in db.crops.all_with_key(it => it.name, names.key_of(plan.name)) {
-    other = row.value().plan
-    if row.key() == id { continue }
-    if weekly.span([other.need]).any(week => season.has(week)) {
-      fail calls.invalid("{other.name} already has a season in those weeks.", field: "name")
+    other = row.value()
+    if row.key() != id and weekly.span([other.plan.need]).any(week => season.has(week)) {
+      in_the_way.push(other)
     }
+  }
+
+  if not is_sample and in_the_way.first_where(it => it.is_sample) is some(other) {
+    message = "The sample's {other.plan.name} season is in those weeks. Clear the sample first."
+    fail calls.invalid(message, field: "name")
+  }
+
+  if in_the_way.first() is some(other) {
+    fail calls.invalid("{other.plan.name} already has a season in those weeks.", field: "name")
   }
 }

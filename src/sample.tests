@@ -12,7 +12,7 @@ import ./main { play }
 import ./model
 import ./offers { TermsForm }
 import ./overview
-import ./plans
+import ./plans { PlanForm }
 
 test "only a manager loads the sample, and only into an empty book" with scenarios {
   play(() => {
@@ -128,6 +128,44 @@ test "the forms for an offer only list what fits" with scenarios, test_tabs {
     expect not tab.is_visible("Edit")
     tab.click("Add an offer")
     expect tab.count(css("[role=menuitem]")) == 4 and not tab.screen().contains("Kale")
+  })
+}
+
+const clear_it_first = "The sample's Strawberries season is in those weeks. Clear the sample first."
+
+test "a real season takes the sample's place once that's cleared" with scenarios {
+  play(() => {
+    manager = signed_in("admin")
+    (_, kale, martin) = load_beside_real_work(manager)
+    manager.send(Server.offers.add(kale, martin, TermsForm { crates: helpers.typed(10, [40]) }))
+    helpers.sign_now(manager, kale, martin)
+    story = manager.send(Server.crops.story(kale))
+    expect helpers.add_crop(manager, "Strawberries", 20, [5]) fails e
+      and e.message == clear_it_first
+
+    manager.send(Server.sample.clear())
+    expect grower_names(manager) == ["Ferme Martin"]
+    expect manager.send(Server.overview.get()).current is [only]
+      and only.name == "Kale"
+      and only.sources.map(it => it.agreed.total()) == [40]
+    expect manager.send(Server.crops.story(kale)) == story
+    expect helpers.add_crop(manager, "Strawberries", 20, [5]) succeeds
+  })
+}
+
+test "only a real season that the sample is in the way of is told to clear it" with scenarios {
+  play(() => {
+    manager = signed_in("admin")
+    (berries, _, _) = load_beside_real_work(manager)
+    early = helpers.add_crop(manager, "Strawberries", 10, [5])
+    saved = manager.send(Server.plans.form(early))
+    longer = Edit.of(saved, PlanForm { ..saved, need: helpers.typed(10, [5; 4]) })
+    expect manager.send(Server.plans.update(early, longer)) fails e and e.message == clear_it_first
+
+    taken = "Strawberries already has a season in those weeks."
+    expect helpers.add_crop(manager, "Strawberries", 10, [5]) fails e and e.message == taken
+    _ = manager.send(Server.plans.repeat(berries))
+    expect manager.send(Server.plans.repeat(berries)) fails e and e.message == taken
   })
 }
 
