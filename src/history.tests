@@ -1,14 +1,17 @@
 import calls { Edit, Seen }
-import test_tabs { css }
+import test_tabs { BrowserTab, css }
 import server/backend
 import server/saved_state
-import server/scenarios { TestClient }
+import server/scenarios { TestClient, kill, start, wait }
 import ../share/weekly { Weekly }
 import ./account { joined, signed_in }
 import ./book { Crop, Grower, Plan, Profile }
 import ./crops
 import ./growers
-import ./helpers { add_crop, add_offer, rename, rename_grower, seen_offer, sign_now }
+import ./helpers {
+  add_crop, add_offer, crop_named, end_now, grower_named, play_mixed_book, rename, rename_grower,
+  seen_offer, sign_now,
+}
 import ./main { play }
 import ./offers { TermsForm }
 import ./people { invited }
@@ -72,6 +75,85 @@ test "a new name is recorded on just the crops that it touches" with scenarios, 
     expect ids.map(id => story(bea, id).size) == [4, 3, 1]
     expect bea.open_tab("/crops/{ids[0]}?part=history").texts(css(".what"))[..2]
       == ["Manager renamed Bel Air to Other farm.", "Béatrice changed their name from bea."]
+  })
+}
+
+// ## Prices
+
+const price_field = "Price of a crate in €"
+
+// Records 40 crates at €17.50 in week 10. Returns the buyer's tab, which is on the offer's screen.
+fn record_priced_offer(buyer: TestClient, crop: Str) -> BrowserTab {
+  martin = buyer.send(Server.growers.add(Profile { name: "Ferme Martin" }))
+  tab = buyer.open_tab("/crops/{crop}/new-offer?grower={martin}")
+  tab.type(price_field, "17.50")
+  tab.type("Crates in W10, 8 Mar", "40")
+  tab.click("Add the offer")
+  tab
+}
+
+fn retype_offer(tab: BrowserTab, price: Str, week_10: Str, week_11: Str = "") {
+  tab.click("Change the offer")
+  tab.type(price_field, price)
+  tab.type("Crates in W10, 8 Mar", week_10)
+  tab.type("Crates in W11, 15 Mar", week_11)
+  tab.click("Save")
+}
+
+test "the second look gives a new price, and the history keeps each one" with scenarios, test_tabs {
+  play(() => {
+    (manager, ann) = (signed_in("admin"), joined("ann"))
+    crop = add_crop(manager, "Kale", 10, [50, 50])
+    hers = record_priced_offer(ann, crop)
+    signing = manager.open_tab("{hers.address()}/sign")
+    retype_offer(hers, "27.50", "40")
+    wait(3s)
+    repriced = "ann changed the price of the offer from Ferme Martin, from €17.50 to €27.50."
+    expect signing.is_disabled("Sign the agreement") and signing.texts(css(".what")) == [repriced]
+    signing.click("I've had another look")
+    wait(1s)
+    signing.click("Sign the agreement")
+    end_now(manager, crop, grower_named(manager, "Ferme Martin"))
+    wait(3s)
+    retype_offer(hers, "", "30")
+
+    kill()
+    start([])
+    expect manager.open_tab("/crops/{crop}?part=history").texts(css(".what"))[..5] == [
+      "ann changed the offer from Ferme Martin to 30 crates (it was 40), and changed its price from €27.50 to no price.",
+      "Manager ended the agreement with Ferme Martin, with 40 crates to go.",
+      "Manager signed Ferme Martin for 40 crates at €27.50 a crate, which cut the shortage by 40.",
+      repriced,
+      "ann recorded an offer of 40 crates from Ferme Martin at €17.50 a crate.",
+    ]
+  })
+}
+
+test "a changed offer's entry tells of just what changed" with scenarios, test_tabs {
+  play(() => {
+    tab = record_priced_offer(joined("ann"), add_crop(signed_in("admin"), "Kale", 10, [50, 50]))
+    retype_offer(tab, "17.50", "50")
+    retype_offer(tab, "17.50", "45", week_11: "5")
+    retype_offer(tab, "", "", week_11: "50")
+    retype_offer(tab, "0", "", week_11: "50")
+    expect tab.texts(css(".what"))[..4].reversed() == [
+      "ann changed the offer from Ferme Martin to 50 crates (it was 40).",
+      "ann changed the offer from Ferme Martin, keeping its total of 50 crates.",
+      "ann changed the weeks of the offer from Ferme Martin, keeping its total of 50 crates, and changed its price from €17.50 to no price.",
+      "ann changed the price of the offer from Ferme Martin, from no price to €0.00.",
+    ]
+  })
+}
+
+test "entries that were saved without prices aren't given any" with scenarios, test_tabs {
+  play_mixed_book(() => {
+    manager = signed_in("admin")
+    (berries, martin) = (crop_named(manager, "Strawberries"), grower_named(manager, "Ferme Martin"))
+    expect manager.open_tab("/crops/{berries}/offers/{martin}").texts(css(".what")) == [
+      "Manager signed Ferme Martin for 40 crates, which cut the shortage by 27.",
+      "Manager changed the offer from Ferme Martin, keeping its total of 40 crates.",
+      "Manager recorded an offer of 40 crates from Ferme Martin.",
+    ]
   })
 }
 
