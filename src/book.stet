@@ -83,6 +83,9 @@ pub type Event =
 // the crop as a whole.
 pub data Byline { author: Text, is_manager: Bool, grower: Text }
 
+// An offer's price just before an event, and just after it. A new offer had none before.
+pub data Prices { was: Price?, now: Price? }
+
 pub data Entry {
   event: Event,
   at: Moment,
@@ -93,4 +96,7 @@ pub data Entry {
 
   // The first release saved its entries without one.
   byline: Byline? = none,
+
+  // For an event that changed an offer's supply. Earlier releases saved theirs without.
+  prices: Prices? = none,
 }

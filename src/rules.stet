@@ -4,7 +4,7 @@ import server/private_rows { Private }
 import server/store
 import ../share/weekly { Weekly }
 import ../share/weeks { Week }
-import ./book { Entry, Grower, Offer }
+import ./book { Entry, Event, Grower, Offer }
 import ./names
 import ./state { State, UserName }
 
@@ -237,6 +237,20 @@ pub fn agreements_are_reported_truly(before: State, after: State, this_week: Wee
     }
   })
 }
+
+// An entry for an offer that's new, changed or signed has its prices, and no entry has any others.
+pub fn prices_are_reported_truly(before: State, after: State) -> Bool {
+  after.history.all_changes(before.history, (key, old_entry, new_entry) => {
+    (none, some(stored)) = (old_entry, new_entry) else return true
+    entry = inside(stored) else return false
+    prices = entry.prices else return not needs_prices(entry.event)
+    offer_key = (key.0, entry.grower_id else return false)
+    offer = after.offers.get(offer_key) else return false
+    prices.was == before.offers.get(offer_key)?.terms.price and prices.now == offer.terms.price
+  })
+}
+
+fn needs_prices(event: Event) -> Bool { event is :offered(_) | :offer_changed(..) | :signed(..) }
 
 // Whatever happens to a crop or to one of its offers adds to its history.
 pub fn changes_are_recorded(before: State, after: State) -> Bool {

@@ -165,6 +165,10 @@ pub State is saved_state.Stored {
       tx.keeps_rule("an entry has the crates that were signed or lost", true_reports)
     proved require kept_true_reports
 
+    true_prices = book_rules.prices_are_reported_truly(before, after)
+    kept_true_prices = tx.keeps_rule("an entry has the offer's price of its moment", true_prices)
+    proved require kept_true_prices
+
     recorded = book_rules.changes_are_recorded(before, after)
     kept_recorded = tx.keeps_rule("every change is in its crop's history", recorded)
     proved require kept_recorded

@@ -2,7 +2,7 @@
 // would notice if a rule were weakened or removed. The same works for a rule that you add.
 
 import ../share/weekly { Weekly }
-import ./book { Byline, Event, Plan, Profile, Terms }
+import ./book { Byline, Event, Plan, Prices, Profile, Terms }
 
 // The tests are set in week 10, and the leeks are wanted from week 9.
 const now = Moment.from_ms(68 * 86_400_000)
@@ -67,6 +67,7 @@ fn broken_by(
   recorded_on: [Str] = ["leeks", "kale"],
   event: Event = :taken_over,
   about: Str = "open",
+  prices: Prices? = none,
   make_edit: fn(edit State),
 ) -> Text? {
   before = sample_state()
@@ -74,7 +75,7 @@ fn broken_by(
   make_edit(edit after)
   author = after.names.get("ann") else ""
   byline = Byline { author, is_manager: role is :manager, grower: "A" }
-  entry = Entry { event, at: now, grower_id: Text(about), revision: none, byline }
+  entry = Entry { event, at: now, grower_id: Text(about), revision: none, byline, prices }
   for crop_id in recorded_on { after.history.insert((crop_id, "9"), Private("ann", entry)) }
   saved_state.run_rules(before, after, edit tx)
   tx.broken_rule.map(error => "{error.text()}")
@@ -289,11 +290,16 @@ test "a real grower's agreement doesn't go with a sample crop" {
 test "an entry has the crates that were signed or lost" {
   rule = "an entry has the crates that were signed or lost"
   signing = signed([5, 6, 7], agreed: [0, 6, 7])
+  unpriced = Prices { was: none, now: none }
   crates = each(13, 18, 7)  // Of the 5, 6 and 7, the first are in a week that's over.
   expected: Text? = if crates == 13 { none } else { rule }
-  expect broken_by(:manager, recorded_on: ["leeks"], event: :signed(crates, 0), db => {
-    put_counted(edit db, "open", signing)
-  }) == expected
+  expect broken_by(
+    :manager,
+    recorded_on: ["leeks"],
+    event: :signed(crates, 0),
+    prices: unpriced,
+    db => { put_counted(edit db, "open", signing) },
+  ) == expected
 
   expect broken_by(
     :manager,
@@ -307,6 +313,34 @@ test "an entry has the crates that were signed or lost" {
   invented = each(Event.signed(13, 0), :ended(13, ""))
   about = each("open", "signed", "new")
   expect broken_by(:manager, recorded_on: ["leeks"], event: invented, about: about, _ => {}) == rule
+}
+
+test "an entry has the offer's price of its moment" {
+  rule = "an entry has the offer's price of its moment"
+  priced = Offer { ..offer_of([]), terms: Terms { crates: Weekly {}, price: 20 } }
+  (event, about) = each((Event.offered(0), "new"), (Event.offer_changed(13, 0), "open"))
+  true_prices = Prices { was: none, now: 20 }
+  prices = each(
+    some(true_prices),
+    none,
+    some(Prices { was: none, now: none }),
+    some(Prices { was: none, now: 21 }),
+    some(Prices { was: 20, now: 20 }),
+  )
+
+  expected: Text? = if prices == true_prices { none } else { rule }
+  expect broken_by(
+    :buyer,
+    recorded_on: ["leeks"],
+    event: event,
+    about: about,
+    prices: prices,
+    db => { put_counted(edit db, about, priced) },
+  ) == expected
+
+  expect broken_by(:manager, recorded_on: ["leeks"], event: :signed(13, 0), db => {
+    put_counted(edit db, "open", signed([5, 6, 7], agreed: [0, 6, 7]))
+  }) == rule
 }
 
 test "every change is in its crop's history" {
