@@ -3,7 +3,6 @@
 ## Open questions
 The brief leaves these open. Each has the answer that the app gives today.
 
-- **Should the history keep prices?** It doesn't. A new price stops a signing, but is only listed as "changed the offer". Once an agreement is ended and its offer is changed, the price that was signed is gone.
 - **Should a price be read the French way?** It isn't, so 17,50 is refused, and 1,250 is €1,250.
 
 ## Rules that must always hold
@@ -30,6 +29,7 @@ The record:
 - Every offer is from a grower in the book, for a crop in the book.
 - Every change to a crop or to one of its offers is in its history.
 - Nobody can rewrite a crop's history, or write in it under someone else's name. An entry keeps the names and the role of its day.
+- A price in the history is the offer's price at that moment, whatever happens to the offer later.
 
 The sample:
 - Clearing the sample never removes a real crop, a real grower, or an agreement that's in force with a real grower.
@@ -53,6 +53,7 @@ The sample:
 - The names of people, growers, towns and crops are compared without regard to case, spacing, the shape of an apostrophe or a hyphen, or invisible characters.
 - A name that someone has, or has had, is refused to everyone else, even after they've left. So a buyer can find out that a name is in use.
 - A person's name can't be invisible, or have a right-to-left mark. Withdrawing an invitation frees its name. If "Manager" is taken, one whom the settings add is "Manager 2".
+- An entry for a new offer or a signing gives the price, or says that there was none. One for a changed offer gives the old and new price if they differ, and any change in its crates. The second look shows the same. Entries that were saved without prices say nothing about them.
 - Entries from the first release show the names as they were at the upgrade, and no role. If two people had one name then, the first to write keeps it, and the other is asked to change theirs.
 - Two growers in one town can't have the same name. If namesakes offer one crop, its ranking and its signing screen show their towns.
 - An offer can only be removed while it's "To approach" and has never supplied a week. A crop or a grower can only be removed if it has no offers.

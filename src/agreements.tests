@@ -225,7 +225,9 @@ test "a manager reviews an offer, signs it, and later ends it" with scenarios, t
     expect tab.texts(css(".need-line b")) == ["80", "55"]
 
     tab.click("Late")
-    expect tab.is_visible("Manager signed Late for 95 crates, which cut the shortage by 75.")
+    expect tab.is_visible(
+      "Manager signed Late for 95 crates with no price, which cut the shortage by 75."
+    )
     tab.click("End the agreement")
     tab.type("Why", "Frost.")
     tab.click("End it")
@@ -248,7 +250,8 @@ test "an open screen shows each change, and waits for another look" with scenari
     _ = add_offer(ann, crop, "Rival", 12, [100])
     wait(3s)
     expect tab.is_disabled("Sign the agreement")
-    expect tab.texts(css(".what")) == ["ann recorded an offer of 100 crates from Rival."]
+    expect tab.texts(css(".what"))
+      == ["ann recorded an offer of 100 crates from Rival with no price."]
     tab.click("I've had another look")
     wait(1s)
     tab.click("Sign the agreement")
@@ -267,8 +270,10 @@ test "an offer that's removed and entered again needs another look" with scenari
     ann.send(Server.offers.add(crop, late, TermsForm { crates: typed(11, [700]), price: 99 }))
     wait(3s)
     expect tab.is_disabled("Sign the agreement")
-    expect tab.texts(css(".what"))
-      == ["ann recorded an offer of 700 crates from Late.", "ann removed the offer from Late."]
+    expect tab.texts(css(".what")) == [
+      "ann recorded an offer of 700 crates from Late at €99.00 a crate.",
+      "ann removed the offer from Late.",
+    ]
   })
 }
 

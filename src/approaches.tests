@@ -123,7 +123,7 @@ test "a buyer records a visit, and then a refusal, which another reopens"
       "ann recorded a refusal from Late.",
       "ann moved Late to “Negotiating”.",
       "ann visited Late on 1 Mar 2027.",
-      "ann recorded an offer of 100 crates from Late.",
+      "ann recorded an offer of 100 crates from Late with no price.",
     ]
   })
 }

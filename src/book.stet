@@ -78,6 +78,7 @@ pub type Event =
   | ended(crates: Int, reason: Text)
   | grower_renamed(was: Text)
   | author_renamed(was: Text)
+  | repriced  // An offer's price changed, and its crates didn't.
 
 // Who wrote an entry and whom it's about, as they were at the time. `grower` is blank if it's about
 // the crop as a whole.

@@ -4,7 +4,7 @@ import server/backend { Tx, User }
 import server/private_rows { Private }
 import ./access
 import ./account
-import ./book { Byline, Entry, Event, Offer }
+import ./book { Byline, Entry, Event, Offer, Prices }
 import ./names
 import ./roles
 import ./rules
@@ -20,6 +20,7 @@ pub data Happening {
   is_by_manager: Bool?,
   grower: Text,
   revision: Int?,
+  prices: Prices?,
 }
 
 pub fn newest_first(
@@ -41,7 +42,7 @@ pub fn newest_first(
 
 fn happening(db: State, user: User, id: Str, author_id: Str, entry: Entry) -> Happening {
   // Whatever anyone is called now, an entry is shown as it was written.
-  claim result.event == entry.event and result.at == entry.at
+  claim result.event == entry.event and result.at == entry.at and result.prices == entry.prices
   claim if entry.byline is some(byline) {
     result.author == byline.author
       and result.is_by_manager == byline.is_manager
@@ -56,6 +57,7 @@ fn happening(db: State, user: User, id: Str, author_id: Str, entry: Entry) -> Ha
     is_by_manager: entry.byline?.is_manager,
     grower: entry.byline?.grower else older_grower(db, user, entry.grower_id),
     revision: entry.revision,
+    prices: entry.prices,
   }
 }
 
@@ -82,7 +84,7 @@ pub fn keep_lost_name(user: User, edit db: State, id: Str, name: Str) {
   if is_shown { db.lost_names.insert(id, Private(user.id, Text(name))) }
 }
 
-// Saves an offer whose supply has changed, and records what happened to it.
+// Saves an offer whose supply has changed, and records what happened to it and to its price.
 pub fn save(
   user: User,
   edit db: State,
@@ -92,8 +94,9 @@ pub fn save(
   offer: Offer,
   event: Event,
 ) {
+  prices = Prices { was: db.offers.get((crop_id, grower_id))?.terms.price, now: offer.terms.price }
   db.offers.put((crop_id, grower_id), Offer { ..offer, version: tx.new_id() })
-  record_change(user, edit db, edit tx, crop_id, Text(grower_id), event)
+  record_change(user, edit db, edit tx, crop_id, Text(grower_id), event, prices: prices)
 }
 
 // Records a change to a crop's supply or its plan, which stops any signing that hasn't seen it.
@@ -104,11 +107,12 @@ pub fn record_change(
   crop_id: Str,
   grower_id: Text?,
   event: Event,
+  prices: Prices? = none,
 ) {
   var crop = db.crops.get(crop_id) else panic("the caller has just found this crop")
   crop.revision += 1
   db.crops.put(crop_id, crop)
-  entry = Entry { event, at: tx.now, grower_id, revision: crop.revision }
+  entry = Entry { event, at: tx.now, grower_id, revision: crop.revision, prices }
   add(user, edit db, edit tx, crop_id, entry)
 }
 

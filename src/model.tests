@@ -1,7 +1,8 @@
 // A plain model of two crops' seasons, written from NOTES.md. It shares only types with the server.
 // rules.tests compares the two.
+import ../share/prices { Price }
 import ../share/stages { Stage }
-import ./book { Event, Talk }
+import ./book { Event, Prices, Talk }
 import ./helpers { march }
 
 pub type Few = Int where 0 <= it <= 6
@@ -17,6 +18,7 @@ pub type Act =
   | set_need([Few; 4])
   | add([Few; 4])
   | change([Few; 4])
+  | reprice
   | remove
   | move(Stage)
   | talk
@@ -29,18 +31,24 @@ pub type Act =
   | rename_grower(Which)
   | rename_self(Which)
 
-pub data Step { who: Who, crop: Which, grower: Which, act: Act }
+// An act that adds, changes or reprices an offer gives it the step's price.
+pub data Step { who: Who, crop: Which, grower: Which, act: Act, price_choice: Which? = none }
+
+pub fn Step.price(self) -> Price? {
+  if (try @price_choice) == 0 { 0 } else { 17.50 }
+}
 
 pub type Outcome = accepted | forbidden | not_found | invalid
 
 pub data ModelOffer {
   offered: [Int; 4],
   buyer: Who,
+  price: Price?,
   agreed: [Int; 4] = [0; 4],
   stage: Stage = :to_approach,
 }
 
-pub data ModelEntry { author: Text, is_manager: Bool, grower: Text, event: Event }
+pub data ModelEntry { author: Text, is_manager: Bool, grower: Text, event: Event, prices: Prices? }
 
 // `is_stale` says whether the supply has changed under each person's screen.
 pub data ModelCrop {
@@ -64,7 +72,7 @@ pub fn person_name(choice: Which) -> Text { Text(["Kim", "Lou"][choice]) }
 pub fn a_call() -> Talk { Talk { channel: :call, day: march(1), note: "Keen." } }
 
 pub fn Model.apply(edit self, step: Step) -> Outcome {
-  Step { who, crop, grower, act } = step
+  Step { who, crop, grower, act, .. } = step
   if act is :open_screen | :look_and_sign { @crops[crop].is_stale[who] = false }
   if who == 2 and act is :set_need(_) | :sign | :look_and_sign | :end { return :forbidden }
   match act {
@@ -81,8 +89,9 @@ pub fn Model.apply(edit self, step: Step) -> Outcome {
     :add(crates) => {
       if @crops[crop].offers[grower] is not none { return :invalid }
       offered = @retyped([0; 4], crates)
-      @crops[crop].offers[grower] = ModelOffer { offered, buyer: who }
-      @record_change(who, crop, copy @growers[grower], :offered(offered.sum()))
+      @crops[crop].offers[grower] = ModelOffer { offered, buyer: who, price: step.price() }
+      prices = Prices { was: none, now: step.price() }
+      @record_change(who, crop, copy @growers[grower], :offered(offered.sum()), prices: prices)
     }
     :rename_grower(choice) => {
       (was, name) = (copy @growers[grower], grower_name(grower, choice))
@@ -101,13 +110,22 @@ pub fn Model.apply(edit self, step: Step) -> Outcome {
 }
 
 fn Model.apply_to_offer(edit self, step: Step, was: ModelOffer) -> Outcome {
-  Step { who, crop, grower, act } = step
+  Step { who, crop, grower, act, .. } = step
   is_open = was.stage is not (:signed | :refused)
   var offer = copy was
   event: Event = match act {
     :change(crates) if is_open => {
       offer.offered = @retyped(was.offered, crates)
-      :offer_changed(@left(was.offered), @left(offer.offered))
+      offer.price = step.price()
+      if offer.offered == was.offered {
+        :repriced
+      } else {
+        :offer_changed(@left(was.offered), @left(offer.offered))
+      }
+    }
+    :reprice if is_open => {
+      offer.price = step.price()
+      :repriced
     }
     :remove if was.stage is :to_approach and was.agreed.sum() == 0 => :removed
     :move(stage) if is_open and stage is not (:signed | :refused) => {
@@ -149,7 +167,13 @@ fn Model.apply_to_offer(edit self, step: Step, was: ModelOffer) -> Outcome {
   if act is :move(_) | :talk | :take_over {
     @record(who, crop, copy @growers[grower], event)
   } else {
-    @record_change(who, crop, copy @growers[grower], event)
+    prices: Prices? = if act is :remove {
+      none
+    } else {
+      Prices { was: was.price, now: offer.price }
+    }
+
+    @record_change(who, crop, copy @growers[grower], event, prices: prices)
   }
 
   :accepted
@@ -170,14 +194,28 @@ fn Model.rename(edit self, who: Who, name: Text) -> Outcome {
   :accepted
 }
 
-pub fn Model.record(edit self, who: Who, crop: Which, grower: Text, event: Event) {
-  entry = ModelEntry { author: @people[who], is_manager: who < 2, grower, event }
+pub fn Model.record(
+  edit self,
+  who: Who,
+  crop: Which,
+  grower: Text,
+  event: Event,
+  prices: Prices? = none,
+) {
+  entry = ModelEntry { author: @people[who], is_manager: who < 2, grower, event, prices }
   @crops[crop].history.push(entry)
 }
 
-fn Model.record_change(edit self, who: Who, crop: Which, grower: Text, event: Event) {
+fn Model.record_change(
+  edit self,
+  who: Who,
+  crop: Which,
+  grower: Text,
+  event: Event,
+  prices: Prices? = none,
+) {
   @crops[crop].is_stale = [true; 3]
-  @record(who, crop, grower, event)
+  @record(who, crop, grower, event, prices: prices)
 }
 
 fn Model.retyped(self, saved: [Int; 4], typed: [Few; 4]) -> [Int; 4] {

@@ -6,7 +6,7 @@ import ../share/cells { Cell }
 import ../share/prices { Price }
 import ../share/weekly { Weekly }
 import ./access
-import ./book { Crop, Offer, Terms }
+import ./book { Crop, Event, Offer, Terms }
 import ./calendar
 import ./history
 import ./state { State }
@@ -74,8 +74,8 @@ export mutation update(
   if terms != offer.terms {
     this_week = calendar.this_week(tx.now)
     (was, now) = (offer.terms.crates.since(this_week).total(), crates.since(this_week).total())
-    changed = Offer { ..offer, terms }
-    history.save(user, edit db, edit tx, crop_id, grower_id, changed, :offer_changed(was, now))
+    event: Event = if crates == offer.terms.crates { :repriced } else { :offer_changed(was, now) }
+    history.save(user, edit db, edit tx, crop_id, grower_id, Offer { ..offer, terms }, event)
   }
 
   TermsForm.of(terms, crop, tx.now)

@@ -250,7 +250,9 @@ pub fn prices_are_reported_truly(before: State, after: State) -> Bool {
   })
 }
 
-fn needs_prices(event: Event) -> Bool { event is :offered(_) | :offer_changed(..) | :signed(..) }
+fn needs_prices(event: Event) -> Bool {
+  event is :offered(_) | :offer_changed(..) | :repriced | :signed(..)
+}
 
 // Whatever happens to a crop or to one of its offers adds to its history.
 pub fn changes_are_recorded(before: State, after: State) -> Bool {

@@ -9,7 +9,7 @@ import ./approaches
 import ./book { Profile }
 import ./crops
 import ./growers
-import ./helpers { add_crop, change_offer, rename, rename_grower, seen_offer, typed, week }
+import ./helpers { add_crop, rename, rename_grower, seen_offer, typed, week }
 import ./main { play }
 import ./model { Act, Few, Model, ModelCrop, ModelEntry, Outcome, Step, Which, Who }
 import ./offers { OfferSeen, TermsForm }
@@ -80,8 +80,19 @@ fn Trial.send(self, step: Step) {
     }
     :add(crates) => person.send(Server.offers.add(crop, grower, TermsForm {
       crates: typed(9, as_crates(crates)),
+      price: step.price(),
     }))
-    :change(crates) => change_offer(person, crop, grower, 9, as_crates(crates))
+    :change(_) | :reprice => {
+      saved = person.send(Server.offers.form(crop, grower))
+      crates = if step.act is :change(counts) {
+        typed(9, as_crates(counts))
+      } else {
+        copy saved.crates
+      }
+
+      change = Edit.of(saved, TermsForm { crates, price: step.price() })
+      _ = person.send(Server.offers.update(crop, grower, change))
+    }
     :remove => person.send(Server.offers.remove(@seen(step)))
     :move(stage) => person.send(Server.approaches.move(@seen(step), stage))
     :talk => person.send(Server.approaches.record_talk(crop, grower, model.a_call(), none))
@@ -119,8 +130,10 @@ fn Trial.compare_supply(self, crop: Which) {
   }
 
   for i, id in @growers {
-    expect supply.source(id).map(it => (it.stage, it.buyer, it.offered.total()))
-      == expected.offers[i].map(it => (it.stage, @model.people[it.buyer], @model.left(it.offered)))
+    expect supply.source(id).map(it => (it.stage, it.buyer, it.price, it.offered.total()))
+      == expected.offers[i].map(
+        it => (it.stage, @model.people[it.buyer], it.price, @model.left(it.offered))
+      )
   }
 
   ranked = ranking.rank(outlook, supply.prospects())
@@ -145,6 +158,7 @@ fn Trial.run(edit self, steps: [Step]) {
       is_manager: it.is_by_manager else panic("a new entry has a byline"),
       grower: it.grower,
       event: it.event,
+      prices: it.prices,
     })
 
     expect story == @model.crops[crop].history
@@ -161,16 +175,16 @@ test "the server agrees with the model after any steps" (steps: [Step; 30]) with
 
 // With one crop and fewer kinds of step, an offer is often signed, ended and signed again.
 test "the server agrees with the model through a season of signings" (
-  choices: [(Which, Which, u8, [Few; 4]); 30],
+  choices: [(Which, Which, u8, [Few; 4], Which?); 30],
 ) with scenarios {
   set_time_limit(5m)
-  steps = choices.map(((who, grower, choice, crates)) => {
+  steps = choices.map(((who, grower, choice, crates, price_choice)) => {
     acts: List<Act> = [
       :look_and_sign, :end, :next_week, :sign, :open_screen, :change(crates), :move(:to_approach),
-      :remove, :add(crates), :refuse, :reopen, :look_and_sign, :end,
+      :remove, :add(crates), :refuse, :reopen, :look_and_sign, :end, :reprice,
     ]
 
-    Step { who, crop: 0, grower, act: acts[Int(choice) % acts.size] }
+    Step { who, crop: 0, grower, act: acts[Int(choice) % acts.size], price_choice }
   })
 
   play(() => {
@@ -184,9 +198,23 @@ test "the server agrees with the model, whatever comes between a look and a sign
     with scenarios {
   set_time_limit(5m)
   acts: List<Act> = [
-    :change([1, 2, 0, 6]), :change([3; 4]), :set_need([6, 0, 2, 4]), :move(:ready), :take_over,
-    :move(:to_approach), :remove, :add([0, 4, 4, 0]), :talk, :refuse, :reopen, :rename_grower(1),
-    :rename_self(0), :look_and_sign, :next_week, :end,
+    :change([1, 2, 0, 6]),
+    :change([3; 4]),
+    :reprice,
+    :set_need([6, 0, 2, 4]),
+    :move(:ready),
+    :take_over,
+    :move(:to_approach),
+    :remove,
+    :add([0, 4, 4, 0]),
+    :talk,
+    :refuse,
+    :reopen,
+    :rename_grower(1),
+    :rename_self(0),
+    :look_and_sign,
+    :next_week,
+    :end,
   ]
   (who, crop, grower) = (Who(each(1, 2)), Which(each(0, 1)), Which(each(0, 1)))
   play(() => {
@@ -194,7 +222,7 @@ test "the server agrees with the model, whatever comes between a look and a sign
     by_manager = Step { who: 0, crop: 0, grower: 0, act: :open_screen }
     trial.run(acts.flat_map(act => [
       by_manager,
-      Step { who, crop, grower, act },
+      Step { who, crop, grower, act, price_choice: if act is :reprice { 1 } else { none } },
       Step { ..by_manager, act: :sign },
       Step { ..by_manager, act: :end },
     ]))

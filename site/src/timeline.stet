@@ -1,6 +1,7 @@
 // What has happened to an offer or a crop, newest first.
 import widgets/relative_time { RelativeTime }
-import ../../src/book { Channel, Event }
+import ../../share/prices { Price }
+import ../../src/book { Channel, Event, Prices }
 import ../../src/history { Happening }
 import ./words
 
@@ -9,7 +10,7 @@ pub view Timeline(happenings: List<Happening>) {
     for happening in happenings {
       <li class.change={happening.revision is not none}>
         <p>
-          <span class="what">"{happening.author} {deed(happening.event, happening.grower)}."</span>
+          <span class="what">"{happening.author} {deed(happening)}."</span>
           " "
           if happening.is_by_manager is some(is_manager) {
             <span class="role">
@@ -26,20 +27,32 @@ pub view Timeline(happenings: List<Happening>) {
   </ol>
 }
 
-fn deed(event: Event, grower: Str) -> Text {
+fn deed(happening: Happening) -> Text {
+  Happening { event, grower, prices, .. } = happening
   match event {
     :planned(crates) => "planned the season, with {words.crates(crates)} wanted"
     :replanned(was, now) => "changed the plan{difference(was, now)}"
-    :offered(crates) => "recorded an offer of {words.crates(crates)} from {grower}"
-    :offer_changed(was, now) => "changed the offer from {grower}{difference(was, now)}"
+    :offered(crates) =>
+      "recorded an offer of {words.crates(crates)} from {grower}{at_price(prices)}"
+    :offer_changed(was, now) => {
+      change =
+        price_change(prices) else return "changed the offer from {grower}{difference(was, now)}"
+
+      // Beside a new price, an equal total would read as if the crates hadn't changed.
+      what: Str = if was == now { "the weeks of the offer" } else { "the offer" }
+      "changed {what} from {grower}{difference(was, now)}, and changed its price {change}"
+    }
+    :repriced => {
+      change = price_change(prices) else panic("the rules give such an entry its prices")
+      "changed the price of the offer from {grower}, {change}"
+    }
     :removed => "removed the offer from {grower}"
     :talked(talk) => "{talk_verb(talk.channel)} {grower} on {words.date(talk.day)}"
     :moved(stage) => "moved {grower} to “{stage.label}”"
     :taken_over => "took over the approach to {grower}"
     :refused(_) => "recorded a refusal from {grower}"
     :reopened => "reopened the approach to {grower}"
-    :signed(crates, filled) =>
-      "signed {grower} for {words.crates(crates)}, which cut the shortage by {filled.with_commas()}"
+    :signed(crates, filled) => "signed {grower} for {words.crates(crates)}{at_price(prices)}, which cut the shortage by {filled.with_commas()}"
     :ended(crates, _) => "ended the agreement with {grower}, with {words.crates(crates)} to go"
     :grower_renamed(was) => "renamed {was} to {grower}"
     :author_renamed(was) => "changed their name from {was}"
@@ -49,6 +62,23 @@ fn deed(event: Event, grower: Str) -> Text {
 fn difference(was: Int, now: Int) -> Text {
   if was == now { return ", keeping its total of {words.crates(now)}" }
   " to {words.crates(now)} (it was {was.with_commas()})"
+}
+
+// An entry that was saved without prices says nothing about them.
+fn at_price(prices: Prices?) -> Text {
+  known = prices else return ""
+  if known.now is none { " with no price" } else { " at {words.price(known.now)}" }
+}
+
+// As in "from €17.50 to no price". This is none unless the price is known to have changed.
+fn price_change(prices: Prices?) -> Text? {
+  Prices { was, now } = try prices
+  if was == now { return none }
+  "from {amount(was)} to {amount(now)}"
+}
+
+fn amount(price: Price?) -> Text {
+  if price is some(euros) { "€{euros}" } else { "no price" }
 }
 
 table talk_verb(channel: Channel) -> Str {
