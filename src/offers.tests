@@ -1,10 +1,12 @@
-import test_tabs { css }
-import server/scenarios { wait }
+import test_tabs { BrowserTab, css }
+import server/scenarios { TestClient, wait }
 import ./account { joined, signed_in }
+import ./book { Profile }
 import ./crops { add_strawberries }
 import ./helpers { add_crop, add_offer, change_offer, fill_run, typed }
 import ./main { play }
 import ./plans
+import ./growers
 
 test "an offer's form covers the season, and any weeks outside it" with scenarios {
   play(() => {
@@ -161,6 +163,68 @@ test "every form of weeks keeps what's typed until it's saved or canceled"
       expect tab.texts(css("output")) == ["85 crates in all"]
     } else {
       expect tab.texts(css("output")) == untouched
+    }
+  })
+}
+
+// ## Typing a price
+
+// Types a price and 40 crates on the form for a new offer or for a changed one, and sends it.
+// Returns the crop's id and the grower's.
+fn send_price(tab: BrowserTab, manager: TestClient, is_new: Bool, text: Str) -> (Text, Text) {
+  name = "Number {manager.send(Server.growers.list()).size}"
+  crop = add_crop(manager, name, 10, [50])
+  grower = manager.send(Server.growers.add(Profile { name }))
+  if is_new {
+    tab.visit("/crops/{crop}/new-offer?grower={grower}")
+  } else {
+    manager.send(Server.offers.add(crop, grower, TermsForm { price: 3 }))
+    tab.visit("/crops/{crop}/offers/{grower}/edit")
+  }
+
+  tab.type("Crates in W10, 8 Mar", "40")
+  tab.type("Price of a crate in €", text)
+  tab.click(if is_new { "Add the offer" } else { "Save" })
+  (crop, grower)
+}
+
+test "a comma or a point marks a price's cents" with scenarios, test_tabs {
+  is_new = each(true, false)
+  play(() => {
+    manager = signed_in("admin")
+    tab = manager.open_tab("/")
+    cases: List<(Text, Price?)> = [
+      ("17,50", 17.50), ("17,5", 17.50), ("17.50", 17.50), ("0,05", 0.05), ("1250", 1250),
+      ("1250,00", 1250), ("10000,00", 10_000), ("0", 0), (" 17,50 ", 17.50), ("１７", 17),
+      ("", none),
+    ]
+
+    for (text, price) in cases {
+      (crop, grower) = send_price(tab, manager, is_new, text)
+      saved = manager.send(Server.crops.get(crop))
+      expect saved.source(grower) is some(source)
+        and source.price == price
+        and source.offered.total() == 40
+
+      tab.click("Change the offer")
+      tab.click("Save")
+      expect tab.is_visible("Change the offer") and manager.send(Server.crops.get(crop)) == saved
+    }
+  })
+}
+
+test "a price that could be misread is refused at its field" with scenarios, test_tabs {
+  is_new = each(true, false)
+  play(() => {
+    manager = signed_in("admin")
+    tab = manager.open_tab("/")
+    for text in ["6,500", "1,250", "1.250", "1,250.00", "10000,01", "-1"] {
+      (crop, _) = send_price(tab, manager, is_new, text)
+      expect manager.send(Server.crops.story(crop)).size == if is_new { 1 } else { 2 }
+      expect tab.attribute("Price of a crate in €", "aria-invalid") == "true"
+      expect tab.texts(css(".field-error")) is [message]
+        and (message == "Enter a price from €0 to €10,000.") == (text is "10000,01" | "-1")
+      expect tab.value("Crates in W10, 8 Mar") == "40"
     }
   })
 }
