@@ -228,3 +228,36 @@ test "a price that could be misread is refused at its field" with scenarios, tes
     }
   })
 }
+
+type Digit = Int where 0 <= it <= 9
+type WholeEuros = Int where 0 <= it <= 11_000
+type UpToThree = Int where 0 <= it <= 3
+
+// The euros are followed by up to two groups, each a comma or a point and then up to three digits.
+test "a price is saved as its euros and cents, or not at all" (
+  is_new: Bool,
+  drawn: [(WholeEuros, [(Bool, [Digit; 3], UpToThree)?; 2]); 3],
+) with scenarios, test_tabs {
+  set_time_limit(5m)
+  play(() => {
+    manager = signed_in("admin")
+    tab = manager.open_tab("/")
+    for (euros, choices) in drawn {
+      groups = choices.filter_map(it => it).map(((is_comma, digits, count)) => {
+        (if is_comma { "," } else { "." }, digits[..count].map(it => Int(it)))
+      })
+
+      text = "{euros}"
+        + groups.map(((mark, digits)) => mark + digits.map(it => "{it}").join("")).join("")
+      after_mark = groups.flat_map(group => group.1)
+      cents = euros * 100 + (after_mark.get(0) else 0) * 10 + (after_mark.get(1) else 0)
+      (crop, grower) = send_price(tab, manager, is_new, text)
+      saved = manager.send(Server.crops.get(crop)).source(grower)?.price.map(it => it.units)
+      if groups.size <= 1 and after_mark.size <= 2 and cents <= 1_000_000 {
+        expect saved == cents
+      } else {
+        expect saved == if is_new { none } else { some(300) }
+      }
+    }
+  })
+}
