@@ -1,9 +1,7 @@
 # Notes
 
 ## Open questions
-The brief leaves these open. Each has the answer that the app gives today.
-
-- **Should a price be read the French way?** It isn't, so 17,50 is refused, and 1,250 is €1,250.
+There are none.
 
 ## Rules that must always hold
 Who may do what:
@@ -46,6 +44,7 @@ The sample:
 - A manager can end an agreement, as after a frost. The weeks that are over stay as they were, and the offer goes back to being negotiated.
 - A grower has one offer for each season of a crop. To rank a signed grower's extra harvest, the manager ends their agreement first.
 - An offer may have no crates yet. A manager can sign from any open stage, if there are crates in a remaining week.
+- A price is from €0 to €10,000, or blank. As it's typed, a comma or a point marks the cents, with two digits at most after it, and neither separates thousands. Anything else is refused at its field.
 - A talk can't be dated in the future, nor a follow-up in the past. The first talk marks the grower as contacted, and each talk settles a follow-up that's due. One that's still to come stays until another replaces it, or the offer is signed or refused.
 - Copying a season to next year moves it on by 52 weeks. Its offers come along as "To approach", with no price, even those that were signed or refused.
 - A season can't be copied if it has 53 weeks, or if any offer's copy, even a refused one's, would run more than two years ahead. Nothing is trimmed.

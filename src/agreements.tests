@@ -2,6 +2,7 @@ import calls { Edit }
 import tasks
 import test_tabs { BrowserTab, css }
 import server/scenarios { TestClient, becomes_true, kill, start, wait }
+import ../share/prices
 import ./account { joined, signed_in }
 import ./book { Talk }
 import ./crops { add_strawberries }
@@ -267,7 +268,11 @@ test "an offer that's removed and entered again needs another look" with scenari
     ann.send(Server.offers.remove(seen_offer(ann, crop, late)))
     wait(3s)
     expect tab.is_visible("That offer is no longer in the book.")
-    ann.send(Server.offers.add(crop, late, TermsForm { crates: typed(11, [700]), price: 99 }))
+    ann.send(Server.offers.add(crop, late, TermsForm {
+      crates: typed(11, [700]),
+      price: prices.typed(99),
+    }))
+
     wait(3s)
     expect tab.is_disabled("Sign the agreement")
     expect tab.texts(css(".what")) == [

@@ -3,7 +3,8 @@ import calls { Edit, Seen }
 import server/backend { Now, Tx, User }
 import ../share/cells
 import ../share/cells { Cell }
-import ../share/prices { Price }
+import ../share/prices
+import ../share/prices { TypedPrice }
 import ../share/weekly { Weekly }
 import ./access
 import ./book { Crop, Event, Offer, Terms }
@@ -12,7 +13,7 @@ import ./history
 import ./state { State }
 
 // `crates` has a cell for each remaining week of the season, and any others that are offered.
-pub data TermsForm { crates: List<Cell> = [], price: Price? = none }
+pub data TermsForm { crates: List<Cell> = [], price: TypedPrice? = none }
 
 // An offer as someone saw it when they made a decision about it.
 pub data OfferSeen { crop_id: Text, grower_id: Text, version: Text }
@@ -20,7 +21,7 @@ pub data OfferSeen { crop_id: Text, grower_id: Text, version: Text }
 fn TermsForm.of(terms: Terms, crop: Crop, now: Moment) -> TermsForm {
   this_week = calendar.this_week(now)
   shown = weekly.span([terms.crates.since(this_week), crop.plan.need.since(this_week)])
-  TermsForm { crates: cells.of(terms.crates, shown), price: terms.price }
+  TermsForm { crates: cells.of(terms.crates, shown), price: prices.typed(terms.price) }
 }
 
 export query form(user: User, db: State, now: Now, crop_id: Text, grower_id: Text) -> TermsForm {
@@ -54,7 +55,7 @@ export mutation add(
   }
 
   crates = calendar.retyped(Weekly {}, typed.crates, tx.now)
-  offer = Offer { terms: Terms { crates, price: typed.price }, buyer_id: user.id }
+  offer = Offer { terms: Terms { crates, price: typed.price?.euros }, buyer_id: user.id }
   history.save(user, edit db, edit tx, crop_id, grower_id, offer, :offered(crates.total()))
 }
 
@@ -70,7 +71,7 @@ export mutation update(
   check_is_open(offer)
   typed = change.over(TermsForm.of(offer.terms, crop, tx.now))
   crates = calendar.retyped(offer.terms.crates, typed.crates, tx.now)
-  terms = Terms { crates, price: typed.price }
+  terms = Terms { crates, price: typed.price?.euros }
   if terms != offer.terms {
     this_week = calendar.this_week(tx.now)
     (was, now) = (offer.terms.crates.since(this_week).total(), crates.since(this_week).total())

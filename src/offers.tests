@@ -178,7 +178,7 @@ fn send_price(tab: BrowserTab, manager: TestClient, is_new: Bool, text: Str) -> 
   if is_new {
     tab.visit("/crops/{crop}/new-offer?grower={grower}")
   } else {
-    manager.send(Server.offers.add(crop, grower, TermsForm { price: 3 }))
+    manager.send(Server.offers.add(crop, grower, TermsForm { price: prices.typed(3) }))
     tab.visit("/crops/{crop}/offers/{grower}/edit")
   }
 
@@ -193,7 +193,7 @@ test "a comma or a point marks a price's cents" with scenarios, test_tabs {
   play(() => {
     manager = signed_in("admin")
     tab = manager.open_tab("/")
-    cases: List<(Text, Price?)> = [
+    cases: List<(Text, prices.Price?)> = [
       ("17,50", 17.50), ("17,5", 17.50), ("17.50", 17.50), ("0,05", 0.05), ("1250", 1250),
       ("1250,00", 1250), ("10000,00", 10_000), ("0", 0), (" 17,50 ", 17.50), ("１７", 17),
       ("", none),

@@ -1,6 +1,7 @@
 // Compares the server with the plain model in model.tests, as two managers and a buyer use it.
 import calls { Edit, Seen }
 import server/scenarios { TestClient, move_clock }
+import ../share/prices
 import ../share/ranking
 import ../share/weekly { Crates }
 import ./account { joined, signed_in }
@@ -80,7 +81,7 @@ fn Trial.send(self, step: Step) {
     }
     :add(crates) => person.send(Server.offers.add(crop, grower, TermsForm {
       crates: typed(9, as_crates(crates)),
-      price: step.price(),
+      price: prices.typed(step.price()),
     }))
     :change(_) | :reprice => {
       saved = person.send(Server.offers.form(crop, grower))
@@ -90,7 +91,7 @@ fn Trial.send(self, step: Step) {
         copy saved.crates
       }
 
-      change = Edit.of(saved, TermsForm { crates, price: step.price() })
+      change = Edit.of(saved, TermsForm { crates, price: prices.typed(step.price()) })
       _ = person.send(Server.offers.update(crop, grower, change))
     }
     :remove => person.send(Server.offers.remove(@seen(step)))
