@@ -5,7 +5,7 @@ import ./account { joined, signed_in }
 import ./approaches
 import ./book { Profile }
 import ./growers
-import ./helpers { add_crop, add_offer, change_offer, seen_offer, sign_now }
+import ./helpers { add_crop, add_offer, change_offer, end_now, seen_offer, sign_now }
 import ./main { play }
 import ./people { invited }
 import ./reset
@@ -34,9 +34,13 @@ test "only a manager can tell what a buyer's email address is" with scenarios {
     expect add_crop(bo, "Leeks", 10, [5]) fails e and e.kind is :forbidden
     expect bo.send(Server.sample.load()) fails e and e.kind is :forbidden
 
-    // The test can't make up a typed price, so it doesn't try an offer's form by itself.
+    // The test can't make up a typed price, or the version that a decision needs.
     crop = add_crop(admin, "Leeks", 10, [5])
-    change_offer(bo, crop, add_offer(bo, crop, "Bel Air", 10, [1]), 10, [2])
+    grower = add_offer(bo, crop, "Bel Air", 10, [1])
+    change_offer(bo, crop, grower, 10, [2])
+    bo.send(Server.approaches.refuse(seen_offer(bo, crop, grower), "No."))
+    bo.send(Server.approaches.reopen(seen_offer(bo, crop, grower)))
+    expect end_now(bo, crop, grower) fails e and e.kind is :forbidden
   })
 }
 
