@@ -169,7 +169,18 @@ pub fn add(user: User, edit db: State, edit tx: Tx, crop_id: Str, entry: Entry) 
   }
 
   // This is for the loops that call it.
-  claim if entry.event is not (:signed(..) | :ended(..)) { has_only_true_additions(old db, db, tx) }
+  claim if rules.leaves_terms_out(entry) { has_only_true_additions(old db, db, tx) }
+
+  // Whatever it adds is this entry, under this crop and with the right names.
+  claim every key: (Text, Text) {
+    identical(db.history.row(key), (old db).history.row(key))
+      or (key.0 == crop_id
+        and (old db).history.row(key) is none
+        and db.history.row(key) is some(added)
+        and has_names_of_today(added, db, tx)
+        and rules.entry_in(added) is some(saved)
+        and identical(saved, Entry { ..entry, byline: saved.byline }))
+  }
 
   author = db.names.get(tx.user_id) else panic("every account is added with a name")
 
@@ -189,15 +200,20 @@ pub fn add(user: User, edit db: State, edit tx: Tx, crop_id: Str, entry: Entry) 
 }
 
 // Whether the earlier entries are as they were, and any new one has the right names and tells of no
-// signing or ending.
+// signing, ending or price.
 pub spec fn has_only_true_additions(before: State, after: State, tx: Tx) -> Bool {
-  (author, is_manager) = (after.names.row(tx.user_id), roles.is_manager(tx.role))
   every key: (Text, Text) {
     match (before.history.row(key), after.history.row(key)) {
-      (none, some(added)) => rules.has_true_names(added, author, is_manager, after.growers)
-        and rules.holds_name(after.name_holders, tx.user_id, author)
-        and rules.leaves_agreements_out(added)
+      (none, some(added)) => has_names_of_today(added, after, tx)
+        and rules.entry_in(added) is some(entry)
+        and rules.leaves_terms_out(entry)
       (earlier, later) => identical(earlier, later)
     }
   }
+}
+
+spec fn has_names_of_today(stored: Private<Entry>, db: State, tx: Tx) -> Bool {
+  author = db.names.row(tx.user_id)
+  rules.has_true_names(stored, author, roles.is_manager(tx.role), db.growers)
+    and rules.holds_name(db.name_holders, tx.user_id, author)
 }

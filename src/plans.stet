@@ -10,6 +10,7 @@ import ./book { Crop, Line, Name, Offer, Plan, Terms }
 import ./calendar
 import ./history
 import ./names
+import ./rules
 import ./state { State }
 
 const longest_season = 53
@@ -71,18 +72,23 @@ export mutation update(
 // crop may have offers from real growers, which are left out.
 export mutation repeat(user: User, edit db: State, edit tx: Tx, id: Text) -> Text {
   crop = access.crop_to_plan(db, user, id)
-  next_id = tx.new_id()
+  (next_id, is_sample) = (tx.new_id(), crop.is_sample)
   plan = Plan { ..crop.plan, need: next_year(crop.plan.need, tx.now) }
-  check_plan(db, next_id, plan, is_sample: crop.is_sample)
-  db.crops.insert(next_id, Crop { plan, is_sample: crop.is_sample })
+  check_plan(db, next_id, plan, is_sample: is_sample)
+  db.crops.insert(next_id, Crop { plan, is_sample })
   original = copy db.offers
   for grower_id, offer in access.offers_for_crop(db, user, id) {
     invariant every key: (Text, Text) {
       key.0 == next_id or identical(db.offers.row(key), original.row(key))
     }
 
+    invariant every id_of_grower: Text {
+      identical(db.offers.row((next_id, id_of_grower)), original.row((next_id, id_of_grower)))
+        or rules.is_sample(db.growers.row(id_of_grower)) == is_sample
+    }
+
     if original.has((next_id, grower_id)) { panic("a new crop has no offers") }
-    if access.grower(db, user, grower_id).is_sample != crop.is_sample { continue }
+    if access.grower(db, user, grower_id).is_sample != is_sample { continue }
     terms = Terms { crates: next_year(offer.terms.crates, tx.now) }
     db.offers.insert((next_id, grower_id), Offer { terms, buyer_id: offer.buyer_id })
   }

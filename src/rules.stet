@@ -137,7 +137,7 @@ pub fn real_agreements_stay(before: State, after: State) -> Bool {
 
 pub fn is_sample(stored: Private<Grower>?) -> Bool { grower_in(stored)?.is_sample == true }
 
-fn grower_in(stored: Private<Grower>?) -> Grower? {
+pub fn grower_in(stored: Private<Grower>?) -> Grower? {
   row = try stored
   copy try inside(row)
 }
@@ -279,10 +279,12 @@ fn is_just_the_sample(before: State, after: State) -> Bool {
     )
 }
 
-// Whether an entry is about something other than a signing or an ending.
-pub spec fn leaves_agreements_out(stored: Private<Entry>) -> Bool {
-  inside(stored) is some(entry) and entry.event is not (:signed(..) | :ended(..))
+// Whether an entry has nothing to say about an agreement or a price.
+pub spec fn leaves_terms_out(entry: Entry) -> Bool {
+  entry.event is not :ended(..) and not needs_prices(entry.event) and entry.prices is none
 }
+
+pub spec fn entry_in(stored: Private<Entry>) -> Entry? { inside(stored) }
 
 fn is_name_of(growers: store.Table<Text, Private<Grower>>, grower_id: Text?, name: Str) -> Bool {
   id = grower_id else return name.is_empty()

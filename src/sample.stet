@@ -25,7 +25,12 @@ export mutation load(user: User, edit db: State, edit tx: Tx) {
   }
 
   seasons = crops_on(calendar.today(tx.now), tx.new_id())
-  for crop in seasons { add_crop(edit db, crop, user) }
+  for crop in seasons {
+    invariant has_only_sample_offers(db)
+
+    add_crop(edit db, crop, user)
+  }
+
   for said in talks_of(seasons) {
     invariant history.has_only_true_additions(old db, db, tx)
 
@@ -69,6 +74,11 @@ export mutation clear(user: User, edit db: State) {
         or db.offers.count_in(:under(crop_id)) == 0
     }
 
+    invariant every key: (Text, Text) {
+      identical(db.offers.row(key), (old db).offers.row(key))
+        or (db.offers.row(key) is none and original.row(key.0)?.is_sample == true)
+    }
+
     if original.get(id)?.is_sample != true { continue }
     db.crops.remove(id)
     _ = db.offers.remove_range(:under(id))
@@ -80,9 +90,18 @@ export mutation clear(user: User, edit db: State) {
 
 // Only a book from an earlier release can have a real grower's offer of a sample crop.
 fn check_no_real_agreements(db: State, user: User) {
+  claim if succeeds {
+    every key: (Text, Text) { not is_real_agreement_for_sample(db, key) }
+  }
+
   var agreements = List<Text>()
-  for (crop_id, grower_id) in db.offers.all().keys() {
-    if access.offer(db, user, crop_id, grower_id).stage is not :signed { continue }
+  for row in db.offers.all() {
+    invariant every key: (Text, Text) {
+      agreements.size > 0 or _rest.rows_left().has(key) or not is_real_agreement_for_sample(db, key)
+    }
+
+    if row.value().stage is not :signed { continue }
+    (crop_id, grower_id) = row.key()
     (crop, grower) = (access.crop(db, user, crop_id), access.grower(db, user, grower_id))
     if crop.is_sample and not grower.is_sample {
       agreements.push("{grower.profile.name} for {crops.title_of(db, crop.plan)}")
@@ -96,8 +115,21 @@ fn check_no_real_agreements(db: State, user: User) {
   }
 }
 
+spec fn is_real_agreement_for_sample(db: State, key: (Text, Text)) -> Bool {
+  db.offers.row(key)?.stage == :signed
+    and db.crops.row(key.0)?.is_sample == true
+    and not rules.is_sample(db.growers.row(key.1))
+}
+
 pub fn remove_unused_growers(user: User, edit db: State) {
-  for id, grower in access.growers(db, user) {
+  // It only removes, and only sample growers.
+  claim every id: Text {
+    identical(db.growers.row(id), (old db).growers.row(id))
+      or (db.growers.row(id) is none and rules.is_sample((old db).growers.row(id)))
+  }
+
+  for id in db.growers.all().keys() {
+    grower = access.grower(db, user, id)
     if grower.is_sample and db.offers.count_by(it => it.grower, id) == 0 {
       history.keep_lost_name(user, edit db, id, grower.profile.name)
       db.growers.remove(id)
@@ -109,6 +141,12 @@ pub fn remove_unused_growers(user: User, edit db: State) {
 // and makes such a grower real for good.
 pub fn make_used_growers_real(edit db: State) {
   for farm in Farm.all {
+    invariant every id: Text {
+      identical(db.growers.row(id), (old db).growers.row(id))
+        or (rules.grower_in((old db).growers.row(id)) is some(was)
+          and rules.grower_in(db.growers.row(id)) == Grower { ..was, is_sample: false })
+    }
+
     id = grower_id(farm)
     stored = db.growers.get(id) else continue
     grower = stored.read(private_rows.read_as(stored.owner)) else panic("its owner can read it")
@@ -124,6 +162,8 @@ pub fn make_used_growers_real(edit db: State) {
 fn add_crop(edit db: State, crop: SampleCrop, user: User) {
   db.crops.insert(crop.id, Crop { plan: crop.plan, is_sample: true })
   for sample in crop.offers {
+    invariant if has_only_sample_offers(old db) { has_only_sample_offers(db) }
+
     grower = access.grower(db, user, sample.grower_id)
     if not grower.is_sample { panic("the book had no growers of its own") }
     is_signed = sample.stage is :signed
@@ -137,5 +177,12 @@ fn add_crop(edit db: State, crop: SampleCrop, user: User) {
     }
 
     db.offers.insert((crop.id, sample.grower_id), offer)
+  }
+}
+
+spec fn has_only_sample_offers(db: State) -> Bool {
+  every key: (Text, Text) {
+    db.offers.row(key) is none
+      or (db.crops.row(key.0)?.is_sample == true and rules.is_sample(db.growers.row(key.1)))
   }
 }
