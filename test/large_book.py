@@ -1,5 +1,6 @@
 #!/usr/bin/env python3
-"""Fills the built server with more than a hypermarket would, and reads it back after a restart."""
+"""Fills the built server with more than a hypermarket would, beside the sample. After a restart,
+it clears the sample and reads the rest back."""
 import datetime
 import http.cookiejar
 import json
@@ -45,12 +46,13 @@ def cells(crates):
 
 
 def fill():
+    call("sample/load")
     growers = [call("growers/add", profile={"name": f"Farm {i}"}) for i in range(GROWERS)]
     for i in range(CROPS):
         crop = call("plans/add", typed={"name": f"Crop {i}", "need": cells(99_999)})
         offering = [growers[(i * 7 + j) % GROWERS] for j in range(OFFERS_PER_CROP)]
         for grower in offering:
-            call("offers/add", crop_id=crop, grower_id=grower, typed={"crates": cells(20_000)})
+            call("offers/add", crop_id=crop, grower_id=grower, typed={"crates": cells(20_000), "price": "10000.00"})
         for grower in offering[:SIGNED_PER_CROP]:
             revision = call("crops/get", id=crop)["revision"]
             call("agreements/sign", crop_id=crop, grower_id=grower, revision=revision)
@@ -58,12 +60,18 @@ def fill():
 
 def check():
     began = time.monotonic()
+    call("sample/clear")
+    print(f"Clearing the sample took {time.monotonic() - began:.2f} s.")
+    began = time.monotonic()
     crops = call("overview/get")["current"]
     print(f"The overview took {time.monotonic() - began:.2f} s.")
     sources = [source for crop in crops for source in crop["sources"]]
     signed = sum(count for source in sources for _, count in source["agreed"]["crates"])
     assert (len(crops), len(sources)) == (CROPS, CROPS * OFFERS_PER_CROP)
     assert signed == CROPS * SIGNED_PER_CROP * WEEKS * 20_000
+    assert len(call("growers/list")) == GROWERS
+    prices = [entry.get("prices", {}).get("now") for entry in call("crops/story", id=crops[0]["crop_id"])]
+    assert prices == ["10000.00"] * (SIGNED_PER_CROP + OFFERS_PER_CROP) + [None], prices
 
 
 for work in [fill, check]:
