@@ -52,7 +52,7 @@ def fill():
         crop = call("plans/add", typed={"name": f"Crop {i}", "need": cells(99_999)})
         offering = [growers[(i * 7 + j) % GROWERS] for j in range(OFFERS_PER_CROP)]
         for grower in offering:
-            call("offers/add", crop_id=crop, grower_id=grower, typed={"crates": cells(20_000), "price": "10000.00"})
+            call("offers/add", crop_id=crop, grower_id=grower, typed={"crates": cells(20_000), "price": 10_000})
         for grower in offering[:SIGNED_PER_CROP]:
             revision = call("crops/get", id=crop)["revision"]
             call("agreements/sign", crop_id=crop, grower_id=grower, revision=revision)
@@ -71,7 +71,7 @@ def check():
     assert signed == CROPS * SIGNED_PER_CROP * WEEKS * 20_000
     assert len(call("growers/list")) == GROWERS
     prices = [entry.get("prices", {}).get("now") for entry in call("crops/story", id=crops[0]["crop_id"])]
-    assert prices == ["10000.00"] * (SIGNED_PER_CROP + OFFERS_PER_CROP) + [None], prices
+    assert prices == [10_000] * (SIGNED_PER_CROP + OFFERS_PER_CROP) + [None], prices
 
 
 for work in [fill, check]:
