@@ -17,7 +17,7 @@ pub TypedEuros is Shown {
 }
 
 pub TypedEuros is FromText {
-  is_number = true
+  is_number = true  // A call writes it as text, but may also send a number.
   misfit = "must be a price such as 17,50 or 1250, with two digits at most after one comma or point"
 
   // A comma or a point marks the cents. Any keyboard's digits will do, as in other fields.
