@@ -9,18 +9,20 @@ Who may do what:
 - A **buyer** records growers, their offers and each approach, up to a refusal or "ready to sign".
 - A **manager** can do all of that too, and is the only one who sees or changes the team's accounts.
 - Only a manager sets the crates wanted of a crop.
-- Only a manager signs an agreement, or ends one.
+- Only a manager signs an agreement, amends one or ends one.
 
 Shortage and ranking:
 - A week's shortage is the crates wanted less the crates signed, and never below zero. A surplus in one week doesn't make up for another, and a week that's over has no shortage.
 - Only signed agreements count as supply.
 - A grower gets credit in each week only up to that week's remaining shortage.
-- A grower's credit is exactly the shortage that signing them would remove.
-- Unsigned growers are ranked by that credit, highest first. One who has refused isn't ranked.
+- A grower's credit is exactly the shortage that taking all their unsigned crates would remove. No crate counts twice. A signed grower's unsigned crates are their **spare** ones: in each remaining week, those offered less those agreed.
+- Unsigned growers are ranked by that credit, highest first, and with them each signed grower who has any credit. One who has refused isn't ranked.
 
-Signing:
-- A signing is stopped if that crop's supply has changed since the screen was opened.
-- What's signed is what was offered, from the current week on. Nobody can change it while it's signed.
+Signing and amending:
+- A signing or an amendment is stopped if that crop's supply has changed since the screen was opened.
+- In each remaining week, an agreement is never for more than the grower offers. Its price never changes while it's in force.
+- A signing or an amendment leaves at least one crate agreed in the remaining weeks.
+- Changing an offer never changes its agreement. Signing and ending leave the offer as it was.
 - Signed supply in a week that's over never changes, and nor does that week's need.
 
 The record:
@@ -35,24 +37,33 @@ The sample:
 
 ## Other rules
 - A week runs from Monday to Sunday in France, and is one of the "remaining weeks" until that Sunday ends. Forms only change the remaining weeks, so one that ends while a form is open stays as it was.
-- What's typed for a crop's need or an offer stays on that device, for that account, until it's saved or canceled.
+- What's typed for a crop's need, an offer, a signing or an amendment stays on that device, for that account, until it's saved or canceled.
 - A season lasts 53 weeks at most, nothing is planned more than two years ahead, and two seasons of a crop with the same name can't overlap. Each is then shown with its first day.
-- Of growers with equal credit, the one with less surplus ranks first, and then they go by name.
-- A signing is stopped by anything that could alter the manager's choice: an offer that's added, changed, removed, refused or reopened, an agreement that's signed or ended, a new name for a grower who has an offer, and a change to the need. It counts whoever made it, even the manager in another tab, and even if it has since been changed back. A note, a move between open stages, a grower's new town or contact details and a change to another crop don't count.
-- A week's ending doesn't stop a signing. A screen that's left open over Sunday night drops that week from its figures, and then signs the rest.
-- A signing screen counts as opened when a link leads to it. A reload, Back or an error in between doesn't count as another look.
+- Of growers with equal credit, the one with less surplus ranks first, and then they go by name. For a signed grower, only the spare crates count.
+- A signing or an amendment is stopped by anything that could alter the manager's choice: an offer that's added, changed, removed, refused or reopened, an agreement that's signed, amended or ended, a new name for a grower who has an offer, and a change to the need. It counts whoever made it, even the manager in another tab, and even if it has since been changed back. A note, a move between open stages, a grower's new town or contact details and a change to another crop don't count.
+- A week's ending doesn't stop a signing or an amendment. A screen that's left open over Sunday night drops that week from its figures, and then saves the rest.
+- A screen for signing or amending counts as opened when a link leads to it. A reload, Back or an error in between doesn't count as another look.
+- Those screens have a figure for each remaining week, and a blank one is zero. A signing starts with the whole offer, and an amendment with what's agreed. A week that the manager hasn't typed in follows other people's changes, and one that they have keeps their figure. A figure above the offer is refused at its week, and never trimmed.
+- "Only what's short" sets each week to the lesser of the offer and what the other agreements leave short. Crates beyond that are surplus.
+- An amendment needs a reason. One that would cut everything is refused, with word to end the agreement, and one that changes nothing records nothing.
+- If an amendment cuts any week, the manager has to say whether the grower can still supply those crates. There's no default, and one answer covers every cut week. If they can't, each cut week's offer drops to its new agreed figure, and the other weeks' offers stay.
+- Anyone can change a signed offer's crates, down to what's agreed. Its price can't be changed, or given if it had none, until the agreement is ended.
+- The screens for signing and amending show the cost of the remaining weeks' crates, and how much of it buys surplus. A crop's screen shows the cost of its signed crates in the remaining weeks. Crates with no price are counted beside a cost, and never as free. €0 is a price.
 - A manager can end an agreement, as after a frost. The weeks that are over stay as they were, and the offer goes back to being negotiated.
-- A grower has one offer for each season of a crop. To rank a signed grower's extra harvest, the manager ends their agreement first.
+- A grower has one offer for each season of a crop.
+- Wherever a signed grower is ranked, they're marked "Signed", and a manager gets a link to amend. Where one is only listed, the crates shown are those agreed.
+- "Conversations worth having" lists a crop's later seasons apart, below. A season is a later one while an earlier season with the same name isn't over.
 - An offer may have no crates yet. A manager can sign from any open stage, if there are crates in a remaining week.
 - A price is from €0 to €10,000, or blank. As it's typed, a comma or a point marks the cents, with two digits at most after it, and neither separates thousands. Anything else is refused at its field.
 - A talk can't be dated in the future, nor a follow-up in the past. The first talk marks the grower as contacted, and each talk settles a follow-up that's due. One that's still to come stays until another replaces it, or the offer is signed or refused.
-- Copying a season to next year moves it on by 52 weeks. Its offers come along as "To approach", with no price, even those that were signed or refused.
+- Copying a season to next year moves it on by 52 weeks. Its offers come along whole as "To approach", with no price, even those that were signed or refused.
 - A season can't be copied if it has 53 weeks, or if any offer's copy, even a refused one's, would run more than two years ahead. Nothing is trimmed.
 - A grower's new name is recorded on each crop that they've offered, and a person's on each crop whose history they've written in.
 - The names of people, growers, towns and crops are compared without regard to case, spacing, the shape of an apostrophe or a hyphen, or invisible characters.
 - A name that someone has, or has had, is refused to everyone else, even after they've left. So a buyer can find out that a name is in use.
 - A person's name can't be invisible, or have a right-to-left mark. Withdrawing an invitation frees its name. If "Manager" is taken, one whom the settings add is "Manager 2".
 - An entry for a new offer or a signing gives the price, or says that there was none. One for a changed offer gives the old and new price if they differ, and any change in its crates. The second look shows the same. Entries that were saved without prices say nothing about them.
+- A signing's entry gives its crates out of those offered, unless it was saved before part of an offer could be signed. An amendment's gives the reason, each changed week's old and new figures, and whether the offer dropped.
 - Entries from the first release show the names as they were at the upgrade, and no role. If two people had one name then, the first to write keeps it, and the other is asked to change theirs.
 - Two growers in one town can't have the same name. If namesakes offer one crop, its ranking and its signing screen show their towns.
 - An offer can only be removed while it's "To approach" and has never supplied a week. A crop or a grower can only be removed if it has no offers.
