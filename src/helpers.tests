@@ -30,13 +30,18 @@ const mixed_start: [u8] = embed "../test/mixed_book/state.0"
 const mixed_log: [u8] = embed "../test/mixed_book/state.1"
 const mixed_end: [u8] = embed "../test/mixed_book/state.end"
 
+const whole_start: [u8] = embed "../test/whole_book/state.0"
+const whole_log: [u8] = embed "../test/whole_book/state.1"
+const whole_end: [u8] = embed "../test/whole_book/state.end"
+
 // Runs a scene on the book that test/mixed_book/README.md describes.
-pub fn play_mixed_book(scene: fn()) {
-  files: [(Str, [u8])] = [
-    ("data/state.0", mixed_start),
-    ("data/state.1", mixed_log),
-    ("data/state.end", mixed_end),
-  ]
+pub fn play_mixed_book(scene: fn()) { play_saved(mixed_start, mixed_log, mixed_end, scene) }
+
+// The same for test/whole_book/README.md.
+pub fn play_whole_book(scene: fn()) { play_saved(whole_start, whole_log, whole_end, scene) }
+
+fn play_saved(start: [u8], log: [u8], end: [u8], scene: fn()) {
+  files: [(Str, [u8])] = [("data/state.0", start), ("data/state.1", log), ("data/state.end", end)]
   play_on(files, () => {
     // A scene can't check a password that the built server saved.
     since = checkpoint()

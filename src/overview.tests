@@ -4,7 +4,7 @@ import ./account { joined, signed_in }
 import ./approaches
 import ./book { Talk }
 import ./crops { add_strawberries }
-import ./helpers { add_crop, add_offer, march, seen_offer, sign_now }
+import ./helpers { add_crop, add_offer, crop_named, march, play_whole_book, seen_offer, sign_now }
 import ./main { play }
 
 fn follow_up_on(day: Int, buyer: TestClient, crop: Str, grower: Str) {
@@ -83,5 +83,46 @@ test "the approaches are listed by credit, and can be narrowed" with scenarios, 
     tab.type(css("input[type=search]"), "leeks")
     tab.reload()
     expect tab.texts(css(".row-link")) == ["Retz"]
+  })
+}
+
+// These are what the release that saved the book shows for it.
+test "a book of whole agreements has the shortages, rankings and history that it had"
+    with scenarios, test_tabs {
+  play_whole_book(() => {
+    manager = signed_in("admin")
+    tab = manager.open_tab("/")
+    expected: List<(Text, Text, Text, Text, Int)> = [
+      ("Apples", "406", "Clos des Trois Chênes", "261", 3),
+      ("Lamb's lettuce", "76", "Potager de Goulaine", "76", 2),
+      ("Leeks", "288", "Primeurs de Grand-Lieu, Ferme de Bel-Air", "112, 92", 2),
+      (
+        "Strawberries",
+        "1,329",
+        "Les Coteaux Rouges, Jardins du Moulin, GAEC des Sables, Serres de la Loire",
+        "731, 396, 151, 135",
+        6,
+      ),
+      ("White asparagus", "0", "Maraîchers du Pays de Retz", "0", 1),
+      ("Tomatoes", "1,020", "Jardins du Moulin, Primeurs de Grand-Lieu", "524, 166", 6),
+    ]
+
+    for (name, shortage, growers, credits, entries) in expected {
+      tab.visit("/crops/{crop_named(manager, name)}")
+      expect tab.texts(css(".stats dd"))[0] == shortage
+      expect tab.texts(css(".ranking a")).join(", ") == growers
+      expect tab.texts(css(".credit b")).join(", ") == credits
+      tab.click("History")
+      expect tab.count(css(".what")) == entries
+    }
+
+    expect tab.texts(css(".what")) == [
+      "Manager ended the agreement with Primeurs de Grand-Lieu, with 736 crates to go.",
+      "Manager signed Primeurs de Grand-Lieu for 736 crates at €11.00 a crate, which cut the shortage by 166.",
+      "Manager signed Potager de Goulaine for 112 crates at €14.00 a crate, which cut the shortage by 112.",
+      "Manager called Primeurs de Grand-Lieu on 30 Dec 2026.",
+      "Manager called Jardins du Moulin on 30 Dec 2026.",
+      "Manager called Serres de la Loire on 30 Dec 2026.",
+    ]
   })
 }
