@@ -15,6 +15,11 @@ pub fn of(crates: Weekly, shown: [Week]) -> List<Cell> {
 // Has a cell for each week from the first that has crates to the last.
 pub fn spanning(crates: Weekly) -> List<Cell> { of(crates, weekly.span([crates])) }
 
+// The field that has a week's crates, in a form whose cells are called `crates`.
+pub fn field_of(typed: [Cell], week: Week) -> Text? {
+  "crates[{try typed.find_last_where(cell => cell.week == week)}].crates"
+}
+
 pub fn to_weekly(typed: [Cell]) -> Weekly {
   // If a week comes twice, the later cell counts.
   claim every week: Week {

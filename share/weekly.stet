@@ -81,6 +81,15 @@ pub fn Weekly.matches(self, other: Weekly, is_compared: fn(Week) -> Bool) -> Boo
     and other.crates.all((week, _) => not is_compared(week) or @at(week) == other.at(week))
 }
 
+// The first week from `start` on that has more crates than `limit` does.
+pub fn Weekly.first_above(self, limit: Weekly, start: Week) -> Week? {
+  // The rule that an agreement is within its offer rests on this.
+  claim (result is none) == every week: Week { week < start or @at(week) <= limit.at(week) }
+  claim if result is some(week) { week >= start and @at(week) > limit.at(week) }
+
+  @crates.keys().filter(week => week >= start and @at(week) > limit.at(week)).min()
+}
+
 // Every week from the first that any of these has crates in, to the last.
 pub fn span(all: [Weekly]) -> List<Week> {
   // No week is missed, and none is counted twice.

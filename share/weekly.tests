@@ -20,3 +20,8 @@ test "a span has no gaps" {
   expect span([Weekly.starting(13, [1]), Weekly.starting(10, [1, 1])]) == [10, 11, 12, 13]
   expect span([Weekly {}]).is_empty()
 }
+
+test "the first week above a limit is found, from a given week on" {
+  (wanted, limit) = (Weekly.starting(10, [9, 5, 6, 1]), Weekly.starting(10, [5, 5, 5]))
+  expect [10, 11, 13, 14].map(start => wanted.first_above(limit, start) else 0) == [10, 12, 13, 0]
+}

@@ -40,6 +40,7 @@ test "only a manager can tell what a buyer's email address is" with scenarios {
     change_offer(bo, crop, grower, 10, [2])
     bo.send(Server.approaches.refuse(seen_offer(bo, crop, grower), "No."))
     bo.send(Server.approaches.reopen(seen_offer(bo, crop, grower)))
+    expect sign_now(bo, crop, grower) fails e and e.kind is :forbidden
     expect end_now(bo, crop, grower) fails e and e.kind is :forbidden
   })
 }

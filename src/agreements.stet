@@ -1,10 +1,13 @@
 // Signing an agreement, and ending one. Only a manager does either.
 import calls { Seen }
 import server/backend { Now, Tx, User }
+import ../share/cells
+import ../share/cells { Cell }
 import ../share/supply { Supply }
 import ../share/weekly { Weekly }
+import ../share/weeks
 import ./access
-import ./book { Note, Offer }
+import ./book { Event, Note, Offer }
 import ./calendar
 import ./crops
 import ./history
@@ -20,6 +23,7 @@ export query review(user: User, db: State, now: Now, crop_id: Text, grower_id: T
 }
 
 // `revision` is the crop's, as it was when the manager opened the screen or last looked again.
+// `crates` are those to sign, which may be any part of the offer.
 export mutation sign(
   user: User,
   edit db: State,
@@ -27,6 +31,7 @@ export mutation sign(
   crop_id: Text,
   grower_id: Text,
   revision: Seen<Int>,
+  crates: List<Cell>,
 ) {
   access.check_may_sign(user)
   (crop, offer) = (access.crop(db, user, crop_id), access.offer(db, user, crop_id, grower_id))
@@ -44,16 +49,32 @@ export mutation sign(
     )
   }
 
-  filled = crops.supply_of(db, user, tx.now, crop_id).outlook().credit(offered)
+  agreed = agreed_as_typed(offer, crates, tx.now)
+  taken = agreed.since(this_week)
+  if taken.total() == 0 { fail calls.invalid("At least one crate must be signed.") }
+
+  filled = crops.supply_of(db, user, tx.now, crop_id).outlook().credit(taken)
   signed = Offer {
     ..offer,
     stage: :signed,
-    agreed: offer.agreed.replaced_from(this_week, offer.terms.crates),
+    agreed,
     signed_on_revision: revision.value,
     follow_up: none,
   }
 
-  history.save(user, edit db, edit tx, crop_id, grower_id, signed, :signed(offered.total(), filled))
+  event = Event.signed_out_of(taken.total(), offered.total(), filled)
+  history.save(user, edit db, edit tx, crop_id, grower_id, signed, event)
+}
+
+// A figure that's above the offer is refused, and never trimmed.
+fn agreed_as_typed(offer: Offer, typed: [Cell], now: Moment) -> Weekly {
+  agreed = calendar.retyped(offer.agreed, typed, now)
+  if agreed.first_above(offer.terms.crates, calendar.this_week(now)) is some(week) {
+    message = "That's more than the {offer.terms.crates.at(week)} offered in {weeks.label(week)}."
+    fail calls.invalid(message, field: cells.field_of(typed, week))
+  }
+
+  agreed
 }
 
 // The remaining weeks stop counting as supply, and the offer can be changed and signed again.

@@ -7,7 +7,8 @@ import ./account { joined, signed_in }
 import ./book { Talk }
 import ./crops { add_strawberries }
 import ./helpers {
-  add_crop, add_offer, change_offer, march, rename, rename_grower, seen_offer, sign_now, typed,
+  add_crop, add_offer, change_offer, march, rename, rename_grower, revision_of, seen_offer,
+  sign_now, sign_part, TwoFarms, typed,
 }
 import ./main { play }
 import ./offers { TermsForm }
@@ -19,10 +20,6 @@ import ./dossiers
 
 fn signed_crates(client: TestClient, crop: Str) -> List<Int> {
   client.send(Server.crops.get(crop)).outlook().balances.map(balance => Int(balance.signed))
-}
-
-fn revision_of(client: TestClient, crop: Str) -> Seen<Int> {
-  Seen.of(client.send(Server.crops.get(crop)).revision)
 }
 
 test "only a manager signs or ends an agreement, and nobody changes a signed offer" with scenarios {
@@ -75,7 +72,7 @@ test "a signing is stopped by any change to that crop's supply" with scenarios {
       }
     }
 
-    expect manager.send(Server.agreements.sign(crop, grower, opened)) fails e
+    expect manager.send(Server.agreements.sign(crop, grower, opened, typed(10, [7, 8]))) fails e
       and e.message.contains("have another look")
     expect ann.send(Server.dossiers.get(crop, grower)).stage is :to_approach
     sign_now(manager, crop, grower)
@@ -93,7 +90,7 @@ test "a note, a stage, a buyer's name and another crop don't stop a signing" wit
     ann.send(Server.approaches.move(seen_offer(ann, crop, grower), :ready))
     rename(ann, "Anne")
     sign_now(manager, kale, add_offer(ann, kale, "Val Fleuri", 10, [5]))
-    manager.send(Server.agreements.sign(crop, grower, opened))
+    manager.send(Server.agreements.sign(crop, grower, opened, typed(10, [7])))
     expect signed_crates(ann, crop) == [7]
   })
 }
@@ -110,7 +107,7 @@ test "of three managers who fill the same gap at once, exactly one signs" with s
     opened = revision_of(managers[0], crop)
     replies = simulate(only: [], () => tasks.map_index(3, i => {
       wait(delays[i])
-      managers[i].post_call(Server.agreements.sign(crop, rivals[i], opened))
+      managers[i].post_call(Server.agreements.sign(crop, rivals[i], opened, typed(10, [50])))
     }))
 
     // The one who was told yes is the one who signed, and the others are told why not.
@@ -136,7 +133,7 @@ test "of a signing and a buyer's change to that offer, exactly one is saved" wit
       () => tasks.all(
         () => {
           wait(1ms - lead)
-          manager.post_call(Server.agreements.sign(crop, grower, opened))
+          manager.post_call(Server.agreements.sign(crop, grower, opened, typed(10, [7])))
         },
         () => {
           wait(1ms + lead)
@@ -160,7 +157,7 @@ test "a signing is saved once, through a crash, a failing disk or a restart" wit
     manager = signed_in("admin")
     crop = add_crop(manager, "Leeks", 10, [50])
     grower = add_offer(manager, crop, "Bel Air", 10, [7])
-    signing = Server.agreements.sign(crop, grower, revision_of(manager, crop))
+    signing = Server.agreements.sign(crop, grower, revision_of(manager, crop), typed(10, [7]))
     same_call = manager.with_header("idempotency-key", "signing")
     _ = simulate(() => same_call.post_call(signing))
     same_call.send(signing)
@@ -198,9 +195,37 @@ test "signing and ending only touch the remaining weeks" with scenarios {
     // The history doesn't count a week that was already over.
     expect manager.send(Server.dossiers.get(crop, grower)).history.map(it => it.event).reversed()
       == [
-        :offered(10), :signed(9, 9), :ended(7, "Hail."), :moved(:to_approach), :offer_changed(7, 9),
-        :signed(9, 9),
+        :offered(10), :signed_out_of(9, 9, 9), :ended(7, "Hail."), :moved(:to_approach),
+        :offer_changed(7, 9), :signed_out_of(9, 9, 9),
       ]
+  })
+}
+
+test "part of an offer is signed, and the offer stays as it was" with scenarios {
+  play(() => {
+    manager = signed_in("admin")
+    farms = TwoFarms.offering(manager)
+    sign_part(manager, farms.crop, farms.martin, 10, [100, 80, 60])
+    expect farms.crates(manager, farms.martin) == ([150, 150, 60, 0], [100, 80, 60, 0])
+    expect manager.send(Server.crops.story(farms.crop))[0].event == :signed_out_of(240, 360, 240)
+  })
+}
+
+test "a signing above the offer is refused at its week, and so is one of nothing" with scenarios {
+  play(() => {
+    manager = signed_in("admin")
+    TwoFarms { crop, dubois, .. } = TwoFarms.offering(manager)
+    before = manager.send(Server.crops.get(crop))
+    expect sign_part(manager, crop, dubois, 10, [1]) fails e
+      and e.message == "That's more than the 0 offered in W10."
+    expect sign_part(manager, crop, dubois, 11, [30, 51, 70]) fails e
+      and e.message == "That's more than the 50 offered in W12."
+      and e.field == "crates[1].crates"
+
+    // Week 8 is over.
+    expect sign_part(manager, crop, dubois, 8, [each(0, 5)]) fails e
+      and e.message == "At least one crate must be signed."
+    expect manager.send(Server.crops.get(crop)) == before
   })
 }
 
@@ -227,7 +252,7 @@ test "a manager reviews an offer, signs it, and later ends it" with scenarios, t
 
     tab.click("Late")
     expect tab.is_visible(
-      "Manager signed Late for 95 crates with no price, which cut the shortage by 75."
+      "Manager signed Late for 95 crates of 95 offered with no price, which cut the shortage by 75."
     )
     tab.click("End the agreement")
     tab.type("Why", "Frost.")

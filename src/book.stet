@@ -46,7 +46,7 @@ pub data Offer {
   stage: Stage = :to_approach,
   follow_up: time.Date? = none,
 
-  // The crates that count as supply. Signing copies the remaining weeks here from the terms.
+  // The crates that count as supply. In the remaining weeks, they're never more than the terms'.
   agreed: Weekly = Weekly {},
 
   // While it's signed, this is the crop's revision that the manager was looking at.
@@ -74,11 +74,12 @@ pub type Event =
   | taken_over
   | refused(reason: Text)
   | reopened
-  | signed(crates: Int, filled: Int)
+  | signed(crates: Int, filled: Int)  // Only earlier releases saved this.
   | ended(crates: Int, reason: Text)
   | grower_renamed(was: Text)
   | author_renamed(was: Text)
   | repriced  // An offer's price changed, and its crates didn't.
+  | signed_out_of(crates: Int, offered: Int, filled: Int)
 
 // Who wrote an entry and whom it's about, as they were at the time. `grower` is blank if it's about
 // the crop as a whole.

@@ -134,9 +134,9 @@ test "a crop's weeks are in a table, a spreadsheet and a history" with scenarios
 
     tab.click("History")
     expect tab.texts(css(".what")) == [
-      "Manager signed Goulaine for 70 crates with no price, which cut the shortage by 40.",
+      "Manager signed Goulaine for 70 crates of 70 offered with no price, which cut the shortage by 40.",
       "Manager recorded an offer of 70 crates from Goulaine with no price.",
-      "Manager signed Bel Air for 150 crates with no price, which cut the shortage by 150.",
+      "Manager signed Bel Air for 150 crates of 150 offered with no price, which cut the shortage by 150.",
       "Manager recorded an offer of 150 crates from Bel Air with no price.",
       "Manager planned the season, with 400 crates wanted.",
     ]

@@ -5,6 +5,7 @@ import time
 import server/scenarios { TestClient, anonymous, checkpoint }
 import ../share/cells
 import ../share/cells { Cell }
+import ../share/prices
 import ../share/weekly { Crates, Weekly }
 import ../share/weeks { Week }
 import ./account { mailed_code }
@@ -87,10 +88,45 @@ pub fn seen_offer(buyer: TestClient, crop: Str, grower: Str) -> Seen<OfferSeen> 
   Seen.of(buyer.send(Server.dossiers.get(crop, grower)).seen)
 }
 
-// Signs from a screen that has only just been opened.
+pub fn revision_of(client: TestClient, crop: Str) -> Seen<Int> {
+  Seen.of(client.send(Server.crops.get(crop)).revision)
+}
+
+pub fn whole_offer(client: TestClient, crop: Str, grower: Str) -> List<Cell> {
+  client.send(Server.offers.form(crop, grower)).crates
+}
+
+// Signs the whole offer, from a screen that has only just been opened.
 pub fn sign_now(manager: TestClient, crop: Str, grower: Str) {
-  revision = manager.send(Server.crops.get(crop)).revision
-  manager.send(Server.agreements.sign(crop, grower, Seen.of(revision)))
+  crates = whole_offer(manager, crop, grower)
+  manager.send(Server.agreements.sign(crop, grower, revision_of(manager, crop), crates))
+}
+
+pub fn sign_part(manager: TestClient, crop: Str, grower: Str, first: Int, crates: [Crates]) {
+  manager.send(
+    Server.agreements.sign(crop, grower, revision_of(manager, crop), typed(first, crates))
+  )
+}
+
+// Strawberries need 100 crates in each of weeks 10 to 13. Ferme Martin offers 150, 150 and 60 from
+// week 10, at €17.50, and Ferme Dubois offers 30, 50 and 70 from week 11, with no price.
+pub data TwoFarms { crop: Text, martin: Text, dubois: Text }
+
+pub fn TwoFarms.offering(manager: TestClient) -> TwoFarms {
+  crop = add_crop(manager, "Strawberries", 10, [100; 4])
+  martin = manager.send(Server.growers.add(Profile { name: "Ferme Martin" }))
+  terms = TermsForm { crates: typed(10, [150, 150, 60]), price: prices.typed(17.50) }
+  manager.send(Server.offers.add(crop, martin, terms))
+  TwoFarms { dubois: add_offer(manager, crop, "Ferme Dubois", 11, [30, 50, 70]), crop, martin }
+}
+
+// A grower's offered and agreed crates in weeks 10 to 13.
+pub fn TwoFarms.crates(self, reader: TestClient, grower: Str) -> (List<Int>, List<Int>) {
+  source = reader.send(Server.crops.get(@crop)).source(grower) else panic("they have an offer")
+  (
+    List.filled_by(4, i => Int(source.offered.at(week(10 + i)))),
+    List.filled_by(4, i => Int(source.agreed.at(week(10 + i)))),
+  )
 }
 
 pub fn end_now(manager: TestClient, crop: Str, grower: Str) {

@@ -32,7 +32,7 @@ test "new names don't change what the history already says" with scenarios {
     expect story(manager, crop) == [
       "Béatrice grower_renamed Other farm",
       "Béatrice author_renamed",
-      "Manager signed Bel Air",
+      "Manager signed_out_of Bel Air",
       "bea offered Bel Air",
       "Manager planned",
     ]
@@ -122,7 +122,7 @@ test "the second look gives a new price, and the history keeps each one" with sc
     expect manager.open_tab("/crops/{crop}?part=history").texts(css(".what"))[..5] == [
       "ann changed the offer from Ferme Martin to 30 crates (it was 40), and changed its price from €27.50 to no price.",
       "Manager ended the agreement with Ferme Martin, with 40 crates to go.",
-      "Manager signed Ferme Martin for 40 crates at €27.50 a crate, which cut the shortage by 40.",
+      "Manager signed Ferme Martin for 40 crates of 40 offered at €27.50 a crate, which cut the shortage by 40.",
       repriced,
       "ann recorded an offer of 40 crates from Ferme Martin at €17.50 a crate.",
     ]

@@ -27,9 +27,14 @@ pub type Act =
   | reopen
   | sign
   | look_and_sign
+  | look_and_sign_part([Few; 4])
   | end
   | rename_grower(Which)
   | rename_self(Which)
+
+pub fn Act.is_a_look(self) -> Bool {
+  self is :open_screen | :look_and_sign | :look_and_sign_part(_)
+}
 
 // An act that adds, changes or reprices an offer gives it the step's price.
 pub data Step { who: Who, crop: Which, grower: Which, act: Act, price_choice: Which? = none }
@@ -73,8 +78,11 @@ pub fn a_call() -> Talk { Talk { channel: :call, day: march(1), note: "Keen." } 
 
 pub fn Model.apply(edit self, step: Step) -> Outcome {
   Step { who, crop, grower, act, .. } = step
-  if act is :open_screen | :look_and_sign { @crops[crop].is_stale[who] = false }
-  if who == 2 and act is :set_need(_) | :sign | :look_and_sign | :end { return :forbidden }
+  if act.is_a_look() { @crops[crop].is_stale[who] = false }
+  if who == 2 and act is :set_need(_) | :sign | :look_and_sign | :look_and_sign_part(_) | :end {
+    return :forbidden
+  }
+
   match act {
     :open_screen => {}
     :next_week => @week = min(4, @week + 1)
@@ -148,11 +156,19 @@ fn Model.apply_to_offer(edit self, step: Step, was: ModelOffer) -> Outcome {
       offer.stage = :contacted
       :reopened
     }
-    :sign | :look_and_sign
-        if is_open and not @crops[crop].is_stale[who] and @left(was.offered) > 0 => {
+    :sign | :look_and_sign | :look_and_sign_part(_)
+        if is_open and not @crops[crop].is_stale[who] => {
       offer.stage = :signed
-      for week in @week..4 { offer.agreed[week] = was.offered[week] }
-      :signed(@left(was.offered), @credit(crop, was))
+      for week in @week..4 {
+        offer.agreed[week] = if act is :look_and_sign_part(crates) {
+          crates[week]
+        } else {
+          was.offered[week]
+        }
+      }
+
+      if @left(offer.agreed) == 0 { return :invalid }
+      :signed_out_of(@left(offer.agreed), @left(was.offered), @credit(crop, offer.agreed))
     }
     :end if was.stage is :signed => {
       offer.stage = :negotiating
@@ -160,6 +176,10 @@ fn Model.apply_to_offer(edit self, step: Step, was: ModelOffer) -> Outcome {
       :ended(@left(was.agreed), "Frost.")
     }
     else => return :invalid
+  }
+
+  for week in @week..4 {
+    if offer.agreed[week] > offer.offered[week] { return :invalid }
   }
 
   if offer == was and act is not (:remove | :talk) { return :accepted }
@@ -232,10 +252,10 @@ pub fn Model.signed(self, crop: Which, week: Int) -> Int {
 }
 
 // Counts the crates one at a time.
-fn Model.credit(self, crop: Which, offer: ModelOffer) -> Int {
+fn Model.credit(self, crop: Which, crates: [Int; 4]) -> Int {
   var credit = 0
   for week in @week..4 {
-    for crate in 1..=offer.offered[week] {
+    for crate in 1..=crates[week] {
       if @signed(crop, week) + crate <= @crops[crop].need[week] { credit += 1 }
     }
   }
@@ -249,7 +269,7 @@ pub fn Model.ranking(self, crop: Which) -> List<(Text, Int)> {
   for grower in 0..2 {
     offer = @crops[crop].offers[grower] else continue
     if offer.stage is :signed | :refused { continue }
-    rows.push((-@credit(crop, offer), @left(offer.offered), @growers[grower]))
+    rows.push((-@credit(crop, offer.offered), @left(offer.offered), @growers[grower]))
   }
 
   rows.sorted().map(row => (row.2, -row.0))

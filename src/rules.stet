@@ -52,17 +52,27 @@ pub fn signings_saw_the_latest(before: State, after: State) -> Bool {
   })
 }
 
-// In the remaining weeks, a signed offer supplies just what it offered, and any other supplies
+// In each remaining week, a signed offer supplies no more than it offers, and any other supplies
 // nothing.
-pub fn supply_is_what_was_signed(before: State, after: State, this_week: Week) -> Bool {
+pub fn agreements_are_within_offers(before: State, after: State, this_week: Week) -> Bool {
   after.offers.all_changes(before.offers, (_, old_offer, new_offer) => {
     offer = new_offer else return true
     if old_offer is some(was) and promised(was) == promised(offer) and was.agreed == offer.agreed {
       return true
     }
 
-    offer.agreed == promised(offer)
-      or offer.agreed.matches(promised(offer), week => week >= this_week)
+    offer.agreed == promised(offer) or offer.agreed.first_above(promised(offer), this_week) is none
+  })
+}
+
+// An agreement only runs out of crates as its weeks pass.
+pub fn agreements_have_crates(before: State, after: State, this_week: Week) -> Bool {
+  after.offers.all_changes(before.offers, (key, old_offer, new_offer) => {
+    offer = new_offer else return true
+    offer.stage is not :signed
+      or (old_offer is some(was) and was.stage is :signed and was.agreed == offer.agreed)
+      or is_sample_coming_or_going(before, after, key.0)
+      or offer.agreed.since(this_week).total() > 0
   })
 }
 
@@ -222,14 +232,16 @@ pub fn agreements_are_reported_truly(before: State, after: State, this_week: Wee
   after.history.all_changes(before.history, (key, old_entry, new_entry) => {
     (none, some(stored)) = (old_entry, new_entry) else return true
     entry = inside(stored) else return false
-    (:signed(crates, _) | :ended(crates, _)) = entry.event else return true
+    if entry.event is :signed(..) { return false }  // That leaves out what was offered.
+    (:signed_out_of(crates, _, _) | :ended(crates, _)) = entry.event else return true
     offer_key = (key.0, entry.grower_id else return false)
     (some(was), some(now)) =
       (before.offers.get(offer_key), after.offers.get(offer_key)) else return false
-    if entry.event is :signed(..) {
+    if entry.event is :signed_out_of(_, offered, _) {
       was.stage is not :signed
         and now.stage is :signed
-        and crates == now.terms.crates.since(this_week).total()
+        and crates == now.agreed.since(this_week).total()
+        and offered == now.terms.crates.since(this_week).total()
     } else {
       was.stage is :signed
         and now.stage is not :signed
@@ -251,7 +263,7 @@ pub fn prices_are_reported_truly(before: State, after: State) -> Bool {
 }
 
 fn needs_prices(event: Event) -> Bool {
-  event is :offered(_) | :offer_changed(..) | :repriced | :signed(..)
+  event is :offered(_) | :offer_changed(..) | :repriced | :signed(..) | :signed_out_of(..)
 }
 
 // Whatever happens to a crop or to one of its offers adds to its history.

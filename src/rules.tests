@@ -1,6 +1,7 @@
 // Compares the server with the plain model in model.tests, as two managers and a buyer use it.
 import calls { Edit, Seen }
 import server/scenarios { TestClient, move_clock }
+import ../share/cells { Cell }
 import ../share/prices
 import ../share/ranking
 import ../share/weekly { Crates }
@@ -10,7 +11,7 @@ import ./approaches
 import ./book { Profile }
 import ./crops
 import ./growers
-import ./helpers { add_crop, rename, rename_grower, seen_offer, typed, week }
+import ./helpers { add_crop, rename, rename_grower, seen_offer, typed, week, whole_offer }
 import ./main { play }
 import ./model { Act, Few, Model, ModelCrop, ModelEntry, Outcome, Step, Which, Who }
 import ./offers { OfferSeen, TermsForm }
@@ -51,7 +52,7 @@ fn Trial.start() -> Trial {
 
 // Takes the step on both sides, and expects the same answer.
 fn Trial.make(edit self, step: Step) {
-  if step.act is :open_screen | :look_and_sign {
+  if step.act.is_a_look() {
     @screens[step.who][step.crop] =
       @people[step.who].send(Server.crops.get(@crops[step.crop])).revision
   }
@@ -72,6 +73,7 @@ fn Trial.make(edit self, step: Step) {
 
 fn Trial.send(self, step: Step) {
   (person, crop, grower) = (@people[step.who], @crops[step.crop], @growers[step.grower])
+  screen = Seen.of(@screens[step.who][step.crop])
   match step.act {
     :open_screen | :next_week => {}
     :set_need(crates) => {
@@ -101,7 +103,9 @@ fn Trial.send(self, step: Step) {
     :refuse => person.send(Server.approaches.refuse(@seen(step), "No."))
     :reopen => person.send(Server.approaches.reopen(@seen(step)))
     :sign | :look_and_sign =>
-      person.send(Server.agreements.sign(crop, grower, Seen.of(@screens[step.who][step.crop])))
+      person.send(Server.agreements.sign(crop, grower, screen, @whole_offer(step)))
+    :look_and_sign_part(crates) =>
+      person.send(Server.agreements.sign(crop, grower, screen, typed(9, as_crates(crates))))
     :end => person.send(Server.agreements.end(@seen(step), "Frost."))
     :rename_grower(choice) => rename_grower(person, grower, model.grower_name(step.grower, choice))
     :rename_self(choice) => rename(person, model.person_name(choice))
@@ -116,6 +120,10 @@ fn Trial.seen(self, step: Step) -> Seen<OfferSeen> {
   seen_offer(@people[step.who], crop_id, grower_id) catch _ {
     Seen.of(OfferSeen { crop_id, grower_id, version: "" })
   }
+}
+
+fn Trial.whole_offer(self, step: Step) -> List<Cell> {
+  whole_offer(@people[step.who], @crops[step.crop], @growers[step.grower]) catch _ { [] }
 }
 
 // Expects what the buyer is shown of a crop's supply to be what the model has.
@@ -180,9 +188,12 @@ test "the server agrees with the model through a season of signings" (
 ) with scenarios {
   set_time_limit(5m)
   steps = choices.map(((who, grower, choice, crates, price_choice)) => {
+    // Halved, the crates are more often within the offer.
+    part = [Few(crates[0] / 2), Few(crates[1] / 2), Few(crates[2] / 2), Few(crates[3] / 2)]
     acts: List<Act> = [
       :look_and_sign, :end, :next_week, :sign, :open_screen, :change(crates), :move(:to_approach),
       :remove, :add(crates), :refuse, :reopen, :look_and_sign, :end, :reprice,
+      :look_and_sign_part(part),
     ]
 
     Step { who, crop: 0, grower, act: acts[Int(choice) % acts.size], price_choice }

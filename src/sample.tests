@@ -2,6 +2,7 @@ import calls { Edit, Seen }
 import tasks
 import test_tabs { BrowserTab, css }
 import server/scenarios { TestClient, kill, move_clock, start, wait }
+import ../share/cells
 import ./account { joined, signed_in }
 import ./agreements
 import ./approaches
@@ -45,8 +46,9 @@ test "a screen from a sample that was cleared can't sign in the next one" with s
     opened = copy manager.send(Server.overview.get()).current[0]
     manager.send(Server.sample.clear())
     manager.send(Server.sample.load())
-    late =
-      Server.agreements.sign(opened.crop_id, opened.prospects()[0].id, Seen.of(opened.revision))
+    prospect = copy opened.prospects()[0]
+    crates = cells.spanning(prospect.offered)
+    late = Server.agreements.sign(opened.crop_id, prospect.id, Seen.of(opened.revision), crates)
     expect manager.send(late) fails e and e.kind is :not_found
   })
 }
@@ -348,7 +350,8 @@ test "of a clearing and a real grower's signing for a sample crop, just one is s
     end_now(manager, berries, martin)
     end_now(manager, crop_named(manager, "Lamb's lettuce"), grower_id(:lac))
     opened = Seen.of(manager.send(Server.crops.get(berries)).revision)
-    calls_sent = [Server.agreements.sign(berries, martin, opened), Server.sample.clear()]
+    crates = helpers.whole_offer(manager, berries, martin)
+    calls_sent = [Server.agreements.sign(berries, martin, opened, crates), Server.sample.clear()]
     are_saved = simulate(only: [], () => tasks.map_index(2, i => {
       wait(if i == 0 { 1ms + lead } else { 1ms })
       manager.post_call(calls_sent[i]).status() == 200

@@ -106,9 +106,13 @@ pub State is saved_state.Stored {
     kept_saw_latest = tx.keeps_rule("a signing has seen the latest revision", saw_latest)
     proved require kept_saw_latest
 
-    as_offered = book_rules.supply_is_what_was_signed(before, after, this_week)
-    kept_as_offered = tx.keeps_rule("the supply is what was offered and signed", as_offered)
+    as_offered = book_rules.agreements_are_within_offers(before, after, this_week)
+    kept_as_offered = tx.keeps_rule("the supply is within what's offered and signed", as_offered)
     proved require kept_as_offered
+
+    has_crates = book_rules.agreements_have_crates(before, after, this_week)
+    kept_has_crates = tx.keeps_rule("at least one crate is signed", has_crates)
+    proved require kept_has_crates
 
     terms_fixed = book_rules.signed_terms_are_fixed(before, after)
     kept_terms_fixed = tx.keeps_rule("a signed offer doesn't change", terms_fixed)

@@ -177,14 +177,19 @@ test "a signing has seen the latest revision" {
     == "a signing has seen the latest revision"
 }
 
-test "the supply is what was offered and signed, and stays so" {
-  rule = "the supply is what was offered and signed"
+test "the supply is within what's offered and signed, and stays so" {
+  rule = "the supply is within what's offered and signed"
   expect broken_by_saving(:manager, "open", signed([5, 6, 7], agreed: [0, 9, 7])) == rule
-  expect broken_by_saving(:manager, "open", signed([5, 6, 7], agreed: [0, 6])) == rule
+  expect broken_by_saving(:manager, "open", signed([5, 6, 7], agreed: [0, 6, 7, 1])) == rule
+  expect broken_by_saving(:manager, "open", signed([5, 6, 7], agreed: [0, 2])) is none
   expect broken_by_saving(:manager, "open", ended([0, 6, 7])) == rule
   expect broken_by_saving(:manager, "signed", ended([5, 6])) == rule
   expect broken_by_saving(:manager, "signed", signed([5, 6, 9], agreed: [5, 6, 9], seen: 3))
     == "a signed offer doesn't change"
+}
+
+test "at least one crate is signed" {
+  expect broken_by_saving(:manager, "open", signed([5, 6, 7])) == "at least one crate is signed"
 }
 
 test "only an open offer is signed, on its own terms" {
@@ -296,7 +301,7 @@ test "an entry has the crates that were signed or lost" {
   expect broken_by(
     :manager,
     recorded_on: ["leeks"],
-    event: :signed(crates, 0),
+    event: :signed_out_of(crates, 13, 0),
     prices: unpriced,
     db => { put_counted(edit db, "open", signing) },
   ) == expected
@@ -310,9 +315,31 @@ test "an entry has the crates that were signed or lost" {
   ) == expected
 
   // Nothing was signed or ended here.
-  invented = each(Event.signed(13, 0), :ended(13, ""))
+  invented = each(Event.signed_out_of(13, 13, 0), :ended(13, ""))
   about = each("open", "signed", "new")
   expect broken_by(:manager, recorded_on: ["leeks"], event: invented, about: about, _ => {}) == rule
+}
+
+test "a signing's entry has its crates out of those offered" {
+  event = each(
+    Event.signed_out_of(4, 13, 0),
+    :signed_out_of(13, 13, 0),
+    :signed_out_of(4, 4, 0),
+    :signed(4, 0),
+  )
+  expected: Text? = if event == :signed_out_of(4, 13, 0) {
+    none
+  } else {
+    "an entry has the crates that were signed or lost"
+  }
+
+  expect broken_by(
+    :manager,
+    recorded_on: ["leeks"],
+    event: event,
+    prices: Prices { was: none, now: none },
+    db => put_counted(edit db, "open", signed([5, 6, 7], agreed: [0, 4])),
+  ) == expected
 }
 
 test "an entry has the offer's price of its moment" {
@@ -338,7 +365,7 @@ test "an entry has the offer's price of its moment" {
     db => { put_counted(edit db, about, priced) },
   ) == expected
 
-  expect broken_by(:manager, recorded_on: ["leeks"], event: :signed(13, 0), db => {
+  expect broken_by(:manager, recorded_on: ["leeks"], event: :signed_out_of(13, 13, 0), db => {
     put_counted(edit db, "open", signed([5, 6, 7], agreed: [0, 6, 7]))
   }) == rule
 }

@@ -55,7 +55,7 @@ def fill():
             call("offers/add", crop_id=crop, grower_id=grower, typed={"crates": cells(20_000), "price": 10_000})
         for grower in offering[:SIGNED_PER_CROP]:
             revision = call("crops/get", id=crop)["revision"]
-            call("agreements/sign", crop_id=crop, grower_id=grower, revision=revision)
+            call("agreements/sign", crop_id=crop, grower_id=grower, revision=revision, crates=cells(20_000))
 
 
 def check():

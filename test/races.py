@@ -59,7 +59,8 @@ def race(pool, number, rivals, latecomer):
         call("offers/add", crop_id=crop, grower_id=grower, typed={"crates": crates})
     revision = call("crops/get", id=crop)["revision"]
 
-    calls = [("agreements/sign", dict(crop_id=crop, grower_id=grower, revision=revision)) for grower in rivals]
+    signing = dict(crop_id=crop, revision=revision, crates=crates)
+    calls = [("agreements/sign", signing | {"grower_id": grower}) for grower in rivals]
     calls.append(("offers/add", dict(crop_id=crop, grower_id=latecomer, typed={"crates": crates})))
     start = threading.Barrier(len(calls))
     accepted = list(pool.map(lambda sent: is_accepted(start, *sent), calls))
@@ -69,7 +70,7 @@ def race(pool, number, rivals, latecomer):
     sources = call("crops/get", id=crop)["sources"]
     assert told_yes == [source["grower_id"] for source in sources if source["stage"] == "signed"]
     since = [next(iter(entry["event"])) for entry in call("crops/changes_since", id=crop, revision=revision)]
-    assert since == ["offered"] + ["signed"] * len(told_yes) and len(told_yes) <= 1, since
+    assert since == ["offered"] + ["signed_out_of"] * len(told_yes) and len(told_yes) <= 1, since
     return len(told_yes)
 
 

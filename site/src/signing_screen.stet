@@ -2,6 +2,7 @@
 import calls { Seen }
 import router
 import widgets/toasts
+import ../../share/cells
 import ../../share/supply { Source, Supply }
 import ../../src/agreements
 import ../../src/crops
@@ -81,7 +82,12 @@ view Agreement(supply: Supply, source: Source, reviewed: Int) {
     class="card roomy"
     on.submit={
       // allow(unchecked-edit): A refresh never changes `reviewed`. Only another look does.
-      await Server.agreements.sign(supply.crop_id, source.grower_id, Seen.of(reviewed))
+      await Server.agreements.sign(
+        supply.crop_id,
+        source.grower_id,
+        Seen.of(reviewed),
+        cells.spanning(source.offered),
+      )
       toasts.show("{source.grower} is signed for {supply.name}.", kind: :success)
       router.push("/crops/{supply.crop_id}")
     }

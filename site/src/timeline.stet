@@ -53,6 +53,7 @@ fn deed(happening: Happening) -> Text {
     :refused(_) => "recorded a refusal from {grower}"
     :reopened => "reopened the approach to {grower}"
     :signed(crates, filled) => "signed {grower} for {words.crates(crates)}{at_price(prices)}, which cut the shortage by {filled.with_commas()}"
+    :signed_out_of(crates, offered, filled) => "signed {grower} for {words.crates(crates)} of {offered.with_commas()} offered{at_price(prices)}, which cut the shortage by {filled.with_commas()}"
     :ended(crates, _) => "ended the agreement with {grower}, with {words.crates(crates)} to go"
     :grower_renamed(was) => "renamed {was} to {grower}"
     :author_renamed(was) => "changed their name from {was}"
