@@ -20,6 +20,15 @@ pub data Source {
   agreed: Weekly,   // This has the past weeks of an agreement that has ended too.
 }
 
+// The crates that are offered in the remaining weeks, and aren't agreed.
+pub fn Source.spare(self) -> Weekly { @offered.less(@agreed) }
+
+// The remaining crates to show beside a grower's stage: those agreed if they've signed, and
+// otherwise those offered.
+pub fn Source.listed(self, this_week: Week) -> Weekly {
+  if @stage is :signed { @agreed.since(this_week) } else { @offered }
+}
+
 pub data Supply {
   key crop_id: Text,
   name: Text,

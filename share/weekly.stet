@@ -65,6 +65,18 @@ pub fn Weekly.since(self, start: Week) -> Weekly {
   Weekly {}.replaced_from(start, self)
 }
 
+// What's left in each week once `taken` has gone.
+pub fn Weekly.less(self, taken: Weekly) -> Weekly {
+  claim every week: Week { result.at(week) == max(0, @at(week) - taken.at(week)) }
+
+  var left = Weekly {}
+  for week, count in @crates {
+    if count > taken.at(week) { left.set(week, count - taken.at(week)) }
+  }
+
+  left
+}
+
 // The same crates at the same time of the next year.
 pub fn Weekly.a_year_later(self) -> Weekly {
   var later = Weekly {}

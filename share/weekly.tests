@@ -25,3 +25,8 @@ test "the first week above a limit is found, from a given week on" {
   (wanted, limit) = (Weekly.starting(10, [9, 5, 6, 1]), Weekly.starting(10, [5, 5, 5]))
   expect [10, 11, 13, 14].map(start => wanted.first_above(limit, start) else 0) == [10, 12, 13, 0]
 }
+
+test "what's left is never below zero, and leaves out a week that has none" {
+  expect Weekly.starting(10, [9, 5, 6, 1]).less(Weekly.starting(9, [1, 4, 5, 7]))
+    == Weekly.starting(10, [5, 0, 0, 1])
+}

@@ -120,6 +120,8 @@ form > footer { align-items: center }
 .week-list dt { font-size: .75rem; font-weight: 400; white-space: nowrap; color: var(--muted-foreground) }
 .week-list dd { margin: 0; font-weight: 600 }
 
+.spare-table { max-width: 36rem }
+
 .second-look {
   padding: 1.25rem;
   border: 1px solid var(--filled);

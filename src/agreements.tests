@@ -262,6 +262,21 @@ test "a manager reviews an offer, signs it, and later ends it" with scenarios, t
   })
 }
 
+test "an offer's screen has its spare crates, and lists have those agreed"
+    with scenarios, test_tabs {
+  play(() => {
+    TwoFarms { crop, martin, .. } = TwoFarms.part_signed(signed_in("admin"))
+    tab = joined("ann").open_tab("/crops/{crop}")
+    expect tab.texts(css("[aria-label=Signed] small")) == ["240 crates in W10–W12"]
+    tab.visit("/growers/{martin}")
+    expect tab.texts(css(".summary small")) == ["240 crates in W10–W12"]
+    tab.click("Strawberries")
+    expect tab.has_text(css("hgroup"), "240 crates in W10–W12 · 120 spare · €17.50 a crate")
+    expect tab.texts(css("tbody td")).chunks(4).map(row => row.join("|"))
+      == ["W10, 8 Mar|150|100|50", "W11, 15 Mar|150|80|70", "W12, 22 Mar|60|60|0"]
+  })
+}
+
 test "an open screen shows each change, and waits for another look" with scenarios, test_tabs {
   play(() => {
     (manager, ann) = (signed_in("admin"), joined("ann"))
@@ -397,7 +412,8 @@ test "a buyer isn't offered a signing or an ending" with scenarios, test_tabs {
     expect tab.is_visible("Change the offer") and not tab.is_visible("Review and sign")
     sign_now(manager, crop, grower)
     expect becomes_true(5s, () => not tab.is_visible("Change the offer"))
-    expect tab.texts(css(".week-list dd")) == ["7"] and not tab.is_visible("End the agreement")
+    expect tab.texts(css("tbody td")) == ["W10, 8 Mar", "7", "7", "0"]
+      and not tab.is_visible("End the agreement")
     tab.visit("/crops/{crop}/offers/{grower}/sign")
     expect tab.is_visible("Only a manager can sign an agreement or end one.")
   })

@@ -5,7 +5,6 @@ import unicode
 import server/backend { Now, Tx, User }
 import server/private_rows { Private }
 import ../share/stages { Stage }
-import ../share/supply { Source }
 import ../share/weekly { Weekly }
 import ./access
 import ./account
@@ -56,13 +55,14 @@ fn crop_names(db: State, user: User, id: Str, is_sample: Bool) -> Text {
   Set.of(names.sorted()).keys().join(", ")
 }
 
-// `offered` has only the remaining weeks, and `credit` is the shortage that they would remove.
+// `listed` is as in `Source.listed`, and `credit` is the shortage that their unsigned crates would
+// remove.
 pub data GrowerOffer {
   key crop_id: Text,
   crop: Text,
   is_sample: Bool,
   stage: Stage,
-  offered: Weekly,
+  listed: Weekly,
   credit: Int,
 }
 
@@ -81,19 +81,18 @@ export query get(user: User, db: State, now: Now, id: Text) -> GrowerPage {
   var offers = List<GrowerOffer>()
   for crop_id in access.crops_offered_by(db, user, id) {
     supply = crops.supply_of(db, user, now, crop_id)
-    Source { stage, offered, .. } = supply.source(id) else panic("the index lists this offer")
-    credit = supply.outlook().credit(offered)
+    source = supply.source(id) else panic("the index lists this offer")
     offers.push(GrowerOffer {
       crop_id,
       crop: supply.name,
       is_sample: supply.is_sample,
-      stage,
-      offered,
-      credit,
+      stage: source.stage,
+      listed: source.listed(supply.this_week),
+      credit: supply.outlook().credit(source.spare()),
     })
   }
 
-  offers.sort_by(offer => (offer.offered.is_empty(), unicode.name_key(offer.crop)))
+  offers.sort_by(offer => (offer.listed.is_empty(), unicode.name_key(offer.crop)))
   other_crops = crops.by_name(db, user).filter(crop => {
     crop.is_sample == is_sample
       and not crop.is_over(now)

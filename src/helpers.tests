@@ -120,6 +120,13 @@ pub fn TwoFarms.offering(manager: TestClient) -> TwoFarms {
   TwoFarms { dubois: add_offer(manager, crop, "Ferme Dubois", 11, [30, 50, 70]), crop, martin }
 }
 
+// Martin is then signed for 100, 80 and 60.
+pub fn TwoFarms.part_signed(manager: TestClient) -> TwoFarms {
+  farms = TwoFarms.offering(manager)
+  sign_part(manager, farms.crop, farms.martin, 10, [100, 80, 60])
+  farms
+}
+
 // A grower's offered and agreed crates in weeks 10 to 13.
 pub fn TwoFarms.crates(self, reader: TestClient, grower: Str) -> (List<Int>, List<Int>) {
   source = reader.send(Server.crops.get(@crop)).source(grower) else panic("they have an offer")

@@ -58,7 +58,7 @@ pub view SettledPanel(supply: Supply, stage: Stage) {
             <div>
               <a href="/crops/{supply.crop_id}/offers/{source.grower_id}">{source.grower}</a>
               <SampleMark is_sample={source.is_sample}/>
-              <small>{words.delivery(source.offered)}</small>
+              <small>{words.delivery(source.listed(supply.this_week))}</small>
             </div>
           </li>
         }

@@ -53,7 +53,7 @@ view OfferRow(grower_id: Text, offer: GrowerOffer) {
       <SampleMark is_sample={offer.is_sample}/>
       " "
       <StageBadge stage={offer.stage}/>
-      <small>{words.delivery(offer.offered)}</small>
+      <small>{words.delivery(offer.listed)}</small>
     </div>
     if offer.stage.is_open {
       <p class="credit"><b>{offer.credit.with_commas()}</b><small>"would fill"</small></p>

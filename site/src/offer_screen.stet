@@ -7,6 +7,7 @@ import ./grower_screen { ContactCard }
 import ./layout { Shell }
 import ./offer_impact { OfferImpact }
 import ./parts { FollowUp, SampleMark, StageBadge, WeekList }
+import ./spare_table { SpareTable }
 import ./stage_controls { StageControls }
 import ./talk_form { TalkForm }
 import ./timeline { Timeline }
@@ -16,6 +17,7 @@ view OfferScreen(crop_id: Text, grower_id: Text) at "/crops/{crop_id}/offers/{gr
   live dossier = await Server.dossiers.get(crop_id, grower_id)
   live supply = await Server.crops.get(crop_id)
   live is_manager = await Server.account.is_manager()
+  live signed = @supply.sources.first_where(it => it.grower_id == grower_id and it.stage is :signed)
 
   <title>"{@supply.name} from {@dossier.grower.name}"</title>
   <header>
@@ -29,7 +31,12 @@ view OfferScreen(crop_id: Text, grower_id: Text) at "/crops/{crop_id}/offers/{gr
       </h1>
       <p>
         <StageBadge stage={@dossier.stage}/>
-        " {words.delivery(@dossier.offered)} · {words.price(@dossier.price)}"
+        if @signed is some(source) {
+          " {words.delivery(source.listed(@supply.this_week))} · {source.spare().total().with_commas()} spare"
+        } else {
+          " {words.delivery(@dossier.offered)}"
+        }
+        " · {words.price(@dossier.price)}"
       </p>
     </hgroup>
     if @dossier.stage.is_open {
@@ -44,6 +51,8 @@ view OfferScreen(crop_id: Text, grower_id: Text) at "/crops/{crop_id}/offers/{gr
   <StageControls dossier={@dossier} is_manager={@is_manager}/>
   if @supply.source(grower_id) is some(source) and source.stage.is_open {
     <OfferImpact supply={@supply} source={source}/>
+  } else if @signed is some(source) and not source.offered.is_empty() {
+    <SpareTable source={source}/>
   } else if not @dossier.offered.is_empty() {
     <WeekList crates={@dossier.offered}/>
   }
