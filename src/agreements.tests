@@ -5,9 +5,9 @@ import server/scenarios { TestClient, becomes_true, kill, start, wait }
 import ../share/prices
 import ./account { joined, signed_in }
 import ./book { Talk }
-import ./crops { add_strawberries }
+import ./crops { add_strawberries, charted }
 import ./helpers {
-  add_crop, add_offer, change_offer, march, rename, rename_grower, revision_of, seen_offer,
+  add_crop, add_offer, change_offer, figures, march, rename, rename_grower, revision_of, seen_offer,
   sign_now, sign_part, TwoFarms, typed,
 }
 import ./main { play }
@@ -243,8 +243,11 @@ test "a manager reviews an offer, signs it, and later ends it" with scenarios, t
   play(() => {
     manager = signed_in("admin")
     (tab, _) = open_signing(manager, add_strawberries(manager))
-    expect tab.texts(css(".week-list dt")) == ["W11, 15 Mar", "W12, 22 Mar"]
-    expect tab.texts(css(".week-list dd")) == ["50", "45"]
+    expect tab.texts(css(".week-fields span"))
+      == ["W9 1 Mar", "W10 8 Mar", "W11 15 Mar", "W12 22 Mar"]
+    expect figures(tab) == ["0", "0", "50", "45"]
+    expect tab.texts(css("output")) == ["95 crates with no price, of which 20 crates are surplus."]
+    expect tab.texts(css(".stats dd"))[6..] == ["No price", "for 95 crates"]
     tab.set_network(each(:ok, :lost_reply(1)))
     tab.click("Sign the agreement")
     expect becomes_true(40s, () => tab.is_visible("Late is signed for Strawberries."))
@@ -259,6 +262,103 @@ test "a manager reviews an offer, signs it, and later ends it" with scenarios, t
     tab.click("End it")
     expect tab.is_visible("Manager ended the agreement with Late, with 95 crates to go.")
     expect tab.texts(css(".stats dd"))[5] == "from 210 now"
+  })
+}
+
+test "a manager signs only part of an offer, and sees its cost" with scenarios, test_tabs {
+  play(() => {
+    manager = signed_in("admin")
+    farms = TwoFarms.offering(manager)
+    tab = manager.open_tab("/crops/{farms.crop}/offers/{farms.martin}/sign")
+    expect figures(tab) == ["150", "150", "60", "0"]
+    expect tab.is_visible(
+      "360 crates for €6,300.00, of which 100 crates and €1,750.00 are surplus."
+    )
+    expect tab.texts(css(".stats dd"))[6..] == ["€6,300.00", "€1,750.00 of it buys surplus"]
+
+    tab.click("Only what's short")
+    expect figures(tab) == ["100", "100", "60", "0"] and charted(tab, "W10", "extra") is none
+    expect tab.is_visible("260 crates for €4,550.00, with no surplus.")
+
+    tab.type("Crates in W11, 15 Mar", "80")
+    expect charted(tab, "W11", "filled") == "height: 80%;"
+    expect tab.texts(css(".stats dd"))[..7]
+      == ["240", "in W10–W12", "0", "of 240 in all", "160", "from 400 now", "€4,200.00"]
+    tab.set_network(each(:ok, :lost_reply(1)))
+    tab.click("Sign the agreement")
+    expect becomes_true(40s, () => tab.address() == "/crops/{farms.crop}")
+    expect tab.texts(css(".need-line b")) == ["20", "40", "100"]
+    expect farms.crates(manager, farms.martin) == ([150, 150, 60, 0], [100, 80, 60, 0])
+    tab.click("History")
+    expect tab.texts(css(".what"))[0]
+      == "Manager signed Ferme Martin for 240 crates of 360 offered at €17.50 a crate, which cut the shortage by 240."
+
+    // What was typed has gone with the signing.
+    helpers.end_now(manager, farms.crop, farms.martin)
+    tab.visit("/crops/{farms.crop}/offers/{farms.martin}/sign")
+    expect figures(tab) == ["150", "150", "60", "0"]
+  })
+}
+
+test "the signing screen refuses a figure at its week, and doesn't trim it"
+    with scenarios, test_tabs {
+  play(() => {
+    manager = signed_in("admin")
+    TwoFarms { crop, dubois, .. } = TwoFarms.offering(manager)
+    tab = manager.open_tab("/crops/{crop}/offers/{dubois}/sign")
+    for text in ["51", "-1", "2.5", "4x"] {
+      tab.type("Crates in W12, 22 Mar", text)
+      tab.press("enter")
+      expect tab.texts(css(".week-fields > :nth-child(3) .field-error"))
+        == [if text == "51" { "Only 50 offered." } else { "Enter 0 to 50." }]
+      expect tab.is_disabled("Sign the agreement") and figures(tab) == ["0", "30", text, "70"]
+    }
+
+    for label in ["W11, 15 Mar", "W12, 22 Mar", "W13, 29 Mar"] { tab.type("Crates in {label}", "") }
+    expect tab.is_disabled("Sign the agreement")
+      and tab.is_visible("At least one crate must be signed.")
+    expect signed_crates(manager, crop) == [0; 4]
+
+    tab.click("Not now")
+    tab.click("Review and sign")
+    expect figures(tab) == ["0", "30", "50", "70"]
+  })
+}
+
+test "a typed figure stays when its week leaves the offer, and the others follow"
+    with scenarios, test_tabs {
+  is_reloaded = each(false, true)
+  play(() => {
+    manager = signed_in("admin")
+    crop = add_crop(manager, "Leeks", 10, [50])
+    grower = add_offer(manager, crop, "Bel Air", 10, [7, 8, 9])
+    tab = manager.open_tab("/crops/{crop}/offers/{grower}/sign")
+    tab.type("Crates in W12, 22 Mar", "9")
+    change_offer(manager, crop, grower, 10, [20])
+    wait(3s)
+    if is_reloaded { tab.reload() }
+    tab.click("I've had another look")
+    expect figures(tab) == ["20", "0", "9"]
+      and tab.texts(css(".field-error")) == ["Only 0 offered."]
+    expect tab.is_disabled("Sign the agreement")
+  })
+}
+
+test "a week that ends while a signing is typed isn't signed" with scenarios, test_tabs {
+  is_reloaded = each(false, true)
+  play(() => {
+    crop = add_crop(signed_in("admin"), "Leeks", 9, [50, 50])
+    grower = add_offer(signed_in("admin"), crop, "Bel Air", 9, [7, 8])
+    wait(157h + 58m)  // It's now 23:58 on Sunday in France.
+    manager = signed_in("admin")
+    tab = manager.open_tab("/crops/{crop}/offers/{grower}/sign")
+    tab.type("Crates in W9, 1 Mar", "999")
+    tab.type("Crates in W10, 8 Mar", "5")
+    wait(3m)
+    if is_reloaded { tab.reload() }
+    expect figures(tab) == ["5"]
+    tab.click("Sign the agreement")
+    expect signed_crates(manager, crop) == [0, 5]
   })
 }
 
@@ -331,6 +431,8 @@ test "whatever interrupts a signing screen, it asks for another look just if the
     (admin, (bo, bo_id)) = (signed_in("admin"), invited("bo", :manager))
     crop = add_strawberries(admin)
     (tab, late) = open_signing(bo, crop)
+    tab.type("Crates in W11, 15 Mar", "12")
+    wait(3s)
     if interruption is :outage { tab.set_network(:offline) }
     if is_changed { change_offer(admin, crop, late, 11, [700]) }
     match interruption {
@@ -372,6 +474,7 @@ test "whatever interrupts a signing screen, it asks for another look just if the
 
     tab.click("Sign the agreement")
     expect admin.send(Server.dossiers.get(crop, late)).stage is :signed
+    expect signed_crates(admin, crop) == [20, 130, 82, if is_changed { 0 } else { 45 }]
   })
 }
 

@@ -1,6 +1,6 @@
 // What the scenes share. Each begins on Monday, March 1, 2027, which is in week 9.
 import calls { Edit, Seen }
-import test_tabs { BrowserTab }
+import test_tabs { BrowserTab, css }
 import time
 import server/scenarios { TestClient, anonymous, checkpoint }
 import ../share/cells
@@ -138,6 +138,13 @@ pub fn TwoFarms.crates(self, reader: TestClient, grower: Str) -> (List<Int>, Lis
 
 pub fn end_now(manager: TestClient, crop: Str, grower: Str) {
   manager.send(Server.agreements.end(seen_offer(manager, crop, grower), "Frost."))
+}
+
+// What's in the field for each week, on a screen for signing or amending.
+pub fn figures(tab: BrowserTab) -> List<Text> {
+  List.filled_by(tab.count(css(".week-fields input")), i => {
+    tab.value(css(".week-fields > :nth-child({i + 1}) input"))
+  })
 }
 
 pub fn fill_run(tab: BrowserTab, first: Str, last: Str, crates: Int) {

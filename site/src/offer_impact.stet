@@ -1,12 +1,21 @@
-// What signing one offer would do to its crop's season.
-import ../../share/supply { Source, Supply }
+// What taking some of one grower's crates would do to a crop's season.
+import ../../share/outlook { Outlook }
+import ../../share/supply { Supply }
+import ../../share/weekly { Weekly }
 import ../../share/weeks
 import ./supply_chart { SupplyChart }
 
-pub view OfferImpact(supply: Supply, source: Source) {
-  live now = supply.outlook(also_shown: source.offered)
-  live trial = @now.after_signing(source.offered)
-  live credit = @now.credit(source.offered)
+// `others` is the outlook without that grower's remaining weeks. `called` is what to call their
+// crates, and the children are more figures.
+pub view OfferImpact(
+  supply: Supply,
+  others: Outlook,
+  crates: Weekly,
+  called: Str,
+  children: view() = view() {},
+) {
+  live trial = others.after_signing(crates)
+  live credit = others.credit(crates)
 
   <dl class="stats">
     <div>
@@ -16,20 +25,21 @@ pub view OfferImpact(supply: Supply, source: Source) {
         if @credit == 0 {
           "crates of shortage"
         } else {
-          "in {weeks.runs_label(@now.weeks_helped(source.offered))}"
+          "in {weeks.runs_label(others.weeks_helped(crates))}"
         }
       </dd>
     </div>
     <div>
       <dt>"Surplus"</dt>
-      <dd>{(source.offered.total() - @credit).with_commas()}</dd>
-      <dd>"of {source.offered.total().with_commas()} offered"</dd>
+      <dd>{(crates.total() - @credit).with_commas()}</dd>
+      <dd>"of {crates.total().with_commas()} {called}"</dd>
     </div>
     <div>
       <dt>"Short after"</dt>
       <dd>{@trial.shortage().with_commas()}</dd>
-      <dd>"from {@now.shortage().with_commas()} now"</dd>
+      <dd>"from {supply.outlook().shortage().with_commas()} now"</dd>
     </div>
+    children()
   </dl>
-  <SupplyChart now={@now} trial={@trial} this_week={supply.this_week}/>
+  <SupplyChart now={others} trial={@trial} this_week={supply.this_week}/>
 }

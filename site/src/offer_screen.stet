@@ -50,7 +50,12 @@ view OfferScreen(crop_id: Text, grower_id: Text) at "/crops/{crop_id}/offers/{gr
   </header>
   <StageControls dossier={@dossier} is_manager={@is_manager}/>
   if @supply.source(grower_id) is some(source) and source.stage.is_open {
-    <OfferImpact supply={@supply} source={source}/>
+    <OfferImpact
+      supply={@supply}
+      others={@supply.outlook(also_shown: source.offered)}
+      crates={source.offered}
+      called="offered"
+    />
   } else if @signed is some(source) and not source.offered.is_empty() {
     <SpareTable source={source}/>
   } else if not @dossier.offered.is_empty() {

@@ -1,16 +1,17 @@
-// Where a manager takes a last look at an offer, and signs it.
+// Where a manager takes a last look at an offer, and signs some or all of it.
 import calls { Seen }
+import drafts
+import editing { Draft }
 import router
 import widgets/toasts
-import ../../share/cells
 import ../../share/supply { Source, Supply }
 import ../../src/agreements
 import ../../src/crops
 import ./layout { Shell }
-import ./offer_impact { OfferImpact }
-import ./parts { SampleMark, WeekList }
+import ./parts { SampleMark }
+import ./proposal { Proposal, Typed }
+import ./proposal_parts { obstacle, ProposalFields, ProposalImpact, rows_of }
 import ./timeline { Timeline }
-import ./words
 
 // A screen loses its vars at a reload, or if its query is refused for a while. So `seen` keeps the
 // reviewed revision in the address.
@@ -58,8 +59,7 @@ view SigningScreen(
   if @supply.revision != @reviewed {
     <SecondLook crop_id={crop_id} reviewed={@reviewed} on.done={@reviewed = @supply.revision}/>
   }
-  <OfferImpact supply={@supply} source={source}/>
-  <Agreement supply={@supply} source={source} reviewed={@reviewed}/>
+  <SigningForm supply={@supply} source={source} reviewed={@reviewed}/>
 }
 
 view SecondLook(crop_id: Text, reviewed: Int, on.done) {
@@ -75,36 +75,42 @@ view SecondLook(crop_id: Text, reviewed: Int, on.done) {
   </div>
 }
 
-view Agreement(supply: Supply, source: Source, reviewed: Int) {
-  live is_stale = supply.revision != reviewed
+view SigningForm(supply: Supply, source: Source, reviewed: Int) {
+  var draft = Draft<List<Typed>>.blank()
+  live proposal = Proposal.of(supply, source, rows_of(@draft))
+  live hindrance =
+    obstacle(@proposal, supply.revision != reviewed, "At least one crate must be signed.")
 
+  <ProposalImpact supply={supply} source={source} proposal={@proposal}/>
   <form
     class="card roomy"
+    edits={edit @draft}
+    key={source.grower_id}
     on.submit={
       // allow(unchecked-edit): A refresh never changes `reviewed`. Only another look does.
       await Server.agreements.sign(
         supply.crop_id,
         source.grower_id,
         Seen.of(reviewed),
-        cells.spanning(source.offered),
+        @proposal.cells(),
       )
+      form.reset()
       toasts.show("{source.grower} is signed for {supply.name}.", kind: :success)
       router.push("/crops/{supply.crop_id}")
     }
   >
-    <h2>"The agreement"</h2>
-    <p>"{words.delivery(source.offered)} · {words.price(source.price)}"</p>
-    <WeekList crates={source.offered}/>
+    <h2>"Crates to sign in each week"</h2>
+    <drafts.Autosave name="signing"/>
+    <ProposalFields typed={edit @draft} source={source} proposal={@proposal}/>
     <footer>
-      if @is_stale {
-        <span class="warning">"First have another look at what has changed, above."</span>
-      }
-      <button class="primary" disabled={@is_stale or source.offered.is_empty()}>
-        "Sign the agreement"
-      </button>
+      if @hindrance is some(why) { <span class="warning">{why}</span> }
+      <button class="primary" disabled={@hindrance is not none}>"Sign the agreement"</button>
       <button
         type="button"
-        on.click={router.push("/crops/{supply.crop_id}/offers/{source.grower_id}")}
+        on.click={
+          form.reset()
+          router.push("/crops/{supply.crop_id}/offers/{source.grower_id}")
+        }
       >
         "Not now"
       </button>

@@ -1,5 +1,6 @@
 // How figures and dates are written.
 import time
+import ../../share/costs { Cost }
 import ../../share/prices { Price }
 import ../../share/weekly { Weekly }
 import ../../share/weeks
@@ -11,6 +12,12 @@ pub fn crates(count: Int) -> Text {
 
 pub fn price(amount: Price?) -> Text {
   if amount is some(euros) { "€{euros} a crate" } else { "No price yet" }
+}
+
+// As in "€6,300.00". This leaves out any crates that have no price, so say how many those are.
+pub fn cost(amount: Cost) -> Text {
+  if amount.priced == 0 and amount.unpriced > 0 { return "No price" }
+  "€{(amount.cents / 100).with_commas()}.{(amount.cents % 100).zero_pad(2)}"
 }
 
 // The name of a crop or a grower, as in "Leeks (Sample)".
