@@ -22,7 +22,7 @@ fn signed_crates(client: TestClient, crop: Str) -> List<Int> {
   client.send(Server.crops.get(crop)).outlook().balances.map(balance => Int(balance.signed))
 }
 
-test "only a manager signs or ends an agreement, and nobody changes a signed offer" with scenarios {
+test "only a manager signs or ends an agreement, and a signed offer stays signed" with scenarios {
   play(() => {
     (manager, ann) = (signed_in("admin"), joined("ann"))
     crop = add_crop(manager, "Leeks", 10, [50, 50])
@@ -119,14 +119,16 @@ test "of three managers who fill the same gap at once, exactly one signs" with s
   })
 }
 
-test "of a signing and a buyer's change to that offer, exactly one is saved" with scenarios {
+test "a signing and a buyer's change to that offer are only both saved if the offer grows later"
+    with scenarios {
   set_time_limit(5m)
   play(() => {
     (manager, ann) = (signed_in("admin"), joined("ann"))
     crop = add_crop(manager, "Leeks", 10, [50])
     grower = add_offer(ann, crop, "Bel Air", 10, [7])
     (opened, saved) = (revision_of(manager, crop), ann.send(Server.offers.form(crop, grower)))
-    more = Edit.of(saved, TermsForm { crates: typed(10, [700]) })
+    count = each(700, 3)
+    retyped = Edit.of(saved, TermsForm { crates: typed(10, [count]) })
     lead = each(-1ms, 0ms, 1ms)
     (signing, change) = simulate(
       only: [],
@@ -137,17 +139,22 @@ test "of a signing and a buyer's change to that offer, exactly one is saved" wit
         },
         () => {
           wait(1ms + lead)
-          ann.post_call(Server.offers.update(crop, grower, more))
+          ann.post_call(Server.offers.update(crop, grower, retyped))
         },
       ),
     )
 
     offered = ann.send(Server.dossiers.get(crop, grower)).offered.total()
     if signing.status() == 200 {
-      expect change.contains("is signed") and offered == 7 and signed_crates(ann, crop) == [7]
+      expect signed_crates(ann, crop) == [7]
+      if count < 7 {
+        expect change.contains("is signed") and offered == 7
+      } else {
+        expect change.status() == 200 and offered == 700
+      }
     } else {
       expect signing.contains("have another look") and change.status() == 200
-      expect offered == 700 and signed_crates(ann, crop) == [0]
+      expect offered == count and signed_crates(ann, crop) == [0]
     }
   })
 }
@@ -514,7 +521,7 @@ test "a buyer isn't offered a signing or an ending" with scenarios, test_tabs {
     tab = ann.open_tab("/crops/{crop}/offers/{grower}")
     expect tab.is_visible("Change the offer") and not tab.is_visible("Review and sign")
     sign_now(manager, crop, grower)
-    expect becomes_true(5s, () => not tab.is_visible("Change the offer"))
+    expect becomes_true(5s, () => not tab.is_visible("Record a refusal"))
     expect tab.texts(css("tbody td")) == ["W10, 8 Mar", "7", "7", "0"]
       and not tab.is_visible("End the agreement")
     tab.visit("/crops/{crop}/offers/{grower}/sign")

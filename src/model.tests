@@ -122,7 +122,7 @@ fn Model.apply_to_offer(edit self, step: Step, was: ModelOffer) -> Outcome {
   is_open = was.stage is not (:signed | :refused)
   var offer = copy was
   event: Event = match act {
-    :change(crates) if is_open => {
+    :change(crates) if was.stage is not :refused => {
       offer.offered = @retyped(was.offered, crates)
       offer.price = step.price()
       if offer.offered == was.offered {
@@ -131,7 +131,7 @@ fn Model.apply_to_offer(edit self, step: Step, was: ModelOffer) -> Outcome {
         :offer_changed(@left(was.offered), @left(offer.offered))
       }
     }
-    :reprice if is_open => {
+    :reprice if was.stage is not :refused => {
       offer.price = step.price()
       :repriced
     }
@@ -182,6 +182,7 @@ fn Model.apply_to_offer(edit self, step: Step, was: ModelOffer) -> Outcome {
     if offer.agreed[week] > offer.offered[week] { return :invalid }
   }
 
+  if was.stage is :signed and offer.price != was.price { return :invalid }
   if offer == was and act is not (:remove | :talk) { return :accepted }
   @crops[crop].offers[grower] = if act is :remove { none } else { offer }
   if act is :move(_) | :talk | :take_over {

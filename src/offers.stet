@@ -6,6 +6,8 @@ import ../share/cells { Cell }
 import ../share/prices
 import ../share/prices { TypedPrice }
 import ../share/weekly { Weekly }
+import ../share/weeks
+import ../share/weeks { Week }
 import ./access
 import ./book { Crop, Event, Offer, Terms }
 import ./calendar
@@ -59,6 +61,7 @@ export mutation add(
   history.save(user, edit db, edit tx, crop_id, grower_id, offer, :offered(crates.total()))
 }
 
+// A signed offer's crates can be changed too, which leaves its agreement as it is.
 export mutation update(
   user: User,
   edit db: State,
@@ -68,18 +71,30 @@ export mutation update(
   change: Edit<TermsForm>,
 ) -> TermsForm {
   (crop, offer) = (access.crop(db, user, crop_id), access.offer(db, user, crop_id, grower_id))
-  check_is_open(offer)
+  if offer.stage is not :signed { check_is_open(offer) }
   typed = change.over(TermsForm.of(offer.terms, crop, tx.now))
   crates = calendar.retyped(offer.terms.crates, typed.crates, tx.now)
   terms = Terms { crates, price: typed.price?.euros }
+  this_week = calendar.this_week(tx.now)
+  if offer.stage is :signed { check_keeps_agreement(offer, terms, typed, this_week) }
   if terms != offer.terms {
-    this_week = calendar.this_week(tx.now)
     (was, now) = (offer.terms.crates.since(this_week).total(), crates.since(this_week).total())
     event: Event = if crates == offer.terms.crates { :repriced } else { :offer_changed(was, now) }
     history.save(user, edit db, edit tx, crop_id, grower_id, Offer { ..offer, terms }, event)
   }
 
   TermsForm.of(terms, crop, tx.now)
+}
+
+fn check_keeps_agreement(offer: Offer, terms: Terms, typed: TermsForm, this_week: Week) {
+  if terms.price != offer.terms.price {
+    fail calls.invalid("This offer is signed, so its price can't change.", field: "price")
+  }
+
+  if offer.agreed.first_above(terms.crates, this_week) is some(week) {
+    message = "This offer is signed for {offer.agreed.at(week)} in {weeks.label(week)}, so it can't go below that. A manager can amend the agreement."
+    fail calls.invalid(message, field: cells.field_of(typed.crates, week))
+  }
 }
 
 // For an offer that was entered by mistake. What was said about it stays in the history.

@@ -3,7 +3,7 @@ import server/scenarios { TestClient, wait }
 import ./account { joined, signed_in }
 import ./book { Profile }
 import ./crops { add_strawberries }
-import ./helpers { add_crop, add_offer, change_offer, fill_run, typed }
+import ./helpers { add_crop, add_offer, change_offer, fill_run, sign_now, TwoFarms, typed }
 import ./main { play }
 import ./plans
 import ./growers
@@ -46,7 +46,63 @@ test "one buyer's change to an offer doesn't overwrite another's" with scenarios
   })
 }
 
+test "a signed offer can change down to what's agreed, and not in price" with scenarios {
+  play(() => {
+    (manager, ann) = (signed_in("admin"), joined("ann"))
+    (farms, person) = (TwoFarms.part_signed(manager), each(manager, ann))
+    TwoFarms { crop, martin, .. } = farms
+    (before, saved) = (ann.send(Server.crops.get(crop)), ann.send(Server.offers.form(crop, martin)))
+    expect change_offer(person, crop, martin, 10, [150, 79, 60]) fails e
+      and e.message.contains("signed for 80 in W11")
+    expect change_offer(person, crop, martin, 10, [150, 150]) fails e
+      and e.message.contains("signed for 60 in W12")
+    repriced = Edit.of(saved, TermsForm { ..saved, price: each(prices.typed(17.49), none) })
+    expect person.send(Server.offers.update(crop, martin, repriced)) fails e
+      and e.message == "This offer is signed, so its price can't change."
+    expect ann.send(Server.crops.get(crop)) == before
+
+    change_offer(person, crop, martin, 10, [150, 80, 60, 45])
+    expect farms.crates(ann, martin) == ([150, 80, 60, 45], [100, 80, 60, 0])
+  })
+}
+
 // ## Through the page
+
+test "a signed offer's form shows what's agreed, and refuses less at its week"
+    with scenarios, test_tabs {
+  play(() => {
+    TwoFarms { crop, martin, .. } = TwoFarms.part_signed(signed_in("admin"))
+    tab = joined("ann").open_tab("/crops/{crop}/offers/{martin}")
+    tab.click("Change the offer")
+    expect tab.texts(css(".week-fields small:not(.shortage)"))
+      == ["100 agreed", "80 agreed", "60 agreed"]
+    expect tab.count(css("input[readonly][inputmode=decimal]")) == 1
+    tab.type("Crates in W11, 15 Mar", "79")
+    tab.click("Save")
+    expect tab.attribute("Crates in W11, 15 Mar", "aria-invalid") == "true"
+    tab.type("Crates in W11, 15 Mar", "80")
+    tab.click("Save")
+    expect tab.has_text(css("hgroup"), "240 crates in W10–W12 · 50 spare")
+  })
+}
+
+test "a price that was typed before a signing is refused, and can be put back"
+    with scenarios, test_tabs {
+  play(() => {
+    manager = signed_in("admin")
+    TwoFarms { crop, martin, .. } = TwoFarms.offering(manager)
+    tab = joined("ann").open_tab("/crops/{crop}/offers/{martin}/edit")
+    tab.type("Price of a crate in €", "19")
+    tab.type("Crates in W13, 29 Mar", "45")
+    sign_now(manager, crop, martin)
+    wait(3s)
+    tab.click("Save")
+    expect tab.texts(css(".field-error")) == ["This offer is signed, so its price can't change."]
+    tab.type("Price of a crate in €", "17,5")
+    tab.click("Save")
+    expect tab.has_text(css("hgroup"), "360 crates in W10–W12 · 45 spare · €17.50 a crate")
+  })
+}
 
 test "a buyer adds a new grower's offer from the crop, and changes it" with scenarios, test_tabs {
   play(() => {

@@ -43,11 +43,12 @@ pub fn agreements_are_untouched(before: State, after: State) -> Bool {
   })
 }
 
+// What's agreed only changes with the latest revision, or by ending the agreement.
 pub fn signings_saw_the_latest(before: State, after: State) -> Bool {
   after.offers.all_changes(before.offers, (key, old_offer, new_offer) => {
     seen = new_offer?.signed_on_revision else return true
     before.crops.get(key.0)?.revision == seen
-      or old_offer?.signed_on_revision == seen
+      or (old_offer?.signed_on_revision == seen and agreed(old_offer) == agreed(new_offer))
       or is_sample_coming_or_going(before, after, key.0)
   })
 }
@@ -76,11 +77,13 @@ pub fn agreements_have_crates(before: State, after: State, this_week: Week) -> B
   })
 }
 
-pub fn signed_terms_are_fixed(before: State, after: State) -> Bool {
+// A signed offer keeps its price, and isn't removed. Ending its agreement keeps all of its crates.
+pub fn signed_offers_are_kept(before: State, after: State) -> Bool {
   after.offers.all_changes(before.offers, (key, old_offer, new_offer) => {
-    old_offer?.stage != :signed
-      or old_offer?.terms == new_offer?.terms
-      or is_sample_coming_or_going(before, after, key.0)
+    was = old_offer else return true
+    if was.stage is not :signed or is_sample_coming_or_going(before, after, key.0) { return true }
+    now = new_offer else return false
+    if now.stage is :signed { now.terms.price == was.terms.price } else { now.terms == was.terms }
   })
 }
 
@@ -89,6 +92,7 @@ pub fn signings_are_of_open_offers(before: State, after: State) -> Bool {
   after.offers.all_changes(before.offers, (key, old_offer, new_offer) => {
     offer = new_offer else return true
     offer.stage is not :signed
+      or old_offer?.stage == :signed
       or (old_offer is some(was) and was.stage is not :refused and was.terms == offer.terms)
       or is_sample_coming_or_going(before, after, key.0)
   })

@@ -145,6 +145,14 @@ fn Trial.compare_supply(self, crop: Which) {
       )
   }
 
+  for i, id in @growers {
+    (some(source), some(offer)) = (supply.source(id), expected.offers[i]) else continue
+    for j in 0..4 {
+      expect source.agreed.at(week(9 + j)) == offer.agreed[j]
+      expect j < @model.week or source.offered.at(week(9 + j)) == offer.offered[j]
+    }
+  }
+
   ranked = ranking.rank(outlook, supply.prospects())
   expect ranked.map(it => (supply.source(it.prospect.id)?.grower else "", it.credit))
     == @model.ranking(crop)

@@ -114,8 +114,8 @@ pub State is saved_state.Stored {
     kept_has_crates = tx.keeps_rule("at least one crate is signed", has_crates)
     proved require kept_has_crates
 
-    terms_fixed = book_rules.signed_terms_are_fixed(before, after)
-    kept_terms_fixed = tx.keeps_rule("a signed offer doesn't change", terms_fixed)
+    terms_fixed = book_rules.signed_offers_are_kept(before, after)
+    kept_terms_fixed = tx.keeps_rule("a signed offer stays, at its price", terms_fixed)
     proved require kept_terms_fixed
 
     was_open = book_rules.signings_are_of_open_offers(before, after)

@@ -184,8 +184,22 @@ test "the supply is within what's offered and signed, and stays so" {
   expect broken_by_saving(:manager, "open", signed([5, 6, 7], agreed: [0, 2])) is none
   expect broken_by_saving(:manager, "open", ended([0, 6, 7])) == rule
   expect broken_by_saving(:manager, "signed", ended([5, 6])) == rule
+  expect broken_by_saving(:buyer, "signed", signed([5, 6, 6], agreed: [5, 6, 7], seen: 3)) == rule
+}
+
+test "a signed offer can gain crates, and that doesn't change its agreement" {
+  expect broken_by_saving(:buyer, "signed", signed([5, 6, 9], agreed: [5, 6, 7], seen: 3)) is none
   expect broken_by_saving(:manager, "signed", signed([5, 6, 9], agreed: [5, 6, 9], seen: 3))
-    == "a signed offer doesn't change"
+    == "a signing has seen the latest revision"
+}
+
+test "a signed offer keeps its price, and ending it keeps its crates" {
+  rule = "a signed offer stays, at its price"
+  same = signed([5, 6, 7], agreed: [5, 6, 7], seen: 3)
+  dearer = Offer { ..same, terms: Terms { ..same.terms, price: 20 } }
+  expect broken_by_saving(:manager, "signed", dearer) == rule
+  expect broken_by_saving(:manager, "signed", Offer { ..ended([5]), terms: offer_of([5]).terms })
+    == rule
 }
 
 test "at least one crate is signed" {
@@ -205,7 +219,7 @@ test "a signed offer isn't removed, even before its first week" {
   expect broken_by(:manager, db => {
     db.offers.remove(("leeks", "later"))
     db.crops.put("leeks", leeks([50, 50, 50], 8))
-  }) == "a signed offer doesn't change"
+  }) == "a signed offer stays, at its price"
 }
 
 test "the need in a past week doesn't change" {

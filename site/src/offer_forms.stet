@@ -98,6 +98,7 @@ view EditOfferScreen(
   live saved = await Server.offers.form(crop_id, grower_id)
   live supply = await Server.crops.get(crop_id)
   live grower = @supply.source(grower_id)?.grower else ""
+  live is_signed = @supply.source(grower_id)?.stage == :signed
   var draft = Draft.of(@saved)
 
   <title>"{@supply.name} from {@grower}"</title>
@@ -112,21 +113,45 @@ view EditOfferScreen(
     }
   >
     <drafts.Autosave name="offer"/>
-    <div class="fields"><PriceField terms={edit @draft}/></div>
+    if @is_signed {
+      <p class="alert">
+        "This offer is signed, so its price is fixed, and no week can go below what's agreed. Changing it doesn't change the agreement."
+      </p>
+    }
+
+    // A price that was typed before the signing stays open, so that it can be put back.
+    <div class="fields">
+      <PriceField
+        terms={edit @draft}
+        is_fixed={@is_signed and @draft.price.text() == Draft.of(@saved).price.text()}
+      />
+    </div>
     <CratesFields
       terms={edit @draft}
       supply={@supply}
+      agreed={@supply.source(grower_id)?.agreed else Weekly {}}
       save_label="Save"
       back="/crops/{crop_id}/offers/{grower_id}"
     />
   </form>
 }
 
-view PriceField(edit terms: Draft<TermsForm>) {
-  <Field label="Price of a crate in €" inputmode="decimal" value={edit @terms.price}/>
+view PriceField(edit terms: Draft<TermsForm>, is_fixed: Bool = false) {
+  <Field
+    label="Price of a crate in €"
+    inputmode="decimal"
+    readonly={is_fixed}
+    value={edit @terms.price}
+  />
 }
 
-view CratesFields(edit terms: Draft<TermsForm>, supply: Supply, save_label: Str, back: Href) {
+view CratesFields(
+  edit terms: Draft<TermsForm>,
+  supply: Supply,
+  save_label: Str,
+  back: Href,
+  agreed: Weekly = Weekly {},
+) {
   <hgroup>
     <h2>"Crates they could supply in each week"</h2>
     if not supply.crate.is_blank() { <p>"A crate holds {supply.crate}."</p> }
@@ -135,6 +160,7 @@ view CratesFields(edit terms: Draft<TermsForm>, supply: Supply, save_label: Str,
     rows={edit @terms.crates}
     this_week={supply.this_week}
     now={supply.outlook()}
+    agreed={agreed}
     save_label={save_label}
     on.cancel={router.push(back)}
   />

@@ -39,9 +39,9 @@ view OfferScreen(crop_id: Text, grower_id: Text) at "/crops/{crop_id}/offers/{gr
         " · {words.price(@dossier.price)}"
       </p>
     </hgroup>
-    if @dossier.stage.is_open {
+    if @dossier.stage is not :refused {
       <a class="button" href="/crops/{crop_id}/offers/{grower_id}/edit">"Change the offer"</a>
-      if @is_manager {
+      if @is_manager and @dossier.stage.is_open {
         <a class="button primary" href="/crops/{crop_id}/offers/{grower_id}/sign">
           "Review and sign"
         </a>

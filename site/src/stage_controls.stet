@@ -63,7 +63,7 @@ pub view StageControls(dossier: Dossier, is_manager: Bool) {
   if @is_ending {
     <ReasonDialog
       title="End the agreement with {dossier.grower.name}?"
-      detail="Their crates stop counting from this week on. The offer can then be changed and signed again."
+      detail="Their crates stop counting from this week on. The whole offer stays, and can be signed again."
       accept="End it"
       on.close={@is_ending = false}
       on.accept={

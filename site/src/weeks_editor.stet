@@ -3,18 +3,20 @@ import editing { Draft }
 import ../../share/cells
 import ../../share/cells { Cell }
 import ../../share/outlook { Outlook }
-import ../../share/weekly { Crates }
+import ../../share/weekly { Crates, Weekly }
 import ../../share/weeks
 import ../../share/weeks { Week }
 import ./layout { Field }
 import ./words
 
-// This ends a form, and has its buttons. If `now` is given, each week that's short says so.
+// This ends a form, and has its buttons. If `now` is given, each week that's short says so. So
+// does each that has crates `agreed`.
 pub view WeeksEditor(
   edit rows: Draft<List<Cell>>,
   this_week: Week,
   save_label: Str,
   now: Outlook? = none,
+  agreed: Weekly = Weekly {},
   on.cancel,
 ) {
   var run_crates: Crates? = none
@@ -58,6 +60,7 @@ pub view WeeksEditor(
             inputmode="numeric"
             value={edit @rows[i].crates}
           />
+          if agreed.at(week) > 0 { <small>"{agreed.at(week)} agreed"</small> }
           if now is some(outlook) and outlook.shortage_in(week) > 0 {
             <small class="shortage">"{outlook.shortage_in(week)} short"</small>
           }
