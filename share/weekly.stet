@@ -77,6 +77,20 @@ pub fn Weekly.less(self, taken: Weekly) -> Weekly {
   left
 }
 
+// Takes `now`'s figure in each week where that's less than `was`'s, and keeps the other weeks.
+pub fn Weekly.following_cuts(self, was: Weekly, now: Weekly) -> Weekly {
+  claim every week: Week {
+    result.at(week) == if now.at(week) < was.at(week) { now.at(week) } else { @at(week) }
+  }
+
+  var followed = copy self
+  for week, count in was.crates {
+    if now.at(week) < count { followed.set(week, now.at(week)) }
+  }
+
+  followed
+}
+
 // The same crates at the same time of the next year.
 pub fn Weekly.a_year_later(self) -> Weekly {
   var later = Weekly {}

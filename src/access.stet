@@ -81,6 +81,6 @@ pub fn crop_to_plan(db: State, user: User, id: Str) -> Crop {
 
 pub fn check_may_sign(user: User) {
   if not roles.is_manager(user.role) {
-    fail calls.forbidden("Only a manager can sign an agreement or end one.")
+    fail calls.forbidden("Only a manager can sign, amend or end an agreement.")
   }
 }

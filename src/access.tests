@@ -5,7 +5,7 @@ import ./account { joined, signed_in }
 import ./approaches
 import ./book { Profile }
 import ./growers
-import ./helpers { add_crop, add_offer, change_offer, end_now, seen_offer, sign_now }
+import ./helpers { add_crop, add_offer, amend_now, change_offer, end_now, seen_offer, sign_now }
 import ./main { play }
 import ./people { invited }
 import ./reset
@@ -41,6 +41,7 @@ test "only a manager can tell what a buyer's email address is" with scenarios {
     bo.send(Server.approaches.refuse(seen_offer(bo, crop, grower), "No."))
     bo.send(Server.approaches.reopen(seen_offer(bo, crop, grower)))
     expect sign_now(bo, crop, grower) fails e and e.kind is :forbidden
+    expect amend_now(bo, crop, grower, 10, [1]) fails e and e.kind is :forbidden
     expect end_now(bo, crop, grower) fails e and e.kind is :forbidden
   })
 }

@@ -1,4 +1,4 @@
-// Signing an agreement, and ending one. Only a manager does either.
+// Signing an agreement, amending one and ending one. Only a manager does any of those.
 import calls { Seen }
 import server/backend { Now, Tx, User }
 import ../share/cells
@@ -7,7 +7,7 @@ import ../share/supply { Supply }
 import ../share/weekly { Weekly }
 import ../share/weeks
 import ./access
-import ./book { Event, Note, Offer }
+import ./book { Amendment, Event, Note, Offer, Terms }
 import ./calendar
 import ./crops
 import ./history
@@ -15,7 +15,7 @@ import ./offers
 import ./offers { OfferSeen }
 import ./state { State }
 
-// What a manager looks at before they sign.
+// What a manager looks at before they sign or amend.
 export query review(user: User, db: State, now: Now, crop_id: Text, grower_id: Text) -> Supply {
   access.check_may_sign(user)
   _ = access.offer(db, user, crop_id, grower_id)
@@ -66,6 +66,63 @@ export mutation sign(
   history.save(user, edit db, edit tx, crop_id, grower_id, signed, event)
 }
 
+// Replaces an agreement's remaining weeks with `crates`, and returns whether that changed any.
+// `can_still_supply` is about the crates that are cut, so it only has to be given if there are
+// some.
+export mutation amend(
+  user: User,
+  edit db: State,
+  edit tx: Tx,
+  crop_id: Text,
+  grower_id: Text,
+  revision: Seen<Int>,
+  crates: List<Cell>,
+  reason: Note,
+  can_still_supply: Bool?,
+) -> Bool {
+  access.check_may_sign(user)
+  (crop, offer) = (access.crop(db, user, crop_id), access.offer(db, user, crop_id, grower_id))
+  revision.check_unchanged(
+    crop.revision,
+    message: "This crop's supply has changed since you opened this screen. Nothing was amended, so have another look.",
+  )
+  if offer.stage is not :signed { fail calls.invalid("There's no agreement to amend.") }
+
+  this_week = calendar.this_week(tx.now)
+  agreed = agreed_as_typed(offer, crates, tx.now)
+  if agreed.matches(offer.agreed, _ => true) { return false }
+  (was, now) = (offer.agreed.since(this_week), agreed.since(this_week))
+  if now.total() == 0 {
+    fail calls.invalid("To cut everything, end the agreement instead.")
+  }
+
+  is_cut = was.first_above(now, this_week) is not none
+  if is_cut and can_still_supply is none {
+    fail calls.invalid(
+      "Say whether they can still supply the crates that are cut.",
+      field: "can_still_supply",
+    )
+  }
+
+  is_offer_dropped = is_cut and can_still_supply == false
+  offered = if is_offer_dropped {
+    offer.terms.crates.following_cuts(was, now)
+  } else {
+    copy offer.terms.crates
+  }
+
+  amended = Offer {
+    ..offer,
+    terms: Terms { ..offer.terms, crates: offered },
+    agreed,
+    signed_on_revision: revision.value,
+  }
+
+  event = Event.amended(Amendment { was, now, reason, is_offer_dropped })
+  history.save(user, edit db, edit tx, crop_id, grower_id, amended, event)
+  true
+}
+
 // A figure that's above the offer is refused, and never trimmed.
 fn agreed_as_typed(offer: Offer, typed: [Cell], now: Moment) -> Weekly {
   agreed = calendar.retyped(offer.agreed, typed, now)
@@ -77,7 +134,7 @@ fn agreed_as_typed(offer: Offer, typed: [Cell], now: Moment) -> Weekly {
   agreed
 }
 
-// The remaining weeks stop counting as supply, and the offer can be changed and signed again.
+// The remaining weeks stop counting as supply, and the whole offer can be signed again.
 export mutation end(user: User, edit db: State, edit tx: Tx, seen: Seen<OfferSeen>, reason: Note) {
   access.check_may_sign(user)
   OfferSeen { crop_id, grower_id, .. } = seen.value

@@ -7,8 +7,8 @@ import ./account { joined, signed_in }
 import ./book { Talk }
 import ./crops { add_strawberries, charted }
 import ./helpers {
-  add_crop, add_offer, change_offer, figures, march, rename, rename_grower, revision_of, seen_offer,
-  sign_now, sign_part, TwoFarms, typed,
+  add_crop, add_offer, amend_now, change_offer, figures, march, rename, rename_grower, revision_of,
+  seen_offer, sign_now, sign_part, TwoFarms, typed,
 }
 import ./main { play }
 import ./offers { TermsForm }
@@ -28,7 +28,7 @@ test "only a manager signs or ends an agreement, and a signed offer stays signed
     crop = add_crop(manager, "Leeks", 10, [50, 50])
     grower = add_offer(ann, crop, "Bel Air", 10, [7, 8])
     expect sign_now(ann, crop, grower) fails e
-      and e.message == "Only a manager can sign an agreement or end one."
+      and e.message == "Only a manager can sign, amend or end an agreement."
     expect signed_crates(ann, crop) == [0, 0]
 
     sign_now(manager, crop, grower)
@@ -44,7 +44,17 @@ test "only a manager signs or ends an agreement, and a signed offer stays signed
   })
 }
 
-type Meanwhile = own_offer | undone | new_offer | removal | refusal | signing | ending | need | name
+type Meanwhile =
+  | own_offer
+  | undone
+  | new_offer
+  | removal
+  | refusal
+  | signing
+  | amendment
+  | ending
+  | need
+  | name
 
 test "a signing is stopped by any change to that crop's supply" with scenarios {
   play(() => {
@@ -63,6 +73,7 @@ test "a signing is stopped by any change to that crop's supply" with scenarios {
       :removal => ann.send(Server.offers.remove(seen_offer(ann, crop, rival)))
       :refusal => ann.send(Server.approaches.refuse(seen_offer(ann, crop, rival), "No."))
       :signing => sign_now(manager, crop, rival)
+      :amendment => amend_now(manager, crop, supplier, 10, [1])
       :ending => manager.send(Server.agreements.end(seen_offer(ann, crop, supplier), "Frost."))
       :name => rename_grower(ann, grower, "Other farm")
       :need => {
@@ -525,6 +536,6 @@ test "a buyer isn't offered a signing or an ending" with scenarios, test_tabs {
     expect tab.texts(css("tbody td")) == ["W10, 8 Mar", "7", "7", "0"]
       and not tab.is_visible("End the agreement")
     tab.visit("/crops/{crop}/offers/{grower}/sign")
-    expect tab.is_visible("Only a manager can sign an agreement or end one.")
+    expect tab.is_visible("Only a manager can sign, amend or end an agreement.")
   })
 }

@@ -49,7 +49,8 @@ pub data Offer {
   // The crates that count as supply. In the remaining weeks, they're never more than the terms'.
   agreed: Weekly = Weekly {},
 
-  // While it's signed, this is the crop's revision that the manager was looking at.
+  // While it's signed, this is the crop's revision that the manager was looking at when they
+  // signed or last amended it.
   signed_on_revision: Int? = none,
 
   // This is new after each change to the terms or the stage, even one that undoes another.
@@ -61,6 +62,9 @@ pub fn Offer.is_removable(self) -> Bool { @stage is :to_approach and @agreed.is_
 pub type Channel = call | visit | email
 
 pub data Talk { channel: Channel, day: time.Date, note: Note }
+
+// `was` and `now` are the agreed crates in the weeks that then remained.
+pub data Amendment { was: Weekly, now: Weekly, reason: Text, is_offer_dropped: Bool }
 
 // Something that happened to a crop. Its numbers are the crates in the weeks that then remained.
 pub type Event =
@@ -80,6 +84,7 @@ pub type Event =
   | author_renamed(was: Text)
   | repriced  // An offer's price changed, and its crates didn't.
   | signed_out_of(crates: Int, offered: Int, filled: Int)
+  | amended(Amendment)
 
 // Who wrote an entry and whom it's about, as they were at the time. `grower` is blank if it's about
 // the crop as a whole.

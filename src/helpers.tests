@@ -108,6 +108,21 @@ pub fn sign_part(manager: TestClient, crop: Str, grower: Str, first: Int, crates
   )
 }
 
+// Amends for "Frost", from a screen that has only just been opened.
+pub fn amend_now(
+  manager: TestClient,
+  crop: Str,
+  grower: Str,
+  first: Int,
+  crates: [Crates],
+  can_still_supply: Bool? = true,
+) {
+  (revision, cells_typed) = (revision_of(manager, crop), typed(first, crates))
+  _ = manager.send(
+    Server.agreements.amend(crop, grower, revision, cells_typed, "Frost", can_still_supply)
+  )
+}
+
 // Strawberries need 100 crates in each of weeks 10 to 13. Ferme Martin offers 150, 150 and 60 from
 // week 10, at €17.50, and Ferme Dubois offers 30, 50 and 70 from week 11, with no price.
 pub data TwoFarms { crop: Text, martin: Text, dubois: Text }
@@ -124,6 +139,13 @@ pub fn TwoFarms.offering(manager: TestClient) -> TwoFarms {
 pub fn TwoFarms.part_signed(manager: TestClient) -> TwoFarms {
   farms = TwoFarms.offering(manager)
   sign_part(manager, farms.crop, farms.martin, 10, [100, 80, 60])
+  farms
+}
+
+// Martin then offers 45 in week 13 too.
+pub fn TwoFarms.with_late_harvest(manager: TestClient) -> TwoFarms {
+  farms = TwoFarms.part_signed(manager)
+  change_offer(manager, farms.crop, farms.martin, 10, [150, 150, 60, 45])
   farms
 }
 

@@ -87,6 +87,22 @@ pub fn signed_offers_are_kept(before: State, after: State) -> Bool {
   })
 }
 
+// An amendment either leaves the offer alone, or drops it to what's agreed in just the cut weeks.
+pub fn amendments_only_drop_cut_weeks(before: State, after: State) -> Bool {
+  after.offers.all_changes(before.offers, (_, old_offer, new_offer) => {
+    (some(was), some(now)) = (old_offer, new_offer) else return true
+    if was.stage is not :signed or was.agreed == now.agreed or was.terms == now.terms {
+      return true
+    }
+
+    now.terms.crates.matches(now.agreed, week => now.agreed.at(week) < was.agreed.at(week))
+      and now.terms.crates.matches(
+        was.terms.crates,
+        week => now.agreed.at(week) >= was.agreed.at(week),
+      )
+  })
+}
+
 // What gets signed was already in the book, as an open offer with the same crates and price.
 pub fn signings_are_of_open_offers(before: State, after: State) -> Bool {
   after.offers.all_changes(before.offers, (key, old_offer, new_offer) => {
@@ -254,6 +270,25 @@ pub fn agreements_are_reported_truly(before: State, after: State, this_week: Wee
   })
 }
 
+// An entry only tells of an amendment that changed something. It has the remaining weeks' figures
+// from just before and just after, and says whether the offer changed too.
+pub fn amendments_are_reported_truly(before: State, after: State, this_week: Week) -> Bool {
+  after.history.all_changes(before.history, (key, old_entry, new_entry) => {
+    (none, some(stored)) = (old_entry, new_entry) else return true
+    entry = inside(stored) else return false
+    :amended(told) = entry.event else return true
+    offer_key = (key.0, entry.grower_id else return false)
+    (some(was), some(now)) =
+      (before.offers.get(offer_key), after.offers.get(offer_key)) else return false
+    was.stage is :signed
+      and now.stage is :signed
+      and not told.was.matches(told.now, _ => true)
+      and told.was.matches(was.agreed.since(this_week), _ => true)
+      and told.now.matches(now.agreed.since(this_week), _ => true)
+      and told.is_offer_dropped != now.terms.crates.matches(was.terms.crates, _ => true)
+  })
+}
+
 // An entry for an offer that's new, changed or signed has its prices, and no entry has any others.
 pub fn prices_are_reported_truly(before: State, after: State) -> Bool {
   after.history.all_changes(before.history, (key, old_entry, new_entry) => {
@@ -267,7 +302,12 @@ pub fn prices_are_reported_truly(before: State, after: State) -> Bool {
 }
 
 fn needs_prices(event: Event) -> Bool {
-  event is :offered(_) | :offer_changed(..) | :repriced | :signed(..) | :signed_out_of(..)
+  event is :offered(_)
+    | :offer_changed(..)
+    | :repriced
+    | :signed(..)
+    | :signed_out_of(..)
+    | :amended(_)
 }
 
 // Whatever happens to a crop or to one of its offers adds to its history.

@@ -92,7 +92,7 @@ pub State is saved_state.Stored {
     kept_may_sign = tx.keeps_rule("only a manager signs an agreement or ends one", may_sign)
     proved require kept_may_sign
 
-    // The next three together stop a signing from a screen that's out of date.
+    // The next three together stop a signing or an amendment from a screen that's out of date.
     plans_counted = book_rules.new_plans_are_counted(before, after)
     kept_plans_counted = tx.keeps_rule("a new plan is a new revision", plans_counted)
     proved require kept_plans_counted
@@ -117,6 +117,10 @@ pub State is saved_state.Stored {
     terms_fixed = book_rules.signed_offers_are_kept(before, after)
     kept_terms_fixed = tx.keeps_rule("a signed offer stays, at its price", terms_fixed)
     proved require kept_terms_fixed
+
+    only_cuts = book_rules.amendments_only_drop_cut_weeks(before, after)
+    kept_only_cuts = tx.keeps_rule("an amendment only drops the offer in its cut weeks", only_cuts)
+    proved require kept_only_cuts
 
     was_open = book_rules.signings_are_of_open_offers(before, after)
     kept_was_open = tx.keeps_rule("only an open offer is signed, on its own terms", was_open)
@@ -168,6 +172,10 @@ pub State is saved_state.Stored {
     kept_true_reports =
       tx.keeps_rule("an entry has the crates that were signed or lost", true_reports)
     proved require kept_true_reports
+
+    true_figures = book_rules.amendments_are_reported_truly(before, after, this_week)
+    kept_true_figures = tx.keeps_rule("an entry has the figures that were amended", true_figures)
+    proved require kept_true_figures
 
     true_prices = book_rules.prices_are_reported_truly(before, after)
     kept_true_prices = tx.keeps_rule("an entry has the offer's price of its moment", true_prices)

@@ -2,7 +2,7 @@
 // would notice if a rule were weakened or removed. The same works for a rule that you add.
 
 import ../share/weekly { Weekly }
-import ./book { Byline, Event, Plan, Prices, Profile, Terms }
+import ./book { Amendment, Byline, Event, Plan, Prices, Profile, Terms }
 
 // The tests are set in week 10, and the leeks are wanted from week 9.
 const now = Moment.from_ms(68 * 86_400_000)
@@ -215,6 +215,25 @@ test "only an open offer is signed, on its own terms" {
   expect broken_by_saving(:manager, "open", dearer) == rule
 }
 
+test "an amendment is a manager's, from the latest revision, and keeps a crate" {
+  cut = signed([5, 6, 7], agreed: [5, 2, 7])
+  expect broken_by_saving(:manager, "signed", cut) is none
+  expect broken_by_saving(:buyer, "signed", cut) == "only a manager signs an agreement or ends one"
+  expect broken_by_saving(:manager, "signed", Offer { ..cut, signed_on_revision: each(3, 6) })
+    == "a signing has seen the latest revision"
+  expect broken_by_saving(:manager, "signed", signed([5, 6, 7], agreed: [5]))
+    == "at least one crate is signed"
+  expect broken_by_saving(:manager, "signed", signed([5, 6, 7], agreed: [4, 6, 7]))
+    == "the supply in a past week doesn't change"
+}
+
+test "an amendment only drops the offer in its cut weeks" {
+  rule = "an amendment only drops the offer in its cut weeks"
+  expect broken_by_saving(:manager, "signed", signed([5, 2, 3], agreed: [5, 2, 3])) is none
+  offered: List<weekly.Crates> = each([5, 3, 3], [5, 2, 7], [4, 2, 3])
+  expect broken_by_saving(:manager, "signed", signed(offered, agreed: [5, 2, 3])) == rule
+}
+
 test "a signed offer isn't removed, even before its first week" {
   expect broken_by(:manager, db => {
     db.offers.remove(("leeks", "later"))
@@ -354,6 +373,36 @@ test "a signing's entry has its crates out of those offered" {
     prices: Prices { was: none, now: none },
     db => put_counted(edit db, "open", signed([5, 6, 7], agreed: [0, 4])),
   ) == expected
+}
+
+test "an entry has the figures that were amended" {
+  (was, now_agreed) = (Weekly.starting(10, [6, 7]), Weekly.starting(10, [2, 7]))
+  truth = Amendment { was, now: now_agreed, reason: "Frost", is_offer_dropped: true }
+  told = each(
+    truth,
+    Amendment { ..truth, was: Weekly.starting(9, [5, 6, 7]) },
+    Amendment { ..truth, now: Weekly.starting(10, [3, 7]) },
+    Amendment { ..truth, is_offer_dropped: false },
+  )
+
+  rule: Text = "an entry has the figures that were amended"
+  expect broken_by(
+    :manager,
+    recorded_on: ["leeks"],
+    event: :amended(told),
+    about: "signed",
+    prices: Prices { was: none, now: none },
+    db => put_counted(edit db, "signed", signed([5, 2, 7], agreed: [5, 2, 7])),
+  ) == if told == truth { none } else { some(rule) }
+
+  nothing = Amendment { ..truth, now: was, is_offer_dropped: false }
+  expect broken_by(
+    :manager,
+    recorded_on: ["leeks"],
+    event: :amended(nothing),
+    about: "signed",
+    _ => {},
+  ) == rule
 }
 
 test "an entry has the offer's price of its moment" {

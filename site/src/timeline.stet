@@ -1,7 +1,9 @@
 // What has happened to an offer or a crop, newest first.
 import widgets/relative_time { RelativeTime }
 import ../../share/prices { Price }
-import ../../src/book { Channel, Event, Prices }
+import ../../share/weekly
+import ../../share/weeks
+import ../../src/book { Amendment, Channel, Event, Prices }
 import ../../src/history { Happening }
 import ./words
 
@@ -54,6 +56,15 @@ fn deed(happening: Happening) -> Text {
     :reopened => "reopened the approach to {grower}"
     :signed(crates, filled) => "signed {grower} for {words.crates(crates)}{at_price(prices)}, which cut the shortage by {filled.with_commas()}"
     :signed_out_of(crates, offered, filled) => "signed {grower} for {words.crates(crates)} of {offered.with_commas()} offered{at_price(prices)}, which cut the shortage by {filled.with_commas()}"
+    :amended(amendment) => {
+      outcome: Str = if amendment.is_offer_dropped {
+        "dropped to match what was cut"
+      } else {
+        "stayed as it was"
+      }
+
+      "amended the agreement with {grower}: {changed_weeks(amendment)}. The offer {outcome}"
+    }
     :ended(crates, _) => "ended the agreement with {grower}, with {words.crates(crates)} to go"
     :grower_renamed(was) => "renamed {was} to {grower}"
     :author_renamed(was) => "changed their name from {was}"
@@ -63,6 +74,15 @@ fn deed(happening: Happening) -> Text {
 fn difference(was: Int, now: Int) -> Text {
   if was == now { return ", keeping its total of {words.crates(now)}" }
   " to {words.crates(now)} (it was {was.with_commas()})"
+}
+
+// As in "W10 from 100 to 30, W13 from 0 to 45".
+fn changed_weeks(amendment: Amendment) -> Text {
+  Amendment { was, now, .. } = amendment
+  weekly.span([was, now])
+    .filter(week => was.at(week) != now.at(week))
+    .map(week => "{weeks.label(week)} from {was.at(week)} to {now.at(week)}")
+    .join(", ")
 }
 
 // An entry that was saved without prices says nothing about them.
@@ -92,6 +112,7 @@ fn quote(event: Event) -> Text? {
   match event {
     :talked(talk) => Text(talk.note)
     :refused(reason) | :ended(_, reason) => reason
+    :amended(amendment) => amendment.reason
     else => none
   }
 }
