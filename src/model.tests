@@ -2,7 +2,9 @@
 // rules.tests compares the two.
 import ../share/prices { Price }
 import ../share/stages { Stage }
-import ./book { Event, Prices, Talk }
+import ../share/weekly { Crates, Weekly }
+import ../share/weeks { Week }
+import ./book { Amendment, Event, Prices, Talk }
 import ./helpers { march }
 
 pub type Few = Int where 0 <= it <= 6
@@ -28,12 +30,24 @@ pub type Act =
   | sign
   | look_and_sign
   | look_and_sign_part([Few; 4])
+  | amend([Few; 4], can_still_supply: Bool?)
+  | look_and_amend([Few; 4], can_still_supply: Bool?)
   | end
   | rename_grower(Which)
   | rename_self(Which)
 
 pub fn Act.is_a_look(self) -> Bool {
-  self is :open_screen | :look_and_sign | :look_and_sign_part(_)
+  self is :open_screen | :look_and_sign | :look_and_sign_part(_) | :look_and_amend(..)
+}
+
+fn Act.is_for_managers(self) -> Bool {
+  self is :set_need(_)
+    | :sign
+    | :look_and_sign
+    | :look_and_sign_part(_)
+    | :amend(..)
+    | :look_and_amend(..)
+    | :end
 }
 
 // An act that adds, changes or reprices an offer gives it the step's price.
@@ -79,10 +93,7 @@ pub fn a_call() -> Talk { Talk { channel: :call, day: march(1), note: "Keen." } 
 pub fn Model.apply(edit self, step: Step) -> Outcome {
   Step { who, crop, grower, act, .. } = step
   if act.is_a_look() { @crops[crop].is_stale[who] = false }
-  if who == 2 and act is :set_need(_) | :sign | :look_and_sign | :look_and_sign_part(_) | :end {
-    return :forbidden
-  }
-
+  if who == 2 and act.is_for_managers() { return :forbidden }
   match act {
     :open_screen => {}
     :next_week => @week = min(4, @week + 1)
@@ -170,6 +181,22 @@ fn Model.apply_to_offer(edit self, step: Step, was: ModelOffer) -> Outcome {
       if @left(offer.agreed) == 0 { return :invalid }
       :signed_out_of(@left(offer.agreed), @left(was.offered), @credit(crop, offer.agreed))
     }
+    :amend(crates, can_still_supply) | :look_and_amend(crates, can_still_supply)
+        if was.stage is :signed and not @crops[crop].is_stale[who] => {
+      offer.agreed = @retyped(was.agreed, crates)
+      if offer != was and @left(offer.agreed) == 0 { return :invalid }
+      for week in @week..4 {
+        if offer.agreed[week] >= was.agreed[week] { continue }
+        if not (can_still_supply else return :invalid) { offer.offered[week] = offer.agreed[week] }
+      }
+
+      :amended(Amendment {
+        was: @as_saved(was.agreed),
+        now: @as_saved(offer.agreed),
+        reason: "Frost.",
+        is_offer_dropped: offer.offered != was.offered,
+      })
+    }
     :end if was.stage is :signed => {
       offer.stage = :negotiating
       for week in @week..4 { offer.agreed[week] = 0 }
@@ -247,6 +274,16 @@ fn Model.retyped(self, saved: [Int; 4], typed: [Few; 4]) -> [Int; 4] {
 
 // The crates in the remaining weeks.
 pub fn Model.left(self, crates: [Int; 4]) -> Int { crates[@week..].sum() }
+
+// The remaining weeks, as an entry has them.
+fn Model.as_saved(self, crates: [Int; 4]) -> Weekly {
+  var saved = Map<Week, Crates>()
+  for i in @week..4 {
+    if crates[i] > 0 { saved[helpers.week(9 + i)] = crates[i] }
+  }
+
+  Weekly { crates: saved }
+}
 
 pub fn Model.signed(self, crop: Which, week: Int) -> Int {
   @crops[crop].offers.sum(offer => if offer is some(made) { made.agreed[week] } else { 0 })

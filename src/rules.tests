@@ -106,6 +106,12 @@ fn Trial.send(self, step: Step) {
       person.send(Server.agreements.sign(crop, grower, screen, @whole_offer(step)))
     :look_and_sign_part(crates) =>
       person.send(Server.agreements.sign(crop, grower, screen, typed(9, as_crates(crates))))
+    :amend(crates, can_still_supply) | :look_and_amend(crates, can_still_supply) => {
+      figures = typed(9, as_crates(crates))
+      _ = person.send(
+        Server.agreements.amend(crop, grower, screen, figures, "Frost.", can_still_supply)
+      )
+    }
     :end => person.send(Server.agreements.end(@seen(step), "Frost."))
     :rename_grower(choice) => rename_grower(person, grower, model.grower_name(step.grower, choice))
     :rename_self(choice) => rename(person, model.person_name(choice))
@@ -190,7 +196,8 @@ test "the server agrees with the model after any steps" (steps: [Step; 30]) with
   })
 }
 
-// With one crop and fewer kinds of step, an offer is often signed, ended and signed again.
+// With one crop and fewer kinds of step, an offer is often signed, amended, ended and signed
+// again.
 test "the server agrees with the model through a season of signings" (
   choices: [(Which, Which, u8, [Few; 4], Which?); 30],
 ) with scenarios {
@@ -201,7 +208,8 @@ test "the server agrees with the model through a season of signings" (
     acts: List<Act> = [
       :look_and_sign, :end, :next_week, :sign, :open_screen, :change(crates), :move(:to_approach),
       :remove, :add(crates), :refuse, :reopen, :look_and_sign, :end, :reprice,
-      :look_and_sign_part(part),
+      :look_and_sign_part(part), :look_and_amend(part, true), :look_and_amend(part, false),
+      :amend(part, true), :look_and_amend(crates, none),
     ]
 
     Step { who, crop: 0, grower, act: acts[Int(choice) % acts.size], price_choice }
@@ -233,6 +241,7 @@ test "the server agrees with the model, whatever comes between a look and a sign
     :rename_grower(1),
     :rename_self(0),
     :look_and_sign,
+    :look_and_amend([2, 1, 2, 0], false),
     :next_week,
     :end,
   ]
@@ -245,6 +254,29 @@ test "the server agrees with the model, whatever comes between a look and a sign
       Step { who, crop, grower, act, price_choice: if act is :reprice { 1 } else { none } },
       Step { ..by_manager, act: :sign },
       Step { ..by_manager, act: :end },
+    ]))
+  })
+}
+
+// The amendments go down and up by turns, so that each has something to change.
+test "the server agrees with the model, whatever comes between a look and an amendment"
+    with scenarios {
+  set_time_limit(5m)
+  acts: List<Act> = [
+    :talk, :change([3, 6, 3, 4]), :reprice, :change([0, 6, 3, 4]), :set_need([6, 0, 2, 4]),
+    :take_over, :rename_grower(1), :look_and_amend([2, 1, 0, 3], false), :rename_self(0),
+    :look_and_sign_part([1, 1, 0, 0]), :next_week, :refuse, :end, :look_and_sign,
+  ]
+  (who, crop, grower) = (Who(each(1, 2)), Which(each(0, 1)), Which(each(0, 1)))
+  play(() => {
+    var trial = Trial.start()
+    by_manager = Step { who: 0, crop: 0, grower: 0, act: :open_screen }
+    trial.make(Step { ..by_manager, act: :look_and_sign })
+    trial.run(acts.flat_map(act => [
+      by_manager,
+      Step { who, crop, grower, act, price_choice: if act is :reprice { 1 } else { none } },
+      Step { ..by_manager, act: :amend([1, 0, 0, 1], true) },
+      Step { ..by_manager, act: :look_and_amend([2, 1, 0, 2], none) },
     ]))
   })
 }
