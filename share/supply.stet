@@ -67,6 +67,29 @@ pub fn Supply.outlook(self, also_shown: Weekly = Weekly {}) -> Outlook {
   Outlook.of(shown, @need, agreements, @this_week)
 }
 
+// The outlook with the other agreements alone, from this week on.
+pub fn Supply.outlook_without(self, grower_id: Str, also_shown: Weekly) -> Outlook {
+  claim every balance in result.balances {
+    balance.need == @need.at(balance.week)
+      and balance.is_over == (balance.week < @this_week)
+      and balance.signed == @sources.sum(source => {
+        if source.grower_id == grower_id and not balance.is_over {
+          0
+        } else {
+          Int(source.agreed.at(balance.week))
+        }
+      })
+  }
+
+  sources = @sources.map(source => if source.grower_id == grower_id {
+    Source { ..source, agreed: source.agreed.replaced_from(@this_week, Weekly {}) }
+  } else {
+    copy source
+  })
+
+  Supply { ..self, sources }.outlook(also_shown: also_shown)
+}
+
 pub fn Supply.prospects(self) -> List<Prospect> {
   claim result.map(prospect => prospect.id)
     == @sources

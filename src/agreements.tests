@@ -524,7 +524,7 @@ test "a change that overtakes the press on Sign stops it" with scenarios, test_t
   })
 }
 
-test "a buyer isn't offered a signing or an ending" with scenarios, test_tabs {
+test "a buyer isn't offered a signing, an amendment or an ending" with scenarios, test_tabs {
   play(() => {
     (manager, ann) = (signed_in("admin"), joined("ann"))
     crop = add_crop(manager, "Leeks", 10, [50])
@@ -535,7 +535,8 @@ test "a buyer isn't offered a signing or an ending" with scenarios, test_tabs {
     expect becomes_true(5s, () => not tab.is_visible("Record a refusal"))
     expect tab.texts(css("tbody td")) == ["W10, 8 Mar", "7", "7", "0"]
       and not tab.is_visible("End the agreement")
-    tab.visit("/crops/{crop}/offers/{grower}/sign")
+    expect not tab.is_visible("Amend the agreement")
+    tab.visit("/crops/{crop}/offers/{grower}/{each("sign", "amend")}")
     expect tab.is_visible("Only a manager can sign, amend or end an agreement.")
   })
 }

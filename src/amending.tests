@@ -1,11 +1,13 @@
 import calls { Edit }
 import tasks
-import test_tabs { css }
-import server/scenarios { kill, start, wait }
+import test_tabs { BrowserTab, css }
+import server/scenarios { becomes_true, kill, move_clock, start, TestClient, wait }
 import ./account { joined, signed_in }
 import ./agreements
 import ./crops
-import ./helpers { amend_now, revision_of, TwoFarms, typed }
+import ./helpers {
+  amend_now, crop_named, end_now, figures, play_whole_book, revision_of, sign_now, TwoFarms, typed,
+}
 import ./main { play }
 import ./offers { TermsForm }
 import ./people { invited }
@@ -134,5 +136,169 @@ test "an amendment is saved once, through a crash, a failing disk or a restart" 
     expect same_call.send(frost)
     expect farms.crates(manager, martin) == ([30, 150, 60, 0], [30, 80, 60, 0])
     expect manager.send(Server.crops.changes_since(crop, opened.value)).size == 1
+  })
+}
+
+// ## Through the page
+
+const save = "Save the amendment"
+const still_supplied = "Yes, keep them on offer"
+const not_supplied = "No, drop the offer to what's agreed in those weeks"
+
+fn open_amending(manager: TestClient, crop: Str, grower: Str) -> BrowserTab {
+  tab = manager.open_tab("/crops/{crop}/offers/{grower}")
+  tab.click("Amend the agreement")
+  tab
+}
+
+test "a manager cuts a week after a frost, which stops a signing that's open"
+    with scenarios, test_tabs {
+  can_still_supply = each(false, true)
+  play(() => {
+    manager = signed_in("admin")
+    farms = TwoFarms.with_late_harvest(manager)
+    TwoFarms { crop, martin, dubois } = farms
+    signing = invited("bo", :manager).0.open_tab("/crops/{crop}/offers/{dubois}/sign")
+    tab = open_amending(manager, crop, martin)
+    expect figures(tab) == ["100", "80", "60", "0"] and not tab.is_visible(still_supplied)
+    tab.type("Crates in W10, 8 Mar", "30")
+    expect tab.texts(css(".stats dd"))[4..7] == ["230", "from 160 now", "€2,975.00"]
+
+    tab.click(save)
+    expect tab.attribute("Why", "aria-invalid") == "true"
+    tab.type("Why", "Frost")
+    tab.click(save)
+    expect tab.texts(css(".field-error"))
+      == ["Say whether they can still supply the crates that are cut."]
+    tab.click(if can_still_supply { still_supplied } else { not_supplied })
+    wait(3s)
+    tab.reload()
+    tab.set_network(each(:ok, :lost_reply(1)))
+    tab.click(save)
+    expect becomes_true(40s, () => tab.is_visible("The agreement with Ferme Martin is amended."))
+    expect tab.texts(css(".stats dd"))[0] == "230"
+    expect farms.crates(manager, martin)
+      == ([if can_still_supply { 150 } else { 30 }, 150, 60, 45], [30, 80, 60, 0])
+
+    wait(3s)
+    expect signing.is_disabled("Sign the agreement")
+      and signing.texts(css("blockquote")) == ["Frost"]
+    expect signing.has_text(css(".what"), "Ferme Martin: W10 from 100 to 30.")
+
+    tab.visit("/crops/{crop}/offers/{martin}/amend")
+    expect figures(tab) == ["30", "80", "60", "0"] and tab.value("Why") == ""
+  })
+}
+
+test "an amendment waits for another look, and keeps its figures" with scenarios, test_tabs {
+  play(() => {
+    manager = signed_in("admin")
+    farms = TwoFarms.with_late_harvest(manager)
+    tab = open_amending(manager, farms.crop, farms.martin)
+    tab.type("Crates in W11, 15 Mar", "100")
+    tab.type("Crates in W13, 29 Mar", "45")
+    tab.type("Why", "Late harvest")
+    sign_now(invited("bo", :manager).0, farms.crop, farms.dubois)
+    wait(3s)
+    for _ in 0..2 {
+      expect tab.is_disabled(save) and figures(tab) == ["100", "100", "60", "45"]
+      tab.reload()
+    }
+
+    tab.click("I've had another look")
+    expect tab.is_visible("305 crates for €5,337.50, of which 55 crates and €962.50 are surplus.")
+    tab.click("Only what's short")
+    expect figures(tab) == ["100", "70", "50", "30"]
+    expect tab.has_text(css("legend"), "cut in W11–W12?")
+    tab.click(still_supplied)
+    tab.click(save)
+    expect farms.crates(manager, farms.martin) == ([150, 150, 60, 45], [100, 70, 50, 30])
+    expect tab.texts(css(".stats dd"))[0] == "0" and tab.count(css(".ranking li")) == 0
+  })
+}
+
+test "an amendment doesn't undo another manager's cut in a week that it left alone"
+    with scenarios, test_tabs {
+  play(() => {
+    manager = signed_in("admin")
+    farms = TwoFarms.part_signed(manager)
+    tab = open_amending(manager, farms.crop, farms.martin)
+    tab.type("Crates in W11, 15 Mar", "100")
+    tab.type("Why", "More")
+    tab.set_network(:late_request(2s))
+    tab.click(save)
+    amend_now(manager, farms.crop, farms.martin, 10, [30, 90, 60])
+    wait(10s)
+    expect tab.has_text(css("main"), "Nothing was amended, so have another look.")
+    tab.set_network(:ok)
+    tab.reload()
+    tab.click("I've had another look")
+    tab.click(save)
+    expect farms.crates(manager, farms.martin).1 == [30, 100, 60, 0]
+  })
+}
+
+test "a week that ends while an amendment is typed stays as it was" with scenarios, test_tabs {
+  is_reloaded = each(false, true)
+  play(() => {
+    farms = TwoFarms.with_late_harvest(signed_in("admin"))
+    move_clock(325h + 58m)  // It's now 23:58 on the Sunday of week 10 in France.
+    manager = signed_in("admin")
+    tab = open_amending(manager, farms.crop, farms.martin)
+    tab.type("Crates in W10, 8 Mar", "50")
+    tab.type("Crates in W11, 15 Mar", "100")
+    tab.click(not_supplied)
+    tab.type("Why", "Frost")
+    wait(3m)
+    if is_reloaded { tab.reload() }
+    tab.click(save)
+    expect farms.crates(manager, farms.martin) == ([0, 150, 60, 45], [100, 100, 60, 0])
+    tab.click("History")
+    expect tab.texts(css(".what"))[0]
+      == "Manager amended the agreement with Ferme Martin: W11 from 80 to 100. The offer stayed as it was."
+
+    end_now(manager, farms.crop, farms.martin)
+    expect farms.crates(manager, farms.martin) == ([0, 150, 60, 45], [100, 0, 0, 0])
+    tab.visit("/crops/{farms.crop}")
+    expect tab.texts(css(".ranking .badge"))[0] == "Negotiating"
+      and tab.texts(css(".credit b"))[0] == "205"
+  })
+}
+
+test "the amending screen says when there's nothing left, no change or no agreement"
+    with scenarios, test_tabs {
+  play(() => {
+    manager = signed_in("admin")
+    TwoFarms { crop, martin, .. } = TwoFarms.part_signed(manager)
+    tab = open_amending(manager, crop, martin)
+    tab.type("Why", "Checking")
+    tab.click(save)
+    expect tab.is_visible("The remaining weeks are as they were, so nothing was recorded.")
+
+    tab.visit("/crops/{crop}/offers/{martin}/amend")
+    for label in ["W10, 8 Mar", "W11, 15 Mar", "W12, 22 Mar"] { tab.type("Crates in {label}", "0") }
+    expect tab.is_disabled(save) and tab.is_visible("To cut everything, end the agreement instead.")
+    end_now(manager, crop, martin)
+    wait(3s)
+    expect tab.has_text(css("main"), "There's no agreement to amend.") and not tab.is_visible(save)
+  })
+}
+
+test "an agreement that an earlier release saved can be amended" with scenarios, test_tabs {
+  (name, grower, week_label, was) = each(
+    ("Strawberries", "sample-bel_air", "W16, 19 Apr", 75),
+    ("Tomatoes", "sample-goulaine", "W38, 20 Sep", 32),
+  )
+  play_whole_book(() => {
+    manager = signed_in("admin")
+    crop = crop_named(manager, name)
+    shortage = manager.send(Server.crops.get(crop)).outlook().shortage()
+    tab = open_amending(manager, crop, grower)
+    expect tab.value("Crates in {week_label}") == "{was}"
+    tab.type("Crates in {week_label}", "10")
+    tab.click(not_supplied)
+    tab.type("Why", "Hail")
+    tab.click(save)
+    expect tab.texts(css(".stats dd"))[0] == (shortage + was - 10).with_commas()
   })
 }

@@ -4,6 +4,7 @@ import calls { CallError }
 import site
 import ./layout { Layout }
 import ./account_screen
+import ./amending_screen
 import ./approaches_screen
 import ./cover { Cover }
 import ./crop_screen

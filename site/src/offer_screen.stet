@@ -45,6 +45,10 @@ view OfferScreen(crop_id: Text, grower_id: Text) at "/crops/{crop_id}/offers/{gr
         <a class="button primary" href="/crops/{crop_id}/offers/{grower_id}/sign">
           "Review and sign"
         </a>
+      } else if @is_manager {
+        <a class="button primary" href="/crops/{crop_id}/offers/{grower_id}/amend">
+          "Amend the agreement"
+        </a>
       }
     }
   </header>

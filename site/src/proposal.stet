@@ -11,7 +11,14 @@ import ../../share/weeks { Week }
 pub data Typed { key week: Week, text: Text }
 
 // `short` is what the other agreements leave short, and `useful` is how much of that is on offer.
-pub data Figure { key week: Week, text: Text, offered: Crates, short: Int, useful: Int }
+pub data Figure {
+  key week: Week,
+  text: Text,
+  offered: Crates,
+  agreed: Crates,
+  short: Int,
+  useful: Int,
+}
 
 pub fn Figure.problem(self) -> Text? {
   crates = crates_in(@text) else return "Enter 0 to {@offered}."
@@ -32,12 +39,13 @@ pub fn Proposal.of(supply: Supply, source: Source, typed: [Typed]) -> Proposal {
     if row.week >= supply.this_week and crates_in(row.text) != 0 { shown.set(row.week, 1) }
   }
 
-  others = supply.outlook(also_shown: shown)
+  others = supply.outlook_without(source.grower_id, shown)
   start = source.listed(supply.this_week)
   figures = others.remaining().map(balance => Figure {
     week: balance.week,
     text: typed.first_where(row => row.week == balance.week)?.text else "{start.at(balance.week)}",
     offered: source.offered.at(balance.week),
+    agreed: source.agreed.at(balance.week),
     short: balance.shortage(),
     useful: balance.credit(source.offered),
   })
@@ -55,5 +63,11 @@ pub fn Proposal.cells(self) -> List<Cell> {
 }
 
 pub fn Proposal.crates(self) -> Weekly { cells.to_weekly(@cells()) }
+
+pub fn Proposal.cut_weeks(self) -> List<Week> {
+  @figures
+    .filter(figure => crates_in(figure.text) is some(crates) and crates < figure.agreed)
+    .map(figure => figure.week)
+}
 
 pub fn Proposal.surplus(self) -> Int { @crates().total() - @others.credit(@crates()) }

@@ -75,6 +75,7 @@ view FigureField(figure: Figure, on.enter: Text) {
       } else {
         <small>"{figure.offered} offered"</small>
       }
+      if figure.agreed > 0 { <small>"{figure.agreed} agreed"</small> }
       if figure.offered > 0 and figure.short > 0 {
         <small class="shortage">"{figure.short} short"</small>
       }

@@ -6,12 +6,11 @@ import router
 import widgets/toasts
 import ../../share/supply { Source, Supply }
 import ../../src/agreements
-import ../../src/crops
 import ./layout { Shell }
 import ./parts { SampleMark }
 import ./proposal { Proposal, Typed }
 import ./proposal_parts { obstacle, ProposalFields, ProposalImpact, rows_of }
-import ./timeline { Timeline }
+import ./second_look { SecondLook }
 
 // A screen loses its vars at a reload, or if its query is refused for a while. So `seen` keeps the
 // reviewed revision in the address.
@@ -60,19 +59,6 @@ view SigningScreen(
     <SecondLook crop_id={crop_id} reviewed={@reviewed} on.done={@reviewed = @supply.revision}/>
   }
   <SigningForm supply={@supply} source={source} reviewed={@reviewed}/>
-}
-
-view SecondLook(crop_id: Text, reviewed: Int, on.done) {
-  live changes = Server.crops.changes_since(crop_id, reviewed)
-
-  <div class="second-look stack" role="alert">
-    <h2>"The supply has changed since you opened this screen"</h2>
-    <Timeline happenings={@changes else []}/>
-    <div class="row">
-      <button on.click={on.done()}>"I've had another look"</button>
-      <span>"The figures below are up to date."</span>
-    </div>
-  </div>
 }
 
 view SigningForm(supply: Supply, source: Source, reviewed: Int) {
