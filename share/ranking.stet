@@ -2,7 +2,7 @@
 import ./outlook { Outlook }
 import ./weekly { Weekly }
 
-// A grower who hasn't signed or refused. `offered` has only the remaining weeks.
+// A grower who could supply more. `offered` has only their unsigned crates in the remaining weeks.
 pub data Prospect { id: Text, offered: Weekly }
 
 pub data Ranked { prospect: Prospect, credit: Int }

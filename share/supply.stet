@@ -90,22 +90,27 @@ pub fn Supply.outlook_without(self, grower_id: Str, also_shown: Weekly) -> Outlo
   Supply { ..self, sources }.outlook(also_shown: also_shown)
 }
 
+// Those who haven't signed or refused, and those who have signed and whose spare crates would
+// remove any shortage.
 pub fn Supply.prospects(self) -> List<Prospect> {
-  claim result.map(prospect => prospect.id)
-    == @sources
-      .filter(source => source.stage is not (:signed | :refused))
-      .map(source => source.grower_id)
-  claim result.map(prospect => prospect.offered)
-    == @sources
-      .filter(source => source.stage is not (:signed | :refused))
-      .map(source => source.offered)
+  spec ranked = @sources.filter(source => {
+    source.stage is not (:signed | :refused)
+      or (source.stage is :signed and @outlook().credit(source.spare()) > 0)
+  })
 
+  claim result.map(prospect => prospect.id) == ranked.map(source => source.grower_id)
+  claim result.map(prospect => prospect.offered) == ranked.map(source => source.spare())
+
+  now = @outlook()
   @sources
-    .filter(source => source.stage.is_open)
-    .map(source => Prospect { id: source.grower_id, offered: source.offered })
+    .filter(
+      source => source.stage.is_open or (source.stage is :signed and now.credit(source.spare()) > 0)
+    )
+    .map(source => Prospect { id: source.grower_id, offered: source.spare() })
 }
 
-// The outlook if these growers signed too. One who has since signed or refused makes no difference.
+// The outlook if these growers' unsigned crates were signed too. One who is no longer ranked makes
+// no difference.
 pub fn Supply.outlook_with(self, grower_ids: [Text]) -> Outlook {
   var trial = @outlook()
   for prospect in @prospects() {

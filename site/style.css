@@ -57,6 +57,7 @@ fieldset[name=code] { display: contents }
 .ranking .summary { flex: 1; min-width: 0 }
 .list a { color: inherit; font-weight: 550; text-decoration: none }
 .list a:hover { text-decoration: underline }
+a.amend, .list a.amend { font-size: .8125rem; font-weight: 550; color: var(--primary); text-decoration: underline }
 .ranking .summary small { white-space: normal }
 .credit { flex: none; width: 6.5rem; text-align: end }
 .credit b { display: block; font-size: 1.25rem; line-height: 1.2; font-variant-numeric: tabular-nums }

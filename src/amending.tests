@@ -179,6 +179,15 @@ test "a manager cuts a week after a frost, which stops a signing that's open"
     expect tab.texts(css(".stats dd"))[0] == "230"
     expect farms.crates(manager, martin)
       == ([if can_still_supply { 150 } else { 30 }, 150, 60, 45], [30, 80, 60, 0])
+    expect (
+      tab.texts(css(".summary a:first-child")).join(", "),
+      tab.texts(css(".credit b")).join(", "),
+    )
+      == if can_still_supply {
+        ("Ferme Martin, Ferme Dubois", "135, 130")
+      } else {
+        ("Ferme Dubois, Ferme Martin", "130, 65")
+      }
 
     wait(3s)
     expect signing.is_disabled("Sign the agreement")

@@ -1,7 +1,7 @@
 import test_tabs { BrowserTab, css }
 import server/scenarios { TestClient, becomes_true, wait }
 import ./account { joined, signed_in }
-import ./helpers { add_crop, add_offer, seen_offer, sign_now, typed }
+import ./helpers { add_crop, add_offer, change_offer, seen_offer, sign_now, TwoFarms, typed }
 import ./book { Profile }
 import ./growers
 import ./overview
@@ -110,6 +110,63 @@ test "the shortlist can be tried on the chart, and says what it leaves" with sce
     expect tab.texts(css(".need-line b")) == ["80"] and tab.is_checked("Try Peak on the chart")
     tab.click("Clear")
     expect tab.texts(css(".need-line b")) == ["80", "30", "100"]
+  })
+}
+
+test "a signed grower is ranked on their spare crates alone" with scenarios, test_tabs {
+  play(() => {
+    ann = joined("ann")
+    TwoFarms { crop, martin, .. } = TwoFarms.part_signed(signed_in("admin"))
+    tab = ann.open_tab("/crops/{crop}")
+    expect tab.texts(css(".ranking a")) == ["Ferme Dubois", "Ferme Martin"]
+    expect tab.texts(css(".ranking .badge")) == ["To approach", "Signed"]
+    expect tab.texts(css(".credit b")) == ["130", "20"]
+    expect tab.texts(css(".credit small")) == ["of 150 offered", "of 120 spare"]
+    expect tab.texts(css(".summary small"))[1] == "Helps in W11"
+    expect tab.texts(css(".shortlist li")) == ["Ferme Dubois +130"]
+    expect tab.has_text(css(".shortlist"), "leave 30 crates short")
+
+    change_offer(ann, crop, martin, 10, [150, 150, 60, 45])
+    wait(3s)
+    expect tab.texts(css(".stats dd"))[0] == "160" and tab.texts(css(".credit b")) == ["130", "65"]
+    expect tab.texts(css(".shortlist li")) == ["Ferme Dubois +130", "Ferme Martin Signed +30"]
+    expect tab.is_visible("That would cover every remaining week.")
+
+    tab.click("Try Ferme Martin on the chart")
+    expect tab.has_text(
+      css(".trial"),
+      "With the spare crates of 1 signed grower: 65 crates filled, 95 still short.",
+    )
+    expect tab.count(
+      css(".week[aria-label='W11, 15 Mar: 100 wanted, 80 signed, 70 more if signed']")
+    ) == 1
+    tab.click("Try these on the chart")
+    expect tab.has_text(
+      css(".trial"),
+      "With 1 more grower and the spare crates of 1 signed grower: 160 crates filled, 0 still short.",
+    )
+
+    change_offer(ann, crop, martin, 10, [150, 80, 60, 45])
+    expect becomes_true(5s, () => tab.texts(css(".credit b")) == ["130", "45"])
+    tab.visit("/growers/{martin}")
+    expect tab.texts(css(".credit b")) == ["45"]
+    tab.visit("/approaches")
+    expect tab.texts(css("tbody td:last-child")) == ["130", "45"]
+  })
+}
+
+test "wherever a signed grower is ranked, only a manager is led to amending"
+    with scenarios, test_tabs {
+  (is_overview, list) = each((true, ".ranking"), (false, ".ranking"), (false, ".shortlist"))
+  play(() => {
+    manager = signed_in("admin")
+    crop = TwoFarms.with_late_harvest(manager).crop
+    address: Text = if is_overview { "/" } else { "/crops/{crop}" }
+    hers = joined("ann").open_tab(address)
+    expect hers.texts(css("{list} .badge")).has("Signed") and hers.count(css(".amend")) == 0
+    tab = manager.open_tab(address)
+    tab.click(css("{list} .amend"))
+    expect tab.texts(css("h1")) == ["Amend the agreement with Ferme Martin for Strawberries"]
   })
 }
 

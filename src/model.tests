@@ -301,13 +301,19 @@ fn Model.credit(self, crop: Which, crates: [Int; 4]) -> Int {
   credit
 }
 
-// Each unsigned grower's name and credit, best first.
+// Each ranked grower's name and credit, best first.
 pub fn Model.ranking(self, crop: Which) -> List<(Text, Int)> {
   var rows = List<(Int, Int, Text)>()
   for grower in 0..2 {
     offer = @crops[crop].offers[grower] else continue
-    if offer.stage is :signed | :refused { continue }
-    rows.push((-@credit(crop, offer.offered), @left(offer.offered), @growers[grower]))
+    var unsigned = copy offer.offered
+    if offer.stage is :signed {
+      for week in @week..4 { unsigned[week] -= offer.agreed[week] }
+    }
+
+    credit = @credit(crop, unsigned)
+    if offer.stage is :refused or (offer.stage is :signed and credit == 0) { continue }
+    rows.push((-credit, @left(unsigned), @growers[grower]))
   }
 
   rows.sorted().map(row => (row.2, -row.0))

@@ -8,7 +8,7 @@ import ../../share/supply { Source, Supply }
 import ../../share/weeks
 import ./words
 
-// `credit` is none for a grower who has signed or refused.
+// `credit` is none for a grower who isn't ranked.
 pub data Approach {
   key id: Text,
   crop_id: Text,
@@ -35,13 +35,16 @@ pub fn approaches(supplies: [Supply]) -> List<Approach> {
   var all = List<Approach>()
   for supply in supplies {
     now = supply.outlook()
-    for ranked in ranking.rank(now, supply.prospects()) {
+    prospects = supply.prospects()
+    for ranked in ranking.rank(now, prospects) {
       source = supply.source(ranked.prospect.id) else panic("each prospect is a source")
       all.push(approach(supply, now, source, ranked.credit))
     }
 
     for source in supply.sources {
-      if not source.stage.is_open { all.push(approach(supply, now, source, none)) }
+      if not prospects.any(it => it.id == source.grower_id) {
+        all.push(approach(supply, now, source, none))
+      }
     }
   }
 
@@ -61,7 +64,7 @@ fn approach(supply: Supply, now: Outlook, source: Source, credit: Int?) -> Appro
     buyer: source.buyer,
     follow_up: source.follow_up,
     credit,
-    weeks_helped: weeks.runs_label(now.weeks_helped(source.offered)),
+    weeks_helped: weeks.runs_label(now.weeks_helped(source.spare())),
   }
 }
 

@@ -3,10 +3,10 @@ import ../../share/ranking
 import ../../share/stages { Stage }
 import ../../share/supply { Supply }
 import ../../share/weeks
-import ./parts { SampleMark }
+import ./parts { AmendLink, SampleMark, StageBadge }
 import ./words
 
-pub view ShortlistPanel(supply: Supply, on.show: List<Text>) {
+pub view ShortlistPanel(supply: Supply, is_manager: Bool, on.show: List<Text>) {
   live chosen = ranking.shortlist(supply.outlook(), supply.prospects())
   live unfilled = @chosen.rest.shortage()
 
@@ -20,6 +20,17 @@ pub view ShortlistPanel(supply: Supply, on.show: List<Text>) {
             if supply.source(pick.prospect.id) is some(source) {
               {source.grower}
               <SampleMark is_sample={source.is_sample}/>
+              if source.stage is :signed {
+                " "
+                <StageBadge stage={:signed}/>
+                if is_manager {
+                  <AmendLink
+                    crop_id={supply.crop_id}
+                    grower_id={source.grower_id}
+                    grower={source.grower}
+                  />
+                }
+              }
             }
             <b>" +{pick.credit.with_commas()}"</b>
           </li>

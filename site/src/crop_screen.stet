@@ -1,7 +1,7 @@
 // One crop's season, and who could fill the rest of it.
 import widgets/tabs
 import ../../share/outlook { Outlook, percent_covered }
-import ../../share/supply { Supply }
+import ../../share/supply { Source, Supply }
 import ../../share/weeks
 import ../../src/account
 import ../../src/crops
@@ -27,7 +27,8 @@ view CropScreen(id: Text, edit part: Part = :growers) at "/crops/{id}" in Shell 
   var tried: List<Text> = []
   live now = @supply.outlook()
   live trial = @supply.outlook_with(@tried)
-  live tried_count = @supply.prospects().count(prospect => @tried.has(prospect.id))
+  live tried_sources =
+    @supply.prospects().filter(it => @tried.has(it.id)).filter_map(it => @supply.source(it.id))
 
   <title>{@supply.name}</title>
   <header>
@@ -53,8 +54,8 @@ view CropScreen(id: Text, edit part: Part = :growers) at "/crops/{id}" in Shell 
   }
   <SupplyChart now={@now} trial={@trial} this_week={@supply.this_week}/>
   <p class="trial row" role="status">
-    if @tried_count > 0 {
-      "With {@tried_count.with_noun("more grower", "more growers")}: {words.crates(@now.shortage() - @trial.shortage())} filled, {@trial.shortage().with_commas()} still short."
+    if not @tried_sources.is_empty() {
+      "With {whom(@tried_sources)}: {words.crates(@now.shortage() - @trial.shortage())} filled, {@trial.shortage().with_commas()} still short."
       <button class="small" on.click={@tried = []}>"Clear"</button>
     } else if @part is :growers and not @supply.prospects().is_empty() {
       <span class="muted">"Tick any of the growers below to try them on the chart."</span>
@@ -71,19 +72,36 @@ view CropScreen(id: Text, edit part: Part = :growers) at "/crops/{id}" in Shell 
   </tabs.Tabs>
   <tabs.Panel id="crop">
     match @part {
-      :growers => <Growers supply={@supply} tried={edit @tried}/>
+      :growers => <Growers supply={@supply} is_manager={@is_manager} tried={edit @tried}/>
       :weeks => <WeekTable supply={@supply}/>
       :history => <History id={id}/>
     }
   </tabs.Panel>
 }
 
-view Growers(supply: Supply, edit tried: List<Text>) {
+// As in "2 more growers and the spare crates of 1 signed grower".
+fn whom(tried: [Source]) -> Text {
+  signed = tried.count(source => source.stage is :signed)
+  var parts = List<Text>()
+  if tried.size > signed {
+    parts.push((tried.size - signed).with_noun("more grower", "more growers"))
+  }
+
+  if signed > 0 {
+    parts.push("the spare crates of {signed.with_noun("signed grower", "signed growers")}")
+  }
+
+  parts.join(" and ")
+}
+
+view Growers(supply: Supply, is_manager: Bool, edit tried: List<Text>) {
   <div class="columns">
-    <div class="wide stack"><RankingList supply={supply} tried={edit @tried}/></div>
+    <div class="wide stack">
+      <RankingList supply={supply} is_manager={is_manager} tried={edit @tried}/>
+    </div>
     <div class="stack">
       if not supply.is_over() {
-        <ShortlistPanel supply={supply} on.show={@tried = value}/>
+        <ShortlistPanel supply={supply} is_manager={is_manager} on.show={@tried = value}/>
       }
       <SettledPanel supply={supply} stage={:signed}/>
       <SettledPanel supply={supply} stage={:refused}/>

@@ -55,8 +55,13 @@ view OfferRow(grower_id: Text, offer: GrowerOffer) {
       <StageBadge stage={offer.stage}/>
       <small>{words.delivery(offer.listed)}</small>
     </div>
-    if offer.stage.is_open {
-      <p class="credit"><b>{offer.credit.with_commas()}</b><small>"would fill"</small></p>
+    if offer.stage.is_open or (offer.stage is :signed and offer.credit > 0) {
+      <p class="credit">
+        <b>{offer.credit.with_commas()}</b>
+        <small>
+          if offer.stage is :signed { "more if amended" } else { "would fill" }
+        </small>
+      </p>
     }
   </li>
 }

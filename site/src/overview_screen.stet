@@ -7,7 +7,7 @@ import ../../src/overview { Overview }
 import ./agenda
 import ./agenda { Approach }
 import ./layout { Shell }
-import ./parts { FollowUp, SampleMark, StageBadge }
+import ./parts { AmendLink, FollowUp, SampleMark, StageBadge }
 import ./season_board { SeasonBoard }
 import ./welcome { NoCrops, SampleNotice }
 import ./words
@@ -31,13 +31,13 @@ view OverviewScreen() at "/" in Shell {
     <NoCrops is_manager={@is_manager} is_blank={@book.is_blank}/>
   } else {
     <SeasonBoard supplies={@book.current} this_week={@this_week}/>
-    <Agenda book={@book}/>
+    <Agenda book={@book} is_manager={@is_manager}/>
   }
   if not @book.past.is_empty() { <PastSeasons past={@book.past}/> }
   if @book.has_sample { <SampleNotice is_manager={@is_manager}/> }
 }
 
-view Agenda(book: Overview) {
+view Agenda(book: Overview, is_manager: Bool) {
   live all = agenda.approaches(book.current)
   live best = @all.filter(it => (it.credit else 0) > 0)
 
@@ -45,7 +45,7 @@ view Agenda(book: Overview) {
     <div class="wide stack">
       <hgroup>
         <h2>"Conversations worth having"</h2>
-        <p>"Unsigned growers, by the crates of shortage that each would remove."</p>
+        <p>"Growers, by the shortage that their unsigned crates would remove."</p>
       </hgroup>
       if @best.is_empty() {
         <p class="empty">"No open offer would remove any shortage."</p>
@@ -59,6 +59,13 @@ view Agenda(book: Overview) {
               <SampleMark is_sample={approach.is_sample_grower}/>
               " "
               <StageBadge stage={approach.stage}/>
+              if is_manager and approach.stage is :signed {
+                <AmendLink
+                  crop_id={approach.crop_id}
+                  grower_id={approach.grower_id}
+                  grower={approach.grower}
+                />
+              }
               <small>
                 "{approach.marked_crop()} in {approach.weeks_helped} · {approach.buyer}"
               </small>

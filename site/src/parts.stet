@@ -8,6 +8,18 @@ import ./words
 
 pub view StageBadge(stage: Stage) { <span class="badge {tone(stage)}">{stage.label}</span> }
 
+// Goes beside a signed grower who is ranked for their spare crates, if the reader is a manager.
+pub view AmendLink(crop_id: Text, grower_id: Text, grower: Text) {
+  " "
+  <a
+    class="amend"
+    href="/crops/{crop_id}/offers/{grower_id}/amend"
+    aria-label="Amend the agreement with {grower}"
+  >
+    "Amend"
+  </a>
+}
+
 // Goes after the name of a crop or a grower. Where only text fits, use `words.marked`.
 pub view SampleMark(is_sample: Bool) {
   if is_sample { " " <span class="badge sample">"Sample"</span> }
