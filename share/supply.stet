@@ -1,6 +1,7 @@
 // A crop with all of its offers. The server reads it in one go, so `revision` stands for exactly
 // these figures.
 import time
+import ./costs { Cost }
 import ./outlook { Outlook }
 import ./prices { Price }
 import ./ranking { Prospect }
@@ -118,6 +119,25 @@ pub fn Supply.outlook_with(self, grower_ids: [Text]) -> Outlook {
   }
 
   trial
+}
+
+// What the signed crates in the remaining weeks cost.
+pub fn Supply.cost(self) -> Cost {
+  claim result.cents == @sources.sum(
+    source => source.agreed.since(@this_week).total() * (source.price?.units else 0)
+  )
+  claim result.unpriced == @sources.sum(source => if source.price is none {
+    source.agreed.since(@this_week).total()
+  } else {
+    0
+  })
+
+  costs = @sources.map(source => Cost.of(source.agreed.since(@this_week).total(), source.price))
+  Cost {
+    cents: costs.sum(cost => cost.cents),
+    priced: costs.sum(cost => cost.priced),
+    unpriced: costs.sum(cost => cost.unpriced),
+  }
 }
 
 pub fn Supply.source(self, grower_id: Str) -> Source? {

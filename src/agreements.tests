@@ -306,6 +306,7 @@ test "a manager signs only part of an offer, and sees its cost" with scenarios, 
     tab.click("Sign the agreement")
     expect becomes_true(40s, () => tab.address() == "/crops/{farms.crop}")
     expect tab.texts(css(".need-line b")) == ["20", "40", "100"]
+    expect tab.texts(css(".stats dd"))[6..] == ["€4,200.00", "for 240 crates to come"]
     expect farms.crates(manager, farms.martin) == ([150, 150, 60, 0], [100, 80, 60, 0])
     tab.click("History")
     expect tab.texts(css(".what"))[0]

@@ -223,6 +223,8 @@ test "an amendment waits for another look, and keeps its figures" with scenarios
     tab.click(save)
     expect farms.crates(manager, farms.martin) == ([150, 150, 60, 45], [100, 70, 50, 30])
     expect tab.texts(css(".stats dd"))[0] == "0" and tab.count(css(".ranking li")) == 0
+    expect tab.texts(css(".stats dd"))[6..]
+      == ["€4,375.00", "for 250 crates to come, plus 150 crates with no price"]
   })
 }
 
@@ -262,6 +264,7 @@ test "a week that ends while an amendment is typed stays as it was" with scenari
     if is_reloaded { tab.reload() }
     tab.click(save)
     expect farms.crates(manager, farms.martin) == ([0, 150, 60, 45], [100, 100, 60, 0])
+    expect tab.texts(css(".stats dd"))[6] == "€2,800.00"
     tab.click("History")
     expect tab.texts(css(".what"))[0]
       == "Manager amended the agreement with Ferme Martin: W11 from 80 to 100. The offer stayed as it was."

@@ -31,6 +31,7 @@ test "a crop's screen charts signed supply against need" with scenarios, test_ta
     expect tab.is_visible("1 Mar to 28 Mar 2027")
     expect tab.texts(css(".stats dd"))[..6]
       == ["210", "of 400 still wanted", "3 of 4", "W9, W11–W12", "47%", "of the remaining need"]
+    expect tab.texts(css(".stats dd"))[6..] == ["No price", "for 220 crates to come"]
     expect tab.texts(css(".need-line b")) == ["80", "30", "100"]
     expect tab.texts(css(".tick")) == ["0", "50", "100", "150"]
     expect tab.attribute(css(".week[aria-label^='W9,'] .need-line"), "style") == "bottom: 66.6%;"

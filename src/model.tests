@@ -289,6 +289,18 @@ pub fn Model.signed(self, crop: Which, week: Int) -> Int {
   @crops[crop].offers.sum(offer => if offer is some(made) { made.agreed[week] } else { 0 })
 }
 
+// The cents that the remaining weeks' signed crates cost, and how many have no price.
+pub fn Model.cost(self, crop: Which) -> (Int, Int) {
+  var cents = 0, unpriced = 0
+  for offer in @crops[crop].offers.filter_map(it => it) {
+    for _ in 0..@left(offer.agreed) {
+      if offer.price is some(price) { cents += price.units } else { unpriced += 1 }
+    }
+  }
+
+  (cents, unpriced)
+}
+
 // Counts the crates one at a time.
 fn Model.credit(self, crop: Which, crates: [Int; 4]) -> Int {
   var credit = 0

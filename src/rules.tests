@@ -159,6 +159,7 @@ fn Trial.compare_supply(self, crop: Which) {
     }
   }
 
+  expect (supply.cost().cents, supply.cost().unpriced) == @model.cost(crop)
   ranked = ranking.rank(outlook, supply.prospects())
   expect ranked.map(it => (supply.source(it.prospect.id)?.grower else "", it.credit))
     == @model.ranking(crop)

@@ -1,5 +1,6 @@
 // One crop's season, and who could fill the rest of it.
 import widgets/tabs
+import ../../share/costs { Cost }
 import ../../share/outlook { Outlook, percent_covered }
 import ../../share/supply { Source, Supply }
 import ../../share/weeks
@@ -50,7 +51,7 @@ view CropScreen(id: Text, edit part: Part = :growers) at "/crops/{id}" in Shell 
   if @supply.is_over() {
     <p class="alert">"This season is over."</p>
   } else {
-    <Figures now={@now}/>
+    <Figures now={@now} cost={@supply.cost()}/>
   }
   <SupplyChart now={@now} trial={@trial} this_week={@supply.this_week}/>
   <p class="trial row" role="status">
@@ -115,7 +116,7 @@ view History(id: Text) {
   <Timeline happenings={@story else []}/>
 }
 
-view Figures(now: Outlook) {
+view Figures(now: Outlook, cost: Cost) {
   live short_weeks = now.short_weeks()
   live wanted_weeks = now.remaining().count(balance => balance.need > 0)
 
@@ -140,6 +141,17 @@ view Figures(now: Outlook) {
       <dt>"Signed"</dt>
       <dd>"{percent_covered(now.need(), now.shortage())}%"</dd>
       <dd>"of the remaining need"</dd>
+    </div>
+    <div>
+      <dt>"Cost"</dt>
+      <dd>{words.cost(cost)}</dd>
+      <dd>
+        if cost.priced > 0 and cost.unpriced > 0 {
+          "for {words.crates(cost.priced)} to come, plus {words.crates(cost.unpriced)} with no price"
+        } else {
+          "for {words.crates(cost.priced + cost.unpriced)} to come"
+        }
+      </dd>
     </div>
   </dl>
 }
