@@ -1,11 +1,14 @@
 import test_tabs { css }
-import server/scenarios { TestClient, wait }
+import server/scenarios { move_clock, TestClient, wait }
 import ./account { joined, signed_in }
 import ./approaches
 import ./book { Talk }
 import ./crops { add_strawberries }
-import ./helpers { add_crop, add_offer, crop_named, march, play_whole_book, seen_offer, sign_now }
+import ./helpers {
+  add_crop, add_offer, crop_named, march, play_whole_book, seen_offer, sign_now, TwoFarms,
+}
 import ./main { play }
+import ./plans
 
 fn follow_up_on(day: Int, buyer: TestClient, crop: Str, grower: Str) {
   talk = Talk { channel: :call, day: march(1), note: "Keen." }
@@ -56,6 +59,47 @@ test "a season that has ended moves to the past" with scenarios, test_tabs {
     expect tab.texts(css(".total b")) == ["180", "130"]
     tab.click("Past seasons")
     expect tab.texts(css("details a")) == ["Kale"]
+  })
+}
+
+test "next year's conversations are listed apart, and the calendar has its years"
+    with scenarios, test_tabs {
+  play(() => {
+    manager = signed_in("admin")
+    TwoFarms { crop, martin, .. } = TwoFarms.with_late_harvest(manager)
+    tab = manager.open_tab("/")
+    expect tab.texts(css(".year")) == ["2027"] and not tab.is_visible("Later seasons")
+
+    next_year = manager.send(Server.crops.get(manager.send(Server.plans.repeat(crop))))
+    expect next_year.source(martin) is some(copied)
+      and copied.offered.weeks().map(week => Int(copied.offered.at(week))) == [150, 150, 60, 45]
+      and copied.agreed.is_empty()
+      and copied.stage is :to_approach
+    wait(3s)
+    expect tab.texts(css(".credit")) == ["130", "65", "305", "150"]
+    expect tab.texts(css(".later .credit")) == ["305", "150"]
+    expect tab.texts(css(".year")) == ["2027", "2028"]
+
+    // The calendar starts in week 9 of 52.
+    expect tab.texts(css(".heading .cells > :nth-child(45) > *")) == ["Jan", "2028"]
+  })
+}
+
+test "later seasons don't crowd out a crop's first, and move up once that's over"
+    with scenarios, test_tabs {
+  play(() => {
+    manager = signed_in("admin")
+    (later, first) =
+      (add_crop(manager, "Lamb’s lettuce", 20, [500]), add_crop(manager, "lamb's  lettuce", 9, [5]))
+    _ = add_offer(manager, first, "Small", 9, [1])
+    _ = add_offer(manager, add_crop(manager, "Leeks", 62, [5]), "Far off", 62, [2])
+    for i in 0..9 { _ = add_offer(manager, later, "Big {i}", 20, [100]) }
+    credits = manager.open_tab("/").texts(css(".credit"))
+    expect credits[..3] == ["2", "1", "100"] and credits.size == 10
+
+    move_clock(168h)
+    tab = signed_in("admin").open_tab("/")
+    expect tab.count(css(".credit")) == 8 and not tab.is_visible("Later seasons")
   })
 }
 

@@ -38,6 +38,18 @@ pub fn month_begun(week: Week) -> Text? {
   if thursday.day <= 7 { weeks.month_label(thursday) } else { none }
 }
 
+// A calendar is marked where each year begins. So is its first week, unless that would run into the
+// next mark.
+pub fn year_mark(week: Week, shown: [Week]) -> Int? {
+  (year, number) = weeks.monday(week).iso_week()
+  if number == 1 { return year }
+  if week != shown.first() or shown[..=shown.size / 10].any(it => weeks.number(it) == 1) {
+    return none
+  }
+
+  year
+}
+
 pub fn Column.segments(self) -> List<Segment> {
   // If the trial only adds to what's signed, each part that's drawn has the crates that it stands
   // for.

@@ -21,3 +21,14 @@ test "a few round ticks reach the tallest column" (need: u16, signed: u16) {
 
 expect ticks([column(120, 0, 0)]) == [0, 50, 100, 150]
 expect month_begun(2_983) == "Mar" and month_begun(2_984) is none
+
+fn year_marks(first: Week, count: Int) -> List<(Int, Int)> {
+  shown = List.filled_by(count, i => Week(first + i))
+  shown.filter_map(week => (weeks.number(week), try year_mark(week, shown)))
+}
+
+test "a calendar has its first year if there's room, and each that begins" {
+  expect year_marks(2_983, 1) == [(9, 2027)]
+  expect year_marks(2_983, 105) == [(9, 2027), (1, 2028), (1, 2029)]
+  expect year_marks(2_974, 60) == [(1, 2027), (1, 2028)]  // This starts in 2026's week 53.
+}

@@ -40,6 +40,8 @@ view OverviewScreen() at "/" in Shell {
 view Agenda(book: Overview, is_manager: Bool) {
   live all = agenda.approaches(book.current)
   live best = @all.filter(it => (it.credit else 0) > 0)
+  live soonest = @best.filter(it => not book.later.has(it.crop_id))
+  live later = @best.filter(it => book.later.has(it.crop_id))
 
   <div class="columns">
     <div class="wide stack">
@@ -49,31 +51,16 @@ view Agenda(book: Overview, is_manager: Bool) {
       </hgroup>
       if @best.is_empty() {
         <p class="empty">"No open offer would remove any shortage."</p>
+      } else if @soonest.is_empty() {
+        <p class="empty">"No open offer would remove any shortage this season."</p>
       }
-      <ol class="list ranking">
-        for i, approach in @best[..min(@best.size, conversations_shown)] key approach.id {
-          <li>
-            <span class="place">"{i + 1}"</span>
-            <div class="summary">
-              <a href={approach.address()}>{approach.grower}</a>
-              <SampleMark is_sample={approach.is_sample_grower}/>
-              " "
-              <StageBadge stage={approach.stage}/>
-              if is_manager and approach.stage is :signed {
-                <AmendLink
-                  crop_id={approach.crop_id}
-                  grower_id={approach.grower_id}
-                  grower={approach.grower}
-                />
-              }
-              <small>
-                "{approach.marked_crop()} in {approach.weeks_helped} · {approach.buyer}"
-              </small>
-            </div>
-            <p class="credit"><b>{(approach.credit else 0).with_commas()}</b></p>
-          </li>
-        }
-      </ol>
+      <Conversations best={@soonest} is_manager={is_manager}/>
+      if not @later.is_empty() {
+        <section class="later stack" aria-label="Later seasons">
+          <h3>"Later seasons"</h3>
+          <Conversations best={@later} is_manager={is_manager}/>
+        </section>
+      }
     </div>
     <div class="stack">
       <Queue
@@ -88,6 +75,31 @@ view Agenda(book: Overview, is_manager: Bool) {
       />
     </div>
   </div>
+}
+
+view Conversations(best: List<Approach>, is_manager: Bool) {
+  <ol class="list ranking">
+    for i, approach in best[..min(best.size, conversations_shown)] key approach.id {
+      <li>
+        <span class="place">"{i + 1}"</span>
+        <div class="summary">
+          <a href={approach.address()}>{approach.grower}</a>
+          <SampleMark is_sample={approach.is_sample_grower}/>
+          " "
+          <StageBadge stage={approach.stage}/>
+          if is_manager and approach.stage is :signed {
+            <AmendLink
+              crop_id={approach.crop_id}
+              grower_id={approach.grower_id}
+              grower={approach.grower}
+            />
+          }
+          <small>"{approach.marked_crop()} in {approach.weeks_helped} · {approach.buyer}"</small>
+        </div>
+        <p class="credit"><b>{(approach.credit else 0).with_commas()}</b></p>
+      </li>
+    }
+  </ol>
 }
 
 view Queue(title: Str, approaches: List<Approach>, today: time.Date) {

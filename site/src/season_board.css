@@ -17,10 +17,15 @@ a.line:hover { background: color-mix(in srgb, var(--foreground) 4%, transparent)
 .cells > .part { overflow: hidden; border-radius: 2px }
 
 .heading { font-size: .75rem; color: var(--muted-foreground); white-space: nowrap }
-.heading .cells { height: auto }
+.heading .cells { height: auto; padding-top: 1.5em }
+.heading .cells > div { position: relative; min-height: 1.5em }
+.year { position: absolute; bottom: 100%; color: var(--foreground) }
+.year.last { right: 0 }
+.new-year::before { content: ""; position: absolute; inset: -1.5em auto -.45rem -3px; border-left: 1px solid }
 
 @media (width < 48rem) {
   .line { grid-template: "name total" "cells cells" / minmax(0, 1fr) auto }
   .cells { gap: 1px; height: 1.4rem }
   .heading { font-size: .625rem }
+  .long .month.minor { display: none }
 }

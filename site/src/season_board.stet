@@ -14,11 +14,19 @@ pub view SeasonBoard(supplies: List<Supply>, this_week: Week) {
   // The crop that runs short soonest is first.
   live rows = supplies.sorted_by(it => Int(it.outlook().short_weeks().first() else Int.max_value()))
 
-  <nav class="board" aria-label="Crops">
+  <nav class="board" class.long={@shown.size > 60} aria-label="Crops">
     <div class="line heading" aria-hidden="true">
       <div class="cells">
-        for week in @shown {
-          <div><span class="month">{chart_layout.month_begun(week) else ""}</span></div>
+        for i, week in @shown key week {
+          month = chart_layout.month_begun(week) else ""
+          <div class.new-year={weeks.number(week) == 1}>
+            <span class="month" class.minor={month is not ("Jan" | "Apr" | "Jul" | "Oct")}>
+              {month}
+            </span>
+            if chart_layout.year_mark(week, @shown) is some(year) {
+              <b class="year" class.last={(@shown.size - i) * 20 < @shown.size}>"{year}"</b>
+            }
+          </div>
         }
       </div>
       <span class="total">"Crates short"</span>
