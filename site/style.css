@@ -19,6 +19,7 @@ main > :is(.columns, .chart, .stats), .chart + form { margin-top: 2rem }
 .trial { min-height: 2rem }
 @media (width < 48rem) {
   .stats { grid-template-columns: repeat(auto-fit, minmax(6rem, 1fr)); column-gap: 1rem }
+  .stats:has(> :nth-child(4)) { grid-template-columns: 1fr 1fr }
 }
 
 .shortage { color: var(--short-text) }
@@ -58,7 +59,8 @@ fieldset[name=code] { display: contents }
 .list a { color: inherit; font-weight: 550; text-decoration: none }
 .list a:hover { text-decoration: underline }
 a.amend, .list a.amend { font-size: .8125rem; font-weight: 550; color: var(--primary); text-decoration: underline }
-.ranking .summary small { white-space: normal }
+.ranking .summary small, .queue .list small { white-space: normal }
+.queue small span { white-space: nowrap }
 .credit { flex: none; width: 6.5rem; text-align: end }
 .credit b { display: block; font-size: 1.25rem; line-height: 1.2; font-variant-numeric: tabular-nums }
 .credit small { white-space: nowrap }
@@ -69,7 +71,9 @@ a.amend, .list a.amend { font-size: .8125rem; font-weight: 550; color: var(--pri
 
 .shortlist { gap: .75rem }
 .shortlist ol { margin: 0; padding-inline-start: 1.25rem }
-.shortlist li b { float: inline-end; font-variant-numeric: tabular-nums }
+.shortlist .pick { display: flex; align-items: baseline; justify-content: space-between; gap: .75rem }
+.shortlist .pick span { min-width: 0; overflow-wrap: anywhere }
+.shortlist .pick b { font-variant-numeric: tabular-nums }
 .shortlist li + li { margin-top: .35rem }
 
 /* Forms. */

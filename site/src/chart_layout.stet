@@ -50,6 +50,14 @@ pub fn year_mark(week: Week, shown: [Week]) -> Int? {
   year
 }
 
+// A phone has room for this many week numbers.
+const numbers_on_a_phone = 13
+
+// Whether a week keeps its number on a phone. They're evenly spaced, and the current week is one.
+pub fn is_numbered_on_a_phone(week: Week, this_week: Week, column_count: Int) -> Bool {
+  (week - this_week) % column_count.ceil_div(numbers_on_a_phone) == 0
+}
+
 pub fn Column.segments(self) -> List<Segment> {
   // If the trial only adds to what's signed, each part that's drawn has the crates that it stands
   // for.

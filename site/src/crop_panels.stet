@@ -17,22 +17,26 @@ pub view ShortlistPanel(supply: Supply, is_manager: Bool, on.show: List<Text>) {
       <ol>
         for pick in @chosen.picks key pick.prospect.id {
           <li>
-            if supply.source(pick.prospect.id) is some(source) {
-              {source.grower}
-              <SampleMark is_sample={source.is_sample}/>
-              if source.stage is :signed {
-                " "
-                <StageBadge stage={:signed}/>
-                if is_manager {
-                  <AmendLink
-                    crop_id={supply.crop_id}
-                    grower_id={source.grower_id}
-                    grower={source.grower}
-                  />
+            <div class="pick">
+              <span>
+                if supply.source(pick.prospect.id) is some(source) {
+                  {source.grower}
+                  <SampleMark is_sample={source.is_sample}/>
+                  if source.stage is :signed {
+                    " "
+                    <StageBadge stage={:signed}/>
+                    if is_manager {
+                      <AmendLink
+                        crop_id={supply.crop_id}
+                        grower_id={source.grower_id}
+                        grower={source.grower}
+                      />
+                    }
+                  }
                 }
-              }
-            }
-            <b>" +{pick.credit.with_commas()}"</b>
+              </span>
+              <b>" +{pick.credit.with_commas()}"</b>
+            </div>
           </li>
         }
       </ol>

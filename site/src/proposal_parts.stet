@@ -77,7 +77,7 @@ view FigureField(figure: Figure, on.enter: Text) {
       }
       if figure.agreed > 0 { <small>"{figure.agreed} agreed"</small> }
       if figure.offered > 0 and figure.short > 0 {
-        <small class="shortage">"{figure.short} short"</small>
+        <small class="shortage">"{figure.short} to fill"</small>
       }
     </label>
   </div>

@@ -26,18 +26,21 @@
   color: var(--short-text);
 }
 
-.week-number { position: absolute; inset: calc(100% + .25rem) 0 auto; text-align: center }
+.week-number { position: absolute; top: calc(100% + .25rem); left: 50%; translate: -50%; text-align: center }
 .month { position: absolute; top: calc(100% + 1.4rem); left: 15%; font-weight: 600 }
-.current .week-number { border-radius: 1rem; background: var(--foreground); color: var(--background) }
+.current .week-number {
+  min-width: max(100%, 1.1rem);
+  border-radius: 1rem;
+  background: var(--foreground);
+  color: var(--background);
+}
 
 /* Numbers that would run into each other are turned on their side. */
 .crowded .plot { margin-top: 2.75rem }
 .crowded .need-line b { inset: auto auto .25rem 50%; translate: -50%; writing-mode: vertical-rl; rotate: 180deg }
 
-/* A phone has no room for them at all. The months and the tooltips remain. */
+/* A phone has no room for them at all, and only for some of the weeks' numbers. The tooltips remain. */
 @media (width < 52rem) {
-  .need-line b, .week-number { display: none }
-  .current .week-number { display: block; height: .3rem; font-size: 0 }
-  .month { top: calc(100% + .7rem) }
-  .plot { height: 11rem; margin-bottom: 1.9rem }
+  .need-line b, .week-number.minor { display: none }
+  .plot { height: 11rem }
 }

@@ -20,7 +20,12 @@ pub view SupplyChart(now: Outlook, trial: Outlook, this_week: Week) {
         </div>
       }
       for column in @columns {
-        <WeekColumn column={column} top={@top} is_current={column.week == this_week}/>
+        <WeekColumn
+          column={column}
+          top={@top}
+          is_current={column.week == this_week}
+          is_minor={not chart_layout.is_numbered_on_a_phone(column.week, this_week, @columns.size)}
+        />
       }
     </div>
     <figcaption class="legend">
@@ -32,7 +37,8 @@ pub view SupplyChart(now: Outlook, trial: Outlook, this_week: Week) {
   </figure>
 }
 
-view WeekColumn(column: Column, top: Int, is_current: Bool) {
+// A week that `is_minor` has no number on a phone.
+view WeekColumn(column: Column, top: Int, is_current: Bool, is_minor: Bool) {
   live description = column.description()
 
   <div
@@ -53,7 +59,7 @@ view WeekColumn(column: Column, top: Int, is_current: Bool) {
         </div>
       }
     </div>
-    <span class="week-number">"{weeks.number(column.week)}"</span>
+    <span class="week-number" class.minor={is_minor}>"{weeks.number(column.week)}"</span>
     <span class="month">{column.month else ""}</span>
   </div>
 }
