@@ -1,5 +1,5 @@
 import test_tabs { BrowserTab, css }
-import server/scenarios { TestClient, becomes_true, wait }
+import server/scenarios { TestClient, becomes_true, move_clock, wait }
 import ./account { joined, signed_in }
 import ./helpers { add_crop, add_offer, change_offer, seen_offer, sign_now, TwoFarms, typed }
 import ./book { Profile }
@@ -57,6 +57,18 @@ test "a week stops being short when it ends, even on an open screen" with scenar
     tab.close()
     wait(504h)
     expect signed_in("admin").open_tab("/crops/{crop}").is_visible("This season is over.")
+  })
+}
+
+test "a crop's cost is shown while crates are to come, even after its season"
+    with scenarios, test_tabs {
+  play(() => {
+    crop = add_crop(signed_in("admin"), "Leeks", 9, [50])
+    sign_now(signed_in("admin"), crop, add_offer(signed_in("admin"), crop, "Bel Air", 9, [7, 8]))
+    move_clock(168h)
+    tab = signed_in("admin").open_tab("/crops/{crop}")
+    expect tab.is_visible("This season is over.")
+    expect tab.texts(css(".stats dd")) == ["No price", "for 8 crates to come"]
   })
 }
 

@@ -27,6 +27,7 @@ view CropScreen(id: Text, edit part: Part = :growers) at "/crops/{id}" in Shell 
   live is_manager = await Server.account.is_manager()
   var tried: List<Text> = []
   live now = @supply.outlook()
+  live cost = @supply.cost()
   live trial = @supply.outlook_with(@tried)
   live tried_sources =
     @supply.prospects().filter(it => @tried.has(it.id)).filter_map(it => @supply.source(it.id))
@@ -50,8 +51,11 @@ view CropScreen(id: Text, edit part: Part = :growers) at "/crops/{id}" in Shell 
   </header>
   if @supply.is_over() {
     <p class="alert">"This season is over."</p>
+
+    // An agreement can run on after the need has stopped.
+    if @cost.priced + @cost.unpriced > 0 { <dl class="stats"><CostFigure cost={@cost}/></dl> }
   } else {
-    <Figures now={@now} cost={@supply.cost()}/>
+    <Figures now={@now} cost={@cost}/>
   }
   <SupplyChart now={@now} trial={@trial} this_week={@supply.this_week}/>
   <p class="trial row" role="status">
@@ -142,16 +146,20 @@ view Figures(now: Outlook, cost: Cost) {
       <dd>"{percent_covered(now.need(), now.shortage())}%"</dd>
       <dd>"of the remaining need"</dd>
     </div>
-    <div>
-      <dt>"Cost"</dt>
-      <dd>{words.cost(cost)}</dd>
-      <dd>
-        if cost.priced > 0 and cost.unpriced > 0 {
-          "for {words.crates(cost.priced)} to come, plus {words.crates(cost.unpriced)} with no price"
-        } else {
-          "for {words.crates(cost.priced + cost.unpriced)} to come"
-        }
-      </dd>
-    </div>
+    <CostFigure cost={cost}/>
   </dl>
+}
+
+view CostFigure(cost: Cost) {
+  <div>
+    <dt>"Cost"</dt>
+    <dd>{words.cost(cost)}</dd>
+    <dd>
+      if cost.priced > 0 and cost.unpriced > 0 {
+        "for {words.crates(cost.priced)} to come, plus {words.crates(cost.unpriced)} with no price"
+      } else {
+        "for {words.crates(cost.priced + cost.unpriced)} to come"
+      }
+    </dd>
+  </div>
 }
