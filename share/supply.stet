@@ -22,7 +22,18 @@ pub data Source {
 }
 
 // The crates that are offered in the remaining weeks, and aren't agreed.
-pub fn Source.spare(self) -> Weekly { @offered.less(@agreed) }
+pub fn Source.spare(self) -> Weekly {
+  claim every week: Week {
+    result.at(week) == max(0, @offered.at(week) - @agreed.at(week))
+  }
+
+  // No crate counts twice, so taking the spare ones never agrees more than the grower offers.
+  claim every week: Week {
+    result.at(week) == 0 or @agreed.at(week) + result.at(week) <= @offered.at(week)
+  }
+
+  @offered.less(@agreed)
+}
 
 // The remaining crates to show beside a grower's stage: those agreed if they've signed, and
 // otherwise those offered.

@@ -6,6 +6,7 @@ import ../share/cells { Cell }
 import ../share/supply { Supply }
 import ../share/weekly { Weekly }
 import ../share/weeks
+import ../share/weeks { Week }
 import ./access
 import ./book { Amendment, Event, Note, Offer, Terms }
 import ./calendar
@@ -104,8 +105,7 @@ export mutation amend(
     )
   }
 
-  is_offer_dropped = is_cut and can_still_supply == false
-  offered = if is_offer_dropped {
+  offered = if can_still_supply == false {
     offer.terms.crates.following_cuts(was, now)
   } else {
     copy offer.terms.crates
@@ -118,6 +118,7 @@ export mutation amend(
     signed_on_revision: revision.value,
   }
 
+  is_offer_dropped = not offered.matches(offer.terms.crates, _ => true)
   event = Event.amended(Amendment { was, now, reason, is_offer_dropped })
   history.save(user, edit db, edit tx, crop_id, grower_id, amended, event)
   true
@@ -125,6 +126,17 @@ export mutation amend(
 
 // A figure that's above the offer is refused, and never trimmed.
 fn agreed_as_typed(offer: Offer, typed: [Cell], now: Moment) -> Weekly {
+  claim if succeeds {
+    every week: Week {
+      result.at(week)
+        == if week < calendar.this_week(now) {
+          offer.agreed.at(week)
+        } else {
+          cells.to_weekly(typed).at(week)
+        }
+    }
+  }
+
   agreed = calendar.retyped(offer.agreed, typed, now)
   if agreed.first_above(offer.terms.crates, calendar.this_week(now)) is some(week) {
     message = "That's more than the {offer.terms.crates.at(week)} offered in {weeks.label(week)}."

@@ -70,6 +70,10 @@ export mutation update(
   grower_id: Text,
   change: Edit<TermsForm>,
 ) -> TermsForm {
+  claim every key: (Text, Text) {
+    identical(db.offers.row(key)?.agreed, (old db).offers.row(key)?.agreed)
+  }
+
   (crop, offer) = (access.crop(db, user, crop_id), access.offer(db, user, crop_id, grower_id))
   if offer.stage is not :signed { check_is_open(offer) }
   typed = change.over(TermsForm.of(offer.terms, crop, tx.now))
