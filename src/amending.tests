@@ -2,9 +2,12 @@ import calls { Edit }
 import tasks
 import test_tabs { BrowserTab, css }
 import server/scenarios { becomes_true, kill, move_clock, start, TestClient, wait }
+import ../share/prices
 import ./account { joined, signed_in }
 import ./agreements
+import ./book { Profile }
 import ./crops
+import ./growers
 import ./helpers {
   amend_now, crop_named, end_now, figures, play_whole_book, revision_of, sign_now, TwoFarms, typed,
 }
@@ -312,5 +315,30 @@ test "an agreement that an earlier release saved can be amended" with scenarios,
     tab.type("Why", "Hail")
     tab.click(save)
     expect tab.texts(css(".stats dd"))[0] == (shortage + was - 10).with_commas()
+  })
+}
+
+test "the largest offer is signed, costed to the cent and amended" with scenarios, test_tabs {
+  set_time_limit(2m)
+  play(() => {
+    manager = signed_in("admin")
+    crop = helpers.add_crop(manager, "Potatoes", 9, [99_998; 53])
+    grower = manager.send(Server.growers.add(Profile { name: "Vast" }))
+    terms = TermsForm { crates: typed(9, [99_999; 105]), price: prices.typed(9_999.99) }
+    manager.send(Server.offers.add(crop, grower, terms))
+    tab = manager.open_tab("/crops/{crop}/offers/{grower}/sign")
+    expect tab.is_visible(
+      "10,499,895 crates for €104,998,845,001.05, of which 5,200,001 crates and €51,999,957,999.99 are surplus."
+    )
+    tab.click("Sign the agreement")
+    expect tab.texts(css(".stats dd"))[6] == "€104,998,845,001.05"
+
+    tab.visit("/crops/{crop}/offers/{grower}/amend")
+    tab.click("Only what's short")
+    tab.click(not_supplied)
+    tab.type("Why", "Too many")
+    tab.click(save)
+    expect tab.texts(css(".stats dd"))[6] == "€52,998,887,001.06"
+    expect manager.send(Server.crops.get(crop)).source(grower)?.offered.total() == 53 * 99_998
   })
 }

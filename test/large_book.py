@@ -45,6 +45,11 @@ def cells(crates):
     return [{"week": FIRST_WEEK + i, "crates": crates} for i in range(WEEKS)]
 
 
+def decide(export, crop, grower, crates, **more):
+    revision = call("crops/get", id=crop)["revision"]
+    call(export, crop_id=crop, grower_id=grower, revision=revision, crates=cells(crates), **more)
+
+
 def fill():
     call("sample/load")
     growers = [call("growers/add", profile={"name": f"Farm {i}"}) for i in range(GROWERS)]
@@ -52,10 +57,11 @@ def fill():
         crop = call("plans/add", typed={"name": f"Crop {i}", "need": cells(99_999)})
         offering = [growers[(i * 7 + j) % GROWERS] for j in range(OFFERS_PER_CROP)]
         for grower in offering:
-            call("offers/add", crop_id=crop, grower_id=grower, typed={"crates": cells(20_000), "price": 10_000})
+            call("offers/add", crop_id=crop, grower_id=grower, typed={"crates": cells(99_999), "price": 10_000})
         for grower in offering[:SIGNED_PER_CROP]:
-            revision = call("crops/get", id=crop)["revision"]
-            call("agreements/sign", crop_id=crop, grower_id=grower, revision=revision, crates=cells(20_000))
+            decide("agreements/sign", crop, grower, 50_000)
+        for grower in offering[:SIGNED_PER_CROP]:
+            decide("agreements/amend", crop, grower, 20_000, reason="x" * 2_000, can_still_supply=False)
 
 
 def check():
@@ -69,9 +75,11 @@ def check():
     signed = sum(count for source in sources for _, count in source["agreed"]["crates"])
     assert (len(crops), len(sources)) == (CROPS, CROPS * OFFERS_PER_CROP)
     assert signed == CROPS * SIGNED_PER_CROP * WEEKS * 20_000
+    offered = sum(count for source in sources for _, count in source["offered"]["crates"])
+    assert offered == signed + CROPS * (OFFERS_PER_CROP - SIGNED_PER_CROP) * WEEKS * 99_999
     assert len(call("growers/list")) == GROWERS
     prices = [entry.get("prices", {}).get("now") for entry in call("crops/story", id=crops[0]["crop_id"])]
-    assert prices == [10_000] * (SIGNED_PER_CROP + OFFERS_PER_CROP) + [None], prices
+    assert prices == [10_000] * (2 * SIGNED_PER_CROP + OFFERS_PER_CROP) + [None], prices
 
 
 for work in [fill, check]:
