@@ -51,8 +51,9 @@ The sample:
 - The screens for signing and amending show the cost of the remaining weeks' crates, and how much of it buys surplus. A crop's screen shows the cost of its signed crates in the remaining weeks. Crates with no price are counted beside a cost, and never as free. €0 is a price.
 - A manager can end an agreement, as after a frost. The weeks that are over stay as they were, and the offer goes back to being negotiated.
 - A grower has one offer for each season of a crop.
-- Wherever a signed grower is ranked, they're marked "Signed", and a manager gets a link to amend. Where one is only listed, the crates shown are those agreed.
-- "Conversations worth having" lists a crop's later seasons apart, below. A season is a later one while an earlier season with the same name isn't over.
+- Wherever a signed grower is ranked, they're marked "Signed", and a manager gets a link to amend. Their credit is also on the Approaches screen and on their own. Where one is only listed, the crates shown are those agreed.
+- "Conversations worth having" lists a crop's later seasons apart, below. A season is a later one while an earlier season with the same name isn't over. Each list has the best eight.
+- On a phone, a chart numbers up to 13 evenly spaced weeks, and a calendar of over 60 weeks names every third month.
 - An offer may have no crates yet. A manager can sign from any open stage, if there are crates in a remaining week.
 - A price is from €0 to €10,000, or blank. As it's typed, a comma or a point marks the cents, with two digits at most after it, and neither separates thousands. Anything else is refused at its field.
 - A talk can't be dated in the future, nor a follow-up in the past. The first talk marks the grower as contacted, and each talk settles a follow-up that's due. One that's still to come stays until another replaces it, or the offer is signed or refused.
