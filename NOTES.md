@@ -1,7 +1,7 @@
 # Notes
 
 ## Open questions
-There are none.
+- Should a signed grower's agreement move with their harvest? Today it doesn't, since changing an offer never changes its agreement. So a signed offer only moves if it still covers what's agreed in every remaining week. One that's signed in full can't move until a manager has amended or ended the agreement.
 
 ## Rules that must always hold
 Who may do what:
@@ -25,6 +25,11 @@ Signing and amending:
 - Changing an offer never changes its agreement. Signing and ending leave the offer as it was.
 - Signed supply in a week that's over never changes, and nor does that week's need.
 
+Moving a harvest:
+- A move never adds or loses a crate, and every crate that moves goes the same distance.
+- One confirmation moves an offer once, even if it's sent again.
+- A move only changes the offer's crates in the remaining weeks. Its price, stage, buyer, follow-up and agreement stay.
+
 The record:
 - Every offer is from a grower in the book, for a crop in the book.
 - Every change to a crop or to one of its offers is in its history.
@@ -40,14 +45,17 @@ The sample:
 - What's typed for a crop's need, an offer, a signing or an amendment stays on that device, for that account, until it's saved or canceled.
 - A season lasts 53 weeks at most, nothing is planned more than two years ahead, and two seasons of a crop with the same name can't overlap. Each is then shown with its first day.
 - Of growers with equal credit, the one with less surplus ranks first, and then they go by name. For a signed grower, only the spare crates count.
-- A signing or an amendment is stopped by anything that could alter the manager's choice: an offer that's added, changed, removed, refused or reopened, an agreement that's signed, amended or ended, a new name for a grower who has an offer, and a change to the need. It counts whoever made it, even the manager in another tab, and even if it has since been changed back. A note, a move between open stages, a grower's new town or contact details and a change to another crop don't count.
+- A signing or an amendment is stopped by anything that could alter the manager's choice: an offer that's added, changed, moved, removed, refused or reopened, an agreement that's signed, amended or ended, a new name for a grower who has an offer, and a change to the need. It counts whoever made it, even the manager in another tab, and even if it has since been changed back. A note, a move between open stages, a grower's new town or contact details and a change to another crop don't count.
 - A week's ending doesn't stop a signing or an amendment. A screen that's left open over Sunday night drops that week from its figures, and then saves the rest.
-- A screen for signing or amending counts as opened when a link leads to it. A reload, Back or an error in between doesn't count as another look.
-- Those screens have a figure for each remaining week, and a blank one is zero. A signing starts with the whole offer, and an amendment with what's agreed. A week that the manager hasn't typed in follows other people's changes, and one that they have keeps their figure. A figure above the offer is refused at its week, and never trimmed.
-- "Only what's short" sets each week to the lesser of the offer and what the other agreements leave short. Crates beyond that are surplus.
+- A screen for signing, amending or moving counts as opened when a link leads to it. A reload, Back or an error in between doesn't count as another look.
+- The screens for signing and amending have a figure for each remaining week that has crates on offer, and a blank one is zero. Any other week is only shown while something other than zero is typed in it. A signing starts with the whole offer, and an amendment with what's agreed. A week that the manager hasn't typed in follows other people's changes, and one that they have keeps their figure. A figure above the offer is refused at its week, and never trimmed.
+- "Only what's short" sets each week that's shown to the lesser of the offer and what the other agreements leave short. Crates beyond that are surplus.
 - An amendment needs a reason. One that would cut everything is refused, with word to end the agreement, and one that changes nothing records nothing.
 - If an amendment cuts any week, the manager has to say whether the grower can still supply those crates. There's no default, and one answer covers every cut week. If they can't, each cut week's offer drops to its new agreed figure, and the other weeks' offers stay.
 - Anyone can change a signed offer's crates, down to what's agreed. Its price can't be changed, or given if it had none, until the agreement is ended.
+- Anyone can move the harvest of an offer that isn't refused, by 1 to 12 weeks, earlier or later. All its remaining weeks move, gaps included, even out of the crop's season. The screen starts at 1 week later, and shows the new weeks and the credit before and after. A signed grower's credit is for their spare crates.
+- A move is refused if there are no crates to move, if any would land in a week that's over or more than two years ahead, or if a week would be left with less than is agreed.
+- A move waits for another look if that offer's crates, price or agreement have changed since the screen was opened, if it was refused or reopened, or if its grower has a new name. A new open stage only stops a move whose screen hadn't shown it yet. Other offers and the need only change the credit that's shown. A week that ends meanwhile stays as it was, and the rest move.
 - The screens for signing and amending show the cost of the remaining weeks' crates, and how much of it buys surplus. A crop's screen shows the cost of its signed crates in the remaining weeks. Crates with no price are counted beside a cost, and never as free. €0 is a price.
 - A manager can end an agreement, as after a frost. The weeks that are over stay as they were, and the offer goes back to being negotiated.
 - A grower has one offer for each season of a crop.
@@ -65,6 +73,7 @@ The sample:
 - A person's name can't be invisible, or have a right-to-left mark. Withdrawing an invitation frees its name. If "Manager" is taken, one whom the settings add is "Manager 2".
 - An entry for a new offer or a signing gives the price, or says that there was none. One for a changed offer gives the old and new price if they differ, and any change in its crates. The second look shows the same. Entries that were saved without prices say nothing about them.
 - A signing's entry gives its crates out of those offered, unless it was saved before part of an offer could be signed. An amendment's gives the reason, each changed week's old and new figures, and whether the offer dropped.
+- A move's entry gives the crates moved, how far and which way, and their first and last weeks before and after.
 - Entries from the first release show the names as they were at the upgrade, and no role. If two people had one name then, the first to write keeps it, and the other is asked to change theirs.
 - Two growers in one town can't have the same name. If namesakes offer one crop, its ranking and its signing screen show their towns.
 - An offer can only be removed while it's "To approach" and has never supplied a week. A crop or a grower can only be removed if it has no offers.
