@@ -261,9 +261,8 @@ test "a manager reviews an offer, signs it, and later ends it" with scenarios, t
   play(() => {
     manager = signed_in("admin")
     (tab, _) = open_signing(manager, add_strawberries(manager))
-    expect tab.texts(css(".week-fields span"))
-      == ["W9 1 Mar", "W10 8 Mar", "W11 15 Mar", "W12 22 Mar"]
-    expect figures(tab) == ["0", "0", "50", "45"]
+    expect tab.texts(css(".week-fields span")) == ["W11 15 Mar", "W12 22 Mar"]
+    expect figures(tab) == ["50", "45"]
     expect tab.texts(css("output")) == ["95 crates with no price, of which 20 crates are surplus."]
     expect tab.texts(css(".stats dd"))[6..] == ["No price", "for 95 crates"]
     tab.set_network(each(:ok, :lost_reply(1)))
@@ -288,14 +287,14 @@ test "a manager signs only part of an offer, and sees its cost" with scenarios, 
     manager = signed_in("admin")
     farms = TwoFarms.offering(manager)
     tab = manager.open_tab("/crops/{farms.crop}/offers/{farms.martin}/sign")
-    expect figures(tab) == ["150", "150", "60", "0"]
+    expect figures(tab) == ["150", "150", "60"]
     expect tab.is_visible(
       "360 crates for €6,300.00, of which 100 crates and €1,750.00 are surplus."
     )
     expect tab.texts(css(".stats dd"))[6..] == ["€6,300.00", "€1,750.00 of it buys surplus"]
 
     tab.click("Only what's short")
-    expect figures(tab) == ["100", "100", "60", "0"] and charted(tab, "W10", "extra") is none
+    expect figures(tab) == ["100", "100", "60"] and charted(tab, "W10", "extra") is none
     expect tab.is_visible("260 crates for €4,550.00, with no surplus.")
 
     tab.type("Crates in W11, 15 Mar", "80")
@@ -315,7 +314,7 @@ test "a manager signs only part of an offer, and sees its cost" with scenarios, 
     // What was typed has gone with the signing.
     helpers.end_now(manager, farms.crop, farms.martin)
     tab.visit("/crops/{farms.crop}/offers/{farms.martin}/sign")
-    expect figures(tab) == ["150", "150", "60", "0"]
+    expect figures(tab) == ["150", "150", "60"]
   })
 }
 
@@ -328,9 +327,9 @@ test "the signing screen refuses a figure at its week, and doesn't trim it"
     for text in ["51", "-1", "2.5", "4x"] {
       tab.type("Crates in W12, 22 Mar", text)
       tab.press("enter")
-      expect tab.texts(css(".week-fields > :nth-child(3) .field-error"))
+      expect tab.texts(css(".week-fields > :nth-child(2) .field-error"))
         == [if text == "51" { "Only 50 offered." } else { "Enter 0 to 50." }]
-      expect tab.is_disabled("Sign the agreement") and figures(tab) == ["0", "30", text, "70"]
+      expect tab.is_disabled("Sign the agreement") and figures(tab) == ["30", text, "70"]
     }
 
     for label in ["W11, 15 Mar", "W12, 22 Mar", "W13, 29 Mar"] { tab.type("Crates in {label}", "") }
@@ -340,7 +339,7 @@ test "the signing screen refuses a figure at its week, and doesn't trim it"
 
     tab.click("Not now")
     tab.click("Review and sign")
-    expect figures(tab) == ["0", "30", "50", "70"]
+    expect figures(tab) == ["30", "50", "70"]
   })
 }
 
@@ -357,9 +356,30 @@ test "a typed figure stays when its week leaves the offer, and the others follow
     wait(3s)
     if is_reloaded { tab.reload() }
     tab.click("I've had another look")
-    expect figures(tab) == ["20", "0", "9"]
-      and tab.texts(css(".field-error")) == ["Only 0 offered."]
+    expect figures(tab) == ["20", "9"] and tab.texts(css(".field-error")) == ["Only 0 offered."]
     expect tab.is_disabled("Sign the agreement")
+  })
+}
+
+test "signing and amending have a figure for just the weeks that are offered or typed in"
+    with scenarios, test_tabs {
+  screen = each("sign", "amend")
+  play(() => {
+    manager = signed_in("admin")
+    crop = add_crop(manager, "Leeks", 9, [50; 6])
+    grower = add_offer(manager, crop, "Bel Air", 10, [7, 0, 8, 9])
+    if screen == "amend" { sign_part(manager, crop, grower, 10, [7]) }
+    tab = manager.open_tab("/crops/{crop}/offers/{grower}/{screen}")
+    expect tab.texts(css(".week-fields b")) == ["W10", "W12", "W13"]
+    tab.type("Crates in W12, 22 Mar", "0")
+    tab.type("Crates in W13, 29 Mar", "9x")
+    expect figures(tab) == ["7", "0", "9x"]
+
+    change_offer(manager, crop, grower, 10, [7, 6])
+    wait(3s)
+    expect tab.texts(css(".week-fields b")) == ["W10", "W11", "W13"]
+    tab.type("Crates in W13, 29 Mar", each("", "0"))
+    expect tab.texts(css(".week-fields b")) == ["W10", "W11"]
   })
 }
 

@@ -29,7 +29,8 @@ fn crates_in(text: Str) -> Crates? {
   if text.is_blank() { 0 } else { Crates.of(try text.trim().to_int()) }
 }
 
-// `others` is the outlook without this grower's remaining weeks.
+// `others` is the outlook without this grower's remaining weeks. A week that has no figure has no
+// crates.
 pub data Proposal { others: Outlook, figures: List<Figure> }
 
 pub fn Proposal.of(supply: Supply, source: Source, typed: [Typed]) -> Proposal {
@@ -41,7 +42,7 @@ pub fn Proposal.of(supply: Supply, source: Source, typed: [Typed]) -> Proposal {
 
   others = supply.outlook_without(source.grower_id, shown)
   start = source.listed(supply.this_week)
-  figures = others.remaining().map(balance => Figure {
+  figures = others.remaining().filter(balance => shown.at(balance.week) > 0).map(balance => Figure {
     week: balance.week,
     text: typed.first_where(row => row.week == balance.week)?.text else "{start.at(balance.week)}",
     offered: source.offered.at(balance.week),
