@@ -40,6 +40,12 @@ pub fn Weekly.total(self) -> Int {
 // The weeks that have any crates, in order.
 pub fn Weekly.weeks(self) -> List<Week> { @crates.keys().sorted() }
 
+// The first week that has any crates, and the last.
+pub fn Weekly.first_and_last(self) -> (Week, Week)? {
+  used = @crates.keys().filter(week => @at(week) > 0)
+  (try used.min(), try used.max())
+}
+
 // Keeps the weeks before `start`, and takes the rest from `later`. Every change to a need, an offer
 // or an agreement goes through this, so none of them rewrites the past.
 pub fn Weekly.replaced_from(self, start: Week, later: Weekly) -> Weekly {
@@ -91,12 +97,15 @@ pub fn Weekly.following_cuts(self, was: Weekly, now: Weekly) -> Weekly {
   followed
 }
 
-// The same crates at the same time of the next year.
-pub fn Weekly.a_year_later(self) -> Weekly {
-  var later = Weekly {}
-  for week, count in @crates { later.set(week + 52, count) }
-  later
+// The same crates, `offset` weeks later.
+pub fn Weekly.shifted(self, offset: Int) -> Weekly {
+  var moved = Weekly {}
+  for week, count in @crates { moved.set(week + offset, count) }
+  moved
 }
+
+// The same crates at the same time of the next year.
+pub fn Weekly.a_year_later(self) -> Weekly { @shifted(52) }
 
 // Whether the two have the same crates in every week that passes `is_compared`.
 pub fn Weekly.matches(self, other: Weekly, is_compared: fn(Week) -> Bool) -> Bool {
