@@ -28,6 +28,12 @@ pub fn day_label(day: time.Date) -> Text { "{day.day} {month_label(day)}" }
 // As in "W14, 5 Apr".
 pub fn dated_label(week: Week) -> Text { "{label(week)}, {day_label(monday(week))}" }
 
+// As in "W14–W16", or "W14" if that's both the first and the last.
+pub fn span_label(span: (Week, Week)) -> Text {
+  (first, last) = span
+  if first == last { label(first) } else { "{label(first)}–{label(last)}" }
+}
+
 // As in "W14–W16, W20". `listed` has to be in order.
 pub fn runs_label(listed: [Week]) -> Text {
   var runs = List<(Week, Week)>()
@@ -39,11 +45,5 @@ pub fn runs_label(listed: [Week]) -> Text {
     }
   }
 
-  runs
-    .map(((first, last)) => if first == last {
-      label(first)
-    } else {
-      "{label(first)}–{label(last)}"
-    })
-    .join(", ")
+  runs.map(span_label).join(", ")
 }

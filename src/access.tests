@@ -5,7 +5,9 @@ import ./account { joined, signed_in }
 import ./approaches
 import ./book { Profile }
 import ./growers
-import ./helpers { add_crop, add_offer, amend_now, change_offer, end_now, seen_offer, sign_now }
+import ./helpers {
+  add_crop, add_offer, amend_now, change_offer, end_now, move_now, seen_offer, sign_now,
+}
 import ./main { play }
 import ./people { invited }
 import ./reset
@@ -38,6 +40,7 @@ test "only a manager can tell what a buyer's email address is" with scenarios {
     crop = add_crop(admin, "Leeks", 10, [5])
     grower = add_offer(bo, crop, "Bel Air", 10, [1])
     change_offer(bo, crop, grower, 10, [2])
+    move_now(bo, crop, grower, 1)
     bo.send(Server.approaches.refuse(seen_offer(bo, crop, grower), "No."))
     bo.send(Server.approaches.reopen(seen_offer(bo, crop, grower)))
     expect sign_now(bo, crop, grower) fails e and e.kind is :forbidden

@@ -7,8 +7,8 @@ import ./account { joined, signed_in }
 import ./book { Talk }
 import ./crops { add_strawberries, charted }
 import ./helpers {
-  add_crop, add_offer, amend_now, change_offer, figures, march, rename, rename_grower, revision_of,
-  seen_offer, sign_now, sign_part, TwoFarms, typed,
+  add_crop, add_offer, amend_now, change_offer, figures, march, move_now, rename, rename_grower,
+  revision_of, seen_offer, sign_now, sign_part, TwoFarms, typed,
 }
 import ./main { play }
 import ./offers { TermsForm }
@@ -47,6 +47,7 @@ test "only a manager signs or ends an agreement, and a signed offer stays signed
 type Meanwhile =
   | own_offer
   | undone
+  | harvest_moved
   | new_offer
   | removal
   | refusal
@@ -69,6 +70,7 @@ test "a signing is stopped by any change to that crop's supply" with scenarios {
     match each(Meanwhile.all) {
       :own_offer => change_offer(ann, crop, grower, 10, [700, 8])
       :undone => for first in [700, 7] { change_offer(ann, crop, grower, 10, [first, 8]) }
+      :harvest_moved => move_now(ann, crop, rival, 1)
       :new_offer => _ = add_offer(ann, crop, "New", 11, [50])
       :removal => ann.send(Server.offers.remove(seen_offer(ann, crop, rival)))
       :refusal => ann.send(Server.approaches.refuse(seen_offer(ann, crop, rival), "No."))

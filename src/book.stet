@@ -1,8 +1,10 @@
 // The rows of the department's book. A form shows the message that follows each `where`.
 import time
+import ../share/moves { Shift }
 import ../share/prices { Price }
 import ../share/stages { Stage }
 import ../share/weekly { Weekly }
+import ../share/weeks { Week }
 
 pub type Name = Text
   where not it.is_blank() and it.char_count() <= 100, "Enter a name of up to 100 characters."
@@ -66,6 +68,9 @@ pub data Talk { channel: Channel, day: time.Date, note: Note }
 // `was` and `now` are the agreed crates in the weeks that then remained.
 pub data Amendment { was: Weekly, now: Weekly, reason: Text, is_offer_dropped: Bool }
 
+// `was` and `now` are the first and last weeks of the crates that moved.
+pub data HarvestMove { crates: Int, shift: Shift, was: (Week, Week), now: (Week, Week) }
+
 // Something that happened to a crop. Its numbers are the crates in the weeks that then remained.
 pub type Event =
   | planned(crates: Int)
@@ -85,6 +90,7 @@ pub type Event =
   | repriced  // An offer's price changed, and its crates didn't.
   | signed_out_of(crates: Int, offered: Int, filled: Int)
   | amended(Amendment)
+  | harvest_moved(HarvestMove)
 
 // Who wrote an entry and whom it's about, as they were at the time. `grower` is blank if it's about
 // the crop as a whole.

@@ -5,6 +5,7 @@ import time
 import server/scenarios { TestClient, anonymous, checkpoint }
 import ../share/cells
 import ../share/cells { Cell }
+import ../share/moves { Shift }
 import ../share/prices
 import ../share/weekly { Crates, Weekly }
 import ../share/weeks { Week }
@@ -86,6 +87,16 @@ pub fn change_offer(buyer: TestClient, crop: Str, grower: Str, first: Int, crate
 
 pub fn seen_offer(buyer: TestClient, crop: Str, grower: Str) -> Seen<OfferSeen> {
   Seen.of(buyer.send(Server.dossiers.get(crop, grower)).seen)
+}
+
+// A negative offset is earlier.
+pub fn shift_by(offset: Int) -> Shift {
+  Shift { direction: if offset > 0 { :later } else { :earlier }, weeks: offset.abs() }
+}
+
+// Moves a harvest, from a screen that has only just been opened.
+pub fn move_now(buyer: TestClient, crop: Str, grower: Str, offset: Int) {
+  buyer.send(Server.offers.move_harvest(seen_offer(buyer, crop, grower), shift_by(offset)))
 }
 
 pub fn revision_of(client: TestClient, crop: Str) -> Seen<Int> {

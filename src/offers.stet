@@ -3,13 +3,14 @@ import calls { Edit, Seen }
 import server/backend { Now, Tx, User }
 import ../share/cells
 import ../share/cells { Cell }
+import ../share/moves { Shift }
 import ../share/prices
 import ../share/prices { TypedPrice }
 import ../share/weekly { Weekly }
 import ../share/weeks
 import ../share/weeks { Week }
 import ./access
-import ./book { Crop, Event, Offer, Terms }
+import ./book { Crop, Event, HarvestMove, Offer, Terms }
 import ./calendar
 import ./history
 import ./state { State }
@@ -99,6 +100,32 @@ fn check_keeps_agreement(offer: Offer, terms: Terms, typed: TermsForm, this_week
     message = "This offer is signed for {offer.agreed.at(week)} in {weeks.label(week)}, so it can't go below that. A manager can amend the agreement."
     fail calls.invalid(message, field: cells.field_of(typed.crates, week))
   }
+}
+
+// Moves the crates in all the remaining weeks. A week that has ended since the offer was seen stays
+// as it was, and so does any agreement.
+export mutation move_harvest(
+  user: User,
+  edit db: State,
+  edit tx: Tx,
+  seen: Seen<OfferSeen>,
+  shift: Shift,
+) {
+  OfferSeen { crop_id, grower_id, .. } = seen.value
+  offer = as_seen(db, user, seen)
+  if offer.stage is not :signed { check_is_open(offer) }
+  this_week = calendar.this_week(tx.now)
+  if shift.refusal(offer.terms.crates, offer.agreed, this_week) is some(why) {
+    fail calls.invalid(why)
+  }
+
+  (remaining, moved) =
+    (offer.terms.crates.since(this_week), shift.applied_to(offer.terms.crates, this_week))
+  (some(was), some(now)) = (remaining.first_and_last(), moved.first_and_last())
+    else panic("a move of no crates is refused")
+  terms = Terms { ..offer.terms, crates: offer.terms.crates.replaced_from(this_week, moved) }
+  event = Event.harvest_moved(HarvestMove { crates: remaining.total(), shift, was, now })
+  history.save(user, edit db, edit tx, crop_id, grower_id, Offer { ..offer, terms }, event)
 }
 
 // For an offer that was entered by mistake. What was said about it stays in the history.

@@ -308,6 +308,7 @@ fn needs_prices(event: Event) -> Bool {
     | :signed(..)
     | :signed_out_of(..)
     | :amended(_)
+    | :harvest_moved(_)
 }
 
 // Whatever happens to a crop or to one of its offers adds to its history.

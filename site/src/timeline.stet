@@ -48,6 +48,7 @@ fn deed(happening: Happening) -> Text {
       change = price_change(prices) else panic("the rules give such an entry its prices")
       "changed the price of the offer from {grower}, {change}"
     }
+    :harvest_moved(told) => "changed the offer from {grower}: {words.crates(told.crates)} moved {told.shift.label()}, from {weeks.span_label(told.was)} to {weeks.span_label(told.now)}"
     :removed => "removed the offer from {grower}"
     :talked(talk) => "{talk_verb(talk.channel)} {grower} on {words.date(talk.day)}"
     :moved(stage) => "moved {grower} to “{stage.label}”"
