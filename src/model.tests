@@ -1,10 +1,11 @@
 // A plain model of two crops' seasons, written from NOTES.md. It shares only types with the server.
 // rules.tests compares the two.
+import ../share/moves { Shift }
 import ../share/prices { Price }
 import ../share/stages { Stage }
 import ../share/weekly { Crates, Weekly }
 import ../share/weeks { Week }
-import ./book { Amendment, Event, Prices, Talk }
+import ./book { Amendment, Event, HarvestMove, Prices, Talk }
 import ./helpers { march }
 
 pub type Few = Int where 0 <= it <= 6
@@ -13,7 +14,19 @@ pub type Which = Int where 0 <= it <= 1
 // The first two people are managers, and the third is a buyer.
 pub type Who = Int where 0 <= it <= 2
 
-// A list of crates has one number for each of weeks 9 to 12.
+// The weeks pass from week 9 to week 13, and a harvest can be moved 104 beyond that.
+pub const horizon = 109
+
+// The crates in each week, from week 9.
+pub type Row = [Int; horizon]
+
+pub fn row_of(crates: [Few; 4]) -> Row {
+  var row: Row = [0; horizon]
+  for week in 0..4 { row[week] = crates[week] }
+  row
+}
+
+// An act's crates are for weeks 9 to 12.
 pub type Act =
   | open_screen
   | next_week
@@ -21,6 +34,7 @@ pub type Act =
   | add([Few; 4])
   | change([Few; 4])
   | reprice
+  | move_harvest(Shift)
   | remove
   | move(Stage)
   | talk
@@ -60,10 +74,10 @@ pub fn Step.price(self) -> Price? {
 pub type Outcome = accepted | forbidden | not_found | invalid
 
 pub data ModelOffer {
-  offered: [Int; 4],
+  offered: Row,
   buyer: Who,
   price: Price?,
-  agreed: [Int; 4] = [0; 4],
+  agreed: Row = [0; horizon],
   stage: Stage = :to_approach,
 }
 
@@ -71,7 +85,7 @@ pub data ModelEntry { author: Text, is_manager: Bool, grower: Text, event: Event
 
 // `is_stale` says whether the supply has changed under each person's screen.
 pub data ModelCrop {
-  need: [Int; 4],
+  need: Row,
   offers: [ModelOffer?; 2] = [none, none],
   is_stale: [Bool; 3] = [false; 3],
   history: List<ModelEntry> = [],
@@ -107,7 +121,7 @@ pub fn Model.apply(edit self, step: Step) -> Outcome {
     }
     :add(crates) => {
       if @crops[crop].offers[grower] is not none { return :invalid }
-      offered = @retyped([0; 4], crates)
+      offered = @retyped([0; horizon], crates)
       @crops[crop].offers[grower] = ModelOffer { offered, buyer: who, price: step.price() }
       prices = Prices { was: none, now: step.price() }
       @record_change(who, crop, copy @growers[grower], :offered(offered.sum()), prices: prices)
@@ -146,6 +160,28 @@ fn Model.apply_to_offer(edit self, step: Step, was: ModelOffer) -> Outcome {
       offer.price = step.price()
       :repriced
     }
+    :move_harvest(shift) if was.stage is not :refused => {
+      // Each crate is picked up, and put down again by itself.
+      var taken = List<Week>(), landed = List<Week>()
+      for week in @week..horizon { offer.offered[week] = 0 }
+      for week in @week..horizon {
+        for _ in 0..was.offered[week] {
+          to = if shift.direction is :earlier { week - shift.weeks } else { week + shift.weeks }
+          if to < @week or to > @week + 104 { return :invalid }
+          offer.offered[to] += 1
+          taken.push(helpers.week(9 + week))
+          landed.push(helpers.week(9 + to))
+        }
+      }
+
+      if taken.is_empty() { return :invalid }
+      :harvest_moved(HarvestMove {
+        crates: landed.size,
+        shift,
+        was: (taken[0], taken[taken.size - 1]),
+        now: (landed[0], landed[landed.size - 1]),
+      })
+    }
     :remove if was.stage is :to_approach and was.agreed.sum() == 0 => :removed
     :move(stage) if is_open and stage is not (:signed | :refused) => {
       offer.stage = stage
@@ -170,9 +206,9 @@ fn Model.apply_to_offer(edit self, step: Step, was: ModelOffer) -> Outcome {
     :sign | :look_and_sign | :look_and_sign_part(_)
         if is_open and not @crops[crop].is_stale[who] => {
       offer.stage = :signed
-      for week in @week..4 {
+      for week in @week..horizon {
         offer.agreed[week] = if act is :look_and_sign_part(crates) {
-          crates[week]
+          row_of(crates)[week]
         } else {
           was.offered[week]
         }
@@ -185,7 +221,7 @@ fn Model.apply_to_offer(edit self, step: Step, was: ModelOffer) -> Outcome {
         if was.stage is :signed and not @crops[crop].is_stale[who] => {
       offer.agreed = @retyped(was.agreed, crates)
       if offer != was and @left(offer.agreed) == 0 { return :invalid }
-      for week in @week..4 {
+      for week in @week..horizon {
         if offer.agreed[week] >= was.agreed[week] { continue }
         if not (can_still_supply else return :invalid) { offer.offered[week] = offer.agreed[week] }
       }
@@ -199,13 +235,13 @@ fn Model.apply_to_offer(edit self, step: Step, was: ModelOffer) -> Outcome {
     }
     :end if was.stage is :signed => {
       offer.stage = :negotiating
-      for week in @week..4 { offer.agreed[week] = 0 }
+      for week in @week..horizon { offer.agreed[week] = 0 }
       :ended(@left(was.agreed), "Frost.")
     }
     else => return :invalid
   }
 
-  for week in @week..4 {
+  for week in @week..horizon {
     if offer.agreed[week] > offer.offered[week] { return :invalid }
   }
 
@@ -266,19 +302,19 @@ fn Model.record_change(
   @record(who, crop, grower, event, prices: prices)
 }
 
-fn Model.retyped(self, saved: [Int; 4], typed: [Few; 4]) -> [Int; 4] {
-  var crates = copy saved
-  for week in @week..4 { crates[week] = typed[week] }
+fn Model.retyped(self, saved: Row, typed: [Few; 4]) -> Row {
+  var crates = row_of(typed)
+  for week in 0..@week { crates[week] = saved[week] }
   crates
 }
 
 // The crates in the remaining weeks.
-pub fn Model.left(self, crates: [Int; 4]) -> Int { crates[@week..].sum() }
+pub fn Model.left(self, crates: Row) -> Int { crates[@week..].sum() }
 
 // The remaining weeks, as an entry has them.
-fn Model.as_saved(self, crates: [Int; 4]) -> Weekly {
+fn Model.as_saved(self, crates: Row) -> Weekly {
   var saved = Map<Week, Crates>()
-  for i in @week..4 {
+  for i in @week..horizon {
     if crates[i] > 0 { saved[helpers.week(9 + i)] = crates[i] }
   }
 
@@ -302,9 +338,9 @@ pub fn Model.cost(self, crop: Which) -> (Int, Int) {
 }
 
 // Counts the crates one at a time.
-fn Model.credit(self, crop: Which, crates: [Int; 4]) -> Int {
+fn Model.credit(self, crop: Which, crates: Row) -> Int {
   var credit = 0
-  for week in @week..4 {
+  for week in @week..horizon {
     for crate in 1..=crates[week] {
       if @signed(crop, week) + crate <= @crops[crop].need[week] { credit += 1 }
     }
@@ -320,7 +356,7 @@ pub fn Model.ranking(self, crop: Which) -> List<(Text, Int)> {
     offer = @crops[crop].offers[grower] else continue
     var unsigned = copy offer.offered
     if offer.stage is :signed {
-      for week in @week..4 { unsigned[week] -= offer.agreed[week] }
+      for week in @week..horizon { unsigned[week] -= offer.agreed[week] }
     }
 
     credit = @credit(crop, unsigned)

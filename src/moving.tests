@@ -1,15 +1,18 @@
+import tasks
 import test_tabs { css }
-import server/scenarios { anonymous, kill, move_clock, start, TestClient }
+import server/scenarios { anonymous, kill, move_clock, start, TestClient, wait }
 import ../share/prices
 import ../share/weekly { Weekly }
 import ./account { joined, signed_in }
+import ./agreements
 import ./approaches
 import ./book { Profile, Talk }
 import ./crops
 import ./dossiers
 import ./growers
 import ./helpers {
-  add_crop, add_offer, march, move_now, seen_offer, shift_by, sign_now, sign_part, typed, week,
+  add_crop, add_offer, march, move_now, revision_of, seen_offer, shift_by, sign_now, sign_part,
+  typed, week,
 }
 import ./main { play }
 import ./offers { TermsForm }
@@ -137,5 +140,31 @@ test "a move is saved once, through a crash, a failing disk or a restart" with s
     expect manager.post_call(move).contains("changed_elsewhere")
     expect offered(manager, crop, dubois) == Weekly.starting(week(12), [80, 0, 60])
     expect manager.send(Server.crops.changes_since(crop, opened)).size == 1
+  })
+}
+
+test "of two moves and a signing of one offer at once, exactly one is saved" with scenarios {
+  set_time_limit(5m)
+  delays = [each(0ms, 1ms, 2ms), each(0ms, 1ms, 2ms), each(0ms, 1ms, 2ms)]
+  play(() => {
+    people = [joined("ann"), joined("bo"), signed_in("admin")]
+    Spring { crop, dubois, .. } = Spring.start(people[2])
+    (seen, opened) = (seen_offer(people[0], crop, dubois), revision_of(people[2], crop))
+    is_saved = simulate(only: [], () => tasks.map_index(3, i => {
+      wait(delays[i])
+      reply = if i < 2 {
+        people[i].post_call(Server.offers.move_harvest(seen, shift_by(i + 1)))
+      } else {
+        people[i].post_call(Server.agreements.sign(crop, dubois, opened, typed(12, [60])))
+      }
+
+      expect reply.status() == 200 or reply.contains("changed_elsewhere")
+      reply.status() == 200
+    }))
+
+    expect is_saved.count(it => it) == 1
+    first = if is_saved[0] { 11 } else if is_saved[1] { 12 } else { 10 }
+    expect offered(people[0], crop, dubois) == Weekly.starting(week(first), [80, 0, 60])
+    expect people[0].send(Server.crops.changes_since(crop, opened.value)).size == 1
   })
 }

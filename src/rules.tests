@@ -2,6 +2,7 @@
 import calls { Edit, Seen }
 import server/scenarios { TestClient, move_clock }
 import ../share/cells { Cell }
+import ../share/moves { Shift }
 import ../share/prices
 import ../share/ranking
 import ../share/weekly { Crates }
@@ -11,9 +12,9 @@ import ./approaches
 import ./book { Profile }
 import ./crops
 import ./growers
-import ./helpers { add_crop, rename, rename_grower, seen_offer, typed, week, whole_offer }
+import ./helpers { add_crop, rename, rename_grower, seen_offer, shift_by, typed, week, whole_offer }
 import ./main { play }
-import ./model { Act, Few, Model, ModelCrop, ModelEntry, Outcome, Step, Which, Who }
+import ./model { Act, Few, horizon, Model, ModelCrop, ModelEntry, Outcome, Step, Which, Who }
 import ./offers { OfferSeen, TermsForm }
 import ./people { invited }
 import ./plans { PlanForm }
@@ -32,7 +33,9 @@ data Trial {
 fn Trial.start() -> Trial {
   people: List<TestClient> = [signed_in("admin"), invited("bo", :manager).0, joined("ann")]
   var trial = Trial {
-    model: Model { crops: [ModelCrop { need: [5; 4] }, ModelCrop { need: [5; 4] }] },
+    model: Model {
+      crops: [ModelCrop { need: model.row_of([5; 4]) }, ModelCrop { need: model.row_of([5; 4]) }],
+    },
     crops: ["Leeks", "Kale"].map(name => add_crop(people[0], name, 9, [5; 4])),
     growers: ["A0", "A1"].map(name => people[2].send(Server.growers.add(Profile { name }))),
     people,
@@ -96,6 +99,7 @@ fn Trial.send(self, step: Step) {
       change = Edit.of(saved, TermsForm { crates, price: prices.typed(step.price()) })
       _ = person.send(Server.offers.update(crop, grower, change))
     }
+    :move_harvest(shift) => person.send(Server.offers.move_harvest(@seen(step), shift))
     :remove => person.send(Server.offers.remove(@seen(step)))
     :move(stage) => person.send(Server.approaches.move(@seen(step), stage))
     :talk => person.send(Server.approaches.record_talk(crop, grower, model.a_call(), none))
@@ -136,7 +140,7 @@ fn Trial.whole_offer(self, step: Step) -> List<Cell> {
 fn Trial.compare_supply(self, crop: Which) {
   (supply, expected) = (@people[2].send(Server.crops.get(@crops[crop])), @model.crops[crop])
   outlook = supply.outlook()
-  for i in 0..4 {
+  for i in 0..horizon {
     balance = outlook.balances.first_where(it => it.week == week(9 + i))
     (need, signed) = (expected.need[i], @model.signed(crop, i))
     expect (balance?.need else 0) == need and (balance?.signed else 0) == signed
@@ -153,7 +157,7 @@ fn Trial.compare_supply(self, crop: Which) {
 
   for i, id in @growers {
     (some(source), some(offer)) = (supply.source(id), expected.offers[i]) else continue
-    for j in 0..4 {
+    for j in 0..horizon {
       expect source.agreed.at(week(9 + j)) == offer.agreed[j]
       expect j < @model.week or source.offered.at(week(9 + j)) == offer.offered[j]
     }
@@ -210,7 +214,8 @@ test "the server agrees with the model through a season of signings" (
       :look_and_sign, :end, :next_week, :sign, :open_screen, :change(crates), :move(:to_approach),
       :remove, :add(crates), :refuse, :reopen, :look_and_sign, :end, :reprice,
       :look_and_sign_part(part), :look_and_amend(part, true), :look_and_amend(part, false),
-      :amend(part, true), :look_and_amend(crates, none),
+      :amend(part, true), :look_and_amend(crates, none), :move_harvest(shift_by(1)),
+      :move_harvest(shift_by(-1)),
     ]
 
     Step { who, crop: 0, grower, act: acts[Int(choice) % acts.size], price_choice }
@@ -219,6 +224,29 @@ test "the server agrees with the model through a season of signings" (
   play(() => {
     var trial = Trial.start()
     trial.run(steps)
+  })
+}
+
+// The first steps take an offer to within a few weeks of the last that can be planned.
+test "the server agrees with the model as a harvest is moved about" (
+  is_distant: Bool,
+  choices: [(u8, Shift, [Few; 4]); 20],
+) with scenarios {
+  set_time_limit(5m)
+  var acts = List.filled(if is_distant { 8 } else { 0 }, Act.move_harvest(shift_by(12)))
+  for (choice, shift, crates) in choices {
+    kinds: List<Act> = [
+      :move_harvest(shift), :move_harvest(shift), :move_harvest(shift_by(1)),
+      :move_harvest(shift_by(-1)), :next_week, :change(crates), :look_and_sign_part([0, 0, 0, 1]),
+      :end,
+    ]
+
+    acts.push(kinds[Int(choice) % kinds.size])
+  }
+
+  play(() => {
+    var trial = Trial.start()
+    trial.run(acts.map(act => Step { who: 0, crop: 0, grower: 0, act }))
   })
 }
 
@@ -231,6 +259,8 @@ test "the server agrees with the model, whatever comes between a look and a sign
     :change([3; 4]),
     :reprice,
     :set_need([6, 0, 2, 4]),
+    :move_harvest(shift_by(1)),
+    :move_harvest(shift_by(-1)),
     :move(:ready),
     :take_over,
     :move(:to_approach),
@@ -267,6 +297,7 @@ test "the server agrees with the model, whatever comes between a look and an ame
     :talk, :change([3, 6, 3, 4]), :reprice, :change([0, 6, 3, 4]), :set_need([6, 0, 2, 4]),
     :take_over, :rename_grower(1), :look_and_amend([2, 1, 0, 3], false), :rename_self(0),
     :look_and_sign_part([1, 1, 0, 0]), :next_week, :refuse, :end, :look_and_sign,
+    :move_harvest(shift_by(1)),
   ]
   (who, crop, grower) = (Who(each(1, 2)), Which(each(0, 1)), Which(each(0, 1)))
   play(() => {
