@@ -100,6 +100,7 @@ form > footer { align-items: center }
 @media (width < 30rem) {
   .run-filler { display: grid; grid-template-columns: repeat(2, minmax(0, 1fr)); padding: .75rem }
   .run-filler > div, .run-filler select { width: 100%; min-width: 0 }
+  form > footer > .warning { flex-basis: 100% }
   .segmented { display: grid; grid-template-columns: 1fr 1fr; width: 100% }
 }
 

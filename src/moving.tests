@@ -1,6 +1,6 @@
 import tasks
-import test_tabs { css }
-import server/scenarios { anonymous, kill, move_clock, start, TestClient, wait }
+import test_tabs { BrowserTab, css }
+import server/scenarios { anonymous, becomes_true, kill, move_clock, start, TestClient, wait }
 import ../share/prices
 import ../share/weekly { Weekly }
 import ./account { joined, signed_in }
@@ -11,12 +11,13 @@ import ./crops
 import ./dossiers
 import ./growers
 import ./helpers {
-  add_crop, add_offer, march, move_now, revision_of, seen_offer, shift_by, sign_now, sign_part,
-  typed, week,
+  add_crop, add_offer, change_offer, crop_named, figures, march, play_whole_book, move_now,
+  revision_of, seen_offer, shift_by, sign_now, sign_part, typed, week,
 }
 import ./main { play }
 import ./offers { TermsForm }
 import ./plans
+import ./sample
 
 // Strawberries need 100 crates in each of weeks 10 to 14, and Martin is signed for the first two.
 // Dubois is being negotiated, and offers 80 in week 10 and 60 in week 12. Petit offers 90 in
@@ -167,4 +168,205 @@ test "of two moves and a signing of one offer at once, exactly one is saved" wit
     expect offered(people[0], crop, dubois) == Weekly.starting(week(first), [80, 0, 60])
     expect people[0].send(Server.crops.changes_since(crop, opened.value)).size == 1
   })
+}
+
+// ## Through the page
+
+const confirm = "Confirm the move"
+const look_again = "I've had another look"
+const two_weeks_later = "ann changed the offer from Ferme Dubois: 140 crates moved 2 weeks later, from W10–W12 to W12–W14."
+
+fn choose(person: TestClient, crop: Str, grower: Str, how_far: Str, which_way: Str) -> BrowserTab {
+  tab = person.open_tab("/crops/{crop}/offers/{grower}")
+  tab.click("Move the harvest")
+  tab.type("How far", how_far)
+  tab.type("Which way", which_way)
+  tab
+}
+
+// The offer as it is, and then as it would be.
+fn preview(tab: BrowserTab) -> List<Text> { tab.texts(css("form hgroup p")) }
+
+fn is_moved(tab: BrowserTab) -> Bool { becomes_true(40s, () => tab.is_visible("Change the offer")) }
+
+test "a buyer sees the new weeks and the credit, and moves a harvest" with scenarios, test_tabs {
+  play(() => {
+    Spring { crop, dubois, .. } = Spring.start(signed_in("admin"))
+    tab = choose(joined("ann"), crop, dubois, "2 weeks", "Later")
+    expect preview(tab)
+      == ["140 crates in W10, W12 · Credit 60", "140 crates in W12, W14 · Credit 140"]
+    expect tab.texts(css(".week-list > div"))
+      == ["W10, 8 Mar 80", "W12, 22 Mar 60", "W12, 22 Mar 80", "W14, 5 Apr 60"]
+    tab.click(confirm)
+    expect tab.has_text(css("hgroup"), "Negotiating 140 crates in W12, W14 · €20.00 a crate")
+
+    tab.click("Strawberries")
+    expect tab.texts(css(".stats dd"))[0] == "300"
+    expect tab.texts(css(".shortlist li")) == ["Ferme Dubois +140", "Ferme Petit +40"]
+    expect tab.has_text(css(".shortlist"), "The open offers leave 120 crates short.")
+    kill()
+    start([])
+    tab.visit("/crops/{crop}?part=history")
+    expect tab.texts(css(".what"))[0] == two_weeks_later
+  })
+}
+
+test "the screen follows each choice, and says why one can't be made" with scenarios, test_tabs {
+  play(() => {
+    manager = signed_in("admin")
+    Spring { crop, dubois, .. } = Spring.start(manager)
+    tab = choose(manager, crop, dubois, "5 weeks", "Later")
+    expect tab.texts(css("select option")).size == 2 + 12
+    expect preview(tab)[1] == "140 crates in W15, W17 · Credit 0"
+    tab.type("Which way", "Earlier")
+    tab.type("How far", "2 weeks")
+    expect tab.is_visible("That would put crates in W8, which is over.")
+    expect tab.is_disabled(confirm) and preview(tab).size == 1
+    tab.type("How far", "1 week")
+    expect preview(tab)[1] == "140 crates in W9, W11 · Credit 0" and not tab.is_disabled(confirm)
+    tab.click("Cancel")
+    expect tab.has_text(css("hgroup"), "140 crates in W10, W12")
+  })
+}
+
+test "an offer that's refused or has no crates can't be moved" with scenarios, test_tabs {
+  play(() => {
+    manager = signed_in("admin")
+    Spring { crop, petit, .. } = Spring.start(manager)
+    tab = choose(manager, crop, petit, "1 week", "Later")
+    manager.send(Server.approaches.refuse(seen_offer(manager, crop, petit), "No."))
+    wait(3s)
+    expect tab.has_text(css("main"), "This grower has refused.") and not tab.is_visible(confirm)
+    tab.click("Back to the offer")
+    expect not tab.is_visible("Move the harvest")
+
+    tab.visit("/crops/{crop}/offers/{add_offer(manager, crop, "Unasked", 10, [])}/move")
+    expect tab.is_disabled(confirm) and tab.has_text(css("form"), "there's nothing to move")
+  })
+}
+
+test "a signed grower's credit, before and after, is for their spare crates"
+    with scenarios, test_tabs {
+  play(() => {
+    manager = signed_in("admin")
+    Spring { crop, dubois, .. } = Spring.start(manager)
+    sign_part(manager, crop, dubois, 12, [50])
+    tab = choose(joined("ann"), crop, dubois, "1 week", "Later")
+    expect tab.is_disabled(confirm) and tab.has_text(css(".alert"), "signed for 50 in W12")
+    tab.type("How far", "2 weeks")
+    expect preview(tab)
+      == ["140 crates in W10, W12 · Credit 10", "140 crates in W12, W14 · Credit 90"]
+    tab.click(confirm)
+    expect tab.has_text(css("hgroup"), "Signed 50 crates in W12 · 90 spare")
+  })
+}
+
+test "of two buyers who choose the same move, the second is stopped, and so is a signing"
+    with scenarios, test_tabs {
+  is_overtaken = each(false, true)
+  play(() => {
+    manager = signed_in("admin")
+    Spring { crop, dubois, petit, .. } = Spring.start(manager)
+    signing = manager.open_tab("/crops/{crop}/offers/{petit}/sign")
+    first = choose(joined("ann"), crop, dubois, "2 weeks", "Later")
+    second = choose(joined("bo"), crop, dubois, "2 weeks", "Later")
+    if is_overtaken {
+      second.set_network(:late_request(2s))
+      second.click(confirm)
+    }
+
+    first.set_network(:lost_reply(1))
+    first.click(confirm)
+    expect is_moved(first)
+    wait(10s)
+    second.set_network(:ok)
+    for _ in 0..2 {
+      expect second.is_disabled(confirm) and second.texts(css(".what")) == [two_weeks_later]
+      second.reload()
+    }
+
+    expect offered(manager, crop, dubois) == Weekly.starting(week(12), [80, 0, 60])
+    expect manager.send(Server.crops.story(crop)).count(it => it.event is :harvest_moved(_)) == 1
+    expect signing.is_disabled("Sign the agreement")
+      and signing.texts(css(".what")) == [two_weeks_later]
+
+    // Going back doesn't let the first buyer repeat it unawares.
+    first.back()
+    expect first.is_disabled(confirm)
+
+    second.click(look_again)
+    expect preview(second)
+      == ["140 crates in W12, W14 · Credit 140", "140 crates in W14, W16 · Credit 80"]
+    second.click(confirm)
+    expect offered(manager, crop, dubois) == Weekly.starting(week(14), [80, 0, 60])
+  })
+}
+
+test "a move waits for a change to its own offer, even one that's undone, and for no other"
+    with scenarios, test_tabs {
+  play(() => {
+    manager = signed_in("admin")
+    Spring { crop, dubois, petit, .. } = Spring.start(manager)
+    tab = choose(joined("ann"), crop, dubois, "2 weeks", "Later")
+    sign_now(manager, crop, petit)
+    talk = Talk { channel: :call, day: march(1), note: "A cold spring." }
+    manager.send(Server.approaches.record_talk(crop, dubois, talk, none))
+    wait(3s)
+    expect not tab.is_disabled(confirm) and preview(tab)[1] == "140 crates in W12, W14 · Credit 90"
+
+    for count in [5, 80] { change_offer(manager, crop, dubois, 10, [count, 0, 60]) }
+    wait(3s)
+    expect tab.is_disabled(confirm) and tab.count(css(".what")) == 2
+  })
+}
+
+test "a move that's chosen on Sunday and confirmed on Monday leaves that week"
+    with scenarios, test_tabs {
+  is_reloaded = each(false, true)
+  play(() => {
+    Spring { crop, dubois, .. } = Spring.start(signed_in("admin"))
+    move_clock(325h + 58m)  // It's now 23:58 on the Sunday of week 10 in France.
+    ann = joined("ann")
+    tab = choose(ann, crop, dubois, "1 week", "Later")
+    expect preview(tab)[1] == "140 crates in W11, W13 · Credit 60"
+    wait(3m)
+    if is_reloaded { tab.reload() }
+    expect preview(tab) == ["60 crates in W12 · Credit 60", "60 crates in W13 · Credit 60"]
+    tab.click(confirm)
+    expect tab.texts(css(".what"))[0]
+      == "ann changed the offer from Ferme Dubois: 60 crates moved 1 week later, from W12 to W13."
+  })
+}
+
+// Serres de la Loire's offer is moved under a signing screen that has 50 typed in its first week.
+fn move_under_a_signing() {
+  manager = signed_in("admin")
+  crop = crop_named(manager, "Strawberries")
+  signing = manager.open_tab("/crops/{crop}/offers/sample-loire/sign")
+  expect signing.texts(css(".week-fields b")) == List.filled_by(9, i => "W{17 + i}")
+  signing.type("Crates in W17, 26 Apr", "50")
+  tab = choose(joined("ann"), crop, "sample-loire", "1 week", "Later")
+  tab.click(confirm)
+  wait(3s)
+  signing.click(look_again)
+  expect signing.texts(css(".week-fields b")) == List.filled_by(10, i => "W{17 + i}")
+  expect figures(signing)[0] == "50" and signing.is_disabled("Sign the agreement")
+  expect signing.texts(css(".week-fields > :first-child .field-error")) == ["Only 0 offered."]
+
+  signing.type("Crates in W17, 26 Apr", "")
+  signing.click("Sign the agreement")
+  expect manager.send(Server.crops.get(crop)).source("sample-loire")?.agreed
+    == Weekly.starting(week(18), [80, 120, 160, 200, 200, 200, 160, 120, 80])
+  expect manager.send(Server.crops.story(crop))[0].event is :signed_out_of(1_320, 1_320, _)
+}
+
+test "a figure that's typed stays in its week when the harvest moves" with scenarios, test_tabs {
+  play(() => {
+    signed_in("admin").send(Server.sample.load())
+    move_under_a_signing()
+  })
+}
+
+test "an offer that an earlier release saved can be moved" with scenarios, test_tabs {
+  play_whole_book(() => move_under_a_signing())
 }

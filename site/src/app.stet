@@ -11,6 +11,7 @@ import ./crop_screen
 import ./grower_forms
 import ./grower_screen
 import ./growers_screen
+import ./moving_screen
 import ./overview_screen
 import ./people_screen
 import ./offer_forms

@@ -41,6 +41,7 @@ view OfferScreen(crop_id: Text, grower_id: Text) at "/crops/{crop_id}/offers/{gr
     </hgroup>
     if @dossier.stage is not :refused {
       <a class="button" href="/crops/{crop_id}/offers/{grower_id}/edit">"Change the offer"</a>
+      <a class="button" href="/crops/{crop_id}/offers/{grower_id}/move">"Move the harvest"</a>
       if @is_manager and @dossier.stage.is_open {
         <a class="button primary" href="/crops/{crop_id}/offers/{grower_id}/sign">
           "Review and sign"
