@@ -12,6 +12,8 @@ pub data Shift { direction: Direction, weeks: Distance }
 
 // What to add to a week.
 pub fn Shift.offset(self) -> Int {
+  claim result.abs() == @weeks and (result > 0) == (@direction is :later)
+
   if @direction is :later { @weeks } else { -@weeks }
 }
 
@@ -25,6 +27,20 @@ pub fn Shift.applied_to(self, offered: Weekly, this_week: Week) -> Weekly {
 
 // Why an offer can't be moved this far, or none if it can. Its agreement stays where it is.
 pub fn Shift.refusal(self, offered: Weekly, agreed: Weekly, this_week: Week) -> Text? {
+  // A move is refused for these reasons, and for no other.
+  spec has_crates = any week: Week { week >= this_week and offered.at(week) > 0 }
+  spec lands_in_time = every week: Week {
+    week < this_week or offered.at(week) == 0 or this_week <= week + @offset() <= this_week + 104
+  }
+
+  spec covers_agreement = every week: Week {
+    week < this_week
+      or agreed.at(week) == 0
+      or (week - @offset() >= this_week and agreed.at(week) <= offered.at_any(week - @offset()))
+  }
+
+  claim (result is none) == (has_crates and lands_in_time and covers_agreement)
+
   moved = @applied_to(offered, this_week)
   (first, last) = moved.first_and_last()
     else return "This offer has no crates in the remaining weeks, so there's nothing to move."

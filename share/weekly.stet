@@ -20,6 +20,11 @@ pub fn Weekly.at(self, week: Week) -> Crates {
   @crates.get(week) else 0
 }
 
+// The same, for a number that may not be a week.
+pub spec fn Weekly.at_any(self, number: Int) -> Int {
+  if Week.of(number) is some(week) { @at(week) } else { 0 }
+}
+
 pub fn Weekly.set(edit self, week: Week, count: Crates) {
   claim @at(week) == count and @crates.has(week) == (count > 0)
   claim every other: Week {
@@ -42,6 +47,13 @@ pub fn Weekly.weeks(self) -> List<Week> { @crates.keys().sorted() }
 
 // The first week that has any crates, and the last.
 pub fn Weekly.first_and_last(self) -> (Week, Week)? {
+  claim (result is none) == every week: Week { @at(week) == 0 }
+  claim if result is some((first, last)) {
+    @at(first) > 0
+      and @at(last) > 0
+      and every week: Week { @at(week) == 0 or first <= week <= last }
+  }
+
   used = @crates.keys().filter(week => @at(week) > 0)
   (try used.min(), try used.max())
 }
@@ -99,8 +111,33 @@ pub fn Weekly.following_cuts(self, was: Weekly, now: Weekly) -> Weekly {
 
 // The same crates, `offset` weeks later.
 pub fn Weekly.shifted(self, offset: Int) -> Weekly {
+  claim every week: Week { result.at(week) == @at_any(week - offset) }
+  claim every week: Week { result.at_any(week + offset) == @at(week) }
+
+  // No crate is added or lost.
+  claim result.total() == @total()
+
   var moved = Weekly {}
-  for week, count in @crates { moved.set(week + offset, count) }
+  for week, count in @crates {
+    invariant every landed: Week {
+      moved.at(landed)
+        == if Week.of(landed - offset) is some(source) and not _rest.has(source) {
+          @at(source)
+        } else {
+          0
+        }
+    }
+
+    invariant every source, _ in @crates {
+      _rest.has(source) or Week.of(source + offset) is not none
+    }
+
+    invariant moved.crates.values().sum(it => Int(it))
+      == @crates.keys().sum(source => if _rest.has(source) { 0 } else { Int(@at(source)) })
+
+    moved.set(week + offset, count)
+  }
+
   moved
 }
 
@@ -141,4 +178,20 @@ pub fn span(all: [Weekly]) -> List<Week> {
 
   prove every week in used { first <= week <= last and spanned[week - first] == week }
   spanned
+}
+
+// The order of the weeks makes no difference to a total.
+pub proof fn same_crates_same_total(one: Weekly, other: Weekly) {
+  require every week: Week { one.at(week) == other.at(week) }
+  claim one.total() == other.total()
+
+  same_sums(SpecMap.of(one.crates), SpecMap.of(other.crates))
+}
+
+proof fn same_sums(one: SpecMap<Week, Crates>, other: SpecMap<Week, Crates>) {
+  require every week: Week { (one.get(week) else 0) == (other.get(week) else 0) }
+  claim one.entry_list().sum(it => Int(it.value)) == other.entry_list().sum(it => Int(it.value))
+  decreases one.size()
+
+  if one.keys().first() is some(week) { same_sums(one.without(week), other.without(week)) }
 }

@@ -111,6 +111,20 @@ export mutation move_harvest(
   seen: Seen<OfferSeen>,
   shift: Shift,
 ) {
+  // Only the offer as it was seen is moved, and it's moved as far as was asked.
+  spec key = (seen.value.crop_id, seen.value.grower_id)
+  spec start = calendar.this_week(old tx.now)
+  claim if succeeds {
+    (old db).offers.row(key) is some(before)
+      and db.offers.row(key) is some(after)
+      and before.version == seen.value.version
+      and every week: Week {
+        week < start
+          or after.terms.crates.at_any(week + shift.offset()) == before.terms.crates.at(week)
+          or before.terms.crates.at(week) == 0
+      }
+  }
+
   OfferSeen { crop_id, grower_id, .. } = seen.value
   offer = as_seen(db, user, seen)
   if offer.stage is not :signed { check_is_open(offer) }
@@ -119,12 +133,17 @@ export mutation move_harvest(
     fail calls.invalid(why)
   }
 
-  (remaining, moved) =
-    (offer.terms.crates.since(this_week), shift.applied_to(offer.terms.crates, this_week))
-  (some(was), some(now)) = (remaining.first_and_last(), moved.first_and_last())
-    else panic("a move of no crates is refused")
+  moved = shift.applied_to(offer.terms.crates, this_week)
   terms = Terms { ..offer.terms, crates: offer.terms.crates.replaced_from(this_week, moved) }
-  event = Event.harvest_moved(HarvestMove { crates: remaining.total(), shift, was, now })
+  (taken, landed) = (offer.terms.crates.since(this_week), terms.crates.since(this_week))
+
+  // None of the crates fell into a week that's over.
+  prove every week: Week { landed.at(week) == moved.at(week) }
+  proof weekly.same_crates_same_total(landed, moved)
+
+  (some(was), some(now)) =
+    (taken.first_and_last(), landed.first_and_last()) else panic("a move of no crates is refused")
+  event = Event.harvest_moved(HarvestMove { crates: taken.total(), shift, was, now })
   history.save(user, edit db, edit tx, crop_id, grower_id, Offer { ..offer, terms }, event)
 }
 

@@ -4,7 +4,7 @@ import server/private_rows { Private }
 import server/store
 import ../share/weekly { Weekly }
 import ../share/weeks { Week }
-import ./book { Entry, Event, Grower, Offer }
+import ./book { Entry, Event, Grower, HarvestMove, Offer }
 import ./names
 import ./state { State, UserName }
 
@@ -287,6 +287,40 @@ pub fn amendments_are_reported_truly(before: State, after: State, this_week: Wee
       and told.now.matches(now.agreed.since(this_week), _ => true)
       and told.is_offer_dropped != now.terms.crates.matches(was.terms.crates, _ => true)
   })
+}
+
+// An entry only tells of a move if every crate in the remaining weeks went just that far, and
+// nothing else about the offer changed.
+pub fn moves_are_reported_truly(before: State, after: State, this_week: Week) -> Bool {
+  after.history.all_changes(before.history, (key, old_entry, new_entry) => {
+    (none, some(stored)) = (old_entry, new_entry) else return true
+    entry = inside(stored) else return false
+    :harvest_moved(told) = entry.event else return true
+    offer_key = (key.0, entry.grower_id else return false)
+    (some(was), some(now)) =
+      (before.offers.get(offer_key), after.offers.get(offer_key)) else return false
+    was.stage is not :refused
+      and differ_only_in_crates(was, now)
+      and is_true_move(told, was.terms.crates, now.terms.crates, this_week)
+  })
+}
+
+fn differ_only_in_crates(was: Offer, now: Offer) -> Bool {
+  now.terms.price == was.terms.price
+    and now.stage == was.stage
+    and now.buyer_id == was.buyer_id
+    and now.follow_up == was.follow_up
+    and now.agreed == was.agreed
+}
+
+fn is_true_move(told: HarvestMove, was: Weekly, now: Weekly, this_week: Week) -> Bool {
+  (taken, landed) = (was.since(this_week), now.since(this_week))
+  now.matches(was, week => week < this_week)
+    and landed.matches(taken.shifted(told.shift.offset()), _ => true)
+    and told.crates == taken.total()
+    and told.crates == landed.total()
+    and taken.first_and_last() == told.was
+    and landed.first_and_last() == told.now
 }
 
 // An entry for an offer that's new, changed or signed has its prices, and no entry has any others.

@@ -177,6 +177,10 @@ pub State is saved_state.Stored {
     kept_true_figures = tx.keeps_rule("an entry has the figures that were amended", true_figures)
     proved require kept_true_figures
 
+    true_moves = book_rules.moves_are_reported_truly(before, after, this_week)
+    kept_true_moves = tx.keeps_rule("a move takes every crate as far as its entry says", true_moves)
+    proved require kept_true_moves
+
     true_prices = book_rules.prices_are_reported_truly(before, after)
     kept_true_prices = tx.keeps_rule("an entry has the offer's price of its moment", true_prices)
     proved require kept_true_prices

@@ -1,8 +1,9 @@
 // These tests break each rule in `State.rules` on purpose. The mutations never do, so nothing else
 // would notice if a rule were weakened or removed. The same works for a rule that you add.
 
+import ../share/moves { Shift }
 import ../share/weekly { Weekly }
-import ./book { Amendment, Byline, Event, Plan, Prices, Profile, Terms }
+import ./book { Amendment, Byline, Event, HarvestMove, Plan, Prices, Profile, Terms }
 
 // The tests are set in week 10, and the leeks are wanted from week 9.
 const now = Moment.from_ms(68 * 86_400_000)
@@ -403,6 +404,56 @@ test "an entry has the figures that were amended" {
     about: "signed",
     _ => {},
   ) == rule
+}
+
+fn broken_by_moving(told: HarvestMove, offer: Offer) -> Text? {
+  broken_by(
+    :buyer,
+    recorded_on: ["leeks"],
+    event: :harvest_moved(told),
+    prices: Prices { was: none, now: offer.terms.price },
+    db => put_counted(edit db, "open", offer),
+  )
+}
+
+test "a move takes every crate as far as its entry says" {
+  rule = "a move takes every crate as far as its entry says"
+  shift = Shift { direction: :later, weeks: 2 }
+  truth = HarvestMove { crates: 13, shift, was: (10, 11), now: (12, 13) }
+  moved = offer_of([5, 0, 0, 6, 7])
+  expect broken_by_moving(truth, moved) is none
+
+  for offer in [
+    offer_of([5, 6, 7]),
+    offer_of([5, 0, 0, 7, 6]),
+    offer_of([5, 0, 0, 6, 8]),
+    offer_of([0, 0, 0, 6, 7]),
+    Offer { ..moved, terms: Terms { ..moved.terms, price: 20 } },
+    Offer { ..moved, stage: :ready },
+    Offer { ..moved, buyer_id: "ann" },
+    Offer { ..moved, follow_up: calendar.today(now) },
+  ] {
+    expect broken_by_moving(truth, offer) == rule
+  }
+
+  for told in [
+    HarvestMove { ..truth, crates: 18 },
+    HarvestMove { ..truth, shift: Shift { ..shift, weeks: 1 } },
+    HarvestMove { ..truth, was: (9, 11) },
+    HarvestMove { ..truth, now: (12, 14) },
+  ] {
+    expect broken_by_moving(told, moved) == rule
+  }
+
+  // These 6 crates would be lost in week 9, which is over.
+  earlier = HarvestMove {
+    crates: 13,
+    shift: Shift { direction: :earlier, weeks: 1 },
+    was: (10, 11),
+    now: (10, 10),
+  }
+
+  expect broken_by_moving(earlier, offer_of([5, 7])) == rule
 }
 
 test "an entry has the offer's price of its moment" {
