@@ -370,3 +370,19 @@ test "a figure that's typed stays in its week when the harvest moves" with scena
 test "an offer that an earlier release saved can be moved" with scenarios, test_tabs {
   play_whole_book(() => move_under_a_signing())
 }
+
+test "the largest offer that can move goes to the last week, and back" with scenarios, test_tabs {
+  set_time_limit(2m)
+  play(() => {
+    manager = signed_in("admin")
+    crop = add_crop(manager, "Potatoes", 9, [99_999; 53])
+    grower = add_offer(manager, crop, "Vast", 9, [99_999; 104])
+    for (which_way, first) in [("Later", 10), ("Earlier", 9)] {
+      tab = choose(manager, crop, grower, "1 week", which_way)
+      expect preview(tab)[1].ends_with(if first == 10 { "5,199,948" } else { "5,299,947" })
+      tab.click(confirm)
+      expect tab.texts(css(".what"))[0].contains("10,399,896 crates moved 1 week")
+      expect offered(manager, crop, grower) == Weekly.starting(week(first), [99_999; 104])
+    }
+  })
+}

@@ -50,6 +50,11 @@ def decide(export, crop, grower, crates, **more):
     call(export, crop_id=crop, grower_id=grower, revision=revision, crates=cells(crates), **more)
 
 
+def move(crop, grower):
+    seen = call("dossiers/get", crop_id=crop, grower_id=grower)["seen"]
+    call("offers/move_harvest", seen=seen, shift={"direction": "later", "weeks": 12})
+
+
 def fill():
     call("sample/load")
     growers = [call("growers/add", profile={"name": f"Farm {i}"}) for i in range(GROWERS)]
@@ -62,6 +67,7 @@ def fill():
             decide("agreements/sign", crop, grower, 50_000)
         for grower in offering[:SIGNED_PER_CROP]:
             decide("agreements/amend", crop, grower, 20_000, reason="x" * 2_000, can_still_supply=False)
+        move(crop, offering[-1])
 
 
 def check():
@@ -77,9 +83,11 @@ def check():
     assert signed == CROPS * SIGNED_PER_CROP * WEEKS * 20_000
     offered = sum(count for source in sources for _, count in source["offered"]["crates"])
     assert offered == signed + CROPS * (OFFERS_PER_CROP - SIGNED_PER_CROP) * WEEKS * 99_999
+    starts = [min(week for week, _ in source["offered"]["crates"]) for source in sources]
+    assert starts.count(FIRST_WEEK + 12) == CROPS
     assert len(call("growers/list")) == GROWERS
     prices = [entry.get("prices", {}).get("now") for entry in call("crops/story", id=crops[0]["crop_id"])]
-    assert prices == [10_000] * (2 * SIGNED_PER_CROP + OFFERS_PER_CROP) + [None], prices
+    assert prices == [10_000] * (1 + 2 * SIGNED_PER_CROP + OFFERS_PER_CROP) + [None], prices
 
 
 for work in [fill, check]:
