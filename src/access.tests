@@ -2,13 +2,16 @@ import server/access_test { Customer }
 import server/scenarios { TestClient, anonymous, checkpoint, consistently }
 import server/two_worlds
 import ./account { joined, signed_in }
+import ./agreements
 import ./approaches
 import ./book { Profile }
+import ./dossiers
 import ./growers
 import ./helpers {
   add_crop, add_offer, amend_now, change_offer, end_now, move_now, seen_offer, sign_now,
 }
 import ./main { play }
+import ./offers
 import ./people { invited }
 import ./reset
 import ./sample
@@ -46,6 +49,13 @@ test "only a manager can tell what a buyer's email address is" with scenarios {
     expect sign_now(bo, crop, grower) fails e and e.kind is :forbidden
     expect amend_now(bo, crop, grower, 10, [1]) fails e and e.kind is :forbidden
     expect end_now(bo, crop, grower) fails e and e.kind is :forbidden
+
+    // There are too many pairs of ids for the test to try them all.
+    for outsider in [bo, anonymous()] {
+      _ = outsider.post_call(Server.offers.form(crop, grower))
+      _ = outsider.post_call(Server.dossiers.get(crop, grower))
+      _ = outsider.post_call(Server.agreements.review(crop, grower))
+    }
   })
 }
 
