@@ -1,7 +1,7 @@
 # Notes
 
 ## Open questions
-- Should a signed grower's agreement move with their harvest? Today it doesn't, since changing an offer never changes its agreement. So a signed offer only moves if it still covers what's agreed in every remaining week. One that's signed in full can't move until a manager has amended or ended the agreement.
+None.
 
 ## Rules that must always hold
 Who may do what:
@@ -54,6 +54,7 @@ The sample:
 - If an amendment cuts any week, the manager has to say whether the grower can still supply those crates. There's no default, and one answer covers every cut week. If they can't, each cut week's offer drops to its new agreed figure, and the other weeks' offers stay.
 - Anyone can change a signed offer's crates, down to what's agreed. Its price can't be changed, or given if it had none, until the agreement is ended.
 - Anyone can move the harvest of an offer that isn't refused, by 1 to 12 weeks, earlier or later. All its remaining weeks move, gaps included, even out of the crop's season. The screen starts at 1 week later, and shows the new weeks and the credit before and after. A signed grower's credit is for their spare crates.
+- A signed grower's agreement doesn't move with their harvest. If a move would leave it uncovered, a manager amends or ends it first.
 - A move is refused if there are no crates to move, if any would land in a week that's over or more than two years ahead, or if a week would be left with less than is agreed.
 - A move waits for another look if that offer's crates, price or agreement have changed since the screen was opened, if it was refused or reopened, or if its grower has a new name. A new open stage only stops a move whose screen hadn't shown it yet. Other offers and the need only change the credit that's shown. A week that ends meanwhile stays as it was, and the rest move.
 - The screens for signing and amending show the cost of the remaining weeks' crates, and how much of it buys surplus. A crop's screen shows the cost of its signed crates in the remaining weeks. Crates with no price are counted beside a cost, and never as free. €0 is a price.
