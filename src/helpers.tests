@@ -169,6 +169,40 @@ pub fn TwoFarms.crates(self, reader: TestClient, grower: Str) -> (List<Int>, Lis
   )
 }
 
+// Strawberries need 100 crates in each of weeks 10 to 14. Ferme Dubois offers 80 in week 10 and 60
+// in week 12, and Ferme Alpha and Ferme Beta have no offers.
+pub data ThreeFarms { crop: Text, dubois: Text, alpha: Text, beta: Text }
+
+pub fn ThreeFarms.listed(manager: TestClient) -> ThreeFarms {
+  plan = PlanForm { name: "Strawberries", crate: "8 punnets of 250 g", need: typed(10, [100; 5]) }
+  crop = manager.send(Server.plans.add(plan))
+  ThreeFarms {
+    dubois: add_offer(manager, crop, "Ferme Dubois", 10, [80, 0, 60]),
+    alpha: manager.send(Server.growers.add(Profile { name: "Ferme Alpha" })),
+    beta: manager.send(Server.growers.add(Profile { name: "Ferme Beta" })),
+    crop,
+  }
+}
+
+// The number of each week that has crates, with those crates.
+pub fn by_week(crates: Weekly) -> List<(Int, Int)> {
+  crates.weeks().map(it => (weeks.number(it), Int(crates.at(it))))
+}
+
+pub fn offered(reader: TestClient, crop: Str, grower: Str) -> List<(Int, Int)> {
+  by_week(reader.send(Server.crops.get(crop)).source(grower)?.offered else Weekly {})
+}
+
+pub fn set_need(manager: TestClient, id: Str, need: List<Cell>) {
+  saved = manager.send(Server.plans.form(id))
+  _ = manager.send(Server.plans.update(id, Edit.of(saved, PlanForm { ..saved, need })))
+}
+
+// What the lists beside Fill call the week that has this number.
+pub fn week_option(number: Int) -> Text { "{weeks.dated_label(week(number))} 2027" }
+
+pub fn week_field(number: Int) -> Text { "Crates in {weeks.dated_label(week(number))}" }
+
 pub fn end_now(manager: TestClient, crop: Str, grower: Str) {
   manager.send(Server.agreements.end(seen_offer(manager, crop, grower), "Frost."))
 }

@@ -2,7 +2,7 @@ import test_tabs { BrowserTab, css }
 import server/scenarios { TestClient, wait }
 import ./account { joined, signed_in }
 import ./crops { add_strawberries }
-import ./helpers { add_crop, fill_run, typed, week }
+import ./helpers { add_crop, fill_run, set_need, typed, week_option }
 import ./main { play }
 import ./people { invited }
 
@@ -96,11 +96,6 @@ test "two managers' changes to different weeks are both kept" with scenarios, te
   })
 }
 
-fn set_need(manager: TestClient, id: Str, need: List<Cell>) {
-  saved = manager.send(Server.plans.form(id))
-  _ = manager.send(Server.plans.update(id, Edit.of(saved, PlanForm { ..saved, need })))
-}
-
 test "Fill reaches weeks that another manager has just taken out" with scenarios, test_tabs {
   play(() => {
     manager = signed_in("admin")
@@ -118,8 +113,6 @@ test "Fill reaches weeks that another manager has just taken out" with scenarios
 }
 
 type Number = Int where 9 <= it <= 20
-
-fn week_option(number: Int) -> Text { "{weeks.dated_label(week(number))} 2027" }
 
 test "whatever a form has been merged with, Fill sets its run and no other week" (
   lengthened: Number,
