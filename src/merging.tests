@@ -1,10 +1,12 @@
 // Two people change one offer or one need at the same time.
 import test_tabs { BrowserTab, css }
-import server/scenarios { wait }
+import server/scenarios { TestClient, wait }
+import ../share/cells
+import ../share/weekly { Crates, Weekly }
 import ./account { joined, signed_in }
 import ./crops
 import ./helpers {
-  add_crop, add_offer, change_offer, fill_run, move_now, offered, set_need, ThreeFarms, typed,
+  add_crop, add_offer, change_offer, fill_run, move_now, offered, set_need, ThreeFarms, typed, week,
   week_field, week_option,
 }
 import ./main { play }
@@ -101,5 +103,124 @@ test "a week that I typed in isn't asked about once it's over" with scenarios, t
     wait(3m)
     save_unasked(tab)
     expect offered(ann, crop, grower) == [(10, 30)]
+  })
+}
+
+// ## Any two people's edits
+
+// Week 10 is left out, since a season has to keep a week.
+type Number = Int where 11 <= it <= 17
+type Few = Int where 0 <= it <= 3
+
+// I make the first three, and a colleague makes the rest.
+type Move =
+  | type_in(Number, Few?)
+  | fill(Number, Number, Few)
+  | reload
+  | save(Number, Few)
+  | move_harvest(is_later: Bool)
+  | end_season(Number)
+
+// My figure for a week, and the one that I typed it over.
+data Mine { crates: Int, was: Int }
+
+// Both go by the week's number. `mine` has only the weeks where I differ from the book, and
+// `theirs` has those that the colleague has changed.
+data Form {
+  farms: ThreeFarms,
+  is_need: Bool,
+  colleague: TestClient,
+  mine: Map<Int, Mine> = Map(),
+  theirs: Set<Int> = Set(),
+}
+
+fn Form.book(self) -> Weekly {
+  supply = @colleague.send(Server.crops.get(@farms.crop))
+  if @is_need { supply.need } else { supply.source(@farms.dubois)?.offered else panic("it stays") }
+}
+
+fn Form.note(edit self, numbers: [Int], crates: Int) {
+  book = @book()
+  for number in numbers {
+    @mine.get_or_insert(number, Mine { crates, was: book.at(week(number)) }).crates = crates
+  }
+}
+
+fn Form.make(edit self, tab: BrowserTab, move: Move) {
+  ThreeFarms { crop, dubois, .. } = copy @farms
+  before = @book()
+  match move {
+    :type_in(number, crates) => if tab.count(week_field(number)) == 1 {
+      tab.type(week_field(number), crates.map(it => "{it}") else "")
+      tab.press("tab")
+      @note([number], crates else 0)
+    }
+    :fill(one, other, crates) => {
+      fill_run(tab, week_option(one), week_option(other), crates)
+      @note(List.filled_by((one - other).abs() + 1, i => min(one, other) + i), crates)
+    }
+    :reload => tab.reload()
+    :save(number, count) => {
+      var crates = copy before
+      crates.set(week(number), count)
+      if @is_need {
+        set_need(@colleague, crop, cells.spanning(crates))
+      } else {
+        change_offer(@colleague, crop, dubois, 9, List.filled_by(44, i => crates.at(week(9 + i))))
+      }
+    }
+    :move_harvest(is_later) => {
+      // A harvest may have no crates left, or no room to be earlier.
+      move_now(@colleague, crop, dubois, if is_later { 2 } else { -1 }) catch e {
+        expect e.kind is :invalid
+      }
+    }
+    :end_season(last) => set_need(@colleague, crop, typed(9, List.filled(last - 8, Crates(2))))
+  }
+
+  wait(3s)
+  book = @book()
+  @mine.retain((number, mine) => mine.crates != book.at(week(number)))
+  for number in 11..=17 {
+    if book.at(week(number)) != before.at(week(number)) { _ = @theirs.add(number) }
+  }
+}
+
+test "a save only changes the weeks that I typed in, and shows any figure that it replaces" (
+  is_need: Bool,
+  moves: [Move; 12],
+  is_mine_kept: [Bool; 7],
+) with scenarios, test_tabs {
+  set_time_limit(5m)
+  play(() => {
+    colleague = signed_in("admin")
+    var form = Form { farms: ThreeFarms.listed(colleague), is_need, colleague }
+    ThreeFarms { crop, dubois, .. } = copy form.farms
+    path: Text = if is_need { "need" } else { "offers/{dubois}/edit" }
+    tab = invited("bo", :manager).0.open_tab("/crops/{crop}/{path}")
+    for move in moves { form.make(tab, move) }
+
+    book = form.book()
+    var expected = copy book
+    tab.click("Save")
+    for number, mine in form.mine {
+      (box, theirs) = (week_box(number), book.at(week(number)))
+      is_asked = tab.count(css("{box} button")) > 0
+      if is_asked {
+        expect form.theirs.has(number)
+        expect tab.has_text(css(box), "“{theirs}”")
+          or tab.has_text(css(box), "{theirs} in the book")
+        answer: Str = if is_mine_kept[number - 11] { keep_mine } else { "Use theirs" }
+        tab.click(css("{box} button", text: answer))
+      } else {
+        expect theirs == mine.was
+      }
+
+      if not is_asked or is_mine_kept[number - 11] { expected.set(week(number), mine.crates) }
+    }
+
+    expect not tab.is_visible(keep_mine)
+    save_unasked(tab)
+    expect form.book() == expected
   })
 }
