@@ -30,6 +30,9 @@ Moving a harvest:
 - One confirmation moves an offer once, even if it's sent again.
 - A move only changes the offer's crates in the remaining weeks. Its price, stage, buyer, follow-up and agreement stay.
 
+Forms:
+- Saving an offer or a need never changes a week that the person didn't type in or fill, and never replaces a colleague's figure that they haven't been shown.
+
 The record:
 - Every offer is from a grower in the book, for a crop in the book.
 - Every change to a crop or to one of its offers is in its history.
@@ -43,6 +46,7 @@ The sample:
 ## Other rules
 - A week runs from Monday to Sunday in France, and is one of the "remaining weeks" until that Sunday ends. Forms only change the remaining weeks, so one that ends while a form is open stays as it was.
 - What's typed for a crop's need, an offer, a signing or an amendment stays on that device, for that account, until it's saved or canceled.
+- Two people's changes to different weeks of an offer or a need are both kept. The first Save may only point out the other's change. The form only asks which to keep at a week that both gave different figures. A zero is a blank, and a week that differs from what's saved shows the figure that's in the book.
 - A season lasts 53 weeks at most, nothing is planned more than two years ahead, and two seasons of a crop with the same name can't overlap. Each is then shown with its first day.
 - Of growers with equal credit, the one with less surplus ranks first, and then they go by name. For a signed grower, only the spare crates count.
 - A signing or an amendment is stopped by anything that could alter the manager's choice: an offer that's added, changed, moved, removed, refused or reopened, an agreement that's signed, amended or ended, a new name for a grower who has an offer, and a change to the need. It counts whoever made it, even the manager in another tab, and even if it has since been changed back. A note, a move between open stages, a grower's new town or contact details and a change to another crop don't count.

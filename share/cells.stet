@@ -15,6 +15,13 @@ pub fn of(crates: Weekly, shown: [Week]) -> List<Cell> {
 // Has a cell for each week from the first that has crates to the last.
 pub fn spanning(crates: Weekly) -> List<Cell> { of(crates, weekly.span([crates])) }
 
+// For a form that changes saved crates. Two people's edits are only merged week by week if neither
+// adds or removes a cell, so this has one for every week that can be planned.
+pub fn from_week(crates: Weekly, this_week: Week) -> List<Cell> {
+  last = max(this_week + weeks_ahead, crates.weeks().last() else this_week)
+  of(crates, List.filled_by(last - this_week + 1, i => Week(this_week + i)))
+}
+
 // The field that has a week's crates, in a form whose cells are called `crates`.
 pub fn field_of(typed: [Cell], week: Week) -> Text? {
   "crates[{try typed.find_last_where(cell => cell.week == week)}].crates"

@@ -106,6 +106,24 @@ test "a week that I typed in isn't asked about once it's over" with scenarios, t
   })
 }
 
+test "a week that a colleague has cleared shows that, and a zero agrees with it"
+    with scenarios, test_tabs {
+  play(() => {
+    manager = signed_in("admin")
+    ThreeFarms { crop, dubois, .. } = ThreeFarms.listed(manager)
+    tab = joined("ann").open_tab("/crops/{crop}/offers/{dubois}/edit")
+    tab.type(week_field(10), "0")
+    tab.type(week_field(12), "70")
+    move_now(manager, crop, dubois, 3)
+    wait(3s)
+    tab.click("Save")
+    expect tab.count(keep_mine) == 1 and tab.has_text(css(week_box(12)), "0 in the book")
+    tab.click(keep_mine)
+    tab.click("Save")
+    expect offered(manager, crop, dubois) == [(12, 70), (13, 80), (15, 60)]
+  })
+}
+
 // ## Any two people's edits
 
 // Week 10 is left out, since a season has to keep a week.
@@ -121,17 +139,18 @@ type Move =
   | move_harvest(is_later: Bool)
   | end_season(Number)
 
-// My figure for a week, and the one that I typed it over.
+// My figure for a week, and the one that I typed it over. They're the same once the book agrees.
 data Mine { crates: Int, was: Int }
 
-// Both go by the week's number. `mine` has only the weeks where I differ from the book, and
-// `theirs` has those that the colleague has changed.
+// These go by the week's number. `mine` has the weeks that I've typed in or filled, `theirs` has
+// those that the colleague has changed, and `seen` has each saved figure that a field has shown me.
 data Form {
   farms: ThreeFarms,
   is_need: Bool,
   colleague: TestClient,
   mine: Map<Int, Mine> = Map(),
   theirs: Set<Int> = Set(),
+  seen: Set<(Int, Int)> = Set(),
 }
 
 fn Form.book(self) -> Weekly {
@@ -142,13 +161,25 @@ fn Form.book(self) -> Weekly {
 fn Form.note(edit self, numbers: [Int], crates: Int) {
   book = @book()
   for number in numbers {
-    @mine.get_or_insert(number, Mine { crates, was: book.at(week(number)) }).crates = crates
+    was = if @mine.get(number) is some(mine) and mine.crates != mine.was {
+      mine.was
+    } else {
+      book.at(week(number))
+    }
+
+    @mine[number] = Mine { crates, was }
   }
 }
 
 fn Form.make(edit self, tab: BrowserTab, move: Move) {
   ThreeFarms { crop, dubois, .. } = copy @farms
   before = @book()
+  for number in 11..=17 {
+    if @mine.get(number)?.crates == @mine.get(number)?.was {
+      _ = @seen.add((number, before.at(week(number))))
+    }
+  }
+
   match move {
     :type_in(number, crates) => if tab.count(week_field(number)) == 1 {
       tab.type(week_field(number), crates.map(it => "{it}") else "")
@@ -180,8 +211,11 @@ fn Form.make(edit self, tab: BrowserTab, move: Move) {
 
   wait(3s)
   book = @book()
-  @mine.retain((number, mine) => mine.crates != book.at(week(number)))
   for number in 11..=17 {
+    if edit @mine.get(number) is some(mine) and mine.crates == book.at(week(number)) {
+      mine.was = mine.crates
+    }
+
     if book.at(week(number)) != before.at(week(number)) { _ = @theirs.add(number) }
   }
 }
@@ -205,18 +239,16 @@ test "a save only changes the weeks that I typed in, and shows any figure that i
     tab.click("Save")
     for number, mine in form.mine {
       (box, theirs) = (week_box(number), book.at(week(number)))
-      is_asked = tab.count(css("{box} button")) > 0
-      if is_asked {
-        expect form.theirs.has(number)
-        expect tab.has_text(css(box), "“{theirs}”")
-          or tab.has_text(css(box), "{theirs} in the book")
+      if tab.count(css("{box} button")) > 0 {
+        expect form.theirs.has(number) and mine.crates != theirs
+        expect tab.has_text(css(box), "{theirs} in the book")
         answer: Str = if is_mine_kept[number - 11] { keep_mine } else { "Use theirs" }
         tab.click(css("{box} button", text: answer))
-      } else {
-        expect theirs == mine.was
+        if answer == keep_mine { expected.set(week(number), mine.crates) }
+      } else if mine.crates != mine.was {
+        expect form.seen.has((number, theirs))
+        expected.set(week(number), mine.crates)
       }
-
-      if not is_asked or is_mine_kept[number - 11] { expected.set(week(number), mine.crates) }
     }
 
     expect not tab.is_visible(keep_mine)

@@ -3,17 +3,21 @@ import server/scenarios { TestClient, wait }
 import ./account { joined, signed_in }
 import ./book { Profile }
 import ./crops { add_strawberries }
-import ./helpers { add_crop, add_offer, change_offer, fill_run, sign_now, TwoFarms, typed }
+import ./helpers {
+  add_crop, add_offer, change_offer, figures, fill_run, offered, sign_now, TwoFarms, typed,
+}
 import ./main { play }
 import ./plans
 import ./growers
 
-test "an offer's form covers the season, and any weeks outside it" with scenarios {
+test "an offer's form covers the season, and any weeks outside it" with scenarios, test_tabs {
   play(() => {
     (ann, crop) = (joined("ann"), add_crop(signed_in("admin"), "Leeks", 10, [50, 50, 50]))
     grower = add_offer(ann, crop, "Bel Air", 12, [7, 8])
-    cells_now = ann.send(Server.offers.form(crop, grower)).crates
-    expect cells_now.map(cell => cell.crates else 0) == [0, 0, 7, 8]
+    tab = ann.open_tab("/crops/{crop}/offers/{grower}/edit")
+    expect figures(tab) == ["", "", "7", "8"]
+    tab.type("Crates in W13, 29 Mar", "")
+    expect figures(tab) == ["", "", "7", ""]
   })
 }
 
@@ -42,7 +46,7 @@ test "one buyer's change to an offer doesn't overwrite another's" with scenarios
     late = Edit.of(opened, TermsForm { crates: typed(10, [9]) })
     expect ann.send(Server.offers.update(crop, grower, late)) fails e
       and e.code == "changed_elsewhere"
-    expect ann.send(Server.offers.form(crop, grower)).crates == typed(10, [8])
+    expect offered(ann, crop, grower) == [(10, 8)]
   })
 }
 

@@ -129,6 +129,7 @@ view EditOfferScreen(
     <CratesFields
       terms={edit @draft}
       supply={@supply}
+      saved={cells.to_weekly(@saved.crates)}
       agreed={@supply.source(grower_id)?.agreed else Weekly {}}
       save_label="Save"
       back="/crops/{crop_id}/offers/{grower_id}"
@@ -150,6 +151,7 @@ view CratesFields(
   supply: Supply,
   save_label: Str,
   back: Href,
+  saved: Weekly? = none,
   agreed: Weekly = Weekly {},
 ) {
   <hgroup>
@@ -159,6 +161,8 @@ view CratesFields(
   <WeeksEditor
     rows={edit @terms.crates}
     this_week={supply.this_week}
+    season={supply.need}
+    saved={saved}
     now={supply.outlook()}
     agreed={agreed}
     save_label={save_label}

@@ -4,6 +4,7 @@ import drafts
 import editing { Draft }
 import router
 import widgets/dialog
+import ../../share/cells
 import ../../share/supply { Supply }
 import ../../src/crops
 import ../../src/plans { PlanForm }
@@ -62,6 +63,7 @@ view PlanScreen(id: Text) at "/crops/{id}/need" in Shell {
     <WeeksEditor
       rows={edit @draft.need}
       this_week={@supply.this_week}
+      saved={cells.to_weekly(@saved.need)}
       save_label="Save"
       on.cancel={router.push("/crops/{id}")}
     />

@@ -9,49 +9,72 @@ import ../../share/weeks { Week }
 import ./layout { Field }
 import ./words
 
-// This ends a form, and has its buttons. If `now` is given, each week that's short says so. So
-// does each that has crates `agreed`.
+// This ends a form, and has its buttons. It shows the weeks of the `season`, and out to any that
+// has crates or was typed in. If `now` is given, each week that's short says so. So does each that
+// has crates `agreed`, and each that differs from what's `saved`.
 pub view WeeksEditor(
   edit rows: Draft<List<Cell>>,
   this_week: Week,
   save_label: Str,
+  season: Weekly = Weekly {},
+  saved: Weekly? = none,
   now: Outlook? = none,
   agreed: Weekly = Weekly {},
   on.cancel,
 ) {
   var run_crates: Crates? = none
-  live shown = @rows.filter_map(row => row.week.value())
+
+  // A field stays when it's cleared.
+  var touched = Set<Week>()
+  live in_use = @touched.keys().filter(week => week >= this_week)
+    + weekly.span([season.since(this_week), saved else Weekly {}])
+    + @rows.filter(row => not row.crates.text().is_empty()).map(week_of)
+  live shown = (@in_use.min() else this_week, @in_use.max() else this_week + 12)
   live total = @rows.sum(row => Int(row.crates.value() else 0))
 
-  // Adds whatever rows it takes to reach these weeks with no gaps. Someone else's edit may have
-  // left the rows with gaps, or out of order.
+  // What was typed in a week that has ended can't be saved, so there's nothing to ask about it.
+  task drop_ended_weeks {
+    restart on @rows.size, this_week
+
+    if saved is not none { @rows.retain(row => week_of(row) >= this_week) }
+  }
+
+  // A form that adds something starts with few rows or none, so this adds whatever rows it takes to
+  // reach these weeks with no gaps.
   fn fill(first: Week, last: Week, count: Crates) {
-    had = copy @shown
+    for week in [first, last] { _ = @touched.add(week) }
+    had = @rows.map(week_of)
     for week in min(first, had.min() else first)..=max(last, had.max() else last) {
       if not had.has(week) { @rows.push(Draft.of(Cell { week })) }
     }
 
-    @rows.sort_by(row => row.week.value() else panic("no field edits a row's week"))
+    @rows.sort_by(week_of)
     for i in 0..@rows.size {
-      if @rows[i].week.value() is some(week) and first <= week <= last {
+      if first <= week_of(@rows[i]) <= last {
         @rows[i].crates.set(if count == 0 { none } else { count })
       }
     }
   }
 
+  // A zero is saved as a blank, so it mustn't clash with a colleague's blank.
+  fn clear_if_zero(i: Int) {
+    if @rows[i].crates.value() == 0 { @rows[i].crates.set(none) }
+  }
+
   <RunFiller
     count={edit @run_crates}
     this_week={this_week}
-    first={@shown.first() else this_week}
-    last={@shown.last() else this_week + 12}
+    first={@shown.0}
+    last={@shown.1}
     on.fill={fill(value.0, value.1, value.2)}
   />
-  if @rows.is_empty() {
+  if @in_use.is_empty() {
     <p class="empty">"Fill a run of weeks, and then adjust any one of them here."</p>
   }
   <div class="week-fields">
     for i, row in @rows {
-      week = row.week.value() else continue
+      week = week_of(row)
+      if @in_use.is_empty() or not (@shown.0 <= week <= @shown.1) { continue }
       <div>
         <label>
           <span><b>{weeks.label(week)}</b>" {weeks.day_label(weeks.monday(week))}"</span>
@@ -59,7 +82,12 @@ pub view WeeksEditor(
             aria-label="Crates in {weeks.dated_label(week)}"
             inputmode="numeric"
             value={edit @rows[i].crates}
+            on.input={_ = @touched.add(week)}
+            on.change={clear_if_zero(i)}
           />
+          if saved is some(book) and book.at(week) != (row.crates.value() else 0) {
+            <small>"{book.at(week)} in the book"</small>
+          }
           if agreed.at(week) > 0 { <small>"{agreed.at(week)} agreed"</small> }
           if now is some(outlook) and outlook.shortage_in(week) > 0 {
             <small class="shortage">"{outlook.shortage_in(week)} short"</small>
@@ -87,6 +115,8 @@ pub view WeeksEditor(
     </button>
   </footer>
 }
+
+fn week_of(row: Draft<Cell>) -> Week { row.week.value() else panic("no field edits a row's week") }
 
 // `first` and `last` are the run that it starts with.
 view RunFiller(
