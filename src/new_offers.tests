@@ -3,7 +3,9 @@ import test_tabs { BrowserTab, css }
 import server/scenarios { TestClient }
 import ../share/prices { Price }
 import ./account { joined, signed_in }
+import ./book { Profile }
 import ./crops
+import ./growers
 import ./helpers { figures, grower_named, offered, ThreeFarms, week_field }
 import ./main { play }
 
@@ -73,5 +75,98 @@ test "one grower's figures wait while another's offer is added" with scenarios, 
     expect offered(ann, farms.crop, farms.beta) == [(11, 25)]
     add_offer_from(tab, "Ferme Alpha")
     expect form_of(tab) == ["Ferme Alpha", "17", "40", ""]
+  })
+}
+
+// ## Any way round the forms
+
+type Which = Int where 0 <= it <= 2
+type Few = Int where 1 <= it <= 9
+
+type Move =
+  | type_in(Few)
+  | open_from_grower(Which)
+  | open_from_crop
+  | choose(Which)
+  | add_grower
+  | reload
+  | leave_and_go_back
+  | cancel
+
+// The figure that's unsaved for each grower, by name. The name is blank until one is chosen.
+data Unsaved { figures: Map<Text, Int> = Map(), chosen: Text = "" }
+
+fn Unsaved.follow(edit self, name: Text) {
+  if @figures.swap_remove(@chosen) is some(figure) { @figures[name] = figure }
+  @chosen = name
+}
+
+fn Unsaved.expect_on(self, tab: BrowserTab) {
+  text = @figures.get(@chosen).map(it => "{it}") else ""
+  expect form_of(tab) == [@chosen, text, text, ""]
+  expect text != "" or not tab.screen().contains("You typed this earlier")
+}
+
+test "figures only show, and are only saved, under the grower that they're for" (moves: [Move; 10])
+    with scenarios, test_tabs {
+  set_time_limit(5m)
+  play(() => {
+    (ann, crop) = (joined("ann"), ThreeFarms.listed(signed_in("admin")).crop)
+    _ = ann.send(Server.growers.add(Profile { name: "Ferme Gamma" }))
+    names: List<Text> = ["Ferme Alpha", "Ferme Beta", "Ferme Gamma"]
+    tab = ann.open_tab("/crops/{crop}/new-offer")
+    var unsaved = Unsaved {}
+    for i, move in moves {
+      match move {
+        :type_in(figure) => {
+          for field in [Text(price_field), week_field(10)] { tab.type(field, "{figure}") }
+          unsaved.figures[copy unsaved.chosen] = figure
+        }
+        :open_from_grower(which) => {
+          add_offer_from(tab, names[which])
+          unsaved.chosen = names[which]
+        }
+        :open_from_crop | :cancel => {
+          if move is :cancel {
+            tab.click("Cancel")
+            _ = unsaved.figures.swap_remove(copy unsaved.chosen)
+          }
+
+          tab.visit("/crops/{crop}")
+          tab.click("Add an offer")
+          unsaved.chosen = ""
+        }
+        :choose(which) => {
+          // A grower who would then have two drafts has a test of their own.
+          if unsaved.figures.has(unsaved.chosen) and unsaved.figures.has(names[which]) { continue }
+          choose(tab, names[which])
+          unsaved.follow(names[which])
+        }
+        :add_grower => {
+          tab.click("They aren't in the book yet")
+          tab.type("Farm", "New {i}")
+          tab.click("Add the grower")
+          unsaved.follow("New {i}")
+        }
+        :reload => tab.reload()
+        :leave_and_go_back => {
+          tab.click("Growers")
+          tab.back()
+        }
+      }
+
+      unsaved.expect_on(tab)
+    }
+
+    for name in names {
+      unsaved.chosen = name
+      add_offer_from(tab, name)
+      unsaved.expect_on(tab)
+      tab.click("Add the offer")
+      figure = unsaved.figures.get(name)
+      expect offers_of(ann, crop).first_where(it => it.0 == name) is some((_, price, crates))
+        and price?.units == figure.map(it => it * 100)
+        and crates == (figure else 0)
+    }
   })
 }
