@@ -32,6 +32,7 @@ Moving a harvest:
 
 Forms:
 - Saving an offer or a need never changes a week that the person didn't type in or fill, and never replaces a colleague's figure that they haven't been shown.
+- Figures that were typed for one grower are never saved for another, unless the person chooses that grower for them.
 
 The record:
 - Every offer is from a grower in the book, for a crop in the book.
@@ -46,6 +47,7 @@ The sample:
 ## Other rules
 - A week runs from Monday to Sunday in France, and is one of the "remaining weeks" until that Sunday ends. Forms only change the remaining weeks, so one that ends while a form is open stays as it was.
 - What's typed for a crop's need, an offer, a signing or an amendment stays on that device, for that account, until it's saved or canceled.
+- A new offer's unsaved figures are kept for each grower apart, and those typed with no grower chosen come back on the crop's "Add an offer". They follow when another grower is chosen or added. If that one had unsaved figures too, the form offers to continue with those.
 - Two people's changes to different weeks of an offer or a need are both kept. The first Save may only point out the other's change. The form only asks which to keep at a week that both gave different figures. A zero is a blank, and a week that differs from what's saved shows the figure that's in the book.
 - A season lasts 53 weeks at most, nothing is planned more than two years ahead, and two seasons of a crop with the same name can't overlap. Each is then shown with its first day.
 - Of growers with equal credit, the one with less surplus ranks first, and then they go by name. For a signed grower, only the spare crates count.

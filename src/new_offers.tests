@@ -78,6 +78,55 @@ test "one grower's figures wait while another's offer is added" with scenarios, 
   })
 }
 
+test "figures follow a name that's typed in full, however soon they're sent"
+    with scenarios, test_tabs {
+  is_by_enter = each(true, false)
+  play(() => {
+    (ann, crop) = (joined("ann"), ThreeFarms.listed(signed_in("admin")).crop)
+    tab = ann.open_tab("/")
+    add_offer_from(tab, "Ferme Alpha")
+    type_figures(tab)
+    tab.type("Grower", "Ferme Beta")
+    if is_by_enter { tab.press("enter") } else { tab.click("Add the offer") }
+    expect offers_of(ann, crop) == [("Ferme Beta", 17, 40), ("Ferme Dubois", none, 140)]
+    add_offer_from(tab, "Ferme Alpha")
+    expect form_of(tab) == ["Ferme Alpha", "", "", ""]
+  })
+}
+
+test "figures that follow to a grower leave that grower's earlier ones to go back to"
+    with scenarios, test_tabs {
+  play(() => {
+    _ = ThreeFarms.listed(signed_in("admin"))
+    tab = joined("ann").open_tab("/")
+    add_offer_from(tab, "Ferme Beta")
+    tab.type(week_field(11), "25")
+    add_offer_from(tab, "Ferme Alpha")
+    type_figures(tab)
+    choose(tab, "Ferme Beta")
+    expect form_of(tab) == ["Ferme Beta", "17", "40", ""]
+    tab.click("Continue here")
+    expect form_of(tab) == ["Ferme Beta", "", "", "25"]
+  })
+}
+
+test "figures follow to a new grower, even if that form is reloaded" with scenarios, test_tabs {
+  play(() => {
+    _ = ThreeFarms.listed(signed_in("admin"))
+    tab = joined("ann").open_tab("/")
+    add_offer_from(tab, "Ferme Alpha")
+    type_figures(tab)
+    tab.click("They aren't in the book yet")
+    tab.reload()
+    tab.type("Farm", "Late")
+    tab.click("Add the grower")
+    tab.reload()
+    expect form_of(tab) == ["Late", "17", "40", ""]
+    add_offer_from(tab, "Ferme Alpha")
+    expect form_of(tab) == ["Ferme Alpha", "", "", ""]
+  })
+}
+
 // ## Any way round the forms
 
 type Which = Int where 0 <= it <= 2

@@ -6,8 +6,8 @@ import ../../src/growers
 import ./layout { Field, Shell }
 import ./parts { SampleMark }
 
-// `crop` is the id of one that the buyer was adding an offer of.
-view NewGrowerScreen(crop: Text? = none) at "/new-grower" in Shell {
+// `crop` is the id of one that the buyer was adding an offer of, and `grower` of whom they'd chosen.
+view NewGrowerScreen(crop: Text? = none, grower: Text = "") at "/new-grower" in Shell {
   var draft = Draft<Profile>.blank()
 
   <title>"Add a grower"</title>
@@ -19,7 +19,7 @@ view NewGrowerScreen(crop: Text? = none) at "/new-grower" in Shell {
       id = await Server.growers.add(form)
       form.reset()
       if crop is some(crop_id) {
-        router.push("/crops/{crop_id}/new-offer?grower={id}")
+        router.push("/crops/{crop_id}/new-offer?grower={grower}&added={id}")
       } else {
         router.push("/growers/{id}")
       }

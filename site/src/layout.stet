@@ -64,7 +64,12 @@ pub view Shell(children: view()) in Layout {
         </button>
       </div>
     </header>
-    <main class="flow">children() <drafts.UnsavedDrafts/></main>
+    <main class="flow">
+      children()
+
+      // Under a new offer, this would list other growers' figures without saying whose they are.
+      if router.segments().last() != "new-offer" { <drafts.UnsavedDrafts/> }
+    </main>
   </div>
   <dialog.ConfirmDialog/>
   <toasts.ToastList/>

@@ -1,6 +1,7 @@
 // Recording what a grower could supply, and changing it.
 import drafts
 import editing { Draft }
+import form_state
 import router
 import text_search
 import widgets/combobox
@@ -15,12 +16,46 @@ import ./parts { SampleMark }
 import ./weeks_editor { WeeksEditor }
 import ./words
 
-// `grower` is the id of one who has already been chosen.
-view NewOfferScreen(crop_id: Text, grower: Text = "") at "/crops/{crop_id}/new-offer" in Shell {
+// `grower` is the id of the one who is chosen, and each has a draft of their own. `added` is the id
+// of one who has just been added to take their place.
+view NewOfferScreen(
+  crop_id: Text,
+  edit grower: Text = "",
+  edit added: Text? = none,
+) at "/crops/{crop_id}/new-offer" in Shell {
   live supply = await Server.crops.get(crop_id)
   live everyone = await Server.growers.list()
   live season = cells.of(Weekly {}, weekly.span([@supply.need.since(@supply.this_week)]))
   var draft = Draft<TermsForm>.blank().preset((edit terms) => terms.crates.set(@season))
+
+  // The stored draft that the form has, or is about to put back.
+  live stored = drafts.all.first_where(it => it.has_form and not it.can_continue)
+
+  // Figures that are following the buyer to another grower, and the draft that they've left.
+  var carried: (Draft<TermsForm>, drafts.Summary)? = none
+
+  fn choose(id: Text) {
+    if id == @grower { return }
+    if @stored is some(left) { @carried = (@draft, left) }
+    @grower = id
+  }
+
+  // The form starts afresh when its draft gets another name, so this waits for that.
+  task bring_figures {
+    run while @carried is some((_, kept)) and @stored?.id != kept.id
+
+    (figures, left) = copy (@carried else return)
+    @draft = figures
+    await sleep(0ms)  // Until the form has stored them, discarding its last draft would clear it.
+    drafts.discard(left)
+    @carried = none
+  }
+
+  task choose_added {
+    run while @added is not none and (@stored is none or form_state.is_dirty("new-offer"))
+
+    choose(@added.take() else return)
+  }
 
   // Returns the grower's id.
   fn add(typed: TermsForm, grower_id: Text) -> Text {
@@ -31,6 +66,7 @@ view NewOfferScreen(crop_id: Text, grower: Text = "") at "/crops/{crop_id}/new-o
   <title>"Add an offer of {@supply.name}"</title>
   <h1>"Add an offer of {@supply.name}"<SampleMark is_sample={@supply.is_sample}/></h1>
   <form
+    id="new-offer"
     class="roomy"
     edits={edit @draft}
     key={crop_id}
@@ -40,19 +76,20 @@ view NewOfferScreen(crop_id: Text, grower: Text = "") at "/crops/{crop_id}/new-o
       router.push("/crops/{crop_id}/offers/{grower_id}")
     }
   >
-    <drafts.Autosave name="new offer"/>
+    <drafts.Autosave name="new offer {@grower}"/>
     <div class="fields">
       <div class="stack tight">
         <GrowerPicker
           choices={@everyone.filter(
             it => it.is_sample == @supply.is_sample and @supply.source(it.id) is none
           )}
-          chosen={grower}
+          chosen={@grower}
+          on.choose={choose(value)}
         />
         if @supply.is_sample {
           <small class="muted">"A sample crop only takes offers from sample growers."</small>
         } else {
-          <a href="/new-grower?crop={crop_id}">"They aren't in the book yet"</a>
+          <a href="/new-grower?crop={crop_id}&grower={@grower}">"They aren't in the book yet"</a>
         }
       </div>
       <PriceField terms={edit @draft}/>
@@ -66,7 +103,7 @@ view NewOfferScreen(crop_id: Text, grower: Text = "") at "/crops/{crop_id}/new-o
   </form>
 }
 
-view GrowerPicker(choices: List<ListedGrower>, chosen: Text) {
+view GrowerPicker(choices: List<ListedGrower>, chosen: Text, on.choose: Text) {
   var typed = ""
   live options = choices.map(grower => combobox.Option {
     value: grower.id,
@@ -86,6 +123,7 @@ view GrowerPicker(choices: List<ListedGrower>, chosen: Text) {
         .filter(it => text_search.contains(it.label, @typed))
         .sorted_by(it => it.label)}
       initial={@options.first_where(it => it.value == chosen)}
+      on.change={on.choose(@options.first_where(it => it.label == value)?.value else "")}
       on.search={@typed = value}
     />
   </label>
