@@ -1,7 +1,10 @@
 import test_tabs { css }
-import server/scenarios { anonymous }
+import server/scenarios { anonymous, TestClient }
 import ./account { joined, signed_in }
-import ./helpers { add_crop, add_offer, sign_now, typed }
+import ./helpers {
+  add_crop, add_offer, crop_named, grower_named, offered, play_doubled_book, rename_grower,
+  sign_now, typed,
+}
 import ./main { play }
 import ./offers { TermsForm }
 
@@ -23,6 +26,62 @@ test "a phone's apostrophe or a second space doesn't make a new grower" with sce
     _ = ann.send(Server.growers.add(Profile { name: "Vergers de l'Erdre" }))
     again = Profile { name: each("Vergers de l’Erdre", "Vergers  de l'Erdre") }
     expect ann.send(Server.growers.add(again)) fails e and e.message.contains("already in the book")
+  })
+}
+
+fn add_of(buyer: TestClient, name: Str, town: Str) -> Text {
+  buyer.send(Server.growers.add(Profile { name, town }))
+}
+
+test "accents, spaces, dashes and apostrophes don't make a new grower" with scenarios {
+  play(() => {
+    ann = joined("ann")
+    _ = add_of(ann, "Ferme de l'Épine", "Saint-Herblain")
+    _ = add_of(ann, "Cœur Bel-Air", "Vertou")
+    doubles: List<(Text, Text)> = [
+      ("FERME DE L'EPINE", "Saint-Herblain"), ("Ferme de l' Épine", "Saint-Herblain"),
+      ("Ferme de l´Epine", "Saint-Herblain"), ("Ferme de l'Épine", "Saint Herblain"),
+      ("Coeur Bel - Air", "Vertou"), ("Cœur Bel—Air", "Vertou"),
+    ]
+
+    for i, (name, town) in doubles {
+      expect add_of(ann, name, town) fails e and e.message.ends_with("is already in the book.")
+      other = add_of(ann, "Other {i}", town)
+      expect rename_grower(ann, other, name) fails e and e.message.contains("already in the book")
+    }
+
+    for town in ["Clisson", "St-Herblain", ""] { _ = add_of(ann, "Ferme de l'Epine", town) }
+    expect ann.send(Server.growers.list()).count(it => it.name == "Ferme de l'Epine") == 3
+  })
+}
+
+test "namesakes are ranked with their towns, however they're spelled" with scenarios, test_tabs {
+  play(() => {
+    (ann, crop) = (joined("ann"), add_crop(signed_in("admin"), "Strawberries", 10, [100]))
+    first = add_of(ann, "Ferme de l'Épine", "Saint-Herblain")
+    second = add_of(ann, "Ferme de l'Epine", "Clisson")
+    ann.send(Server.offers.add(crop, first, TermsForm { crates: typed(10, [9]) }))
+    ann.send(Server.offers.add(crop, second, TermsForm { crates: typed(10, [8]) }))
+    expect ann.open_tab("/crops/{crop}").texts(css(".ranking .summary a"))
+      == ["Ferme de l'Épine (Saint-Herblain)", "Ferme de l'Epine (Clisson)"]
+  })
+}
+
+test "doubles that are already in the book stay and can be edited, but get no third"
+    with scenarios, test_tabs {
+  play_doubled_book(() => {
+    manager = signed_in("admin")
+    crop = crop_named(manager, "Strawberries")
+    for (name, crates) in [("Les Chênes", 30), ("les chenes", 20)] {
+      id = grower_named(manager, name)
+      tab = manager.open_tab("/growers/{id}/edit")
+      tab.type("Phone", "06 39 98 00 {crates}")
+      tab.click("Save")
+      expect tab.is_visible("06 39 98 00 {crates}") and offered(manager, crop, id) == [(10, crates)]
+    }
+
+    expect add_of(manager, "LES-CHÊNES", "Vertou") fails e
+      and e.message.contains("already in the book")
   })
 }
 

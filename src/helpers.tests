@@ -36,11 +36,18 @@ const whole_start: [u8] = embed "../test/whole_book/state.0"
 const whole_log: [u8] = embed "../test/whole_book/state.1"
 const whole_end: [u8] = embed "../test/whole_book/state.end"
 
+const doubled_start: [u8] = embed "../test/doubled_book/state.0"
+const doubled_log: [u8] = embed "../test/doubled_book/state.1"
+const doubled_end: [u8] = embed "../test/doubled_book/state.end"
+
 // Runs a scene on the book that test/mixed_book/README.md describes.
 pub fn play_mixed_book(scene: fn()) { play_saved(mixed_start, mixed_log, mixed_end, scene) }
 
 // The same for test/whole_book/README.md.
 pub fn play_whole_book(scene: fn()) { play_saved(whole_start, whole_log, whole_end, scene) }
+
+// The same for test/doubled_book/README.md.
+pub fn play_doubled_book(scene: fn()) { play_saved(doubled_start, doubled_log, doubled_end, scene) }
 
 fn play_saved(start: [u8], log: [u8], end: [u8], scene: fn()) {
   files: [(Str, [u8])] = [("data/state.0", start), ("data/state.1", log), ("data/state.end", end)]

@@ -1,0 +1,2 @@
+
+2393934009 9133 13 2 5993
