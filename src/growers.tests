@@ -1,5 +1,8 @@
+import tasks
 import test_tabs { css }
-import server/scenarios { anonymous, TestClient }
+import server/backend
+import server/saved_state
+import server/scenarios { anonymous, TestClient, wait }
 import ./account { joined, signed_in }
 import ./helpers {
   add_crop, add_offer, crop_named, grower_named, offered, play_doubled_book, rename_grower,
@@ -144,5 +147,78 @@ test "a grower's screen has their offers, which keep them in the book" with scen
     expect tab.texts(css(".credit b")) == ["58"] and not tab.is_visible("Remove this grower")
     expect ann.send(Server.growers.remove(id, Seen.of(Profile { name: "Bel Air" }))) fails e
       and e.message.contains("stays in the book")
+  })
+}
+
+// ## Any spelling
+
+type Which = Int where 0 <= it <= 3
+
+// `which` says what's meant, and `choices` how it's written.
+data Spelling { which: Which, choices: [u8; 16] }
+
+// Each letter is written in one of its ways, with or without a mark after it.
+fn Spelling.of(self, meanings: [Str]) -> Text {
+  marks = ["", "", "", " ", "  ", "\u{a0}", "-", " - ", "‑", "–", "—", "−", "'", "’", "‘", "´", "`"]
+  var text = ""
+  for i, sound in meanings[@which].words().list() {
+    ways: List<Text> = match sound {
+      "e" => ["e", "E", "é", "È", "ê", "ë", "e\u{301}"]
+      "c" => ["c", "C", "ç", "Ç"]
+      "oe" => ["oe", "OE", "œ", "Œ", "oé"]
+      else => [sound, unicode.upper(sound)]
+    }
+
+    text.add(ways[Int(@choices[2 * i]) % ways.size])
+    text.add(marks[Int(@choices[2 * i + 1]) % marks.size])
+  }
+
+  text
+}
+
+// A step adds a grower, or else edits the one at that place in the list.
+test "a grower is refused just when another has that name and town" (
+  steps: [(Which?, Spelling, Spelling); 12],
+) {
+  var db = State {}, listed = List<(Text, (Which, Which))>()
+  ann = backend.fake_user("ann")
+  for i, (place, name, town) in steps {
+    var tx = saved_state.fake_tx("ann", Moment.epoch() + 1s * i)
+    profile = Profile {
+      name: name.of(["c oe u r", "c o u r", "c oe u r s", "c oe u r 2"]),
+      town: town.of(["s t c e r e", "s a i nt c e r e", "s t . c e r e", ""]),
+    }
+
+    meant = (name.which, town.which)
+    edited = place.map(it => Int(it)) else listed.size
+    is_double = listed.find_where(it => it.1 == meant) is some(at) and at != edited
+    before = access.growers(db, ann)
+    id = if listed.get(edited) is some((known, _)) {
+      change = Edit.of(before[known].profile, profile)
+      _ = update(ann, edit db, edit tx, known, change) catch _ { before[known].profile }
+      copy known
+    } else {
+      add(ann, edit db, edit tx, profile) catch _ { "" }
+    }
+
+    if is_double {
+      expect access.growers(db, ann) == before
+    } else {
+      expect access.grower(db, ann, id).profile == profile
+      if edited < listed.size { listed[edited].1 = meant } else { listed.push((id, meant)) }
+    }
+  }
+}
+
+test "of two people who add one grower at once, exactly one does" with scenarios {
+  play(() => {
+    people = [("Les Chênes", joined("ann")), ("les-chenes", joined("bo"))]
+    delays = [each(0ms, 1ms, 2ms), each(0ms, 1ms, 2ms)]
+    replies = simulate(only: [], () => tasks.map_index(2, i => {
+      wait(delays[i])
+      people[i].1.post_call(Server.growers.add(Profile { name: people[i].0 }))
+    }))
+
+    expect replies.count(reply => reply.status() == 200) == 1
   })
 }
