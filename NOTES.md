@@ -35,6 +35,7 @@ Forms:
 - Figures that were typed for one grower are never saved for another, unless the person chooses that grower for them.
 
 The record:
+- Adding or editing a grower never makes a new double, which is a second grower with the same name and town.
 - Every offer is from a grower in the book, for a crop in the book.
 - Every change to a crop or to one of its offers is in its history.
 - Nobody can rewrite a crop's history, or write in it under someone else's name. An entry keeps the names and the role of its day.
@@ -75,14 +76,14 @@ The sample:
 - Copying a season to next year moves it on by 52 weeks. Its offers come along whole as "To approach", with no price, even those that were signed or refused.
 - A season can't be copied if it has 53 weeks, or if any offer's copy, even a refused one's, would run more than two years ahead. Nothing is trimmed.
 - A grower's new name is recorded on each crop that they've offered, and a person's on each crop whose history they've written in.
-- The names of people, growers, towns and crops are compared without regard to case, spacing, the shape of an apostrophe or a hyphen, or invisible characters.
+- The names of people, growers, towns and crops are compared without regard to case, spacing, the shape of an apostrophe or a hyphen, or invisible characters. Growers' and towns' also ignore accents, spaces, hyphens, dashes and apostrophes, including ´ and `, and read œ as oe. Names are shown as they were typed.
 - A name that someone has, or has had, is refused to everyone else, even after they've left. So a buyer can find out that a name is in use.
 - A person's name can't be invisible, or have a right-to-left mark. Withdrawing an invitation frees its name. If "Manager" is taken, one whom the settings add is "Manager 2".
 - An entry for a new offer or a signing gives the price, or says that there was none. One for a changed offer gives the old and new price if they differ, and any change in its crates. The second look shows the same. Entries that were saved without prices say nothing about them.
 - A signing's entry gives its crates out of those offered, unless it was saved before part of an offer could be signed. An amendment's gives the reason, each changed week's old and new figures, and whether the offer dropped.
 - A move's entry gives the crates moved, how far and which way, and their first and last weeks before and after.
 - Entries from the first release show the names as they were at the upgrade, and no role. If two people had one name then, the first to write keeps it, and the other is asked to change theirs.
-- Two growers in one town can't have the same name. If namesakes offer one crop, its ranking and its signing screen show their towns.
+- Doubles that an earlier release took stay in the book, and can be edited, even to one spelling. If namesakes offer one crop, its ranking and its signing screen show their towns.
 - An offer can only be removed while it's "To approach" and has never supplied a week. A crop or a grower can only be removed if it has no offers.
 - Only a manager removes a crop. It takes its past need and its history with it, including the notes on offers that were removed earlier.
 - Each grower's distance is recorded, and no limit says how far away is "local".

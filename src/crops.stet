@@ -139,7 +139,7 @@ spec fn is_source_of(source: Source, offer: Offer, this_week: Week) -> Bool {
 fn count_names(db: State, user: User, grower_ids: [Text]) -> Map<Text, Int> {
   var counts = Map<Text, Int>()
   for id in grower_ids {
-    counts.get_or_insert(names.key_of(access.grower(db, user, id).profile.name), 0) += 1
+    counts.get_or_insert(names.grower_key_of(access.grower(db, user, id).profile.name), 0) += 1
   }
 
   counts
@@ -147,7 +147,7 @@ fn count_names(db: State, user: User, grower_ids: [Text]) -> Map<Text, Int> {
 
 // Growers who share a name go by their towns too, so that nobody signs the wrong one.
 fn grower_title(grower: Profile, namesakes: Map<Text, Int>) -> Text {
-  if namesakes.get(names.key_of(grower.name)) == 1 or grower.town.is_blank() { return grower.name }
+  if namesakes.get(names.grower_key_of(grower.name)) == 1 or grower.town.is_blank() { return grower.name }
   "{grower.name} ({grower.town})"
 }
 

@@ -12,7 +12,7 @@ import ./book { Grower, Profile }
 import ./crops
 import ./crops { CropName }
 import ./history
-import ./names { key_of }
+import ./names { grower_key_of }
 import ./state { State }
 
 pub data ListedGrower {
@@ -155,4 +155,6 @@ fn check_is_not_listed(db: State, user: User, profile: Profile) {
   }
 }
 
-fn identity_of(profile: Profile) -> (Text, Text) { (key_of(profile.name), key_of(profile.town)) }
+fn identity_of(profile: Profile) -> (Text, Text) {
+  (grower_key_of(profile.name), grower_key_of(profile.town))
+}

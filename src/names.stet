@@ -20,6 +20,22 @@ pub fn key_of(name: Str) -> Text {
   unicode.name_key(unicode.words(visible).join(" "))
 }
 
+// A grower's name or town is often written down from a call, so accents, spaces, dashes and
+// apostrophes don't count either.
+pub fn grower_key_of(name: Str) -> Text {
+  var key = ""
+  for letter in unicode.nfd(key_of(name)).chars {
+    match letter {
+      'œ' => key.add("oe")
+      '\u{300}'..='\u{36f}' => {}  // These are the accents, which `nfd` parts from their letters.
+      ' ' | '−' | '\'' | '`' | '‛' | '′' | 'ʻ' => {}  // By now, ´ is a space and an accent.
+      else => if unicode.category(letter) is not :dash_punctuation { key.push_char(letter) }
+    }
+  }
+
+  key
+}
+
 fn is_hidden(letter: Char) -> Bool {
   unicode.is_default_ignorable(letter) or unicode.category(letter) is :control
 }

@@ -19,6 +19,16 @@ test "names that look the same have one key" {
   expect key_of("Camille R") != key_of("Camille Roux")
 }
 
+test "a person's or a crop's name still goes by its accents and spaces" with scenarios {
+  play(() => {
+    manager = signed_in("admin")
+    rename(manager, "Béa Roux")
+    bea = joined("bea")
+    for name in ["Bea Roux", "Béa-Roux"] { rename(bea, name) }
+    for name in ["Pêches", "Peches", "Pê ches"] { _ = add_crop(manager, name, 10, [5]) }
+  })
+}
+
 test "whatever a name is for, a spelling that looks the same is that name" with scenarios {
   (name, lookalike): (Name, Name) = (
     "Clos d'Été-Nord",

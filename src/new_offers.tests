@@ -6,7 +6,10 @@ import ./account { joined, signed_in }
 import ./book { Profile }
 import ./crops
 import ./growers
-import ./helpers { figures, grower_named, offered, ThreeFarms, week_field }
+import ./helpers {
+  add_crop, figures, grower_named, offered, play_doubled_book, rename_grower, ThreeFarms,
+  week_field,
+}
 import ./main { play }
 
 const price_field = "Price of a crate in €"
@@ -124,6 +127,19 @@ test "figures follow to a new grower, even if that form is reloaded" with scenar
     expect form_of(tab) == ["Late", "17", "40", ""]
     add_offer_from(tab, "Ferme Alpha")
     expect form_of(tab) == ["Ferme Alpha", "", "", ""]
+  })
+}
+
+test "two doubles with one spelling each get their own offer" with scenarios, test_tabs {
+  play_doubled_book(() => {
+    manager = signed_in("admin")
+    ids = ["Les Chênes", "les chenes"].map(name => grower_named(manager, name))
+    rename_grower(manager, ids[1], "Les Chênes")
+    (crop, id) = (add_crop(manager, "Kale", 10, [50, 50]), ids[each(0, 1)])
+    tab = manager.open_tab("/crops/{crop}/new-offer?grower={id}")
+    type_figures(tab)
+    tab.click("Add the offer")
+    expect offered(manager, crop, id) == [(10, 40)]
   })
 }
 
