@@ -9,8 +9,8 @@ import ./book { Crop, Grower, Plan, Profile }
 import ./crops
 import ./growers
 import ./helpers {
-  add_crop, add_offer, crop_named, end_now, grower_named, play_mixed_book, rename, rename_grower,
-  seen_offer, sign_now,
+  add_crop, add_offer, crop_named, end_now, grower_named, play_doubled_book, play_mixed_book,
+  rename, rename_grower, seen_offer, sign_now, ThreeFarms,
 }
 import ./main { play }
 import ./offers { TermsForm }
@@ -154,6 +154,71 @@ test "entries that were saved without prices aren't given any" with scenarios, t
       "Manager changed the offer from Ferme Martin, keeping its total of 40 crates.",
       "Manager recorded an offer of 40 crates from Ferme Martin.",
     ]
+  })
+}
+
+// ## A crop's name, and what a crate holds
+
+fn retype_plan(tab: BrowserTab, fields: [(Str, Str)]) {
+  tab.click("Change the need")
+  for (label, text) in fields { tab.type(label, text) }
+  tab.click("Save")
+}
+
+test "the second look and the history give a crop's old and new name and crate"
+    with scenarios, test_tabs {
+  play(() => {
+    manager = signed_in("admin")
+    ThreeFarms { crop, dubois, .. } = ThreeFarms.listed(manager)
+    signing = manager.open_tab("/crops/{crop}/offers/{dubois}/sign")
+    theirs = invited("bo", :manager).0.open_tab("/crops/{crop}")
+    retype_plan(theirs, [("A crate holds", "1 kg")])
+    wait(3s)
+    repacked = "bo changed what a crate holds from “8 punnets of 250 g” to “1 kg”."
+    expect signing.is_disabled("Sign the agreement") and signing.texts(css(".what")) == [repacked]
+
+    retype_plan(theirs, [("Crop", "Gariguettes"), ("Crates in W14, 5 Apr", "50")])
+    wait(3s)
+    renamed = "bo renamed the crop from “Strawberries” to “Gariguettes”, and changed the plan to 450 crates (it was 500)."
+    expect signing.texts(css(".what")) == [renamed, repacked]
+
+    retype_plan(theirs, [("Crop", "Leeks")])
+    kill()
+    start([])
+    expect manager.open_tab("/crops/{crop}?part=history").texts(css(".what"))[..3]
+      == ["bo renamed the crop from “Gariguettes” to “Leeks”.", renamed, repacked]
+  })
+}
+
+test "a changed plan's entry tells of just what changed" with scenarios, test_tabs {
+  play(() => {
+    manager = signed_in("admin")
+    crop = add_crop(manager, "Kale", 10, [50, 50])
+    tab = manager.open_tab("/crops/{crop}")
+    (week_10, week_11) = ("Crates in W10, 8 Mar", "Crates in W11, 15 Mar")
+    retype_plan(tab, [(week_10, "60")])
+    retype_plan(tab, [
+      ("Crop", "KALE"),
+      ("A crate holds", "5 kg"),
+      (week_10, "50"),
+      (week_11, "60"),
+    ])
+    retype_plan(tab, [("A crate holds", "")])
+    tab.visit("/crops/{crop}?part=history")
+    expect tab.texts(css(".what"))[..3].reversed() == [
+      "Manager changed the plan to 110 crates (it was 100).",
+      "Manager renamed the crop from “Kale” to “KALE”, and changed what a crate holds from unspecified to “5 kg”, and changed the plan, keeping its total of 110 crates.",
+      "Manager changed what a crate holds from “5 kg” to unspecified.",
+    ]
+  })
+}
+
+test "a changed plan that was saved without names reads as it did" with scenarios, test_tabs {
+  play_doubled_book(() => {
+    manager = signed_in("admin")
+    tab = manager.open_tab("/crops/{crop_named(manager, "Strawberries")}?part=history")
+    expect tab.texts(css(".what"))[0]
+      == "Manager changed the plan, keeping its total of 500 crates."
   })
 }
 
