@@ -71,6 +71,11 @@ pub data Amendment { was: Weekly, now: Weekly, reason: Text, is_offer_dropped: B
 // `was` and `now` are the first and last weeks of the crates that moved.
 pub data HarvestMove { crates: Int, shift: Shift, was: (Week, Week), now: (Week, Week) }
 
+pub data Rewording { was: Text, now: Text }
+
+// Each part is none if it stayed as it was. `need` has the crates wanted before and after.
+pub data Redefinition { name: Rewording?, crate: Rewording?, need: (Int, Int)? }
+
 // Something that happened to a crop. Its numbers are the crates in the weeks that then remained.
 pub type Event =
   | planned(crates: Int)
@@ -91,6 +96,7 @@ pub type Event =
   | signed_out_of(crates: Int, offered: Int, filled: Int)
   | amended(Amendment)
   | harvest_moved(HarvestMove)
+  | redefined(Redefinition)  // The crop got a new name, or a crate now holds something else.
 
 // Who wrote an entry and whom it's about, as they were at the time. `grower` is blank if it's about
 // the crop as a whole.

@@ -200,7 +200,7 @@ pub fn add(user: User, edit db: State, edit tx: Tx, crop_id: Str, entry: Entry) 
 }
 
 // Whether the earlier entries are as they were, and any new one has the right names and tells of no
-// signing, amendment, ending or price.
+// signing, amendment, ending, redefinition or price.
 pub spec fn has_only_true_additions(before: State, after: State, tx: Tx) -> Bool {
   every key: (Text, Text) {
     match (before.history.row(key), after.history.row(key)) {

@@ -4,7 +4,7 @@ import server/private_rows { Private }
 import server/store
 import ../share/weekly { Weekly }
 import ../share/weeks { Week }
-import ./book { Entry, Event, Grower, HarvestMove, Offer }
+import ./book { Entry, Event, Grower, HarvestMove, Offer, Rewording }
 import ./names
 import ./state { State, UserName }
 
@@ -323,6 +323,30 @@ fn is_true_move(told: HarvestMove, was: Weekly, now: Weekly, this_week: Week) ->
     and landed.first_and_last() == told.now
 }
 
+// If a crop's name or its crate changes, any entry that goes with that says how, and says how its
+// need changed too. No entry tells of such a change if there wasn't one.
+pub fn redefinitions_are_reported_truly(before: State, after: State, this_week: Week) -> Bool {
+  after.history.all_changes(before.history, (key, old_entry, new_entry) => {
+    (none, some(stored)) = (old_entry, new_entry) else return true
+    entry = inside(stored) else return false
+    (some(was), some(now)) = (before.crops.get(key.0)?.plan, after.crops.get(key.0)?.plan)
+      else return entry.event is not :redefined(_)
+    :redefined(told) = entry.event else return was.name == now.name and was.crate == now.crate
+    is_true_rewording(told.name, was.name, now.name)
+      and is_true_rewording(told.crate, was.crate, now.crate)
+      and if told.need is some(totals) {
+        totals == (was.need.since(this_week).total(), now.need.since(this_week).total())
+      } else {
+        was.need == now.need
+      }
+  })
+}
+
+fn is_true_rewording(told: Rewording?, was: Str, now: Str) -> Bool {
+  rewording = told else return was == now
+  was != now and rewording.was == was and rewording.now == now
+}
+
 // An entry for an offer that's new, changed or signed has its prices, and no entry has any others.
 pub fn prices_are_reported_truly(before: State, after: State) -> Bool {
   after.history.all_changes(before.history, (key, old_entry, new_entry) => {
@@ -370,9 +394,9 @@ fn is_just_the_sample(before: State, after: State) -> Bool {
     )
 }
 
-// Whether an entry has nothing to say about an agreement or a price.
+// Whether an entry has nothing to say about an agreement, a price or what's being bought.
 pub spec fn leaves_terms_out(entry: Entry) -> Bool {
-  entry.event is not :ended(..) and not needs_prices(entry.event) and entry.prices is none
+  entry.event is not (:ended(..) | :redefined(_)) and not needs_prices(entry.event) and entry.prices is none
 }
 
 pub spec fn entry_in(stored: Private<Entry>) -> Entry? { inside(stored) }

@@ -181,6 +181,10 @@ pub State is saved_state.Stored {
     kept_true_moves = tx.keeps_rule("a move takes every crate as far as its entry says", true_moves)
     proved require kept_true_moves
 
+    true_plans = book_rules.redefinitions_are_reported_truly(before, after, this_week)
+    kept_true_plans = tx.keeps_rule("an entry has a crop's old and new name and crate", true_plans)
+    proved require kept_true_plans
+
     true_prices = book_rules.prices_are_reported_truly(before, after)
     kept_true_prices = tx.keeps_rule("an entry has the offer's price of its moment", true_prices)
     proved require kept_true_prices

@@ -3,7 +3,9 @@
 
 import ../share/moves { Shift }
 import ../share/weekly { Weekly }
-import ./book { Amendment, Byline, Event, HarvestMove, Plan, Prices, Profile, Terms }
+import ./book {
+  Amendment, Byline, Event, HarvestMove, Plan, Prices, Profile, Redefinition, Rewording, Terms,
+}
 
 // The tests are set in week 10, and the leeks are wanted from week 9.
 const now = Moment.from_ms(68 * 86_400_000)
@@ -454,6 +456,39 @@ test "a move takes every crate as far as its entry says" {
   }
 
   expect broken_by_moving(earlier, offer_of([5, 7])) == rule
+}
+
+test "an entry has a crop's old and new name and crate" {
+  rule = "an entry has a crop's old and new name and crate"
+  plan = Plan { name: "Kale", crate: "1 kg", need: Weekly.starting(9, [50, 50, 20]) }
+  truth = Redefinition {
+    name: Rewording { was: "Leeks", now: "Kale" },
+    crate: Rewording { was: "", now: "1 kg" },
+    need: (100, 70),
+  }
+
+  event: Event = each(
+    :redefined(truth),
+    :replanned(100, 70),
+    :redefined(Redefinition { ..truth, name: none }),
+    :redefined(Redefinition { ..truth, name: Rewording { was: "Leeks", now: "Chard" } }),
+    :redefined(Redefinition { ..truth, crate: none }),
+    :redefined(Redefinition { ..truth, crate: Rewording { was: "2 kg", now: "1 kg" } }),
+    :redefined(Redefinition { ..truth, need: none }),
+    :redefined(Redefinition { ..truth, need: (150, 120) }),
+  )
+
+  expected: Text? = if event == :redefined(truth) { none } else { rule }
+  expect broken_by(:manager, recorded_on: ["leeks"], event: event, db => {
+    db.crops.put("leeks", Crop { plan, revision: 8 })
+  }) == expected
+
+  expect broken_by(
+    :manager,
+    recorded_on: [each("leeks", "kale")],
+    event: :redefined(truth),
+    _ => {},
+  ) == rule
 }
 
 test "an entry has the offer's price of its moment" {

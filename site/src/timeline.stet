@@ -3,7 +3,7 @@ import widgets/relative_time { RelativeTime }
 import ../../share/prices { Price }
 import ../../share/weekly
 import ../../share/weeks
-import ../../src/book { Amendment, Channel, Event, Prices }
+import ../../src/book { Amendment, Channel, Event, Prices, Redefinition }
 import ../../src/history { Happening }
 import ./words
 
@@ -34,6 +34,7 @@ fn deed(happening: Happening) -> Text {
   match event {
     :planned(crates) => "planned the season, with {words.crates(crates)} wanted"
     :replanned(was, now) => "changed the plan{difference(was, now)}"
+    :redefined(told) => redefinition(told)
     :offered(crates) =>
       "recorded an offer of {words.crates(crates)} from {grower}{at_price(prices)}"
     :offer_changed(was, now) => {
@@ -75,6 +76,21 @@ fn deed(happening: Happening) -> Text {
 fn difference(was: Int, now: Int) -> Text {
   if was == now { return ", keeping its total of {words.crates(now)}" }
   " to {words.crates(now)} (it was {was.with_commas()})"
+}
+
+fn redefinition(told: Redefinition) -> Text {
+  var deeds = List<Text>()
+  if told.name is some(name) { deeds.push("renamed the crop from “{name.was}” to “{name.now}”") }
+  if told.crate is some(crate) {
+    deeds.push("changed what a crate holds from {contents(crate.was)} to {contents(crate.now)}")
+  }
+
+  if told.need is some((was, now)) { deeds.push("changed the plan{difference(was, now)}") }
+  deeds.join(", and ")
+}
+
+fn contents(crate: Str) -> Text {
+  if crate.is_blank() { "unspecified" } else { "“{crate}”" }
 }
 
 // As in "W10 from 100 to 30, W13 from 0 to 45".
