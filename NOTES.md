@@ -81,6 +81,7 @@ The sample:
 - A person's name can't be invisible, or have a right-to-left mark. Withdrawing an invitation frees its name. If "Manager" is taken, one whom the settings add is "Manager 2".
 - An entry for a new offer or a signing gives the price, or says that there was none. One for a changed offer gives the old and new price if they differ, and any change in its crates. The second look shows the same. Entries that were saved without prices say nothing about them.
 - A signing's entry gives its crates out of those offered, unless it was saved before part of an offer could be signed. An amendment's gives the reason, each changed week's old and new figures, and whether the offer dropped.
+- A changed plan's entry gives the crop's old and new name, and what a crate held and now holds, whenever these differ, with any change in the crates wanted. The second look shows the same. Entries that were saved without these say nothing about them.
 - A move's entry gives the crates moved, how far and which way, and their first and last weeks before and after.
 - Entries from the first release show the names as they were at the upgrade, and no role. If two people had one name then, the first to write keeps it, and the other is asked to change theirs.
 - Doubles that an earlier release took stay in the book, and can be edited, even to one spelling. If namesakes offer one crop, its ranking and its signing screen show their towns.

@@ -133,6 +133,9 @@ pub fn record_grower_renamed(user: User, edit db: State, edit tx: Tx, grower_id:
   keep_lost_name(user, edit db, grower_id, was)
   for crop_id in access.crops_offered_by(db, user, grower_id) {
     invariant has_only_true_additions(old db, db, tx)
+    invariant every id: Text {
+      identical(db.crops.row(id)?.plan, (old db).crops.row(id)?.plan)
+    }
 
     invariant every id: Text {
       db.history.count_in(:under(id))

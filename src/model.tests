@@ -5,7 +5,7 @@ import ../share/prices { Price }
 import ../share/stages { Stage }
 import ../share/weekly { Crates, Weekly }
 import ../share/weeks { Week }
-import ./book { Amendment, Event, HarvestMove, Prices, Talk }
+import ./book { Amendment, Event, HarvestMove, Prices, Redefinition, Rewording, Talk }
 import ./helpers { march }
 
 pub type Few = Int where 0 <= it <= 6
@@ -31,6 +31,7 @@ pub type Act =
   | open_screen
   | next_week
   | set_need([Few; 4])
+  | set_plan(name: Which, crate: Which, need: [Few; 4]?)
   | add([Few; 4])
   | change([Few; 4])
   | reprice
@@ -56,6 +57,7 @@ pub fn Act.is_a_look(self) -> Bool {
 
 fn Act.is_for_managers(self) -> Bool {
   self is :set_need(_)
+    | :set_plan(..)
     | :sign
     | :look_and_sign
     | :look_and_sign_part(_)
@@ -86,6 +88,8 @@ pub data ModelEntry { author: Text, is_manager: Bool, grower: Text, event: Event
 // `is_stale` says whether the supply has changed under each person's screen.
 pub data ModelCrop {
   need: Row,
+  name: Which = 0,
+  crate: Which = 0,
   offers: [ModelOffer?; 2] = [none, none],
   is_stale: [Bool; 3] = [false; 3],
   history: List<ModelEntry> = [],
@@ -101,6 +105,8 @@ pub data Model {
 }
 
 pub fn grower_name(grower: Which, choice: Which) -> Text { "{["A", "B"][choice]}{grower}" }
+pub fn crop_name(crop: Which, choice: Which) -> Text { ["", "New "][choice] + ["Leeks", "Kale"][crop] }
+pub fn crate_of(choice: Which) -> Text { Text(["", "1 kg"][choice]) }
 pub fn person_name(choice: Which) -> Text { Text(["Kim", "Lou"][choice]) }
 pub fn a_call() -> Talk { Talk { channel: :call, day: march(1), note: "Keen." } }
 
@@ -117,6 +123,27 @@ pub fn Model.apply(edit self, step: Step) -> Outcome {
       @crops[crop].need = need
       if need != was {
         @record_change(who, crop, "", :replanned(@left(was), @left(need)))
+      }
+    }
+    :set_plan(name, crate, crates) => {
+      was = copy @crops[crop]
+      need = if crates is some(typed) { @retyped(was.need, typed) } else { was.need }
+      if need.sum() == 0 { return :invalid }
+      @crops[crop] = ModelCrop { ..was, name, crate, need }
+      var told = Redefinition { name: none, crate: none, need: none }
+      if name != was.name {
+        told.name = Rewording { was: crop_name(crop, was.name), now: crop_name(crop, name) }
+      }
+
+      if crate != was.crate {
+        told.crate = Rewording { was: crate_of(was.crate), now: crate_of(crate) }
+      }
+
+      if need != was.need { told.need = (@left(was.need), @left(need)) }
+      if name != was.name or crate != was.crate {
+        @record_change(who, crop, "", :redefined(told))
+      } else if need != was.need {
+        @record_change(who, crop, "", :replanned(@left(was.need), @left(need)))
       }
     }
     :add(crates) => {

@@ -6,7 +6,7 @@ import ../share/cells { Cell }
 import ../share/weekly { Weekly }
 import ../share/weeks { Week }
 import ./access
-import ./book { Crop, Line, Name, Offer, Plan, Terms }
+import ./book { Crop, Event, Line, Name, Offer, Plan, Redefinition, Rewording, Terms }
 import ./calendar
 import ./history
 import ./names
@@ -59,12 +59,22 @@ export mutation update(
   if plan != crop.plan {
     check_plan(db, id, plan, is_sample: crop.is_sample)
     db.crops.put(id, Crop { ..crop, plan })
-    this_week = calendar.this_week(tx.now)
-    (was, now) = (crop.plan.need.since(this_week).total(), need.since(this_week).total())
-    history.record_change(user, edit db, edit tx, id, none, :replanned(was, now))
+    event = change_between(crop.plan, plan, calendar.this_week(tx.now))
+    history.record_change(user, edit db, edit tx, id, none, event)
   }
 
   PlanForm.of(plan, tx.now)
+}
+
+fn change_between(was: Plan, now: Plan, this_week: Week) -> Event {
+  totals = (was.need.since(this_week).total(), now.need.since(this_week).total())
+  (name, crate) = (rewording(was.name, now.name), rewording(was.crate, now.crate))
+  if name is none and crate is none { return :replanned(totals.0, totals.1) }
+  :redefined(Redefinition { name, crate, need: if was.need == now.need { none } else { totals } })
+}
+
+fn rewording(was: Str, now: Str) -> Rewording? {
+  if was == now { none } else { Rewording { was, now } }
 }
 
 // Copies a crop to the next year, and returns the copy's id. Every grower has to be approached

@@ -396,7 +396,9 @@ fn is_just_the_sample(before: State, after: State) -> Bool {
 
 // Whether an entry has nothing to say about an agreement, a price or what's being bought.
 pub spec fn leaves_terms_out(entry: Entry) -> Bool {
-  entry.event is not (:ended(..) | :redefined(_)) and not needs_prices(entry.event) and entry.prices is none
+  entry.event is not (:ended(..) | :redefined(_))
+    and not needs_prices(entry.event)
+    and entry.prices is none
 }
 
 pub spec fn entry_in(stored: Private<Entry>) -> Entry? { inside(stored) }

@@ -84,6 +84,16 @@ fn Trial.send(self, step: Step) {
       change = Edit.of(saved, PlanForm { ..saved, need: typed(9, as_crates(crates)) })
       _ = person.send(Server.plans.update(crop, change))
     }
+    :set_plan(name, crate, crates) => {
+      saved = @people[0].send(Server.plans.form(crop))
+      plan = PlanForm {
+        name: model.crop_name(step.crop, name),
+        crate: model.crate_of(crate),
+        need: crates.map(it => typed(9, as_crates(it))) else saved.need,
+      }
+
+      _ = person.send(Server.plans.update(crop, Edit.of(saved, plan)))
+    }
     :add(crates) => person.send(Server.offers.add(crop, grower, TermsForm {
       crates: typed(9, as_crates(crates)),
       price: prices.typed(step.price()),
@@ -259,6 +269,8 @@ test "the server agrees with the model, whatever comes between a look and a sign
     :change([3; 4]),
     :reprice,
     :set_need([6, 0, 2, 4]),
+    :set_plan(0, 1, none),
+    :set_plan(1, 1, [4, 0, 2, 6]),
     :move_harvest(shift_by(1)),
     :move_harvest(shift_by(-1)),
     :move(:ready),
