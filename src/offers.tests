@@ -256,7 +256,7 @@ test "a comma or a point marks a price's cents" with scenarios, test_tabs {
     cases: List<(Text, prices.Price?)> = [
       ("17,50", 17.50), ("17,5", 17.50), ("17.50", 17.50), ("0,05", 0.05), ("1250", 1250),
       ("1250,00", 1250), ("10000,00", 10_000), ("0", 0), (" 17,50 ", 17.50), ("１７", 17),
-      ("", none),
+      ("0,50", 0.50), ("1000", 1000), ("", none),
     ]
 
     for (text, price) in cases {
@@ -273,18 +273,45 @@ test "a comma or a point marks a price's cents" with scenarios, test_tabs {
   })
 }
 
+const with_letters: List<Str> = ["0e50", "1e3", "1E2", "1,e1", "17e50"]
+
 test "a price that could be misread is refused at its field" with scenarios, test_tabs {
   is_new = each(true, false)
   play(() => {
     manager = signed_in("admin")
     tab = manager.open_tab("/")
-    for text in ["6,500", "1,250", "1.250", "1,250.00", "10000,01", "-1"] {
+    for text in ["6,500", "1,250", "1.250", "1,250.00", "10000,01", "-1"] + with_letters {
       (crop, _) = send_price(tab, manager, is_new, text)
       expect manager.send(Server.crops.story(crop)).size == if is_new { 1 } else { 2 }
       expect tab.attribute("Price of a crate in €", "aria-invalid") == "true"
       expect tab.texts(css(".field-error")) is [message]
         and (message == "Enter a price from €0 to €10,000.") == (text is "10000,01" | "-1")
       expect tab.value("Crates in W10, 8 Mar") == "40"
+    }
+  })
+}
+
+test "a price that's sent straight to the server is read as it is on the page" with scenarios {
+  (is_new, text) = (each(true, false), each(with_letters + ["0,50"]))
+  play(() => {
+    manager = signed_in("admin")
+    crop = add_crop(manager, "Leeks", 10, [50])
+    grower = manager.send(Server.growers.add(Profile { name: "Bel Air" }))
+    if not is_new { manager.send(Server.offers.add(crop, grower, TermsForm {})) }
+    typed_terms = TermsForm { price: prices.typed(77.77) }
+    call = if is_new {
+      manager.new_call(Server.offers.add(crop, grower, typed_terms))
+    } else {
+      saved = manager.send(Server.offers.form(crop, grower))
+      manager.new_call(Server.offers.update(crop, grower, Edit.of(saved, typed_terms)))
+    }
+
+    reply = manager.post(call.path, call.body.replace("77.77", text))
+    saved_price = manager.send(Server.crops.get(crop)).source(grower)?.price
+    if text == "0,50" {
+      expect reply.status() == 200 and saved_price == 0.50
+    } else {
+      expect reply.status() == 422 and saved_price is none
     }
   })
 }
