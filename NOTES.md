@@ -71,7 +71,7 @@ The sample:
 - "Conversations worth having" lists a crop's later seasons apart, below. A season is a later one while an earlier season with the same name isn't over. Each list has the best eight.
 - On a phone, a chart numbers up to 13 evenly spaced weeks, and a calendar of over 60 weeks names every third month.
 - An offer may have no crates yet. A manager can sign from any open stage, if there are crates in a remaining week.
-- A price is from €0 to €10,000, or blank. As it's typed, a comma or a point marks the cents, with two digits at most after it, and neither separates thousands. Anything else is refused at its field.
+- A price is from €0 to €10,000, or blank. As it's typed, a comma or a point marks the cents, with two digits at most after it, and neither separates thousands. Anything else, such as a letter, is refused at its field.
 - A talk can't be dated in the future, nor a follow-up in the past. The first talk marks the grower as contacted, and each talk settles a follow-up that's due. One that's still to come stays until another replaces it, or the offer is signed or refused.
 - Copying a season to next year moves it on by 52 weeks. Its offers come along whole as "To approach", with no price, even those that were signed or refused.
 - A season can't be copied if it has 53 weeks, or if any offer's copy, even a refused one's, would run more than two years ahead. Nothing is trimmed.

@@ -26,6 +26,8 @@ pub TypedEuros is FromText {
     for letter in text.replace(",", ".").chars {
       if unicode.digit_value(letter) is some(digit) {
         plain.add("{digit}")
+      } else if unicode.is_letter(letter) {
+        return none  // `Euros.read` would take an "e" for an exponent.
       } else {
         plain.push_char(letter)
       }

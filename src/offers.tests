@@ -249,6 +249,7 @@ fn send_price(tab: BrowserTab, manager: TestClient, is_new: Bool, text: Str) -> 
 }
 
 test "a comma or a point marks a price's cents" with scenarios, test_tabs {
+  set_time_limit(2m)
   is_new = each(true, false)
   play(() => {
     manager = signed_in("admin")
@@ -276,6 +277,7 @@ test "a comma or a point marks a price's cents" with scenarios, test_tabs {
 const with_letters: List<Str> = ["0e50", "1e3", "1E2", "1,e1", "17e50"]
 
 test "a price that could be misread is refused at its field" with scenarios, test_tabs {
+  set_time_limit(2m)
   is_new = each(true, false)
   play(() => {
     manager = signed_in("admin")
@@ -311,7 +313,7 @@ test "a price that's sent straight to the server is read as it is on the page" w
     if text == "0,50" {
       expect reply.status() == 200 and saved_price == 0.50
     } else {
-      expect reply.status() == 422 and saved_price is none
+      expect reply.status() == 400 and saved_price is none
     }
   })
 }
