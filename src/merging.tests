@@ -124,6 +124,20 @@ test "a week that a colleague has cleared shows that, and a zero agrees with it"
   })
 }
 
+test "the first week that can be planned and the last are merged too" with scenarios, test_tabs {
+  set_time_limit(2m)
+  play(() => {
+    manager = signed_in("admin")
+    ThreeFarms { crop, dubois, .. } = ThreeFarms.listed(manager)
+    tab = joined("ann").open_tab("/crops/{crop}/offers/{dubois}/edit")
+    fill_run(tab, week_option(10), "W9, 26 Feb 2029", 99_999)
+    change_offer(manager, crop, dubois, 9, [7, 80, 0, 60])
+    wait(3s)
+    save_unasked(tab)
+    expect offered(manager, crop, dubois).map(it => it.1) == [7] + List.filled(104, 99_999)
+  })
+}
+
 // ## Any two people's edits
 
 // Week 10 is left out, since a season has to keep a week.

@@ -55,9 +55,14 @@ def move(crop, grower):
     call("offers/move_harvest", seen=seen, shift={"direction": "later", "weeks": 12})
 
 
+def change(export, edit, **ids):
+    saved = call(f"{export}/form", **ids)
+    call(f"{export}/update", **ids, change={"was": saved, "now": saved | edit})
+
+
 def fill():
     call("sample/load")
-    growers = [call("growers/add", profile={"name": f"Farm {i}"}) for i in range(GROWERS)]
+    growers = [call("growers/add", profile={"name": f"Farm {i} ".ljust(100, "é"), "town": "œ-" * 50}) for i in range(GROWERS)]
     for i in range(CROPS):
         crop = call("plans/add", typed={"name": f"Crop {i}", "need": cells(99_999)})
         offering = [growers[(i * 7 + j) % GROWERS] for j in range(OFFERS_PER_CROP)]
@@ -68,6 +73,8 @@ def fill():
         for grower in offering[:SIGNED_PER_CROP]:
             decide("agreements/amend", crop, grower, 20_000, reason="x" * 2_000, can_still_supply=False)
         move(crop, offering[-1])
+        change("offers", {"price": "9999,99"}, crop_id=crop, grower_id=offering[-1])
+        change("plans", {"name": f"Crop {i} ".ljust(100, "é"), "crate": "é" * 100}, id=crop)
 
 
 def check():
@@ -87,7 +94,7 @@ def check():
     assert starts.count(FIRST_WEEK + 12) == CROPS
     assert len(call("growers/list")) == GROWERS
     prices = [entry.get("prices", {}).get("now") for entry in call("crops/story", id=crops[0]["crop_id"])]
-    assert prices == [10_000] * (1 + 2 * SIGNED_PER_CROP + OFFERS_PER_CROP) + [None], prices
+    assert prices == [None, 9999.99] + [10_000] * (1 + 2 * SIGNED_PER_CROP + OFFERS_PER_CROP) + [None], prices
 
 
 for work in [fill, check]:
