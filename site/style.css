@@ -105,9 +105,10 @@ form > footer { align-items: center }
 }
 
 .week-fields { display: grid; grid-template-columns: repeat(auto-fill, minmax(6rem, 1fr)); gap: 1rem .75rem }
-.week-fields span { font-size: .8125rem; font-weight: 400; white-space: nowrap }
+.week-fields label > span { font-size: .8125rem; font-weight: 400; white-space: nowrap }
 .week-fields input { text-align: end }
 .week-fields small { text-align: end }
+.week-fields button { margin-top: .25rem }
 
 .contact { gap: .6rem }
 .contact p { display: flex; align-items: center; gap: .5rem; overflow-wrap: anywhere }
