@@ -147,7 +147,10 @@ fn count_names(db: State, user: User, grower_ids: [Text]) -> Map<Text, Int> {
 
 // Growers who share a name go by their towns too, so that nobody signs the wrong one.
 fn grower_title(grower: Profile, namesakes: Map<Text, Int>) -> Text {
-  if namesakes.get(names.grower_key_of(grower.name)) == 1 or grower.town.is_blank() { return grower.name }
+  if namesakes.get(names.grower_key_of(grower.name)) == 1 or grower.town.is_blank() {
+    return grower.name
+  }
+
   "{grower.name} ({grower.town})"
 }
 

@@ -105,7 +105,11 @@ pub data Model {
 }
 
 pub fn grower_name(grower: Which, choice: Which) -> Text { "{["A", "B"][choice]}{grower}" }
-pub fn crop_name(crop: Which, choice: Which) -> Text { ["", "New "][choice] + ["Leeks", "Kale"][crop] }
+
+pub fn crop_name(crop: Which, choice: Which) -> Text {
+  ["", "New "][choice] + ["Leeks", "Kale"][crop]
+}
+
 pub fn crate_of(choice: Which) -> Text { Text(["", "1 kg"][choice]) }
 pub fn person_name(choice: Which) -> Text { Text(["Kim", "Lou"][choice]) }
 pub fn a_call() -> Talk { Talk { channel: :call, day: march(1), note: "Keen." } }

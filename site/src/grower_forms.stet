@@ -6,7 +6,8 @@ import ../../src/growers
 import ./layout { Field, Shell }
 import ./parts { SampleMark }
 
-// `crop` is the id of one that the buyer was adding an offer of, and `grower` of whom they'd chosen.
+// `crop` is the id of one that the buyer was adding an offer of, and `grower` of whom they'd
+// chosen.
 view NewGrowerScreen(crop: Text? = none, grower: Text = "") at "/new-grower" in Shell {
   var draft = Draft<Profile>.blank()
 

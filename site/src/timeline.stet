@@ -80,7 +80,10 @@ fn difference(was: Int, now: Int) -> Text {
 
 fn redefinition(told: Redefinition) -> Text {
   var deeds = List<Text>()
-  if told.name is some(name) { deeds.push("renamed the crop from “{name.was}” to “{name.now}”") }
+  if told.name is some(name) {
+    deeds.push("renamed the crop from “{name.was}” to “{name.now}”")
+  }
+
   if told.crate is some(crate) {
     deeds.push("changed what a crate holds from {contents(crate.was)} to {contents(crate.now)}")
   }
