@@ -34,6 +34,11 @@ view NewOfferScreen(
   // Figures that are following the buyer to another grower, and the draft that they've left.
   var carried: (Draft<TermsForm>, drafts.Summary)? = none
 
+  // A jump through the browser's history can bring another grower's draft. The picker then has to
+  // start over, or it would still have whoever was last picked.
+  var picked: Text? = none
+  live is_picker_current = @picked is none or @picked == @grower
+
   fn choose(id: Text) {
     if id == @grower { return }
     if @stored is some(left) { @carried = (@draft, left) }
@@ -76,15 +81,19 @@ view NewOfferScreen(
       router.push("/crops/{crop_id}/offers/{grower_id}")
     }
   >
-    <drafts.Autosave name="new offer {@grower}"/>
+    <drafts.Autosave name={"new offer {@grower}".trim()}/>
     <div class="fields">
       <div class="stack tight">
         <GrowerPicker
+          key={@is_picker_current}
           choices={@everyone.filter(
             it => it.is_sample == @supply.is_sample and @supply.source(it.id) is none
           )}
           chosen={@grower}
-          on.choose={choose(value)}
+          on.choose={
+            @picked = value
+            choose(value)
+          }
         />
         if @supply.is_sample {
           <small class="muted">"A sample crop only takes offers from sample growers."</small>
