@@ -17,7 +17,8 @@ pub fn spanning(crates: Weekly) -> List<Cell> { of(crates, weekly.span([crates])
 
 // For a form that changes saved crates. Two people's edits are only merged week by week if neither
 // adds or removes a cell, so this has one for every week that can be planned.
-pub fn from_week(crates: Weekly, this_week: Week) -> List<Cell> {
+pub fn from_week(saved: [Cell], this_week: Week) -> List<Cell> {
+  crates = to_weekly(saved)
   last = max(this_week + weeks_ahead, crates.weeks().last() else this_week)
   of(crates, List.filled_by(last - this_week + 1, i => Week(this_week + i)))
 }

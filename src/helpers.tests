@@ -192,7 +192,7 @@ pub fn ThreeFarms.listed(manager: TestClient) -> ThreeFarms {
 }
 
 // The number of each week that has crates, with those crates.
-pub fn by_week(crates: Weekly) -> List<(Int, Int)> {
+fn by_week(crates: Weekly) -> List<(Int, Int)> {
   crates.weeks().map(it => (weeks.number(it), Int(crates.at(it))))
 }
 

@@ -138,6 +138,51 @@ test "the first week that can be planned and the last are merged too" with scena
   })
 }
 
+test "a colleague's save that gets there just before mine is merged too" with scenarios, test_tabs {
+  (is_same_week, is_need) = (each(false, true), each(false, true))
+  play(() => {
+    colleague = signed_in("admin")
+    form = Form { farms: ThreeFarms.listed(colleague), is_need, colleague }
+    tab = form.open()
+    fill_week(tab, 17, 90)
+    tab.set_network(:late_request(5s))
+    tab.click("Save")
+    their_week = if is_same_week { 17 } else { 15 }
+    form.save_as_colleague(their_week, 40)
+    var expected = form.book()
+    tab.set_network(:ok)
+    wait(10s)
+    expect form.book() == expected
+    if is_same_week {
+      tab.click("Save")
+      expect tab.has_text(css(week_box(17)), "This changed to “40”")
+      tab.click(keep_mine)
+    }
+
+    save_unasked(tab)
+    expected.set(week(17), 90)
+    expect form.book() == expected
+  })
+}
+
+test "a save whose reply is lost doesn't undo a later one" with scenarios, test_tabs {
+  (is_reloaded, is_need) = (each(false, true), each(false, true))
+  play(() => {
+    colleague = signed_in("admin")
+    form = Form { farms: ThreeFarms.listed(colleague), is_need, colleague }
+    tab = form.open()
+    fill_week(tab, 17, 90)
+    tab.set_network(:lost_reply(1))
+    tab.click("Save")
+    expect form.book().at(week(17)) == 90
+    form.save_as_colleague(17, 40)
+    if is_reloaded { tab.reload() }
+    wait(1m)
+    if tab.is_visible("Save") { tab.click("Save") }
+    expect form.book().at(week(17)) == 40
+  })
+}
+
 // ## Any two people's edits
 
 // Week 10 is left out, since a season has to keep a week.
@@ -170,6 +215,22 @@ data Form {
 fn Form.book(self) -> Weekly {
   supply = @colleague.send(Server.crops.get(@farms.crop))
   if @is_need { supply.need } else { supply.source(@farms.dubois)?.offered else panic("it stays") }
+}
+
+fn Form.open(self) -> BrowserTab {
+  path: Text = if @is_need { "need" } else { "offers/{@farms.dubois}/edit" }
+  invited("bo", :manager).0.open_tab("/crops/{@farms.crop}/{path}")
+}
+
+fn Form.save_as_colleague(self, number: Int, count: Crates) {
+  var crates = @book()
+  crates.set(week(number), count)
+  if @is_need {
+    set_need(@colleague, @farms.crop, cells.spanning(crates))
+  } else {
+    from_week_9 = List.filled_by(44, i => crates.at(week(9 + i)))
+    change_offer(@colleague, @farms.crop, @farms.dubois, 9, from_week_9)
+  }
 }
 
 fn Form.note(edit self, numbers: [Int], crates: Int) {
@@ -205,15 +266,7 @@ fn Form.make(edit self, tab: BrowserTab, move: Move) {
       @note(List.filled_by((one - other).abs() + 1, i => min(one, other) + i), crates)
     }
     :reload => tab.reload()
-    :save(number, count) => {
-      var crates = copy before
-      crates.set(week(number), count)
-      if @is_need {
-        set_need(@colleague, crop, cells.spanning(crates))
-      } else {
-        change_offer(@colleague, crop, dubois, 9, List.filled_by(44, i => crates.at(week(9 + i))))
-      }
-    }
+    :save(number, count) => @save_as_colleague(number, count)
     :move_harvest(is_later) => {
       // A harvest may have no crates left, or no room to be earlier.
       move_now(@colleague, crop, dubois, if is_later { 2 } else { -1 }) catch e {
@@ -243,9 +296,7 @@ test "a save only changes the weeks that I typed in, and shows any figure that i
   play(() => {
     colleague = signed_in("admin")
     var form = Form { farms: ThreeFarms.listed(colleague), is_need, colleague }
-    ThreeFarms { crop, dubois, .. } = copy form.farms
-    path: Text = if is_need { "need" } else { "offers/{dubois}/edit" }
-    tab = invited("bo", :manager).0.open_tab("/crops/{crop}/{path}")
+    tab = form.open()
     for move in moves { form.make(tab, move) }
 
     book = form.book()

@@ -10,24 +10,26 @@ import ../share/weekly { Weekly }
 import ../share/weeks
 import ../share/weeks { Week }
 import ./access
-import ./book { Event, HarvestMove, Offer, Terms }
+import ./book { Crop, Event, HarvestMove, Offer, Terms }
 import ./calendar
 import ./history
 import ./state { State }
 
-// For a saved offer, `crates` has a cell for every week that can be planned.
+// `crates` has a cell for each remaining week of the season, and any others that are offered.
 pub data TermsForm { crates: List<Cell> = [], price: TypedPrice? = none }
 
 // An offer as someone saw it when they made a decision about it.
 pub data OfferSeen { crop_id: Text, grower_id: Text, version: Text }
 
-fn TermsForm.of(terms: Terms, now: Moment) -> TermsForm {
-  crates = cells.from_week(terms.crates, calendar.this_week(now))
-  TermsForm { crates, price: prices.typed(terms.price) }
+fn TermsForm.of(terms: Terms, crop: Crop, now: Moment) -> TermsForm {
+  this_week = calendar.this_week(now)
+  shown = weekly.span([terms.crates.since(this_week), crop.plan.need.since(this_week)])
+  TermsForm { crates: cells.of(terms.crates, shown), price: prices.typed(terms.price) }
 }
 
 export query form(user: User, db: State, now: Now, crop_id: Text, grower_id: Text) -> TermsForm {
-  TermsForm.of(access.offer(db, user, crop_id, grower_id).terms, now)
+  offer = access.offer(db, user, crop_id, grower_id)
+  TermsForm.of(offer.terms, access.crop(db, user, crop_id), now)
 }
 
 // The crates may all be blank, for a grower who hasn't been asked yet.
@@ -73,9 +75,9 @@ export mutation update(
     identical(db.offers.row(key)?.agreed, (old db).offers.row(key)?.agreed)
   }
 
-  offer = access.offer(db, user, crop_id, grower_id)
+  (crop, offer) = (access.crop(db, user, crop_id), access.offer(db, user, crop_id, grower_id))
   if offer.stage is not :signed { check_is_open(offer) }
-  typed = change.over(TermsForm.of(offer.terms, tx.now))
+  typed = change.over(TermsForm.of(offer.terms, crop, tx.now))
   crates = calendar.retyped(offer.terms.crates, typed.crates, tx.now)
   terms = Terms { crates, price: typed.price?.euros }
   this_week = calendar.this_week(tx.now)
@@ -86,7 +88,7 @@ export mutation update(
     history.save(user, edit db, edit tx, crop_id, grower_id, Offer { ..offer, terms }, event)
   }
 
-  TermsForm.of(terms, tx.now)
+  TermsForm.of(terms, crop, tx.now)
 }
 
 fn check_keeps_agreement(offer: Offer, terms: Terms, typed: TermsForm, this_week: Week) {

@@ -14,6 +14,8 @@ test "an offer's form covers the season, and any weeks outside it" with scenario
   play(() => {
     (ann, crop) = (joined("ann"), add_crop(signed_in("admin"), "Leeks", 10, [50, 50, 50]))
     grower = add_offer(ann, crop, "Bel Air", 12, [7, 8])
+    cells_now = ann.send(Server.offers.form(crop, grower)).crates
+    expect cells_now.map(cell => cell.crates else 0) == [0, 0, 7, 8]
     tab = ann.open_tab("/crops/{crop}/offers/{grower}/edit")
     expect figures(tab) == ["", "", "7", "8"]
     tab.type("Crates in W13, 29 Mar", "")
@@ -46,7 +48,7 @@ test "one buyer's change to an offer doesn't overwrite another's" with scenarios
     late = Edit.of(opened, TermsForm { crates: typed(10, [9]) })
     expect ann.send(Server.offers.update(crop, grower, late)) fails e
       and e.code == "changed_elsewhere"
-    expect offered(ann, crop, grower) == [(10, 8)]
+    expect ann.send(Server.offers.form(crop, grower)).crates == typed(10, [8])
   })
 }
 

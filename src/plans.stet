@@ -15,12 +15,12 @@ import ./state { State }
 
 const longest_season = 53
 
-// For a saved crop, `need` has a cell for every week that can be planned.
+// `need` has only the remaining weeks.
 pub data PlanForm { name: Name, crate: Line = "", need: List<Cell> = [] }
 
 fn PlanForm.of(plan: Plan, now: Moment) -> PlanForm {
-  need = cells.from_week(plan.need, calendar.this_week(now))
-  PlanForm { name: plan.name, crate: plan.crate, need }
+  remaining = plan.need.since(calendar.this_week(now))
+  PlanForm { name: plan.name, crate: plan.crate, need: cells.spanning(remaining) }
 }
 
 export query form(user: User, db: State, now: Now, id: Text) -> PlanForm {

@@ -2,11 +2,9 @@ import test_tabs { BrowserTab, css }
 import server/scenarios { TestClient, wait }
 import ./account { joined, signed_in }
 import ./crops { add_strawberries }
-import ./helpers { add_crop, by_week, fill_run, set_need, typed, week, week_option }
+import ./helpers { add_crop, fill_run, set_need, typed, week, week_option }
 import ./main { play }
 import ./people { invited }
-
-fn in_form(plan: PlanForm) -> List<(Int, Int)> { by_week(cells.to_weekly(plan.need)) }
 
 test "only a manager adds, changes or removes a crop" with scenarios {
   play(() => {
@@ -19,7 +17,7 @@ test "only a manager adds, changes or removes a crop" with scenarios {
     expect ann.send(Server.plans.repeat(id)) fails e and e.kind is :forbidden
     expect ann.send(Server.plans.remove(id, Seen.of(1))) fails e and e.kind is :forbidden
 
-    expect in_form(manager.send(Server.plans.update(id, more))) == [(10, 70)]
+    expect manager.send(Server.plans.update(id, more)).need == typed(10, [70])
     expect manager.send(Server.plans.update(id, more)) fails e and e.code == "changed_elsewhere"
     expect manager.send(Server.plans.remove(id, Seen.of(1))) fails e
       and e.code == "changed_elsewhere"
@@ -47,7 +45,7 @@ test "a week that's over drops out of the form, and can't be changed" with scena
     wait(168h)
     manager = signed_in("admin")
     saved = manager.send(Server.plans.form(id))
-    expect saved.need[0].week == week(10) and in_form(saved) == [(10, 20), (11, 30)]
+    expect saved.need == typed(10, [20, 30])
     rewritten = Edit.of(saved, PlanForm { ..saved, need: typed(9, [99, 20, 30]) })
     expect manager.send(Server.plans.update(id, rewritten)) == saved
     manager.send(Server.plans.remove(id, Seen.of(1)))  // Nothing changed, so nor did the revision.
@@ -113,8 +111,7 @@ test "Fill reaches weeks that another manager has just taken out" with scenarios
     }
 
     tab.click("Save")
-    expect cells.to_weekly(manager.send(Server.plans.form(id)).need)
-      == Weekly.starting(week(9), [9; 5])
+    expect manager.send(Server.plans.form(id)).need == typed(9, [9; 5])
   })
 }
 

@@ -35,7 +35,7 @@ test "clearing the sample keeps real crops, and real growers" with scenarios {
     _ = manager.send(Server.growers.add(Profile { name: "Real" }))
     manager.send(Server.sample.clear())
     expect manager.send(Server.growers.list()).map(it => it.name).sorted() == ["Offering", "Real"]
-    expect manager.send(Server.crops.get(kale)).source(offering) is not none
+    expect manager.send(Server.offers.form(kale, offering)).crates.size == 1
   })
 }
 

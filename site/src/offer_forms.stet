@@ -1,4 +1,5 @@
 // Recording what a grower could supply, and changing it.
+import calls { Edit }
 import drafts
 import editing { Draft }
 import form_state
@@ -146,7 +147,12 @@ view EditOfferScreen(
   live supply = await Server.crops.get(crop_id)
   live grower = @supply.source(grower_id)?.grower else ""
   live is_signed = @supply.source(grower_id)?.stage == :signed
-  var draft = Draft.of(@saved)
+  live whole = TermsForm { ..@saved, crates: cells.from_week(@saved.crates, @supply.this_week) }
+  var draft = Draft.of(@whole)
+
+  fn save(change: Edit<TermsForm>) {
+    _ = await Server.offers.update(crop_id, grower_id, Edit.of(@saved, change.over(@whole)))
+  }
 
   <title>"{@supply.name} from {@grower}"</title>
   <h1>{@supply.name}<SampleMark is_sample={@supply.is_sample}/>" from {@grower}"</h1>
@@ -155,7 +161,8 @@ view EditOfferScreen(
     edits={edit @draft}
     key={grower_id}
     on.submit={
-      await Server.offers.update(crop_id, grower_id, form)
+      await save(form)
+      form.reset()
       router.push("/crops/{crop_id}/offers/{grower_id}")
     }
   >

@@ -1,5 +1,5 @@
 // Where a manager adds a crop, and sets the crates wanted in each week.
-import calls
+import calls { Edit }
 import drafts
 import editing { Draft }
 import router
@@ -42,7 +42,12 @@ view NewCropScreen() at "/new-crop" in Shell {
 view PlanScreen(id: Text) at "/crops/{id}/need" in Shell {
   live saved = await Server.plans.form(id)
   live supply = await Server.crops.get(id)
-  var draft = Draft.of(@saved)
+  live whole = PlanForm { ..@saved, need: cells.from_week(@saved.need, @supply.this_week) }
+  var draft = Draft.of(@whole)
+
+  fn save(change: Edit<PlanForm>) {
+    _ = await Server.plans.update(id, Edit.of(@saved, change.over(@whole)))
+  }
 
   <title>"{@supply.name}: crates wanted"</title>
   <header>
@@ -54,7 +59,8 @@ view PlanScreen(id: Text) at "/crops/{id}/need" in Shell {
     edits={edit @draft}
     key={id}
     on.submit={
-      await Server.plans.update(id, form)
+      await save(form)
+      form.reset()
       router.push("/crops/{id}")
     }
   >
