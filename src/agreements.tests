@@ -5,10 +5,11 @@ import server/scenarios { TestClient, becomes_true, kill, start, wait }
 import ../share/prices
 import ./account { joined, signed_in }
 import ./book { Talk }
-import ./crops { add_strawberries, charted }
+import ./books { add_half_signed_crop, TwoFarms }
+import ./crops { charted }
 import ./helpers {
   add_crop, add_offer, amend_now, change_offer, figures, march, move_now, rename, rename_grower,
-  revision_of, seen_offer, sign_now, sign_part, TwoFarms, typed,
+  revision_of, seen_offer, sign_now, sign_part, typed,
 }
 import ./main { play }
 import ./offers { TermsForm }
@@ -262,7 +263,7 @@ fn open_signing(manager: TestClient, crop: Str) -> (BrowserTab, Text) {
 test "a manager reviews an offer, signs it, and later ends it" with scenarios, test_tabs {
   play(() => {
     manager = signed_in("admin")
-    (tab, _) = open_signing(manager, add_strawberries(manager))
+    (tab, _) = open_signing(manager, add_half_signed_crop(manager))
     expect tab.texts(css(".week-fields span")) == ["W11 15 Mar", "W12 22 Mar"]
     expect figures(tab) == ["50", "45"]
     expect tab.texts(css("output")) == ["95 crates with no price, of which 20 crates are surplus."]
@@ -421,7 +422,7 @@ test "an offer's screen has its spare crates, and lists have those agreed"
 test "an open screen shows each change, and waits for another look" with scenarios, test_tabs {
   play(() => {
     (manager, ann) = (signed_in("admin"), joined("ann"))
-    crop = add_strawberries(manager)
+    crop = add_half_signed_crop(manager)
     (tab, late) = open_signing(manager, crop)
     change_offer(ann, crop, late, 11, [50, 5])
     wait(3s)
@@ -444,7 +445,7 @@ test "an open screen shows each change, and waits for another look" with scenari
 test "an offer that's removed and entered again needs another look" with scenarios, test_tabs {
   play(() => {
     (manager, ann) = (signed_in("admin"), joined("ann"))
-    crop = add_strawberries(manager)
+    crop = add_half_signed_crop(manager)
     (tab, late) = open_signing(manager, crop)
     ann.send(Server.offers.remove(seen_offer(ann, crop, late)))
     wait(3s)
@@ -470,7 +471,7 @@ test "whatever interrupts a signing screen, it asks for another look just if the
   (interruption, is_changed) = (each(Interruption.all), each(false, true))
   play(() => {
     (admin, (bo, bo_id)) = (signed_in("admin"), invited("bo", :manager))
-    crop = add_strawberries(admin)
+    crop = add_half_signed_crop(admin)
     (tab, late) = open_signing(bo, crop)
     tab.type("Crates in W11, 15 Mar", "12")
     wait(3s)
@@ -535,7 +536,7 @@ test "a link can't vouch for a change that's still to come" with scenarios, test
 test "a change that overtakes the press on Sign stops it" with scenarios, test_tabs {
   play(() => {
     (manager, ann) = (signed_in("admin"), joined("ann"))
-    crop = add_strawberries(manager)
+    crop = add_half_signed_crop(manager)
     (tab, late) = open_signing(manager, crop)
     tab.set_network(:late_request(2s))
     tab.click("Sign the agreement")

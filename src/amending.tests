@@ -6,10 +6,11 @@ import ../share/prices
 import ./account { joined, signed_in }
 import ./agreements
 import ./book { Profile }
+import ./books { TwoFarms }
 import ./crops
 import ./growers
 import ./helpers {
-  amend_now, crop_named, end_now, figures, play_whole_book, revision_of, sign_now, TwoFarms, typed,
+  amend_now, crop_named, end_now, figures, play_whole_book, revision_of, sign_now, typed,
 }
 import ./main { play }
 import ./offers { TermsForm }

@@ -1,7 +1,8 @@
 import test_tabs { css }
 import server/scenarios { wait }
 import ./account { joined, signed_in }
-import ./crops { add_strawberries, charted }
+import ./books { add_half_signed_crop }
+import ./crops { charted }
 import ./helpers { add_crop, add_offer, change_offer, march, seen_offer }
 import ./main { play }
 import ./dossiers
@@ -90,7 +91,7 @@ test "a late decision doesn't undo newer ones, even if they cancel out" with sce
 test "a buyer records a visit, and then a refusal, which another reopens"
     with scenarios, test_tabs {
   play(() => {
-    (ann, crop) = (joined("ann"), add_strawberries(signed_in("admin")))
+    (ann, crop) = (joined("ann"), add_half_signed_crop(signed_in("admin")))
     address = "/crops/{crop}/offers/{add_offer(ann, crop, "Late", 11, [50, 45, 5])}"
     tab = ann.open_tab(address)
     expect tab.texts(css(".stats dd"))

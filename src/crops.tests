@@ -1,21 +1,14 @@
 import test_tabs { BrowserTab, css }
 import server/scenarios { TestClient, becomes_true, move_clock, wait }
 import ./account { joined, signed_in }
-import ./helpers { add_crop, add_offer, change_offer, seen_offer, sign_now, TwoFarms, typed }
+import ./books { add_half_signed_crop, TwoFarms }
+import ./helpers { add_crop, add_offer, change_offer, seen_offer, sign_now, typed }
 import ./book { Profile }
 import ./growers
 import ./overview
 import ./offers { TermsForm }
 import ./main { play }
 import ./approaches
-
-// Weeks 9 to 12 each need 100 crates, and the signed supply is 20, 130, 70 and 0.
-pub fn add_strawberries(manager: TestClient) -> Text {
-  crop = add_crop(manager, "Strawberries", 9, [100, 100, 100, 100])
-  sign_now(manager, crop, add_offer(manager, crop, "Bel Air", 9, [20, 100, 30]))
-  sign_now(manager, crop, add_offer(manager, crop, "Goulaine", 10, [30, 40]))
-  crop
-}
 
 // The style of one part of a week's column, or none if it isn't drawn.
 pub fn charted(tab: BrowserTab, week_label: Str, part: Str) -> Text? {
@@ -25,7 +18,7 @@ pub fn charted(tab: BrowserTab, week_label: Str, part: Str) -> Text? {
 
 test "a crop's screen charts signed supply against need" with scenarios, test_tabs {
   play(() => {
-    crop = add_strawberries(signed_in("admin"))
+    crop = add_half_signed_crop(signed_in("admin"))
     _ = add_offer(joined("ann"), crop, "Unsigned", 9, [500, 500, 500, 500])
     tab = signed_in("ann").open_tab("/crops/{crop}")
     expect tab.is_visible("1 Mar to 28 Mar 2027")
@@ -44,7 +37,7 @@ test "a crop's screen charts signed supply against need" with scenarios, test_ta
 
 test "a week stops being short when it ends, even on an open screen" with scenarios, test_tabs {
   play(() => {
-    crop = add_strawberries(signed_in("admin"))
+    crop = add_half_signed_crop(signed_in("admin"))
     wait(157h + 58m)  // It's now 23:58 on Sunday in France.
     tab = signed_in("admin").open_tab("/crops/{crop}")
     expect tab.is_visible("210")
@@ -75,7 +68,7 @@ test "a crop's cost is shown while crates are to come, even after its season"
 test "growers are ranked by the shortage that they'd remove" with scenarios, test_tabs {
   play(() => {
     (manager, ann) = (signed_in("admin"), joined("ann"))
-    crop = add_strawberries(manager)
+    crop = add_half_signed_crop(manager)
     _ = add_offer(ann, crop, "Peak", 10, [900, 900])
     late = add_offer(ann, crop, "Late", 12, [45, 5])
     _ = add_offer(ann, crop, "Idle", 10, [10])
@@ -107,7 +100,7 @@ test "growers are ranked by the shortage that they'd remove" with scenarios, tes
 test "the shortlist can be tried on the chart, and says what it leaves" with scenarios, test_tabs {
   play(() => {
     manager = signed_in("admin")
-    crop = add_strawberries(manager)
+    crop = add_half_signed_crop(manager)
     _ = add_offer(manager, crop, "Late", 12, [90])
     _ = add_offer(manager, crop, "Twin", 12, [80])
     _ = add_offer(manager, crop, "Peak", 10, [10, 50])
@@ -185,7 +178,7 @@ test "wherever a signed grower is ranked, only a manager is led to amending"
 
 test "a crop's weeks are in a table, a spreadsheet and a history" with scenarios, test_tabs {
   play(() => {
-    crop = add_strawberries(signed_in("admin"))
+    crop = add_half_signed_crop(signed_in("admin"))
     wait(168h)
     tab = signed_in("admin").open_tab("/crops/{crop}")
     tab.click("Week by week")

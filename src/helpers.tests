@@ -6,7 +6,7 @@ import server/scenarios { TestClient, anonymous, checkpoint }
 import ../share/cells
 import ../share/cells { Cell }
 import ../share/moves { Shift }
-import ../share/prices
+import ../share/prices { Price }
 import ../share/weekly { Crates, Weekly }
 import ../share/weeks { Week }
 import ./account { mailed_code }
@@ -79,10 +79,35 @@ pub fn add_crop(manager: TestClient, name: Str, first: Int, need: [Crates]) -> T
   manager.send(Server.plans.add(PlanForm { name, need: typed(first, need) }))
 }
 
+pub fn add_grower(buyer: TestClient, name: Str, town: Str = "") -> Text {
+  buyer.send(Server.growers.add(Profile { name, town }))
+}
+
+// For a grower who is in the book already.
+pub fn record_offer(
+  buyer: TestClient,
+  crop: Str,
+  grower: Str,
+  first: Int,
+  crates: [Crates],
+  price: Price? = none,
+) {
+  terms = TermsForm { crates: typed(first, crates), price: prices.typed(price) }
+  buyer.send(Server.offers.add(crop, grower, terms))
+}
+
 // Adds a grower along with their offer, and returns the grower's id.
-pub fn add_offer(buyer: TestClient, crop: Str, name: Str, first: Int, crates: [Crates]) -> Text {
-  grower = buyer.send(Server.growers.add(Profile { name }))
-  buyer.send(Server.offers.add(crop, grower, TermsForm { crates: typed(first, crates) }))
+pub fn add_offer(
+  buyer: TestClient,
+  crop: Str,
+  name: Str,
+  first: Int,
+  crates: [Crates],
+  town: Str = "",
+  price: Price? = none,
+) -> Text {
+  grower = add_grower(buyer, name, town: town)
+  record_offer(buyer, crop, grower, first, crates, price: price)
   grower
 }
 
@@ -139,56 +164,6 @@ pub fn amend_now(
   _ = manager.send(
     Server.agreements.amend(crop, grower, revision, cells_typed, "Frost", can_still_supply)
   )
-}
-
-// Strawberries need 100 crates in each of weeks 10 to 13. Ferme Martin offers 150, 150 and 60 from
-// week 10, at €17.50, and Ferme Dubois offers 30, 50 and 70 from week 11, with no price.
-pub data TwoFarms { crop: Text, martin: Text, dubois: Text }
-
-pub fn TwoFarms.offering(manager: TestClient) -> TwoFarms {
-  crop = add_crop(manager, "Strawberries", 10, [100; 4])
-  martin = manager.send(Server.growers.add(Profile { name: "Ferme Martin" }))
-  terms = TermsForm { crates: typed(10, [150, 150, 60]), price: prices.typed(17.50) }
-  manager.send(Server.offers.add(crop, martin, terms))
-  TwoFarms { dubois: add_offer(manager, crop, "Ferme Dubois", 11, [30, 50, 70]), crop, martin }
-}
-
-// Martin is then signed for 100, 80 and 60.
-pub fn TwoFarms.part_signed(manager: TestClient) -> TwoFarms {
-  farms = TwoFarms.offering(manager)
-  sign_part(manager, farms.crop, farms.martin, 10, [100, 80, 60])
-  farms
-}
-
-// Martin then offers 45 in week 13 too.
-pub fn TwoFarms.with_late_harvest(manager: TestClient) -> TwoFarms {
-  farms = TwoFarms.part_signed(manager)
-  change_offer(manager, farms.crop, farms.martin, 10, [150, 150, 60, 45])
-  farms
-}
-
-// A grower's offered and agreed crates in weeks 10 to 13.
-pub fn TwoFarms.crates(self, reader: TestClient, grower: Str) -> (List<Int>, List<Int>) {
-  source = reader.send(Server.crops.get(@crop)).source(grower) else panic("they have an offer")
-  (
-    List.filled_by(4, i => Int(source.offered.at(week(10 + i)))),
-    List.filled_by(4, i => Int(source.agreed.at(week(10 + i)))),
-  )
-}
-
-// Strawberries need 100 crates in each of weeks 10 to 14. Ferme Dubois offers 80 in week 10 and 60
-// in week 12, and Ferme Alpha and Ferme Beta have no offers.
-pub data ThreeFarms { crop: Text, dubois: Text, alpha: Text, beta: Text }
-
-pub fn ThreeFarms.listed(manager: TestClient) -> ThreeFarms {
-  plan = PlanForm { name: "Strawberries", crate: "8 punnets of 250 g", need: typed(10, [100; 5]) }
-  crop = manager.send(Server.plans.add(plan))
-  ThreeFarms {
-    dubois: add_offer(manager, crop, "Ferme Dubois", 10, [80, 0, 60]),
-    alpha: manager.send(Server.growers.add(Profile { name: "Ferme Alpha" })),
-    beta: manager.send(Server.growers.add(Profile { name: "Ferme Beta" })),
-    crop,
-  }
 }
 
 // The number of each week that has crates, with those crates.

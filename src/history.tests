@@ -6,11 +6,12 @@ import server/scenarios { TestClient, kill, start, wait }
 import ../share/weekly { Weekly }
 import ./account { joined, signed_in }
 import ./book { Crop, Grower, Plan, Profile }
+import ./books { ThreeFarms }
 import ./crops
 import ./growers
 import ./helpers {
   add_crop, add_offer, crop_named, end_now, grower_named, play_doubled_book, play_mixed_book,
-  rename, rename_grower, seen_offer, sign_now, ThreeFarms,
+  rename, rename_grower, seen_offer, sign_now,
 }
 import ./main { play }
 import ./offers { TermsForm }

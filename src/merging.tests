@@ -4,10 +4,11 @@ import server/scenarios { TestClient, wait }
 import ../share/cells
 import ../share/weekly { Crates, Weekly }
 import ./account { joined, signed_in }
+import ./books { ThreeFarms }
 import ./crops
 import ./helpers {
-  add_crop, add_offer, change_offer, fill_run, move_now, offered, set_need, ThreeFarms, typed, week,
-  week_field, week_option,
+  add_crop, add_offer, change_offer, fill_run, move_now, offered, set_need, typed, week, week_field,
+  week_option,
 }
 import ./main { play }
 import ./people { invited }

@@ -1,39 +1,22 @@
 import tasks
 import test_tabs { BrowserTab, css }
 import server/scenarios { anonymous, becomes_true, kill, move_clock, start, TestClient, wait }
-import ../share/prices
 import ../share/weekly { Weekly }
 import ./account { joined, signed_in }
 import ./agreements
 import ./approaches
 import ./book { Profile, Talk }
+import ./books { ThreeFarms }
 import ./crops
 import ./dossiers
-import ./growers
 import ./helpers {
-  add_crop, add_offer, change_offer, crop_named, figures, march, play_whole_book, move_now,
+  add_crop, add_offer, change_offer, crop_named, figures, march, move_now, play_whole_book,
   revision_of, seen_offer, shift_by, sign_now, sign_part, typed, week,
 }
 import ./main { play }
 import ./offers { TermsForm }
 import ./plans
 import ./sample
-
-// Strawberries need 100 crates in each of weeks 10 to 14, and Martin is signed for the first two.
-// Dubois is being negotiated, and offers 80 in week 10 and 60 in week 12. Petit offers 90 in
-// week 14.
-data Spring { crop: Text, martin: Text, dubois: Text, petit: Text }
-
-fn Spring.start(manager: TestClient) -> Spring {
-  crop = add_crop(manager, "Strawberries", 10, [100; 5])
-  martin = add_offer(manager, crop, "Ferme Martin", 10, [100, 100])
-  sign_now(manager, crop, martin)
-  dubois = manager.send(Server.growers.add(Profile { name: "Ferme Dubois" }))
-  terms = TermsForm { crates: typed(10, [80, 0, 60]), price: prices.typed(20) }
-  manager.send(Server.offers.add(crop, dubois, terms))
-  manager.send(Server.approaches.move(seen_offer(manager, crop, dubois), :negotiating))
-  Spring { petit: add_offer(manager, crop, "Ferme Petit", 14, [90]), crop, martin, dubois }
-}
 
 fn offered(reader: TestClient, crop: Str, grower: Str) -> Weekly {
   reader.send(Server.dossiers.get(crop, grower)).offered
@@ -47,7 +30,7 @@ test "a move changes the weeks, and nothing else about the offer" with scenarios
   (offset, first, expected_credit) = each((2, 12, 140), (-1, 9, 0), (5, 15, 0), (12, 22, 0))
   play(() => {
     (manager, ann) = (signed_in("admin"), joined("ann"))
-    Spring { crop, dubois, .. } = Spring.start(manager)
+    ThreeFarms { crop, dubois, .. } = ThreeFarms.under_way(manager)
     talk = Talk { channel: :call, day: march(1), note: "A cold spring." }
     manager.send(Server.approaches.record_talk(crop, dubois, talk, march(9)))
     move_now(ann, crop, dubois, offset)
@@ -63,19 +46,18 @@ test "a move changes the weeks, and nothing else about the offer" with scenarios
 test "a move that can't be made is refused with the reason, and changes nothing" with scenarios {
   play(() => {
     (manager, ann) = (signed_in("admin"), joined("ann"))
-    Spring { crop, martin, dubois, petit } = Spring.start(manager)
-    ann.send(Server.approaches.refuse(seen_offer(ann, crop, petit), "No."))
+    ThreeFarms { crop, alpha, dubois, beta } = ThreeFarms.under_way(manager)
+    ann.send(Server.approaches.refuse(seen_offer(ann, crop, beta), "No."))
     unasked = add_offer(ann, crop, "Unasked", 10, [])
     distant = add_offer(ann, crop, "Distant", 9 + 103, [1, 1])
     before = (ann.send(Server.crops.get(crop)), ann.send(Server.crops.story(crop)))
 
     expect move_now(ann, crop, dubois, -2) fails e
       and e.message == "That would put crates in W8, which is over."
-    expect move_now(ann, crop, petit, 1) fails e and e.message.contains("has refused")
+    expect move_now(ann, crop, beta, 1) fails e and e.message.contains("has refused")
     expect move_now(ann, crop, unasked, 1) fails e and e.message.contains("nothing to move")
     expect move_now(ann, crop, distant, 1) fails e and e.message.contains("two years ahead")
-    expect move_now(manager, crop, martin, 1) fails e
-      and e.message.contains("signed for 100 in W10")
+    expect move_now(manager, crop, alpha, 1) fails e and e.message.contains("signed for 100 in W10")
 
     seen = seen_offer(ann, crop, dubois)
     expect anonymous().send(Server.offers.move_harvest(seen, shift_by(1))) fails e
@@ -99,7 +81,7 @@ test "a move that can't be made is refused with the reason, and changes nothing"
 test "a signed offer moves if it still covers its agreement, which stays" with scenarios {
   play(() => {
     (manager, ann) = (signed_in("admin"), joined("ann"))
-    Spring { crop, dubois, .. } = Spring.start(manager)
+    ThreeFarms { crop, dubois, .. } = ThreeFarms.under_way(manager)
     sign_part(manager, crop, dubois, 12, [50])
     move_now(ann, crop, dubois, 2)
     source = ann.send(Server.crops.get(crop)).source(dubois) else panic("they have an offer")
@@ -110,7 +92,7 @@ test "a signed offer moves if it still covers its agreement, which stays" with s
 
 test "a week that's over stays as it was, and is in next year's copy" with scenarios, test_tabs {
   play(() => {
-    Spring { crop, dubois, .. } = Spring.start(signed_in("admin"))
+    ThreeFarms { crop, dubois, .. } = ThreeFarms.under_way(signed_in("admin"))
     seen = seen_offer(signed_in("admin"), crop, dubois)
     move_clock(2 * 168h)
     manager = signed_in("admin")
@@ -127,7 +109,7 @@ test "a week that's over stays as it was, and is in next year's copy" with scena
 test "a move is saved once, through a crash, a failing disk or a restart" with scenarios {
   play(() => {
     manager = signed_in("admin")
-    Spring { crop, dubois, .. } = Spring.start(manager)
+    ThreeFarms { crop, dubois, .. } = ThreeFarms.under_way(manager)
     opened = manager.send(Server.crops.get(crop)).revision
     move = Server.offers.move_harvest(seen_offer(manager, crop, dubois), shift_by(2))
     same_call = manager.with_header("idempotency-key", "moving")
@@ -149,7 +131,7 @@ test "of two moves and a signing of one offer at once, exactly one is saved" wit
   delays = [each(0ms, 1ms, 2ms), each(0ms, 1ms, 2ms), each(0ms, 1ms, 2ms)]
   play(() => {
     people = [joined("ann"), joined("bo"), signed_in("admin")]
-    Spring { crop, dubois, .. } = Spring.start(people[2])
+    ThreeFarms { crop, dubois, .. } = ThreeFarms.under_way(people[2])
     (seen, opened) = (seen_offer(people[0], crop, dubois), revision_of(people[2], crop))
     is_saved = simulate(only: [], () => tasks.map_index(3, i => {
       wait(delays[i])
@@ -191,7 +173,7 @@ fn is_moved(tab: BrowserTab) -> Bool { becomes_true(40s, () => tab.is_visible("C
 
 test "a buyer sees the new weeks and the credit, and moves a harvest" with scenarios, test_tabs {
   play(() => {
-    Spring { crop, dubois, .. } = Spring.start(signed_in("admin"))
+    ThreeFarms { crop, dubois, .. } = ThreeFarms.under_way(signed_in("admin"))
     tab = choose(joined("ann"), crop, dubois, "2 weeks", "Later")
     expect preview(tab)
       == ["140 crates in W10, W12 · Credit 60", "140 crates in W12, W14 · Credit 140"]
@@ -202,7 +184,7 @@ test "a buyer sees the new weeks and the credit, and moves a harvest" with scena
 
     tab.click("Strawberries")
     expect tab.texts(css(".stats dd"))[0] == "300"
-    expect tab.texts(css(".shortlist li")) == ["Ferme Dubois +140", "Ferme Petit +40"]
+    expect tab.texts(css(".shortlist li")) == ["Ferme Dubois +140", "Ferme Beta +40"]
     expect tab.has_text(css(".shortlist"), "The open offers leave 120 crates short.")
     kill()
     start([])
@@ -214,7 +196,7 @@ test "a buyer sees the new weeks and the credit, and moves a harvest" with scena
 test "the screen follows each choice, and says why one can't be made" with scenarios, test_tabs {
   play(() => {
     manager = signed_in("admin")
-    Spring { crop, dubois, .. } = Spring.start(manager)
+    ThreeFarms { crop, dubois, .. } = ThreeFarms.under_way(manager)
     tab = choose(manager, crop, dubois, "5 weeks", "Later")
     expect tab.texts(css("select option")).size == 2 + 12
     expect preview(tab)[1] == "140 crates in W15, W17 · Credit 0"
@@ -232,9 +214,9 @@ test "the screen follows each choice, and says why one can't be made" with scena
 test "an offer that's refused or has no crates can't be moved" with scenarios, test_tabs {
   play(() => {
     manager = signed_in("admin")
-    Spring { crop, petit, .. } = Spring.start(manager)
-    tab = choose(manager, crop, petit, "1 week", "Later")
-    manager.send(Server.approaches.refuse(seen_offer(manager, crop, petit), "No."))
+    ThreeFarms { crop, beta, .. } = ThreeFarms.under_way(manager)
+    tab = choose(manager, crop, beta, "1 week", "Later")
+    manager.send(Server.approaches.refuse(seen_offer(manager, crop, beta), "No."))
     wait(3s)
     expect tab.has_text(css("main"), "This grower has refused.") and not tab.is_visible(confirm)
     tab.click("Back to the offer")
@@ -249,7 +231,7 @@ test "a signed grower's credit, before and after, is for their spare crates"
     with scenarios, test_tabs {
   play(() => {
     manager = signed_in("admin")
-    Spring { crop, dubois, .. } = Spring.start(manager)
+    ThreeFarms { crop, dubois, .. } = ThreeFarms.under_way(manager)
     sign_part(manager, crop, dubois, 12, [50])
     tab = choose(joined("ann"), crop, dubois, "1 week", "Later")
     expect tab.is_disabled(confirm) and tab.has_text(css(".alert"), "signed for 50 in W12")
@@ -266,8 +248,8 @@ test "of two buyers who choose the same move, the second is stopped, and so is a
   is_overtaken = each(false, true)
   play(() => {
     manager = signed_in("admin")
-    Spring { crop, dubois, petit, .. } = Spring.start(manager)
-    signing = manager.open_tab("/crops/{crop}/offers/{petit}/sign")
+    ThreeFarms { crop, dubois, beta, .. } = ThreeFarms.under_way(manager)
+    signing = manager.open_tab("/crops/{crop}/offers/{beta}/sign")
     first = choose(joined("ann"), crop, dubois, "2 weeks", "Later")
     second = choose(joined("bo"), crop, dubois, "2 weeks", "Later")
     if is_overtaken {
@@ -306,9 +288,9 @@ test "a move waits for a change to its own offer, even one that's undone, and fo
     with scenarios, test_tabs {
   play(() => {
     manager = signed_in("admin")
-    Spring { crop, dubois, petit, .. } = Spring.start(manager)
+    ThreeFarms { crop, dubois, beta, .. } = ThreeFarms.under_way(manager)
     tab = choose(joined("ann"), crop, dubois, "2 weeks", "Later")
-    sign_now(manager, crop, petit)
+    sign_now(manager, crop, beta)
     talk = Talk { channel: :call, day: march(1), note: "A cold spring." }
     manager.send(Server.approaches.record_talk(crop, dubois, talk, none))
     wait(3s)
@@ -324,7 +306,7 @@ test "a move that's chosen on Sunday and confirmed on Monday leaves that week"
     with scenarios, test_tabs {
   is_reloaded = each(false, true)
   play(() => {
-    Spring { crop, dubois, .. } = Spring.start(signed_in("admin"))
+    ThreeFarms { crop, dubois, .. } = ThreeFarms.under_way(signed_in("admin"))
     move_clock(325h + 58m)  // It's now 23:58 on the Sunday of week 10 in France.
     ann = joined("ann")
     tab = choose(ann, crop, dubois, "1 week", "Later")

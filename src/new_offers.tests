@@ -4,11 +4,11 @@ import server/scenarios { TestClient }
 import ../share/prices { Price }
 import ./account { joined, signed_in }
 import ./book { Profile }
+import ./books { ThreeFarms }
 import ./crops
 import ./growers
 import ./helpers {
-  add_crop, figures, grower_named, offered, play_doubled_book, rename_grower, ThreeFarms,
-  week_field,
+  add_crop, figures, grower_named, offered, play_doubled_book, rename_grower, week_field,
 }
 import ./main { play }
 

@@ -2,10 +2,9 @@ import test_tabs { BrowserTab, css }
 import server/scenarios { TestClient, wait }
 import ./account { joined, signed_in }
 import ./book { Profile }
-import ./crops { add_strawberries }
-import ./helpers {
-  add_crop, add_offer, change_offer, figures, fill_run, offered, sign_now, TwoFarms, typed,
-}
+import ./books { add_half_signed_crop, TwoFarms }
+import ./crops
+import ./helpers { add_crop, add_offer, change_offer, figures, fill_run, offered, sign_now, typed }
 import ./main { play }
 import ./plans
 import ./growers
@@ -112,7 +111,7 @@ test "a price that was typed before a signing is refused, and can be put back"
 
 test "a buyer adds a new grower's offer from the crop, and changes it" with scenarios, test_tabs {
   play(() => {
-    tab = joined("ann").open_tab("/crops/{add_strawberries(signed_in("admin"))}")
+    tab = joined("ann").open_tab("/crops/{add_half_signed_crop(signed_in("admin"))}")
     tab.click("Add an offer")
     expect tab.texts(css(".week-fields small")) == ["80 short", "30 short", "100 short"]
     tab.click("They aren't in the book yet")

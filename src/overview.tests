@@ -3,10 +3,9 @@ import server/scenarios { move_clock, TestClient, wait }
 import ./account { joined, signed_in }
 import ./approaches
 import ./book { Talk }
-import ./crops { add_strawberries }
-import ./helpers {
-  add_crop, add_offer, crop_named, march, play_whole_book, seen_offer, sign_now, TwoFarms,
-}
+import ./books { add_half_signed_crop, TwoFarms }
+import ./crops
+import ./helpers { add_crop, add_offer, crop_named, march, play_whole_book, seen_offer, sign_now }
 import ./main { play }
 import ./plans
 
@@ -18,7 +17,7 @@ fn follow_up_on(day: Int, buyer: TestClient, crop: Str, grower: Str) {
 // Ann has two strawberry growers to follow up, and Bo has a leek grower who is ready to sign.
 fn fill_book() {
   (manager, ann, bo) = (signed_in("admin"), joined("ann"), joined("bo"))
-  (berries, leeks) = (add_strawberries(manager), add_crop(manager, "Leeks", 11, [60, 60, 60]))
+  (berries, leeks) = (add_half_signed_crop(manager), add_crop(manager, "Leeks", 11, [60, 60, 60]))
   kale = add_crop(manager, "Kale", 9, [5])
   sign_now(manager, kale, add_offer(bo, kale, "Green", 9, [5]))
   follow_up_on(3, ann, berries, add_offer(ann, berries, "Late", 12, [45]))

@@ -1,7 +1,8 @@
 import test_tabs { BrowserTab, css }
 import server/scenarios { TestClient, wait }
 import ./account { joined, signed_in }
-import ./crops { add_strawberries }
+import ./books { add_half_signed_crop }
+import ./crops
 import ./helpers { add_crop, fill_run, set_need, typed, week, week_option }
 import ./main { play }
 import ./people { invited }
@@ -160,7 +161,7 @@ test "next year starts with the same need and offers, and nothing signed"
     with scenarios, test_tabs {
   play(() => {
     manager = signed_in("admin")
-    id = add_strawberries(manager)
+    id = add_half_signed_crop(manager)
     tab = manager.open_tab("/crops/{id}")
     tab.click("Plan next year")
     tab.click("Copy the season")
