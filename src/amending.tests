@@ -5,12 +5,11 @@ import server/scenarios { becomes_true, kill, move_clock, start, TestClient, wai
 import ../share/prices
 import ./account { joined, signed_in }
 import ./agreements
-import ./book { Profile }
 import ./books { TwoFarms }
 import ./crops
-import ./growers
 import ./helpers {
-  amend_now, crop_named, end_now, figures, play_whole_book, revision_of, sign_now, typed,
+  add_grower, amend_now, crop_named, end_now, figures, play_whole_book, revision_of, sign_now,
+  typed,
 }
 import ./main { play }
 import ./offers { TermsForm }
@@ -324,7 +323,7 @@ test "the largest offer is signed, costed to the cent and amended" with scenario
   play(() => {
     manager = signed_in("admin")
     crop = helpers.add_crop(manager, "Potatoes", 9, [99_998; 53])
-    grower = manager.send(Server.growers.add(Profile { name: "Vast" }))
+    grower = add_grower(manager, "Vast")
     terms = TermsForm { crates: typed(9, [99_999; 105]), price: prices.typed(9_999.99) }
     manager.send(Server.offers.add(crop, grower, terms))
     tab = manager.open_tab("/crops/{crop}/offers/{grower}/sign")

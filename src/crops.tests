@@ -3,10 +3,7 @@ import server/scenarios { TestClient, becomes_true, move_clock, wait }
 import ./account { joined, signed_in }
 import ./books { add_half_signed_crop, TwoFarms }
 import ./helpers { add_crop, add_offer, change_offer, seen_offer, sign_now, typed }
-import ./book { Profile }
-import ./growers
 import ./overview
-import ./offers { TermsForm }
 import ./main { play }
 import ./approaches
 
@@ -211,16 +208,12 @@ test "the signing screen says which of two growers with one name it's for"
   play(() => {
     manager = signed_in("admin")
     crop = add_crop(manager, "Leeks", 10, [50])
-    ids = ["Vertou", "Clisson"].map(town => add_offer_from(manager, crop, "Bel Air", town))
+    ids = ["Vertou", "Clisson"].map(
+      town => add_offer(manager, crop, "Bel Air", 10, [7], town: town)
+    )
     tab = manager.open_tab("/crops/{crop}/offers/{ids[1]}/sign")
     expect tab.texts(css("h1")) == ["Sign Bel Air (Clisson) for Leeks?"]
   })
-}
-
-fn add_offer_from(buyer: TestClient, crop: Str, name: Str, town: Str) -> Text {
-  grower = buyer.send(Server.growers.add(Profile { name, town }))
-  buyer.send(Server.offers.add(crop, grower, TermsForm { crates: typed(10, [7]) }))
-  grower
 }
 
 test "no two seasons, and no two of a crop's growers, are shown under one name" with scenarios {
@@ -228,7 +221,9 @@ test "no two seasons, and no two of a crop's growers, are shown under one name" 
     manager = signed_in("admin")
     crop = add_crop(manager, "Leeks", 10, [50])
     for name in ["Radis", "Bel Air"] {
-      for town in ["", "Vertou", "Clisson"] { _ = add_offer_from(manager, crop, name, town) }
+      for town in ["", "Vertou", "Clisson"] {
+        _ = add_offer(manager, crop, name, 10, [7], town: town)
+      }
 
       // These share a month, a year, or a month in different years.
       for first in [10, 11, 20, 62] { _ = add_crop(manager, name, first, [5]) }

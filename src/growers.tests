@@ -5,8 +5,8 @@ import server/saved_state
 import server/scenarios { anonymous, TestClient, wait }
 import ./account { joined, signed_in }
 import ./helpers {
-  add_crop, add_offer, crop_named, grower_named, offered, play_doubled_book, rename_grower,
-  sign_now, typed,
+  add_crop, add_grower, add_offer, by_week, crop_named, grower_named, offered, play_doubled_book,
+  rename_grower, sign_now, typed,
 }
 import ./main { play }
 import ./offers { TermsForm }
@@ -26,21 +26,17 @@ test "a grower isn't listed twice in one town, however it's spelled" with scenar
 test "a phone's apostrophe or a second space doesn't make a new grower" with scenarios {
   play(() => {
     ann = joined("ann")
-    _ = ann.send(Server.growers.add(Profile { name: "Vergers de l'Erdre" }))
+    _ = add_grower(ann, "Vergers de l'Erdre")
     again = Profile { name: each("Vergers de l’Erdre", "Vergers  de l'Erdre") }
     expect ann.send(Server.growers.add(again)) fails e and e.message.contains("already in the book")
   })
 }
 
-fn add_of(buyer: TestClient, name: Str, town: Str) -> Text {
-  buyer.send(Server.growers.add(Profile { name, town }))
-}
-
 test "accents, spaces, dashes and apostrophes don't make a new grower" with scenarios {
   play(() => {
     ann = joined("ann")
-    _ = add_of(ann, "Ferme de l'Épine", "Saint-Herblain")
-    _ = add_of(ann, "Cœur Bel-Air", "Vertou")
+    _ = add_grower(ann, "Ferme de l'Épine", town: "Saint-Herblain")
+    _ = add_grower(ann, "Cœur Bel-Air", town: "Vertou")
     doubles: List<(Text, Text)> = [
       ("FERME DE L'EPINE", "Saint-Herblain"), ("Ferme de l' Épine", "Saint-Herblain"),
       ("Ferme de l´Epine", "Saint-Herblain"), ("Ferme de l'Épine", "Saint Herblain"),
@@ -48,12 +44,16 @@ test "accents, spaces, dashes and apostrophes don't make a new grower" with scen
     ]
 
     for i, (name, town) in doubles {
-      expect add_of(ann, name, town) fails e and e.message.ends_with("is already in the book.")
-      other = add_of(ann, "Other {i}", town)
+      expect add_grower(ann, name, town: town) fails e
+        and e.message.ends_with("is already in the book.")
+      other = add_grower(ann, "Other {i}", town: town)
       expect rename_grower(ann, other, name) fails e and e.message.contains("already in the book")
     }
 
-    for town in ["Clisson", "St-Herblain", ""] { _ = add_of(ann, "Ferme de l'Epine", town) }
+    for town in ["Clisson", "St-Herblain", ""] {
+      _ = add_grower(ann, "Ferme de l'Epine", town: town)
+    }
+
     expect ann.send(Server.growers.list()).count(it => it.name == "Ferme de l'Epine") == 3
   })
 }
@@ -61,8 +61,8 @@ test "accents, spaces, dashes and apostrophes don't make a new grower" with scen
 test "namesakes are ranked with their towns, however they're spelled" with scenarios, test_tabs {
   play(() => {
     (ann, crop) = (joined("ann"), add_crop(signed_in("admin"), "Strawberries", 10, [100]))
-    first = add_of(ann, "Ferme de l'Épine", "Saint-Herblain")
-    second = add_of(ann, "Ferme de l'Epine", "Clisson")
+    first = add_grower(ann, "Ferme de l'Épine", town: "Saint-Herblain")
+    second = add_grower(ann, "Ferme de l'Epine", town: "Clisson")
     ann.send(Server.offers.add(crop, first, TermsForm { crates: typed(10, [9]) }))
     ann.send(Server.offers.add(crop, second, TermsForm { crates: typed(10, [8]) }))
     expect ann.open_tab("/crops/{crop}").texts(css(".ranking .summary a"))
@@ -80,10 +80,11 @@ test "doubles that are already in the book stay and can be edited, but get no th
       tab = manager.open_tab("/growers/{id}/edit")
       tab.type("Phone", "06 39 98 00 {crates}")
       tab.click("Save")
-      expect tab.is_visible("06 39 98 00 {crates}") and offered(manager, crop, id) == [(10, crates)]
+      expect tab.is_visible("06 39 98 00 {crates}")
+        and by_week(offered(manager, crop, id)) == [(10, crates)]
     }
 
-    expect add_of(manager, "LES-CHÊNES", "Vertou") fails e
+    expect add_grower(manager, "LES-CHÊNES", town: "Vertou") fails e
       and e.message.contains("already in the book")
   })
 }

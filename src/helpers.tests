@@ -166,13 +166,16 @@ pub fn amend_now(
   )
 }
 
-// The number of each week that has crates, with those crates.
-fn by_week(crates: Weekly) -> List<(Int, Int)> {
-  crates.weeks().map(it => (weeks.number(it), Int(crates.at(it))))
+// A grower's crates in the remaining weeks, which their own screen and the crop's have to agree on.
+pub fn offered(reader: TestClient, crop: Str, grower: Str) -> Weekly {
+  crates = reader.send(Server.dossiers.get(crop, grower)).offered
+  expect reader.send(Server.crops.get(crop)).source(grower)?.offered == crates
+  crates
 }
 
-pub fn offered(reader: TestClient, crop: Str, grower: Str) -> List<(Int, Int)> {
-  by_week(reader.send(Server.crops.get(crop)).source(grower)?.offered else Weekly {})
+// The number of each week that has crates, with those crates.
+pub fn by_week(crates: Weekly) -> List<(Int, Int)> {
+  crates.weeks().map(it => (weeks.number(it), Int(crates.at(it))))
 }
 
 pub fn set_need(manager: TestClient, id: Str, need: List<Cell>) {

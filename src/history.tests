@@ -10,8 +10,8 @@ import ./books { ThreeFarms }
 import ./crops
 import ./growers
 import ./helpers {
-  add_crop, add_offer, crop_named, end_now, grower_named, play_doubled_book, play_mixed_book,
-  rename, rename_grower, seen_offer, sign_now,
+  add_crop, add_grower, add_offer, crop_named, end_now, grower_named, play_doubled_book,
+  play_mixed_book, rename, rename_grower, seen_offer, sign_now,
 }
 import ./main { play }
 import ./offers { TermsForm }
@@ -85,7 +85,7 @@ const price_field = "Price of a crate in €"
 
 // Records 40 crates at €17.50 in week 10. Returns the buyer's tab, which is on the offer's screen.
 fn record_priced_offer(buyer: TestClient, crop: Str) -> BrowserTab {
-  martin = buyer.send(Server.growers.add(Profile { name: "Ferme Martin" }))
+  martin = add_grower(buyer, "Ferme Martin")
   tab = buyer.open_tab("/crops/{crop}/new-offer?grower={martin}")
   tab.type(price_field, "17.50")
   tab.type("Crates in W10, 8 Mar", "40")

@@ -7,8 +7,8 @@ import ./account { joined, signed_in }
 import ./books { ThreeFarms }
 import ./crops
 import ./helpers {
-  add_crop, add_offer, change_offer, fill_run, move_now, offered, set_need, typed, week, week_field,
-  week_option,
+  add_crop, add_offer, by_week, change_offer, fill_run, move_now, offered, set_need, typed, week,
+  week_field, week_option,
 }
 import ./main { play }
 import ./people { invited }
@@ -55,7 +55,7 @@ test "changes to different weeks of an offer are both kept" with scenarios, test
       :longer_season => [(10, 80), (12, 60), (17, 90)]
     }
 
-    expect offered(manager, crop, dubois) == expected
+    expect by_week(offered(manager, crop, dubois)) == expected
   })
 }
 
@@ -89,7 +89,7 @@ test "only a week with two figures is asked about, and it shows theirs" with sce
     expect tab.has_text(css(week_box(12)), "This changed to “50”")
     tab.click(if is_mine_kept { keep_mine } else { "Use theirs" })
     tab.click("Save")
-    expect offered(manager, crop, dubois).sum(it => it.1) == if is_mine_kept { 280 } else { 260 }
+    expect offered(manager, crop, dubois).total() == if is_mine_kept { 280 } else { 260 }
   })
 }
 
@@ -103,7 +103,7 @@ test "a week that I typed in isn't asked about once it's over" with scenarios, t
     fill_run(tab, week_option(9), week_option(10), 30)
     wait(3m)
     save_unasked(tab)
-    expect offered(ann, crop, grower) == [(10, 30)]
+    expect by_week(offered(ann, crop, grower)) == [(10, 30)]
   })
 }
 
@@ -121,7 +121,7 @@ test "a week that a colleague has cleared shows that, and a zero agrees with it"
     expect tab.count(keep_mine) == 1 and tab.has_text(css(week_box(12)), "0 in the book")
     tab.click(keep_mine)
     tab.click("Save")
-    expect offered(manager, crop, dubois) == [(12, 70), (13, 80), (15, 60)]
+    expect by_week(offered(manager, crop, dubois)) == [(12, 70), (13, 80), (15, 60)]
   })
 }
 
@@ -135,7 +135,7 @@ test "the first week that can be planned and the last are merged too" with scena
     change_offer(manager, crop, dubois, 9, [7, 80, 0, 60])
     wait(3s)
     save_unasked(tab)
-    expect offered(manager, crop, dubois).map(it => it.1) == [7] + List.filled(104, 99_999)
+    expect by_week(offered(manager, crop, dubois)).map(it => it.1) == [7] + List.filled(104, 99_999)
   })
 }
 

@@ -10,17 +10,13 @@ import ./books { ThreeFarms }
 import ./crops
 import ./dossiers
 import ./helpers {
-  add_crop, add_offer, change_offer, crop_named, figures, march, move_now, play_whole_book,
+  add_crop, add_offer, change_offer, crop_named, figures, march, move_now, offered, play_whole_book,
   revision_of, seen_offer, shift_by, sign_now, sign_part, typed, week,
 }
 import ./main { play }
 import ./offers { TermsForm }
 import ./plans
 import ./sample
-
-fn offered(reader: TestClient, crop: Str, grower: Str) -> Weekly {
-  reader.send(Server.dossiers.get(crop, grower)).offered
-}
 
 fn credit(reader: TestClient, crop: Str, grower: Str) -> Int {
   reader.send(Server.crops.get(crop)).outlook().credit(offered(reader, crop, grower))

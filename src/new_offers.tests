@@ -3,18 +3,18 @@ import test_tabs { BrowserTab, css }
 import server/scenarios { TestClient }
 import ../share/prices { Price }
 import ./account { joined, signed_in }
-import ./book { Profile }
 import ./books { ThreeFarms }
 import ./crops
-import ./growers
 import ./helpers {
-  add_crop, figures, grower_named, offered, play_doubled_book, rename_grower, week_field,
+  add_crop, add_grower, by_week, figures, grower_named, offered, play_doubled_book, rename_grower,
+  week_field,
 }
 import ./main { play }
 
 const price_field = "Price of a crate in €"
 
-fn add_offer_from(tab: BrowserTab, grower_name: Str) {
+// Goes to the form for a new offer by way of the grower's own screen.
+fn open_form_for(tab: BrowserTab, grower_name: Str) {
   tab.click("Growers")
   tab.click(grower_name)
   tab.click("Add an offer")
@@ -47,7 +47,7 @@ test "figures come back under the grower that was chosen" with scenarios, test_t
   play(() => {
     (ann, crop) = (joined("ann"), ThreeFarms.listed(signed_in("admin")).crop)
     tab = ann.open_tab("/crops/{crop}")
-    if is_from_crop { tab.click("Add an offer") } else { add_offer_from(tab, "Ferme Alpha") }
+    if is_from_crop { tab.click("Add an offer") } else { open_form_for(tab, "Ferme Alpha") }
     if is_typed_first { type_figures(tab) }
     choose(tab, "Ferme Beta")
     if not is_typed_first { type_figures(tab) }
@@ -68,15 +68,15 @@ test "one grower's figures wait while another's offer is added" with scenarios, 
   play(() => {
     (ann, farms) = (joined("ann"), ThreeFarms.listed(signed_in("admin")))
     tab = ann.open_tab("/")
-    add_offer_from(tab, "Ferme Alpha")
+    open_form_for(tab, "Ferme Alpha")
     type_figures(tab)
-    add_offer_from(tab, "Ferme Beta")
+    open_form_for(tab, "Ferme Beta")
     expect form_of(tab) == ["Ferme Beta", "", "", ""]
     expect not tab.screen().contains("You typed this earlier")
     tab.type(week_field(11), "25")
     tab.click("Add the offer")
-    expect offered(ann, farms.crop, farms.beta) == [(11, 25)]
-    add_offer_from(tab, "Ferme Alpha")
+    expect by_week(offered(ann, farms.crop, farms.beta)) == [(11, 25)]
+    open_form_for(tab, "Ferme Alpha")
     expect form_of(tab) == ["Ferme Alpha", "17", "40", ""]
   })
 }
@@ -87,12 +87,12 @@ test "figures follow a name that's typed in full, however soon they're sent"
   play(() => {
     (ann, crop) = (joined("ann"), ThreeFarms.listed(signed_in("admin")).crop)
     tab = ann.open_tab("/")
-    add_offer_from(tab, "Ferme Alpha")
+    open_form_for(tab, "Ferme Alpha")
     type_figures(tab)
     tab.type("Grower", "Ferme Beta")
     if is_by_enter { tab.press("enter") } else { tab.click("Add the offer") }
     expect offers_of(ann, crop) == [("Ferme Beta", 17, 40), ("Ferme Dubois", none, 140)]
-    add_offer_from(tab, "Ferme Alpha")
+    open_form_for(tab, "Ferme Alpha")
     expect form_of(tab) == ["Ferme Alpha", "", "", ""]
   })
 }
@@ -102,9 +102,9 @@ test "figures that follow to a grower leave that grower's earlier ones to go bac
   play(() => {
     _ = ThreeFarms.listed(signed_in("admin"))
     tab = joined("ann").open_tab("/")
-    add_offer_from(tab, "Ferme Beta")
+    open_form_for(tab, "Ferme Beta")
     tab.type(week_field(11), "25")
-    add_offer_from(tab, "Ferme Alpha")
+    open_form_for(tab, "Ferme Alpha")
     type_figures(tab)
     choose(tab, "Ferme Beta")
     expect form_of(tab) == ["Ferme Beta", "17", "40", ""]
@@ -117,7 +117,7 @@ test "figures follow to a new grower, even if that form is reloaded" with scenar
   play(() => {
     _ = ThreeFarms.listed(signed_in("admin"))
     tab = joined("ann").open_tab("/")
-    add_offer_from(tab, "Ferme Alpha")
+    open_form_for(tab, "Ferme Alpha")
     type_figures(tab)
     tab.click("They aren't in the book yet")
     tab.reload()
@@ -125,7 +125,7 @@ test "figures follow to a new grower, even if that form is reloaded" with scenar
     tab.click("Add the grower")
     tab.reload()
     expect form_of(tab) == ["Late", "17", "40", ""]
-    add_offer_from(tab, "Ferme Alpha")
+    open_form_for(tab, "Ferme Alpha")
     expect form_of(tab) == ["Ferme Alpha", "", "", ""]
   })
 }
@@ -139,7 +139,7 @@ test "two doubles with one spelling each get their own offer" with scenarios, te
     tab = manager.open_tab("/crops/{crop}/new-offer?grower={id}")
     type_figures(tab)
     tab.click("Add the offer")
-    expect offered(manager, crop, id) == [(10, 40)]
+    expect by_week(offered(manager, crop, id)) == [(10, 40)]
   })
 }
 
@@ -177,7 +177,7 @@ test "figures only show, and are only saved, under the grower that they're for" 
   set_time_limit(5m)
   play(() => {
     (ann, crop) = (joined("ann"), ThreeFarms.listed(signed_in("admin")).crop)
-    _ = ann.send(Server.growers.add(Profile { name: "Ferme Gamma" }))
+    _ = add_grower(ann, "Ferme Gamma")
     names: List<Text> = ["Ferme Alpha", "Ferme Beta", "Ferme Gamma"]
     tab = ann.open_tab("/crops/{crop}/new-offer")
     var unsaved = Unsaved {}
@@ -188,7 +188,7 @@ test "figures only show, and are only saved, under the grower that they're for" 
           unsaved.figures[copy unsaved.chosen] = figure
         }
         :open_from_grower(which) => {
-          add_offer_from(tab, names[which])
+          open_form_for(tab, names[which])
           unsaved.chosen = names[which]
         }
         :open_from_crop | :cancel => {
@@ -225,7 +225,7 @@ test "figures only show, and are only saved, under the grower that they're for" 
 
     for name in names {
       unsaved.chosen = name
-      add_offer_from(tab, name)
+      open_form_for(tab, name)
       unsaved.expect_on(tab)
       tab.click("Add the offer")
       figure = unsaved.figures.get(name)

@@ -1,10 +1,11 @@
 import test_tabs { BrowserTab, css }
 import server/scenarios { TestClient, wait }
 import ./account { joined, signed_in }
-import ./book { Profile }
 import ./books { add_half_signed_crop, TwoFarms }
 import ./crops
-import ./helpers { add_crop, add_offer, change_offer, figures, fill_run, offered, sign_now, typed }
+import ./helpers {
+  add_crop, add_grower, add_offer, change_offer, figures, fill_run, sign_now, typed,
+}
 import ./main { play }
 import ./plans
 import ./growers
@@ -235,7 +236,7 @@ test "every form of weeks keeps what's typed until it's saved or canceled"
 fn send_price(tab: BrowserTab, manager: TestClient, is_new: Bool, text: Str) -> (Text, Text) {
   name = "Number {manager.send(Server.growers.list()).size}"
   crop = add_crop(manager, name, 10, [50])
-  grower = manager.send(Server.growers.add(Profile { name }))
+  grower = add_grower(manager, name)
   if is_new {
     tab.visit("/crops/{crop}/new-offer?grower={grower}")
   } else {
@@ -299,7 +300,7 @@ test "a price that's sent straight to the server is read as it is on the page" w
   play(() => {
     manager = signed_in("admin")
     crop = add_crop(manager, "Leeks", 10, [50])
-    grower = manager.send(Server.growers.add(Profile { name: "Bel Air" }))
+    grower = add_grower(manager, "Bel Air")
     if not is_new { manager.send(Server.offers.add(crop, grower, TermsForm {})) }
     typed_terms = TermsForm { price: prices.typed(77.77) }
     call = if is_new {

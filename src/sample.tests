@@ -8,7 +8,7 @@ import ./agreements
 import ./approaches
 import ./book { Profile }
 import ./growers
-import ./helpers { crop_named, end_now, grower_named, play_mixed_book, rename_grower }
+import ./helpers { add_grower, crop_named, end_now, grower_named, play_mixed_book, rename_grower }
 import ./main { play }
 import ./model
 import ./offers { TermsForm }
@@ -32,7 +32,7 @@ test "clearing the sample keeps real crops, and real growers" with scenarios {
     manager.send(Server.sample.load())
     kale = helpers.add_crop(manager, "Kale", 10, [5])
     offering = helpers.add_offer(manager, kale, "Offering", 10, [])
-    _ = manager.send(Server.growers.add(Profile { name: "Real" }))
+    _ = add_grower(manager, "Real")
     manager.send(Server.sample.clear())
     expect manager.send(Server.growers.list()).map(it => it.name).sorted() == ["Offering", "Real"]
     expect manager.send(Server.offers.form(kale, offering)).crates.size == 1
@@ -69,7 +69,7 @@ test "clearing the sample takes a copy of one of its crops too" with scenarios {
 // and of those two.
 fn load_beside_real_work(manager: TestClient) -> (Text, Text, Text) {
   manager.send(Server.sample.load())
-  martin = manager.send(Server.growers.add(Profile { name: "Ferme Martin" }))
+  martin = add_grower(manager, "Ferme Martin")
   (crop_named(manager, "Strawberries"), helpers.add_crop(manager, "Kale", 10, [50]), martin)
 }
 
