@@ -8,8 +8,8 @@ import ./book { Talk }
 import ./books { add_half_signed_crop, TwoFarms }
 import ./crops { charted }
 import ./helpers {
-  add_crop, add_offer, amend_now, change_offer, figures, march, move_now, rename, rename_grower,
-  revision_of, seen_offer, sign_now, sign_part, typed,
+  add_crop, add_offer, amend_now, change_offer, figures, look_again, march, move_now, rename,
+  rename_grower, revision_of, seen_offer, sign_now, sign_part, typed, week_field,
 }
 import ./main { play }
 import ./offers { TermsForm }
@@ -300,7 +300,7 @@ test "a manager signs only part of an offer, and sees its cost" with scenarios, 
     expect figures(tab) == ["100", "100", "60"] and charted(tab, "W10", "extra") is none
     expect tab.is_visible("260 crates for €4,550.00, with no surplus.")
 
-    tab.type("Crates in W11, 15 Mar", "80")
+    tab.type(week_field(11), "80")
     expect charted(tab, "W11", "filled") == "height: 80%;"
     expect tab.texts(css(".stats dd"))[..7]
       == ["240", "in W10–W12", "0", "of 240 in all", "160", "from 400 now", "€4,200.00"]
@@ -328,14 +328,14 @@ test "the signing screen refuses a figure at its week, and doesn't trim it"
     TwoFarms { crop, dubois, .. } = TwoFarms.offering(manager)
     tab = manager.open_tab("/crops/{crop}/offers/{dubois}/sign")
     for text in ["51", "-1", "2.5", "4x"] {
-      tab.type("Crates in W12, 22 Mar", text)
+      tab.type(week_field(12), text)
       tab.press("enter")
       expect tab.texts(css(".week-fields > :nth-child(2) .field-error"))
         == [if text == "51" { "Only 50 offered." } else { "Enter 0 to 50." }]
       expect tab.is_disabled("Sign the agreement") and figures(tab) == ["30", text, "70"]
     }
 
-    for label in ["W11, 15 Mar", "W12, 22 Mar", "W13, 29 Mar"] { tab.type("Crates in {label}", "") }
+    for number in 11..=13 { tab.type(week_field(number), "") }
     expect tab.is_disabled("Sign the agreement")
       and tab.is_visible("At least one crate must be signed.")
     expect signed_crates(manager, crop) == [0; 4]
@@ -354,11 +354,11 @@ test "a typed figure stays when its week leaves the offer, and the others follow
     crop = add_crop(manager, "Leeks", 10, [50])
     grower = add_offer(manager, crop, "Bel Air", 10, [7, 8, 9])
     tab = manager.open_tab("/crops/{crop}/offers/{grower}/sign")
-    tab.type("Crates in W12, 22 Mar", "9")
+    tab.type(week_field(12), "9")
     change_offer(manager, crop, grower, 10, [20])
     wait(3s)
     if is_reloaded { tab.reload() }
-    tab.click("I've had another look")
+    tab.click(look_again)
     expect figures(tab) == ["20", "9"] and tab.texts(css(".field-error")) == ["Only 0 offered."]
     expect tab.is_disabled("Sign the agreement")
   })
@@ -374,14 +374,14 @@ test "signing and amending have a figure for just the weeks that are offered or 
     if screen == "amend" { sign_part(manager, crop, grower, 10, [7]) }
     tab = manager.open_tab("/crops/{crop}/offers/{grower}/{screen}")
     expect tab.texts(css(".week-fields b")) == ["W10", "W12", "W13"]
-    tab.type("Crates in W12, 22 Mar", "0")
-    tab.type("Crates in W13, 29 Mar", "9x")
+    tab.type(week_field(12), "0")
+    tab.type(week_field(13), "9x")
     expect figures(tab) == ["7", "0", "9x"]
 
     change_offer(manager, crop, grower, 10, [7, 6])
     wait(3s)
     expect tab.texts(css(".week-fields b")) == ["W10", "W11", "W13"]
-    tab.type("Crates in W13, 29 Mar", each("", "0"))
+    tab.type(week_field(13), each("", "0"))
     expect tab.texts(css(".week-fields b")) == ["W10", "W11"]
   })
 }
@@ -394,8 +394,8 @@ test "a week that ends while a signing is typed isn't signed" with scenarios, te
     wait(157h + 58m)  // It's now 23:58 on Sunday in France.
     manager = signed_in("admin")
     tab = manager.open_tab("/crops/{crop}/offers/{grower}/sign")
-    tab.type("Crates in W9, 1 Mar", "999")
-    tab.type("Crates in W10, 8 Mar", "5")
+    tab.type(week_field(9), "999")
+    tab.type(week_field(10), "5")
     wait(3m)
     if is_reloaded { tab.reload() }
     expect figures(tab) == ["5"]
@@ -428,14 +428,14 @@ test "an open screen shows each change, and waits for another look" with scenari
     wait(3s)
     expect tab.is_disabled("Sign the agreement") and tab.texts(css(".stats dd"))[0] == "35"
     expect tab.texts(css(".what")) == ["ann changed the offer from Late to 55 crates (it was 95)."]
-    tab.click("I've had another look")
+    tab.click(look_again)
 
     _ = add_offer(ann, crop, "Rival", 12, [100])
     wait(3s)
     expect tab.is_disabled("Sign the agreement")
     expect tab.texts(css(".what"))
       == ["ann recorded an offer of 100 crates from Rival with no price."]
-    tab.click("I've had another look")
+    tab.click(look_again)
     wait(1s)
     tab.click("Sign the agreement")
     expect signed_crates(ann, crop) == [20, 130, 120, 5]
@@ -473,7 +473,7 @@ test "whatever interrupts a signing screen, it asks for another look just if the
     (admin, (bo, bo_id)) = (signed_in("admin"), invited("bo", :manager))
     crop = add_half_signed_crop(admin)
     (tab, late) = open_signing(bo, crop)
-    tab.type("Crates in W11, 15 Mar", "12")
+    tab.type(week_field(11), "12")
     wait(3s)
     if interruption is :outage { tab.set_network(:offline) }
     if is_changed { change_offer(admin, crop, late, 11, [700]) }
@@ -510,7 +510,7 @@ test "whatever interrupts a signing screen, it asks for another look just if the
     wait(2m)
     expect tab.is_disabled("Sign the agreement") == is_changed
     if is_changed {
-      tab.click("I've had another look")
+      tab.click(look_again)
       tab.reload()
     }
 
@@ -543,7 +543,7 @@ test "a change that overtakes the press on Sign stops it" with scenarios, test_t
     change_offer(ann, crop, late, 11, [5_000])
     wait(10s)
     expect tab.has_text(css("main"), "Nothing was signed, so have another look.")
-    expect tab.is_visible("I've had another look") and tab.is_disabled("Sign the agreement")
+    expect tab.is_visible(look_again) and tab.is_disabled("Sign the agreement")
     expect signed_crates(ann, crop) == [20, 130, 70, 0]
   })
 }

@@ -8,8 +8,8 @@ import ./agreements
 import ./books { TwoFarms }
 import ./crops
 import ./helpers {
-  add_grower, amend_now, crop_named, end_now, figures, play_whole_book, revision_of, sign_now,
-  typed,
+  add_grower, amend_now, crop_named, end_now, figures, look_again, play_whole_book, revision_of,
+  sign_now, typed, week_field,
 }
 import ./main { play }
 import ./offers { TermsForm }
@@ -164,7 +164,7 @@ test "a manager cuts a week after a frost, which stops a signing that's open"
     signing = invited("bo", :manager).0.open_tab("/crops/{crop}/offers/{dubois}/sign")
     tab = open_amending(manager, crop, martin)
     expect figures(tab) == ["100", "80", "60", "0"] and not tab.is_visible(still_supplied)
-    tab.type("Crates in W10, 8 Mar", "30")
+    tab.type(week_field(10), "30")
     expect tab.texts(css(".stats dd"))[4..7] == ["230", "from 160 now", "€2,975.00"]
 
     tab.click(save)
@@ -207,8 +207,8 @@ test "an amendment waits for another look, and keeps its figures" with scenarios
     manager = signed_in("admin")
     farms = TwoFarms.with_late_harvest(manager)
     tab = open_amending(manager, farms.crop, farms.martin)
-    tab.type("Crates in W11, 15 Mar", "100")
-    tab.type("Crates in W13, 29 Mar", "45")
+    tab.type(week_field(11), "100")
+    tab.type(week_field(13), "45")
     tab.type("Why", "Late harvest")
     sign_now(invited("bo", :manager).0, farms.crop, farms.dubois)
     wait(3s)
@@ -217,7 +217,7 @@ test "an amendment waits for another look, and keeps its figures" with scenarios
       tab.reload()
     }
 
-    tab.click("I've had another look")
+    tab.click(look_again)
     expect tab.is_visible("305 crates for €5,337.50, of which 55 crates and €962.50 are surplus.")
     tab.click("Only what's short")
     expect figures(tab) == ["100", "70", "50", "30"]
@@ -237,7 +237,7 @@ test "an amendment doesn't undo another manager's cut in a week that it left alo
     manager = signed_in("admin")
     farms = TwoFarms.part_signed(manager)
     tab = open_amending(manager, farms.crop, farms.martin)
-    tab.type("Crates in W11, 15 Mar", "100")
+    tab.type(week_field(11), "100")
     tab.type("Why", "More")
     tab.set_network(:late_request(2s))
     tab.click(save)
@@ -246,7 +246,7 @@ test "an amendment doesn't undo another manager's cut in a week that it left alo
     expect tab.has_text(css("main"), "Nothing was amended, so have another look.")
     tab.set_network(:ok)
     tab.reload()
-    tab.click("I've had another look")
+    tab.click(look_again)
     tab.click(save)
     expect farms.crates(manager, farms.martin).1 == [30, 100, 60, 0]
   })
@@ -259,8 +259,8 @@ test "a week that ends while an amendment is typed stays as it was" with scenari
     move_clock(325h + 58m)  // It's now 23:58 on the Sunday of week 10 in France.
     manager = signed_in("admin")
     tab = open_amending(manager, farms.crop, farms.martin)
-    tab.type("Crates in W10, 8 Mar", "50")
-    tab.type("Crates in W11, 15 Mar", "100")
+    tab.type(week_field(10), "50")
+    tab.type(week_field(11), "100")
     tab.click(not_supplied)
     tab.type("Why", "Frost")
     wait(3m)
@@ -291,7 +291,7 @@ test "the amending screen says when there's nothing left, no change or no agreem
     expect tab.is_visible("The remaining weeks are as they were, so nothing was recorded.")
 
     tab.visit("/crops/{crop}/offers/{martin}/amend")
-    for label in ["W10, 8 Mar", "W11, 15 Mar", "W12, 22 Mar"] { tab.type("Crates in {label}", "0") }
+    for number in 10..=12 { tab.type(week_field(number), "0") }
     expect tab.is_disabled(save) and tab.is_visible("To cut everything, end the agreement instead.")
     end_now(manager, crop, martin)
     wait(3s)
@@ -300,17 +300,15 @@ test "the amending screen says when there's nothing left, no change or no agreem
 }
 
 test "an agreement that an earlier release saved can be amended" with scenarios, test_tabs {
-  (name, grower, week_label, was) = each(
-    ("Strawberries", "sample-bel_air", "W16, 19 Apr", 75),
-    ("Tomatoes", "sample-goulaine", "W38, 20 Sep", 32),
-  )
+  (name, grower, number, was) =
+    each(("Strawberries", "sample-bel_air", 16, 75), ("Tomatoes", "sample-goulaine", 38, 32))
   play_whole_book(() => {
     manager = signed_in("admin")
     crop = crop_named(manager, name)
     shortage = manager.send(Server.crops.get(crop)).outlook().shortage()
     tab = open_amending(manager, crop, grower)
-    expect tab.value("Crates in {week_label}") == "{was}"
-    tab.type("Crates in {week_label}", "10")
+    expect tab.value(week_field(number)) == "{was}"
+    tab.type(week_field(number), "10")
     tab.click(not_supplied)
     tab.type("Why", "Hail")
     tab.click(save)

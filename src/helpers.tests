@@ -183,27 +183,8 @@ pub fn set_need(manager: TestClient, id: Str, need: List<Cell>) {
   _ = manager.send(Server.plans.update(id, Edit.of(saved, PlanForm { ..saved, need })))
 }
 
-// What the lists beside Fill call the week that has this number.
-pub fn week_option(number: Int) -> Text { "{weeks.dated_label(week(number))} 2027" }
-
-pub fn week_field(number: Int) -> Text { "Crates in {weeks.dated_label(week(number))}" }
-
 pub fn end_now(manager: TestClient, crop: Str, grower: Str) {
   manager.send(Server.agreements.end(seen_offer(manager, crop, grower), "Frost."))
-}
-
-// What's in the field for each week, on a screen for signing or amending.
-pub fn figures(tab: BrowserTab) -> List<Text> {
-  List.filled_by(tab.count(css(".week-fields input")), i => {
-    tab.value(css(".week-fields > :nth-child({i + 1}) input"))
-  })
-}
-
-pub fn fill_run(tab: BrowserTab, first: Str, last: Str, crates: Int) {
-  tab.type("From", first)
-  tab.type("To", last)
-  tab.type("Crates a week", "{crates}")
-  tab.click("Fill")
 }
 
 pub fn rename(person: TestClient, name: Str) {
@@ -214,3 +195,38 @@ pub fn rename_grower(buyer: TestClient, grower: Str, name: Str) {
   saved = buyer.send(Server.growers.get(grower)).profile
   _ = buyer.send(Server.growers.update(grower, Edit.of(saved, Profile { ..saved, name })))
 }
+
+// ## On the page
+
+pub const price_field = "Price of a crate in €"
+pub const look_again = "I've had another look"
+
+// The label of the field for the week that has this number.
+pub fn week_field(number: Int) -> Text { "Crates in {weeks.dated_label(week(number))}" }
+
+expect [9, 10, 11, 12, 13, 14, 16, 17, 38].map(week_field) == [
+  "Crates in W9, 1 Mar", "Crates in W10, 8 Mar", "Crates in W11, 15 Mar", "Crates in W12, 22 Mar",
+  "Crates in W13, 29 Mar", "Crates in W14, 5 Apr", "Crates in W16, 19 Apr", "Crates in W17, 26 Apr",
+  "Crates in W38, 20 Sep",
+]
+
+// What's in each week's field.
+pub fn figures(tab: BrowserTab) -> List<Text> {
+  List.filled_by(tab.count(css(".week-fields input")), i => {
+    tab.value(css(".week-fields > :nth-child({i + 1}) input"))
+  })
+}
+
+// Fills the weeks from the one that has the number `first` to the one that has `last`.
+pub fn fill_run(tab: BrowserTab, first: Int, last: Int, crates: Int) {
+  tab.type("From", week_option(first))
+  tab.type("To", week_option(last))
+  tab.type("Crates a week", "{crates}")
+  tab.click("Fill")
+}
+
+fn week_option(number: Int) -> Text {
+  "{weeks.dated_label(week(number))} {weeks.monday(week(number)).year}"
+}
+
+expect week_option(14) == "W14, 5 Apr 2027" and week_option(9 + 104) == "W9, 26 Feb 2029"

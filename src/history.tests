@@ -10,8 +10,8 @@ import ./books { ThreeFarms }
 import ./crops
 import ./growers
 import ./helpers {
-  add_crop, add_grower, add_offer, crop_named, end_now, grower_named, play_doubled_book,
-  play_mixed_book, rename, rename_grower, seen_offer, sign_now,
+  add_crop, add_grower, add_offer, crop_named, end_now, grower_named, look_again, play_doubled_book,
+  play_mixed_book, price_field, rename, rename_grower, seen_offer, sign_now, week_field,
 }
 import ./main { play }
 import ./offers { TermsForm }
@@ -81,14 +81,12 @@ test "a new name is recorded on just the crops that it touches" with scenarios, 
 
 // ## Prices
 
-const price_field = "Price of a crate in €"
-
 // Records 40 crates at €17.50 in week 10. Returns the buyer's tab, which is on the offer's screen.
 fn record_priced_offer(buyer: TestClient, crop: Str) -> BrowserTab {
   martin = add_grower(buyer, "Ferme Martin")
   tab = buyer.open_tab("/crops/{crop}/new-offer?grower={martin}")
   tab.type(price_field, "17.50")
-  tab.type("Crates in W10, 8 Mar", "40")
+  tab.type(week_field(10), "40")
   tab.click("Add the offer")
   tab
 }
@@ -96,8 +94,8 @@ fn record_priced_offer(buyer: TestClient, crop: Str) -> BrowserTab {
 fn retype_offer(tab: BrowserTab, price: Str, week_10: Str, week_11: Str = "") {
   tab.click("Change the offer")
   tab.type(price_field, price)
-  tab.type("Crates in W10, 8 Mar", week_10)
-  tab.type("Crates in W11, 15 Mar", week_11)
+  tab.type(week_field(10), week_10)
+  tab.type(week_field(11), week_11)
   tab.click("Save")
 }
 
@@ -111,7 +109,7 @@ test "the second look gives a new price, and the history keeps each one" with sc
     wait(3s)
     repriced = "ann changed the price of the offer from Ferme Martin, from €17.50 to €27.50."
     expect signing.is_disabled("Sign the agreement") and signing.texts(css(".what")) == [repriced]
-    signing.click("I've had another look")
+    signing.click(look_again)
     wait(1s)
     signing.click("Sign the agreement")
     end_now(manager, crop, grower_named(manager, "Ferme Martin"))
@@ -178,7 +176,7 @@ test "the second look and the history give a crop's old and new name and crate"
     repacked = "bo changed what a crate holds from “8 punnets of 250 g” to “1 kg”."
     expect signing.is_disabled("Sign the agreement") and signing.texts(css(".what")) == [repacked]
 
-    retype_plan(theirs, [("Crop", "Gariguettes"), ("Crates in W14, 5 Apr", "50")])
+    retype_plan(theirs, [("Crop", "Gariguettes"), (week_field(14), "50")])
     wait(3s)
     renamed = "bo renamed the crop from “Strawberries” to “Gariguettes”, and changed the plan to 450 crates (it was 500)."
     expect signing.texts(css(".what")) == [renamed, repacked]
@@ -196,7 +194,7 @@ test "a changed plan's entry tells of just what changed" with scenarios, test_ta
     manager = signed_in("admin")
     crop = add_crop(manager, "Kale", 10, [50, 50])
     tab = manager.open_tab("/crops/{crop}")
-    (week_10, week_11) = ("Crates in W10, 8 Mar", "Crates in W11, 15 Mar")
+    (week_10, week_11) = (week_field(10), week_field(11))
     retype_plan(tab, [(week_10, "60")])
     retype_plan(tab, [
       ("Crop", "KALE"),

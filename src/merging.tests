@@ -8,16 +8,14 @@ import ./books { ThreeFarms }
 import ./crops
 import ./helpers {
   add_crop, add_offer, by_week, change_offer, fill_run, move_now, offered, set_need, typed, week,
-  week_field, week_option,
+  week_field,
 }
 import ./main { play }
 import ./people { invited }
 
 const keep_mine = "Keep mine"
 
-fn fill_week(tab: BrowserTab, number: Int, crates: Int) {
-  fill_run(tab, week_option(number), week_option(number), crates)
-}
+fn fill_week(tab: BrowserTab, number: Int, crates: Int) { fill_run(tab, number, number, crates) }
 
 // The first press may only point out that something has changed.
 fn save_unasked(tab: BrowserTab) {
@@ -100,7 +98,7 @@ test "a week that I typed in isn't asked about once it's over" with scenarios, t
     wait(157h + 58m)  // It's now 23:58 on Sunday in France.
     ann = signed_in("ann")
     tab = ann.open_tab("/crops/{crop}/offers/{grower}/edit")
-    fill_run(tab, week_option(9), week_option(10), 30)
+    fill_run(tab, 9, 10, 30)
     wait(3m)
     save_unasked(tab)
     expect by_week(offered(ann, crop, grower)) == [(10, 30)]
@@ -131,7 +129,7 @@ test "the first week that can be planned and the last are merged too" with scena
     manager = signed_in("admin")
     ThreeFarms { crop, dubois, .. } = ThreeFarms.listed(manager)
     tab = joined("ann").open_tab("/crops/{crop}/offers/{dubois}/edit")
-    fill_run(tab, week_option(10), "W9, 26 Feb 2029", 99_999)
+    fill_run(tab, 10, 9 + 104, 99_999)
     change_offer(manager, crop, dubois, 9, [7, 80, 0, 60])
     wait(3s)
     save_unasked(tab)
@@ -263,7 +261,7 @@ fn Form.make(edit self, tab: BrowserTab, move: Move) {
       @note([number], crates else 0)
     }
     :fill(one, other, crates) => {
-      fill_run(tab, week_option(one), week_option(other), crates)
+      fill_run(tab, one, other, crates)
       @note(List.filled_by((one - other).abs() + 1, i => min(one, other) + i), crates)
     }
     :reload => tab.reload()

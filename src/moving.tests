@@ -10,8 +10,8 @@ import ./books { ThreeFarms }
 import ./crops
 import ./dossiers
 import ./helpers {
-  add_crop, add_offer, change_offer, crop_named, figures, march, move_now, offered, play_whole_book,
-  revision_of, seen_offer, shift_by, sign_now, sign_part, typed, week,
+  add_crop, add_offer, change_offer, crop_named, figures, look_again, march, move_now, offered,
+  play_whole_book, revision_of, seen_offer, shift_by, sign_now, sign_part, typed, week, week_field,
 }
 import ./main { play }
 import ./offers { TermsForm }
@@ -151,7 +151,6 @@ test "of two moves and a signing of one offer at once, exactly one is saved" wit
 // ## Through the page
 
 const confirm = "Confirm the move"
-const look_again = "I've had another look"
 const two_weeks_later = "ann changed the offer from Ferme Dubois: 140 crates moved 2 weeks later, from W10–W12 to W12–W14."
 
 fn choose(person: TestClient, crop: Str, grower: Str, how_far: Str, which_way: Str) -> BrowserTab {
@@ -322,7 +321,7 @@ fn move_under_a_signing() {
   crop = crop_named(manager, "Strawberries")
   signing = manager.open_tab("/crops/{crop}/offers/sample-loire/sign")
   expect signing.texts(css(".week-fields b")) == List.filled_by(9, i => "W{17 + i}")
-  signing.type("Crates in W17, 26 Apr", "50")
+  signing.type(week_field(17), "50")
   tab = choose(joined("ann"), crop, "sample-loire", "1 week", "Later")
   tab.click(confirm)
   wait(3s)
@@ -331,7 +330,7 @@ fn move_under_a_signing() {
   expect figures(signing)[0] == "50" and signing.is_disabled("Sign the agreement")
   expect signing.texts(css(".week-fields > :first-child .field-error")) == ["Only 0 offered."]
 
-  signing.type("Crates in W17, 26 Apr", "")
+  signing.type(week_field(17), "")
   signing.click("Sign the agreement")
   expect manager.send(Server.crops.get(crop)).source("sample-loire")?.agreed
     == Weekly.starting(week(18), [80, 120, 160, 200, 200, 200, 160, 120, 80])

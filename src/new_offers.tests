@@ -6,12 +6,10 @@ import ./account { joined, signed_in }
 import ./books { ThreeFarms }
 import ./crops
 import ./helpers {
-  add_crop, add_grower, by_week, figures, grower_named, offered, play_doubled_book, rename_grower,
-  week_field,
+  add_crop, add_grower, by_week, figures, grower_named, offered, play_doubled_book, price_field,
+  rename_grower, week_field,
 }
 import ./main { play }
-
-const price_field = "Price of a crate in €"
 
 // Goes to the form for a new offer by way of the grower's own screen.
 fn open_form_for(tab: BrowserTab, grower_name: Str) {

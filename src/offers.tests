@@ -4,7 +4,8 @@ import ./account { joined, signed_in }
 import ./books { add_half_signed_crop, TwoFarms }
 import ./crops
 import ./helpers {
-  add_crop, add_grower, add_offer, change_offer, figures, fill_run, sign_now, typed,
+  add_crop, add_grower, add_offer, change_offer, figures, fill_run, price_field, sign_now, typed,
+  week_field,
 }
 import ./main { play }
 import ./plans
@@ -18,7 +19,7 @@ test "an offer's form covers the season, and any weeks outside it" with scenario
     expect cells_now.map(cell => cell.crates else 0) == [0, 0, 7, 8]
     tab = ann.open_tab("/crops/{crop}/offers/{grower}/edit")
     expect figures(tab) == ["", "", "7", "8"]
-    tab.type("Crates in W13, 29 Mar", "")
+    tab.type(week_field(13), "")
     expect figures(tab) == ["", "", "7", ""]
   })
 }
@@ -83,10 +84,10 @@ test "a signed offer's form shows what's agreed, and refuses less at its week"
     expect tab.texts(css(".week-fields small:not(.shortage)"))
       == ["100 agreed", "80 agreed", "60 agreed"]
     expect tab.count(css("input[readonly][inputmode=decimal]")) == 1
-    tab.type("Crates in W11, 15 Mar", "79")
+    tab.type(week_field(11), "79")
     tab.click("Save")
-    expect tab.attribute("Crates in W11, 15 Mar", "aria-invalid") == "true"
-    tab.type("Crates in W11, 15 Mar", "80")
+    expect tab.attribute(week_field(11), "aria-invalid") == "true"
+    tab.type(week_field(11), "80")
     tab.click("Save")
     expect tab.has_text(css("hgroup"), "240 crates in W10–W12 · 50 spare")
   })
@@ -98,13 +99,13 @@ test "a price that was typed before a signing is refused, and can be put back"
     manager = signed_in("admin")
     TwoFarms { crop, martin, .. } = TwoFarms.offering(manager)
     tab = joined("ann").open_tab("/crops/{crop}/offers/{martin}/edit")
-    tab.type("Price of a crate in €", "19")
-    tab.type("Crates in W13, 29 Mar", "45")
+    tab.type(price_field, "19")
+    tab.type(week_field(13), "45")
     sign_now(manager, crop, martin)
     wait(3s)
     tab.click("Save")
     expect tab.texts(css(".field-error")) == ["This offer is signed, so its price can't change."]
-    tab.type("Price of a crate in €", "17,5")
+    tab.type(price_field, "17,5")
     tab.click("Save")
     expect tab.has_text(css("hgroup"), "360 crates in W10–W12 · 45 spare · €17.50 a crate")
   })
@@ -119,14 +120,14 @@ test "a buyer adds a new grower's offer from the crop, and changes it" with scen
     tab.type("Farm", "Late")
     tab.click("Add the grower")
 
-    tab.type("Price of a crate in €", "17.5")
-    fill_run(tab, "W11, 15 Mar 2027", "W13, 29 Mar 2027", 40)
+    tab.type(price_field, "17.5")
+    fill_run(tab, 11, 13, 40)
     tab.click("Add the offer")
     expect tab.has_text(css("hgroup"), "120 crates in W11–W13 · €17.50 a crate")
     expect tab.texts(css(".stats dd"))[0] == "70"
 
     tab.click("Change the offer")
-    tab.type("Crates in W9, 1 Mar", "5")
+    tab.type(week_field(9), "5")
     tab.click("Save")
     expect tab.texts(css(".stats dd"))[0] == "75"
     expect tab.is_visible("ann changed the offer from Late to 125 crates (it was 120).")
@@ -166,7 +167,7 @@ test "a form that's open as a week ends still saves the later weeks" with scenar
     grower = add_offer(joined("ann"), crop, "Bel Air", 9, [1, 2])
     wait(157h + 58m)  // It's now 23:58 on Sunday in France.
     tab = signed_in("ann").open_tab("/crops/{crop}/offers/{grower}/edit")
-    tab.type("Crates in W10, 8 Mar", "30")
+    tab.type(week_field(10), "30")
     wait(3m)
     expect tab.count(css(".week-fields input")) == 1
     tab.click("Save")  // The first press points out that the form has changed.
@@ -179,8 +180,8 @@ test "an offer's weeks are still there once its grower has been added" with scen
   play(() => {
     crop = add_crop(signed_in("admin"), "Leeks", 9, [50, 50])
     tab = joined("ann").open_tab("/crops/{crop}/new-offer")
-    tab.type("Price of a crate in €", "17.5")
-    fill_run(tab, "W10, 8 Mar 2027", "W12, 22 Mar 2027", 40)
+    tab.type(price_field, "17.5")
+    fill_run(tab, 10, 12, 40)
     tab.click("They aren't in the book yet")
     tab.type("Farm", "Late")
     tab.click("Add the grower")
@@ -207,8 +208,8 @@ test "every form of weeks keeps what's typed until it's saved or canceled"
     tab = manager.open_tab(address)
     untouched = tab.texts(css("output"))
     if which == 0 { tab.type("Crop", "Melons") }
-    fill_run(tab, "W9, 1 Mar 2027", "W11, 15 Mar 2027", 40)
-    tab.type("Crates in W11, 15 Mar", "5")
+    fill_run(tab, 9, 11, 40)
+    tab.type(week_field(11), "5")
     wait(3s)
     if is_reloaded {
       tab.reload()
@@ -244,8 +245,8 @@ fn send_price(tab: BrowserTab, manager: TestClient, is_new: Bool, text: Str) -> 
     tab.visit("/crops/{crop}/offers/{grower}/edit")
   }
 
-  tab.type("Crates in W10, 8 Mar", "40")
-  tab.type("Price of a crate in €", text)
+  tab.type(week_field(10), "40")
+  tab.type(price_field, text)
   tab.click(if is_new { "Add the offer" } else { "Save" })
   (crop, grower)
 }
@@ -287,10 +288,10 @@ test "a price that could be misread is refused at its field" with scenarios, tes
     for text in ["6,500", "1,250", "1.250", "1,250.00", "10000,01", "-1"] + with_letters {
       (crop, _) = send_price(tab, manager, is_new, text)
       expect manager.send(Server.crops.story(crop)).size == if is_new { 1 } else { 2 }
-      expect tab.attribute("Price of a crate in €", "aria-invalid") == "true"
+      expect tab.attribute(price_field, "aria-invalid") == "true"
       expect tab.texts(css(".field-error")) is [message]
         and (message == "Enter a price from €0 to €10,000.") == (text is "10000,01" | "-1")
-      expect tab.value("Crates in W10, 8 Mar") == "40"
+      expect tab.value(week_field(10)) == "40"
     }
   })
 }

@@ -3,7 +3,7 @@ import server/scenarios { TestClient, wait }
 import ./account { joined, signed_in }
 import ./books { add_half_signed_crop }
 import ./crops
-import ./helpers { add_crop, fill_run, set_need, typed, week, week_option }
+import ./helpers { add_crop, fill_run, set_need, typed, week, week_field }
 import ./main { play }
 import ./people { invited }
 
@@ -59,19 +59,19 @@ test "a manager fills runs of weeks, adjusts one, and adds the crop" with scenar
   play(() => {
     tab = signed_in("admin").open_tab("/new-crop")
     tab.type("Crop", "Melons")
-    fill_run(tab, "W11, 15 Mar 2027", "W12, 22 Mar 2027", 40)
-    fill_run(tab, "W9, 1 Mar 2027", "W9, 1 Mar 2027", 10)
-    fill_run(tab, "W14, 5 Apr 2027", "W12, 22 Mar 2027", 25)
-    tab.type("Crates in W13, 29 Mar", "")
+    fill_run(tab, 11, 12, 40)
+    fill_run(tab, 9, 9, 10)
+    fill_run(tab, 14, 12, 25)
+    tab.type(week_field(13), "")
     expect tab.is_visible("100 crates in all")
 
     tab.type("Crates a week", "7")
     expect tab.is_disabled("Add the crop") and tab.is_visible("Press Fill to use 7, or clear it.")
     tab.type("Crates a week", "")
-    tab.type("Crates in W10, 8 Mar", "-3")
+    tab.type(week_field(10), "-3")
     tab.click("Add the crop")
     expect tab.is_visible("Enter a whole number of crates, up to 99,999.")
-    tab.type("Crates in W10, 8 Mar", "0")
+    tab.type(week_field(10), "0")
     tab.click("Add the crop")
     expect tab.texts(css(".need-line b")) == ["10", "40", "25", "25"]
     expect tab.is_visible("W9, W11–W12, W14")
@@ -86,8 +86,8 @@ test "two managers' changes to different weeks are both kept" with scenarios, te
       (manager.open_tab("/crops/{id}"), invited("bo", :manager).0.open_tab("/crops/{id}"))
     mine.click("Change the need")
     theirs.click("Change the need")
-    mine.type("Crates in W9, 1 Mar", "11")
-    theirs.type("Crates in W10, 8 Mar", "22")
+    mine.type(week_field(9), "11")
+    theirs.type(week_field(10), "22")
     theirs.click("Save")
     wait(3s)
     mine.click("Save")
@@ -102,10 +102,10 @@ test "Fill reaches weeks that another manager has just taken out" with scenarios
     manager = signed_in("admin")
     id = add_crop(manager, "Leeks", 9, [10, 20, 30, 40])
     tab = manager.open_tab("/crops/{id}/need")
-    fill_run(tab, "W13, 29 Mar 2027", "W13, 29 Mar 2027", 7)
+    fill_run(tab, 13, 13, 7)
     set_need(invited("bo", :manager).0, id, typed(9, [10, 20]))
     wait(3s)
-    fill_run(tab, "W9, 1 Mar 2027", "W13, 29 Mar 2027", 9)
+    fill_run(tab, 9, 13, 9)
     tab.click("Save")  // The first press asks about the two weeks that both have changed.
     for place in [3, 4] {
       tab.click(css(".week-fields > :nth-child({place}) button", text: "Keep mine"))
@@ -128,13 +128,13 @@ test "whatever a form has been merged with, Fill sets its run and no other week"
     manager = signed_in("admin")
     id = add_crop(manager, "Leeks", 13, [10, 20, 30, 40])
     tab = manager.open_tab("/crops/{id}/need")
-    fill_run(tab, week_option(lengthened), week_option(lengthened), 7)
+    fill_run(tab, lengthened, lengthened, 7)
     set_need(manager, id, typed(theirs, [5]))
     wait(3s)
 
     var expected = typed_in(tab)
     for number in min(run.0, run.1)..=max(run.0, run.1) { expected[number - 9] = "9" }
-    fill_run(tab, week_option(run.0), week_option(run.1), 9)
+    fill_run(tab, run.0, run.1, 9)
     expect typed_in(tab) == expected
   })
 }
@@ -142,7 +142,7 @@ test "whatever a form has been merged with, Fill sets its run and no other week"
 // What a form has for each of weeks 9 to 20.
 fn typed_in(tab: BrowserTab) -> List<Text> {
   List.filled_by(12, i => {
-    field = css("input[aria-label^='Crates in W{9 + i},']")
+    field = week_field(9 + i)
     if tab.count(field) == 0 { "" } else { tab.value(field) }
   })
 }
