@@ -12,6 +12,7 @@ import ./helpers {
 }
 import ./main { play }
 import ./people { invited }
+import ./plans
 
 const keep_mine = "Keep mine"
 
@@ -54,6 +55,25 @@ test "changes to different weeks of an offer are both kept" with scenarios, test
     }
 
     expect by_week(offered(manager, crop, dubois)) == expected
+  })
+}
+
+test "two managers' changes to different weeks are both kept" with scenarios, test_tabs {
+  play(() => {
+    manager = signed_in("admin")
+    id = add_crop(manager, "Leeks", 9, [10, 20])
+    (mine, theirs) =
+      (manager.open_tab("/crops/{id}"), invited("bo", :manager).0.open_tab("/crops/{id}"))
+    mine.click("Change the need")
+    theirs.click("Change the need")
+    mine.type(week_field(9), "11")
+    theirs.type(week_field(10), "22")
+    theirs.click("Save")
+    wait(3s)
+    mine.click("Save")
+    expect mine.address() == "/crops/{id}/need"  // The first press shows what has changed.
+    mine.click("Save")
+    expect mine.texts(css(".need-line b")) == ["11", "22"]
   })
 }
 
@@ -179,6 +199,58 @@ test "a save whose reply is lost doesn't undo a later one" with scenarios, test_
     wait(1m)
     if tab.is_visible("Save") { tab.click("Save") }
     expect form.book().at(week(17)) == 40
+  })
+}
+
+// ## Fill, after a merge
+
+test "Fill reaches weeks that another manager has just taken out" with scenarios, test_tabs {
+  play(() => {
+    manager = signed_in("admin")
+    id = add_crop(manager, "Leeks", 9, [10, 20, 30, 40])
+    tab = manager.open_tab("/crops/{id}/need")
+    fill_run(tab, 13, 13, 7)
+    set_need(invited("bo", :manager).0, id, typed(9, [10, 20]))
+    wait(3s)
+    fill_run(tab, 9, 13, 9)
+    tab.click("Save")  // The first press asks about the two weeks that both have changed.
+    for place in [3, 4] {
+      tab.click(css(".week-fields > :nth-child({place}) button", text: "Keep mine"))
+    }
+
+    tab.click("Save")
+    expect manager.send(Server.plans.form(id)).need == typed(9, [9; 5])
+  })
+}
+
+type AnyWeek = Int where 9 <= it <= 20
+
+test "whatever a form has been merged with, Fill sets its run and no other week" (
+  lengthened: AnyWeek,
+  theirs: AnyWeek,
+  run: (AnyWeek, AnyWeek),
+) with scenarios, test_tabs {
+  set_time_limit(5m)
+  play(() => {
+    manager = signed_in("admin")
+    id = add_crop(manager, "Leeks", 13, [10, 20, 30, 40])
+    tab = manager.open_tab("/crops/{id}/need")
+    fill_run(tab, lengthened, lengthened, 7)
+    set_need(manager, id, typed(theirs, [5]))
+    wait(3s)
+
+    var expected = typed_in(tab)
+    for number in min(run.0, run.1)..=max(run.0, run.1) { expected[number - 9] = "9" }
+    fill_run(tab, run.0, run.1, 9)
+    expect typed_in(tab) == expected
+  })
+}
+
+// What a form has for each of weeks 9 to 20.
+fn typed_in(tab: BrowserTab) -> List<Text> {
+  List.filled_by(12, i => {
+    field = week_field(9 + i)
+    if tab.count(field) == 0 { "" } else { tab.value(field) }
   })
 }
 

@@ -3,9 +3,8 @@ import server/scenarios { TestClient, wait }
 import ./account { joined, signed_in }
 import ./books { add_half_signed_crop }
 import ./crops
-import ./helpers { add_crop, fill_run, set_need, typed, week, week_field }
+import ./helpers { add_crop, fill_run, typed, week_field }
 import ./main { play }
-import ./people { invited }
 
 test "only a manager adds, changes or removes a crop" with scenarios {
   play(() => {
@@ -75,75 +74,6 @@ test "a manager fills runs of weeks, adjusts one, and adds the crop" with scenar
     tab.click("Add the crop")
     expect tab.texts(css(".need-line b")) == ["10", "40", "25", "25"]
     expect tab.is_visible("W9, W11–W12, W14")
-  })
-}
-
-test "two managers' changes to different weeks are both kept" with scenarios, test_tabs {
-  play(() => {
-    manager = signed_in("admin")
-    id = add_crop(manager, "Leeks", 9, [10, 20])
-    (mine, theirs) =
-      (manager.open_tab("/crops/{id}"), invited("bo", :manager).0.open_tab("/crops/{id}"))
-    mine.click("Change the need")
-    theirs.click("Change the need")
-    mine.type(week_field(9), "11")
-    theirs.type(week_field(10), "22")
-    theirs.click("Save")
-    wait(3s)
-    mine.click("Save")
-    expect mine.address() == "/crops/{id}/need"  // The first press shows what has changed.
-    mine.click("Save")
-    expect mine.texts(css(".need-line b")) == ["11", "22"]
-  })
-}
-
-test "Fill reaches weeks that another manager has just taken out" with scenarios, test_tabs {
-  play(() => {
-    manager = signed_in("admin")
-    id = add_crop(manager, "Leeks", 9, [10, 20, 30, 40])
-    tab = manager.open_tab("/crops/{id}/need")
-    fill_run(tab, 13, 13, 7)
-    set_need(invited("bo", :manager).0, id, typed(9, [10, 20]))
-    wait(3s)
-    fill_run(tab, 9, 13, 9)
-    tab.click("Save")  // The first press asks about the two weeks that both have changed.
-    for place in [3, 4] {
-      tab.click(css(".week-fields > :nth-child({place}) button", text: "Keep mine"))
-    }
-
-    tab.click("Save")
-    expect manager.send(Server.plans.form(id)).need == typed(9, [9; 5])
-  })
-}
-
-type Number = Int where 9 <= it <= 20
-
-test "whatever a form has been merged with, Fill sets its run and no other week" (
-  lengthened: Number,
-  theirs: Number,
-  run: (Number, Number),
-) with scenarios, test_tabs {
-  set_time_limit(5m)
-  play(() => {
-    manager = signed_in("admin")
-    id = add_crop(manager, "Leeks", 13, [10, 20, 30, 40])
-    tab = manager.open_tab("/crops/{id}/need")
-    fill_run(tab, lengthened, lengthened, 7)
-    set_need(manager, id, typed(theirs, [5]))
-    wait(3s)
-
-    var expected = typed_in(tab)
-    for number in min(run.0, run.1)..=max(run.0, run.1) { expected[number - 9] = "9" }
-    fill_run(tab, run.0, run.1, 9)
-    expect typed_in(tab) == expected
-  })
-}
-
-// What a form has for each of weeks 9 to 20.
-fn typed_in(tab: BrowserTab) -> List<Text> {
-  List.filled_by(12, i => {
-    field = week_field(9 + i)
-    if tab.count(field) == 0 { "" } else { tab.value(field) }
   })
 }
 
