@@ -1,14 +1,14 @@
 // Two people change one offer or one need at the same time.
 import test_tabs { BrowserTab, css }
-import server/scenarios { TestClient, wait }
+import server/scenarios { move_clock, TestClient, wait }
 import ../share/cells
 import ../share/weekly { Crates, Weekly }
 import ./account { joined, signed_in }
 import ./books { ThreeFarms }
 import ./crops
 import ./helpers {
-  add_crop, add_offer, by_week, change_offer, fill_run, move_now, offered, set_need, typed, week,
-  week_field,
+  add_crop, add_offer, by_week, change_offer, figures, fill_run, move_now, offered, set_need,
+  sign_now, typed, week, week_field,
 }
 import ./main { play }
 import ./people { invited }
@@ -122,6 +122,47 @@ test "a week that I typed in isn't asked about once it's over" with scenarios, t
     wait(3m)
     save_unasked(tab)
     expect by_week(offered(ann, crop, grower)) == [(10, 30)]
+  })
+}
+
+test "a signing that's made while I type doesn't stop my save" with scenarios, test_tabs {
+  play(() => {
+    manager = signed_in("admin")
+    ThreeFarms { crop, dubois, .. } = ThreeFarms.listed(manager)
+    tab = joined("ann").open_tab("/crops/{crop}/offers/{dubois}/edit")
+    tab.type(week_field(14), "90")
+    sign_now(manager, crop, dubois)
+    wait(3s)
+    tab.click("Save")
+    source = manager.send(Server.crops.get(crop)).source(dubois) else panic("they have an offer")
+    expect source.offered.total() == 230 and source.agreed.total() == 140
+    tab.click("Strawberries")
+    expect tab.texts(css(".stats dd"))[0] == "360"
+    expect tab.texts(css(".ranking .summary a"))[0] == "Ferme Dubois"
+    expect tab.texts(css(".credit b")) == ["90"]
+  })
+}
+
+test "an unsaved change is put back, unless it has a figure in a week that has ended"
+    with scenarios, test_tabs {
+  weeks_later = each(1, 2)
+  play(() => {
+    ThreeFarms { crop, dubois, .. } = ThreeFarms.listed(signed_in("admin"))
+    first = joined("ann").open_tab("/crops/{crop}/offers/{dubois}/edit")
+    first.type(week_field(10), "7")
+    first.type(week_field(14), "9")
+    first.close()
+    move_clock(weeks_later * 168h)
+    ann = signed_in("ann")
+    tab = ann.open_tab("/crops/{crop}/offers/{dubois}/edit")
+    if weeks_later == 1 {
+      tab.click("Save")
+      expect by_week(offered(ann, crop, dubois)) == [(10, 7), (12, 60), (14, 9)]
+    } else {
+      expect tab.screen()
+        .contains("These couldn't be put back:\n{week_field(10)}\n7\n{week_field(14)}\n9\n")
+      expect figures(tab) == ["", "60", "", ""]
+    }
   })
 }
 

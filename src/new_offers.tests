@@ -1,14 +1,11 @@
 // Whose an offer's figures are, until they're saved.
 import test_tabs { BrowserTab, css }
-import server/scenarios { TestClient }
+import server/scenarios { TestClient, wait }
 import ../share/prices { Price }
 import ./account { joined, signed_in }
 import ./books { ThreeFarms }
 import ./crops
-import ./helpers {
-  add_crop, add_grower, by_week, figures, grower_named, offered, play_doubled_book, price_field,
-  rename_grower, week_field,
-}
+import ./helpers { add_crop, add_grower, by_week, figures, grower_named, offered, play_doubled_book, price_field, record_offer, rename_grower, set_need, typed, week_field }
 import ./main { play }
 
 // Goes to the form for a new offer by way of the grower's own screen.
@@ -79,6 +76,40 @@ test "one grower's figures wait while another's offer is added" with scenarios, 
   })
 }
 
+test "figures don't show on another crop's form, or before their grower is chosen"
+    with scenarios, test_tabs {
+  play(() => {
+    manager = signed_in("admin")
+    ThreeFarms { crop, alpha, .. } = ThreeFarms.listed(manager)
+    leeks = add_crop(manager, "Leeks", 10, [100; 5])
+    tab = joined("ann").open_tab("/crops/{crop}/new-offer?grower={alpha}")
+    type_figures(tab)
+    tab.click("Growers")
+    tab.visit("/crops/{leeks}/new-offer?grower={alpha}")
+    expect form_of(tab) == ["Ferme Alpha", "", "", ""]
+    tab.visit("/crops/{crop}/new-offer")
+    expect form_of(tab) == ["", "", "", ""]
+    choose(tab, "Ferme Alpha")
+    expect form_of(tab) == ["Ferme Alpha", "17", "40", ""]
+  })
+}
+
+test "figures stay, with no grower, when a colleague adds that grower's offer"
+    with scenarios, test_tabs {
+  play(() => {
+    manager = signed_in("admin")
+    ThreeFarms { crop, alpha, .. } = ThreeFarms.listed(manager)
+    tab = joined("ann").open_tab("/crops/{crop}/new-offer?grower={alpha}")
+    type_figures(tab)
+    record_offer(manager, crop, alpha, 11, [5])
+    wait(3s)
+    expect form_of(tab) == ["", "17", "40", ""]
+    tab.click("Add the offer")
+    expect tab.texts(css(".field-error")) == ["This is required."]
+    expect by_week(offered(manager, crop, alpha)) == [(11, 5)]
+  })
+}
+
 test "figures follow a name that's typed in full, however soon they're sent"
     with scenarios, test_tabs {
   is_by_enter = each(true, false)
@@ -125,6 +156,25 @@ test "figures follow to a new grower, even if that form is reloaded" with scenar
     expect form_of(tab) == ["Late", "17", "40", ""]
     open_form_for(tab, "Ferme Alpha")
     expect form_of(tab) == ["Ferme Alpha", "", "", ""]
+  })
+}
+
+test "figures stay on the earlier form if the season changes while a grower is added"
+    with scenarios, test_tabs {
+  play(() => {
+    manager = signed_in("admin")
+    crop = ThreeFarms.listed(manager).crop
+    tab = joined("ann").open_tab("/")
+    open_form_for(tab, "Ferme Alpha")
+    type_figures(tab)
+    tab.click("They aren't in the book yet")
+    set_need(manager, crop, typed(10, [100; 6]))
+    tab.type("Farm", "Late")
+    tab.click("Add the grower")
+    expect form_of(tab) == ["Late", "", "", ""]
+    open_form_for(tab, "Ferme Alpha")
+    tab.click("Continue here")
+    expect form_of(tab) == ["Ferme Alpha", "17", "40", ""]
   })
 }
 
