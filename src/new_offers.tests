@@ -5,7 +5,10 @@ import ../share/prices { Price }
 import ./account { joined, signed_in }
 import ./books { ThreeFarms }
 import ./crops
-import ./helpers { add_crop, add_grower, by_week, figures, grower_named, offered, play_doubled_book, price_field, record_offer, rename_grower, set_need, typed, week_field }
+import ./helpers {
+  add_crop, add_grower, by_week, figures, grower_named, offered, play_doubled_book, price_field,
+  record_offer, rename_grower, set_need, typed, week_field,
+}
 import ./main { play }
 
 // Goes to the form for a new offer by way of the grower's own screen.

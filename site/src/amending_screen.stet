@@ -12,24 +12,17 @@ import ./layout { Shell }
 import ./parts { SampleMark }
 import ./proposal { Proposal, Typed }
 import ./proposal_parts { obstacle, ProposalFields, ProposalImpact, rows_of }
-import ./second_look { SecondLook }
+import ./second_look { DecisionFooter, second_look, SupplyNotice }
 
 data AmendmentDraft { figures: List<Typed> = [], reason: Note, can_still_supply: Bool? = none }
 
-// `seen` and `reviewed` work as they do on the signing screen.
 view AmendingScreen(
   crop_id: Text,
   grower_id: Text,
   edit seen: Int? = none,
 ) at "/crops/{crop_id}/offers/{grower_id}/amend" in Shell {
   live supply = await Server.agreements.review(crop_id, grower_id)
-  var reviewed = min(@seen else @supply.revision, @supply.revision)
-
-  task keep_in_address {
-    restart on @reviewed
-
-    @seen = @reviewed
-  }
+  live look = second_look(@supply.revision, @seen, on.seen: @seen = value)
 
   source = @supply.source(grower_id) else return
 
@@ -50,19 +43,16 @@ view AmendingScreen(
     </p>
     return
   }
-  if @supply.revision != @reviewed {
-    <SecondLook crop_id={crop_id} reviewed={@reviewed} on.done={@reviewed = @supply.revision}/>
-  }
-  <AmendingForm supply={@supply} source={source} reviewed={@reviewed}/>
+  if @look.is_due { <SupplyNotice look={@look} crop_id={crop_id}/> }
+  <AmendingForm supply={@supply} source={source} look={@look}/>
 }
 
-view AmendingForm(supply: Supply, source: Source, reviewed: Int) {
+view AmendingForm(supply: Supply, source: Source, look: second_look) {
   var draft = Draft<AmendmentDraft>.blank()
   live proposal = Proposal.of(supply, source, rows_of(@draft.figures))
   live cut_weeks = @proposal.cut_weeks()
   live hindrance = obstacle(
     @proposal,
-    supply.revision != reviewed,
     if @cut_weeks.is_empty() {
       "Enter the crates to agree."
     } else {
@@ -76,7 +66,7 @@ view AmendingForm(supply: Supply, source: Source, reviewed: Int) {
     await Server.agreements.amend(
       supply.crop_id,
       source.grower_id,
-      Seen.of(reviewed),
+      Seen.of(look.reviewed),
       @proposal.cells(),
       typed.reason,
       typed.can_still_supply,
@@ -119,9 +109,12 @@ view AmendingForm(supply: Supply, source: Source, reviewed: Int) {
       </fieldset>
     }
     <div><label>"Why" <textarea value={edit @draft.reason} required></textarea></label></div>
-    <footer>
-      if @hindrance is some(why) { <span class="warning">{why}</span> }
-      <button class="primary" disabled={@hindrance is not none}>"Save the amendment"</button>
+    <DecisionFooter
+      look={look}
+      accept="Save the amendment"
+      is_ready={@hindrance is none}
+      obstacle={@hindrance}
+    >
       <button
         type="button"
         on.click={
@@ -131,6 +124,6 @@ view AmendingForm(supply: Supply, source: Source, reviewed: Int) {
       >
         "Not now"
       </button>
-    </footer>
+    </DecisionFooter>
   </form>
 }

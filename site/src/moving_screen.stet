@@ -10,10 +10,9 @@ import ../../src/dossiers { Dossier }
 import ../../src/offers
 import ./layout { Shell }
 import ./parts { SampleMark, StageBadge, WeekList }
-import ./second_look { ChangeNotice }
+import ./second_look { DecisionFooter, OfferNotice, second_look }
 import ./words
 
-// `seen` and `reviewed` work as they do on the signing screen, but only count this offer's changes.
 view MovingScreen(
   crop_id: Text,
   grower_id: Text,
@@ -23,14 +22,10 @@ view MovingScreen(
 ) at "/crops/{crop_id}/offers/{grower_id}/move" in Shell {
   live dossier = await Server.dossiers.get(crop_id, grower_id)
   live supply = await Server.crops.get(crop_id)
+
+  // Only this offer's own changes call for another look.
   live latest = @dossier.history.filter_map(it => it.revision).max() else 0
-  var reviewed = min(@seen else @latest, @latest)
-
-  task keep_in_address {
-    restart on @reviewed
-
-    @seen = @reviewed
-  }
+  live look = second_look(@latest, @seen, on.seen: @seen = value)
 
   source = @supply.source(grower_id) else return
 
@@ -51,18 +46,12 @@ view MovingScreen(
     </p>
     return
   }
-  if @latest != @reviewed {
-    <ChangeNotice
-      heading="This offer has changed since you opened this screen"
-      happenings={@dossier.history.filter(it => it.revision is some(made) and made > @reviewed)}
-      on.done={@reviewed = @latest}
-    />
-  }
+  if @look.is_due { <OfferNotice look={@look} history={@dossier.history}/> }
   <MovingForm
     dossier={@dossier}
     supply={@supply}
     source={source}
-    is_stale={@latest != @reviewed}
+    look={@look}
     direction={edit @direction}
     weeks={edit @weeks}
   />
@@ -73,7 +62,7 @@ view MovingForm(
   dossier: Dossier,
   supply: Supply,
   source: Source,
-  is_stale: Bool,
+  look: second_look,
   edit direction: Direction,
   edit weeks: Distance,
 ) {
@@ -122,20 +111,14 @@ view MovingForm(
         offered={@shift.applied_to(dossier.offered, supply.this_week)}
       />
     }
-    <footer>
-      if is_stale {
-        <span class="warning">"First have another look at what has changed, above."</span>
-      }
-      <button class="primary" disabled={is_stale or @refusal is not none}>
-        "Confirm the move"
-      </button>
+    <DecisionFooter look={look} accept="Confirm the move" is_ready={@refusal is none}>
       <button
         type="button"
         on.click={router.push("/crops/{supply.crop_id}/offers/{source.grower_id}")}
       >
         "Cancel"
       </button>
-    </footer>
+    </DecisionFooter>
   </form>
 }
 

@@ -101,8 +101,7 @@ fn summary(proposal: Proposal, price: Price?) -> Text {
 }
 
 // Why the figures can't be saved yet. `if_empty` is the reason if they're all zero.
-pub fn obstacle(proposal: Proposal, is_stale: Bool, if_empty: Str) -> Text? {
-  if is_stale { return "First have another look at what has changed, above." }
+pub fn obstacle(proposal: Proposal, if_empty: Str) -> Text? {
   refused = proposal.refused_weeks()
   if not refused.is_empty() { return "First correct {weeks.runs_label(refused)}." }
   if proposal.crates().is_empty() { Text(if_empty) } else { none }

@@ -10,27 +10,15 @@ import ./layout { Shell }
 import ./parts { SampleMark }
 import ./proposal { Proposal, Typed }
 import ./proposal_parts { obstacle, ProposalFields, ProposalImpact, rows_of }
-import ./second_look { SecondLook }
+import ./second_look { DecisionFooter, second_look, SupplyNotice }
 
-// A screen loses its vars at a reload, or if its query is refused for a while. So `seen` keeps the
-// reviewed revision in the address.
 view SigningScreen(
   crop_id: Text,
   grower_id: Text,
   edit seen: Int? = none,
 ) at "/crops/{crop_id}/offers/{grower_id}/sign" in Shell {
   live supply = await Server.agreements.review(crop_id, grower_id)
-
-  // The figures follow other people's changes, but this doesn't, since the manager may have made up
-  // their mind on the old ones. It only moves on when they say that they've looked again. A link
-  // can't vouch for a revision that's still to come.
-  var reviewed = min(@seen else @supply.revision, @supply.revision)
-
-  task keep_in_address {
-    restart on @reviewed
-
-    @seen = @reviewed
-  }
+  live look = second_look(@supply.revision, @seen, on.seen: @seen = value)
 
   source = @supply.source(grower_id) else return
 
@@ -55,17 +43,14 @@ view SigningScreen(
     </p>
     return
   }
-  if @supply.revision != @reviewed {
-    <SecondLook crop_id={crop_id} reviewed={@reviewed} on.done={@reviewed = @supply.revision}/>
-  }
-  <SigningForm supply={@supply} source={source} reviewed={@reviewed}/>
+  if @look.is_due { <SupplyNotice look={@look} crop_id={crop_id}/> }
+  <SigningForm supply={@supply} source={source} look={@look}/>
 }
 
-view SigningForm(supply: Supply, source: Source, reviewed: Int) {
+view SigningForm(supply: Supply, source: Source, look: second_look) {
   var draft = Draft<List<Typed>>.blank()
   live proposal = Proposal.of(supply, source, rows_of(@draft))
-  live hindrance =
-    obstacle(@proposal, supply.revision != reviewed, "At least one crate must be signed.")
+  live hindrance = obstacle(@proposal, "At least one crate must be signed.")
 
   <ProposalImpact supply={supply} source={source} proposal={@proposal}/>
   <form
@@ -77,7 +62,7 @@ view SigningForm(supply: Supply, source: Source, reviewed: Int) {
       await Server.agreements.sign(
         supply.crop_id,
         source.grower_id,
-        Seen.of(reviewed),
+        Seen.of(look.reviewed),
         @proposal.cells(),
       )
       form.reset()
@@ -88,9 +73,12 @@ view SigningForm(supply: Supply, source: Source, reviewed: Int) {
     <h2>"Crates to sign in each week"</h2>
     <drafts.Autosave name="signing"/>
     <ProposalFields typed={edit @draft} source={source} proposal={@proposal}/>
-    <footer>
-      if @hindrance is some(why) { <span class="warning">{why}</span> }
-      <button class="primary" disabled={@hindrance is not none}>"Sign the agreement"</button>
+    <DecisionFooter
+      look={look}
+      accept="Sign the agreement"
+      is_ready={@hindrance is none}
+      obstacle={@hindrance}
+    >
       <button
         type="button"
         on.click={
@@ -100,6 +88,6 @@ view SigningForm(supply: Supply, source: Source, reviewed: Int) {
       >
         "Not now"
       </button>
-    </footer>
+    </DecisionFooter>
   </form>
 }
