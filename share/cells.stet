@@ -15,8 +15,7 @@ pub fn of(crates: Weekly, shown: [Week]) -> List<Cell> {
 // Has a cell for each week from the first that has crates to the last.
 pub fn spanning(crates: Weekly) -> List<Cell> { of(crates, weekly.span([crates])) }
 
-// For a form that changes saved crates. Two people's edits are only merged week by week if neither
-// adds or removes a cell, so this has one for every week that can be planned.
+// Has a cell for every week that can be planned. site/src/saved_weeks.stet says why.
 pub fn from_week(saved: [Cell], this_week: Week) -> List<Cell> {
   crates = to_weekly(saved)
   last = max(this_week + weeks_ahead, crates.weeks().last() else this_week)

@@ -7,13 +7,16 @@ import router
 import text_search
 import widgets/combobox
 import ../../share/cells
+import ../../share/outlook { Outlook }
 import ../../share/supply { Supply }
 import ../../share/weekly { Weekly }
+import ../../share/weeks { Week }
 import ../../src/crops
 import ../../src/growers { ListedGrower }
 import ../../src/offers { TermsForm }
 import ./layout { Field, Shell }
 import ./parts { SampleMark }
+import ./saved_weeks { SavedWeeksEditor }
 import ./weeks_editor { WeeksEditor }
 import ./words
 
@@ -26,6 +29,7 @@ view NewOfferScreen(
 ) at "/crops/{crop_id}/new-offer" in Shell {
   live supply = await Server.crops.get(crop_id)
   live everyone = await Server.growers.list()
+  live now = @supply.outlook()
   live season = cells.of(Weekly {}, weekly.span([@supply.need.since(@supply.this_week)]))
   var draft = Draft<TermsForm>.blank().preset((edit terms) => terms.crates.set(@season))
 
@@ -104,12 +108,16 @@ view NewOfferScreen(
       </div>
       <PriceField terms={edit @draft}/>
     </div>
-    <CratesFields
-      terms={edit @draft}
-      supply={@supply}
+    <CratesHeading supply={@supply}/>
+    <WeeksEditor
+      rows={edit @draft.crates}
+      this_week={@supply.this_week}
+      always_shown={@supply.need.since(@supply.this_week).weeks()}
       save_label="Add the offer"
-      back="/crops/{crop_id}"
-    />
+      on.cancel={router.push("/crops/{crop_id}")}
+    >
+      view under_field(cell) { <ShortageNote now={@now} week={cell.week}/> }
+    </WeeksEditor>
   </form>
 }
 
@@ -147,11 +155,13 @@ view EditOfferScreen(
   live supply = await Server.crops.get(crop_id)
   live grower = @supply.source(grower_id)?.grower else ""
   live is_signed = @supply.source(grower_id)?.stage == :signed
-  live whole = TermsForm { ..@saved, crates: cells.from_week(@saved.crates, @supply.this_week) }
-  var draft = Draft.of(@whole)
+  live agreed = @supply.source(grower_id)?.agreed else Weekly {}
+  live now = @supply.outlook()
+  live terms = saved_weeks.widen_offer(@saved, @supply.this_week)
+  var draft = Draft.of(@terms.whole)
 
   fn save(change: Edit<TermsForm>) {
-    _ = await Server.offers.update(crop_id, grower_id, Edit.of(@saved, change.over(@whole)))
+    _ = await Server.offers.update(crop_id, grower_id, @terms.for_server(change))
   }
 
   <title>"{@supply.name} from {@grower}"</title>
@@ -180,14 +190,19 @@ view EditOfferScreen(
         is_fixed={@is_signed and @draft.price.text() == Draft.of(@saved).price.text()}
       />
     </div>
-    <CratesFields
-      terms={edit @draft}
-      supply={@supply}
+    <CratesHeading supply={@supply}/>
+    <SavedWeeksEditor
+      rows={edit @draft.crates}
       saved={cells.to_weekly(@saved.crates)}
-      agreed={@supply.source(grower_id)?.agreed else Weekly {}}
-      save_label="Save"
-      back="/crops/{crop_id}/offers/{grower_id}"
-    />
+      this_week={@supply.this_week}
+      always_shown={@supply.need.since(@supply.this_week).weeks()}
+      on.cancel={router.push("/crops/{crop_id}/offers/{grower_id}")}
+    >
+      view notes(week) {
+        if @agreed.at(week) > 0 { <small>"{@agreed.at(week)} agreed"</small> }
+        <ShortageNote now={@now} week={week}/>
+      }
+    </SavedWeeksEditor>
   </form>
 }
 
@@ -200,26 +215,15 @@ view PriceField(edit terms: Draft<TermsForm>, is_fixed: Bool = false) {
   />
 }
 
-view CratesFields(
-  edit terms: Draft<TermsForm>,
-  supply: Supply,
-  save_label: Str,
-  back: Href,
-  saved: Weekly? = none,
-  agreed: Weekly = Weekly {},
-) {
+view CratesHeading(supply: Supply) {
   <hgroup>
     <h2>"Crates they could supply in each week"</h2>
     if not supply.crate.is_blank() { <p>"A crate holds {supply.crate}."</p> }
   </hgroup>
-  <WeeksEditor
-    rows={edit @terms.crates}
-    this_week={supply.this_week}
-    season={supply.need}
-    saved={saved}
-    now={supply.outlook()}
-    agreed={agreed}
-    save_label={save_label}
-    on.cancel={router.push(back)}
-  />
+}
+
+view ShortageNote(now: Outlook, week: Week) {
+  if now.shortage_in(week) > 0 {
+    <small class="shortage">"{now.shortage_in(week)} short"</small>
+  }
 }

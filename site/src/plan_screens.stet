@@ -10,6 +10,7 @@ import ../../src/crops
 import ../../src/plans { PlanForm }
 import ./layout { Field, Shell }
 import ./parts { SampleMark }
+import ./saved_weeks { SavedWeeksEditor }
 import ./weeks_editor { WeeksEditor }
 
 view NewCropScreen() at "/new-crop" in Shell {
@@ -42,12 +43,10 @@ view NewCropScreen() at "/new-crop" in Shell {
 view PlanScreen(id: Text) at "/crops/{id}/need" in Shell {
   live saved = await Server.plans.form(id)
   live supply = await Server.crops.get(id)
-  live whole = PlanForm { ..@saved, need: cells.from_week(@saved.need, @supply.this_week) }
-  var draft = Draft.of(@whole)
+  live plan = saved_weeks.widen_plan(@saved, @supply.this_week)
+  var draft = Draft.of(@plan.whole)
 
-  fn save(change: Edit<PlanForm>) {
-    _ = await Server.plans.update(id, Edit.of(@saved, change.over(@whole)))
-  }
+  fn save(change: Edit<PlanForm>) { _ = await Server.plans.update(id, @plan.for_server(change)) }
 
   <title>"{@supply.name}: crates wanted"</title>
   <header>
@@ -66,11 +65,10 @@ view PlanScreen(id: Text) at "/crops/{id}/need" in Shell {
   >
     <drafts.Autosave name="need"/>
     <PlanFields plan={edit @draft}/>
-    <WeeksEditor
+    <SavedWeeksEditor
       rows={edit @draft.need}
-      this_week={@supply.this_week}
       saved={cells.to_weekly(@saved.need)}
-      save_label="Save"
+      this_week={@supply.this_week}
       on.cancel={router.push("/crops/{id}")}
     />
   </form>

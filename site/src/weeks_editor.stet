@@ -2,47 +2,31 @@
 import editing { Draft }
 import ../../share/cells
 import ../../share/cells { Cell }
-import ../../share/outlook { Outlook }
-import ../../share/weekly { Crates, Weekly }
+import ../../share/weekly { Crates }
 import ../../share/weeks
 import ../../share/weeks { Week }
 import ./layout { Field }
 import ./words
 
-// This ends a form, and has its buttons. It shows the weeks of the `season`, and out to any that
-// has crates or was typed in. If `now` is given, each week that's short says so. So does each that
-// has crates `agreed`, and each that differs from what's `saved`.
+// This ends a form, and has its buttons. A form that changes saved crates draws it by way of
+// SavedWeeksEditor.
 pub view WeeksEditor(
   edit rows: Draft<List<Cell>>,
   this_week: Week,
   save_label: Str,
-  season: Weekly = Weekly {},
-  saved: Weekly? = none,
-  now: Outlook? = none,
-  agreed: Weekly = Weekly {},
+  always_shown: List<Week> = [],
+  under_field: view(Cell) = view(_) {},
   on.cancel,
 ) {
   var run_crates: Crates? = none
-
-  // A field stays when it's cleared.
-  var touched = Set<Week>()
-  live in_use = @touched.keys().filter(week => week >= this_week)
-    + weekly.span([season.since(this_week), saved else Weekly {}])
-    + @rows.filter(row => not row.crates.text().is_empty()).map(week_of)
-  live shown = (@in_use.min() else this_week, @in_use.max() else this_week + 12)
+  var typed_in = Set<Week>()
+  live shown = shown_run(always_shown, @rows, @typed_in, this_week)
   live total = @rows.sum(row => Int(row.crates.value() else 0))
-
-  // What was typed in a week that has ended can't be saved, so there's nothing to ask about it.
-  task drop_ended_weeks {
-    restart on @rows.size, this_week
-
-    if saved is not none { @rows.retain(row => week_of(row) >= this_week) }
-  }
 
   // A form that adds something starts with few rows or none, so this adds whatever rows it takes to
   // reach these weeks with no gaps.
   fn fill(first: Week, last: Week, count: Crates) {
-    for week in [first, last] { _ = @touched.add(week) }
+    for week in [first, last] { _ = @typed_in.add(week) }
     had = @rows.map(week_of)
     for week in min(first, had.min() else first)..=max(last, had.max() else last) {
       if not had.has(week) { @rows.push(Draft.of(Cell { week })) }
@@ -64,17 +48,17 @@ pub view WeeksEditor(
   <RunFiller
     count={edit @run_crates}
     this_week={this_week}
-    first={@shown.0}
-    last={@shown.1}
+    first={@shown?.first else this_week}
+    last={@shown?.last else this_week + 12}
     on.fill={fill(value.0, value.1, value.2)}
   />
-  if @in_use.is_empty() {
+  if @shown is none {
     <p class="empty">"Fill a run of weeks, and then adjust any one of them here."</p>
   }
   <div class="week-fields">
     for i, row in @rows {
       week = week_of(row)
-      if @in_use.is_empty() or not (@shown.0 <= week <= @shown.1) { continue }
+      if not (@shown is some(run) and run.first <= week <= run.last) { continue }
       <div>
         <label>
           <span><b>{weeks.label(week)}</b>" {weeks.day_label(weeks.monday(week))}"</span>
@@ -82,16 +66,10 @@ pub view WeeksEditor(
             aria-label="Crates in {weeks.dated_label(week)}"
             inputmode="numeric"
             value={edit @rows[i].crates}
-            on.input={_ = @touched.add(week)}
+            on.input={_ = @typed_in.add(week)}
             on.change={clear_if_zero(i)}
           />
-          if saved is some(book) and book.at(week) != (row.crates.value() else 0) {
-            <small>"{book.at(week)} in the book"</small>
-          }
-          if agreed.at(week) > 0 { <small>"{agreed.at(week)} agreed"</small> }
-          if now is some(outlook) and outlook.shortage_in(week) > 0 {
-            <small class="shortage">"{outlook.shortage_in(week)} short"</small>
-          }
+          under_field(Cell { week, crates: row.crates.value() })
         </label>
       </div>
     }
@@ -116,7 +94,25 @@ pub view WeeksEditor(
   </footer>
 }
 
-fn week_of(row: Draft<Cell>) -> Week { row.week.value() else panic("no field edits a row's week") }
+data Run { first: Week, last: Week }
+
+// The weeks that have a field. They reach each that's always shown or has an entry, and each
+// remaining one that was typed in, so that a field stays when it's cleared.
+fn shown_run(
+  always_shown: [Week],
+  rows: Draft<List<Cell>>,
+  typed_in: Set<Week>,
+  this_week: Week,
+) -> Run? {
+  reached = rows.filter(row => not row.crates.text().is_empty()).map(week_of)
+    + typed_in.keys().filter(week => week >= this_week)
+    + always_shown
+  Run { first: try reached.min(), last: try reached.max() }
+}
+
+pub fn week_of(row: Draft<Cell>) -> Week {
+  row.week.value() else panic("no field edits a row's week")
+}
 
 // `first` and `last` are the run that it starts with.
 view RunFiller(
