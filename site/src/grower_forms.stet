@@ -3,11 +3,11 @@ import editing { Draft }
 import router
 import ../../src/book { Profile }
 import ../../src/growers
+import ./grower_choice
 import ./layout { Field, Shell }
 import ./parts { SampleMark }
 
-// `crop` is the id of one that the buyer was adding an offer of, and `grower` of whom they'd
-// chosen.
+// If the buyer came from a new offer's form, `crop` and `grower` are the ids that lead back to it.
 view NewGrowerScreen(crop: Text? = none, grower: Text = "") at "/new-grower" in Shell {
   var draft = Draft<Profile>.blank()
 
@@ -20,7 +20,7 @@ view NewGrowerScreen(crop: Text? = none, grower: Text = "") at "/new-grower" in 
       id = await Server.growers.add(form)
       form.reset()
       if crop is some(crop_id) {
-        router.push("/crops/{crop_id}/new-offer?grower={grower}&added={id}")
+        router.push(grower_choice.return_address(crop_id, grower, id))
       } else {
         router.push("/growers/{id}")
       }

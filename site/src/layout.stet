@@ -24,8 +24,15 @@ pub view Layout(children: view()) {
 // Goes around the screens that a visitor can see.
 pub view Porch(children: view()) in Layout { <main class="flow narrow porch">children()</main> }
 
-// Goes around the screens that need an account.
-pub view Shell(children: view()) in Layout {
+// Goes around the screens that need an account. Under each, it lists the unsaved drafts that the
+// screen has no form for.
+pub view Shell(children: view()) in BareShell {
+  children()
+  <drafts.UnsavedDrafts/>
+}
+
+// The same without that list.
+pub view BareShell(children: view()) in Layout {
   live name = await Server.account.my_name()
   live is_manager = await Server.account.is_manager()
 
@@ -64,12 +71,7 @@ pub view Shell(children: view()) in Layout {
         </button>
       </div>
     </header>
-    <main class="flow">
-      children()
-
-      // Under a new offer, this would list other growers' figures without saying whose they are.
-      if router.segments().last() != "new-offer" { <drafts.UnsavedDrafts/> }
-    </main>
+    <main class="flow">children()</main>
   </div>
   <dialog.ConfirmDialog/>
   <toasts.ToastList/>

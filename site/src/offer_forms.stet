@@ -2,70 +2,33 @@
 import calls { Edit }
 import drafts
 import editing { Draft }
-import form_state
 import router
-import text_search
-import widgets/combobox
 import ../../share/cells
 import ../../share/outlook { Outlook }
 import ../../share/supply { Supply }
 import ../../share/weekly { Weekly }
 import ../../share/weeks { Week }
 import ../../src/crops
-import ../../src/growers { ListedGrower }
+import ../../src/growers
 import ../../src/offers { TermsForm }
-import ./layout { Field, Shell }
+import ./grower_choice { GrowerChoice }
+import ./layout { BareShell, Field, Shell }
 import ./parts { SampleMark }
 import ./saved_weeks { SavedWeeksEditor }
 import ./weeks_editor { WeeksEditor }
-import ./words
 
-// `grower` is the id of the one who is chosen, and each has a draft of their own. `added` is the id
-// of one who has just been added to take their place.
+// GrowerChoice looks after `grower` and `added`. Shell would list the other growers' drafts without
+// saying whose they are, so this does without it.
 view NewOfferScreen(
   crop_id: Text,
   edit grower: Text = "",
   edit added: Text? = none,
-) at "/crops/{crop_id}/new-offer" in Shell {
+) at "/crops/{crop_id}/new-offer" in BareShell {
   live supply = await Server.crops.get(crop_id)
   live everyone = await Server.growers.list()
   live now = @supply.outlook()
   live season = cells.of(Weekly {}, weekly.span([@supply.need.since(@supply.this_week)]))
   var draft = Draft<TermsForm>.blank().preset((edit terms) => terms.crates.set(@season))
-
-  // The stored draft that the form has, or is about to put back.
-  live stored = drafts.all.first_where(it => it.has_form and not it.can_continue)
-
-  // Figures that are following the buyer to another grower, and the draft that they've left.
-  var carried: (Draft<TermsForm>, drafts.Summary)? = none
-
-  // A jump through the browser's history can bring another grower's draft. The picker then has to
-  // start over, or it would still have whoever was last picked.
-  var picked: Text? = none
-  live is_picker_current = @picked is none or @picked == @grower
-
-  fn choose(id: Text) {
-    if id == @grower { return }
-    if @stored is some(left) { @carried = (@draft, left) }
-    @grower = id
-  }
-
-  // The form starts afresh when its draft gets another name, so this waits for that.
-  task bring_figures {
-    run while @carried is some((_, kept)) and @stored?.id != kept.id
-
-    (figures, left) = copy (@carried else return)
-    @draft = figures
-    await sleep(0ms)  // Until the form has stored them, discarding its last draft would clear it.
-    drafts.discard(left)
-    @carried = none
-  }
-
-  task choose_added {
-    run while @added is not none and (@stored is none or form_state.is_dirty("new-offer"))
-
-    choose(@added.take() else return)
-  }
 
   // Returns the grower's id.
   fn add(typed: TermsForm, grower_id: Text) -> Text {
@@ -76,7 +39,7 @@ view NewOfferScreen(
   <title>"Add an offer of {@supply.name}"</title>
   <h1>"Add an offer of {@supply.name}"<SampleMark is_sample={@supply.is_sample}/></h1>
   <form
-    id="new-offer"
+    id={grower_choice.form_id}
     class="roomy"
     edits={edit @draft}
     key={crop_id}
@@ -86,26 +49,15 @@ view NewOfferScreen(
       router.push("/crops/{crop_id}/offers/{grower_id}")
     }
   >
-    <drafts.Autosave name={"new offer {@grower}".trim()}/>
+    <drafts.Autosave name={grower_choice.draft_name(@grower)}/>
     <div class="fields">
-      <div class="stack tight">
-        <GrowerPicker
-          key={@is_picker_current}
-          choices={@everyone.filter(
-            it => it.is_sample == @supply.is_sample and @supply.source(it.id) is none
-          )}
-          chosen={@grower}
-          on.choose={
-            @picked = value
-            choose(value)
-          }
-        />
-        if @supply.is_sample {
-          <small class="muted">"A sample crop only takes offers from sample growers."</small>
-        } else {
-          <a href="/new-grower?crop={crop_id}&grower={@grower}">"They aren't in the book yet"</a>
-        }
-      </div>
+      <GrowerChoice
+        grower={edit @grower}
+        added={edit @added}
+        figures={edit @draft}
+        supply={@supply}
+        everyone={@everyone}
+      />
       <PriceField terms={edit @draft}/>
     </div>
     <CratesHeading supply={@supply}/>
@@ -119,32 +71,6 @@ view NewOfferScreen(
       view under_field(cell) { <ShortageNote now={@now} week={cell.week}/> }
     </WeeksEditor>
   </form>
-}
-
-view GrowerPicker(choices: List<ListedGrower>, chosen: Text, on.choose: Text) {
-  var typed = ""
-  live options = choices.map(grower => combobox.Option {
-    value: grower.id,
-    label: words.marked(
-      if grower.town.is_blank() { grower.name } else { "{grower.name}, {grower.town}" },
-      grower.is_sample,
-    ),
-  })
-
-  <label>
-    "Grower"
-    <combobox.SearchableSelect
-      name="grower_id"
-      required
-      mode={:auto_highlight}
-      options={@options
-        .filter(it => text_search.contains(it.label, @typed))
-        .sorted_by(it => it.label)}
-      initial={@options.first_where(it => it.value == chosen)}
-      on.change={on.choose(@options.first_where(it => it.label == value)?.value else "")}
-      on.search={@typed = value}
-    />
-  </label>
 }
 
 view EditOfferScreen(
