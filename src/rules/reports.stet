@@ -1,0 +1,132 @@
+// Rules that a new entry in the history tells the truth about the change that it came with.
+part of rules
+
+// An entry only tells of a signing or an ending if there was one, and counts just its remaining
+// weeks.
+pub fn agreements_are_reported_truly(before: State, after: State, this_week: Week) -> Bool {
+  after.history.all_changes(before.history, (key, old_entry, new_entry) => {
+    (none, some(stored)) = (old_entry, new_entry) else return true
+    entry = inside(stored) else return false
+    if entry.event is :signed(..) { return false }  // That leaves out what was offered.
+    (:signed_out_of(crates, _, _) | :ended(crates, _)) = entry.event else return true
+    offer_key = (key.0, entry.grower_id else return false)
+    (some(was), some(now)) =
+      (before.offers.get(offer_key), after.offers.get(offer_key)) else return false
+    if entry.event is :signed_out_of(_, offered, _) {
+      was.stage is not :signed
+        and now.stage is :signed
+        and crates == now.agreed.since(this_week).total()
+        and offered == now.terms.crates.since(this_week).total()
+    } else {
+      was.stage is :signed
+        and now.stage is not :signed
+        and crates == was.agreed.since(this_week).total()
+    }
+  })
+}
+
+// An entry only tells of an amendment that changed something. It has the remaining weeks' figures
+// from just before and just after, and says whether the offer changed too.
+pub fn amendments_are_reported_truly(before: State, after: State, this_week: Week) -> Bool {
+  after.history.all_changes(before.history, (key, old_entry, new_entry) => {
+    (none, some(stored)) = (old_entry, new_entry) else return true
+    entry = inside(stored) else return false
+    :amended(told) = entry.event else return true
+    offer_key = (key.0, entry.grower_id else return false)
+    (some(was), some(now)) =
+      (before.offers.get(offer_key), after.offers.get(offer_key)) else return false
+    was.stage is :signed
+      and now.stage is :signed
+      and not told.was.matches(told.now, _ => true)
+      and told.was.matches(was.agreed.since(this_week), _ => true)
+      and told.now.matches(now.agreed.since(this_week), _ => true)
+      and told.is_offer_dropped != now.terms.crates.matches(was.terms.crates, _ => true)
+  })
+}
+
+// An entry only tells of a move if every crate in the remaining weeks went just that far, and
+// nothing else about the offer changed.
+pub fn moves_are_reported_truly(before: State, after: State, this_week: Week) -> Bool {
+  after.history.all_changes(before.history, (key, old_entry, new_entry) => {
+    (none, some(stored)) = (old_entry, new_entry) else return true
+    entry = inside(stored) else return false
+    :harvest_moved(told) = entry.event else return true
+    offer_key = (key.0, entry.grower_id else return false)
+    (some(was), some(now)) =
+      (before.offers.get(offer_key), after.offers.get(offer_key)) else return false
+    was.stage is not :refused
+      and differ_only_in_crates(was, now)
+      and is_true_move(told, was.terms.crates, now.terms.crates, this_week)
+  })
+}
+
+fn differ_only_in_crates(was: Offer, now: Offer) -> Bool {
+  now.terms.price == was.terms.price
+    and now.stage == was.stage
+    and now.buyer_id == was.buyer_id
+    and now.follow_up == was.follow_up
+    and now.agreed == was.agreed
+}
+
+fn is_true_move(told: HarvestMove, was: Weekly, now: Weekly, this_week: Week) -> Bool {
+  (taken, landed) = (was.since(this_week), now.since(this_week))
+  now.matches(was, week => week < this_week)
+    and landed.matches(taken.shifted(told.shift.offset()), _ => true)
+    and told.crates == taken.total()
+    and told.crates == landed.total()
+    and taken.first_and_last() == told.was
+    and landed.first_and_last() == told.now
+}
+
+// If a crop's name or its crate changes, any entry that goes with that says how, and says how its
+// need changed too. No entry tells of such a change if there wasn't one.
+pub fn redefinitions_are_reported_truly(before: State, after: State, this_week: Week) -> Bool {
+  after.history.all_changes(before.history, (key, old_entry, new_entry) => {
+    (none, some(stored)) = (old_entry, new_entry) else return true
+    entry = inside(stored) else return false
+    (some(was), some(now)) = (before.crops.get(key.0)?.plan, after.crops.get(key.0)?.plan)
+      else return entry.event is not :redefined(_)
+    :redefined(told) = entry.event else return was.name == now.name and was.crate == now.crate
+    is_true_rewording(told.name, was.name, now.name)
+      and is_true_rewording(told.crate, was.crate, now.crate)
+      and if told.need is some(totals) {
+        totals == (was.need.since(this_week).total(), now.need.since(this_week).total())
+      } else {
+        was.need == now.need
+      }
+  })
+}
+
+fn is_true_rewording(told: Rewording?, was: Str, now: Str) -> Bool {
+  rewording = told else return was == now
+  was != now and rewording.was == was and rewording.now == now
+}
+
+// An entry for an offer that's new, changed or signed has its prices, and no entry has any others.
+pub fn prices_are_reported_truly(before: State, after: State) -> Bool {
+  after.history.all_changes(before.history, (key, old_entry, new_entry) => {
+    (none, some(stored)) = (old_entry, new_entry) else return true
+    entry = inside(stored) else return false
+    prices = entry.prices else return not needs_prices(entry.event)
+    offer_key = (key.0, entry.grower_id else return false)
+    offer = after.offers.get(offer_key) else return false
+    prices.was == before.offers.get(offer_key)?.terms.price and prices.now == offer.terms.price
+  })
+}
+
+fn needs_prices(event: Event) -> Bool {
+  event is :offered(_)
+    | :offer_changed(..)
+    | :repriced
+    | :signed(..)
+    | :signed_out_of(..)
+    | :amended(_)
+    | :harvest_moved(_)
+}
+
+// Whether an entry has nothing to say about an agreement, a price or what's being bought.
+pub spec fn leaves_terms_out(entry: Entry) -> Bool {
+  entry.event is not (:ended(..) | :redefined(_))
+    and not needs_prices(entry.event)
+    and entry.prices is none
+}
