@@ -1,17 +1,28 @@
 // Rules that a new entry in the history tells the truth about the change that it came with.
 part of rules
 
-// An entry only tells of a signing or an ending if there was one, and counts just its remaining
-// weeks.
-pub fn agreements_are_reported_truly(before: State, after: State, this_week: Week) -> Bool {
+// Whether each entry that the change added passes `is_true`, which is given its crop's id too.
+fn all_new_entries(before: State, after: State, is_true: fn(Text, Entry) -> Bool) -> Bool {
   after.history.all_changes(before.history, (key, old_entry, new_entry) => {
     (none, some(stored)) = (old_entry, new_entry) else return true
     entry = inside(stored) else return false
+    is_true(key.0, entry)
+  })
+}
+
+// The offer that an entry is about, just before the change and just after it.
+fn offer_around(before: State, after: State, crop_id: Text, entry: Entry) -> (Offer?, Offer?) {
+  key = (crop_id, entry.grower_id else return (none, none))
+  (before.offers.get(key), after.offers.get(key))
+}
+
+// An entry only tells of a signing or an ending if there was one, and counts just its remaining
+// weeks.
+pub fn agreements_are_reported_truly(before: State, after: State, this_week: Week) -> Bool {
+  all_new_entries(before, after, (crop_id, entry) => {
     if entry.event is :signed(..) { return false }  // That leaves out what was offered.
     (:signed_out_of(crates, _, _) | :ended(crates, _)) = entry.event else return true
-    offer_key = (key.0, entry.grower_id else return false)
-    (some(was), some(now)) =
-      (before.offers.get(offer_key), after.offers.get(offer_key)) else return false
+    (some(was), some(now)) = offer_around(before, after, crop_id, entry) else return false
     if entry.event is :signed_out_of(_, offered, _) {
       was.stage is not :signed
         and now.stage is :signed
@@ -28,13 +39,9 @@ pub fn agreements_are_reported_truly(before: State, after: State, this_week: Wee
 // An entry only tells of an amendment that changed something. It has the remaining weeks' figures
 // from just before and just after, and says whether the offer changed too.
 pub fn amendments_are_reported_truly(before: State, after: State, this_week: Week) -> Bool {
-  after.history.all_changes(before.history, (key, old_entry, new_entry) => {
-    (none, some(stored)) = (old_entry, new_entry) else return true
-    entry = inside(stored) else return false
+  all_new_entries(before, after, (crop_id, entry) => {
     :amended(told) = entry.event else return true
-    offer_key = (key.0, entry.grower_id else return false)
-    (some(was), some(now)) =
-      (before.offers.get(offer_key), after.offers.get(offer_key)) else return false
+    (some(was), some(now)) = offer_around(before, after, crop_id, entry) else return false
     was.stage is :signed
       and now.stage is :signed
       and not told.was.matches(told.now, _ => true)
@@ -47,13 +54,9 @@ pub fn amendments_are_reported_truly(before: State, after: State, this_week: Wee
 // An entry only tells of a move if every crate in the remaining weeks went just that far, and
 // nothing else about the offer changed.
 pub fn moves_are_reported_truly(before: State, after: State, this_week: Week) -> Bool {
-  after.history.all_changes(before.history, (key, old_entry, new_entry) => {
-    (none, some(stored)) = (old_entry, new_entry) else return true
-    entry = inside(stored) else return false
+  all_new_entries(before, after, (crop_id, entry) => {
     :harvest_moved(told) = entry.event else return true
-    offer_key = (key.0, entry.grower_id else return false)
-    (some(was), some(now)) =
-      (before.offers.get(offer_key), after.offers.get(offer_key)) else return false
+    (some(was), some(now)) = offer_around(before, after, crop_id, entry) else return false
     was.stage is not :refused
       and differ_only_in_crates(was, now)
       and is_true_move(told, was.terms.crates, now.terms.crates, this_week)
@@ -81,10 +84,8 @@ fn is_true_move(told: HarvestMove, was: Weekly, now: Weekly, this_week: Week) ->
 // If a crop's name or its crate changes, any entry that goes with that says how, and says how its
 // need changed too. No entry tells of such a change if there wasn't one.
 pub fn redefinitions_are_reported_truly(before: State, after: State, this_week: Week) -> Bool {
-  after.history.all_changes(before.history, (key, old_entry, new_entry) => {
-    (none, some(stored)) = (old_entry, new_entry) else return true
-    entry = inside(stored) else return false
-    (some(was), some(now)) = (before.crops.get(key.0)?.plan, after.crops.get(key.0)?.plan)
+  all_new_entries(before, after, (crop_id, entry) => {
+    (some(was), some(now)) = (before.crops.get(crop_id)?.plan, after.crops.get(crop_id)?.plan)
       else return entry.event is not :redefined(_)
     :redefined(told) = entry.event else return was.name == now.name and was.crate == now.crate
     is_true_rewording(told.name, was.name, now.name)
@@ -104,13 +105,10 @@ fn is_true_rewording(told: Rewording?, was: Str, now: Str) -> Bool {
 
 // An entry for an offer that's new, changed or signed has its prices, and no entry has any others.
 pub fn prices_are_reported_truly(before: State, after: State) -> Bool {
-  after.history.all_changes(before.history, (key, old_entry, new_entry) => {
-    (none, some(stored)) = (old_entry, new_entry) else return true
-    entry = inside(stored) else return false
+  all_new_entries(before, after, (crop_id, entry) => {
     prices = entry.prices else return not needs_prices(entry.event)
-    offer_key = (key.0, entry.grower_id else return false)
-    offer = after.offers.get(offer_key) else return false
-    prices.was == before.offers.get(offer_key)?.terms.price and prices.now == offer.terms.price
+    (was, some(now)) = offer_around(before, after, crop_id, entry) else return false
+    prices.was == was?.terms.price and prices.now == now.terms.price
   })
 }
 
