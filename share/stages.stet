@@ -1,4 +1,4 @@
-// How far an approach to a grower has got. Buyers move it among the open stages.
+// How far an approach to a grower has got. Buyers can set any of the open stages.
 pub table Stage | label: Str      | is_open: Bool {
   to_approach   | "To approach"   | true
   contacted     | "Contacted"     | true

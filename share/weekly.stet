@@ -58,8 +58,9 @@ pub fn Weekly.first_and_last(self) -> (Week, Week)? {
   (try used.min(), try used.max())
 }
 
-// Keeps the weeks before `start`, and takes the rest from `later`. Every change to a need, an offer
-// or an agreement goes through this, so none of them rewrites the past.
+// Keeps the weeks before `start`, and takes the rest from `later`. That's how a change to a need,
+// an offer or an agreement leaves the past alone. An amendment's drop in the offer uses
+// `following_cuts` instead, on just the remaining weeks.
 pub fn Weekly.replaced_from(self, start: Week, later: Weekly) -> Weekly {
   claim every week: Week {
     result.at(week) == if week < start { @at(week) } else { later.at(week) }

@@ -35,7 +35,7 @@ test "only a manager signs or ends an agreement, and a signed offer stays signed
     sign_now(manager, crop, grower)
     seen = seen_offer(ann, crop, grower)
     expect ann.send(Server.agreements.end(seen, "Frost.")) fails e and e.kind is :forbidden
-    expect ann.send(Server.approaches.move(seen, :contacted)) fails e and e.kind is :invalid
+    expect ann.send(Server.approaches.set_stage(seen, :contacted)) fails e and e.kind is :invalid
     expect ann.send(Server.approaches.refuse(seen, "No.")) fails e and e.kind is :invalid
     expect ann.send(Server.approaches.reopen(seen)) fails e and e.kind is :invalid
     expect ann.send(Server.offers.remove(seen)) fails e and e.kind is :invalid
@@ -101,7 +101,7 @@ test "a note, a stage, a buyer's name and another crop don't stop a signing" wit
     opened = revision_of(manager, crop)
     talk = Talk { channel: :visit, day: march(1), note: "Fine leeks." }
     ann.send(Server.approaches.record_talk(crop, grower, talk, none))
-    ann.send(Server.approaches.move(seen_offer(ann, crop, grower), :ready))
+    ann.send(Server.approaches.set_stage(seen_offer(ann, crop, grower), :ready))
     rename(ann, "Anne")
     sign_now(manager, kale, add_offer(ann, kale, "Val Fleuri", 10, [5]))
     manager.send(Server.agreements.sign(crop, grower, opened, typed(10, [7])))
@@ -205,7 +205,7 @@ test "signing and ending only touch the remaining weeks" with scenarios {
     manager = signed_in("admin")
     manager.send(Server.agreements.end(seen_offer(manager, crop, grower), "Hail."))
     expect signed_crates(manager, crop) == [0, 2, 0, 0]
-    manager.send(Server.approaches.move(seen_offer(manager, crop, grower), :to_approach))
+    manager.send(Server.approaches.set_stage(seen_offer(manager, crop, grower), :to_approach))
     expect manager.send(Server.offers.remove(seen_offer(manager, crop, grower))) fails e
       and e.message.contains("stays in the book")
 

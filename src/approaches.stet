@@ -42,7 +42,14 @@ export mutation record_talk(
   history.record(user, edit db, edit tx, crop_id, grower_id, :talked(talk))
 }
 
-export mutation move(user: User, edit db: State, edit tx: Tx, seen: Seen<OfferSeen>, stage: Stage) {
+// For a change from one open stage to another.
+export mutation set_stage(
+  user: User,
+  edit db: State,
+  edit tx: Tx,
+  seen: Seen<OfferSeen>,
+  stage: Stage,
+) {
   OfferSeen { crop_id, grower_id, .. } = seen.value
   offer = offers.as_seen(db, user, seen)
   offers.check_is_open(offer)

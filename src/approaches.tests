@@ -19,7 +19,7 @@ test "an approach goes from a first call to a refusal, and can be reopened" with
     expect called.stage is :contacted and called.follow_up == march(8) and called.is_mine
 
     bo.send(Server.approaches.take_over(crop, grower))
-    bo.send(Server.approaches.move(seen_offer(bo, crop, grower), :negotiating))
+    bo.send(Server.approaches.set_stage(seen_offer(bo, crop, grower), :negotiating))
     bo.send(Server.approaches.refuse(seen_offer(bo, crop, grower), "Sells at the market."))
     refused = ann.send(Server.dossiers.get(crop, grower))
     expect refused.stage is :refused and refused.follow_up is none and refused.buyer == "bo"
@@ -62,7 +62,7 @@ test "nobody signs or refuses by moving the stage" with scenarios {
   play(() => {
     (ann, crop) = (joined("ann"), add_crop(signed_in("admin"), "Leeks", 10, [50]))
     seen = seen_offer(ann, crop, add_offer(ann, crop, "Bel Air", 10, [7]))
-    expect ann.send(Server.approaches.move(seen, each(:signed, :refused))) fails e
+    expect ann.send(Server.approaches.set_stage(seen, each(:signed, :refused))) fails e
       and e.kind is :invalid
   })
 }
@@ -73,10 +73,10 @@ test "a late decision doesn't undo newer ones, even if they cancel out" with sce
     crop = add_crop(signed_in("admin"), "Leeks", 10, [50])
     grower = add_offer(ann, crop, "Bel Air", 10, [7])
     stale = seen_offer(ann, crop, grower)
-    bo.send(Server.approaches.move(seen_offer(bo, crop, grower), :ready))
+    bo.send(Server.approaches.set_stage(seen_offer(bo, crop, grower), :ready))
     expect bo.send(Server.offers.remove(seen_offer(bo, crop, grower))) fails e
       and e.message.contains("stays in the book")
-    bo.send(Server.approaches.move(seen_offer(bo, crop, grower), :to_approach))
+    bo.send(Server.approaches.set_stage(seen_offer(bo, crop, grower), :to_approach))
     expect ann.send(Server.approaches.refuse(stale, "No.")) fails e
       and e.code == "changed_elsewhere"
     expect ann.send(Server.offers.remove(stale)) fails e and e.code == "changed_elsewhere"

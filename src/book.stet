@@ -52,7 +52,7 @@ pub data Offer {
   agreed: Weekly = Weekly {},
 
   // While it's signed, this is the crop's revision that the manager was looking at when they
-  // signed or last amended it.
+  // signed or last amended it. Its name leaves amending out, but saved books use it.
   signed_on_revision: Int? = none,
 
   // This is new after each change to the terms or the stage, even one that undoes another.
@@ -84,7 +84,7 @@ pub type Event =
   | offer_changed(was: Int, now: Int)
   | removed
   | talked(Talk)
-  | moved(Stage)
+  | moved(Stage)  // To another open stage. Saved books use this name, and a harvest has its own.
   | taken_over
   | refused(reason: Text)
   | reopened

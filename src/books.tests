@@ -78,7 +78,7 @@ pub fn ThreeFarms.under_way(manager: TestClient) -> ThreeFarms {
   ThreeFarms { crop, dubois, alpha, beta } = ThreeFarms.listed(manager, price: 20)
   record_offer(manager, crop, alpha, 10, [100, 100])
   sign_now(manager, crop, alpha)
-  manager.send(Server.approaches.move(seen_offer(manager, crop, dubois), :negotiating))
+  manager.send(Server.approaches.set_stage(seen_offer(manager, crop, dubois), :negotiating))
   record_offer(manager, crop, beta, 14, [90])
   ThreeFarms { crop, dubois, alpha, beta }
 }

@@ -172,7 +172,7 @@ pub fn add(user: User, edit db: State, edit tx: Tx, crop_id: Str, entry: Entry) 
   }
 
   // This is for the loops that call it.
-  claim if rules.leaves_terms_out(entry) { has_only_true_additions(old db, db, tx) }
+  claim if rules.has_no_facts_to_check(entry) { has_only_true_additions(old db, db, tx) }
 
   // Whatever it adds is this entry, under this crop and with the right names.
   claim every key: (Text, Text) {
@@ -202,14 +202,14 @@ pub fn add(user: User, edit db: State, edit tx: Tx, crop_id: Str, entry: Entry) 
   db.history.insert((crop_id, tx.new_id()), stored)
 }
 
-// Whether the earlier entries are as they were, and any new one has the right names and tells of no
-// signing, amendment, ending, redefinition or price.
+// Whether the earlier entries are as they were, and any new one has the right names and no facts
+// for the rules to check.
 pub spec fn has_only_true_additions(before: State, after: State, tx: Tx) -> Bool {
   every key: (Text, Text) {
     match (before.history.row(key), after.history.row(key)) {
       (none, some(added)) => has_names_of_today(added, after, tx)
         and rules.entry_in(added) is some(entry)
-        and rules.leaves_terms_out(entry)
+        and rules.has_no_facts_to_check(entry)
       (earlier, later) => identical(earlier, later)
     }
   }

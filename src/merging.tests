@@ -302,7 +302,7 @@ type Number = Int where 11 <= it <= 17
 type Few = Int where 0 <= it <= 3
 
 // I make the first three, and a colleague makes the rest.
-type Move =
+type Step =
   | type_in(Number, Few?)
   | fill(Number, Number, Few)
   | reload
@@ -358,7 +358,7 @@ fn Form.note(edit self, numbers: [Int], crates: Int) {
   }
 }
 
-fn Form.make(edit self, tab: BrowserTab, move: Move) {
+fn Form.make(edit self, tab: BrowserTab, step: Step) {
   ThreeFarms { crop, dubois, .. } = copy @farms
   before = @book()
   for number in 11..=17 {
@@ -367,7 +367,7 @@ fn Form.make(edit self, tab: BrowserTab, move: Move) {
     }
   }
 
-  match move {
+  match step {
     :type_in(number, crates) => if tab.count(week_field(number)) == 1 {
       tab.type(week_field(number), crates.map(it => "{it}") else "")
       tab.press("tab")
@@ -401,7 +401,7 @@ fn Form.make(edit self, tab: BrowserTab, move: Move) {
 
 test "a save only changes the weeks that I typed in, and shows any figure that it replaces" (
   is_need: Bool,
-  moves: [Move; 12],
+  steps: [Step; 12],
   is_mine_kept: [Bool; 7],
 ) with scenarios, test_tabs {
   set_time_limit(5m)
@@ -409,7 +409,7 @@ test "a save only changes the weeks that I typed in, and shows any figure that i
     colleague = signed_in("admin")
     var form = Form { farms: ThreeFarms.listed(colleague), is_need, colleague }
     tab = form.open()
-    for move in moves { form.make(tab, move) }
+    for step in steps { form.make(tab, step) }
 
     book = form.book()
     var expected = copy book

@@ -37,7 +37,7 @@ pub type Act =
   | reprice
   | move_harvest(Shift)
   | remove
-  | move(Stage)
+  | set_stage(Stage)
   | talk
   | take_over
   | refuse
@@ -214,7 +214,7 @@ fn Model.apply_to_offer(edit self, step: Step, was: ModelOffer) -> Outcome {
       })
     }
     :remove if was.stage is :to_approach and was.agreed.sum() == 0 => :removed
-    :move(stage) if is_open and stage is not (:signed | :refused) => {
+    :set_stage(stage) if is_open and stage is not (:signed | :refused) => {
       offer.stage = stage
       :moved(stage)
     }
@@ -279,7 +279,7 @@ fn Model.apply_to_offer(edit self, step: Step, was: ModelOffer) -> Outcome {
   if was.stage is :signed and offer.price != was.price { return :invalid }
   if offer == was and act is not (:remove | :talk) { return :accepted }
   @crops[crop].offers[grower] = if act is :remove { none } else { offer }
-  if act is :move(_) | :talk | :take_over {
+  if act is :set_stage(_) | :talk | :take_over {
     @record(who, crop, copy @growers[grower], event)
   } else {
     prices: Prices? = if act is :remove {

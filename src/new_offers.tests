@@ -199,7 +199,7 @@ test "two doubles with one spelling each get their own offer" with scenarios, te
 type Which = Int where 0 <= it <= 2
 type Few = Int where 1 <= it <= 9
 
-type Move =
+type Step =
   | type_in(Few)
   | open_from_grower(Which)
   | open_from_crop
@@ -223,7 +223,7 @@ fn Unsaved.expect_on(self, tab: BrowserTab) {
   expect text != "" or not tab.screen().contains("You typed this earlier")
 }
 
-test "figures only show, and are only saved, under the grower that they're for" (moves: [Move; 10])
+test "figures only show, and are only saved, under the grower that they're for" (steps: [Step; 10])
     with scenarios, test_tabs {
   set_time_limit(5m)
   play(() => {
@@ -232,8 +232,8 @@ test "figures only show, and are only saved, under the grower that they're for" 
     names: List<Text> = ["Ferme Alpha", "Ferme Beta", "Ferme Gamma"]
     tab = ann.open_tab("/crops/{crop}/new-offer")
     var unsaved = Unsaved {}
-    for i, move in moves {
-      match move {
+    for i, step in steps {
+      match step {
         :type_in(figure) => {
           for field in [Text(price_field), week_field(10)] { tab.type(field, "{figure}") }
           unsaved.figures[copy unsaved.chosen] = figure
@@ -243,7 +243,7 @@ test "figures only show, and are only saved, under the grower that they're for" 
           unsaved.chosen = names[which]
         }
         :open_from_crop | :cancel => {
-          if move is :cancel {
+          if step is :cancel {
             tab.click("Cancel")
             _ = unsaved.figures.swap_remove(copy unsaved.chosen)
           }

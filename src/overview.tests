@@ -24,7 +24,7 @@ fn fill_book() {
   follow_up_on(2, ann, berries, add_offer(ann, berries, "Peak", 10, [900, 900]))
   follow_up_on(4, ann, berries, add_offer(ann, berries, "Idle", 10, [9]))
   ready = add_offer(bo, leeks, "Retz", 13, [40, 500])
-  bo.send(Server.approaches.move(seen_offer(bo, leeks, ready), :ready))
+  bo.send(Server.approaches.set_stage(seen_offer(bo, leeks, ready), :ready))
 }
 
 test "the overview has each crop's shortage, and whom to talk to" with scenarios, test_tabs {

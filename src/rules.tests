@@ -111,7 +111,7 @@ fn Trial.send(self, step: Step) {
     }
     :move_harvest(shift) => person.send(Server.offers.move_harvest(@seen(step), shift))
     :remove => person.send(Server.offers.remove(@seen(step)))
-    :move(stage) => person.send(Server.approaches.move(@seen(step), stage))
+    :set_stage(stage) => person.send(Server.approaches.set_stage(@seen(step), stage))
     :talk => person.send(Server.approaches.record_talk(crop, grower, model.a_call(), none))
     :take_over => person.send(Server.approaches.take_over(crop, grower))
     :refuse => person.send(Server.approaches.refuse(@seen(step), "No."))
@@ -221,10 +221,26 @@ test "the server agrees with the model through a season of signings" (
     // Halved, the crates are more often within the offer.
     part = [Few(crates[0] / 2), Few(crates[1] / 2), Few(crates[2] / 2), Few(crates[3] / 2)]
     acts: List<Act> = [
-      :look_and_sign, :end, :next_week, :sign, :open_screen, :change(crates), :move(:to_approach),
-      :remove, :add(crates), :refuse, :reopen, :look_and_sign, :end, :reprice,
-      :look_and_sign_part(part), :look_and_amend(part, true), :look_and_amend(part, false),
-      :amend(part, true), :look_and_amend(crates, none), :move_harvest(shift_by(1)),
+      :look_and_sign,
+      :end,
+      :next_week,
+      :sign,
+      :open_screen,
+      :change(crates),
+      :set_stage(:to_approach),
+      :remove,
+      :add(crates),
+      :refuse,
+      :reopen,
+      :look_and_sign,
+      :end,
+      :reprice,
+      :look_and_sign_part(part),
+      :look_and_amend(part, true),
+      :look_and_amend(part, false),
+      :amend(part, true),
+      :look_and_amend(crates, none),
+      :move_harvest(shift_by(1)),
       :move_harvest(shift_by(-1)),
     ]
 
@@ -273,9 +289,9 @@ test "the server agrees with the model, whatever comes between a look and a sign
     :set_plan(1, 1, [4, 0, 2, 6]),
     :move_harvest(shift_by(1)),
     :move_harvest(shift_by(-1)),
-    :move(:ready),
+    :set_stage(:ready),
     :take_over,
-    :move(:to_approach),
+    :set_stage(:to_approach),
     :remove,
     :add([0, 4, 4, 0]),
     :talk,

@@ -190,7 +190,7 @@ test "the sample is marked in lists and on its screens, and nothing else is"
     manager = signed_in("admin")
     (berries, kale, martin) = load_beside_real_work(manager)
     manager.send(Server.offers.add(kale, martin, TermsForm { crates: helpers.typed(10, [40]) }))
-    manager.send(Server.approaches.move(helpers.seen_offer(manager, kale, martin), :ready))
+    manager.send(Server.approaches.set_stage(helpers.seen_offer(manager, kale, martin), :ready))
     tab = manager.open_tab("/")
     expect marks_beside("Strawberries", tab, ".board a") == [true]
     expect marks_beside("Kale", tab, ".board a") == [false]

@@ -89,7 +89,7 @@ pub State is saved_state.Stored {
     proved require kept_may_plan
 
     may_sign = is_manager or book_rules.agreements_are_untouched(before, after)
-    kept_may_sign = tx.keeps_rule("only a manager signs an agreement or ends one", may_sign)
+    kept_may_sign = tx.keeps_rule("only a manager signs, amends or ends an agreement", may_sign)
     proved require kept_may_sign
 
     // The next three together stop a signing or an amendment from a screen that's out of date.
@@ -102,8 +102,9 @@ pub State is saved_state.Stored {
       tx.keeps_rule("a change to a crop's supply is a new revision", supply_counted)
     proved require kept_supply_counted
 
-    saw_latest = book_rules.signings_saw_the_latest(before, after)
-    kept_saw_latest = tx.keeps_rule("a signing has seen the latest revision", saw_latest)
+    saw_latest = book_rules.agreements_saw_the_latest(before, after)
+    kept_saw_latest =
+      tx.keeps_rule("a signing or an amendment has seen the latest revision", saw_latest)
     proved require kept_saw_latest
 
     as_offered = book_rules.agreements_are_within_offers(before, after, this_week)

@@ -165,8 +165,8 @@ fn broken_by_saving(role: Role, grower_id: Str, offer: Offer) -> Text? {
   broken_by(role, db => put_counted(edit db, grower_id, offer))
 }
 
-test "only a manager signs an agreement or ends one" {
-  rule = "only a manager signs an agreement or ends one"
+test "only a manager signs, amends or ends an agreement" {
+  rule = "only a manager signs, amends or ends an agreement"
   signing = signed([5, 6, 7], agreed: [0, 6, 7])
   expect broken_by_saving(:manager, "open", signing) is none
   expect broken_by_saving(:buyer, each("open", "new"), signing) == rule
@@ -175,9 +175,9 @@ test "only a manager signs an agreement or ends one" {
   expect broken_by(:buyer, db => db.offers.remove(("leeks", "signed"))) == rule
 }
 
-test "a signing has seen the latest revision" {
+test "a signing or an amendment has seen the latest revision" {
   expect broken_by_saving(:manager, "open", signed([5, 6, 7], agreed: [0, 6, 7], seen: each(6, 8)))
-    == "a signing has seen the latest revision"
+    == "a signing or an amendment has seen the latest revision"
 }
 
 test "the supply is within what's offered and signed, and stays so" {
@@ -193,7 +193,7 @@ test "the supply is within what's offered and signed, and stays so" {
 test "a signed offer can gain crates, and that doesn't change its agreement" {
   expect broken_by_saving(:buyer, "signed", signed([5, 6, 9], agreed: [5, 6, 7], seen: 3)) is none
   expect broken_by_saving(:manager, "signed", signed([5, 6, 9], agreed: [5, 6, 9], seen: 3))
-    == "a signing has seen the latest revision"
+    == "a signing or an amendment has seen the latest revision"
 }
 
 test "a signed offer keeps its price, and ending it keeps its crates" {
@@ -221,9 +221,10 @@ test "only an open offer is signed, on its own terms" {
 test "an amendment is a manager's, from the latest revision, and keeps a crate" {
   cut = signed([5, 6, 7], agreed: [5, 2, 7])
   expect broken_by_saving(:manager, "signed", cut) is none
-  expect broken_by_saving(:buyer, "signed", cut) == "only a manager signs an agreement or ends one"
+  expect broken_by_saving(:buyer, "signed", cut)
+    == "only a manager signs, amends or ends an agreement"
   expect broken_by_saving(:manager, "signed", Offer { ..cut, signed_on_revision: each(3, 6) })
-    == "a signing has seen the latest revision"
+    == "a signing or an amendment has seen the latest revision"
   expect broken_by_saving(:manager, "signed", signed([5, 6, 7], agreed: [5]))
     == "at least one crate is signed"
   expect broken_by_saving(:manager, "signed", signed([5, 6, 7], agreed: [4, 6, 7]))

@@ -20,7 +20,7 @@ pub view StageControls(dossier: Dossier, is_manager: Bool) {
         for stage in Stage.all.filter(it => it.is_open) key stage {
           <button
             aria-pressed={stage == dossier.stage}
-            on.click={await Server.approaches.move(@decision.seen, stage)}
+            on.click={await Server.approaches.set_stage(@decision.seen, stage)}
           >
             {stage.label}
           </button>

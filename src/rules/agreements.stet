@@ -1,7 +1,7 @@
 // Rules on what's agreed with a grower, and on the offer behind it.
 part of rules
 
-// Whether nothing has been signed, ended or changed in an agreement.
+// Whether no agreement has been signed, amended or ended.
 pub fn agreements_are_untouched(before: State, after: State) -> Bool {
   after.offers.all_changes(before.offers, (_, old_offer, new_offer) => {
     old_offer?.signed_on_revision == new_offer?.signed_on_revision

@@ -122,8 +122,9 @@ fn needs_prices(event: Event) -> Bool {
     | :harvest_moved(_)
 }
 
-// Whether an entry has nothing to say about an agreement, a price or what's being bought.
-pub spec fn leaves_terms_out(entry: Entry) -> Bool {
+// Whether an entry says nothing that these rules compare with the book: nothing of an agreement, a
+// moved harvest, a price, or a crop's name or crate.
+pub spec fn has_no_facts_to_check(entry: Entry) -> Bool {
   entry.event is not (:ended(..) | :redefined(_))
     and not needs_prices(entry.event)
     and entry.prices is none

@@ -24,7 +24,7 @@ fn is_same_supply(old_offer: Offer?, new_offer: Offer?) -> Bool {
 }
 
 // What's agreed only changes with the latest revision, or by ending the agreement.
-pub fn signings_saw_the_latest(before: State, after: State) -> Bool {
+pub fn agreements_saw_the_latest(before: State, after: State) -> Bool {
   after.offers.all_changes(before.offers, (key, old_offer, new_offer) => {
     seen = new_offer?.signed_on_revision else return true
     before.crops.get(key.0)?.revision == seen
