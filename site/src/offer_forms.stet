@@ -4,10 +4,8 @@ import drafts
 import editing { Draft }
 import router
 import ../../share/cells
-import ../../share/outlook { Outlook }
 import ../../share/supply { Supply }
 import ../../share/weekly { Weekly }
-import ../../share/weeks { Week }
 import ../../src/crops
 import ../../src/growers
 import ../../src/offers { TermsForm }
@@ -15,7 +13,7 @@ import ./grower_choice { GrowerChoice }
 import ./layout { BareShell, Field, Shell }
 import ./parts { SampleMark }
 import ./saved_weeks { SavedWeeksEditor }
-import ./weeks_editor { WeeksEditor }
+import ./weeks_editor { WeekNotes, WeeksEditor }
 
 // GrowerChoice looks after `grower` and `added`. Shell would list the other growers' drafts without
 // saying whose they are, so this does without it.
@@ -26,7 +24,7 @@ view NewOfferScreen(
 ) at "/crops/{crop_id}/new-offer" in BareShell {
   live supply = await Server.crops.get(crop_id)
   live everyone = await Server.growers.list()
-  live now = @supply.outlook()
+  live notes = WeekNotes { now: @supply.outlook() }
   live season = cells.of(Weekly {}, weekly.span([@supply.need.since(@supply.this_week)]))
   var draft = Draft<TermsForm>.blank().preset((edit terms) => terms.crates.set(@season))
 
@@ -65,11 +63,10 @@ view NewOfferScreen(
       rows={edit @draft.crates}
       this_week={@supply.this_week}
       always_shown={@supply.need.since(@supply.this_week).weeks()}
+      notes={@notes}
       save_label="Add the offer"
       on.cancel={router.push("/crops/{crop_id}")}
-    >
-      view under_field(cell) { <ShortageNote now={@now} week={cell.week}/> }
-    </WeeksEditor>
+    />
   </form>
 }
 
@@ -82,7 +79,7 @@ view EditOfferScreen(
   live grower = @supply.source(grower_id)?.grower else ""
   live is_signed = @supply.source(grower_id)?.stage == :signed
   live agreed = @supply.source(grower_id)?.agreed else Weekly {}
-  live now = @supply.outlook()
+  live notes = WeekNotes { agreed: @agreed, now: @supply.outlook() }
   live terms = saved_weeks.widen_offer(@saved, @supply.this_week)
   var draft = Draft.of(@terms.whole)
 
@@ -122,13 +119,9 @@ view EditOfferScreen(
       saved={cells.to_weekly(@saved.crates)}
       this_week={@supply.this_week}
       always_shown={@supply.need.since(@supply.this_week).weeks()}
+      notes={@notes}
       on.cancel={router.push("/crops/{crop_id}/offers/{grower_id}")}
-    >
-      view notes(week) {
-        if @agreed.at(week) > 0 { <small>"{@agreed.at(week)} agreed"</small> }
-        <ShortageNote now={@now} week={week}/>
-      }
-    </SavedWeeksEditor>
+    />
   </form>
 }
 
@@ -146,10 +139,4 @@ view CratesHeading(supply: Supply) {
     <h2>"Crates they could supply in each week"</h2>
     if not supply.crate.is_blank() { <p>"A crate holds {supply.crate}."</p> }
   </hgroup>
-}
-
-view ShortageNote(now: Outlook, week: Week) {
-  if now.shortage_in(week) > 0 {
-    <small class="shortage">"{now.shortage_in(week)} short"</small>
-  }
 }

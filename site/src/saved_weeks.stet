@@ -7,7 +7,7 @@ import ../../share/weekly { Weekly }
 import ../../share/weeks { Week }
 import ../../src/offers { TermsForm }
 import ../../src/plans { PlanForm }
-import ./weeks_editor { week_of, WeeksEditor }
+import ./weeks_editor { week_of, WeekNotes, WeeksEditor }
 
 // Two people's edits are only merged week by week if neither adds or removes a cell. So a draft is
 // made from `whole`, which is the `saved` form with a cell for every week that can be planned.
@@ -36,9 +36,15 @@ pub view SavedWeeksEditor(
   saved: Weekly,
   this_week: Week,
   always_shown: List<Week> = [],
-  notes: view(Week) = view(_) {},
+  notes: WeekNotes = WeekNotes {},
   on.cancel,
 ) {
+  live weeks = always_shown + saved.weeks()
+  live in_book = Map.of(
+    @rows.filter(row => (row.crates.value() else 0) != saved.at(week_of(row))).map(week_of),
+    week => (week, saved.at(week)),
+  )
+
   // What was typed in a week that has ended can't be saved, so there's nothing to ask about it.
   task drop_ended_weeks {
     restart on @rows.size, this_week
@@ -49,15 +55,9 @@ pub view SavedWeeksEditor(
   <WeeksEditor
     rows={edit @rows}
     this_week={this_week}
-    always_shown={always_shown + saved.weeks()}
+    always_shown={@weeks}
+    notes={WeekNotes { ..notes, in_book: @in_book }}
     save_label="Save"
     on.cancel={on.cancel()}
-  >
-    view under_field(cell) {
-      if saved.at(cell.week) != (cell.crates else 0) {
-        <small>"{saved.at(cell.week)} in the book"</small>
-      }
-      notes(cell.week)
-    }
-  </WeeksEditor>
+  />
 }

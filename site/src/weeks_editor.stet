@@ -2,11 +2,20 @@
 import editing { Draft }
 import ../../share/cells
 import ../../share/cells { Cell }
-import ../../share/weekly { Crates }
+import ../../share/outlook { Outlook }
+import ../../share/weekly { Crates, Weekly }
 import ../../share/weeks
 import ../../share/weeks { Week }
 import ./layout { Field }
 import ./words
+
+// The small print under a week's field: the figure that's in the book, the crates that are agreed
+// and the shortage. Each is only shown for the weeks that have one.
+pub data WeekNotes {
+  in_book: Map<Week, Crates> = Map(),
+  agreed: Weekly = Weekly {},
+  now: Outlook? = none,
+}
 
 // This ends a form, and has its buttons. A form that changes saved crates draws it by way of
 // SavedWeeksEditor.
@@ -15,7 +24,7 @@ pub view WeeksEditor(
   this_week: Week,
   save_label: Str,
   always_shown: List<Week> = [],
-  under_field: view(Cell) = view(_) {},
+  notes: WeekNotes = WeekNotes {},
   on.cancel,
 ) {
   var run_crates: Crates? = none
@@ -69,7 +78,11 @@ pub view WeeksEditor(
             on.input={_ = @typed_in.add(week)}
             on.change={clear_if_zero(i)}
           />
-          under_field(Cell { week, crates: row.crates.value() })
+          if notes.in_book.get(week) is some(count) { <small>"{count} in the book"</small> }
+          if notes.agreed.at(week) > 0 { <small>"{notes.agreed.at(week)} agreed"</small> }
+          if notes.now is some(outlook) and outlook.shortage_in(week) > 0 {
+            <small class="shortage">"{outlook.shortage_in(week)} short"</small>
+          }
         </label>
       </div>
     }
